@@ -1,0 +1,38 @@
+// Points and circles in whole millimeters, so that "within the tolerance" has one exact answer.
+
+// A million kilometers each way, which holds any map grid.
+pub type Coordinate = Int where -1_000_000_000_000 <= it <= 1_000_000_000_000
+
+// These two limits keep a rim's squared distances within 32 bits, for the vector code.
+pub const max_radius = 40_000
+pub const max_tolerance = 5000
+
+pub type Radius = Int where 1 <= it <= max_radius
+pub type Tolerance = Int where 0 <= it <= max_tolerance
+
+pub data Point { x: Coordinate, y: Coordinate }
+pub data Circle { center: Point, radius: Radius }
+
+// The rule itself: the distance from the center differs from the radius by at most the tolerance.
+// Both sides are squared, so no root is taken and nothing is rounded.
+pub spec fn lies_on_rim(point: Point, circle: Circle, tolerance: Int) -> Bool {
+  dx = point.x - circle.center.x
+  dy = point.y - circle.center.y
+  nearest = max(circle.radius - tolerance, 0)
+  farthest = circle.radius + tolerance
+  nearest * nearest <= dx * dx + dy * dy <= farthest * farthest
+}
+
+pub fn Point.squared_distance(self, other: Point) -> i128 {
+  dx = @x - other.x
+  dy = @y - other.y
+  i128(dx) * dx + i128(dy) * dy
+}
+
+pub fn Circle.has_on_rim(self, point: Point, tolerance: Tolerance) -> Bool {
+  claim result == lies_on_rim(point, self, tolerance)
+
+  inner = max(@radius - tolerance, 0)
+  outer = @radius + tolerance
+  inner * inner <= @center.squared_distance(point) <= outer * outer
+}
