@@ -1,0 +1,37 @@
+fn hole(id: Str, x: Coordinate, y: Coordinate) -> Hole { Hole { id, position: Point { x, y } } }
+
+fn refusal(text: Str) -> Text {
+  _ = parse(text) catch e { return e.message() }
+  "accepted"
+}
+
+test "columns are found by name, and others are ignored" {
+  expect parse("Y, depth ,ID, X\r\n2.5,0.3, a ,-1\r\n\r\n6123456.789,,b,451000\r\n")
+    == Site { holes: [hole("a", -1000, 2500), hole("b", 451_000_000, 6_123_456_789)] }
+}
+
+test "without ids, a hole is named after its line" {
+  expect parse("x,y\n1,2\n\n1,2\n").holes == [hole("2", 1000, 2000), hole("4", 1000, 2000)]
+}
+
+test "the site remembers that a position was rounded" {
+  expect parse(each("x,y\n1.0004,2\n3,4", "x,y\n1,2.0004\n3,4"))
+    == Site { holes: [hole("2", 1000, 2000), hole("3", 3000, 4000)], is_rounded: true }
+}
+
+test "a mistake is reported with its line" {
+  expect refusal("") == "line 1: the header has no column named x"
+  expect refusal("x,north\n") == "line 1: the header has no column named y"
+  expect refusal("x,y\n1,2\n1,\n") == "line 3: y isn't a number of meters between -1e9 and 1e9"
+  expect refusal("x,y\n1000000000.001,0\n")
+    == "line 2: x isn't a number of meters between -1e9 and 1e9"
+  expect refusal("id,x,y\n ,1,2\n") == "line 2: the id is blank"
+  expect refusal("id,x,y\na,1,2\nb,1,2\na,3,4\n") == "line 4: line 2 has the same id"
+  expect refusal("x,y\n\"1,2\n") == "line 2: a quote isn't closed"
+}
+
+test "a damaged file is read or refused, and never panics" (position: u8, byte: Ascii) {
+  var bytes = copy "id,x,y\na,1.25,-2\n\"b\",3e2,4.00001\n".bytes
+  bytes[Int(position) % bytes.size] = byte
+  _ = refusal(bytes.utf8() else panic("it's all ASCII"))
+}
