@@ -1,0 +1,24 @@
+// Small numbers put many points on the edges of cells, and exactly at the reach.
+type Near = Int where -12 <= it <= 12
+type Short = Int where 1 <= it <= 13
+
+test "a lookup finds just the points that a scan of them all does" (
+  places: List<(Near, Near)>,
+  x: Near,
+  y: Near,
+  reach: Short,
+  cell_size: Short,
+) {
+  grid = Grid(places.map(place => Point { x: place.0, y: place.1 }), cell_size)
+  var expected = List<Size>()
+  for index, place in places {
+    if (place.0 - x).pow(2) + (place.1 - y).pow(2) <= reach.pow(2) { expected.push(index) }
+  }
+
+  expect grid.indexes_within(Point { x, y }, reach).sorted() == expected
+}
+
+test "a lookup works in the corner of the map" {
+  corner = Point { x: -1_000_000_000_000, y: 1_000_000_000_000 }
+  expect Grid([Point { x: 0, y: 0 }, corner], 7000).points_within(corner, 20_000) == [corner]
+}
