@@ -1,0 +1,17 @@
+// What several modules' tests share.
+import ./geometry { Circle, Point }
+
+// The plain version of the rim test. It calls nothing of the program's.
+pub fn is_plainly_on_rim(point: Point, circle: Circle, tolerance: Int) -> Bool {
+  dx = i128(point.x) - circle.center.x
+  dy = i128(point.y) - circle.center.y
+  squared = dx * dx + dy * dy
+  is_too_far = squared > (circle.radius + tolerance).pow(2)
+  is_too_near = circle.radius > tolerance and squared < (circle.radius - tolerance).pow(2)
+  not is_too_far and not is_too_near
+}
+
+// The plain version of the count, which tests every hole of the site in turn.
+pub fn plain_count(points: [Point], circle: Circle, tolerance: Int) -> Int {
+  points.count(point => is_plainly_on_rim(point, circle, tolerance))
+}

@@ -1,0 +1,90 @@
+// The holes around one spot, laid out so that vector code can test sixteen of them at a time.
+import ./geometry { Circle, Point, Tolerance }
+import ./grid { Grid, Reach }
+
+const lanes = 16
+
+// A coordinate, measured from the patch's origin so that it fits a 32-bit lane.
+type Offset = i32 where -2_000_000 <= it <= 2_000_000
+
+data Block { xs: [Offset; lanes], ys: [Offset; lanes] }
+
+// The last block's spare lanes hold this offset, which is far outside any patch and any rim.
+const nowhere = 2_000_000
+
+// The largest difference along an axis for which dx² + dy² fits a u32. Every rim is smaller, so a
+// hole that's farther off can be treated as being this far, and is still outside the rim.
+const far = 46_340
+
+type RimRadius = Int where 0 <= it < far
+
+pub type Patch {
+  pub readonly origin: Point,
+  pub readonly points: List<Point>,
+  reach: Reach,
+  blocks: List<Block>,
+}
+
+pub fn Patch.around(grid: Grid, origin: Point, reach: Reach) -> Patch {
+  points = grid.points_within(origin, reach)
+  empty = Block { xs: [nowhere; lanes], ys: [nowhere; lanes] }
+  var blocks = List.filled(points.size.ceil_div(lanes), empty)
+  for index, point in points {
+    edit block = blocks[index / lanes]
+    block.xs[index % lanes] = Offset(point.x - origin.x)
+    block.ys[index % lanes] = Offset(point.y - origin.y)
+  }
+
+  Patch { origin, points, reach, blocks }
+}
+
+// Whether the whole rim is inside the patch, so that no other hole of the site can be on it.
+pub fn Patch.covers(self, circle: Circle, tolerance: Tolerance) -> Bool {
+  room = @reach - circle.radius - tolerance
+  room >= 0 and @origin.squared_distance(circle.center) <= room * room
+}
+
+// Returns how many of the site's holes lie on the circle's rim.
+pub fn Patch.count_on_rim(self, circle: Circle, tolerance: Tolerance) -> Int {
+  require @covers(circle, tolerance)
+
+  count_between(
+    @blocks,
+    Offset(circle.center.x - @origin.x),
+    Offset(circle.center.y - @origin.y),
+    max(circle.radius - tolerance, 0),
+    circle.radius + tolerance,
+  )
+}
+
+// Counts the holes whose distance from (x, y) is from `inner` to `outer`.
+simd fn count_between(
+  blocks: [Block],
+  x: Offset,
+  y: Offset,
+  inner: RimRadius,
+  outer: RimRadius,
+) -> Int {
+  require blocks.size < 1 << 32  // So no lane's count can wrap.
+  tested claim result == blocks.sum(block => range_list(0, lanes).count(k => {
+    dx = block.xs[k] - x
+    dy = block.ys[k] - y
+    inner * inner <= dx * dx + dy * dy <= outer * outer
+  }))
+
+  low = u32(inner * inner)
+  high = u32(outer * outer)
+  var counts = [u32(0); lanes]
+  for block in blocks {
+    for k in 0..lanes {
+      dx = min(u32((block.xs[k] - x).abs()), far)
+      dy = min(u32((block.ys[k] - y).abs()), far)
+      squared = dx * dx + dy * dy
+      counts[k] +%= u32((low <= squared) & (squared <= high))
+    }
+  }
+
+  var total = 0
+  for k in 0..lanes { total += counts[k] }
+  total
+}
