@@ -1,4 +1,5 @@
 // What several modules' tests share.
+import math { tau }
 import ./geometry { Circle, Point }
 
 // The plain version of the rim test. It calls nothing of the program's.
@@ -14,4 +15,14 @@ pub fn is_plainly_on_rim(point: Point, circle: Circle, tolerance: Int) -> Bool {
 // The plain version of the count, which tests every hole of the site in turn.
 pub fn plain_count(points: [Point], circle: Circle, tolerance: Int) -> Int {
   points.count(point => is_plainly_on_rim(point, circle, tolerance))
+}
+
+// Spaces points evenly around a circle, clockwise from just east of north.
+pub fn ring_of(count: Size, circle: Circle) -> List<Point> {
+  List.filled_by(count, index => {
+    angle = 0.01 + tau * F64(index) / F64(count)
+    dx = (F64(circle.radius) * angle.sin()).round().to_int() else panic("it's small")
+    dy = (F64(circle.radius) * angle.cos()).round().to_int() else panic("it's small")
+    Point { x: circle.center.x + dx, y: circle.center.y + dy }
+  })
 }

@@ -1,0 +1,53 @@
+import ./helpers { ring_of }
+
+const zero = Point { x: 0, y: 0 }
+const rim = Circle { center: zero, radius: 5000 }
+
+fn rated(take points: List<Point>) -> Ring? { rate(Grid(points, 10_000), rim, 150) }
+fn score_of(take points: List<Point>) -> F64 { rated(points)?.score else panic("it's a ring") }
+
+test "the chance of filling sectors is a binomial tail" {
+  even_odds = 2.0.ln()
+  expect chance_of_filling(3, 4, even_odds).is_near(5.0 / 16.0, 1e-12)
+  expect chance_of_filling(0, 21, 0.3).is_near(1.0, 1e-12)
+}
+
+test "a lone ring of four scores what it does by hand" {
+  // Any of the 21 other sectors may hold the fourth post.
+  mean = 4.0 * 150.5 / 5000.0 / 24.0
+  expect score_of(ring_of(4, rim)).is_near(-(1.0 - (-21.0 * mean).exp()).log10(), 1e-9)
+}
+
+test "more posts score higher" {
+  posts = each(4..24)
+  expect score_of(ring_of(posts + 1, rim)) > score_of(ring_of(posts, rim))
+}
+
+test "the same ring scores lower on crowded ground" {
+  clutter = ring_of(40, Circle { center: zero, radius: 8000 })
+  expect score_of(ring_of(12, rim) + clutter) < score_of(ring_of(12, rim))
+}
+
+test "many holes in one short arc count for less than a few all around" {
+  arc = ring_of(120, rim)
+  expect rated(copy arc[..15]) is none
+  expect score_of(copy arc[..30]) < score_of(ring_of(8, rim))
+}
+
+test "ground that's solid with holes scores nothing" {
+  expect score_of(ring_of(30, rim) + List.filled(30_000, zero)) == 0.0
+}
+
+test "bearings run clockwise from north" {
+  expect [(0, 9), (9, 0), (0, -9), (-9, 0)].map(((x, y)) => bearing(zero, Point { x, y }))
+    == [0.0, 0.25, 0.5, 0.75]
+  expect sector_of(zero, Point { x: -1, y: 45_000 }) == 23
+}
+
+test "a tie in score goes to the higher count, and then to the closer fit" {
+  ring = Ring { circle: rim, count: 9, score: 5.0, misfit: 30.0 }
+  expect Ring { ..ring, score: 5.1, count: 8, misfit: 40.0 }.beats(ring)
+  expect Ring { ..ring, count: 10, misfit: 40.0 }.beats(ring)
+  expect Ring { ..ring, misfit: 20.0 }.beats(ring)
+  expect not ring.beats(ring)
+}
