@@ -1,0 +1,53 @@
+import ./geometry { Coordinate, Point, Radius }
+import ./helpers { ring_of }
+import ./rating
+
+fn circle(x: Coordinate, radius: Radius) -> Circle { Circle { center: Point { x, y: 0 }, radius } }
+
+fn houses_among(points: [Point], circles: [Circle], limit: Size = 10) -> List<House> {
+  holes = List.filled_by(points.size, index => Hole { id: "{index}", position: points[index] })
+  grid = Grid(copy points, 10_000)
+  rings = circles.map(each => rating.rate(grid, each, 150) else panic("it's a ring"))
+  choose(rings, holes, grid, 150, limit)
+}
+
+fn chosen(points: [Point], circles: [Circle], limit: Size = 10) -> List<Circle> {
+  houses_among(points, circles, limit).map(house => house.ring.circle)
+}
+
+test "a house lists the holes on its rim, clockwise from north" {
+  rim = circle(0, 5000)
+  points = ring_of(5, rim).reversed() + ring_of(3, circle(0, 4840))
+  expect houses_among(points, [rim])[0].holes.map(hole => hole.id).join(" ") == "4 3 2 1 0"
+}
+
+test "the best houses come first, up to the limit" {
+  (weak, fair, strong) = (circle(0, 5000), circle(50_000, 5000), circle(100_000, 5000))
+  points = ring_of(6, weak) + ring_of(9, fair) + ring_of(14, strong)
+  expect chosen(points, [fair, weak, strong]) == [strong, fair, weak]
+  expect chosen(points, [fair, weak, strong], 2) == [strong, fair]
+}
+
+test "near duplicates merge into the one that ranks first" {
+  rim = circle(0, 5000)
+  expect chosen(ring_of(12, rim), [circle(40, 5000), rim, circle(-90, 5000), rim]) == [rim]
+
+  // The same holes are a little less likely on a wider rim, so its score is higher.
+  expect chosen(ring_of(12, rim), [rim, circle(0, 5100)]) == [circle(0, 5100)]
+}
+
+test "a circle that borrows an arc of a better house is left out" {
+  (rim, borrower) = (circle(0, 5000), circle(500, 4500))
+  expect chosen(ring_of(20, rim), [borrower, rim]) == [rim]
+}
+
+test "rims that overlap all around are one house, even with different holes" {
+  (inner, outer) = (circle(0, 5000), circle(0, 5300))
+  expect chosen(ring_of(12, inner) + ring_of(9, outer), [outer, inner]) == [inner]
+}
+
+test "a rebuilt house and a double ring are kept apart" {
+  first = circle(0, 5000)
+  second = each(circle(2000, 5000), circle(0, 5301))
+  expect chosen(ring_of(16, first) + ring_of(9, second), [second, first]) == [first, second]
+}
