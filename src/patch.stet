@@ -21,7 +21,7 @@ type RimRadius = Int where 0 <= it < far
 pub type Patch {
   pub readonly origin: Point,
   pub readonly points: List<Point>,
-  reach: Reach,
+  pub readonly reach: Reach,
   blocks: List<Block>,
 }
 

@@ -1,0 +1,116 @@
+// The search: propose circles through random triples of nearby holes, and keep the promising ones.
+import parallel
+import random
+import ./fit { Shape }
+import ./geometry { Circle }
+import ./grid { Grid }
+import ./house { House }
+import ./patch { Patch }
+import ./rating { Ring, free_holes }
+import ./site { Site }
+
+// Scoring a circle costs far more than counting its holes, so proposals compete in heats of this
+// many, and only each winner is scored.
+const heat_size = 16
+
+// A proposal is given up after this many triples that are too straight or of the wrong size.
+const max_draws = 64
+
+pub data Settings { shape: Shape, min_holes: Size, proposals: Size, top: Size, seed: u64 }
+  where shape.tolerance >= 1
+
+pub data Findings {
+  houses: List<House>,
+  circles_counted: Int,  // the proposals that weren't given up
+}
+
+data Harvest { rings: List<Ring> = [], circles_counted: Int = 0 }
+
+pub fn search(site: Site, settings: Settings) -> Findings {
+  claim every house in result.houses {
+    house.tolerance == settings.shape.tolerance - Int(site.is_rounded)
+  }
+
+  // Rounding a position to the millimeter moves it by up to 0.71 mm. Taking a millimeter off the
+  // tolerance keeps each listed hole within the user's tolerance, as it was written in the file.
+  shape = Shape { ..settings.shape, tolerance: settings.shape.tolerance - Int(site.is_rounded) }
+  grid = Grid(site.holes.map(hole => hole.position), shape.max_radius)
+
+  // Each hole anchors its share of the proposals, with a random stream of its own, so the answer
+  // doesn't depend on how the work is split among the cores.
+  shares = share_out(settings.proposals, site.holes.size, settings.seed)
+  harvests = parallel.filled_by(shares.size, anchor => {
+    search_around(grid, anchor, shares[anchor], shape, random.stream(settings.seed, anchor + 1))
+  })
+
+  rings =
+    harvests.flat_map(harvest => harvest.rings.filter(ring => ring.count >= settings.min_holes))
+  Findings {
+    houses: house.choose(rings, site.holes, grid, shape.tolerance, settings.top),
+    circles_counted: harvests.sum(harvest => harvest.circles_counted),
+  }
+}
+
+// Splits the proposals evenly among the holes. Those that are left over go to random holes.
+fn share_out(proposals: Size, holes: Size, seed: u64) -> List<Int> {
+  var shares = List.filled_by(holes, index => proposals / holes + Int(index < proposals % holes))
+  var rng = random.stream(seed, 0)
+  rng.shuffle(edit shares)
+  shares
+}
+
+fn search_around(
+  grid: Grid,
+  anchor: Size,
+  proposals: Int,
+  shape: Shape,
+  take rng: random.Rng,
+) -> Harvest {
+  var harvest = Harvest {}
+  if proposals == 0 { return harvest }
+
+  patch = patch_for(grid, anchor, shape)
+  var winners = Set<Circle>()
+  for start in 0..proposals by heat_size {
+    var winner: Circle? = none, best_lead = -F64.infinity()
+    for _ in start..min(start + heat_size, proposals) {
+      circle = propose(patch, shape, edit rng) else continue
+      count = patch.count_on_rim(circle, shape.tolerance)
+      harvest.circles_counted += 1
+
+      lead = lead_over_chance(count, circle, patch, shape)
+      if count > free_holes and lead > best_lead { (winner, best_lead) = (circle, lead) }
+    }
+
+    if winner is some(circle) { winners.add(circle) }
+  }
+
+  harvest.rings = winners.filter_map(circle => rating.rate(grid, circle, shape.tolerance))
+  harvest
+}
+
+// The patch holds the whole rim of any circle that's proposed through the anchor. Such a center is
+// at most a radius and a tolerance from the anchor, and two millimeters more after rounding.
+fn patch_for(grid: Grid, anchor: Size, shape: Shape) -> Patch {
+  Patch.around(grid, grid.points[anchor], 2 * (shape.max_radius + shape.tolerance) + 2)
+}
+
+// Draws a circle through the patch's origin and two more of its holes.
+fn propose(patch: Patch, shape: Shape, edit rng: random.Rng) -> Circle? {
+  size = patch.points.size
+  if size < 3 { return none }
+  for _ in 0..max_draws {
+    (second, third) = (patch.points[rng.below(size)], patch.points[rng.below(size)])
+    if shape.circle_through(patch.origin, second, third) is some(circle) { return circle }
+  }
+
+  none
+}
+
+// A quick guess at a circle's merit: how many standard deviations its count is above what the
+// patch's clutter would put on a rim of that size.
+fn lead_over_chance(count: Int, circle: Circle, patch: Patch, shape: Shape) -> F64 {
+  rim_area = 4.0 * F64(circle.radius) * (F64(shape.tolerance) + 0.5)  // Both areas leave out pi.
+  expected = F64(patch.points.size) * rim_area / F64(patch.reach).powi(2)
+  (F64(count - free_holes) - expected) / expected.sqrt()
+}

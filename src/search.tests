@@ -1,0 +1,95 @@
+import ./geometry { Point }
+import ./helpers { is_plainly_on_rim, plain_count, ring_of }
+import ./sample
+import ./site { Hole }
+
+const usual = Settings {
+  shape: Shape { min_radius: 2500, max_radius: 7500, tolerance: 150 },
+  min_holes: 6,
+  proposals: 2000,
+  top: 10,
+  seed: 1,
+}
+
+const rim = Circle { center: Point { x: 451_000_000, y: 6_123_456_000 }, radius: 5000 }
+
+fn site_of(points: [Point]) -> Site {
+  Site {
+    holes: List.filled_by(points.size, index => Hole { id: "{index}", position: points[index] }),
+  }
+}
+
+fn is_close(a: Circle, b: Circle, margin: Int) -> Bool {
+  a.center.squared_distance(b.center) <= margin * margin and (a.radius - b.radius).abs() <= margin
+}
+
+test "a lone ring is found once, with all of its posts" {
+  findings = search(site_of(ring_of(11, rim)), usual)
+  expect findings.circles_counted == 2000
+  expect findings.houses.size == 1 and findings.houses[0].holes.size == 11
+  expect is_close(findings.houses[0].ring.circle, rim, 10)
+}
+
+test "a ring of too few holes, or of the wrong size, isn't listed" {
+  expect search(site_of(ring_of(6, rim)), usual).houses.size == 1
+  expect search(site_of(ring_of(5, rim)), usual).houses.is_empty()
+  wrong_size = Circle { ..rim, radius: each(2000, 8000) }
+  expect search(site_of(ring_of(12, wrong_size)), usual).houses.is_empty()
+}
+
+test "a site with no triangle in it has no circle" {
+  size = each(0, 1, 2, 30)
+  step = each(0, 400)
+  findings = search(site_of(List.filled_by(size, i => Point { x: i * step, y: 0 })), usual)
+  expect findings.houses.is_empty() and findings.circles_counted == 0
+}
+
+test "planted rings outrank the clutter" {
+  made = sample.make(200, 3, 50_000, each(1, 2, 3))
+  houses = search(Site { holes: made.holes }, Settings { ..usual, proposals: 20_000 }).houses
+  for ring in made.rings {
+    expect houses[..3].any(house => is_close(house.ring.circle, ring, 150))
+  }
+}
+
+test "every proposal is shared out, and evenly" (proposals: u16, holes: u8, seed: u64) {
+  shares = share_out(proposals, Int(holes) + 1, seed)
+  expect shares.sum() == proposals
+  expect shares.all(share => (share - shares[0]).abs() <= 1)
+}
+
+test "each proposal's count is that of a plain scan of the whole site" (shape: Shape, seed: u64) {
+  var rng = random.new(seed)
+  width = 5 * shape.max_radius
+  points = List.filled_by(100, _ => Point { x: rng.below(width), y: -rng.below(width) })
+  patch = patch_for(Grid(points, shape.max_radius), 0, shape)
+  for _ in 0..20 {
+    circle = propose(patch, shape, edit rng) else continue
+    expect patch.count_on_rim(circle, shape.tolerance)
+      == plain_count(points, circle, shape.tolerance)
+  }
+}
+
+type UsersShape = Shape where it.tolerance >= 1
+
+test "the rules hold for any shape of house" (shape: UsersShape, seed: u64) {
+  var rng = random.new(seed)
+  width = 3 * shape.max_radius
+  clutter = List.filled_by(30, _ => Point { x: rng.below(width), y: rng.below(width) })
+  site = site_of(clutter + ring_of(9, Circle { center: clutter[0], radius: shape.max_radius }))
+  settings = Settings { shape, min_holes: 4, proposals: 150, top: 5, seed }
+  houses = search(site, settings).houses
+  expect search(site, settings).houses == houses
+
+  for rank, house in houses {
+    circle = house.ring.circle
+    on_rim = site.holes.filter(hole => is_plainly_on_rim(hole.position, circle, shape.tolerance))
+    expect house.holes.map(hole => hole.id).sorted() == on_rim.map(hole => hole.id).sorted()
+    expect house.ring.count == on_rim.size
+    expect shape.min_radius <= circle.radius <= shape.max_radius
+    for better in houses[..rank] {
+      expect better.ring.score >= house.ring.score
+      expect 2 * house.holes.count(hole => better.holes.has(hole)) < house.holes.size
+    }
+  }
+}
