@@ -31,8 +31,9 @@ pub fn choose(
   holes: [Hole],
   grid: Grid,
   tolerance: Tolerance,
-  limit: Size,
+  limit: Int,
 ) -> List<House> {
+  require limit >= 0
   claim result.size <= limit
   claim every house in result { house.tolerance == tolerance }
 

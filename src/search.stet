@@ -16,7 +16,9 @@ const heat_size = 16
 // A proposal is given up after this many triples that are too straight or of the wrong size.
 const max_draws = 64
 
-pub data Settings { shape: Shape, min_holes: Size, proposals: Size, top: Size, seed: u64 }
+pub type Count = Int where it >= 1
+
+pub data Settings { shape: Shape, min_holes: Int, proposals: Count, top: Count, seed: u64 }
   where shape.tolerance >= 1
 
 pub data Findings {
@@ -40,7 +42,8 @@ pub fn search(site: Site, settings: Settings) -> Findings {
   // doesn't depend on how the work is split among the cores.
   shares = share_out(settings.proposals, site.holes.size, settings.seed)
   harvests = parallel.filled_by(shares.size, anchor => {
-    search_around(grid, anchor, shares[anchor], shape, random.stream(settings.seed, anchor + 1))
+    var rng = random.stream(settings.seed, anchor + 1)
+    search_around(grid, anchor, shares[anchor], shape, edit rng)
   })
 
   rings =
@@ -52,7 +55,7 @@ pub fn search(site: Site, settings: Settings) -> Findings {
 }
 
 // Splits the proposals evenly among the holes. Those that are left over go to random holes.
-fn share_out(proposals: Size, holes: Size, seed: u64) -> List<Int> {
+fn share_out(proposals: Int, holes: Size, seed: u64) -> List<Int> {
   var shares = List.filled_by(holes, index => proposals / holes + Int(index < proposals % holes))
   var rng = random.stream(seed, 0)
   rng.shuffle(edit shares)
@@ -64,7 +67,7 @@ fn search_around(
   anchor: Size,
   proposals: Int,
   shape: Shape,
-  take rng: random.Rng,
+  edit rng: random.Rng,
 ) -> Harvest {
   var harvest = Harvest {}
   if proposals == 0 { return harvest }

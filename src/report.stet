@@ -1,0 +1,62 @@
+// Lays out a search's findings for a person to read.
+import unicode
+import ./house { House }
+import ./meters
+import ./search { Findings, Settings }
+import ./site { Site }
+
+pub fn text(site: Site, settings: Settings, findings: Findings) -> Text {
+  body = if findings.houses.is_empty() {
+    "No ring of {settings.min_holes} or more holes was found.\n"
+  } else {
+    ranking(findings.houses)
+      + "\nSupporting holes, clockwise from north:\n"
+      + support(findings.houses)
+  }
+
+  heading(site, settings, findings) + "\n" + body
+}
+
+fn heading(site: Site, settings: Settings, findings: Findings) -> Text {
+  shape = settings.shape
+  holes = site.holes.size.with_noun("hole", "holes")
+  circles = findings.circles_counted.with_noun("circle", "circles")
+  var lines = "Tried {circles} among {holes}, with seed {settings.seed}.\n"
+  lines.add("Radius {meters.text(shape.min_radius)} to {meters.text(shape.max_radius)} m, ")
+  lines.add("tolerance {meters.text(shape.tolerance)} m.\n")
+  if site.is_rounded {
+    lines.add("Positions were rounded to the millimeter, so 1 mm was taken off the tolerance.\n")
+  }
+
+  lines
+}
+
+// A circle is printed in full, so that anyone can check its holes against these very numbers.
+fn ranking(houses: [House]) -> Text {
+  var rows: List<List<Text>> = [
+    ["rank", "score", "center x", "center y", "radius", "holes", "misfit"],
+  ]
+  for index, house in houses {
+    circle = house.ring.circle
+    rows.push([
+      "{index + 1}",
+      house.ring.score.to_fixed(1),
+      meters.text(circle.center.x),
+      meters.text(circle.center.y),
+      meters.text(circle.radius),
+      "{house.holes.size}",
+      (house.ring.misfit / 1000.0).to_fixed(3),
+    ])
+  }
+
+  unicode.format_table(rows, List.filled(rows[0].size, unicode.Align.right))
+}
+
+fn support(houses: [House]) -> Text {
+  var rows = List<List<Text>>()
+  for index, house in houses {
+    rows.push(["{index + 1}".pad_start("rank".size), house.holes.map(hole => hole.id).join(", ")])
+  }
+
+  unicode.format_table(rows, [:right])
+}
