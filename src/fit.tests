@@ -1,4 +1,4 @@
-import ./helpers { is_plainly_on_rim }
+import ./helpers { is_plainly_on_rim, ring_of }
 
 const usual = Shape { min_radius: 2500, max_radius: 7500, tolerance: 150 }
 
@@ -41,4 +41,16 @@ test "a circle passes by the points that it was drawn through" (places: [(Near, 
   circle = usual.circle_through(points[0], points[1], points[2]) else return
   is_moved = circle.radius == 2500 or circle.radius == 7500
   expect points.all(point => is_plainly_on_rim(point, circle, if is_moved { 152 } else { 2 }))
+}
+
+test "the best fit recovers a circle from any part of it" {
+  circle = Circle { center: at(451_000_001, -6_123_456_789), radius: 6000 }
+  fitted = usual.best_fit(ring_of(12, circle)[..each(5..=12)]) else panic("they're on a circle")
+  expect fitted.center.squared_distance(circle.center) <= 2 and (fitted.radius - 6000).abs() <= 1
+}
+
+test "points in a line, in one place or on too large a circle have no best fit" {
+  expect usual.best_fit(List.filled_by(each(0..6), i => at(700 * i, 300 * i))) is none
+  expect usual.best_fit(List.filled(5, at(1, 2))) is none
+  expect usual.best_fit(ring_of(9, Circle { center: at(0, 0), radius: 7700 })) is none
 }

@@ -28,12 +28,10 @@ test "the best houses come first, up to the limit" {
   expect chosen(points, [fair, weak, strong], 2) == [strong, fair]
 }
 
-test "near duplicates merge into the one that ranks first" {
+test "near duplicates merge into the one that fits best" {
   rim = circle(0, 5000)
-  expect chosen(ring_of(12, rim), [circle(40, 5000), rim, circle(-90, 5000), rim]) == [rim]
-
-  // The same holes are a little less likely on a wider rim, so its score is higher.
-  expect chosen(ring_of(12, rim), [rim, circle(0, 5100)]) == [circle(0, 5100)]
+  copies = [circle(40, 5000), rim, circle(-90, 5000), circle(0, 5100), rim]
+  expect chosen(ring_of(12, rim), copies) == [rim]
 }
 
 test "a circle that borrows an arc of a better house is left out" {

@@ -45,7 +45,7 @@ test "search reports a house from a file or from standard input" with scenarios 
     Radius 4.000 to 6.000 m, tolerance 0.150 m.
 
     rank  score  center x  center y  radius  holes  misfit
-       1    3.1   100.000   200.000   5.000      6   0.000
+       1    4.0   100.000   200.000   5.000      6   0.000
 
     Supporting holes, clockwise from north:
        1  north, ne, se, sw, west, nw

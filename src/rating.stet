@@ -15,7 +15,7 @@ pub const free_holes = 3
 pub data Ring {
   circle: Circle,
   count: Int,   // how many holes lie on the rim
-  score: F64,   // 6 means that one circle in a million would do as well by chance
+  score: F64,   // 6 means that about one circle in a million would do as well by chance
   misfit: F64,  // the root mean square of those holes' distances from the rim
 }
 
@@ -24,25 +24,39 @@ pub fn rate(grid: Grid, circle: Circle, tolerance: Tolerance) -> Ring? {
   require tolerance < circle.radius
 
   around = grid.points_within(circle.center, 2 * circle.radius)
-  var count = 0, occupied: u32 = 0, squared_errors = 0.0
-  for point in around {
-    if not circle.has_on_rim(point, tolerance) { continue }
-    count += 1
-    occupied |= u32(1) << sector_of(circle.center, point)
-    squared_errors += (F64(circle.center.squared_distance(point)).sqrt() - F64(circle.radius)).powi(
-      2
-    )
+  support = around.filter(point => circle.has_on_rim(point, tolerance))
+
+  // A tight ring is better evidence than one that needs all of the tolerance. Without this, a
+  // circle halfway between two rebuildings of a house can outscore both of them.
+  var score = try score_band(circle, tolerance, support, around.size)
+  for quarters in [3, 2] {
+    tighter = score_band(circle, tolerance * quarters / 4, support, around.size) else break
+    score = max(score, tighter)
+  }
+
+  squared_errors = support.sum(point => {
+    (F64(circle.center.squared_distance(point)).sqrt() - F64(circle.radius)).powi(2)
+  })
+
+  Ring { circle, count: support.size, score, misfit: (squared_errors / F64(support.size)).sqrt() }
+}
+
+// Scores the holes that are within `width` of the rim, given how many are within twice the radius
+// of the center. Returns none if they fill too few sectors to be any evidence.
+fn score_band(circle: Circle, width: Tolerance, support: [Point], holes_around: Size) -> F64? {
+  var occupied: u32 = 0
+  for point in support {
+    if circle.has_on_rim(point, width) { occupied |= u32(1) << sector_of(circle.center, point) }
   }
 
   filled = occupied.count_ones()
   if filled <= free_holes { return none }
 
-  // The rim's area is tolerance / radius of the area around it. Positions are whole millimeters,
-  // so even a rim with no tolerance is half a millimeter wide on each side.
-  expected = F64(around.size) * (F64(tolerance) + 0.5) / F64(circle.radius)
+  // The band's area is width / radius of the area around it. Positions are whole millimeters, so
+  // even a band with no width covers half a millimeter on each side.
+  expected = F64(holes_around) * (F64(width) + 0.5) / F64(circle.radius)
   chance = chance_of_filling(filled - free_holes, sectors - free_holes, expected / F64(sectors))
-  score = if chance < 1.0 { -chance.log10() } else { 0.0 }  // Rounding can take the sum past 1.
-  Ring { circle, count, score, misfit: (squared_errors / F64(count)).sqrt() }
+  if chance < 1.0 { -chance.log10() } else { 0.0 }  // Rounding can take the sum past 1.
 }
 
 // The order of the report: by score, then by count, and then by how closely the holes fit.

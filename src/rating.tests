@@ -13,14 +13,20 @@ test "the chance of filling sectors is a binomial tail" {
 }
 
 test "a lone ring of four scores what it does by hand" {
-  // Any of the 21 other sectors may hold the fourth post.
-  mean = 4.0 * 150.5 / 5000.0 / 24.0
+  // Any of the 21 other sectors may hold the fourth post, and the tightest band is 75 mm.
+  mean = 4.0 * 75.5 / 5000.0 / 24.0
   expect score_of(ring_of(4, rim)).is_near(-(1.0 - (-21.0 * mean).exp()).log10(), 1e-9)
 }
 
 test "more posts score higher" {
   posts = each(4..24)
   expect score_of(ring_of(posts + 1, rim)) > score_of(ring_of(posts, rim))
+}
+
+test "a tight ring scores higher than one that needs all of the tolerance" {
+  loose = ring_of(12, Circle { ..rim, radius: 5140 })
+  fair = ring_of(12, Circle { ..rim, radius: 5100 })
+  expect score_of(loose) < score_of(fair) < score_of(ring_of(12, rim))
 }
 
 test "the same ring scores lower on crowded ground" {
@@ -35,7 +41,7 @@ test "many holes in one short arc count for less than a few all around" {
 }
 
 test "ground that's solid with holes scores nothing" {
-  expect score_of(ring_of(30, rim) + List.filled(30_000, zero)) == 0.0
+  expect score_of(ring_of(30, rim) + List.filled(60_000, zero)) == 0.0
 }
 
 test "bearings run clockwise from north" {

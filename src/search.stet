@@ -9,12 +9,11 @@ import ./patch { Patch }
 import ./rating { Ring, free_holes }
 import ./site { Site }
 
-// Scoring a circle costs far more than counting its holes, so proposals compete in heats of this
-// many, and only each winner is scored.
-const heat_size = 16
-
 // A proposal is given up after this many triples that are too straight or of the wrong size.
 const max_draws = 64
+
+// Refitting could swing between two circles forever, so it stops after this many rounds.
+const max_refits = 6
 
 pub type Count = Int where it >= 1
 
@@ -73,22 +72,16 @@ fn search_around(
   if proposals == 0 { return harvest }
 
   patch = patch_for(grid, anchor, shape)
-  var winners = Set<Circle>()
-  for start in 0..proposals by heat_size {
-    var winner: Circle? = none, best_lead = -F64.infinity()
-    for _ in start..min(start + heat_size, proposals) {
-      circle = propose(patch, shape, edit rng) else continue
-      count = patch.count_on_rim(circle, shape.tolerance)
-      harvest.circles_counted += 1
-
-      lead = lead_over_chance(count, circle, patch, shape)
-      if count > free_holes and lead > best_lead { (winner, best_lead) = (circle, lead) }
-    }
-
-    if winner is some(circle) { winners.add(circle) }
+  var promising = Set<Circle>()
+  for _ in 0..proposals {
+    circle = propose(patch, shape, edit rng) else continue
+    count = patch.count_on_rim(circle, shape.tolerance)
+    harvest.circles_counted += 1
+    if is_promising(count, circle, patch, shape) { promising.add(circle) }
   }
 
-  harvest.rings = winners.filter_map(circle => rating.rate(grid, circle, shape.tolerance))
+  refined = Set.of(promising.map(circle => refine(circle, patch, shape)))
+  harvest.rings = refined.filter_map(circle => rating.rate(grid, circle, shape.tolerance))
   harvest
 }
 
@@ -110,10 +103,25 @@ fn propose(patch: Patch, shape: Shape, edit rng: random.Rng) -> Circle? {
   none
 }
 
-// A quick guess at a circle's merit: how many standard deviations its count is above what the
-// patch's clutter would put on a rim of that size.
-fn lead_over_chance(count: Int, circle: Circle, patch: Patch, shape: Shape) -> F64 {
+// Three holes place a circle only roughly. This fits it to all the holes on its rim, which may
+// bring more of them within the tolerance, and goes on until it settles. The fit is taken even if
+// it loses a hole: holding on to strays put the centers of planted rings half as far off again.
+fn refine(proposal: Circle, patch: Patch, shape: Shape) -> Circle {
+  var circle = proposal
+  for _ in 0..max_refits {
+    support = patch.points.filter(point => circle.has_on_rim(point, shape.tolerance))
+    fitted = shape.best_fit(support) else break
+    if fitted == circle { break }
+    circle = fitted
+  }
+
+  circle
+}
+
+// Refitting and scoring a circle cost far more than counting its holes. So they're kept for a count
+// that's two standard deviations above what the patch's clutter would put on a rim of that size.
+fn is_promising(count: Int, circle: Circle, patch: Patch, shape: Shape) -> Bool {
   rim_area = 4.0 * F64(circle.radius) * (F64(shape.tolerance) + 0.5)  // Both areas leave out pi.
-  expected = F64(patch.points.size) * rim_area / F64(patch.reach).powi(2)
-  (F64(count - free_holes) - expected) / expected.sqrt()
+  expected = F64(patch.points.size - free_holes) * rim_area / F64(patch.reach).powi(2)
+  F64(count - free_holes) > expected + 2.0 * expected.sqrt()
 }

@@ -27,7 +27,16 @@ test "a lone ring is found once, with all of its posts" {
   findings = search(site_of(ring_of(11, rim)), usual)
   expect findings.circles_counted == 2000
   expect findings.houses.size == 1 and findings.houses[0].holes.size == 11
-  expect is_close(findings.houses[0].ring.circle, rim, 10)
+  expect is_close(findings.houses[0].ring.circle, rim, 0)
+}
+
+test "a ring of scattered posts is reported at its best fit, and not as wide as it could be" {
+  inner = ring_of(12, Circle { ..rim, radius: 4940 })
+  outer = ring_of(12, Circle { ..rim, radius: 5060 })
+  posts = List.filled_by(12, index => if index % 2 == 0 { inner[index] } else { outer[index] })
+  houses = search(site_of(posts), usual).houses
+  expect houses.size == 1 and houses[0].holes.size == 12
+  expect is_close(houses[0].ring.circle, rim, 1)
 }
 
 test "a ring of too few holes, or of the wrong size, isn't listed" {
@@ -45,11 +54,19 @@ test "a site with no triangle in it has no circle" {
 }
 
 test "planted rings outrank the clutter" {
+  // Seed 2 plants two rings half a meter apart, like a house and its rebuilding.
   made = sample.make(200, 3, 50_000, each(1, 2, 3))
   houses = search(Site { holes: made.holes }, Settings { ..usual, proposals: 20_000 }).houses
   for ring in made.rings {
-    expect houses[..3].any(house => is_close(house.ring.circle, ring, 150))
+    expect houses[..3].any(house => is_close(house.ring.circle, ring, 100))
   }
+}
+
+test "a fence and a cluster of pits don't outrank a house" {
+  fence = List.filled_by(80, i => Point { x: rim.center.x + 9000, y: rim.center.y + 250 * i })
+  pits = ring_of(20, Circle { center: Point { ..rim.center, x: rim.center.x - 9000 }, radius: 200 })
+  houses = search(site_of(ring_of(9, rim) + fence + pits), usual).houses
+  expect is_close(houses[0].ring.circle, rim, 1)
 }
 
 test "every proposal is shared out, and evenly" (proposals: u16, holes: u8, seed: u64) {
