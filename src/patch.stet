@@ -57,6 +57,14 @@ pub fn Patch.count_on_rim(self, circle: Circle, tolerance: Tolerance) -> Int {
   )
 }
 
+spec fn is_between(dx: Int, dy: Int, inner: Int, outer: Int) -> Bool {
+  inner * inner <= dx * dx + dy * dy <= outer * outer
+}
+
+spec fn holes_between(block: Block, x: Int, y: Int, inner: Int, outer: Int) -> Int {
+  range_list(0, lanes).count(k => is_between(block.xs[k] - x, block.ys[k] - y, inner, outer))
+}
+
 // Counts the holes whose distance from (x, y) is from `inner` to `outer`.
 simd fn count_between(
   blocks: [Block],
@@ -66,25 +74,28 @@ simd fn count_between(
   outer: RimRadius,
 ) -> Int {
   require blocks.size < 1 << 32  // So no lane's count can wrap.
-  tested claim result == blocks.sum(block => range_list(0, lanes).count(k => {
-    dx = block.xs[k] - x
-    dy = block.ys[k] - y
-    inner * inner <= dx * dx + dy * dy <= outer * outer
-  }))
+  claim result == blocks.sum(block => holes_between(block, x, y, inner, outer))
 
-  low = u32(inner * inner)
-  high = u32(outer * outer)
   var counts = [u32(0); lanes]
-  for block in blocks {
+  for at, block in blocks {
+    invariant every k in 0..lanes { counts[k] <= at }
+    invariant counts.sum() == blocks[..at].sum(done => holes_between(done, x, y, inner, outer))
+
     for k in 0..lanes {
-      dx = min(u32((block.xs[k] - x).abs()), far)
-      dy = min(u32((block.ys[k] - y).abs()), far)
-      squared = dx * dx + dy * dy
-      counts[k] +%= u32((low <= squared) & (squared <= high))
+      counts[k] +%= u32(lane_is_between(block.xs[k] - x, block.ys[k] - y, inner, outer))
     }
   }
 
   var total = 0
   for k in 0..lanes { total += counts[k] }
   total
+}
+
+inline fn lane_is_between(dx: i32, dy: i32, inner: RimRadius, outer: RimRadius) -> Bool {
+  claim result == is_between(dx, dy, inner, outer)
+
+  across = min(u32(dx.abs()), far)
+  along = min(u32(dy.abs()), far)
+  squared = across * across + along * along
+  (u32(inner * inner) <= squared) & (squared <= u32(outer * outer))
 }
