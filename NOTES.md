@@ -15,3 +15,21 @@
 6. On a made-up site of 3,000 holes, half a million proposals find the planted rings in seconds.
 
 ## Other rules
+- Positions are rounded to the millimeter. If any had to be, 1 mm is taken off the tolerance, so that
+  rule 1 holds for the positions as they were written, and the report says so.
+- A hole exactly at the tolerance is on the rim.
+- Without an `id` column, a hole is named by its line number. A blank or repeated id is refused.
+  Two holes may have the same position, and both count.
+- Column names may be in any case. The file has to be UTF-8, and coordinates within 1e9 m of zero.
+- A triple is nearly straight if one hole is within the tolerance of the line through the other two.
+- A proposal draws up to 64 triples to get a circle of a house's size, and is given up after that.
+  The report says how many circles were really tried.
+- A radius that misses the range by no more than the tolerance is moved to the end of the range.
+- A ring's holes have to fall in at least 4 of the rim's 24 sectors.
+- A ring is left out if at least half of its holes belong to better houses, or if its rim stays
+  within twice the tolerance of a better house's all the way around.
+- Equal scores are ranked by the number of holes, and then by the misfit.
+- Reordering the file's rows changes which triples a seed draws.
+- In a sample, `R2.7` is the seventh post of ring 2, and `P7` is clutter. Planted rings have a radius
+  of 3 to 7 m, and may overlap.
+- The exit code is 0 even if no house is found, 2 for a bad option or file, and 1 if output was lost.
