@@ -1,5 +1,6 @@
 import ./geometry { Point }
 import ./helpers { is_plainly_on_rim, plain_count, ring_of }
+import ./plain
 import ./sample
 import ./site { Hole }
 
@@ -109,4 +110,58 @@ test "the rules hold for any shape of house" (shape: UsersShape, seed: u64) {
       expect 2 * house.holes.count(hole => better.holes.has(hole)) < house.holes.size
     }
   }
+}
+
+// Makes up a site of a few houses' width. Some are on a lattice, where circles tie, holes repeat
+// and centers fall on half millimeters, and some are far from zero or in a corner of the map.
+fn any_site(shape: Shape, edit rng: random.Rng) -> Site {
+  width = rng.between(1, 6) * shape.max_radius
+  step = if rng.chance(0.3) { max(width / rng.between(4, 12), 1) } else { 1 }
+  west = rng.choice([0, -width / 2, 451_000_000, -999_000_000_000, 1_000_000_000_000 - width])
+    else panic("there are choices")
+  points = List.filled_by(rng.between(3, 70), _ => {
+    Point { x: west + rng.below(width).round_down(step), y: -rng.below(width).round_down(step) }
+  })
+
+  Site { ..site_of(points), is_rounded: rng.chance(0.2) }
+}
+
+// Mostly the sizes of real houses, but also the smallest and the largest that are allowed.
+fn any_shape(edit rng: random.Rng) -> Shape {
+  max_radius = rng.between(2, rng.choice([30, 8000, 8000, 16_500, 40_000]) else 2)
+  min_radius = rng.between(2, max_radius)
+  widest = if rng.chance(0.2) { min_radius - 1 } else { min_radius / 10 }
+  Shape { min_radius, max_radius, tolerance: rng.between(1, widest.clamp(1, 5000)) }
+}
+
+test "the search gives the plain search's answers" (seed: u64) {
+  set_time_limit(120s)
+  var rng = random.new(seed)
+  shape = any_shape(edit rng)
+  site = any_site(shape, edit rng)
+  settings = Settings {
+    shape,
+    min_holes: rng.between(4, 7),
+    proposals: rng.between(1, 1500),
+    top: rng.between(1, 12),
+    seed,
+  }
+
+  expect search(site, settings) == plain.search(site, settings)
+}
+
+test "the search gives the plain search's answers on a crowded site" {
+  set_time_limit(120s)
+  site = Site { holes: sample.make(400, 3, 26_000, 1).holes }
+  settings = Settings { ..usual, proposals: 20_000, top: each(3, 1000) }
+  expect search(site, settings) == plain.search(site, settings)
+}
+
+test "houses that tie are listed in the order that they were found" {
+  second = Circle { ..rim, center: Point { ..rim.center, x: rim.center.x + 150_000 } }
+  (first_posts, second_posts) = (ring_of(9, rim), ring_of(9, second))
+  site = site_of(each(first_posts + second_posts, second_posts + first_posts))
+  houses = search(site, usual).houses
+  expect houses.size == 2 and not houses[0].ring.beats(houses[1].ring)
+  expect houses[0].holes[0].id == "0"
 }

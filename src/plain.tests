@@ -1,0 +1,78 @@
+// The search as it's defined: one proposal after another, each tested against one hole after
+// another, and every ring rated. The real search has to give exactly these answers.
+import random
+import ./fit { Shape }
+import ./geometry { Circle, Point }
+import ./grid { Grid }
+import ./helpers { is_plainly_on_rim, plain_count }
+import ./house
+import ./rating { Ring }
+import ./search { Findings, Settings }
+import ./site { Site }
+
+pub fn search(site: Site, settings: Settings) -> Findings {
+  shape = Shape { ..settings.shape, tolerance: settings.shape.tolerance - Int(site.is_rounded) }
+  points = site.holes.map(hole => hole.position)
+  grid = Grid(points, shape.max_radius)
+  (even_share, left_over) =
+    (settings.proposals / max(points.size, 1), settings.proposals % max(points.size, 1))
+  var shares = List.filled_by(points.size, index => even_share + Int(index < left_over))
+  var dealer = random.stream(settings.seed, 0)
+  dealer.shuffle(edit shares)
+
+  var refined = Set<Circle>(), circles_counted = 0
+  for anchor, origin in points {
+    if shares[anchor] == 0 { continue }
+    nearby = neighbors(points, origin, shape)
+    var rng = random.stream(settings.seed, anchor + 1)
+    for _ in 0..shares[anchor] {
+      circle = propose(origin, nearby, shape, edit rng) else continue
+      circles_counted += 1
+      if is_promising(plain_count(nearby, circle, shape.tolerance), circle, nearby.size, shape) {
+        refined.add(refine(circle, nearby, shape))
+      }
+    }
+  }
+
+  rings: List<Ring> = refined.filter_map(circle => rating.rate(grid, circle, shape.tolerance))
+  large = rings.filter(ring => ring.count >= settings.min_holes)
+  Findings {
+    houses: house.choose(large, site.holes, grid, shape.tolerance, settings.top),
+    circles_counted,
+  }
+}
+
+fn reach(shape: Shape) -> Int { 2 * (shape.max_radius + shape.tolerance) + 2 }
+
+// The holes that a proposal draws from. Their order decides which ones a seed picks.
+pub fn neighbors(points: [Point], origin: Point, shape: Shape) -> List<Point> {
+  points
+    .filter(point => origin.squared_distance(point) <= reach(shape).pow(2))
+    .sorted_by(point => (point.x.floor_div(shape.max_radius), point.y.floor_div(shape.max_radius)))
+}
+
+pub fn propose(origin: Point, nearby: [Point], shape: Shape, edit rng: random.Rng) -> Circle? {
+  if nearby.size < 3 { return none }
+  for _ in 0..64 {
+    (second, third) = (nearby[rng.below(nearby.size)], nearby[rng.below(nearby.size)])
+    if shape.circle_through(origin, second, third) is some(circle) { return circle }
+  }
+
+  none
+}
+
+pub fn is_promising(count: Int, circle: Circle, holes_nearby: Int, shape: Shape) -> Bool {
+  rim_area = 4.0 * F64(circle.radius) * (F64(shape.tolerance) + 0.5)
+  expected = F64(holes_nearby - 3) * rim_area / F64(reach(shape)).powi(2)
+  F64(count - 3) > expected + 2.0 * expected.sqrt()
+}
+
+pub fn refine(proposal: Circle, nearby: [Point], shape: Shape) -> Circle {
+  var circle = proposal
+  for _ in 0..6 {
+    support = nearby.filter(point => is_plainly_on_rim(point, circle, shape.tolerance))
+    circle = shape.best_fit(support) else break
+  }
+
+  circle
+}
