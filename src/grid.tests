@@ -2,7 +2,7 @@
 type Near = Int where -12 <= it <= 12
 type Short = Int where 1 <= it <= 13
 
-test "a lookup finds just the points that a scan of them all does" (
+test "a lookup finds just the points that a scan of them all does, in grid order" (
   places: List<(Near, Near)>,
   x: Near,
   y: Near,
@@ -15,7 +15,8 @@ test "a lookup finds just the points that a scan of them all does" (
     if (place.0 - x).pow(2) + (place.1 - y).pow(2) <= reach.pow(2) { expected.push(index) }
   }
 
-  expect grid.indexes_within(Point { x, y }, reach).sorted() == expected
+  expected.sort_by(i => (places[i].0.floor_div(cell_size), places[i].1.floor_div(cell_size)))
+  expect grid.indexes_within(Point { x, y }, reach) == expected
 }
 
 test "a lookup works in the corner of the map" {

@@ -2,7 +2,7 @@
 import parallel
 import random
 import ./fit { Shape }
-import ./geometry { Circle }
+import ./geometry { Circle, Point }
 import ./grid { Grid }
 import ./house { House }
 import ./patch { Patch }
@@ -42,7 +42,7 @@ pub fn search(site: Site, settings: Settings) -> Findings {
   shares = share_out(settings.proposals, site.holes.size, settings.seed)
   harvests = parallel.filled_by(shares.size, anchor => {
     var rng = random.stream(settings.seed, anchor + 1)
-    search_around(grid, anchor, shares[anchor], shape, edit rng)
+    search_around(grid, site.holes[anchor].position, shares[anchor], shape, edit rng)
   })
 
   rings =
@@ -63,7 +63,7 @@ fn share_out(proposals: Int, holes: Size, seed: u64) -> List<Int> {
 
 fn search_around(
   grid: Grid,
-  anchor: Size,
+  anchor: Point,
   proposals: Int,
   shape: Shape,
   edit rng: random.Rng,
@@ -87,8 +87,8 @@ fn search_around(
 
 // The patch holds the whole rim of any circle that's proposed through the anchor. Such a center is
 // at most a radius and a tolerance from the anchor, and two millimeters more after rounding.
-fn patch_for(grid: Grid, anchor: Size, shape: Shape) -> Patch {
-  Patch.around(grid, grid.points[anchor], 2 * (shape.max_radius + shape.tolerance) + 2)
+fn patch_for(grid: Grid, anchor: Point, shape: Shape) -> Patch {
+  Patch.around(grid, anchor, 2 * (shape.max_radius + shape.tolerance) + 2)
 }
 
 // Draws a circle through the patch's origin and two more of its holes.
