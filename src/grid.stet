@@ -28,7 +28,7 @@ pub fn Area.widened(self, margin: Int) -> Area {
 pub type Grid {
   pub readonly points: List<Point>,  // in grid order
   pub readonly indexes: List<Size>,  // where each of them was in the list that was given
-  cell_size: CellSize,
+  pub readonly cell_size: CellSize,
   columns: Map<Int, (Size, Size)>,  // where each column's points start and end
 }
 

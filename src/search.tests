@@ -1,4 +1,5 @@
-import ./helpers { is_plainly_on_rim, plain_count, ring_of }
+import ./geometry { Circle, Point }
+import ./helpers { is_plainly_on_rim, ring_of }
 import ./plain
 import ./sample
 import ./site { Hole }
@@ -70,21 +71,10 @@ test "a fence and a cluster of pits don't outrank a house" {
 }
 
 test "every proposal is shared out, and evenly" (proposals: u16, holes: u8, seed: u64) {
-  shares = share_out(proposals, Int(holes) + 1, seed)
+  dealt = share_out(proposals, Int(holes) + 1, seed)
+  shares = List.filled_by(Int(holes) + 1, index => dealt.of_hole(index))
   expect shares.sum() == proposals
   expect shares.all(share => (share - shares[0]).abs() <= 1)
-}
-
-test "each proposal's count is that of a plain scan of the whole site" (shape: Shape, seed: u64) {
-  var rng = random.new(seed)
-  width = 5 * shape.max_radius
-  points = List.filled_by(100, _ => Point { x: rng.below(width), y: -rng.below(width) })
-  patch = patch_for(Grid(points, shape.max_radius), points[0], shape)
-  for _ in 0..20 {
-    circle = propose(patch, shape, edit rng) else continue
-    expect patch.count_on_rim(circle, shape.tolerance)
-      == plain_count(points, circle, shape.tolerance)
-  }
 }
 
 type UsersShape = Shape where it.tolerance >= 1

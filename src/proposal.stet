@@ -1,0 +1,75 @@
+// What happens to one proposal: it's drawn, its holes are counted, and it may be refitted.
+import random
+import ./fit { Shape }
+import ./geometry { Circle, Point }
+import ./grid { Grid }
+import ./patch { Patch }
+import ./rating { free_holes }
+
+// A proposal is given up after this many triples that are too straight or of the wrong size.
+const max_draws = 64
+
+// Refitting could swing between two circles forever, so it stops after this many rounds.
+const max_refits = 6
+
+// A hole that proposals are drawn through. Each has a random stream of its own, so the answer
+// doesn't depend on how the work is split among the cores.
+pub data Anchor { index: Size, position: Point, proposals: Int }
+
+pub fn Anchor.stream(self, seed: u64) -> random.Rng { random.stream(seed, @index + 1) }
+
+// Makes an anchor's proposals one by one. Returns the circles that the promising ones settle on,
+// and how many proposals weren't given up.
+pub fn try_each(grid: Grid, anchor: Anchor, shape: Shape, seed: u64) -> (List<Circle>, Int) {
+  patch = patch_for(grid, anchor.position, shape)
+  var rng = anchor.stream(seed), promising = Set<Circle>(), circles_counted = 0
+  for _ in 0..anchor.proposals {
+    circle = propose(patch, shape, edit rng) else continue
+    count = patch.count_on_rim(circle, shape.tolerance)
+    circles_counted += 1
+    if is_promising(count, circle, patch, shape) { promising.add(circle) }
+  }
+
+  (Set.of(promising.map(circle => refine(circle, patch, shape))).keys(), circles_counted)
+}
+
+// The patch holds the whole rim of any circle that's proposed through the anchor. Such a center is
+// at most a radius and a tolerance from the anchor, and two millimeters more after rounding.
+fn patch_for(grid: Grid, anchor: Point, shape: Shape) -> Patch {
+  Patch.around(grid, anchor, 2 * (shape.max_radius + shape.tolerance) + 2)
+}
+
+// Draws a circle through the patch's origin and two more of its holes.
+fn propose(patch: Patch, shape: Shape, edit rng: random.Rng) -> Circle? {
+  size = patch.points.size
+  if size < 3 { return none }
+  for _ in 0..max_draws {
+    (second, third) = (patch.points[rng.below(size)], patch.points[rng.below(size)])
+    if shape.circle_through(patch.origin, second, third) is some(circle) { return circle }
+  }
+
+  none
+}
+
+// Three holes place a circle only roughly. This fits it to all the holes on its rim, which may
+// bring more of them within the tolerance, and goes on until it settles. The fit is taken even if
+// it loses a hole: holding on to strays put the centers of planted rings half as far off again.
+fn refine(proposal: Circle, patch: Patch, shape: Shape) -> Circle {
+  var circle = proposal
+  for _ in 0..max_refits {
+    support = patch.points.filter(point => circle.has_on_rim(point, shape.tolerance))
+    fitted = shape.best_fit(support) else break
+    if fitted == circle { break }
+    circle = fitted
+  }
+
+  circle
+}
+
+// Refitting and scoring a circle cost far more than counting its holes. So they're kept for a count
+// that's two standard deviations above what the patch's clutter would put on a rim of that size.
+fn is_promising(count: Int, circle: Circle, patch: Patch, shape: Shape) -> Bool {
+  rim_area = 4.0 * F64(circle.radius) * (F64(shape.tolerance) + 0.5)  // Both areas leave out pi.
+  expected = F64(patch.points.size - free_holes) * rim_area / F64(patch.reach).powi(2)
+  F64(count - free_holes) > expected + 2.0 * expected.sqrt()
+}
