@@ -16,6 +16,10 @@ pub fn Area.at(point: Point) -> Area {
   Area { west: point.x, east: point.x, south: point.y, north: point.y }
 }
 
+pub fn Area.has(self, point: Point) -> Bool {
+  @west <= point.x <= @east and @south <= point.y <= @north
+}
+
 pub fn Area.widened(self, margin: Int) -> Area {
   Area {
     west: @west - margin,

@@ -1,0 +1,134 @@
+// Picks random pairs of holes for eight anchors at once. Each lane runs its anchor's own stream of
+// `random.Rng`, which is xoshiro256**, and picks just what `Rng.below` would.
+import random
+import ./rows { Pair }
+
+pub const streams = 8
+
+// How many pairs each stream picks at a time.
+pub const batch = 128
+
+pub data Picks { seconds: [Pair; batch], thirds: [Pair; batch] }
+
+type Words = [u64; streams]
+type State = [Words; 4]
+
+pub type Picker {
+  pub readonly picks: [Picks; streams],
+  state: State,
+  sizes: [u32; streams],  // how many holes each stream picks from
+  holes: List<Pair>,      // those holes, in a part of `stride` for each stream
+  stride: Size,
+  places: [[u32; 2 * streams]; 2 * batch],
+}
+
+pub fn Picker.new(room: Size) -> Picker {
+  require streams * (room + 1) < 1 << 32
+
+  Picker {
+    picks: [Picks { seconds: [0; batch], thirds: [0; batch] }; streams],
+    state: [[0; streams]; 4],
+    sizes: [0; streams],
+    holes: List.filled(streams * (room + 1), 0),
+    stride: room + 1,
+    places: [[0; 2 * streams]; 2 * batch],
+  }
+}
+
+// Sets a stream to pick from the holes that `gather` writes. Returns their number, as it does.
+pub inline fn Picker.start(
+  edit self,
+  stream: Size,
+  rng: random.Rng,
+  gather: fn(edit [Pair]) -> Size,
+) -> Size {
+  size = gather(edit @holes.chunk(stream, @stride))
+  @sizes[stream] = u32(size)
+  @set_state(stream, rng)
+  size
+}
+
+fn Picker.set_state(edit self, stream: Size, rng: random.Rng) {
+  (@state[0][stream], @state[1][stream], @state[2][stream], @state[3][stream]) = rng.stand_in()
+}
+
+// Replaces `picks` with each stream's next batch.
+pub fn Picker.pick(edit self) {
+  before = copy @state
+  fractions = pick_all(edit @state, @sizes, @holes, @stride, edit @places, edit @picks)
+  for stream in 0..streams {
+    if fractions[stream] <= @sizes[stream] and @sizes[stream] > 0 { @pick_plainly(stream, before) }
+  }
+}
+
+fn Picker.pick_plainly(edit self, stream: Size, state: State) {
+  var rng = random.Rng.from_stand_in(
+    (state[0][stream], state[1][stream], state[2][stream], state[3][stream])
+  ) else panic("it was a generator's state")
+  holes = @holes.chunk(stream, @stride)[..Int(@sizes[stream])]
+  for draw in 0..batch {
+    @picks[stream].seconds[draw] = holes[rng.below(holes.size)]
+    @picks[stream].thirds[draw] = holes[rng.below(holes.size)]
+  }
+
+  @set_state(stream, rng)
+}
+
+// The holes are looked up this many draws behind the generator, so that the processor has vector
+// and scalar work to do side by side.
+const lag = 4
+
+// `below` takes the whole part of size * bits / 2^64, and draws again if the fraction is tiny. This
+// multiplies only the top half of the bits, and adds the most that the other half could. That's the
+// same pick unless the fraction's 32 bits are at most `size`, so it returns each stream's least.
+simd fn pick_all(
+  edit state: State,
+  sizes: [u32; streams],
+  holes: [Pair],
+  stride: Size,
+  edit places: [[u32; 2 * streams]; 2 * batch],
+  edit picks: [Picks; streams],
+) -> [u32; streams] {
+  var words = state, starts = [u64(0); streams], least = [u32.max_value(); 2 * streams]
+  for k in 0..streams { starts[k] = (u64(k * stride) << 32) | sizes[k] }
+
+  for draw in 0..batch + lag {
+    if draw < batch {
+      for half in 0..2 {
+        bits = next(edit words)
+        var scaled = [u64(0); streams], row = [u32(0); 2 * streams]
+        for k in 0..streams { scaled[k] = (bits[k] >> 32) *% u64(sizes[k]) +% starts[k] }
+        for k in 0..2 * streams { row[k] = u32.wrap(scaled[k / 2] >> (32 * (k % 2))) }
+        for k in 0..2 * streams { least[k] = min(least[k], row[k]) }
+        places[2 * draw + half] = row
+      }
+    }
+
+    if draw >= lag {
+      done = draw - lag
+      for k in 0..streams {
+        picks[k].seconds[done] = holes[Int(places[2 * done][2 * k + 1])]
+        picks[k].thirds[done] = holes[Int(places[2 * done + 1][2 * k + 1])]
+      }
+    }
+  }
+
+  state = words
+  var fractions = [u32(0); streams]
+  for k in 0..streams { fractions[k] = least[2 * k] }
+  fractions
+}
+
+inline fn next(edit state: State) -> Words {
+  var bits = [u64(0); streams]
+  for k in 0..streams {
+    (a, b, c, d) = (state[0][k], state[1][k], state[2][k], state[3][k])
+    bits[k] = (b *% 5).rotate_left(7) *% 9
+    state[0][k] = a ^ d ^ b
+    state[1][k] = b ^ c ^ a
+    state[2][k] = c ^ a ^ (b <<% 17)
+    state[3][k] = (d ^ b).rotate_left(45)
+  }
+
+  bits
+}

@@ -1,0 +1,48 @@
+// What the vector code shares. A row is sixteen 32-bit numbers, which is one vector with AVX-512.
+
+pub const lanes = 16
+
+// An x and a y in 16 bits each, so that one instruction finds the squared lengths of a whole row.
+// They wrap around, so the difference of two pairs is right if the points are within `max_apart`.
+pub type Pair = u32
+
+pub const max_apart = 32_767
+
+pub inline fn pair(x: i32, y: i32) -> Pair { (u32.wrap(x) & 0xffff) | (u32.wrap(y) <<% 16) }
+pub inline fn x_of(point: Pair) -> i16 { i16.wrap(point) }
+pub inline fn y_of(point: Pair) -> i16 { i16.wrap(point >> 16) }
+
+pub inline fn dot(a: Pair, b: Pair) -> i32 {
+  i32(x_of(a)) * i32(x_of(b)) +% i32(y_of(a)) * i32(y_of(b))
+}
+
+pub inline fn row_at<T: Plain>(items: [T], at: Int) -> [T; lanes] {
+  part = items[at..at + lanes]
+  var row = [part[0]; lanes]
+  for k in 0..lanes { row[k] = part[k] }
+  row
+}
+
+// For each mask of eight bits, the positions of those that are set.
+const set_bits: List<[u8; 8]> = List.filled_by(256, mask => {
+  var positions = [u8(0); 8], count = 0
+  for k in 0..8 {
+    if (mask >> k) & 1 == 1 {
+      positions[count] = u8(k)
+      count += 1
+    }
+  }
+
+  positions
+})
+
+// Copies those of eight items whose bits are set to the start of `to`, and junk to the rest of it.
+pub inline fn copy_chosen(from: [u32], chosen: u8, edit to: [u32]) {
+  require from.size == 8, to.size == 8
+
+  positions = set_bits[Int(chosen)]
+  var items = [u32(0); 8], packed = [u32(0); 8]
+  for k in 0..8 { items[k] = from[k] }
+  for k in 0..8 { packed[k] = items[Int(positions[k] & 7)] }
+  to.copy_from(packed)
+}

@@ -1,0 +1,11 @@
+test "a pair keeps its x and y" (x: i16, y: i16) {
+  expect x_of(pair(x, y)) == x and y_of(pair(x, y)) == y
+}
+
+test "the chosen items are copied in order" {
+  chosen = u8(each(0..256))
+  items = List.filled_by(8, k => u32(k))
+  var to = [u32(9); 8]
+  copy_chosen(items, chosen, edit to)
+  expect to[..chosen.count_ones()] == items.filter(k => (chosen >> Int(k)) & 1 == 1)
+}
