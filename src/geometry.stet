@@ -1,7 +1,9 @@
 // Points and circles in whole millimeters, so that "within the tolerance" has one exact answer.
 
 // A million kilometers each way, which holds any map grid.
-pub type Coordinate = Int where -1_000_000_000_000 <= it <= 1_000_000_000_000
+pub const map_edge = 1_000_000_000_000
+
+pub type Coordinate = Int where -map_edge <= it <= map_edge
 
 // These two limits keep a rim's squared distances within 32 bits, for the vector code.
 pub const max_radius = 40_000

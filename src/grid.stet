@@ -16,6 +16,15 @@ pub fn Area.at(point: Point) -> Area {
   Area { west: point.x, east: point.x, south: point.y, north: point.y }
 }
 
+pub fn Area.with_point(self, point: Point) -> Area {
+  Area {
+    west: min(@west, point.x),
+    east: max(@east, point.x),
+    south: min(@south, point.y),
+    north: max(@north, point.y),
+  }
+}
+
 pub fn Area.has(self, point: Point) -> Bool {
   @west <= point.x <= @east and @south <= point.y <= @north
 }

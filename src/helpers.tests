@@ -1,5 +1,7 @@
 // What several modules' tests share.
 import math { tau }
+import random
+import ./fit { Shape }
 import ./geometry { Circle, Point }
 
 // The plain version of the rim test. It calls nothing of the program's.
@@ -25,4 +27,13 @@ pub fn ring_of(count: Size, circle: Circle) -> List<Point> {
     dy = (F64(circle.radius) * angle.cos()).round().to_int() else panic("it's small")
     Point { x: circle.center.x + dx, y: circle.center.y + dy }
   })
+}
+
+// Makes up a shape that's small enough for 16-bit lanes. Most are the size of real houses.
+pub fn any_small_shape(edit rng: random.Rng) -> Shape {
+  outer = rng.choice([rng.between(2, 30), rng.between(2000, 9000), rng.between(2, 16_382), 16_382])
+    else panic("there are choices")
+  tolerance = rng.between(0, if rng.chance(0.2) { min((outer - 1) / 2, 5000) } else { outer / 25 })
+  max_radius = outer - tolerance
+  Shape { min_radius: rng.between(tolerance + 1, max_radius), max_radius, tolerance }
 }

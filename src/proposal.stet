@@ -7,7 +7,7 @@ import ./patch { Patch }
 import ./rating { free_holes }
 
 // A proposal is given up after this many triples that are too straight or of the wrong size.
-const max_draws = 64
+pub const max_draws = 64
 
 // Refitting could swing between two circles forever, so it stops after this many rounds.
 const max_refits = 6
@@ -27,7 +27,7 @@ pub fn try_each(grid: Grid, anchor: Anchor, shape: Shape, seed: u64) -> (List<Ci
     circle = propose(patch, shape, edit rng) else continue
     count = patch.count_on_rim(circle, shape.tolerance)
     circles_counted += 1
-    if is_promising(count, circle, patch, shape) { promising.add(circle) }
+    if is_promising(count, circle.radius, patch.points.size, shape) { promising.add(circle) }
   }
 
   (Set.of(promising.map(circle => refine(circle, patch, shape))).keys(), circles_counted)
@@ -35,8 +35,10 @@ pub fn try_each(grid: Grid, anchor: Anchor, shape: Shape, seed: u64) -> (List<Ci
 
 // The patch holds the whole rim of any circle that's proposed through the anchor. Such a center is
 // at most a radius and a tolerance from the anchor, and two millimeters more after rounding.
-fn patch_for(grid: Grid, anchor: Point, shape: Shape) -> Patch {
-  Patch.around(grid, anchor, 2 * (shape.max_radius + shape.tolerance) + 2)
+pub fn reach(shape: Shape) -> Int { 2 * (shape.max_radius + shape.tolerance) + 2 }
+
+pub fn patch_for(grid: Grid, anchor: Point, shape: Shape) -> Patch {
+  Patch.around(grid, anchor, reach(shape))
 }
 
 // Draws a circle through the patch's origin and two more of its holes.
@@ -54,7 +56,7 @@ fn propose(patch: Patch, shape: Shape, edit rng: random.Rng) -> Circle? {
 // Three holes place a circle only roughly. This fits it to all the holes on its rim, which may
 // bring more of them within the tolerance, and goes on until it settles. The fit is taken even if
 // it loses a hole: holding on to strays put the centers of planted rings half as far off again.
-fn refine(proposal: Circle, patch: Patch, shape: Shape) -> Circle {
+pub fn refine(proposal: Circle, patch: Patch, shape: Shape) -> Circle {
   var circle = proposal
   for _ in 0..max_refits {
     support = patch.points.filter(point => circle.has_on_rim(point, shape.tolerance))
@@ -68,8 +70,8 @@ fn refine(proposal: Circle, patch: Patch, shape: Shape) -> Circle {
 
 // Refitting and scoring a circle cost far more than counting its holes. So they're kept for a count
 // that's two standard deviations above what the patch's clutter would put on a rim of that size.
-fn is_promising(count: Int, circle: Circle, patch: Patch, shape: Shape) -> Bool {
-  rim_area = 4.0 * F64(circle.radius) * (F64(shape.tolerance) + 0.5)  // Both areas leave out pi.
-  expected = F64(patch.points.size - free_holes) * rim_area / F64(patch.reach).powi(2)
+pub fn is_promising(count: Int, radius: Int, holes_nearby: Size, shape: Shape) -> Bool {
+  rim_area = 4.0 * F64(radius) * (F64(shape.tolerance) + 0.5)  // Both areas leave out pi.
+  expected = F64(holes_nearby - free_holes) * rim_area / F64(reach(shape)).powi(2)
   F64(count - free_holes) > expected + 2.0 * expected.sqrt()
 }

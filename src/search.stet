@@ -3,8 +3,9 @@ import parallel
 import random
 import ./fit { Shape }
 import ./grid { Grid }
+import ./harvest
 import ./house { House }
-import ./leads { Lead, Turn }
+import ./leads
 import ./plots
 import ./proposal { Anchor }
 import ./site { Site }
@@ -19,8 +20,6 @@ pub data Findings {
   circles_counted: Int,  // the proposals that weren't given up
 }
 
-data Harvest { leads: List<Lead> = [], circles_counted: Int = 0 }
-
 pub fn search(site: Site, settings: Settings) -> Findings {
   claim every house in result.houses {
     house.tolerance == settings.shape.tolerance - Int(site.is_rounded)
@@ -33,15 +32,15 @@ pub fn search(site: Site, settings: Settings) -> Findings {
 
   shares = share_out(settings.proposals, site.holes.size, settings.seed)
   harvests = parallel.map(plots.divide(grid), plot => {
-    search_plot(grid, anchors_of(plot, grid, shares), shape, settings.seed)
+    harvest.of_plot(grid, anchors_of(plot, grid, shares), shape, settings.seed)
   })
 
-  found = harvests.flat_map(harvest => harvest.leads)
+  found = harvests.flat_map(each => each.leads)
   Findings {
     houses: leads.best_houses(
       found, site.holes, grid, shape.tolerance, settings.min_holes, settings.top,
     ),
-    circles_counted: harvests.sum(harvest => harvest.circles_counted),
+    circles_counted: harvests.sum(each => each.circles_counted),
   }
 }
 
@@ -70,17 +69,4 @@ fn anchors_of(plot: [Size], grid: Grid, shares: Shares) -> List<Anchor> {
 
   anchors.retain(anchor => anchor.proposals > 0)
   anchors
-}
-
-fn search_plot(grid: Grid, anchors: [Anchor], shape: Shape, seed: u64) -> Harvest {
-  var harvest = Harvest {}
-  for anchor in anchors {
-    (circles, circles_counted) = proposal.try_each(grid, anchor, shape, seed)
-    harvest.circles_counted += circles_counted
-    for step, circle in circles {
-      harvest.leads.push(Lead { circle, turn: Turn { anchor: anchor.index, step } })
-    }
-  }
-
-  harvest
 }

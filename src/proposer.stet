@@ -1,0 +1,126 @@
+// Makes a plot's proposals in batches. They're the ones that `proposal.try_each` would make.
+import ./fit { Shape }
+import ./ground { Ground }
+import ./picker { Picker, Picks, batch, streams }
+import ./proposal { Anchor, max_draws }
+import ./rows { Pair, copy_chosen, lanes }
+import ./triples { Circles, Sieve, no_circles }
+
+// An anchor's triples are saved up until there are this many.
+const enough = 512
+const room = enough + batch + lanes
+
+pub const most_rows = room / lanes
+
+// An anchor whose proposals are being made.
+type Progress {
+  anchor: Anchor,
+  holes_nearby: Size,
+  proposals_left: Int,
+  misses: Int,  // the draws that the current proposal has had
+  size: Size,   // how many triples are saved up
+  seconds: [Pair; room],
+  thirds: [Pair; room],
+}
+
+// Some of an anchor's proposals, in order. The last row may have spare lanes, which hold copies.
+pub data Batch { anchor: Anchor, holes_nearby: Size, size: Size, circles: [Circles] }
+
+pub inline fn each_batch(
+  ground: Ground,
+  anchors: [Anchor],
+  shape: Shape,
+  seed: u64,
+  visit: fn(Batch),
+) {
+  sieve = Sieve(shape)
+  var picker = Picker(ground.size + lanes), waiting = anchors, circles = [no_circles; most_rows]
+  var active = List.filled(streams, Progress.idle(anchors[0]))
+  loop {
+    for stream, edit progress in active {
+      while progress.proposals_left == 0 and waiting.first() is some(anchor) {
+        waiting = waiting[1..]
+        (x, y) = ground.local(anchor.position)
+        progress.start(anchor, picker.start(stream, anchor.stream(seed), (edit holes) => {
+          ground.gather(x, y, i32(proposal.reach(shape)), edit holes)
+        }))
+      }
+    }
+
+    if active.all(progress => progress.proposals_left == 0) { break }
+    picker.pick()
+    for stream, edit progress in active {
+      progress.save(picker.picks[stream], sieve)
+      if progress.size >= enough or (progress.size > 0 and progress.proposals_left == 0) {
+        progress.draw(ground, shape, edit circles)
+        drawn = circles[..progress.size.ceil_div(lanes)]
+        visit(Batch {
+          anchor: progress.anchor,
+          holes_nearby: progress.holes_nearby,
+          size: progress.size,
+          circles: drawn,
+        })
+
+        progress.size = 0
+      }
+    }
+  }
+}
+
+fn Progress.idle(anchor: Anchor) -> Progress {
+  Progress {
+    anchor,
+    holes_nearby: 0,
+    proposals_left: 0,
+    misses: 0,
+    size: 0,
+    seconds: [0; room],
+    thirds: [0; room],
+  }
+}
+
+fn Progress.start(edit self, anchor: Anchor, holes_nearby: Size) {
+  @anchor = anchor
+  @holes_nearby = holes_nearby
+  @proposals_left = if holes_nearby < 3 { 0 } else { anchor.proposals }
+  @misses = 0
+}
+
+// Saves the triples that have circles, until the anchor runs out of proposals.
+simd fn Progress.save(edit self, picks: Picks, sieve: Sieve) {
+  for start in 0..batch by max_draws {
+    if @proposals_left == 0 { return }
+
+    (seconds, thirds) = (picks.seconds[start..start + 64], picks.thirds[start..start + 64])
+    passed = sieve.sift(@anchor.position, seconds, thirds)
+    var end = @size
+    for at in 0..64 by 8 {
+      chosen = u8.wrap(passed >> at)
+      copy_chosen(seconds[at..at + 8], chosen, edit @seconds[end..end + 8])
+      copy_chosen(thirds[at..at + 8], chosen, edit @thirds[end..end + 8])
+      end += chosen.count_ones()
+    }
+
+    // The mask is as long as a proposal's draws, so only the one that began before it, or with it,
+    // can be given up here.
+    if @misses + passed.trailing_zeros() >= max_draws { @proposals_left -= 1 }
+    if passed != 0 { @misses = passed.leading_zeros() }
+    made = min(end - @size, @proposals_left)
+    @proposals_left -= made
+    @size += made
+  }
+}
+
+fn Progress.draw(edit self, ground: Ground, shape: Shape, edit circles: [Circles]) {
+  end = @size.round_up(lanes)
+  @seconds[@size..end].fill(@seconds[0])
+  @thirds[@size..end].fill(@thirds[0])
+  triples.draw_circles(
+    shape,
+    ground.corner,
+    @anchor.position,
+    @seconds,
+    @thirds,
+    edit circles[..end / lanes],
+  )
+}

@@ -1,0 +1,65 @@
+import math { tau }
+import random
+import ./helpers { any_small_shape }
+import ./rows { pair }
+
+fn expect_plain_circles(shape: Shape, anchor: Point, seconds: [Pair], thirds: [Pair]) {
+  passed = Sieve(shape).sift(anchor, seconds, thirds)
+  var drawn = [no_circles; 4]
+  draw_circles(shape, anchor, anchor, seconds, thirds, edit drawn)
+  for k in 0..64 {
+    plain = shape.circle_through(anchor, point_at(anchor, seconds[k]), point_at(anchor, thirds[k]))
+    expect ((passed >> k) & 1 == 1) == (plain is not none)
+    if plain is some(circle) { expect drawn[k / lanes].circle(k % lanes, anchor) == circle }
+  }
+}
+
+fn any_anchor(edit rng: random.Rng) -> Point {
+  far = rng.choice([0, 10_000, 999_000_000_000]) else 0
+  Point { x: rng.between(-far, far), y: rng.between(-far, far) }
+}
+
+test "random triples give the circles that they do one at a time" (seed: u64) {
+  var rng = random.new(seed)
+  shape = any_small_shape(edit rng)
+
+  // On a lattice, centers fall on half millimeters, and holes line up or repeat.
+  step = if rng.chance(0.5) { 1 } else { max(shape.max_radius / 5, 1) }
+  most = 7 * (shape.max_radius + shape.tolerance) / 5 / step
+  picks = List.filled_by(128, _ => {
+    pair(i32(step * rng.between(-most, most)), i32(step * rng.between(-most, most)))
+  })
+
+  expect_plain_circles(shape, any_anchor(edit rng), picks[..64], picks[64..])
+}
+
+test "so do triples whose circles are only just too large or too small" (seed: u64) {
+  var rng = random.new(seed)
+  shape = any_small_shape(edit rng)
+  radius = each(
+    F64(shape.max_radius + shape.tolerance) + 0.5,
+    F64(shape.min_radius - shape.tolerance) - 0.5,
+  )
+
+  picks = List.filled_by(128, _ => {
+    angle = rng.float() * tau
+    x = (radius * (0.6 + angle.cos())).round().to_int() else panic("it's small")
+    y = (radius * (0.8 + angle.sin())).round().to_int() else panic("it's small")
+    pair(i32(x), i32(y))
+  })
+
+  expect_plain_circles(shape, any_anchor(edit rng), picks[..64], picks[64..])
+}
+
+test "so does a triple that's exactly at a limit" {
+  (b, c) = each(
+    (pair(2000, 0), pair(1000, 150)),  // nearly straight
+    (pair(2000, 0), pair(1000, 151)),
+    (pair(15_301, 0), pair(0, 200)),
+    (pair(7201, 0), pair(0, 13_500)),
+    (pair(4699, 0), pair(0, 160)),
+  )
+
+  usual = Shape { min_radius: 2500, max_radius: 7500, tolerance: 150 }
+  expect_plain_circles(usual, Point { x: -4000, y: 9 }, [b; 64], [c; 64])
+}
