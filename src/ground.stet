@@ -41,6 +41,13 @@ pub fn Ground.local(self, point: Point) -> (Local, Local) {
   (Local(point.x - @corner.x), Local(point.y - @corner.y))
 }
 
+// Returns the holes per square millimeter, as if they were spread over at least `side` each way.
+pub fn Ground.density(self, side: Int) -> F64 {
+  F64(@size) / F64(max(spread(@xs[..@size]), side)) / F64(max(spread(@ys[..@size]), side))
+}
+
+fn spread(coordinates: [Local]) -> Int { (coordinates.max() else 0) - (coordinates.min() else 0) }
+
 // Returns a range of the holes that has all those from `west` to `east`.
 fn Ground.between(self, west: Int, east: Int) -> (Size, Size) {
   start = (@corner.x + west).floor_div(@cell_size) * @cell_size - @corner.x

@@ -1,13 +1,16 @@
 // Searches one plot: in batches if it can, and otherwise a proposal at a time. The answer is the
 // same.
+import masks
+import ./atlas { Atlas, no_rims }
 import ./fit { Shape }
 import ./geometry { Point, map_edge }
 import ./grid { Area, Grid }
-import ./ground { Ground }
+import ./ground { Ground, Local }
 import ./leads { Lead, Turn }
 import ./proposal { Anchor }
-import ./proposer
-import ./rows { lanes, max_apart }
+import ./proposer { Batch, most_rows }
+import ./rating { free_holes }
+import ./rows { copy_chosen, lanes, max_apart }
 
 // Setting up the batches takes about as long as this many proposals would without them.
 const fewest_for_batches = 100
@@ -49,22 +52,73 @@ fn one_by_one(grid: Grid, anchors: [Anchor], shape: Shape, seed: u64) -> Harvest
 }
 
 fn in_batches(grid: Grid, anchors: [Anchor], area: Area, shape: Shape, seed: u64) -> Harvest {
-  corner = Point { x: area.west, y: area.south }
-  ground = Ground(grid, corner, area.widened(proposal.reach(shape)))
-  var harvest = Harvest {}
-  proposer.each_batch(ground, anchors, shape, seed, batch => {
-    patch = proposal.patch_for(grid, batch.anchor.position, shape)
-    for i in 0..batch.size {
-      circle = batch.circles[i / lanes].circle(i % lanes, corner)
-      count = patch.count_on_rim(circle, shape.tolerance)
-      if proposal.is_promising(count, circle.radius, batch.holes_nearby, shape) {
-        turn = Turn { anchor: batch.anchor.index, step: harvest.leads.size }
-        harvest.leads.push(Lead { circle: proposal.refine(circle, patch, shape), turn })
-      }
-    }
+  centers = area.widened(proposal.reach(shape) / 2 + 1)
+  corner = Point { x: centers.west, y: centers.south }
+  (width, height) = (Local(centers.east - corner.x), Local(centers.north - corner.y))
+  ground = Ground(grid, corner, centers.widened(atlas.margin(shape)))
+  proposals = anchors.sum(anchor => anchor.proposals)
+  cell_size = atlas.best_cell_size(ground, width, height, shape, proposals)
+  windows = Atlas(ground, width, height, shape, cell_size)
 
+  var harvest = Harvest {}
+  var rims = [no_rims; most_rows]
+  var counts = [[i32(0); lanes]; most_rows]
+  var chosen = [u32(0); most_rows * lanes + 8]
+  proposer.each_batch(ground, anchors, shape, seed, batch => {
     harvest.circles_counted += batch.size
+    windows.count(batch.circles, edit rims[..batch.circles.size], edit counts[..batch.circles.size])
+    patch = proposal.patch_for(grid, batch.anchor.position, shape)
+    found = find_promising(batch, counts, shape, edit chosen)
+    for i in chosen[..found] {
+      circle = batch.circles[Int(i) / lanes].circle(Int(i) % lanes, corner)
+      turn = Turn { anchor: batch.anchor.index, step: harvest.leads.size }
+      harvest.leads.push(Lead { circle: proposal.refine(circle, patch, shape), turn })
+    }
   })
 
   harvest
+}
+
+// Writes the position in the batch of each promising circle, and returns their number.
+simd fn find_promising(
+  batch: Batch,
+  counts: [[i32; lanes]],
+  shape: Shape,
+  edit chosen: [u32],
+) -> Size {
+  // This expects a little less clutter than there is, so that rounding can't lose a circle.
+  per_radius = F32(0.9999 * proposal.clutter_on_rim(1, batch.holes_nearby, shape))
+  var size: Size = 0, positions = [u32(0); lanes]
+  for k in 0..lanes { positions[k] = u32(k) }
+  for row, circles in batch.circles {
+    likely = masks.bitmask_x16(k => {
+      expected = per_radius * F32(circles.radii[k])
+      excess = F32(counts[row][k] -% free_holes) - expected
+      excess * excess.abs() > 4.0 * expected
+    })
+
+    for half in 0..2 {
+      bits = u8.wrap(likely >> (8 * half))
+      copy_chosen(positions[8 * half..8 * half + 8], bits, edit chosen[size..size + 8])
+      size += bits.count_ones()
+    }
+
+    for k in 0..lanes { positions[k] +%= lanes }
+  }
+
+  var kept: Size = 0
+  for i in 0..size {
+    position = Int(chosen[i])
+    (row, lane) = (position / lanes, position % lanes)
+    is_kept = proposal.is_promising(
+      counts[row][lane],
+      batch.circles[row].radii[lane],
+      batch.holes_nearby,
+      shape,
+    )
+    chosen[kept] = chosen[i]
+    kept += Int(is_kept & (position < batch.size))
+  }
+
+  kept
 }

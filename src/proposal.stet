@@ -71,7 +71,11 @@ pub fn refine(proposal: Circle, patch: Patch, shape: Shape) -> Circle {
 // Refitting and scoring a circle cost far more than counting its holes. So they're kept for a count
 // that's two standard deviations above what the patch's clutter would put on a rim of that size.
 pub fn is_promising(count: Int, radius: Int, holes_nearby: Size, shape: Shape) -> Bool {
-  rim_area = 4.0 * F64(radius) * (F64(shape.tolerance) + 0.5)  // Both areas leave out pi.
-  expected = F64(holes_nearby - free_holes) * rim_area / F64(reach(shape)).powi(2)
+  expected = clutter_on_rim(radius, holes_nearby, shape)
   F64(count - free_holes) > expected + 2.0 * expected.sqrt()
+}
+
+pub fn clutter_on_rim(radius: Int, holes_nearby: Size, shape: Shape) -> F64 {
+  rim_area = 4.0 * F64(radius) * (F64(shape.tolerance) + 0.5)  // Both areas leave out pi.
+  F64(holes_nearby - free_holes) * rim_area / F64(reach(shape)).powi(2)
 }

@@ -16,6 +16,15 @@ pub inline fn dot(a: Pair, b: Pair) -> i32 {
   i32(x_of(a)) * i32(x_of(b)) +% i32(y_of(a)) * i32(y_of(b))
 }
 
+// Unlike `min` and `max`, these take no care over NaN, and are one instruction.
+pub inline fn lesser(a: F32, b: F32) -> F32 {
+  if a < b { a } else { b }
+}
+
+pub inline fn greater(a: F32, b: F32) -> F32 {
+  if a > b { a } else { b }
+}
+
 pub inline fn row_at<T: Plain>(items: [T], at: Int) -> [T; lanes] {
   part = items[at..at + lanes]
   var row = [part[0]; lanes]

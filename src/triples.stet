@@ -3,7 +3,7 @@
 import masks
 import ./fit { Shape }
 import ./geometry { Circle, Point }
-import ./rows { Pair, dot, lanes, row_at, x_of, y_of }
+import ./rows { Pair, dot, greater, lanes, lesser, row_at, x_of, y_of }
 
 // Twice the area of the triangle.
 inline fn cross(b: Pair, c: Pair) -> i32 { dot(b, (c.rotate_left(16) ^ 0xffff_0000) +% 0x1_0000) }
@@ -54,14 +54,6 @@ pub inline fn Sieve.sift(self, anchor: Point, seconds: [Pair], thirds: [Pair]) -
 
   if masks.bitmask_x16(k => clearest[k] < 0.0) == 0 { return passed }
   @sift_plainly(anchor, seconds, thirds)
-}
-
-inline fn lesser(a: F32, b: F32) -> F32 {
-  if a < b { a } else { b }
-}
-
-inline fn greater(a: F32, b: F32) -> F32 {
-  if a > b { a } else { b }
 }
 
 fn Sieve.sift_plainly(self, anchor: Point, seconds: [Pair], thirds: [Pair]) -> u64 {
