@@ -7,7 +7,7 @@ import masks
 import math { pi }
 import ./fit { Shape }
 import ./ground { Ground, Local }
-import ./rows { Pair, greater, lanes, lesser, pair, row_at, x_of, y_of }
+import ./rows { Pair, greater, is_between, lanes, lesser, pair, row_at, x_of, y_of }
 import ./triples { Circles }
 
 // A list is only sorted into this many bins, which cover equal areas.
@@ -140,10 +140,6 @@ pub inline fn squared_distances(holes: [Pair; lanes], center: Pair) -> [u32; lan
   squared
 }
 
-inline fn is_between(squared: u32, inner: i32, outer: i32) -> Bool {
-  squared -% u32.wrap(inner *% inner) <= u32.wrap(outer *% outer -% inner *% inner)
-}
-
 // A row of circles, made ready to test holes against.
 pub data Rims {
   centers: [Pair; lanes],
@@ -162,7 +158,14 @@ pub const no_rims = Rims {
   end_bins: [0; lanes],
 }
 
-// The circles have to be of the atlas's shape, with centers that it covers.
+// Returns a bit for each circle whose center is in one of the cells.
+pub inline fn Atlas.covers(self, circles: Circles) -> u16 {
+  masks.bitmask_x16(k => {
+    (u32.wrap(circles.xs[k]) <= u32.wrap(@width)) & (u32.wrap(circles.ys[k]) <= u32.wrap(@height))
+  })
+}
+
+// The circles have to be of the atlas's shape. A lane is junk if the atlas doesn't cover it.
 pub inline fn Atlas.rims(self, circles: Circles) -> Rims {
   layout = @layout
   cells_per_unit = 1.0 / F32(layout.cell_size)

@@ -2,7 +2,7 @@
 import masks
 import ./geometry { Point }
 import ./grid { Area, Grid }
-import ./rows { Pair, copy_chosen, dot, lanes, max_apart, pair, row_at }
+import ./rows { Pair, dot, is_between, lanes, max_apart, pair, push_chosen, row_at }
 
 // A coordinate that's measured from the ground's corner. A plot is far smaller than this.
 pub type Local = i32 where -1_000_000 <= it <= 1_000_000
@@ -55,10 +55,19 @@ fn Ground.between(self, west: Int, east: Int) -> (Size, Size) {
   (@xs[..@size].partition_point(x => x < start), @xs[..@size].partition_point(x => x < end))
 }
 
-// Writes the offset of each hole within `reach` of (x, y), in grid order, and returns their number.
-// `offsets` needs room for a row more than that.
-pub simd fn Ground.gather(self, x: Local, y: Local, reach: Reach, edit offsets: [Pair]) -> Size {
-  (start, end) = @between(x - reach, x + reach)
+// Writes the offset of each hole that's from `inner` to `outer` away from (x, y), in grid order,
+// and returns their number. `offsets` needs room for a row more than that.
+pub simd fn Ground.gather(
+  self,
+  x: Local,
+  y: Local,
+  inner: Reach,
+  outer: Reach,
+  edit offsets: [Pair],
+) -> Size {
+  require inner <= outer
+
+  (start, end) = @between(x - outer, x + outer)
   var size: Size = 0
   for at in start..end by lanes {
     (xs, ys) = (row_at(@xs, at), row_at(@ys, at))
@@ -68,12 +77,9 @@ pub simd fn Ground.gather(self, x: Local, y: Local, reach: Reach, edit offsets: 
       row[k] = pair((xs[k] - x).clamp(-32_768, max_apart), (ys[k] - y).clamp(-32_768, max_apart))
     }
 
-    within = masks.bitmask_x16(k => u32.wrap(dot(row[k], row[k])) <= u32(reach * reach))
-    for half in 0..2 {
-      chosen = u8.wrap(within >> (8 * half))
-      copy_chosen(row[8 * half..8 * half + 8], chosen, edit offsets[size..size + 8])
-      size += chosen.count_ones()
-    }
+    within = masks.bitmask_x16(k => is_between(u32.wrap(dot(row[k], row[k])), inner, outer))
+    push_chosen(row, within, edit offsets[size..])
+    size += within.count_ones()
   }
 
   size

@@ -19,7 +19,7 @@ test "the holes that are gathered are the grid's, in its order" (
   grid = Grid(points, rng.between(1000, 20_000))
   ground = Ground(grid, center, Area.at(center).widened(70_000))
   var offsets = List.filled(ground.size + lanes, Pair(0))
-  found = ground.gather(0, 0, reach, edit offsets)
+  found = ground.gather(0, 0, 0, reach, edit offsets)
   expect offsets[..found].map(p => Point { x: center.x + x_of(p), y: center.y + y_of(p) })
     == grid.points_within(center, reach)
 }

@@ -10,7 +10,8 @@ import ./leads { Lead, Turn }
 import ./proposal { Anchor }
 import ./proposer { Batch, most_rows }
 import ./rating { free_holes }
-import ./rows { copy_chosen, lanes, max_apart }
+import ./refitter { Refitter, capacity }
+import ./rows { lanes, max_apart, push_chosen }
 
 // Setting up the batches takes about as long as this many proposals would without them.
 const fewest_for_batches = 100
@@ -60,23 +61,40 @@ fn in_batches(grid: Grid, anchors: [Anchor], area: Area, shape: Shape, seed: u64
   cell_size = atlas.best_cell_size(ground, width, height, shape, proposals)
   windows = Atlas(ground, width, height, shape, cell_size)
 
-  var harvest = Harvest {}
+  var harvest = Harvest {}, refits = Refitter(ground, shape), turns = List<Turn>(), step = 0
   var rims = [no_rims; most_rows]
   var counts = [[i32(0); lanes]; most_rows]
-  var chosen = [u32(0); most_rows * lanes + 8]
+  var chosen = [u32(0); most_rows * lanes]
   proposer.each_batch(ground, anchors, shape, seed, batch => {
     harvest.circles_counted += batch.size
     windows.count(batch.circles, edit rims[..batch.circles.size], edit counts[..batch.circles.size])
-    patch = proposal.patch_for(grid, batch.anchor.position, shape)
     found = find_promising(batch, counts, shape, edit chosen)
+    anchor = ground.local(batch.anchor.position)
     for i in chosen[..found] {
-      circle = batch.circles[Int(i) / lanes].circle(Int(i) % lanes, corner)
-      turn = Turn { anchor: batch.anchor.index, step: harvest.leads.size }
-      harvest.leads.push(Lead { circle: proposal.refine(circle, patch, shape), turn })
+      refits.add(batch.circles[Int(i) / lanes], Int(i) % lanes, anchor)
+      turns.push(Turn { anchor: batch.anchor.index, step })
+      step += 1
+      if turns.size == capacity { harvest.settle(edit refits, edit turns, ground, windows) }
     }
   })
 
+  harvest.settle(edit refits, edit turns, ground, windows)
   harvest
+}
+
+fn Harvest.settle(
+  edit self,
+  edit refits: Refitter,
+  edit turns: List<Turn>,
+  ground: Ground,
+  windows: Atlas,
+) {
+  refits.settle(ground, windows)
+  for i, turn in turns {
+    @leads.push(Lead { circle: refits.settled[i / lanes].circle(i % lanes, ground.corner), turn })
+  }
+
+  turns.clear()
 }
 
 // Writes the position in the batch of each promising circle, and returns their number.
@@ -97,12 +115,8 @@ simd fn find_promising(
       excess * excess.abs() > 4.0 * expected
     })
 
-    for half in 0..2 {
-      bits = u8.wrap(likely >> (8 * half))
-      copy_chosen(positions[8 * half..8 * half + 8], bits, edit chosen[size..size + 8])
-      size += bits.count_ones()
-    }
-
+    push_chosen(positions, likely, edit chosen[size..])
+    size += likely.count_ones()
     for k in 0..lanes { positions[k] +%= lanes }
   }
 

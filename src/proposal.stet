@@ -10,7 +10,7 @@ import ./rating { free_holes }
 pub const max_draws = 64
 
 // Refitting could swing between two circles forever, so it stops after this many rounds.
-const max_refits = 6
+pub const max_refits = 6
 
 // A hole that proposals are drawn through. Each has a random stream of its own, so the answer
 // doesn't depend on how the work is split among the cores.
@@ -37,7 +37,7 @@ pub fn try_each(grid: Grid, anchor: Anchor, shape: Shape, seed: u64) -> (List<Ci
 // at most a radius and a tolerance from the anchor, and two millimeters more after rounding.
 pub fn reach(shape: Shape) -> Int { 2 * (shape.max_radius + shape.tolerance) + 2 }
 
-pub fn patch_for(grid: Grid, anchor: Point, shape: Shape) -> Patch {
+fn patch_for(grid: Grid, anchor: Point, shape: Shape) -> Patch {
   Patch.around(grid, anchor, reach(shape))
 }
 
@@ -56,7 +56,7 @@ fn propose(patch: Patch, shape: Shape, edit rng: random.Rng) -> Circle? {
 // Three holes place a circle only roughly. This fits it to all the holes on its rim, which may
 // bring more of them within the tolerance, and goes on until it settles. The fit is taken even if
 // it loses a hole: holding on to strays put the centers of planted rings half as far off again.
-pub fn refine(proposal: Circle, patch: Patch, shape: Shape) -> Circle {
+fn refine(proposal: Circle, patch: Patch, shape: Shape) -> Circle {
   var circle = proposal
   for _ in 0..max_refits {
     support = patch.points.filter(point => circle.has_on_rim(point, shape.tolerance))

@@ -42,7 +42,7 @@ pub inline fn each_batch(
         waiting = waiting[1..]
         (x, y) = ground.local(anchor.position)
         progress.start(anchor, picker.start(stream, anchor.stream(seed), (edit holes) => {
-          ground.gather(x, y, i32(proposal.reach(shape)), edit holes)
+          ground.gather(x, y, 0, i32(proposal.reach(shape)), edit holes)
         }))
       }
     }

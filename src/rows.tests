@@ -9,3 +9,12 @@ test "the chosen items are copied in order" {
   copy_chosen(items, chosen, edit to)
   expect to[..chosen.count_ones()] == items.filter(k => (chosen >> Int(k)) & 1 == 1)
 }
+
+test "each row's sum goes in its own lane" (items: [[u8; lanes]; lanes]) {
+  var rows = [[F32(0); lanes]; lanes]
+  for i in 0..lanes {
+    for k in 0..lanes { rows[i][k] = F32(items[i][k]) }
+  }
+
+  expect sum_each(i => rows[i]).list() == rows.map(row => row.sum())
+}
