@@ -2,6 +2,8 @@
 // same.
 import masks
 import ./atlas { Atlas, no_rims }
+import ./ceiling
+import ./crowding { Crowding }
 import ./fit { Shape }
 import ./geometry { Point, map_edge }
 import ./grid { Area, Grid }
@@ -45,7 +47,8 @@ fn one_by_one(grid: Grid, anchors: [Anchor], shape: Shape, seed: u64) -> Harvest
     (circles, circles_counted) = proposal.try_each(grid, anchor, shape, seed)
     harvest.circles_counted += circles_counted
     for step, circle in circles {
-      harvest.leads.push(Lead { circle, turn: Turn { anchor: anchor.index, step } })
+      turn = Turn { anchor: anchor.index, step }
+      harvest.leads.push(Lead { circle, turn, ceiling: F32.infinity() })
     }
   }
 
@@ -61,6 +64,8 @@ fn in_batches(grid: Grid, anchors: [Anchor], area: Area, shape: Shape, seed: u64
   cell_size = atlas.best_cell_size(ground, width, height, shape, proposals)
   windows = Atlas(ground, width, height, shape, cell_size)
 
+  crowds = Crowding(grid, centers, 2 * shape.max_radius)
+
   var harvest = Harvest {}, refits = Refitter(ground, shape), turns = List<Turn>(), step = 0
   var rims = [no_rims; most_rows]
   var counts = [[i32(0); lanes]; most_rows]
@@ -74,24 +79,52 @@ fn in_batches(grid: Grid, anchors: [Anchor], area: Area, shape: Shape, seed: u64
       refits.add(batch.circles[Int(i) / lanes], Int(i) % lanes, anchor)
       turns.push(Turn { anchor: batch.anchor.index, step })
       step += 1
-      if turns.size == capacity { harvest.settle(edit refits, edit turns, ground, windows) }
+      if turns.size == capacity {
+        harvest.settle(edit refits, edit turns, ground, windows, crowds, shape)
+      }
     }
   })
 
-  harvest.settle(edit refits, edit turns, ground, windows)
+  harvest.settle(edit refits, edit turns, ground, windows, crowds, shape)
   harvest
 }
 
-fn Harvest.settle(
+simd fn Harvest.settle(
   edit self,
   edit refits: Refitter,
   edit turns: List<Turn>,
   ground: Ground,
   windows: Atlas,
+  crowds: Crowding,
+  shape: Shape,
 ) {
   refits.settle(ground, windows)
-  for i, turn in turns {
-    @leads.push(Lead { circle: refits.settled[i / lanes].circle(i % lanes, ground.corner), turn })
+  for at in 0..turns.size by lanes {
+    circles = refits.settled[at / lanes]
+    (rims, covered) = (windows.rims(circles), windows.covers(circles))
+    for lane in 0..min(lanes, turns.size - at) {
+      highest = if (covered >> lane) & 1 == 1 {
+        ceiling.of_circle(
+          windows,
+          crowds,
+          circles,
+          rims,
+          lane,
+          i32(shape.tolerance),
+          free_holes + 1,
+        )
+      } else {
+        F32.infinity()
+      }
+
+      if highest >= 0.0 {
+        @leads.push(Lead {
+          circle: circles.circle(lane, ground.corner),
+          turn: turns[at + lane],
+          ceiling: highest,
+        })
+      }
+    }
   }
 
   turns.clear()

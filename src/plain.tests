@@ -34,7 +34,7 @@ pub fn search(site: Site, settings: Settings) -> Findings {
     }
   }
 
-  rings: List<Ring> = refined.filter_map(circle => rating.rate(grid, circle, shape.tolerance))
+  rings: List<Ring> = refined.filter_map(circle => rate(points, circle, shape))
   large = rings.filter(ring => ring.count >= settings.min_holes)
   Findings {
     houses: house.choose(large, site.holes, grid, shape.tolerance, settings.top),
@@ -46,8 +46,12 @@ fn reach(shape: Shape) -> Int { 2 * (shape.max_radius + shape.tolerance) + 2 }
 
 // The holes that a proposal draws from. Their order decides which ones a seed picks.
 pub fn neighbors(points: [Point], origin: Point, shape: Shape) -> List<Point> {
+  in_grid_order(points, origin, reach(shape), shape)
+}
+
+fn in_grid_order(points: [Point], center: Point, distance: Int, shape: Shape) -> List<Point> {
   points
-    .filter(point => origin.squared_distance(point) <= reach(shape).pow(2))
+    .filter(point => center.squared_distance(point) <= distance * distance)
     .sorted_by(point => (point.x.floor_div(shape.max_radius), point.y.floor_div(shape.max_radius)))
 }
 
@@ -75,4 +79,29 @@ pub fn refine(proposal: Circle, nearby: [Point], shape: Shape) -> Circle {
   }
 
   circle
+}
+
+fn rate(points: [Point], circle: Circle, shape: Shape) -> Ring? {
+  around = in_grid_order(points, circle.center, 2 * circle.radius, shape)
+  support = around.filter(point => is_plainly_on_rim(point, circle, shape.tolerance))
+  var score = try score_band(circle, shape.tolerance, support, around.size)
+  for quarters in [3, 2] {
+    tighter = score_band(circle, shape.tolerance * quarters / 4, support, around.size) else break
+    score = max(score, tighter)
+  }
+
+  squared_errors = support.sum(point => {
+    (F64(circle.center.squared_distance(point)).sqrt() - F64(circle.radius)).powi(2)
+  })
+
+  Ring { circle, count: support.size, score, misfit: (squared_errors / F64(support.size)).sqrt() }
+}
+
+fn score_band(circle: Circle, width: Int, support: [Point], holes_around: Size) -> F64? {
+  in_band = support.filter(point => is_plainly_on_rim(point, circle, width))
+  filled = Set.of(in_band.map(point => rating.sector_of(circle.center, point))).size
+  if filled <= 3 { return none }
+
+  expected = F64(holes_around) * (F64(width) + 0.5) / F64(circle.radius)
+  rating.score_of_filling(filled, expected / 24.0)
 }

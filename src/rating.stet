@@ -7,7 +7,12 @@ import math { tau }
 import ./geometry { Circle, Point, Tolerance }
 import ./grid { Grid }
 
-const sectors = 24
+pub const sectors = 24
+
+// A ring is scored in bands that are these many quarters of the tolerance, and gets its best score.
+// A tight ring is better evidence than one that needs all of the tolerance. Without this, a circle
+// halfway between two rebuildings of a house can outscore both of them.
+pub const band_quarters = [4, 3, 2]
 
 // Any three holes lie on some circle, so they're no evidence for it.
 pub const free_holes = 3
@@ -23,39 +28,41 @@ pub data Ring {
 pub fn rate(grid: Grid, circle: Circle, tolerance: Tolerance) -> Ring? {
   require tolerance < circle.radius
 
-  around = grid.points_within(circle.center, 2 * circle.radius)
-  support = around.filter(point => circle.has_on_rim(point, tolerance))
+  var holes_around = 0, count = 0, squared_errors = 0.0, occupied = [u32(0); 3]
+  grid.each_within(circle.center, 2 * circle.radius, place => {
+    holes_around += 1
+    point = grid.points[place]
+    if not circle.has_on_rim(point, tolerance) { return }
 
-  // A tight ring is better evidence than one that needs all of the tolerance. Without this, a
-  // circle halfway between two rebuildings of a house can outscore both of them.
-  var score = try score_band(circle, tolerance, support, around.size)
-  for quarters in [3, 2] {
-    tighter = score_band(circle, tolerance * quarters / 4, support, around.size) else break
-    score = max(score, tighter)
-  }
-
-  squared_errors = support.sum(point => {
-    (F64(circle.center.squared_distance(point)).sqrt() - F64(circle.radius)).powi(2)
+    count += 1
+    squared_errors += (F64(circle.center.squared_distance(point)).sqrt() - F64(circle.radius)).powi(
+      2
+    )
+    sector = u32(1) << sector_of(circle.center, point)
+    for band, quarters in band_quarters {
+      if circle.has_on_rim(point, tolerance * quarters / 4) { occupied[band] |= sector }
+    }
   })
 
-  Ring { circle, count: support.size, score, misfit: (squared_errors / F64(support.size)).sqrt() }
-}
+  if occupied[0].count_ones() <= free_holes { return none }
 
-// Scores the holes that are within `width` of the rim, given how many are within twice the radius
-// of the center. Returns none if they fill too few sectors to be any evidence.
-fn score_band(circle: Circle, width: Tolerance, support: [Point], holes_around: Size) -> F64? {
-  var occupied: u32 = 0
-  for point in support {
-    if circle.has_on_rim(point, width) { occupied |= u32(1) << sector_of(circle.center, point) }
+  var score = 0.0
+  for band, quarters in band_quarters {
+    filled = occupied[band].count_ones()
+    if filled <= free_holes { break }
+
+    // The band's area is width / radius of the area around it. Positions are whole millimeters, so
+    // even a band with no width covers half a millimeter on each side.
+    expected = F64(holes_around) * (F64(tolerance * quarters / 4) + 0.5) / F64(circle.radius)
+    score = max(score, score_of_filling(filled, expected / F64(sectors)))
   }
 
-  filled = occupied.count_ones()
-  if filled <= free_holes { return none }
+  Ring { circle, count, score, misfit: (squared_errors / F64(count)).sqrt() }
+}
 
-  // The band's area is width / radius of the area around it. Positions are whole millimeters, so
-  // even a band with no width covers half a millimeter on each side.
-  expected = F64(holes_around) * (F64(width) + 0.5) / F64(circle.radius)
-  chance = chance_of_filling(filled - free_holes, sectors - free_holes, expected / F64(sectors))
+// The score for filling this many sectors, if chance would put `mean` holes in each.
+pub fn score_of_filling(filled: Int, mean: F64) -> F64 {
+  chance = chance_of_filling(filled - free_holes, sectors - free_holes, mean)
   if chance < 1.0 { -chance.log10() } else { 0.0 }  // Rounding can take the sum past 1.
 }
 
@@ -72,7 +79,7 @@ pub fn bearing(center: Point, point: Point) -> F64 {
   if turns < 0.0 { turns + 1.0 } else { turns }
 }
 
-fn sector_of(center: Point, point: Point) -> Int {
+pub fn sector_of(center: Point, point: Point) -> Int {
   (bearing(center, point) * F64(sectors)).to_int(0, sectors - 1)
     else panic("a bearing is less than a turn")
 }

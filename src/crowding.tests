@@ -1,0 +1,29 @@
+import math { tau }
+import random
+import ./geometry { Point }
+
+test "holes just outside a disc are never counted" (seed: u64) {
+  var rng = random.new(seed)
+  largest = rng.between(2, rng.choice([100, 32_764]) else 2)
+  (x, y, radius) = (rng.between(0, largest), rng.between(0, largest), rng.between(1, largest))
+  center = Point { x: 451_000_000 + x, y: y - 77 }
+  var points = List.filled_by(600, i => {
+    angle = F64(i) * tau / 600.0
+    dx = (F64(radius + 1) * angle.cos()).round().to_int() else panic("it's small")
+    dy = (F64(radius + 1) * angle.sin()).round().to_int() else panic("it's small")
+    Point { x: center.x + dx, y: center.y + dy }
+  })
+
+  points.push(center)
+  centers = Area { west: 451_000_000, east: 451_000_000 + largest, south: -77, north: largest - 77 }
+  expect Crowding(Grid(points, largest), centers, largest).at_least(i32(x), i32(y), i32(radius))
+    <= 1
+}
+
+test "most of the holes inside a disc are counted" {
+  points = List.filled_by(3600, i => Point { x: i % 60 * 499 - 15_000, y: i / 60 * 499 - 15_000 })
+  center = Point { x: 0, y: 0 }
+  grid = Grid(points, 7500)
+  inside = grid.points_within(center, 12_000).size
+  expect inside * 8 / 10 <= Crowding(grid, Area.at(center), 15_000).at_least(0, 0, 12_000) <= inside
+}
