@@ -3,6 +3,8 @@
 import masks
 import ./atlas { Atlas, Rims, squared_distances }
 import ./crowding { Crowding }
+import ./geometry { Circle, Tolerance }
+import ./grid { Grid }
 import ./rating { band_quarters, free_holes, sectors }
 import ./rows { Pair, greater, is_between, lanes, lesser, x_of, y_of }
 import ./triples { Circles }
@@ -67,6 +69,12 @@ pub inline fn of_circle(
   }
 
   best
+}
+
+// Finds a ceiling the slow way, which works for any circle.
+pub fn by_rating(grid: Grid, circle: Circle, tolerance: Tolerance) -> F32 {
+  ring = rating.rate(grid, circle, tolerance) else return -1.0
+  F32(ring.score + 0.001)
 }
 
 // Sets the bit of each hole's sector, or of two sectors if the hole is too near their edge to tell.

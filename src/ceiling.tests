@@ -1,8 +1,8 @@
 import math { tau }
 import random
 import ./fit { Shape }
-import ./geometry { Circle, Point }
-import ./grid { Area, Grid }
+import ./geometry { Point }
+import ./grid { Area }
 import ./ground { Ground }
 import ./helpers { any_small_shape, ring_of }
 import ./rows { pair }

@@ -10,6 +10,9 @@ import ./plots
 import ./proposal { Anchor }
 import ./site { Site }
 
+// The plots' shortlists have room for about this many leads for each house that's wanted.
+const leads_per_house = 128
+
 pub type Count = Int where it >= 1
 
 pub data Settings { shape: Shape, min_holes: Int, proposals: Count, top: Count, seed: u64 }
@@ -25,22 +28,51 @@ pub fn search(site: Site, settings: Settings) -> Findings {
     house.tolerance == settings.shape.tolerance - Int(site.is_rounded)
   }
 
+  search_with_room(site, settings, leads_per_house * (min(settings.top, site.holes.size) + 10))
+}
+
+// `room` is how many leads to keep at first. It doesn't change the answer.
+fn search_with_room(site: Site, settings: Settings, room: Int) -> Findings {
+  claim every house in result.houses {
+    house.tolerance == settings.shape.tolerance - Int(site.is_rounded)
+  }
+
   // Rounding a position to the millimeter moves it by up to 0.71 mm. Taking a millimeter off the
   // tolerance keeps each listed hole within the user's tolerance, as it was written in the file.
   shape = Shape { ..settings.shape, tolerance: settings.shape.tolerance - Int(site.is_rounded) }
   grid = Grid(site.holes.map(hole => hole.position), shape.max_radius)
-
   shares = share_out(settings.proposals, site.holes.size, settings.seed)
-  harvests = parallel.map(plots.divide(grid), plot => {
-    harvest.of_plot(grid, anchors_of(plot, grid, shares), shape, settings.seed)
+  all_plots = plots.divide(grid)
+  var harvests = parallel.map(all_plots, plot => {
+    // A small plot may have a house in it too, so each has some room besides its share.
+    its_room = room / 100 + Int(i128(room) * plot.size / site.holes.size)
+    harvest.of_plot(
+      grid,
+      anchors_of(plot, grid, shares),
+      shape,
+      settings.min_holes,
+      settings.seed,
+      its_room,
+    )
   })
 
-  found = harvests.flat_map(each => each.leads)
-  Findings {
-    houses: leads.best_houses(
-      found, site.holes, grid, shape.tolerance, settings.min_holes, settings.top,
-    ),
-    circles_counted: harvests.sum(each => each.circles_counted),
+  loop {
+    found = harvests.flat_map(each => each.leads)
+    houses =
+      leads.best_houses(found, site.holes, grid, shape.tolerance, settings.min_holes, settings.top)
+    lowest = if houses.size == settings.top { houses[houses.size - 1].ring.score } else { 0.0 }
+    if harvests.all(each => F64(each.floor) < lowest) {
+      return Findings { houses, circles_counted: harvests.sum(each => each.circles_counted) }
+    }
+
+    // Some plot may have left out a ring that belongs in the list. It's searched again, keeping
+    // all.
+    harvests.parallel_each((i, edit each) => {
+      if F64(each.floor) < lowest { return }
+      anchors = anchors_of(all_plots[i], grid, shares)
+      each =
+        harvest.of_plot(grid, anchors, shape, settings.min_holes, settings.seed, Int.max_value())
+    })
   }
 }
 

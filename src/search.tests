@@ -136,7 +136,9 @@ test "the search gives the plain search's answers" (seed: u64) {
     seed,
   }
 
-  expect search(site, settings) == plain.search(site, settings)
+  expected = plain.search(site, settings)
+  expect search(site, settings) == expected
+  expect search_with_room(site, settings, rng.below(30)) == expected
 }
 
 test "the search gives the plain search's answers on a crowded site" {
