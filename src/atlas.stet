@@ -3,11 +3,14 @@
 // The ground is cut into small cells. Each lists the holes around it by their distance from its
 // middle. If a circle's center is d from the middle, the holes on its rim are within d and the
 // tolerance of a radius from there, so they're all in one short window of the list.
-import masks
+import masks { Lane16 }
 import math { pi }
 import ./fit { Shape }
-import ./ground { Ground, Local }
-import ./rows { Pair, greater, is_between, lanes, lesser, pair, row_at, x_of, y_of }
+import ./ground { Ground, Reach }
+import ./rows {
+  Local, Pair, Short, greater, is_in_span, lanes, lesser, pair, push_positions, row_at,
+  squared_distance,
+}
 import ./triples { Circles }
 
 // A list is only sorted into this many bins, which cover equal areas.
@@ -29,11 +32,12 @@ pub type Atlas {
 }
 
 data Layout {
-  cell_size: i32,
-  cells_per_column: i32,
-  tolerance: i32,
-  nearest: i32,  // the distances from a cell's middle that it lists
-  farthest: i32,
+  cell_size: CellSize,
+  columns: Size,
+  cells_per_column: Size,
+  tolerance: Short,
+  nearest: Reach,  // the distances from a cell's middle that it lists
+  farthest: Reach,
   bins_per_area: F32,
 }
 
@@ -52,8 +56,9 @@ pub fn Atlas.new(
   nearest = max(shape.min_radius - shape.tolerance - slack, 0)
   farthest = shape.max_radius + shape.tolerance + slack
   layout = Layout {
-    cell_size: i32(cell_size),
-    cells_per_column: i32(cells_per_column),
+    cell_size,
+    columns,
+    cells_per_column,
     tolerance: i32(shape.tolerance),
     nearest: i32(nearest),
     farthest: i32(farthest),
@@ -65,25 +70,26 @@ pub fn Atlas.new(
   var by_y = List.filled_by(ground.size, i => (ground.xs[i], ground.ys[i]))
   by_y.sort_by_int(hole => hole.1)
   for column in 0..columns {
-    x = layout.middle(i32(column))
+    x = layout.middle(column)
     atlas.add_column(x, by_y.filter(hole => (hole.0 - x).abs() <= farthest))
   }
 
   atlas
 }
 
-inline fn Layout.middle(self, cell: i32) -> i32 { cell *% @cell_size +% (@cell_size >> 1) }
+inline fn Layout.middle(self, cell: Int) -> Local { Local(cell * @cell_size + @cell_size / 2) }
 
 // A greater distance never has a lower bin, which is all that the windows rely on.
-inline fn Layout.bin(self, squared_distance: F32) -> i32 {
-  beyond = squared_distance - F32(@nearest * @nearest)
-  i32((beyond * @bins_per_area).to_int_clamped(0, bins - 1))
+inline fn Layout.bin(self, squared: F32) -> Int {
+  squared.mul_add(@bins_per_area, -F32(@nearest * @nearest) * @bins_per_area)
+    .to_int_clamped(0, bins - 1)
 }
 
 // Lists the cells whose middles are at `x`. The strip has the holes on either side, from south to
 // north.
-simd fn Atlas.add_column(edit self, x: i32, strip: [(Local, Local)]) {
+simd fn Atlas.add_column(edit self, x: Local, strip: [(Local, Local)]) {
   layout = @layout
+  (low, high) = (u32(layout.nearest * layout.nearest), u32(layout.farthest * layout.farthest))
   var pairs = strip.map(hole => pair(hole.0, hole.1))
   pairs.grow_by(lanes, 0)
   var hole_bins = List.filled(pairs.size, u8(0)), south: Size = 0, north: Size = 0
@@ -94,11 +100,12 @@ simd fn Atlas.add_column(edit self, x: i32, strip: [(Local, Local)]) {
 
     // A hole that the cell doesn't list goes in an extra bin.
     for at in south..north by lanes {
-      squared = squared_distances(row_at(pairs, at), pair(x, y))
+      holes = row_at(pairs, at)
       var row = [u8(0); lanes]
       for k in 0..lanes {
-        is_listed = is_between(squared[k], layout.nearest, layout.farthest)
-        row[k] = u8.wrap(if is_listed { layout.bin(F32(i32.wrap(squared[k]))) } else { bins })
+        squared = squared_distance(holes[k], pair(x, y))
+        row[k] =
+          u8(if is_in_span(squared, low, high - low) { layout.bin(F32(squared)) } else { bins })
       }
 
       hole_bins[at..at + lanes].copy_from(row)
@@ -130,97 +137,130 @@ inline fn Atlas.add_cell(edit self, pairs: [Pair], hole_bins: [u8], spare: Pair)
   @holes.truncate(end + usual_window)
 }
 
-pub inline fn squared_distances(holes: [Pair; lanes], center: Pair) -> [u32; lanes] {
-  var squared = [u32(0); lanes]
-  for k in 0..lanes {
-    (dx, dy) = (i32(x_of(holes[k]) -% x_of(center)), i32(y_of(holes[k]) -% y_of(center)))
-    squared[k] = u32.wrap(dx * dx +% dy * dy)
-  }
-
-  squared
-}
-
 // A row of circles, made ready to test holes against.
 pub data Rims {
-  centers: [Pair; lanes],
-  // A hole is on the rim if its squared distance is this, or up to `spans` more.
-  inners: [u32; lanes],
-  spans: [u32; lanes],
-  first_bins: [u32; lanes],
-  end_bins: [u32; lanes],
+  centers: [Pair; lanes] = [0; lanes],
+  inners: [u32; lanes] = [0; lanes],  // A rim's squared distances are from this to `spans` more.
+  spans: [u32; lanes] = [0; lanes],
+  starts: [u32; lanes] = [0; lanes],  // the windows
+  ends: [u32; lanes] = [0; lanes],
 }
 
-pub const no_rims = Rims {
-  centers: [0; lanes],
-  inners: [0; lanes],
-  spans: [0; lanes],
-  first_bins: [0; lanes],
-  end_bins: [0; lanes],
+pub inline fn Rims.has(self, lane: Lane16, hole: Pair) -> Bool {
+  is_in_span(squared_distance(hole, @centers[lane]), @inners[lane], @spans[lane])
+}
+
+pub inline fn Rims.count_in(self, lane: Lane16, holes: [Pair; lanes]) -> Int {
+  masks.bitmask_x16(k => @has(lane, holes[k])).count_ones()
+}
+
+// Returns a bit for each window that's longer than the usual one.
+pub inline fn Rims.long_windows(self) -> u16 {
+  masks.bitmask_x16(k => u64(@ends[k]) > u64(@starts[k]) + usual_window)
 }
 
 // Returns a bit for each circle whose center is in one of the cells.
 pub inline fn Atlas.covers(self, circles: Circles) -> u16 {
-  masks.bitmask_x16(k => {
-    (u32.wrap(circles.xs[k]) <= u32.wrap(@width)) & (u32.wrap(circles.ys[k]) <= u32.wrap(@height))
-  })
+  masks.bitmask_x16(
+    k => (0 <= circles.xs[k])
+      & (circles.xs[k] <= @width)
+      & (0 <= circles.ys[k])
+      & (circles.ys[k] <= @height)
+  )
 }
 
-// The circles have to be of the atlas's shape. A lane is junk if the atlas doesn't cover it.
-pub inline fn Atlas.rims(self, circles: Circles) -> Rims {
+// The circles have to be of the atlas's shape. One that it doesn't cover gets some other's window.
+pub simd fn Atlas.prepare(self, circles: [Circles], edit rims: [Rims]) {
+  require rims.size == circles.size
+
   layout = @layout
-  cells_per_unit = 1.0 / F32(layout.cell_size)
-  var rims = no_rims
-  for k in 0..lanes {
-    (x, y, radius) = (circles.xs[k], circles.ys[k], circles.radii[k])
-    (inner, outer) = (radius -% layout.tolerance, radius +% layout.tolerance)
-    rims.centers[k] = pair(x, y)
-    rims.inners[k] = u32.wrap(inner *% inner)
-    rims.spans[k] = u32.wrap(radius *% (4 * layout.tolerance))
+  (cell_size, half_cell) = (F32(layout.cell_size), F32(layout.cell_size / 2))
+  last_cell = layout.columns * layout.cells_per_column - 1
+  if last_cell < 0 or last_cell >= 1 << 24 { panic("a float can number the cells") }
 
-    column = i32((F32(x) * cells_per_unit).to_int_clamped(0, 1_000_000))
-    row = i32((F32(y) * cells_per_unit).to_int_clamped(0, 1_000_000))
-    (dx, dy) = (F32(x -% layout.middle(column)).abs(), F32(y -% layout.middle(row)).abs())
+  for i, drawn in circles {
+    var ready = Rims {}
+    for k in 0..lanes {
+      radius = drawn.radii[k]
+      inner = i32(i16(radius - layout.tolerance))
+      ready.centers[k] = pair(drawn.xs[k], drawn.ys[k])
+      ready.inners[k] = u32(inner * inner)
+      ready.spans[k] = u32(4 * radius * layout.tolerance)
 
-    // This is at least the center's distance from the middle, with a millimeter for rounding.
-    off_middle = greater(dx, dy) + 0.4143 * lesser(dx, dy) + 1.0
-    cell = (column *% layout.cells_per_column +% row) *% (bins + 1)
-    rims.first_bins[k] = u32.wrap(cell +% layout.bin(greater(F32(inner) - off_middle, 0.0).powi(2)))
-    rims.end_bins[k] = u32.wrap(cell +% layout.bin((F32(outer) + off_middle).powi(2)) +% 1)
+      (x, y) = (F32(drawn.xs[k]), F32(drawn.ys[k]))
+      (column, row) = ((x * (1.0 / cell_size)).floor(), (y * (1.0 / cell_size)).floor())
+      dx = column.mul_add(cell_size, half_cell - x).abs()
+      dy = row.mul_add(cell_size, half_cell - y).abs()
+      cell = column.mul_add(F32(layout.cells_per_column), row).to_int_clamped(0, last_cell)
+
+      // The first two terms are at least the center's distance from the middle, and a millimeter
+      // allows for rounding.
+      slack = lesser(dx, dy).mul_add(0.4143, greater(dx, dy)) + F32(layout.tolerance + 1)
+      first_bin = layout.bin(greater(F32(radius) - slack, 0.0).powi(2))
+      last_bin = layout.bin((F32(radius) + slack).powi(2))
+      ready.starts[k] = u32(cell) * (bins + 1) + u32(first_bin)
+      ready.ends[k] = u32(cell) * (bins + 1) + u32(last_bin) + 1
+    }
+
+    rims[i] = ready
   }
 
-  rims
+  starts = @starts[..]
+  for edit ready in rims {
+    for k in 0..lanes {
+      ready.starts[k] = starts[Int(ready.starts[k])]
+      ready.ends[k] = starts[Int(ready.ends[k])]
+    }
+  }
 }
 
-// Visits rows of holes that include each hole on a rim just once.
-pub inline fn Atlas.each_row(self, rims: Rims, lane: Int, visit: fn([Pair; lanes])) {
-  (start, end) = (Int(@starts[Int(rims.first_bins[lane])]), Int(@starts[Int(rims.end_bins[lane])]))
+// These two visit rows of holes that, between them, have each hole on a rim just once. The second
+// is only for a long window.
+pub inline fn Atlas.each_usual_row(self, rims: Rims, lane: Lane16, visit: fn([Pair; lanes])) {
+  start = Int(rims.starts[lane])
   window = @holes[start..start + usual_window]
   visit(row_at(window, 0))
   visit(row_at(window, lanes))
-  var at = start + usual_window
-  while at < end {
-    visit(row_at(@holes, at))
-    at += lanes
+}
+
+pub inline fn Atlas.each_extra_row(self, rims: Rims, lane: Lane16, visit: fn([Pair; lanes])) {
+  var rest = @holes[Int(rims.starts[lane]) + usual_window..]
+  beyond = @holes.size - Int(rims.ends[lane])
+  loop {
+    visit(row_at(rest, 0))
+    rest = rest[lanes..]
+    if rest.size <= beyond { break }
   }
 }
 
-// Counts the holes on each rim, sixteen holes at a time.
-pub simd fn Atlas.count(self, circles: [Circles], edit rims: [Rims], edit counts: [[i32; lanes]]) {
-  require rims.size == circles.size, counts.size == circles.size
+pub inline fn Atlas.each_row(self, rims: Rims, lane: Lane16, visit: fn([Pair; lanes])) {
+  for at in Int(rims.starts[lane])..Int(rims.ends[lane]) by lanes { visit(row_at(@holes, at)) }
+}
 
-  for i, row in circles { rims[i] = @rims(row) }
-  for i, row in rims {
+// Counts the holes on each rim, sixteen holes at a time. `scratch` needs room for every rim.
+pub simd fn Atlas.count(self, rims: [Rims], edit counts: [[u32; lanes]], edit scratch: [u16]) {
+  require counts.size == rims.size, rims.size <= 4000
+
+  // The long windows are finished afterward, since a branch for them would be hard to predict.
+  var long: Size = 0
+  for i, ready in rims {
+    edit row = counts[i]
     for lane in 0..lanes {
       var count = 0
-      @each_row(row, lane, holes => {
-        squared = squared_distances(holes, row.centers[lane])
-        count +%= masks
-          .bitmask_x16(k => squared[k] -% row.inners[lane] <= row.spans[lane])
-          .count_ones()
-      })
-
-      counts[i][lane] = i32.wrap(count)
+      @each_usual_row(ready, lane, holes => { count += ready.count_in(lane, holes) })
+      row[lane] = u32(count)
     }
+
+    unfinished = ready.long_windows()
+    push_positions(u16(i * lanes), unfinished, edit scratch[long..])
+    long += unfinished.count_ones()
+  }
+
+  for position in scratch[..long] {
+    (i, lane) = (Int(position) / lanes, Int(position) % lanes)
+    ready = rims[i]
+    edit count = counts[i][lane]
+    @each_extra_row(ready, lane, holes => { count += u32(ready.count_in(lane, holes)) })
   }
 }
 

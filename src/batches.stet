@@ -1,26 +1,25 @@
 // Searches a plot in batches. Each proposal is drawn and counted. A promising one is refitted, and
 // goes on the shortlist if its ceiling is high enough.
 import masks
-import ./atlas { Atlas, no_rims }
-import ./ceiling
+import ./atlas { Atlas, Rims }
+import ./ceiling { Ceilings }
 import ./crowding { Crowding }
 import ./fit { Shape }
 import ./geometry { Point, map_edge }
 import ./grid { Area, Grid }
-import ./ground { Ground, Local }
+import ./ground { Ground }
 import ./leads { Lead, Turn }
 import ./proposal { Anchor }
 import ./proposer { Batch, most_rows }
 import ./rating { free_holes }
-import ./refitter { Refitter, capacity }
-import ./rows { lanes, max_apart, push_chosen }
+import ./refitter { Refitter, lanes_in_use }
+import ./rejects { Rejects }
+import ./rows { Local, Short, each_lane, lanes, max_apart, push_positions }
 import ./shortlist { Shortlist }
+import ./triples { Circles, no_circles }
 
 // Setting up takes about as long as this many proposals would take one by one.
 const fewest_proposals = 100
-
-// The same circle is often found again soon, so a plot remembers 2^this of those that it rejected.
-const memory_bits = 14
 
 // Batches keep offsets in 16 bits, and don't look out for a center that's off the map.
 pub fn suit(anchors: [Anchor], shape: Shape) -> Bool {
@@ -32,15 +31,15 @@ pub fn suit(anchors: [Anchor], shape: Shape) -> Bool {
     )
 }
 
-type Plot {
+// What happens to a plot's promising circles.
+type FollowUp {
   shape: Shape,
-  min_holes: Int,
-  ground: Ground,
-  windows: Atlas,
-  crowds: Crowding,
   refits: Refitter,
-  turns: List<Turn> = [],  // one for each circle in `refits`
-  rejected: List<u64> = List.filled(1 << memory_bits, 0),
+  turns: List<Turn> = [],  // one for each of the refitter's tickets
+  rejects: Rejects = Rejects(),
+  ceilings: Ceilings,
+  circles: [Circles; refitter.most_rows] = [no_circles; refitter.most_rows],
+  rims: [Rims; refitter.most_rows] = [Rims {}; refitter.most_rows],
 }
 
 // Returns how many proposals weren't given up.
@@ -54,74 +53,76 @@ pub fn search(
 ) -> Int {
   require suit(anchors, shape)
 
-  var plot = Plot(grid, anchors, shape, min_holes), circles_counted = 0, step = 0
-  var rims = [no_rims; most_rows]
-  var counts = [[i32(0); lanes]; most_rows]
-  var chosen = [u32(0); most_rows * lanes]
-  ground = copy plot.ground
-  proposer.each_batch(ground, anchors, shape, seed, batch => {
-    circles_counted += batch.size
-    plot.windows.count(
-      batch.circles,
-      edit rims[..batch.circles.size],
-      edit counts[..batch.circles.size],
-    )
-    promising = find_promising(batch, counts, shape, edit chosen)
-    anchor = ground.local(batch.anchor.position)
-    for i in chosen[..promising] {
-      plot.refits.add(batch.circles[Int(i) / lanes], Int(i) % lanes, anchor)
-      plot.turns.push(Turn { anchor: batch.anchor.index, step })
-      step += 1
-      if plot.turns.size == capacity { plot.follow_up(grid, edit found) }
-    }
-  })
-
-  plot.follow_up(grid, edit found)
-  circles_counted
-}
-
-fn Plot.new(grid: Grid, anchors: [Anchor], shape: Shape, min_holes: Int) -> Plot {
-  var area = Area.at(anchors[0].position)
-  for anchor in anchors { area = area.with_point(anchor.position) }
-
-  // This has every proposal's center, and room for nearly all of them to be refitted.
-  centers = area.widened(proposal.reach(shape) / 2 + shape.tolerance + 1)
+  centers = area_of_centers(anchors, shape)
   corner = Point { x: centers.west, y: centers.south }
   (width, height) = (Local(centers.east - corner.x), Local(centers.north - corner.y))
   ground = Ground(grid, corner, centers.widened(atlas.margin(shape)))
-  cell_size =
-    atlas.best_cell_size(ground, width, height, shape, anchors.sum(anchor => anchor.proposals))
-  Plot {
-    shape,
-    min_holes: max(min_holes, free_holes + 1),
-    windows: Atlas(ground, width, height, shape, cell_size),
-    crowds: Crowding(grid, centers, 2 * shape.max_radius),
-    refits: Refitter(ground, shape),
+  proposals = anchors.sum(anchor => anchor.proposals)
+  windows = Atlas(
     ground,
+    width,
+    height,
+    shape,
+    atlas.best_cell_size(ground, width, height, shape, proposals),
+  )
+  crowds = Crowding(grid, centers, 2 * shape.max_radius)
+  var follow_up = FollowUp {
+    shape,
+    refits: Refitter(ground, shape),
+    ceilings: Ceilings(crowds, Short(shape.tolerance), min_holes),
   }
+
+  var rims = [Rims {}; most_rows]
+  var counts = [[u32(0); lanes]; most_rows]
+  var chosen = [u16(0); most_rows * lanes]
+  var circles_counted = 0, step = 0
+  proposer.each_batch(ground, anchors, shape, seed, batch => {
+    circles_counted += batch.size
+    used = batch.circles.size
+    windows.prepare(batch.circles, edit rims[..used])
+    windows.count(rims[..used], edit counts[..used], edit chosen)
+    promising = find_promising(batch, counts, shape, edit chosen)
+    anchor = ground.local(batch.anchor.position)
+    for i in chosen[..promising] {
+      follow_up.refits.add(batch.circles[Int(i) / lanes], Int(i) % lanes, anchor)
+      follow_up.turns.push(Turn { anchor: batch.anchor.index, step })
+      step += 1
+      if follow_up.turns.size == refitter.capacity {
+        follow_up.run(grid, ground, windows, edit found)
+      }
+    }
+  })
+
+  follow_up.run(grid, ground, windows, edit found)
+  circles_counted
+}
+
+// This has every proposal's center, and room for nearly all of them to be refitted.
+fn area_of_centers(anchors: [Anchor], shape: Shape) -> Area {
+  var area = Area.at(anchors[0].position)
+  for anchor in anchors { area = area.with_point(anchor.position) }
+  area.widened(proposal.reach(shape) / 2 + shape.tolerance + 1)
 }
 
 // Writes the position in the batch of each promising circle, and returns their number.
 simd fn find_promising(
   batch: Batch,
-  counts: [[i32; lanes]],
+  counts: [[u32; lanes]],
   shape: Shape,
-  edit chosen: [u32],
+  edit chosen: [u16],
 ) -> Size {
   // This expects a little less clutter than there is, so that rounding can't lose a circle.
   per_radius = F32(0.9999 * proposal.clutter_on_rim(1, batch.holes_nearby, shape))
-  var size: Size = 0, positions = [u32(0); lanes]
-  for k in 0..lanes { positions[k] = u32(k) }
+  var size: Size = 0
   for row, circles in batch.circles {
     likely = masks.bitmask_x16(k => {
       expected = per_radius * F32(circles.radii[k])
-      excess = F32(counts[row][k] -% free_holes) - expected
+      excess = F32(counts[row][k]) - F32(free_holes) - expected
       excess * excess.abs() > 4.0 * expected
     })
 
-    push_chosen(positions, likely, edit chosen[size..])
+    push_positions(u16(row * lanes), likely, edit chosen[size..])
     size += likely.count_ones()
-    for k in 0..lanes { positions[k] +%= lanes }
   }
 
   var kept: Size = 0
@@ -142,36 +143,37 @@ simd fn find_promising(
 }
 
 // Refits the promising circles that have been saved up, and offers them to the shortlist.
-simd fn Plot.follow_up(edit self, grid: Grid, edit found: Shortlist) {
-  @refits.settle(@ground, @windows)
-  for at in 0..@turns.size by lanes {
-    circles = @refits.settled[at / lanes]
-    (rims, covered) = (@windows.rims(circles), @windows.covers(circles))
-    for lane in 0..min(lanes, @turns.size - at) {
-      // Each number takes under 21 bits, and the radius isn't 0.
-      key = u64.wrap(
-        (Int(circles.xs[lane]) << 42) + (Int(circles.ys[lane]) << 21) + circles.radii[lane]
-      )
-      slot = Int((key *% 0x9e37_79b9_7f4a_7c15) >> (64 - memory_bits))
-      if @rejected[slot] == key { continue }
-
-      highest = if (covered >> lane) & 1 == 1 {
-        ceiling.of_circle(@windows, @crowds, circles, rims, lane, i32(@shape.tolerance), @min_holes)
-      } else {
-        ceiling.by_rating(grid, circles.circle(lane, @ground.corner), @shape.tolerance)
-      }
-
-      if highest <= found.floor {
-        @rejected[slot] = key
-      } else {
-        found.add(Lead {
-          circle: circles.circle(lane, @ground.corner),
-          turn: @turns[at + lane],
-          ceiling: highest,
-        })
-      }
-    }
-  }
-
+fn FollowUp.run(edit self, grid: Grid, ground: Ground, windows: Atlas, edit found: Shortlist) {
+  @refits.settle(ground, windows, edit @rejects)
+  @offer(grid, ground, windows, true, edit found)
+  @offer(grid, ground, windows, false, edit found)
+  @refits.clear()
   @turns.clear()
+}
+
+simd fn FollowUp.offer(
+  edit self,
+  grid: Grid,
+  ground: Ground,
+  windows: Atlas,
+  are_still: Bool,
+  edit found: Shortlist,
+) {
+  queue = if are_still { @refits.still } else { @refits.moving }
+  used = queue.write_rows(edit @circles)
+  windows.prepare(@circles[..used], edit @rims[..used])
+  for row, circles in @circles[..used] {
+    in_use = lanes_in_use(queue.size, row)
+    var highest = @ceilings.of_row(windows, circles, @rims[row])
+    each_lane(in_use & ~windows.covers(circles), lane => {
+      highest[lane] = ceiling.by_rating(grid, circles.circle(lane, ground.corner), @shape.tolerance)
+    })
+
+    too_low = masks.bitmask_x16(k => highest[k] <= found.floor)
+    if are_still { @rejects.add(circles, in_use & too_low) }
+    each_lane(in_use & ~too_low, lane => {
+      turn = @turns[Int(queue.tickets[row * lanes + lane])]
+      found.add(Lead { circle: circles.circle(lane, ground.corner), turn, ceiling: highest[lane] })
+    })
+  }
 }

@@ -1,12 +1,15 @@
 // A ceiling is a number that a circle's score can't be above. It's far quicker to find than the
 // score, and shows that nearly every circle is too poor to be listed.
-import masks
-import ./atlas { Atlas, Rims, squared_distances }
+import masks { Lane16 }
+import ./atlas { Atlas, Rims }
 import ./crowding { Crowding }
 import ./geometry { Circle, Tolerance }
 import ./grid { Grid }
 import ./rating { band_quarters, free_holes, sectors }
-import ./rows { Pair, greater, is_between, lanes, lesser, x_of, y_of }
+import ./rows {
+  Pair, Short, difference, each_lane, floats_of, greater, is_in_span, lanes, lesser, reduce_each,
+  squared_distance,
+}
 import ./triples { Circles }
 
 // A score falls as the mean number of chance holes in a sector rises. So this has the scores for
@@ -24,51 +27,111 @@ const scores: List<F32> = List.filled_by((sectors + 1) * steps, index => {
   if filled <= free_holes { F32(-1.0) } else { F32(rating.score_of_filling(filled, mean) + 0.001) }
 })
 
-// Returns the ceiling of one circle that the atlas covers. It's below zero if `rating.rate` would
-// give no ring, or one of under `min_holes` holes.
-pub inline fn of_circle(
-  atlas: Atlas,
+const bands = 3
+type Occupied = [[u32; lanes]; bands]
+
+pub type Ceilings {
   crowding: Crowding,
-  circles: Circles,
-  rims: Rims,
-  lane: Int,
-  tolerance: i32,
+  tolerance: Short,
   min_holes: Int,
-) -> F32 {
-  (center, radius) = (rims.centers[lane], circles.radii[lane])
-  var occupied = [[u32(0); lanes]; 3], count = 0
-  atlas.each_row(rims, lane, holes => {
-    squared = squared_distances(holes, center)
-    bits = sector_bits(holes, center)
-    count +%= masks
-      .bitmask_x16(k => is_between(squared[k], radius -% tolerance, radius +% tolerance))
-      .count_ones()
-    for band in 0..3 {
-      width = (tolerance *% i32(band_quarters[band])) >> 2
-      for k in 0..lanes {
-        occupied[band][k] |= if is_between(squared[k], radius -% width, radius +% width) {
-          bits[k]
-        } else {
-          0
-        }
-      }
+  inners: Occupied = [[0; lanes]; bands],  // each band's squared distances, as in Rims
+  spans: Occupied = [[0; lanes]; bands],
+  // Each rim's sectors are spread over a row.
+  partial: [Occupied; lanes] = [[[0; lanes]; bands]; lanes],
+  counts: [Int; lanes] = [0; lanes],
+}
+
+pub fn Ceilings.new(take crowding: Crowding, tolerance: Short, min_holes: Int) -> Ceilings {
+  Ceilings { crowding, tolerance, min_holes: max(min_holes, free_holes + 1) }
+}
+
+// Returns the ceiling of each circle that the atlas covers. It's below zero if `rating.rate` would
+// give no ring, or one of under `min_holes` holes.
+pub simd fn Ceilings.of_row(edit self, atlas: Atlas, circles: Circles, rims: Rims) -> [F32; lanes] {
+  filled = @filled_sectors(atlas, circles, rims)
+  var around = [u16(0); lanes], ceilings = [F32(-1.0); lanes]
+  @crowding.at_least(circles, edit around)
+  for lane in 0..lanes {
+    if @counts[lane] < @min_holes { continue }
+
+    per_width = 0.9999 / F32(sectors) * F32(max(Int(around[lane]), @counts[lane]))
+      / F32(max(circles.radii[lane], 1))
+    for band in 0..bands {
+      mean = per_width * (F32(@width(band)) + 0.5)
+      step = min(Int(mean.bits() >> dropped_bits), last_step) - first_step
+      ceilings[lane] =
+        greater(ceilings[lane], scores[filled[band][lane].count_ones() * steps + step])
     }
-  })
-
-  if count < min_holes { return -1.0 }
-
-  around = max(crowding.at_least(circles.xs[lane], circles.ys[lane], 2 * radius), count)
-  per_width = 0.9999 / F32(sectors) * F32(around) / F32(radius)
-  var best: F32 = -1.0
-  for band in 0..3 {
-    var any: u32 = 0
-    for k in 0..lanes { any |= occupied[band][k] }
-    mean = per_width * (F32((tolerance *% i32(band_quarters[band])) >> 2) + 0.5)
-    step = min(Int(mean.bits() >> dropped_bits), last_step) - first_step
-    best = greater(best, scores[any.count_ones() * steps + step])
   }
 
-  best
+  ceilings
+}
+
+inline fn Ceilings.width(self, band: Int) -> Short { Short(@tolerance * band_quarters[band] / 4) }
+
+// Returns a bit for each sector that may have a hole, in each band of each rim. It also sets
+// `counts`.
+inline fn Ceilings.filled_sectors(
+  edit self,
+  atlas: Atlas,
+  circles: Circles,
+  rims: Rims,
+) -> Occupied {
+  for band in 0..bands {
+    width = @width(band)
+    for k in 0..lanes {
+      @inners[band][k] = u32((circles.radii[k] - width) * (circles.radii[k] - width))
+      @spans[band][k] = u32(4 * circles.radii[k] * width)
+    }
+  }
+
+  for lane in 0..lanes {
+    var occupied = [[u32(0); lanes]; bands], count = 0
+    atlas.each_usual_row(rims, lane, holes => {
+      count += @add_row(edit occupied, rims, lane, holes)
+    })
+
+    (@partial[lane], @counts[lane]) = (occupied, count)
+  }
+
+  each_lane(rims.long_windows(), lane => {
+    var occupied = @partial[lane], count = @counts[lane]
+    atlas.each_extra_row(rims, lane, holes => {
+      count += @add_row(edit occupied, rims, lane, holes)
+    })
+
+    (@partial[lane], @counts[lane]) = (occupied, count)
+  })
+
+  var filled = [[u32(0); lanes]; bands]
+  for band in 0..bands {
+    filled[band] = reduce_each(lane => @partial[lane][band], (a, b) => a | b)
+  }
+
+  filled
+}
+
+// Returns how many of the holes are on the rim.
+inline fn Ceilings.add_row(
+  self,
+  edit occupied: Occupied,
+  rims: Rims,
+  lane: Lane16,
+  holes: [Pair; lanes],
+) -> Int {
+  bits = sector_bits(holes, rims.centers[lane])
+  for band in 0..bands {
+    for k in 0..lanes {
+      squared = squared_distance(holes[k], rims.centers[lane])
+      occupied[band][k] |= if is_in_span(squared, @inners[band][lane], @spans[band][lane]) {
+        bits[k]
+      } else {
+        0
+      }
+    }
+  }
+
+  rims.count_in(lane, holes)
 }
 
 // Finds a ceiling the slow way, which works for any circle.
@@ -79,9 +142,10 @@ pub fn by_rating(grid: Grid, circle: Circle, tolerance: Tolerance) -> F32 {
 
 // Sets the bit of each hole's sector, or of two sectors if the hole is too near their edge to tell.
 inline fn sector_bits(holes: [Pair; lanes], center: Pair) -> [u32; lanes] {
-  var bits = [u32(0); lanes]
+  var offsets = [Pair(0); lanes], bits = [u32(0); lanes]
+  for k in 0..lanes { offsets[k] = difference(holes[k], center) }
   for k in 0..lanes {
-    (x, y) = (F32(x_of(holes[k]) -% x_of(center)), F32(y_of(holes[k]) -% y_of(center)))
+    (x, y) = floats_of(offsets[k])
 
     // An eighth of the rim has three sectors. This curve rises through 1, 2 and 3 where the slope
     // is that of 15, 30 and 45 degrees.

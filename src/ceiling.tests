@@ -5,7 +5,7 @@ import ./geometry { Point }
 import ./grid { Area }
 import ./ground { Ground }
 import ./helpers { any_small_shape, ring_of }
-import ./rows { pair }
+import ./rows { pair, x_of, y_of }
 import ./triples { no_circles }
 
 const zero = Point { x: 0, y: 0 }
@@ -15,7 +15,9 @@ fn ceiling_of(grid: Grid, radius: Int, shape: Shape, min_holes: Int) -> F64 {
   windows = Atlas(ground, 0, 0, shape, shape.max_radius / 8 + 1)
   circles = Circles { ..no_circles, radii: [i32(radius); lanes] }
   crowds = Crowding(grid, Area.at(zero), 2 * shape.max_radius)
-  of_circle(windows, crowds, circles, windows.rims(circles), 0, i32(shape.tolerance), min_holes)
+  var ceilings = Ceilings(crowds, Short(shape.tolerance), min_holes), rims = [Rims {}]
+  windows.prepare([circles], edit rims)
+  ceilings.of_row(windows, circles, rims[0])[0]
 }
 
 test "no ring scores above its ceiling" (seed: u64) {

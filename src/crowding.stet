@@ -1,11 +1,18 @@
 // Says quickly how many holes a disc has at least, from a table of running totals.
+import masks { Lane16 }
 import ./grid { Area, Grid }
 import ./rows { lanes }
+import ./triples { Circles }
+
+// A plot is six times the largest radius across, and its table has 16 cells for each.
+type Side = Int where 0 <= it < 1000
 
 pub type Crowding {
-  margin: i32,  // how far the table starts west and south of the corner
-  cell_size: i32,
-  rows: i32,
+  margin: F32,  // how far the table starts west and south of the corner
+  cell_size: F32,
+  columns: Side,
+  rows: Side,
+  sides: [[u32; lanes]; 4 * steps] = [[0; lanes]; 4 * steps],
 
   // How many holes are southwest of each corner of a cell. These wrap around, which can only make a
   // count too low.
@@ -36,7 +43,7 @@ pub fn Crowding.new(grid: Grid, centers: Area, largest: Int) -> Crowding {
     )
   }
 
-  Crowding { margin: i32(largest), cell_size: i32(cell_size), rows: i32(rows), totals }
+  Crowding { margin: F32(largest), cell_size: F32(cell_size), columns, rows, totals }
 }
 
 fn add_up(before: [u16], edit column: [u16]) {
@@ -49,49 +56,55 @@ fn add_up(before: [u16], edit column: [u16]) {
   }
 }
 
-// Four rectangles with their corners on a circle cover 88% of it. These are their western, eastern,
-// southern and northern edges for a radius of 1, from the widest to the tallest.
+// Four rectangles with their corners on a circle cover 88% of it. These are their half widths for a
+// radius of 1, and in the other order, their half heights.
 const steps = 4
+const extents: [F32; steps] = [0.9326, 0.7948, 0.6067, 0.3606]
 
-const edges: [F32; lanes] = [
-  -0.9326, -0.7948, -0.6067, -0.3606,
-  0.9326, 0.7948, 0.6067, 0.3606,
-  -0.3606, -0.6067, -0.7948, -0.9326,
-  0.3606, 0.6067, 0.7948, 0.9326,
-]
+// For each circle, counts some of the holes that are within twice its radius of its center. That's
+// measured from the southwest corner of the centers' area. The count is junk if it's outside that.
+pub inline fn Crowding.at_least(edit self, circles: Circles, edit counts: [u16; lanes]) {
+  for step in 0..steps {
+    var wests = [u32(0); lanes]
+    var easts = [u32(0); lanes]
+    var souths = [u32(0); lanes]
+    var norths = [u32(0); lanes]
+    for k in 0..lanes {
+      // A small disc gets no rectangles, since one might have no whole cell across it.
+      radius = F32(2 * circles.radii[k])
+      is_large = radius >= 4.0 * @cell_size
+      (west, east) = @cells_within(F32(circles.xs[k]), extents[step] * radius, @columns)
+      (south, north) = @cells_within(F32(circles.ys[k]), extents[steps - 1 - step] * radius, @rows)
+      easts[k] = east * u32(@rows + 1)
+      wests[k] = if is_large { west * u32(@rows + 1) } else { easts[k] }
+      (souths[k], norths[k]) = (south, north)
+    }
 
-// (x, y) is measured from the southwest corner of the centers' area, and is inside it.
-pub inline fn Crowding.at_least(self, x: i32, y: i32, radius: i32) -> Int {
-  if radius < 4 * @cell_size { return 0 }  // A rectangle might have no whole cell across it.
-
-  // Each edge moves inward to the side of a cell, with a little to spare for rounding.
-  cells_per_unit = 1.0 / F32(@cell_size)
-  var sides = [i32(0); lanes]
-  for k in 0..lanes {
-    center = F32((if k < 2 * steps { x } else { y }) +% @margin)
-    inward: F32 = if edges[k] < 0.0 { 1.001 } else { -0.001 }
-    side = i32(
-      ((center + edges[k] * F32(radius)) * cells_per_unit + inward).to_int_clamped(0, 1_000_000)
-    )
-    sides[k] = side *% (if k < 2 * steps { @rows +% 1 } else { 1 })
+    (@sides[4 * step], @sides[4 * step + 1]) = (wests, easts)
+    (@sides[4 * step + 2], @sides[4 * step + 3]) = (souths, norths)
   }
 
-  // Each rectangle adds what's north and south of the one before it.
-  var count: u16 = 0
-  for step in 0..steps {
-    (west, east) = (Int(sides[step]), Int(sides[steps + step]))
-    count +%= @between(west, east, sides[3 * steps + step])
-      -% @between(west, east, sides[2 * steps + step])
-    if step > 0 {
-      count -%= @between(west, east, sides[3 * steps + step - 1])
-        -% @between(west, east, sides[2 * steps + step - 1])
+  for k, edit count in counts {
+    // Each rectangle adds what's north and south of the one before it.
+    count = 0
+    for step in 0..steps {
+      count +%= @in_rectangle(k, step, step)
+      if step > 0 { count -%= @in_rectangle(k, step, step - 1) }
     }
   }
-
-  count
 }
 
-// The holes between two columns and south of a row.
-inline fn Crowding.between(self, west: Int, east: Int, row: Int) -> u16 {
-  @totals[east + row] -% @totals[west + row]
+// Returns the range of whole cells that are within `extent` of `center`, and in the table.
+inline fn Crowding.cells_within(self, center: F32, extent: F32, cells: Side) -> (u32, u32) {
+  cells_per_unit = 1.0 / @cell_size
+  first = (center + @margin - extent).mul_add(cells_per_unit, 1.001)  // 0.001 allows for rounding.
+  end = (center + @margin + extent).mul_add(cells_per_unit, -0.001)
+  (u32(first.to_int_clamped(0, cells)), u32(end.to_int_clamped(0, cells)))
+}
+
+// Counts the holes in a rectangle that has one step's width and another's height.
+inline fn Crowding.in_rectangle(self, lane: Lane16, wide_as: Int, tall_as: Int) -> u16 {
+  (west, east) = (Int(@sides[4 * wide_as][lane]), Int(@sides[4 * wide_as + 1][lane]))
+  (south, north) = (Int(@sides[4 * tall_as + 2][lane]), Int(@sides[4 * tall_as + 3][lane]))
+  @totals[east + north] -% @totals[west + north] -% @totals[east + south] +% @totals[west + south]
 }

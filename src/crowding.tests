@@ -2,6 +2,15 @@ import math { tau }
 import random
 import ./geometry { Point }
 
+fn at_least(grid: Grid, centers: Area, largest: Int, x: Int, y: Int, radius: Int) -> Int {
+  var crowding = Crowding(grid, centers, largest), counts = [u16(0); lanes]
+  crowding.at_least(
+    Circles { xs: [i32(x); lanes], ys: [i32(y); lanes], radii: [i32(radius / 2); lanes] },
+    edit counts,
+  )
+  counts[0]
+}
+
 test "holes just outside a disc are never counted" (seed: u64) {
   var rng = random.new(seed)
   largest = rng.between(2, rng.choice([100, 32_764]) else 2)
@@ -16,8 +25,7 @@ test "holes just outside a disc are never counted" (seed: u64) {
 
   points.push(center)
   centers = Area { west: 451_000_000, east: 451_000_000 + largest, south: -77, north: largest - 77 }
-  expect Crowding(Grid(points, largest), centers, largest).at_least(i32(x), i32(y), i32(radius))
-    <= 1
+  expect at_least(Grid(points, largest), centers, largest, x, y, radius) <= 1
 }
 
 test "most of the holes inside a disc are counted" {
@@ -25,5 +33,5 @@ test "most of the holes inside a disc are counted" {
   center = Point { x: 0, y: 0 }
   grid = Grid(points, 7500)
   inside = grid.points_within(center, 12_000).size
-  expect inside * 8 / 10 <= Crowding(grid, Area.at(center), 15_000).at_least(0, 0, 12_000) <= inside
+  expect inside * 8 / 10 <= at_least(grid, Area.at(center), 15_000, 0, 0, 12_000) <= inside
 }

@@ -2,10 +2,7 @@
 import masks
 import ./geometry { Point }
 import ./grid { Area, Grid }
-import ./rows { Pair, dot, is_between, lanes, max_apart, pair, push_chosen, row_at }
-
-// A coordinate that's measured from the ground's corner. A plot is far smaller than this.
-pub type Local = i32 where -1_000_000 <= it <= 1_000_000
+import ./rows { Local, Pair, dot, is_in_span, lanes, max_apart, pair, push_chosen, row_at }
 
 // The spare lanes after the last hole are here, which is out of any lookup's reach.
 const nowhere = 1_000_000
@@ -41,6 +38,10 @@ pub fn Ground.local(self, point: Point) -> (Local, Local) {
   (Local(point.x - @corner.x), Local(point.y - @corner.y))
 }
 
+pub fn Ground.point(self, x: Local, y: Local) -> Point {
+  Point { x: @corner.x + x, y: @corner.y + y }
+}
+
 // Returns the holes per square millimeter, as if they were spread over at least `side` each way.
 pub fn Ground.density(self, side: Int) -> F64 {
   F64(@size) / F64(max(spread(@xs[..@size]), side)) / F64(max(spread(@ys[..@size]), side))
@@ -68,6 +69,7 @@ pub simd fn Ground.gather(
   require inner <= outer
 
   (start, end) = @between(x - outer, x + outer)
+  (low, high) = (u32(inner * inner), u32(outer * outer))
   var size: Size = 0
   for at in start..end by lanes {
     (xs, ys) = (row_at(@xs, at), row_at(@ys, at))
@@ -77,7 +79,7 @@ pub simd fn Ground.gather(
       row[k] = pair((xs[k] - x).clamp(-32_768, max_apart), (ys[k] - y).clamp(-32_768, max_apart))
     }
 
-    within = masks.bitmask_x16(k => is_between(u32.wrap(dot(row[k], row[k])), inner, outer))
+    within = masks.bitmask_x16(k => is_in_span(u32.wrap(dot(row[k], row[k])), low, high - low))
     push_chosen(row, within, edit offsets[size..])
     size += within.count_ones()
   }

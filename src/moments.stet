@@ -3,10 +3,13 @@
 // The best fit is close to the circle that it starts from, so 32-bit floats find the difference to
 // a small fraction of a millimeter. That nearly always settles how it rounds. Each fit comes with a
 // bound on its error, and is marked as unsure if the bound leaves any doubt.
-import masks
-import ./atlas { Atlas, Rims, squared_distances }
+import masks { Lane16 }
+import ./atlas { Atlas, Rims, usual_window }
 import ./fit { Shape }
-import ./rows { Pair, greater, lanes, sum_each, x_of, y_of }
+import ./rows {
+  Pair, Short, difference, each_lane, floats_of, greater, lanes, squared_distance, sum_each,
+  to_local,
+}
 import ./triples { Circles }
 
 type Floats = [F32; lanes]
@@ -19,46 +22,81 @@ const no_sums = Sums { x: zeros, y: zeros, e: zeros, xx: zeros, xy: zeros, xe: z
 
 pub type Moments {
   partial: [Sums; lanes] = [no_sums; lanes],  // Each rim's sums are still spread over a row.
-  counts: [i32; lanes] = [0; lanes],
-  depths: [i32; lanes] = [0; lanes],  // how many rows went into them
+  counts: [u32; lanes] = [0; lanes],
+  squared_radii: [i32; lanes] = [0; lanes],
 }
 
 pub fn Moments.new() -> Moments { Moments {} }
 
-// Adds up the holes on one rim. `hide` may replace a row's squared distances, to leave holes out.
-pub inline fn Moments.add_up(
+// Adds up the holes on each rim.
+pub inline fn Moments.add_up(edit self, atlas: Atlas, circles: Circles, rims: Rims) {
+  for k in 0..lanes { @squared_radii[k] = circles.radii[k] * circles.radii[k] }
+  for lane in 0..lanes {
+    var sums = no_sums, count = 0
+    atlas.each_usual_row(rims, lane, holes => { count += @add_row(edit sums, rims, lane, holes) })
+    (@partial[lane], @counts[lane]) = (sums, u32(count))
+  }
+
+  each_lane(rims.long_windows(), lane => {
+    var sums = @partial[lane], count = Int(@counts[lane])
+    atlas.each_extra_row(rims, lane, holes => { count += @add_row(edit sums, rims, lane, holes) })
+    (@partial[lane], @counts[lane]) = (sums, u32(count))
+  })
+}
+
+// Adds up one of those rims again, with only the holes that are within `reach` of `anchor`.
+pub inline fn Moments.limit(
   edit self,
   atlas: Atlas,
   rims: Rims,
-  lane: Int,
-  squared_radius: i32,
-  hide: fn([Pair; lanes], edit [u32; lanes]),
+  lane: Lane16,
+  anchor: Pair,
+  reach: u16,
 ) {
-  (center, inner, span) = (rims.centers[lane], rims.inners[lane], rims.spans[lane])
-  var sums = no_sums, count = 0, depth = 0
+  var sums = no_sums, count = 0
   atlas.each_row(rims, lane, holes => {
-    var squared = squared_distances(holes, center)
-    hide(holes, edit squared)
-    count +%= masks.bitmask_x16(k => squared[k] -% inner <= span).count_ones()
-    depth +%= 1
+    // A rim never has its own center on it.
+    var near = [Pair(0); lanes]
     for k in 0..lanes {
-      is_on_rim = squared[k] -% inner <= span
-      x = if is_on_rim { F32(x_of(holes[k]) -% x_of(center)) } else { 0.0 }
-      y = if is_on_rim { F32(y_of(holes[k]) -% y_of(center)) } else { 0.0 }
-      e = if is_on_rim { F32(i32.wrap(squared[k]) -% squared_radius) } else { 0.0 }
-      sums.x[k] += x
-      sums.y[k] += y
-      sums.e[k] += e
-      sums.xx[k] = x.mul_add(x, sums.xx[k])
-      sums.xy[k] = x.mul_add(y, sums.xy[k])
-      sums.xe[k] = x.mul_add(e, sums.xe[k])
-      sums.ye[k] = y.mul_add(e, sums.ye[k])
+      is_near = squared_distance(holes[k], anchor) <= u32(reach) * u32(reach)
+      near[k] = if is_near { holes[k] } else { rims.centers[lane] }
     }
+
+    count += @add_row(edit sums, rims, lane, near)
   })
 
-  @partial[lane] = sums
-  @counts[lane] = i32.wrap(count)
-  @depths[lane] = i32.wrap(depth)
+  (@partial[lane], @counts[lane]) = (sums, u32(count))
+}
+
+// Returns how many of the holes are on the rim.
+inline fn Moments.add_row(
+  self,
+  edit sums: Sums,
+  rims: Rims,
+  lane: Lane16,
+  holes: [Pair; lanes],
+) -> Int {
+  var offsets = [Pair(0); lanes], excesses = [i32(0); lanes]
+  for k in 0..lanes {
+    is_on_rim = rims.has(lane, holes[k])
+    excess = i32.wrap(squared_distance(holes[k], rims.centers[lane])) -% @squared_radii[lane]
+    offsets[k] = if is_on_rim { difference(holes[k], rims.centers[lane]) } else { 0 }
+    excesses[k] = if is_on_rim { excess } else { 0 }
+  }
+
+  for k in 0..lanes {
+    (x, y) = floats_of(offsets[k])
+    e = F32(excesses[k])
+    sums.x[k] += x
+    sums.y[k] += y
+    sums.e[k] += e
+    sums.xx[k] = x.mul_add(x, sums.xx[k])
+    sums.xy[k] = x.mul_add(y, sums.xy[k])
+    sums.xe[k] = x.mul_add(e, sums.xe[k])
+    sums.ye[k] = y.mul_add(e, sums.ye[k])
+  }
+
+  rims.count_in(lane, holes)
 }
 
 // The relative error of one rounding, with a fifth to spare for errors in the bound itself.
@@ -69,7 +107,13 @@ const map_rounding: F32 = 2.3e-16
 
 // Returns the best fits, and a bit for each that's surely the one that `best_fit` would give.
 // `farthest` is the largest coordinate on the map that a center could have.
-pub inline fn Moments.fit(self, circles: Circles, shape: Shape, farthest: F32) -> (Circles, u16) {
+pub inline fn Moments.fit(
+  self,
+  circles: Circles,
+  rims: Rims,
+  shape: Shape,
+  farthest: F32,
+) -> (Circles, u16) {
   sums = Sums {
     x: sum_each(i => @partial[i].x),
     y: sum_each(i => @partial[i].y),
@@ -81,7 +125,7 @@ pub inline fn Moments.fit(self, circles: Circles, shape: Shape, farthest: F32) -
   }
 
   tolerance = F32(shape.tolerance)
-  (smallest, largest) = (i32(shape.min_radius), i32(shape.max_radius))
+  (smallest, largest) = (Short(shape.min_radius), Short(shape.max_radius))
   var fitted = circles, is_sure = [u32(0); lanes]
   for k in 0..lanes {
     radius = F32(circles.radii[k])
@@ -107,29 +151,27 @@ pub inline fn Moments.fit(self, circles: Circles, shape: Shape, farthest: F32) -
     largest_e = outer * (2.0 * tolerance + 1.0)
     in_moments = largest_e * (0.5 * outer + mean_x.abs() + mean_y.abs())
     in_spread = 6.0 * outer * outer * (dx.abs() + dy.abs())
-    magnified = rounding * F32(@depths[k] +% 8) * (uu + vv) * inverse * (in_moments + in_spread)
+    rows = greater(F32(rims.ends[k] - rims.starts[k]) / F32(lanes) + 1.0, F32(usual_window / lanes))
+    magnified = rounding * (rows + 8.0) * (uu + vv) * inverse * (in_moments + in_spread)
     error = magnified + map_rounding * farthest
 
     (whole_x, whole_y, whole_r) = (dx.round_half_even(), dy.round_half_even(), dr.round_half_even())
     off_whole =
       greater(greater((dx - whole_x).abs(), (dy - whole_y).abs()), (dr - whole_r).abs() + error)
-    new_radius = circles.radii[k] +% whole(whole_r)
+    new_radius = radius + whole_r
     is_sure[k] = u32(
       (inverse > 0.0)
         & (0.0 < magnified)
         & (magnified < 0.01)
         & (off_whole + error < 0.499_999)
-        & (smallest - i32(shape.tolerance) <= new_radius)
-        & (new_radius <= largest + i32(shape.tolerance))
+        & (F32(smallest) - tolerance <= new_radius)
+        & (new_radius <= F32(largest) + tolerance)
     )
 
-    fitted.xs[k] +%= whole(whole_x)
-    fitted.ys[k] +%= whole(whole_y)
-    fitted.radii[k] = max(min(new_radius, largest), smallest)
+    fitted.xs[k] = to_local(F32(circles.xs[k]) + whole_x)
+    fitted.ys[k] = to_local(F32(circles.ys[k]) + whole_y)
+    fitted.radii[k] = i32(new_radius.to_int_clamped(smallest, largest))
   }
 
   (fitted, masks.bitmask_x16(k => is_sure[k] != 0))
 }
-
-// A fit that's sure is never anywhere near these limits.
-inline fn whole(number: F32) -> i32 { i32(number.to_int_clamped(-1_000_000, 1_000_000)) }

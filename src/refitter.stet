@@ -1,157 +1,169 @@
 // Does what `proposal.refine` does, for a few hundred circles at once.
 import hint
-import masks
-import ./atlas { Atlas, squared_distances }
+import hint
+import masks { Lane16 }
+import ./atlas { Atlas, Rims }
 import ./fit { Shape }
-import ./geometry { Circle, Point }
-import ./ground { Ground, Local }
+import ./geometry { Circle }
+import ./ground { Ground }
 import ./moments { Moments }
 import ./proposal { max_refits }
-import ./rows { Pair, greater, lanes, max_apart, pair, push_chosen, row_at }
-import ./triples { Circles, point_at }
+import ./rejects { Rejects }
+import ./rows { Local, Pair, Short, each_lane, lanes, max_apart, pair, push_chosen, row_at }
+import ./triples { Circles, no_circles, point_at }
 
 // How many circles a refitter holds.
 pub const capacity = 256
+pub const most_rows = capacity / lanes
 const room = capacity + lanes
 
-// Circles that are being refitted, each with its anchor and its position among the results.
-type Queue {
-  size: Size = 0,
-  xs: [i32; room] = [0; room],
-  ys: [i32; room] = [0; room],
-  radii: [i32; room] = [0; room],
-  anchor_xs: [i32; room] = [0; room],
-  anchor_ys: [i32; room] = [0; room],
-  tickets: [i32; room] = [0; room],
+// A circle's ticket is its position among those that were added.
+pub type Queue {
+  pub readonly size: Size = 0,
+  xs: [Local; room] = [0; room],
+  ys: [Local; room] = [0; room],
+  radii: [Short; room] = [0; room],
+  pub readonly tickets: [u32; room] = [0; room],
+}
+
+// Lays the circles out in rows, and returns their number. A spare lane has an old circle, or none.
+pub inline fn Queue.write_rows(self, edit rows: [Circles]) -> Size {
+  used = @size.ceil_div(lanes)
+  for i, edit row in rows[..used] {
+    row = Circles {
+      xs: row_at(@xs, i * lanes),
+      ys: row_at(@ys, i * lanes),
+      radii: row_at(@radii, i * lanes),
+    }
+  }
+
+  used
+}
+
+// Returns a bit for each lane of a row that isn't spare.
+pub inline fn lanes_in_use(size: Size, row: Int) -> u16 {
+  u16((1 << min(size - row * lanes, lanes)) - 1)
+}
+
+inline fn Queue.push_chosen(edit self, circles: Circles, tickets: [u32; lanes], chosen: u16) {
+  push_chosen(circles.xs, chosen, edit @xs[@size..])
+  push_chosen(circles.ys, chosen, edit @ys[@size..])
+  push_chosen(circles.radii, chosen, edit @radii[@size..])
+  push_chosen(tickets, chosen, edit @tickets[@size..])
+  @size += chosen.count_ones()
 }
 
 pub type Refitter {
   shape: Shape,
-  queue: Queue = Queue {},
+  pub readonly moving: Queue = Queue {},
+  pub readonly still: Queue = Queue {},  // No anchor that has one of these in reach would move it.
+  anchor_xs: [Local; room] = [0; room],  // those of the moving circles
+  anchor_ys: [Local; room] = [0; room],
+  circles: [Circles; most_rows] = [no_circles; most_rows],
+  rims: [Rims; most_rows] = [Rims {}; most_rows],
   moments: Moments = Moments(),
   offsets: List<Pair>,
-  pub readonly settled: [Circles; capacity / lanes],  // in the order that they were added
 }
 
 pub fn Refitter.new(ground: Ground, shape: Shape) -> Refitter {
-  Refitter {
-    shape,
-    offsets: List.filled(ground.size + lanes, 0),
-    settled: [triples.no_circles; capacity / lanes],
-  }
+  Refitter { shape, offsets: List.filled(ground.size + lanes, 0) }
 }
 
-pub inline fn Refitter.add(edit self, circles: Circles, lane: Int, anchor: (Local, Local)) {
-  require @queue.size < capacity
+pub inline fn Refitter.add(edit self, circles: Circles, lane: Lane16, anchor: (Local, Local)) {
+  require @moving.size < capacity
 
-  at = @queue.size
-  @queue.xs[at] = circles.xs[lane]
-  @queue.ys[at] = circles.ys[lane]
-  @queue.radii[at] = circles.radii[lane]
-  (@queue.anchor_xs[at], @queue.anchor_ys[at]) = anchor
-  @queue.tickets[at] = i32(at)
-  @queue.size += 1
+  at = @moving.size
+  @moving.xs[at] = circles.xs[lane]
+  @moving.ys[at] = circles.ys[lane]
+  @moving.radii[at] = circles.radii[lane]
+  @moving.tickets[at] = u32(at)
+  (@anchor_xs[at], @anchor_ys[at]) = anchor
+  @moving.size += 1
 }
 
-// Refits the circles that were added until each has settled, and empties the refitter.
-pub fn Refitter.settle(edit self, ground: Ground, atlas: Atlas) {
-  for _ in 0..max_refits { @refit_each(ground, atlas) }
-  @queue.size = 0
+// Refits the circles that were added. Each ends up in `still` or `moving`, unless it's a reject.
+pub fn Refitter.settle(edit self, ground: Ground, atlas: Atlas, edit rejects: Rejects) {
+  for _ in 0..max_refits { @refit_each(ground, atlas, edit rejects) }
 }
 
-// Refits each circle in the queue once, and keeps those that moved.
-simd fn Refitter.refit_each(edit self, ground: Ground, atlas: Atlas) {
-  size = @queue.size
-  reach = i32(proposal.reach(@shape))
+pub fn Refitter.clear(edit self) { (@moving.size, @still.size) = (0, 0) }
+
+simd fn Refitter.refit_each(edit self, ground: Ground, atlas: Atlas, edit rejects: Rejects) {
+  size = @moving.size
+  reach = u16(proposal.reach(@shape))
   farthest = F32(max(ground.corner.x.abs(), ground.corner.y.abs()) + 1_000_000)
-  @queue.size = 0
-  for at in 0..size by lanes {
-    used = min(size - at, lanes)
-    circles = Circles {
-      xs: row_at(@queue.xs, at),
-      ys: row_at(@queue.ys, at),
-      radii: row_at(@queue.radii, at),
-    }
-
-    (anchor_xs, anchor_ys) = (row_at(@queue.anchor_xs, at), row_at(@queue.anchor_ys, at))
-    tickets = row_at(@queue.tickets, at)
+  used = @moving.write_rows(edit @circles)
+  atlas.prepare(@circles[..used], edit @rims[..used])
+  @moving.size = 0
+  for row in 0..used {
+    (circles, in_use) = (@circles[row], lanes_in_use(size, row))
+    (anchor_xs, anchor_ys) = (row_at(@anchor_xs, row * lanes), row_at(@anchor_ys, row * lanes))
+    tickets = row_at(@moving.tickets, row * lanes)
 
     // A fit only sees the holes within reach of its anchor, and a circle can drift partly out of
     // that.
-    var from_anchor = [F32(0); lanes], outers = [F32(0); lanes]
-    for k in 0..lanes {
-      from_anchor[k] =
-        F32(circles.xs[k] -% anchor_xs[k]).powi(2) + F32(circles.ys[k] -% anchor_ys[k]).powi(2)
-      outers[k] = F32(circles.radii[k]) + F32(@shape.tolerance + 1)
-    }
+    usable = atlas.covers(circles) & rims_within(circles, @shape, anchor_xs, anchor_ys, max_apart)
+    @moments.add_up(atlas, circles, @rims[row])
+    each_lane(
+      in_use & usable & ~rims_within(circles, @shape, anchor_xs, anchor_ys, reach),
+      lane => {
+        at = row * lanes + lane
+        @moments.limit(atlas, @rims[row], lane, pair(@anchor_xs[at], @anchor_ys[at]), reach)
+      },
+    )
 
-    in_reach = masks.bitmask_x16(k => from_anchor[k] <= (F32(reach) - outers[k]).powi(2))
-    pairable = masks.bitmask_x16(k => from_anchor[k] <= (F32(max_apart) - outers[k]).powi(2))
-    rims = atlas.rims(circles)
-    usable = pairable & atlas.covers(circles)
-    for lane in 0..used {
-      squared_radius = circles.radii[lane] *% circles.radii[lane]
-      if ((usable & in_reach) >> lane) & 1 == 1 {
-        @moments.add_up(atlas, rims, lane, squared_radius, (_, edit _) => {})
-      } else if (usable >> lane) & 1 == 1 {
-        @moments.add_up(atlas, rims, lane, squared_radius, (holes, edit squared) => {
-          to_anchor = squared_distances(holes, pair(anchor_xs[lane], anchor_ys[lane]))
-          for k in 0..lanes {
-            squared[k] = if to_anchor[k] <= u32(reach * reach) {
-              squared[k]
-            } else {
-              u32.max_value()
-            }
-          }
-        })
-      }
-    }
+    (quick_fits, sure) = @moments.fit(circles, @rims[row], @shape, farthest)
+    @circles[row] = quick_fits
+    each_lane(in_use & ~(sure & usable), lane => @fit_plainly(ground, row, lane))
 
-    (quick_fits, sure) = @moments.fit(circles, @shape, farthest)
-    var fits = copy quick_fits
-    in_use = u16((1 << used) - 1)
-    var unsure = u64(in_use & ~(sure & usable))
-    while unsure != 0 {
-      lane = masks.first_set_bit(unsure)
-      unsure = masks.clear_first_set_bit(unsure)
-      anchor = Point { x: ground.corner.x + anchor_xs[lane], y: ground.corner.y + anchor_ys[lane] }
-      fitted = @fit_plainly(ground, circles.circle(lane, ground.corner), anchor)
-      (fits.xs[lane], fits.ys[lane]) = ground.local(fitted.center)
-      fits.radii[lane] = i32(fitted.radius)
-    }
-
-    for lane in 0..used {
-      ticket = Int(tickets[lane] & (capacity - 1))
-      edit result = @settled[ticket / lanes]
-      result.xs[ticket % lanes] = fits.xs[lane]
-      result.ys[ticket % lanes] = fits.ys[lane]
-      result.radii[ticket % lanes] = fits.radii[lane]
-    }
-
-    moved = in_use & masks.bitmask_x16(k => {
-      (fits.xs[k] != circles.xs[k])
-        | (fits.ys[k] != circles.ys[k])
-        | (fits.radii[k] != circles.radii[k])
+    fits = @circles[row]
+    in_reach = rims_within(fits, @shape, anchor_xs, anchor_ys, reach)
+    wanted = in_use & ~(in_reach & rejects.has(fits))
+    still = in_reach & masks.bitmask_x16(k => {
+      (fits.xs[k] == circles.xs[k])
+        & (fits.ys[k] == circles.ys[k])
+        & (fits.radii[k] == circles.radii[k])
     })
 
-    end = @queue.size
-    push_chosen(fits.xs, moved, edit @queue.xs[end..])
-    push_chosen(fits.ys, moved, edit @queue.ys[end..])
-    push_chosen(fits.radii, moved, edit @queue.radii[end..])
-    push_chosen(anchor_xs, moved, edit @queue.anchor_xs[end..])
-    push_chosen(anchor_ys, moved, edit @queue.anchor_ys[end..])
-    push_chosen(tickets, moved, edit @queue.tickets[end..])
-    @queue.size += moved.count_ones()
+    push_chosen(anchor_xs, wanted & ~still, edit @anchor_xs[@moving.size..])
+    push_chosen(anchor_ys, wanted & ~still, edit @anchor_ys[@moving.size..])
+    @moving.push_chosen(fits, tickets, wanted & ~still)
+    @still.push_chosen(fits, tickets, wanted & still)
   }
 }
 
-// Returns the circle itself if its holes have no best fit.
-fn Refitter.fit_plainly(edit self, ground: Ground, circle: Circle, anchor: Point) -> Circle {
+// Returns a bit for each rim that's surely all within `reach` of its own (x, y).
+inline fn rims_within(
+  circles: Circles,
+  shape: Shape,
+  xs: [Local; lanes],
+  ys: [Local; lanes],
+  reach: u16,
+) -> u16 {
+  masks.bitmask_x16(k => {
+    room_left = F32(reach - shape.tolerance - 1) - F32(circles.radii[k])
+    F32(circles.xs[k] - xs[k]).powi(2) + F32(circles.ys[k] - ys[k]).powi(2) <= room_left * room_left
+  })
+}
+
+// Fits one of the queue's circles by `best_fit`, and puts the result in `circles`.
+fn Refitter.fit_plainly(edit self, ground: Ground, row: Int, lane: Lane16) {
   hint.no_inline()
-  (x, y) = ground.local(circle.center)
-  (inner, outer) = (circle.radius - @shape.tolerance, circle.radius + @shape.tolerance)
-  found = ground.gather(x, y, i32(inner), i32(outer), edit @offsets)
-  var support = @offsets[..found].map(offset => point_at(circle.center, offset))
+  at = row * lanes + lane
+  (x, y, radius) = (@moving.xs[at], @moving.ys[at], @moving.radii[at])
+  (center, anchor) = (ground.point(x, y), ground.point(@anchor_xs[at], @anchor_ys[at]))
+  found = ground.gather(
+    x,
+    y,
+    i32(radius - @shape.tolerance),
+    i32(radius + @shape.tolerance),
+    edit @offsets,
+  )
+  var support = @offsets[..found].map(offset => point_at(center, offset))
   support.retain(point => anchor.squared_distance(point) <= proposal.reach(@shape).pow(2))
-  @shape.best_fit(support) else circle
+
+  fitted = @shape.best_fit(support) else Circle { center, radius }
+  edit fits = @circles[row]
+  (fits.xs[lane], fits.ys[lane]) = ground.local(fitted.center)
+  fits.radii[lane] = Short(fitted.radius)
 }

@@ -1,9 +1,9 @@
 import math { tau }
 import random
+import ./geometry { Point }
 import ./grid { Area, Grid }
 import ./helpers { any_small_shape }
 import ./plain
-import ./triples { no_circles }
 
 // Holes near a circle through the anchor: all around it, on a short arc, or on a lattice.
 fn any_holes(anchor: Point, shape: Shape, edit rng: random.Rng) -> List<Point> {
@@ -41,9 +41,27 @@ test "circles settle where they do one at a time" (seed: u64) {
     refitter.add(row, 0, ground.local(anchor))
   }
 
-  refitter.settle(ground, atlas)
-  for i, circle in proposed {
-    expect refitter.settled[i / lanes].circle(i % lanes, corner)
-      == plain.refine(circle, nearby, shape)
+  expected = proposed.map(circle => plain.refine(circle, nearby, shape))
+  var rejects = Rejects(), again = copy refitter, rows = [no_circles; most_rows]
+  refitter.settle(ground, atlas, edit rejects)
+  found = (refitter.still.list(corner) + refitter.moving.list(corner)).sorted_by(each => each.0)
+  expect found == List.filled_by(expected.size, i => (u32(i), expected[i]))
+
+  // Once the still circles are rejects, they're dropped, and nothing else is.
+  for i in 0..refitter.still.write_rows(edit rows) {
+    rejects.add(rows[i], lanes_in_use(refitter.still.size, i))
   }
+
+  again.settle(ground, atlas, edit rejects)
+  expect again.still.size < max(refitter.still.size, 1)
+  for each in refitter.moving.list(corner) {
+    expect again.moving.list(corner).has(each)
+      or refitter.still.list(corner).any(other => other.1 == each.1)
+  }
+}
+
+fn Queue.list(self, corner: Point) -> List<(u32, Circle)> {
+  var rows = [no_circles; most_rows]
+  _ = @write_rows(edit rows)
+  List.filled_by(@size, i => (@tickets[i], rows[i / lanes].circle(i % lanes, corner)))
 }

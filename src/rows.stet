@@ -1,4 +1,5 @@
 // What the vector code shares. A row is sixteen 32-bit numbers, which is one vector with AVX-512.
+import masks { Lane16 }
 
 pub const lanes = 16
 
@@ -8,6 +9,12 @@ pub type Pair = u32
 
 pub const max_apart = 32_767
 
+// A coordinate that's measured from a corner of a plot, which is far smaller than this.
+pub type Local = i32 where -1_000_000 <= it <= 1_000_000
+
+// A radius or a tolerance, of a shape that's small enough for pairs.
+pub type Short = i32 where 0 <= it <= max_apart / 2
+
 pub inline fn pair(x: i32, y: i32) -> Pair { (u32.wrap(x) & 0xffff) | (u32.wrap(y) <<% 16) }
 pub inline fn x_of(point: Pair) -> i16 { i16.wrap(point) }
 pub inline fn y_of(point: Pair) -> i16 { i16.wrap(point >> 16) }
@@ -16,9 +23,24 @@ pub inline fn dot(a: Pair, b: Pair) -> i32 {
   i32(x_of(a)) * i32(x_of(b)) +% i32(y_of(a)) * i32(y_of(b))
 }
 
-pub inline fn is_between(squared: u32, inner: i32, outer: i32) -> Bool {
-  squared -% u32.wrap(inner *% inner) <= u32.wrap(outer *% outer -% inner *% inner)
+pub inline fn floats_of(point: Pair) -> (F32, F32) {
+  (F32(i32.wrap(point <<% 16) >> 16), F32(i32.wrap(point) >> 16))
 }
+
+// A lane that's thrown away afterward may hold any float, even a NaN, so this can't refuse one.
+pub inline fn to_local(whole: F32) -> Local { i32(whole.to_int_clamped(-1_000_000, 1_000_000)) }
+
+pub inline fn difference(a: Pair, b: Pair) -> Pair {
+  u32(u16.wrap(a) -% u16.wrap(b)) | (u32(u16.wrap(a >> 16) -% u16.wrap(b >> 16)) << 16)
+}
+
+pub inline fn squared_distance(a: Pair, b: Pair) -> u32 {
+  (dx, dy) = (i32(x_of(a) -% x_of(b)), i32(y_of(a) -% y_of(b)))
+  u32.wrap(dx * dx +% dy * dy)
+}
+
+// Whether `low <= number <= low + span`. A smaller number wraps around, and so is too large.
+pub inline fn is_in_span(number: u32, low: u32, span: u32) -> Bool { number -% low <= span }
 
 // Unlike `min` and `max`, these take no care over NaN, and are one instruction.
 pub inline fn lesser(a: F32, b: F32) -> F32 {
@@ -68,24 +90,56 @@ pub inline fn push_chosen<T: Plain>(row: [T; lanes], chosen: u16, edit to: [T]) 
   copy_chosen(row[8..], high, edit room[low.count_ones()..low.count_ones() + 8])
 }
 
-// Returns the sum of each of sixteen rows. Each item goes through four additions.
-pub inline fn sum_each(row: fn(Int) -> [F32; lanes]) -> [F32; lanes] {
-  var quarters = [[F32(0); lanes]; 4]
+// Combines the items of each of sixteen rows. Each item goes through `combine` four times.
+pub inline fn reduce_each<T: Plain>(
+  row: fn(Lane16) -> [T; lanes],
+  combine: fn(T, T) -> T,
+) -> [T; lanes] {
+  var quarters = [row(0); 4]
   for i in 0..4 {
-    quarters[i] = halve(halve(row(4 * i), row(4 * i + 1)), halve(row(4 * i + 2), row(4 * i + 3)))
+    (first, second) =
+      (halve(row(4 * i), row(4 * i + 1), combine), halve(row(4 * i + 2), row(4 * i + 3), combine))
+    quarters[i] = halve(first, second, combine)
   }
 
-  halve(halve(quarters[0], quarters[1]), halve(quarters[2], quarters[3]))
+  halve(halve(quarters[0], quarters[1], combine), halve(quarters[2], quarters[3], combine), combine)
 }
 
-// Lays two rows end to end, and adds each pair of neighbors.
-inline fn halve(a: [F32; lanes], b: [F32; lanes]) -> [F32; lanes] {
-  var sums = [F32(0); lanes]
+pub inline fn sum_each(row: fn(Lane16) -> [F32; lanes]) -> [F32; lanes] {
+  reduce_each(row, (a, b) => a + b)
+}
+
+// Lays two rows end to end, and combines each pair of neighbors.
+inline fn halve<T: Plain>(a: [T; lanes], b: [T; lanes], combine: fn(T, T) -> T) -> [T; lanes] {
+  var halved = [a[0]; lanes]
   for k in 0..lanes {
     even = if k < 8 { a[2 * k] } else { b[2 * k - lanes] }
     odd = if k < 8 { a[2 * k + 1] } else { b[2 * k + 1 - lanes] }
-    sums[k] = even + odd
+    halved[k] = combine(even, odd)
   }
 
-  sums
+  halved
+}
+
+// Visits the position of each bit that's set, from the lowest.
+pub inline fn each_lane(chosen: u16, visit: fn(Lane16)) {
+  var left = u64(chosen)
+  while left != 0 {
+    visit(masks.first_set_bit(left))
+    left = masks.clear_first_set_bit(left)
+  }
+}
+
+// Writes `first` plus the position of each bit that's set, and then junk, to the start of `to`.
+pub inline fn push_positions(first: u16, chosen: u16, edit to: [u16]) {
+  require first <= 65_000
+
+  (low, high) = (u8.wrap(chosen), u8.wrap(chosen >> 8))
+  (low_bits, high_bits) = (set_bits[Int(low)], set_bits[Int(high)])
+  var lows = [u16(0); 8], highs = [u16(0); 8]
+  for k in 0..8 { lows[k] = first + low_bits[k] }
+  for k in 0..8 { highs[k] = first + 8 + high_bits[k] }
+  edit room = to[..lanes]
+  room[..8].copy_from(lows)
+  room[low.count_ones()..low.count_ones() + 8].copy_from(highs)
 }

@@ -18,3 +18,11 @@ test "each row's sum goes in its own lane" (items: [[u8; lanes]; lanes]) {
 
   expect sum_each(i => rows[i]).list() == rows.map(row => row.sum())
 }
+
+test "the chosen positions are listed and visited in order" (chosen: u16) {
+  expected = List.filled_by(lanes, k => u16(k)).filter(k => (chosen >> Int(k)) & 1 == 1)
+  var listed = [u16(0); lanes], visited = List<u16>()
+  push_positions(32, chosen, edit listed)
+  each_lane(chosen, lane => visited.push(u16(lane)))
+  expect visited == expected and listed[..expected.size] == expected.map(k => k + 32)
+}

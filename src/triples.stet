@@ -3,7 +3,7 @@
 import masks
 import ./fit { Shape }
 import ./geometry { Circle, Point }
-import ./rows { Pair, dot, greater, lanes, lesser, row_at, x_of, y_of }
+import ./rows { Local, Pair, Short, dot, greater, lanes, lesser, row_at, x_of, y_of }
 
 // Twice the area of the triangle.
 inline fn cross(b: Pair, c: Pair) -> i32 { dot(b, (c.rotate_left(16) ^ 0xffff_0000) +% 0x1_0000) }
@@ -68,7 +68,7 @@ fn Sieve.sift_plainly(self, anchor: Point, seconds: [Pair], thirds: [Pair]) -> u
 }
 
 // A row of circles, whose centers are measured from some corner.
-pub data Circles { xs: [i32; lanes], ys: [i32; lanes], radii: [i32; lanes] }
+pub data Circles { xs: [Local; lanes], ys: [Local; lanes], radii: [Short; lanes] }
 
 pub fn Circles.circle(self, lane: Int, corner: Point) -> Circle {
   Circle {
@@ -89,11 +89,12 @@ pub simd fn draw_circles(
   thirds: [Pair],
   edit circles: [Circles],
 ) {
+  (smallest, largest) = (Short(shape.min_radius), Short(shape.max_radius))
   (anchor_x, anchor_y) = (F64(anchor.x), F64(anchor.y))
   (corner_x, corner_y) = (F64(corner.x), F64(corner.y))
   for row, edit drawn in circles {
     (bs, cs) = (row_at(seconds, lanes * row), row_at(thirds, lanes * row))
-    var xs = [i32(0); lanes], ys = [i32(0); lanes], radii = [i32(0); lanes]
+    var xs = [Local(0); lanes], ys = [Local(0); lanes], radii = [Short(0); lanes]
     for k in 0..lanes {
       (b, c) = (bs[k], cs[k])
       (ab, ac) = (F64(dot(b, b)), F64(dot(c, c)))
@@ -102,8 +103,7 @@ pub simd fn draw_circles(
       y = (F64(x_of(b)) * ac - F64(x_of(c)) * ab) / (2.0 * twice_area)
       xs[k] = i32(((anchor_x + x).round() - corner_x).to_int_clamped(-1_000_000, 1_000_000))
       ys[k] = i32(((anchor_y + y).round() - corner_y).to_int_clamped(-1_000_000, 1_000_000))
-      radius = i32((x * x + y * y).sqrt().round().to_int_clamped(0, 1_000_000))
-      radii[k] = max(min(radius, i32(shape.max_radius)), i32(shape.min_radius))
+      radii[k] = i32((x * x + y * y).sqrt().round().to_int_clamped(smallest, largest))
     }
 
     drawn = Circles { xs, ys, radii }
