@@ -3,13 +3,14 @@
 // The ground is cut into small cells. Each lists the holes around it by their distance from its
 // middle. If a circle's center is d from the middle, the holes on its rim are within d and the
 // tolerance of a radius from there, so they're all in one short window of the list.
+import hint
 import masks { Lane16 }
 import math { pi }
 import ./fit { Shape }
 import ./ground { Ground, Reach }
 import ./rows {
-  Local, Pair, Short, greater, is_in_span, lanes, lesser, pair, push_positions, row_at,
-  squared_distance,
+  Local, Pair, RowSize, Selection, Short, first_lanes, greater, is_in_span, lanes, lesser, pair,
+  row_at, squared_distance,
 }
 import ./triples { Circles }
 
@@ -21,6 +22,9 @@ pub const usual_window = 2 * lanes
 
 // In a larger cell, a listed hole could be too far from a center for a pair.
 pub type CellSize = Int where 1 <= it <= 11_000
+
+// A float can number this many cells exactly.
+const most_cells = 1 << 23
 
 // The cells cover the centers from the ground's corner to `width` east and `height` north of it.
 pub type Atlas {
@@ -52,6 +56,7 @@ pub fn Atlas.new(
   cell_size: CellSize,
 ) -> Atlas {
   (columns, cells_per_column) = ((width + 1) / cell_size + 1, (height + 1) / cell_size + 1)
+  if columns * cells_per_column > most_cells { panic("the cells are too small for the plot") }
   slack = 71 * cell_size / 100 + 4  // A cell's centers are within this of its middle.
   nearest = max(shape.min_radius - shape.tolerance - slack, 0)
   farthest = shape.max_radius + shape.tolerance + slack
@@ -139,6 +144,7 @@ inline fn Atlas.add_cell(edit self, pairs: [Pair], hole_bins: [u8], spare: Pair)
 
 // A row of circles, made ready to test holes against.
 pub data Rims {
+  size: RowSize = 0,
   centers: [Pair; lanes] = [0; lanes],
   inners: [u32; lanes] = [0; lanes],  // A rim's squared distances are from this to `spans` more.
   spans: [u32; lanes] = [0; lanes],
@@ -156,7 +162,7 @@ pub inline fn Rims.count_in(self, lane: Lane16, holes: [Pair; lanes]) -> Int {
 
 // Returns a bit for each window that's longer than the usual one.
 pub inline fn Rims.long_windows(self) -> u16 {
-  masks.bitmask_x16(k => u64(@ends[k]) > u64(@starts[k]) + usual_window)
+  first_lanes(@size) & masks.bitmask_x16(k => not is_in_span(@ends[k], @starts[k], usual_window))
 }
 
 // Returns a bit for each circle whose center is in one of the cells.
@@ -175,39 +181,45 @@ pub simd fn Atlas.prepare(self, circles: [Circles], edit rims: [Rims]) {
 
   layout = @layout
   (cell_size, half_cell) = (F32(layout.cell_size), F32(layout.cell_size / 2))
-  last_cell = layout.columns * layout.cells_per_column - 1
-  if last_cell < 0 or last_cell >= 1 << 24 { panic("a float can number the cells") }
-
+  last_cell = u32(layout.columns * layout.cells_per_column - 1)
   for i, drawn in circles {
-    var ready = Rims {}
+    var ready = Rims { size: drawn.size }
     for k in 0..lanes {
       radius = drawn.radii[k]
-      inner = i32(i16(radius - layout.tolerance))
+      inner = radius - layout.tolerance
       ready.centers[k] = pair(drawn.xs[k], drawn.ys[k])
       ready.inners[k] = u32(inner * inner)
-      ready.spans[k] = u32(4 * radius * layout.tolerance)
+      ready.spans[k] = u32(radius * (4 * layout.tolerance))
 
       (x, y) = (F32(drawn.xs[k]), F32(drawn.ys[k]))
       (column, row) = ((x * (1.0 / cell_size)).floor(), (y * (1.0 / cell_size)).floor())
       dx = column.mul_add(cell_size, half_cell - x).abs()
       dy = row.mul_add(cell_size, half_cell - y).abs()
-      cell = column.mul_add(F32(layout.cells_per_column), row).to_int_clamped(0, last_cell)
+      cell = min(
+        u32(column.mul_add(F32(layout.cells_per_column), row).to_int_clamped(0, most_cells)),
+        last_cell,
+      )
 
       // The first two terms are at least the center's distance from the middle, and a millimeter
       // allows for rounding.
       slack = lesser(dx, dy).mul_add(0.4143, greater(dx, dy)) + F32(layout.tolerance + 1)
       first_bin = layout.bin(greater(F32(radius) - slack, 0.0).powi(2))
       last_bin = layout.bin((F32(radius) + slack).powi(2))
-      ready.starts[k] = u32(cell) * (bins + 1) + u32(first_bin)
-      ready.ends[k] = u32(cell) * (bins + 1) + u32(last_bin) + 1
+      ready.starts[k] = cell * (bins + 1) + u32(first_bin)
+      ready.ends[k] = cell * (bins + 1) + u32(last_bin) + 1
     }
 
     rims[i] = ready
   }
 
-  starts = @starts[..]
+  look_up_windows(@starts, edit rims)
+}
+
+// Replaces each rim's bins with the window that they span.
+fn look_up_windows(starts: [u32], edit rims: [Rims]) {
+  hint.no_inline()
   for edit ready in rims {
-    for k in 0..lanes {
+    for k in 0..ready.size {
       ready.starts[k] = starts[Int(ready.starts[k])]
       ready.ends[k] = starts[Int(ready.ends[k])]
     }
@@ -237,31 +249,28 @@ pub inline fn Atlas.each_row(self, rims: Rims, lane: Lane16, visit: fn([Pair; la
   for at in Int(rims.starts[lane])..Int(rims.ends[lane]) by lanes { visit(row_at(@holes, at)) }
 }
 
-// Counts the holes on each rim, sixteen holes at a time. `scratch` needs room for every rim.
-pub simd fn Atlas.count(self, rims: [Rims], edit counts: [[u32; lanes]], edit scratch: [u16]) {
-  require counts.size == rims.size, rims.size <= 4000
+// Counts the holes on each rim, sixteen holes at a time.
+pub simd fn Atlas.count(self, rims: [Rims], edit counts: [[u32; lanes]], edit scratch: Selection) {
+  require counts.size == rims.size
 
-  // The long windows are finished afterward, since a branch for them would be hard to predict.
-  var long: Size = 0
+  scratch.clear()
   for i, ready in rims {
     edit row = counts[i]
-    for lane in 0..lanes {
+    for lane in 0..ready.size {
       var count = 0
       @each_usual_row(ready, lane, holes => { count += ready.count_in(lane, holes) })
       row[lane] = u32(count)
     }
 
-    unfinished = ready.long_windows()
-    push_positions(u16(i * lanes), unfinished, edit scratch[long..])
-    long += unfinished.count_ones()
+    scratch.add_row(ready.long_windows())
   }
 
-  for position in scratch[..long] {
-    (i, lane) = (Int(position) / lanes, Int(position) % lanes)
+  // The long windows are finished afterward, since a branch for them would be hard to predict.
+  scratch.each((i, lane) => {
     ready = rims[i]
     edit count = counts[i][lane]
     @each_extra_row(ready, lane, holes => { count += u32(ready.count_in(lane, holes)) })
-  }
+  })
 }
 
 // If windows have this many holes on average, few are longer than the usual one.

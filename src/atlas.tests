@@ -16,7 +16,7 @@ fn expect_plain_counts(
 ) {
   area = Area { west: 0, east: side, south: 0, north: side }.widened(margin(shape))
   atlas = Atlas(Ground(Grid(points, shape.max_radius), zero, area), side, side, shape, cell_size)
-  var rims = [Rims {}], counts = [[u32(0); lanes]], scratch = [u16(0); lanes]
+  var rims = [Rims {}], counts = [[u32(0); lanes]], scratch = Selection()
   atlas.prepare([circles], edit rims)
   atlas.count(rims, edit counts, edit scratch)
   for k in 0..lanes {
@@ -31,7 +31,7 @@ test "the count is the plain one, with holes crowding both edges of each rim" (s
   side = rng.below(6 * cell_size)
 
   // The centers that are farthest from a cell's middle are at its corners.
-  var circles = no_circles, points = List<Point>()
+  var circles = Circles { ..no_circles, size: lanes }, points = List<Point>()
   for k in 0..lanes {
     step = if rng.chance(0.5) { 1 } else { cell_size }
     circles.xs[k] = i32(max(rng.between(0, side).round_down(step) - rng.below(2), 0))
@@ -51,7 +51,7 @@ test "the count is the plain one, with holes crowding both edges of each rim" (s
 }
 
 const usual = Shape { min_radius: 2500, max_radius: 7500, tolerance: 150 }
-const five_meters = Circles { ..no_circles, radii: [5000; lanes] }
+const five_meters = Circles { ..no_circles, size: lanes, radii: [5000; lanes] }
 
 test "every lane of a window is counted, and no spare one" {
   points = List.filled(each(0..70), Point { x: 3000, y: -4000 })

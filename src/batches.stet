@@ -10,11 +10,11 @@ import ./grid { Area, Grid }
 import ./ground { Ground }
 import ./leads { Lead, Turn }
 import ./proposal { Anchor }
-import ./proposer { Batch, most_rows }
+import ./proposer { Batch }
 import ./rating { free_holes }
-import ./refitter { Refitter, lanes_in_use }
+import ./refitter { Refitter }
 import ./rejects { Rejects }
-import ./rows { Local, Short, each_lane, lanes, max_apart, push_positions }
+import ./rows { Local, Selection, Short, each_lane, first_lanes, lanes, max_apart, most_rows }
 import ./shortlist { Shortlist }
 import ./triples { Circles, no_circles }
 
@@ -74,23 +74,23 @@ pub fn search(
 
   var rims = [Rims {}; most_rows]
   var counts = [[u32(0); lanes]; most_rows]
-  var chosen = [u16(0); most_rows * lanes]
+  var chosen = Selection()
   var circles_counted = 0, step = 0
   proposer.each_batch(ground, anchors, shape, seed, batch => {
     circles_counted += batch.size
     used = batch.circles.size
     windows.prepare(batch.circles, edit rims[..used])
     windows.count(rims[..used], edit counts[..used], edit chosen)
-    promising = find_promising(batch, counts, shape, edit chosen)
+    find_promising(batch, counts, shape, edit chosen)
     anchor = ground.local(batch.anchor.position)
-    for i in chosen[..promising] {
-      follow_up.refits.add(batch.circles[Int(i) / lanes], Int(i) % lanes, anchor)
+    chosen.each((row, lane) => {
+      follow_up.refits.add(batch.circles[row], lane, anchor)
       follow_up.turns.push(Turn { anchor: batch.anchor.index, step })
       step += 1
       if follow_up.turns.size == refitter.capacity {
         follow_up.run(grid, ground, windows, edit found)
       }
-    }
+    })
   })
 
   follow_up.run(grid, ground, windows, edit found)
@@ -104,42 +104,31 @@ fn area_of_centers(anchors: [Anchor], shape: Shape) -> Area {
   area.widened(proposal.reach(shape) / 2 + shape.tolerance + 1)
 }
 
-// Writes the position in the batch of each promising circle, and returns their number.
-simd fn find_promising(
-  batch: Batch,
-  counts: [[u32; lanes]],
-  shape: Shape,
-  edit chosen: [u16],
-) -> Size {
-  // This expects a little less clutter than there is, so that rounding can't lose a circle.
-  per_radius = F32(0.9999 * proposal.clutter_on_rim(1, batch.holes_nearby, shape))
-  var size: Size = 0
+// Chooses the circles that `proposal.is_promising` would.
+simd fn find_promising(batch: Batch, counts: [[u32; lanes]], shape: Shape, edit chosen: Selection) {
+  per_radius = F32(proposal.clutter_on_rim(1, batch.holes_nearby, shape))
+  chosen.clear()
   for row, circles in batch.circles {
-    likely = masks.bitmask_x16(k => {
-      expected = per_radius * F32(circles.radii[k])
-      excess = F32(counts[row][k]) - F32(free_holes) - expected
-      excess * excess.abs() > 4.0 * expected
+    // A little less and a little more clutter than there is allow for rounding.
+    likely = first_lanes(circles.size) & stand_out(counts[row], circles, 0.999_99 * per_radius)
+    var promising = likely & stand_out(counts[row], circles, 1.000_01 * per_radius)
+    each_lane(likely & ~promising, lane => {
+      is_promising =
+        proposal.is_promising(counts[row][lane], circles.radii[lane], batch.holes_nearby, shape)
+      promising |= u16(is_promising) << lane
     })
 
-    push_positions(u16(row * lanes), likely, edit chosen[size..])
-    size += likely.count_ones()
+    chosen.add_row(promising)
   }
+}
 
-  var kept: Size = 0
-  for i in 0..size {
-    position = Int(chosen[i])
-    (row, lane) = (position / lanes, position % lanes)
-    is_kept = proposal.is_promising(
-      counts[row][lane],
-      batch.circles[row].radii[lane],
-      batch.holes_nearby,
-      shape,
-    )
-    chosen[kept] = chosen[i]
-    kept += Int(is_kept & (position < batch.size))
-  }
-
-  kept
+// The test of `proposal.is_promising`, with both sides squared.
+inline fn stand_out(counts: [u32; lanes], circles: Circles, clutter_per_radius: F32) -> u16 {
+  masks.bitmask_x16(k => {
+    expected = clutter_per_radius * F32(circles.radii[k])
+    excess = F32(counts[k]) - F32(free_holes) - expected
+    excess * excess.abs() > 4.0 * expected
+  })
 }
 
 // Refits the promising circles that have been saved up, and offers them to the shortlist.
@@ -163,7 +152,7 @@ simd fn FollowUp.offer(
   used = queue.write_rows(edit @circles)
   windows.prepare(@circles[..used], edit @rims[..used])
   for row, circles in @circles[..used] {
-    in_use = lanes_in_use(queue.size, row)
+    in_use = first_lanes(circles.size)
     var highest = @ceilings.of_row(windows, circles, @rims[row])
     each_lane(in_use & ~windows.covers(circles), lane => {
       highest[lane] = ceiling.by_rating(grid, circles.circle(lane, ground.corner), @shape.tolerance)

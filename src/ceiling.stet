@@ -16,12 +16,12 @@ import ./triples { Circles }
 // means that are 3% apart, and a lookup rounds the mean down. The bits of a float, without their
 // last 18, count in just such steps.
 const dropped_bits = 18
-const first_step = Int(F32(1e-6).bits() >> dropped_bits)
-const last_step = Int(F32(8.0).bits() >> dropped_bits)
+const first_step = F32(1e-6).bits() >> dropped_bits
+const last_step = F32(8.0).bits() >> dropped_bits
 const steps = last_step - first_step + 1
 
 // This has a row for each number of filled sectors. Too few of them are no evidence.
-const scores: List<F32> = List.filled_by((sectors + 1) * steps, index => {
+const scores: List<F32> = List.filled_by((sectors + 1) * Int(steps), index => {
   (filled, step) = (index / steps, first_step + index % steps)
   mean = F64(F32.from_bits(u32(step << dropped_bits)))
   if filled <= free_holes { F32(-1.0) } else { F32(rating.score_of_filling(filled, mean) + 0.001) }
@@ -38,7 +38,9 @@ pub type Ceilings {
   spans: Occupied = [[0; lanes]; bands],
   // Each rim's sectors are spread over a row.
   partial: [Occupied; lanes] = [[[0; lanes]; bands]; lanes],
-  counts: [Int; lanes] = [0; lanes],
+  counts: [u32; lanes] = [0; lanes],
+  around: [u16; lanes] = [0; lanes],
+  entries: Occupied = [[0; lanes]; bands],  // where to look in `scores`
 }
 
 pub fn Ceilings.new(take crowding: Crowding, tolerance: Short, min_holes: Int) -> Ceilings {
@@ -49,18 +51,21 @@ pub fn Ceilings.new(take crowding: Crowding, tolerance: Short, min_holes: Int) -
 // give no ring, or one of under `min_holes` holes.
 pub simd fn Ceilings.of_row(edit self, atlas: Atlas, circles: Circles, rims: Rims) -> [F32; lanes] {
   filled = @filled_sectors(atlas, circles, rims)
-  var around = [u16(0); lanes], ceilings = [F32(-1.0); lanes]
-  @crowding.at_least(circles, edit around)
-  for lane in 0..lanes {
-    if @counts[lane] < @min_holes { continue }
+  @crowding.at_least(circles, edit @around)
+  var ceilings = [F32(-1.0); lanes]
+  for band in 0..bands {
+    per_hole = 0.9999 / F32(sectors) * (F32(@width(band)) + 0.5)
+    for k in 0..lanes {
+      mean = per_hole * F32(max(u32(@around[k]), @counts[k])) / F32(circles.radii[k])
+      step = (mean.bits() >> dropped_bits).clamp(first_step, last_step) - first_step
+      evidence = if Int(@counts[k]) < @min_holes { 0 } else { u32(filled[band][k].count_ones()) }
+      @entries[band][k] = evidence * steps + step
+    }
+  }
 
-    per_width = 0.9999 / F32(sectors) * F32(max(Int(around[lane]), @counts[lane]))
-      / F32(max(circles.radii[lane], 1))
+  for k in 0..circles.size {
     for band in 0..bands {
-      mean = per_width * (F32(@width(band)) + 0.5)
-      step = min(Int(mean.bits() >> dropped_bits), last_step) - first_step
-      ceilings[lane] =
-        greater(ceilings[lane], scores[filled[band][lane].count_ones() * steps + step])
+      ceilings[k] = greater(ceilings[k], scores[Int(@entries[band][k])])
     }
   }
 
@@ -85,22 +90,22 @@ inline fn Ceilings.filled_sectors(
     }
   }
 
-  for lane in 0..lanes {
+  for lane in 0..rims.size {
     var occupied = [[u32(0); lanes]; bands], count = 0
     atlas.each_usual_row(rims, lane, holes => {
       count += @add_row(edit occupied, rims, lane, holes)
     })
 
-    (@partial[lane], @counts[lane]) = (occupied, count)
+    (@partial[lane], @counts[lane]) = (occupied, u32(count))
   }
 
   each_lane(rims.long_windows(), lane => {
-    var occupied = @partial[lane], count = @counts[lane]
+    var occupied = @partial[lane], count = Int(@counts[lane])
     atlas.each_extra_row(rims, lane, holes => {
       count += @add_row(edit occupied, rims, lane, holes)
     })
 
-    (@partial[lane], @counts[lane]) = (occupied, count)
+    (@partial[lane], @counts[lane]) = (occupied, u32(count))
   })
 
   var filled = [[u32(0); lanes]; bands]

@@ -13,7 +13,7 @@ const zero = Point { x: 0, y: 0 }
 fn ceiling_of(grid: Grid, radius: Int, shape: Shape, min_holes: Int) -> F64 {
   ground = Ground(grid, zero, Area.at(zero).widened(2 * shape.max_radius))
   windows = Atlas(ground, 0, 0, shape, shape.max_radius / 8 + 1)
-  circles = Circles { ..no_circles, radii: [i32(radius); lanes] }
+  circles = Circles { ..no_circles, size: 1, radii: [i32(radius); lanes] }
   crowds = Crowding(grid, Area.at(zero), 2 * shape.max_radius)
   var ceilings = Ceilings(crowds, Short(shape.tolerance), min_holes), rims = [Rims {}]
   windows.prepare([circles], edit rims)

@@ -84,7 +84,7 @@ pub inline fn Crowding.at_least(edit self, circles: Circles, edit counts: [u16; 
     (@sides[4 * step + 2], @sides[4 * step + 3]) = (souths, norths)
   }
 
-  for k, edit count in counts {
+  for k, edit count in counts[..circles.size] {
     // Each rectangle adds what's north and south of the one before it.
     count = 0
     for step in 0..steps {

@@ -5,7 +5,7 @@ import ./geometry { Point }
 fn at_least(grid: Grid, centers: Area, largest: Int, x: Int, y: Int, radius: Int) -> Int {
   var crowding = Crowding(grid, centers, largest), counts = [u16(0); lanes]
   crowding.at_least(
-    Circles { xs: [i32(x); lanes], ys: [i32(y); lanes], radii: [i32(radius / 2); lanes] },
+    Circles { size: 1, xs: [i32(x); lanes], ys: [i32(y); lanes], radii: [i32(radius / 2); lanes] },
     edit counts,
   )
   counts[0]

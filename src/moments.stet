@@ -7,8 +7,8 @@ import masks { Lane16 }
 import ./atlas { Atlas, Rims, usual_window }
 import ./fit { Shape }
 import ./rows {
-  Pair, Short, difference, each_lane, floats_of, greater, lanes, squared_distance, sum_each,
-  to_local,
+  Pair, Short, difference, each_lane, floats_of, greater, lanes, lesser, to_short, squared_distance,
+  sum_each, to_local,
 }
 import ./triples { Circles }
 
@@ -31,7 +31,7 @@ pub fn Moments.new() -> Moments { Moments {} }
 // Adds up the holes on each rim.
 pub inline fn Moments.add_up(edit self, atlas: Atlas, circles: Circles, rims: Rims) {
   for k in 0..lanes { @squared_radii[k] = circles.radii[k] * circles.radii[k] }
-  for lane in 0..lanes {
+  for lane in 0..rims.size {
     var sums = no_sums, count = 0
     atlas.each_usual_row(rims, lane, holes => { count += @add_row(edit sums, rims, lane, holes) })
     (@partial[lane], @counts[lane]) = (sums, u32(count))
@@ -170,7 +170,7 @@ pub inline fn Moments.fit(
 
     fitted.xs[k] = to_local(F32(circles.xs[k]) + whole_x)
     fitted.ys[k] = to_local(F32(circles.ys[k]) + whole_y)
-    fitted.radii[k] = i32(new_radius.to_int_clamped(smallest, largest))
+    fitted.radii[k] = to_short(greater(lesser(new_radius, F32(largest)), F32(smallest)))
   }
 
   (fitted, masks.bitmask_x16(k => is_sure[k] != 0))

@@ -19,7 +19,7 @@ pub type Picker {
   sizes: [u32; streams],  // how many holes each stream picks from
   holes: List<Pair>,      // those holes, in a part of `stride` for each stream
   stride: Size,
-  places: [[u32; 2 * streams]; 2 * batch],
+  places: [[[[u32; 2 * streams]; streams]; 2]; 2],
 }
 
 pub fn Picker.new(room: Size) -> Picker {
@@ -31,7 +31,7 @@ pub fn Picker.new(room: Size) -> Picker {
     sizes: [0; streams],
     holes: List.filled(streams * (room + 1), 0),
     stride: room + 1,
-    places: [[0; 2 * streams]; 2 * batch],
+    places: [[[[0; 2 * streams]; streams]; 2]; 2],
   }
 }
 
@@ -74,10 +74,6 @@ fn Picker.pick_plainly(edit self, stream: Size, state: State) {
   @set_state(stream, rng)
 }
 
-// The holes are looked up this many draws behind the generator, so that the processor has vector
-// and scalar work to do side by side.
-const lag = 4
-
 // `below` takes the whole part of size * bits / 2^64, and draws again if the fraction is tiny. This
 // multiplies only the top half of the bits, and adds the most that the other half could. That's the
 // same pick unless the fraction's 32 bits are at most `size`, so it returns each stream's least.
@@ -86,49 +82,53 @@ simd fn pick_all(
   sizes: [u32; streams],
   holes: [Pair],
   stride: Size,
-  edit places: [[u32; 2 * streams]; 2 * batch],
+  edit places: [[[[u32; 2 * streams]; streams]; 2]; 2],
   edit picks: [Picks; streams],
 ) -> [u32; streams] {
-  var words = state, starts = [u64(0); streams], least = [u32.max_value(); 2 * streams]
+  var a = state[0], b = state[1], c = state[2], d = state[3]
+  var starts = [u64(0); streams], least = [u32.max_value(); 2 * streams]
   for k in 0..streams { starts[k] = (u64(k * stride) << 32) | sizes[k] }
 
-  for draw in 0..batch + lag {
-    if draw < batch {
-      for half in 0..2 {
-        bits = next(edit words)
-        var scaled = [u64(0); streams], row = [u32(0); 2 * streams]
-        for k in 0..streams { scaled[k] = (bits[k] >> 32) *% u64(sizes[k]) +% starts[k] }
-        for k in 0..2 * streams { row[k] = u32.wrap(scaled[k / 2] >> (32 * (k % 2))) }
-        for k in 0..2 * streams { least[k] = min(least[k], row[k]) }
-        places[2 * draw + half] = row
+  for block in 0..=batch / streams {
+    for turn in 0..streams {
+      if block < batch / streams {
+        for half in 0..2 {
+          bits = next(edit a, edit b, edit c, edit d)
+          var scaled = [u64(0); streams], row = [u32(0); 2 * streams]
+          for k in 0..streams { scaled[k] = (bits[k] >> 32) * u64(sizes[k]) +% starts[k] }
+          for k in 0..2 * streams { row[k] = u32.wrap(scaled[k / 2] >> (32 * (k % 2))) }
+          for k in 0..2 * streams { least[k] = min(least[k], row[k]) }
+          places[block % 2][half][turn] = row
+        }
       }
-    }
 
-    if draw >= lag {
-      done = draw - lag
-      for k in 0..streams {
-        picks[k].seconds[done] = holes[Int(places[2 * done][2 * k + 1])]
-        picks[k].thirds[done] = holes[Int(places[2 * done + 1][2 * k + 1])]
+      if block > 0 {
+        start = (block - 1) * streams
+        for k in 0..streams {
+          picks[turn].seconds[start + k] = holes[Int(places[1 - block % 2][0][k][2 * turn + 1])]
+        }
+
+        for k in 0..streams {
+          picks[turn].thirds[start + k] = holes[Int(places[1 - block % 2][1][k][2 * turn + 1])]
+        }
       }
     }
   }
 
-  state = words
+  state = [a, b, c, d]
   var fractions = [u32(0); streams]
   for k in 0..streams { fractions[k] = least[2 * k] }
   fractions
 }
 
-inline fn next(edit state: State) -> Words {
-  var bits = [u64(0); streams]
-  for k in 0..streams {
-    (a, b, c, d) = (state[0][k], state[1][k], state[2][k], state[3][k])
-    bits[k] = (b *% 5).rotate_left(7) *% 9
-    state[0][k] = a ^ d ^ b
-    state[1][k] = b ^ c ^ a
-    state[2][k] = c ^ a ^ (b <<% 17)
-    state[3][k] = (d ^ b).rotate_left(45)
-  }
-
+inline fn next(edit a: Words, edit b: Words, edit c: Words, edit d: Words) -> Words {
+  var bits = [u64(0); streams], shifted = [u64(0); streams]
+  for k in 0..streams { bits[k] = (b[k] *% 5).rotate_left(7) *% 9 }
+  for k in 0..streams { shifted[k] = b[k] <<% 17 }
+  for k in 0..streams { d[k] ^= b[k] }
+  for k in 0..streams { b[k] ^= c[k] ^ a[k] }
+  for k in 0..streams { c[k] ^= a[k] ^ shifted[k] }
+  for k in 0..streams { a[k] ^= d[k] }
+  for k in 0..streams { d[k] = d[k].rotate_left(45) }
   bits
 }

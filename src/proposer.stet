@@ -3,14 +3,12 @@ import ./fit { Shape }
 import ./ground { Ground }
 import ./picker { Picker, Picks, batch, streams }
 import ./proposal { Anchor, max_draws }
-import ./rows { Pair, copy_chosen, lanes }
+import ./rows { Pair, copy_chosen, lanes, most_rows }
 import ./triples { Circles, Sieve, no_circles }
 
 // An anchor's triples are saved up until there are this many.
 const enough = 512
 const room = enough + batch + lanes
-
-pub const most_rows = room / lanes
 
 // An anchor whose proposals are being made.
 type Progress {
@@ -119,6 +117,7 @@ fn Progress.draw(edit self, ground: Ground, shape: Shape, edit circles: [Circles
     shape,
     ground.corner,
     @anchor.position,
+    @size,
     @seconds,
     @thirds,
     edit circles[..end / lanes],

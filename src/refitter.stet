@@ -9,7 +9,9 @@ import ./ground { Ground }
 import ./moments { Moments }
 import ./proposal { max_refits }
 import ./rejects { Rejects }
-import ./rows { Local, Pair, Short, each_lane, lanes, max_apart, pair, push_chosen, row_at }
+import ./rows {
+  Local, Pair, Short, each_lane, first_lanes, lanes, max_apart, pair, push_chosen, row_at,
+}
 import ./triples { Circles, no_circles, point_at }
 
 // How many circles a refitter holds.
@@ -31,6 +33,7 @@ pub inline fn Queue.write_rows(self, edit rows: [Circles]) -> Size {
   used = @size.ceil_div(lanes)
   for i, edit row in rows[..used] {
     row = Circles {
+      size: min(@size - i * lanes, lanes),
       xs: row_at(@xs, i * lanes),
       ys: row_at(@ys, i * lanes),
       radii: row_at(@radii, i * lanes),
@@ -38,11 +41,6 @@ pub inline fn Queue.write_rows(self, edit rows: [Circles]) -> Size {
   }
 
   used
-}
-
-// Returns a bit for each lane of a row that isn't spare.
-pub inline fn lanes_in_use(size: Size, row: Int) -> u16 {
-  u16((1 << min(size - row * lanes, lanes)) - 1)
 }
 
 inline fn Queue.push_chosen(edit self, circles: Circles, tickets: [u32; lanes], chosen: u16) {
@@ -89,14 +87,13 @@ pub fn Refitter.settle(edit self, ground: Ground, atlas: Atlas, edit rejects: Re
 pub fn Refitter.clear(edit self) { (@moving.size, @still.size) = (0, 0) }
 
 simd fn Refitter.refit_each(edit self, ground: Ground, atlas: Atlas, edit rejects: Rejects) {
-  size = @moving.size
   reach = u16(proposal.reach(@shape))
   farthest = F32(max(ground.corner.x.abs(), ground.corner.y.abs()) + 1_000_000)
   used = @moving.write_rows(edit @circles)
   atlas.prepare(@circles[..used], edit @rims[..used])
   @moving.size = 0
   for row in 0..used {
-    (circles, in_use) = (@circles[row], lanes_in_use(size, row))
+    (circles, in_use) = (@circles[row], first_lanes(@circles[row].size))
     (anchor_xs, anchor_ys) = (row_at(@anchor_xs, row * lanes), row_at(@anchor_ys, row * lanes))
     tickets = row_at(@moving.tickets, row * lanes)
 

@@ -49,7 +49,7 @@ test "circles settle where they do one at a time" (seed: u64) {
 
   // Once the still circles are rejects, they're dropped, and nothing else is.
   for i in 0..refitter.still.write_rows(edit rows) {
-    rejects.add(rows[i], lanes_in_use(refitter.still.size, i))
+    rejects.add(rows[i], first_lanes(rows[i].size))
   }
 
   again.settle(ground, atlas, edit rejects)

@@ -31,7 +31,7 @@ inline fn Rejects.find_slots(edit self, circles: Circles) {
 pub inline fn Rejects.has(edit self, circles: Circles) -> u16 {
   @find_slots(circles)
   var found: u16 = 0
-  for k in 0..lanes { found |= u16(@table[Int(@slots[k])] == @keys[k]) << k }
+  for k in 0..circles.size { found |= u16(@table[Int(@slots[k])] == @keys[k]) << k }
   found
 }
 

@@ -7,9 +7,9 @@ test "only the very circle that was added is remembered" (
   radius: Short,
   bit: u8,
 ) {
-  var circles = Circles { xs: [x; lanes], ys: [y; lanes], radii: [radius; lanes] }
+  var circles = Circles { size: lanes, xs: [x; lanes], ys: [y; lanes], radii: [radius; lanes] }
   var rejects = Rejects()
-  expect rejects.has(circles) == 0 and rejects.has(no_circles) == 0
+  expect rejects.has(circles) == 0 and rejects.has(Circles { ..no_circles, size: lanes }) == 0
 
   step = i32(1) << (Int(bit) % 20)
   circles.xs[1] = if x < 0 { x + step } else { x - step }

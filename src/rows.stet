@@ -3,6 +3,12 @@ import masks { Lane16 }
 
 pub const lanes = 16
 
+// How many of a row's lanes are in use. A loop up to this stays scalar, which is faster for looking
+// things up than moving each lane in and out of a vector.
+pub type RowSize = Int where 0 <= it <= lanes
+
+pub inline fn first_lanes(size: RowSize) -> u16 { u16((1 << size) - 1) }
+
 // An x and a y in 16 bits each, so that one instruction finds the squared lengths of a whole row.
 // They wrap around, so the difference of two pairs is right if the points are within `max_apart`.
 pub type Pair = u32
@@ -29,6 +35,8 @@ pub inline fn floats_of(point: Pair) -> (F32, F32) {
 
 // A lane that's thrown away afterward may hold any float, even a NaN, so this can't refuse one.
 pub inline fn to_local(whole: F32) -> Local { i32(whole.to_int_clamped(-1_000_000, 1_000_000)) }
+
+pub inline fn to_short(whole: F32) -> Short { i32(whole.to_int_clamped(0, max_apart / 2)) }
 
 pub inline fn difference(a: Pair, b: Pair) -> Pair {
   u32(u16.wrap(a) -% u16.wrap(b)) | (u32(u16.wrap(a >> 16) -% u16.wrap(b >> 16)) << 16)
@@ -130,16 +138,45 @@ pub inline fn each_lane(chosen: u16, visit: fn(Lane16)) {
   }
 }
 
-// Writes `first` plus the position of each bit that's set, and then junk, to the start of `to`.
-pub inline fn push_positions(first: u16, chosen: u16, edit to: [u16]) {
-  require first <= 65_000
+// The most rows that a batch of circles can have.
+pub const most_rows = 48
 
-  (low, high) = (u8.wrap(chosen), u8.wrap(chosen >> 8))
-  (low_bits, high_bits) = (set_bits[Int(low)], set_bits[Int(high)])
-  var lows = [u16(0); 8], highs = [u16(0); 8]
-  for k in 0..8 { lows[k] = first + low_bits[k] }
-  for k in 0..8 { highs[k] = first + 8 + high_bits[k] }
-  edit room = to[..lanes]
-  room[..8].copy_from(lows)
-  room[low.count_ones()..low.count_ones() + 8].copy_from(highs)
+// Some of the lanes in a batch of rows. Visiting them takes no branch for each row.
+pub type Selection {
+  rows: Size = 0,
+  chosen: [u16; most_rows] = [0; most_rows],
+  positions: [u16; most_rows * lanes] = [0; most_rows * lanes],
+}
+
+pub fn Selection.new() -> Selection { Selection {} }
+pub fn Selection.clear(edit self) { @rows = 0 }
+
+pub inline fn Selection.add_row(edit self, chosen: u16) {
+  @chosen[@rows] = chosen
+  @rows += 1
+}
+
+// Visits each chosen lane's row and lane, in order.
+pub inline fn Selection.each(edit self, visit: fn(Size, Lane16)) {
+  size = list_positions(@chosen[..@rows], edit @positions)
+  for position in @positions[..size] { visit(Int(position) / lanes, Int(position) % lanes) }
+}
+
+// Lists the position of each bit that's set in a run of rows' masks, and returns their number.
+simd fn list_positions(chosen: [u16], edit positions: [u16]) -> Size {
+  require chosen.size <= most_rows, positions.size >= lanes * chosen.size
+
+  var size: Size = 0
+  for row, mask in chosen {
+    for half in 0..2 {
+      bits = u8.wrap(mask >> (8 * half))
+      offsets = set_bits[Int(bits)]
+      var listed = [u16(0); 8]
+      for k in 0..8 { listed[k] = u16(lanes * row + 8 * half) + offsets[k] }
+      positions[size..size + 8].copy_from(listed)
+      size += bits.count_ones()
+    }
+  }
+
+  size
 }

@@ -21,8 +21,8 @@ test "each row's sum goes in its own lane" (items: [[u8; lanes]; lanes]) {
 
 test "the chosen positions are listed and visited in order" (chosen: u16) {
   expected = List.filled_by(lanes, k => u16(k)).filter(k => (chosen >> Int(k)) & 1 == 1)
-  var listed = [u16(0); lanes], visited = List<u16>()
-  push_positions(32, chosen, edit listed)
+  var listed = [u16(0); 3 * lanes], visited = List<u16>()
+  expect list_positions([0, 0, chosen], edit listed) == expected.size
   each_lane(chosen, lane => visited.push(u16(lane)))
   expect visited == expected and listed[..expected.size] == expected.map(k => k + 32)
 }

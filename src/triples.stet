@@ -3,7 +3,7 @@
 import masks
 import ./fit { Shape }
 import ./geometry { Circle, Point }
-import ./rows { Local, Pair, Short, dot, greater, lanes, lesser, row_at, x_of, y_of }
+import ./rows { Local, Pair, RowSize, Short, dot, greater, lanes, lesser, row_at, x_of, y_of }
 
 // Twice the area of the triangle.
 inline fn cross(b: Pair, c: Pair) -> i32 { dot(b, (c.rotate_left(16) ^ 0xffff_0000) +% 0x1_0000) }
@@ -68,7 +68,7 @@ fn Sieve.sift_plainly(self, anchor: Point, seconds: [Pair], thirds: [Pair]) -> u
 }
 
 // A row of circles, whose centers are measured from some corner.
-pub data Circles { xs: [Local; lanes], ys: [Local; lanes], radii: [Short; lanes] }
+pub data Circles { xs: [Local; lanes], ys: [Local; lanes], radii: [Short; lanes], size: RowSize }
 
 pub fn Circles.circle(self, lane: Int, corner: Point) -> Circle {
   Circle {
@@ -77,7 +77,7 @@ pub fn Circles.circle(self, lane: Int, corner: Point) -> Circle {
   }
 }
 
-pub const no_circles = Circles { xs: [0; lanes], ys: [0; lanes], radii: [0; lanes] }
+pub const no_circles = Circles { size: 0, xs: [0; lanes], ys: [0; lanes], radii: [0; lanes] }
 
 // Draws the circles of triples that passed the sieve. The floats are those of `circle_through`,
 // operation for operation, so they round the same way.
@@ -85,6 +85,7 @@ pub simd fn draw_circles(
   shape: Shape,
   corner: Point,
   anchor: Point,
+  size: Size,
   seconds: [Pair],
   thirds: [Pair],
   edit circles: [Circles],
@@ -106,6 +107,6 @@ pub simd fn draw_circles(
       radii[k] = i32((x * x + y * y).sqrt().round().to_int_clamped(smallest, largest))
     }
 
-    drawn = Circles { xs, ys, radii }
+    drawn = Circles { size: min(size - lanes * row, lanes), xs, ys, radii }
   }
 }

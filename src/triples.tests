@@ -6,7 +6,7 @@ import ./rows { pair }
 fn expect_plain_circles(shape: Shape, anchor: Point, seconds: [Pair], thirds: [Pair]) {
   passed = Sieve(shape).sift(anchor, seconds, thirds)
   var drawn = [no_circles; 4]
-  draw_circles(shape, anchor, anchor, seconds, thirds, edit drawn)
+  draw_circles(shape, anchor, anchor, 64, seconds, thirds, edit drawn)
   for k in 0..64 {
     plain = shape.circle_through(anchor, point_at(anchor, seconds[k]), point_at(anchor, thirds[k]))
     expect ((passed >> k) & 1 == 1) == (plain is not none)
