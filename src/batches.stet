@@ -8,12 +8,11 @@ import ./fit { Shape }
 import ./geometry { Point, map_edge }
 import ./grid { Area, Grid }
 import ./ground { Ground }
-import ./leads { Lead, Turn }
+import ./leads { Lead }
 import ./proposal { Anchor }
 import ./proposer { Batch }
 import ./rating { free_holes }
 import ./refitter { Refitter }
-import ./rejects { Rejects }
 import ./rows { Local, Selection, Short, each_lane, first_lanes, lanes, max_apart, most_rows }
 import ./shortlist { Shortlist }
 import ./triples { Circles, no_circles }
@@ -35,8 +34,6 @@ pub fn suit(anchors: [Anchor], shape: Shape) -> Bool {
 type FollowUp {
   shape: Shape,
   refits: Refitter,
-  turns: List<Turn> = [],  // one for each of the refitter's tickets
-  rejects: Rejects = Rejects(),
   ceilings: Ceilings,
   circles: [Circles; refitter.most_rows] = [no_circles; refitter.most_rows],
   rims: [Rims; refitter.most_rows] = [Rims {}; refitter.most_rows],
@@ -75,7 +72,7 @@ pub fn search(
   var rims = [Rims {}; most_rows]
   var counts = [[u32(0); lanes]; most_rows]
   var chosen = Selection()
-  var circles_counted = 0, step = 0
+  var circles_counted = 0
   proposer.each_batch(ground, anchors, shape, seed, batch => {
     circles_counted += batch.size
     used = batch.circles.size
@@ -84,10 +81,9 @@ pub fn search(
     find_promising(batch, counts, shape, edit chosen)
     anchor = ground.local(batch.anchor.position)
     chosen.each((row, lane) => {
-      follow_up.refits.add(batch.circles[row], lane, anchor)
-      follow_up.turns.push(Turn { anchor: batch.anchor.index, step })
-      step += 1
-      if follow_up.turns.size == refitter.capacity {
+      turn = batch.first_turn + u64(row * lanes + lane)
+      follow_up.refits.add(batch.circles[row], lane, anchor, turn)
+      if follow_up.refits.moving.size == refitter.capacity {
         follow_up.run(grid, ground, windows, edit found)
       }
     })
@@ -133,11 +129,10 @@ inline fn stand_out(counts: [u32; lanes], circles: Circles, clutter_per_radius: 
 
 // Refits the promising circles that have been saved up, and offers them to the shortlist.
 fn FollowUp.run(edit self, grid: Grid, ground: Ground, windows: Atlas, edit found: Shortlist) {
-  @refits.settle(ground, windows, edit @rejects)
+  @refits.settle(ground, windows)
   @offer(grid, ground, windows, true, edit found)
   @offer(grid, ground, windows, false, edit found)
   @refits.clear()
-  @turns.clear()
 }
 
 simd fn FollowUp.offer(
@@ -159,9 +154,9 @@ simd fn FollowUp.offer(
     })
 
     too_low = masks.bitmask_x16(k => highest[k] <= found.floor)
-    if are_still { @rejects.add(circles, in_use & too_low) }
+    if are_still { @refits.reject(circles, in_use & too_low) }
     each_lane(in_use & ~too_low, lane => {
-      turn = @turns[Int(queue.tickets[row * lanes + lane])]
+      turn = @refits.turn(queue, row, lane)
       found.add(Lead { circle: circles.circle(lane, ground.corner), turn, ceiling: highest[lane] })
     })
   }

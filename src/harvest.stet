@@ -2,7 +2,7 @@
 import ./batches
 import ./fit { Shape }
 import ./grid { Grid }
-import ./leads { Lead, Turn }
+import ./leads { Lead }
 import ./proposal { Anchor }
 import ./shortlist { Shortlist }
 
@@ -35,8 +35,11 @@ fn one_by_one(grid: Grid, anchors: [Anchor], shape: Shape, seed: u64) -> Harvest
     (circles, circles_counted) = proposal.try_each(grid, anchor, shape, seed)
     harvest.circles_counted += circles_counted
     for step, circle in circles {
-      turn = Turn { anchor: anchor.index, step }
-      harvest.leads.push(Lead { circle, turn, ceiling: F32.infinity() })
+      harvest.leads.push(Lead {
+        circle,
+        turn: anchor.first_turn + u64(step),
+        ceiling: F32.infinity(),
+      })
     }
   }
 

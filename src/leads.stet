@@ -8,9 +8,7 @@ import ./site { Hole }
 
 // When a lead would be found if the holes took turns as the anchor, in the order of the file. Rings
 // that tie are listed in this order, however the work was really divided.
-pub data Turn { anchor: Size, step: Int }
-
-Turn is Ordered
+pub type Turn = u64
 
 // The circle's score is no higher than `ceiling`.
 pub data Lead { circle: Circle, turn: Turn, ceiling: F32 }

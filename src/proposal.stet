@@ -3,6 +3,7 @@ import random
 import ./fit { Shape }
 import ./geometry { Circle, Point }
 import ./grid { Grid }
+import ./leads { Turn }
 import ./patch { Patch }
 import ./rating { free_holes }
 
@@ -14,7 +15,7 @@ pub const max_refits = 6
 
 // A hole that proposals are drawn through. Each has a random stream of its own, so the answer
 // doesn't depend on how the work is split among the cores.
-pub data Anchor { index: Size, position: Point, proposals: Int }
+pub data Anchor { index: Size, position: Point, proposals: Int, first_turn: Turn }
 
 pub fn Anchor.stream(self, seed: u64) -> random.Rng { random.stream(seed, @index + 1) }
 

@@ -1,6 +1,7 @@
 // Makes a plot's proposals in batches. They're the ones that `proposal.try_each` would make.
 import ./fit { Shape }
 import ./ground { Ground }
+import ./leads { Turn }
 import ./picker { Picker, Picks, batch, streams }
 import ./proposal { Anchor, max_draws }
 import ./rows { Pair, copy_chosen, lanes, most_rows }
@@ -15,6 +16,7 @@ type Progress {
   anchor: Anchor,
   holes_nearby: Size,
   proposals_left: Int,
+  turn: Turn,   // that of the first triple that's saved up
   misses: Int,  // the draws that the current proposal has had
   size: Size,   // how many triples are saved up
   seconds: [Pair; room],
@@ -22,7 +24,13 @@ type Progress {
 }
 
 // Some of an anchor's proposals, in order. The last row may have spare lanes, which hold copies.
-pub data Batch { anchor: Anchor, holes_nearby: Size, size: Size, circles: [Circles] }
+pub data Batch {
+  anchor: Anchor,
+  first_turn: Turn,
+  holes_nearby: Size,
+  size: Size,
+  circles: [Circles],
+}
 
 pub inline fn each_batch(
   ground: Ground,
@@ -54,11 +62,13 @@ pub inline fn each_batch(
         drawn = circles[..progress.size.ceil_div(lanes)]
         visit(Batch {
           anchor: progress.anchor,
+          first_turn: progress.turn,
           holes_nearby: progress.holes_nearby,
           size: progress.size,
           circles: drawn,
         })
 
+        progress.turn += u64(progress.size)
         progress.size = 0
       }
     }
@@ -70,6 +80,7 @@ fn Progress.idle(anchor: Anchor) -> Progress {
     anchor,
     holes_nearby: 0,
     proposals_left: 0,
+    turn: 0,
     misses: 0,
     size: 0,
     seconds: [0; room],
@@ -81,6 +92,7 @@ fn Progress.start(edit self, anchor: Anchor, holes_nearby: Size) {
   @anchor = anchor
   @holes_nearby = holes_nearby
   @proposals_left = if holes_nearby < 3 { 0 } else { anchor.proposals }
+  @turn = anchor.first_turn
   @misses = 0
 }
 

@@ -9,6 +9,7 @@ fn expect_plain_proposals(points: [Point], anchors: [Anchor], shape: Shape, seed
   ground = Ground(Grid(points, shape.max_radius), corner, Area.at(corner).widened(500_000))
   var made = List.filled(anchors.size, List<Circle>())
   each_batch(ground, anchors, shape, seed, drawn => {
+    expect drawn.first_turn == drawn.anchor.first_turn + u64(made[drawn.anchor.index].size)
     for i in 0..drawn.size {
       made[drawn.anchor.index].push(drawn.circles[i / lanes].circle(i % lanes, corner))
     }
@@ -31,7 +32,12 @@ test "each anchor's circles are those of the plain search, in order" (seed: u64)
   width = rng.between(1, 8) * shape.max_radius
   points = List.filled_by(30, _ => Point { x: rng.below(width), y: -rng.below(width) })
   anchors = List.filled_by(rng.between(1, 12), index => {
-    Anchor { index, position: points[index], proposals: rng.between(1, 80) }
+    Anchor {
+      index,
+      position: points[index],
+      proposals: rng.between(1, 80),
+      first_turn: 1000 * u64(index),
+    }
   })
 
   expect_plain_proposals(points, anchors, shape, seed)
@@ -43,7 +49,7 @@ test "so they are over many batches, and when proposals are often given up" {
   points = List.filled_by(60, _ => Point { x: rng.below(20_000), y: rng.below(20_000) })
   expect_plain_proposals(
     points,
-    [Anchor { index: 0, position: points[0], proposals: 1500 }],
+    [Anchor { index: 0, position: points[0], proposals: 1500, first_turn: 0 }],
     shape,
     1,
   )

@@ -6,12 +6,13 @@ import ./atlas { Atlas, Rims }
 import ./fit { Shape }
 import ./geometry { Circle }
 import ./ground { Ground }
+import ./leads { Turn }
 import ./moments { Moments }
 import ./proposal { max_refits }
-import ./rejects { Rejects }
 import ./rows {
   Local, Pair, Short, each_lane, first_lanes, lanes, max_apart, pair, push_chosen, row_at,
 }
+import ./seen { Seen }
 import ./triples { Circles, no_circles, point_at }
 
 // How many circles a refitter holds.
@@ -19,13 +20,15 @@ pub const capacity = 256
 pub const most_rows = capacity / lanes
 const room = capacity + lanes
 
-// A circle's ticket is its position among those that were added.
+// A circle's position among those that were added.
+type Ticket = u32 where it < capacity
+
 pub type Queue {
   pub readonly size: Size = 0,
   xs: [Local; room] = [0; room],
   ys: [Local; room] = [0; room],
   radii: [Short; room] = [0; room],
-  pub readonly tickets: [u32; room] = [0; room],
+  tickets: [Ticket; room] = [0; room],
 }
 
 // Lays the circles out in rows, and returns their number. A spare lane has an old circle, or none.
@@ -43,7 +46,7 @@ pub inline fn Queue.write_rows(self, edit rows: [Circles]) -> Size {
   used
 }
 
-inline fn Queue.push_chosen(edit self, circles: Circles, tickets: [u32; lanes], chosen: u16) {
+inline fn Queue.push_chosen(edit self, circles: Circles, tickets: [Ticket; lanes], chosen: u16) {
   push_chosen(circles.xs, chosen, edit @xs[@size..])
   push_chosen(circles.ys, chosen, edit @ys[@size..])
   push_chosen(circles.radii, chosen, edit @radii[@size..])
@@ -59,6 +62,8 @@ pub type Refitter {
   anchor_ys: [Local; room] = [0; room],
   circles: [Circles; most_rows] = [no_circles; most_rows],
   rims: [Rims; most_rows] = [Rims {}; most_rows],
+  turns: [Turn; capacity] = [0; capacity],  // by ticket
+  seen: Seen = Seen(),
   moments: Moments = Moments(),
   offsets: List<Pair>,
 }
@@ -67,7 +72,13 @@ pub fn Refitter.new(ground: Ground, shape: Shape) -> Refitter {
   Refitter { shape, offsets: List.filled(ground.size + lanes, 0) }
 }
 
-pub inline fn Refitter.add(edit self, circles: Circles, lane: Lane16, anchor: (Local, Local)) {
+pub inline fn Refitter.add(
+  edit self,
+  circles: Circles,
+  lane: Lane16,
+  anchor: (Local, Local),
+  turn: Turn,
+) {
   require @moving.size < capacity
 
   at = @moving.size
@@ -76,17 +87,29 @@ pub inline fn Refitter.add(edit self, circles: Circles, lane: Lane16, anchor: (L
   @moving.radii[at] = circles.radii[lane]
   @moving.tickets[at] = u32(at)
   (@anchor_xs[at], @anchor_ys[at]) = anchor
+  @turns[at] = turn
   @moving.size += 1
 }
 
-// Refits the circles that were added. Each ends up in `still` or `moving`, unless it's a reject.
-pub fn Refitter.settle(edit self, ground: Ground, atlas: Atlas, edit rejects: Rejects) {
-  for _ in 0..max_refits { @refit_each(ground, atlas, edit rejects) }
+// Refits the circles that were added. Each ends up in `still` or `moving`, unless it settles on a
+// circle that an earlier turn did, or that was rejected.
+pub fn Refitter.settle(edit self, ground: Ground, atlas: Atlas) {
+  for _ in 0..max_refits { @refit_each(ground, atlas) }
+}
+
+pub inline fn Refitter.turn(self, queue: Queue, row: Int, lane: Lane16) -> Turn {
+  @turns[Int(queue.tickets[row * lanes + lane])]
+}
+
+// Says that some circles from `still` aren't wanted at any turn.
+pub inline fn Refitter.reject(edit self, circles: Circles, chosen: u16) {
+  @seen.look_at(circles)
+  @seen.add(chosen, _ => 0)
 }
 
 pub fn Refitter.clear(edit self) { (@moving.size, @still.size) = (0, 0) }
 
-simd fn Refitter.refit_each(edit self, ground: Ground, atlas: Atlas, edit rejects: Rejects) {
+simd fn Refitter.refit_each(edit self, ground: Ground, atlas: Atlas) {
   reach = u16(proposal.reach(@shape))
   farthest = F32(max(ground.corner.x.abs(), ground.corner.y.abs()) + 1_000_000)
   used = @moving.write_rows(edit @circles)
@@ -115,13 +138,15 @@ simd fn Refitter.refit_each(edit self, ground: Ground, atlas: Atlas, edit reject
 
     fits = @circles[row]
     in_reach = rims_within(fits, @shape, anchor_xs, anchor_ys, reach)
-    wanted = in_use & ~(in_reach & rejects.has(fits))
+    @seen.look_at(fits)
+    wanted = in_use & ~(in_reach & @seen.has(fits.size, lane => @turn(@moving, row, lane)))
     still = in_reach & masks.bitmask_x16(k => {
       (fits.xs[k] == circles.xs[k])
         & (fits.ys[k] == circles.ys[k])
         & (fits.radii[k] == circles.radii[k])
     })
 
+    @seen.add(wanted & still, lane => @turns[Int(@moving.tickets[row * lanes + lane])])
     push_chosen(anchor_xs, wanted & ~still, edit @anchor_xs[@moving.size..])
     push_chosen(anchor_ys, wanted & ~still, edit @anchor_ys[@moving.size..])
     @moving.push_chosen(fits, tickets, wanted & ~still)

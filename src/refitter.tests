@@ -38,30 +38,25 @@ test "circles settle where they do one at a time" (seed: u64) {
     proposed.push(circle)
     (row.xs[0], row.ys[0]) = ground.local(circle.center)
     row.radii[0] = i32(circle.radius)
-    refitter.add(row, 0, ground.local(anchor))
+    refitter.add(row, 0, ground.local(anchor), rng.next())
   }
 
-  expected = proposed.map(circle => plain.refine(circle, nearby, shape))
-  var rejects = Rejects(), again = copy refitter, rows = [no_circles; most_rows]
-  refitter.settle(ground, atlas, edit rejects)
-  found = (refitter.still.list(corner) + refitter.moving.list(corner)).sorted_by(each => each.0)
-  expect found == List.filled_by(expected.size, i => (u32(i), expected[i]))
-
-  // Once the still circles are rejects, they're dropped, and nothing else is.
-  for i in 0..refitter.still.write_rows(edit rows) {
-    rejects.add(rows[i], first_lanes(rows[i].size))
-  }
-
-  again.settle(ground, atlas, edit rejects)
-  expect again.still.size < max(refitter.still.size, 1)
-  for each in refitter.moving.list(corner) {
-    expect again.moving.list(corner).has(each)
-      or refitter.still.list(corner).any(other => other.1 == each.1)
-  }
+  // A circle may be dropped only for the same one with an earlier turn.
+  expected = List.filled_by(
+    proposed.size,
+    i => (plain.refine(proposed[i], nearby, shape), refitter.turns[i]),
+  )
+  refitter.settle(ground, atlas)
+  found = refitter.list(refitter.still, corner) + refitter.list(refitter.moving, corner)
+  expect found.all(each => expected.has(each))
+  expect expected.all(((circle, turn)) => found.any(each => each.0 == circle and each.1 <= turn))
 }
 
-fn Queue.list(self, corner: Point) -> List<(u32, Circle)> {
+fn Refitter.list(self, queue: Queue, corner: Point) -> List<(Circle, Turn)> {
   var rows = [no_circles; most_rows]
-  _ = @write_rows(edit rows)
-  List.filled_by(@size, i => (@tickets[i], rows[i / lanes].circle(i % lanes, corner)))
+  _ = queue.write_rows(edit rows)
+  List.filled_by(
+    queue.size,
+    i => (rows[i / lanes].circle(i % lanes, corner), @turn(queue, i / lanes, i % lanes)),
+  )
 }

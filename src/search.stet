@@ -96,7 +96,12 @@ fn share_out(proposals: Int, holes: Size, seed: u64) -> Shares {
 fn anchors_of(plot: [Size], grid: Grid, shares: Shares) -> List<Anchor> {
   var anchors = plot.map(place => {
     index = grid.indexes[place]
-    Anchor { index, position: grid.points[place], proposals: shares.of_hole(index) }
+    Anchor {
+      index,
+      position: grid.points[place],
+      proposals: shares.of_hole(index),
+      first_turn: u64(index) * (u64(shares.even) + 1),
+    }
   })
 
   anchors.retain(anchor => anchor.proposals > 0)

@@ -1,5 +1,4 @@
 import ./geometry { Point }
-import ./leads { Turn }
 
 type Few = Int where 1 <= it <= 12
 
@@ -7,9 +6,9 @@ test "it keeps the first lead to each circle above its floor, and no more than i
   finds: List<(Few, u8)>,
   room: Few,
 ) {
-  offered = finds.map(((radius, anchor)) => Lead {
+  offered = finds.map(((radius, turn)) => Lead {
     circle: Circle { center: Point { x: 0, y: 0 }, radius },
-    turn: Turn { anchor, step: 0 },
+    turn,
     ceiling: F32(radius / 2),
   })
 
