@@ -6,6 +6,7 @@
 import masks { Lane16 }
 import ./atlas { Atlas, Rims, usual_window }
 import ./fit { Shape }
+import ./geometry { Point }
 import ./rows {
   Pair, Short, difference, each_lane, floats_of, greater, lanes, lesser, to_short, squared_distance,
   sum_each, to_local,
@@ -102,17 +103,13 @@ inline fn Moments.add_row(
 // The relative error of one rounding, with a fifth to spare for errors in the bound itself.
 const rounding: F32 = 7.2e-8
 
-// `best_fit` adds a center to a coordinate, and a 64-bit float keeps this fraction of that sum.
-const map_rounding: F32 = 2.3e-16
-
 // Returns the best fits, and a bit for each that's surely the one that `best_fit` would give.
-// `farthest` is the largest coordinate on the map that a center could have.
 pub inline fn Moments.fit(
   self,
   circles: Circles,
   rims: Rims,
   shape: Shape,
-  farthest: F32,
+  corner: Point,
 ) -> (Circles, u16) {
   sums = Sums {
     x: sum_each(i => @partial[i].x),
@@ -124,7 +121,7 @@ pub inline fn Moments.fit(
     ye: sum_each(i => @partial[i].ye),
   }
 
-  tolerance = F32(shape.tolerance)
+  (tolerance, limit) = (F32(shape.tolerance), triples.surely_below_half(corner))
   (smallest, largest) = (Short(shape.min_radius), Short(shape.max_radius))
   var fitted = circles, is_sure = [u32(0); lanes]
   for k in 0..lanes {
@@ -152,8 +149,7 @@ pub inline fn Moments.fit(
     in_moments = largest_e * (0.5 * outer + mean_x.abs() + mean_y.abs())
     in_spread = 6.0 * outer * outer * (dx.abs() + dy.abs())
     rows = greater(F32(rims.ends[k] - rims.starts[k]) / F32(lanes) + 1.0, F32(usual_window / lanes))
-    magnified = rounding * (rows + 8.0) * (uu + vv) * inverse * (in_moments + in_spread)
-    error = magnified + map_rounding * farthest
+    error = rounding * (rows + 8.0) * (uu + vv) * inverse * (in_moments + in_spread)
 
     (whole_x, whole_y, whole_r) = (dx.round_half_even(), dy.round_half_even(), dr.round_half_even())
     off_whole =
@@ -161,9 +157,9 @@ pub inline fn Moments.fit(
     new_radius = radius + whole_r
     is_sure[k] = u32(
       (inverse > 0.0)
-        & (0.0 < magnified)
-        & (magnified < 0.01)
-        & (off_whole + error < 0.499_999)
+        & (0.0 < error)
+        & (error < 0.01)
+        & (off_whole + error < limit)
         & (F32(smallest) - tolerance <= new_radius)
         & (new_radius <= F32(largest) + tolerance)
     )

@@ -4,7 +4,7 @@ import ./ground { Ground }
 import ./leads { Turn }
 import ./picker { Picker, Picks, batch, streams }
 import ./proposal { Anchor, max_draws }
-import ./rows { Pair, copy_chosen, lanes, most_rows }
+import ./rows { Pair, Selection, copy_chosen, lanes, most_rows }
 import ./triples { Circles, Sieve, no_circles }
 
 // An anchor's triples are saved up until there are this many.
@@ -23,7 +23,7 @@ type Progress {
   thirds: [Pair; room],
 }
 
-// Some of an anchor's proposals, in order. The last row may have spare lanes, which hold copies.
+// Some of an anchor's proposals, in order.
 pub data Batch {
   anchor: Anchor,
   first_turn: Turn,
@@ -41,6 +41,7 @@ pub inline fn each_batch(
 ) {
   sieve = Sieve(shape)
   var picker = Picker(ground.size + lanes), waiting = anchors, circles = [no_circles; most_rows]
+  var scratch = Selection()
   var active = List.filled(streams, Progress.idle(anchors[0]))
   loop {
     for stream, edit progress in active {
@@ -58,14 +59,23 @@ pub inline fn each_batch(
     for stream, edit progress in active {
       progress.save(picker.picks[stream], sieve)
       if progress.size >= enough or (progress.size > 0 and progress.proposals_left == 0) {
-        progress.draw(ground, shape, edit circles)
-        drawn = circles[..progress.size.ceil_div(lanes)]
+        used = progress.size.ceil_div(lanes)
+        triples.draw_circles(
+          shape,
+          ground.corner,
+          progress.anchor.position,
+          progress.size,
+          progress.seconds,
+          progress.thirds,
+          edit circles[..used],
+          edit scratch,
+        )
         visit(Batch {
           anchor: progress.anchor,
           first_turn: progress.turn,
           holes_nearby: progress.holes_nearby,
           size: progress.size,
-          circles: drawn,
+          circles: circles[..used],
         })
 
         progress.turn += u64(progress.size)
@@ -119,19 +129,4 @@ simd fn Progress.save(edit self, picks: Picks, sieve: Sieve) {
     @proposals_left -= made
     @size += made
   }
-}
-
-fn Progress.draw(edit self, ground: Ground, shape: Shape, edit circles: [Circles]) {
-  end = @size.round_up(lanes)
-  @seconds[@size..end].fill(@seconds[0])
-  @thirds[@size..end].fill(@thirds[0])
-  triples.draw_circles(
-    shape,
-    ground.corner,
-    @anchor.position,
-    @size,
-    @seconds,
-    @thirds,
-    edit circles[..end / lanes],
-  )
 }

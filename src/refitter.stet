@@ -111,7 +111,6 @@ pub fn Refitter.clear(edit self) { (@moving.size, @still.size) = (0, 0) }
 
 simd fn Refitter.refit_each(edit self, ground: Ground, atlas: Atlas) {
   reach = u16(proposal.reach(@shape))
-  farthest = F32(max(ground.corner.x.abs(), ground.corner.y.abs()) + 1_000_000)
   used = @moving.write_rows(edit @circles)
   atlas.prepare(@circles[..used], edit @rims[..used])
   @moving.size = 0
@@ -132,7 +131,7 @@ simd fn Refitter.refit_each(edit self, ground: Ground, atlas: Atlas) {
       },
     )
 
-    (quick_fits, sure) = @moments.fit(circles, @rims[row], @shape, farthest)
+    (quick_fits, sure) = @moments.fit(circles, @rims[row], @shape, ground.corner)
     @circles[row] = quick_fits
     each_lane(in_use & ~(sure & usable), lane => @fit_plainly(ground, row, lane))
 
@@ -185,7 +184,5 @@ fn Refitter.fit_plainly(edit self, ground: Ground, row: Int, lane: Lane16) {
   support.retain(point => anchor.squared_distance(point) <= proposal.reach(@shape).pow(2))
 
   fitted = @shape.best_fit(support) else Circle { center, radius }
-  edit fits = @circles[row]
-  (fits.xs[lane], fits.ys[lane]) = ground.local(fitted.center)
-  fits.radii[lane] = Short(fitted.radius)
+  @circles[row].set(lane, fitted, ground.corner)
 }

@@ -33,6 +33,9 @@ pub inline fn floats_of(point: Pair) -> (F32, F32) {
   (F32(i32.wrap(point <<% 16) >> 16), F32(i32.wrap(point) >> 16))
 }
 
+// Rounds a number of under 2^22. A float near the constant has no bits for a fraction.
+pub inline fn nearest(number: F32) -> F32 { (number + 12_582_912.0) - 12_582_912.0 }
+
 // A lane that's thrown away afterward may hold any float, even a NaN, so this can't refuse one.
 pub inline fn to_local(whole: F32) -> Local { i32(whole.to_int_clamped(-1_000_000, 1_000_000)) }
 

@@ -3,7 +3,10 @@
 import masks
 import ./fit { Shape }
 import ./geometry { Circle, Point }
-import ./rows { Local, Pair, RowSize, Short, dot, greater, lanes, lesser, row_at, x_of, y_of }
+import ./rows {
+  Local, Pair, RowSize, Selection, Short, first_lanes, floats_of, nearest, to_local, to_short, dot,
+  greater, lanes, lesser, row_at, x_of, y_of,
+}
 
 // Twice the area of the triangle.
 inline fn cross(b: Pair, c: Pair) -> i32 { dot(b, (c.rotate_left(16) ^ 0xffff_0000) +% 0x1_0000) }
@@ -77,10 +80,19 @@ pub fn Circles.circle(self, lane: Int, corner: Point) -> Circle {
   }
 }
 
+pub inline fn Circles.set(edit self, lane: Int, circle: Circle, corner: Point) {
+  (@xs[lane], @ys[lane]) = (Local(circle.center.x - corner.x), Local(circle.center.y - corner.y))
+  @radii[lane] = Short(circle.radius)
+}
+
 pub const no_circles = Circles { size: 0, xs: [0; lanes], ys: [0; lanes], radii: [0; lanes] }
 
-// Draws the circles of triples that passed the sieve. The floats are those of `circle_through`,
-// operation for operation, so they round the same way.
+// A center is rounded at most 6 times in 32 bits, and a radius 8 times, each by 2^-24 or less.
+const center_error: F32 = 3.6e-7
+const radius_error: F32 = 4.8e-7
+
+// Draws the circles of the first `size` triples, which have to have passed the sieve. The few that
+// come too near to half a millimeter for 32-bit floats are left to `circle_through`.
 pub simd fn draw_circles(
   shape: Shape,
   corner: Point,
@@ -89,24 +101,61 @@ pub simd fn draw_circles(
   seconds: [Pair],
   thirds: [Pair],
   edit circles: [Circles],
+  edit unsure: Selection,
 ) {
-  (smallest, largest) = (Short(shape.min_radius), Short(shape.max_radius))
-  (anchor_x, anchor_y) = (F64(anchor.x), F64(anchor.y))
-  (corner_x, corner_y) = (F64(corner.x), F64(corner.y))
+  require circles.size == size.ceil_div(lanes)
+
+  (smallest, largest) = (F32(shape.min_radius), F32(shape.max_radius))
+  (anchor_x, anchor_y) = (F32(anchor.x - corner.x), F32(anchor.y - corner.y))
+  limit = surely_below_half(corner)
+  unsure.clear()
   for row, edit drawn in circles {
     (bs, cs) = (row_at(seconds, lanes * row), row_at(thirds, lanes * row))
     var xs = [Local(0); lanes], ys = [Local(0); lanes], radii = [Short(0); lanes]
+    var doubts = [F32(0); lanes]
     for k in 0..lanes {
-      (b, c) = (bs[k], cs[k])
-      (ab, ac) = (F64(dot(b, b)), F64(dot(c, c)))
-      twice_area = F64(cross(b, c))
-      x = (F64(y_of(c)) * ab - F64(y_of(b)) * ac) / (2.0 * twice_area)
-      y = (F64(x_of(b)) * ac - F64(x_of(c)) * ab) / (2.0 * twice_area)
-      xs[k] = i32(((anchor_x + x).round() - corner_x).to_int_clamped(-1_000_000, 1_000_000))
-      ys[k] = i32(((anchor_y + y).round() - corner_y).to_int_clamped(-1_000_000, 1_000_000))
-      radii[k] = i32((x * x + y * y).sqrt().round().to_int_clamped(smallest, largest))
+      ((bx, by), (cx, cy)) = (floats_of(bs[k]), floats_of(cs[k]))
+      (ab, ac) = (dot(bs[k], bs[k]), dot(cs[k], cs[k]))
+      inverse = 0.5 / F32(cross(bs[k], cs[k]))
+      x = difference_of_products(cy, ab, by, ac) * inverse
+      y = difference_of_products(bx, ac, cx, ab) * inverse
+      radius = x.mul_add(x, y * y).sqrt()
+
+      (whole_x, whole_y, whole_radius) = (nearest(x), nearest(y), nearest(radius))
+      doubts[k] = greater(
+        radius.mul_add(center_error, greater((x - whole_x).abs(), (y - whole_y).abs())),
+        radius.mul_add(radius_error, (radius - whole_radius).abs()),
+      )
+
+      (xs[k], ys[k]) = (to_local(anchor_x + whole_x), to_local(anchor_y + whole_y))
+      radii[k] = to_short(greater(lesser(whole_radius, largest), smallest))
     }
 
-    drawn = Circles { size: min(size - lanes * row, lanes), xs, ys, radii }
+    drawn = Circles { xs, ys, radii, size: min(size - lanes * row, lanes) }
+    unsure.add_row(first_lanes(drawn.size) & masks.bitmask_x16(k => doubts[k] >= limit))
   }
+
+  unsure.each((row, lane) => {
+    (second, third) = (seconds[lanes * row + lane], thirds[lanes * row + lane])
+    circle = shape.circle_through(anchor, point_at(anchor, second), point_at(anchor, third))
+      else panic("the triple passed the sieve")
+    circles[row].set(lane, circle, corner)
+  })
+}
+
+// Returns a * big_a - b * big_b to within three roundings, however much the products cancel. With
+// their last six bits apart, the big numbers are exact floats, and so is all that's added up in
+// `rest`.
+inline fn difference_of_products(a: F32, big_a: i32, b: F32, big_b: i32) -> F32 {
+  (high_a, low_a) = (F32(big_a & ~63), F32(big_a & 63))
+  (high_b, low_b) = (F32(big_b & ~63), F32(big_b & 63))
+  rounded = b * high_b
+  rest = a.mul_add(low_a, (-b).mul_add(low_b, (-b).mul_add(high_b, rounded)))
+  a.mul_add(high_a, -rounded) + rest
+}
+
+// The plain code adds a center to a coordinate before it rounds it, which costs a 64-bit float some
+// bits far out on the map. A number that's nearer than this to a whole one still rounds to that.
+pub inline fn surely_below_half(corner: Point) -> F32 {
+  0.499_999 - 2.3e-16 * F32(max(corner.x.abs(), corner.y.abs()))
 }

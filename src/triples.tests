@@ -5,13 +5,21 @@ import ./rows { pair }
 
 fn expect_plain_circles(shape: Shape, anchor: Point, seconds: [Pair], thirds: [Pair]) {
   passed = Sieve(shape).sift(anchor, seconds, thirds)
-  var drawn = [no_circles; 4]
-  draw_circles(shape, anchor, anchor, 64, seconds, thirds, edit drawn)
+  var plain_circles = List<Circle>(), bs = List<Pair>(), cs = List<Pair>()
   for k in 0..64 {
     plain = shape.circle_through(anchor, point_at(anchor, seconds[k]), point_at(anchor, thirds[k]))
     expect ((passed >> k) & 1 == 1) == (plain is not none)
-    if plain is some(circle) { expect drawn[k / lanes].circle(k % lanes, anchor) == circle }
+    plain_circles.push(plain else continue)
+    bs.push(seconds[k])
+    cs.push(thirds[k])
   }
+
+  size = plain_circles.size
+  var drawn = List.filled(size.ceil_div(lanes), no_circles), unsure = Selection()
+  bs.grow_by(lanes, 0)
+  cs.grow_by(lanes, 0)
+  draw_circles(shape, anchor, anchor, size, bs, cs, edit drawn, edit unsure)
+  for k, circle in plain_circles { expect drawn[k / lanes].circle(k % lanes, anchor) == circle }
 }
 
 fn any_anchor(edit rng: random.Rng) -> Point {
