@@ -76,8 +76,7 @@ pub inline fn Grid.each_near(self, area: Area, visit: fn(Size)) {
   }
 }
 
-// Visits the place of each point that's at most `reach` from `center`.
-pub inline fn Grid.each_within(self, center: Point, reach: Reach, visit: fn(Size)) {
+inline fn Grid.each_within(self, center: Point, reach: Reach, visit: fn(Size)) {
   @each_near(Area.at(center).widened(reach), place => {
     if center.squared_distance(@points[place]) <= reach * reach { visit(place) }
   })

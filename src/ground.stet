@@ -1,11 +1,10 @@
 // The holes in and around a plot, measured from its corner so that they fit 32-bit lanes.
 import masks
 import ./geometry { Point }
-import ./grid { Area, Grid }
-import ./rows { Local, Pair, dot, is_in_span, lanes, max_apart, pair, push_chosen, row_at }
-
-// The spare lanes after the last hole are here, which is out of any lookup's reach.
-const nowhere = 1_000_000
+import ./grid { Area, CellSize, Grid }
+import ./rows {
+  Local, Pair, dot, first_lanes, is_in_span, lanes, max_apart, pair, push_chosen, row_at,
+}
 
 pub type Reach = i32 where 0 <= it < max_apart
 
@@ -14,24 +13,43 @@ pub type Ground {
   pub readonly size: Size,
   pub readonly xs: List<Local>,  // in grid order, with a spare row at the end
   pub readonly ys: List<Local>,
-  cell_size: Int,
+  columns: Cells,
+  rows: Cells,
+  starts: List<Size>,  // where each cell's holes start, and where the last one's end
 }
 
-// Takes in at least the holes that are in the area.
+// The grid's cells along one side of the ground.
+data Cells { start: Int, size: CellSize, count: Size }
+
+// `origin` is the corner's coordinate, and the ground runs from `low` to `high`.
+fn Cells.new(origin: Int, low: Int, high: Int, size: CellSize) -> Cells {
+  first = low.floor_div(size)
+  Cells { start: first * size - origin, size, count: high.floor_div(size) - first + 1 }
+}
+
+// Returns the cell that has a coordinate, or the nearest one.
+inline fn Cells.at(self, local: Int) -> Int { min(max(local - @start, 0) / @size, @count - 1) }
+
+// Takes in the holes that are in the area.
 pub fn Ground.new(grid: Grid, corner: Point, area: Area) -> Ground {
-  var xs = List<Local>(), ys = List<Local>()
+  columns = Cells(corner.x, area.west, area.east, grid.cell_size)
+  rows = Cells(corner.y, area.south, area.north, grid.cell_size)
+  var xs = List<Local>(), ys = List<Local>(), starts = List<Size>()
   grid.each_near(area, place => {
     point = grid.points[place]
-    if area.has(point) {
-      xs.push(Local(point.x - corner.x))
-      ys.push(Local(point.y - corner.y))
-    }
+    if not area.has(point) { return }
+
+    (x, y) = (Local(point.x - corner.x), Local(point.y - corner.y))
+    starts.grow_to(columns.at(x) * rows.count + rows.at(y) + 1, xs.size)
+    xs.push(x)
+    ys.push(y)
   })
 
   size = xs.size
-  xs.grow_by(lanes, nowhere)
-  ys.grow_by(lanes, nowhere)
-  Ground { corner, size, xs, ys, cell_size: grid.cell_size }
+  starts.grow_to(columns.count * rows.count + 1, size)
+  xs.grow_by(lanes, 0)
+  ys.grow_by(lanes, 0)
+  Ground { corner, size, xs, ys, columns, rows, starts }
 }
 
 pub fn Ground.local(self, point: Point) -> (Local, Local) {
@@ -49,13 +67,6 @@ pub fn Ground.density(self, side: Int) -> F64 {
 
 fn spread(coordinates: [Local]) -> Int { (coordinates.max() else 0) - (coordinates.min() else 0) }
 
-// Returns a range of the holes that has all those from `west` to `east`.
-fn Ground.between(self, west: Int, east: Int) -> (Size, Size) {
-  start = (@corner.x + west).floor_div(@cell_size) * @cell_size - @corner.x
-  end = ((@corner.x + east).floor_div(@cell_size) + 1) * @cell_size - @corner.x
-  (@xs[..@size].partition_point(x => x < start), @xs[..@size].partition_point(x => x < end))
-}
-
 // Writes the offset of each hole that's from `inner` to `outer` away from (x, y), in grid order,
 // and returns their number. `offsets` needs room for a row more than that.
 pub simd fn Ground.gather(
@@ -68,20 +79,24 @@ pub simd fn Ground.gather(
 ) -> Size {
   require inner <= outer
 
-  (start, end) = @between(x - outer, x + outer)
   (low, high) = (u32(inner * inner), u32(outer * outer))
+  (south, north) = (@rows.at(y - outer), @rows.at(y + outer))
   var size: Size = 0
-  for at in start..end by lanes {
-    (xs, ys) = (row_at(@xs, at), row_at(@ys, at))
-    var row = [Pair(0); lanes]
-    for k in 0..lanes {
-      // A hole that's too far for a pair stays out of reach.
-      row[k] = pair((xs[k] - x).clamp(-32_768, max_apart), (ys[k] - y).clamp(-32_768, max_apart))
-    }
+  for column in @columns.at(x - outer)..=@columns.at(x + outer) {
+    end = @starts[column * @rows.count + north + 1]
+    for at in @starts[column * @rows.count + south]..end by lanes {
+      (xs, ys) = (row_at(@xs, at), row_at(@ys, at))
+      var row = [Pair(0); lanes]
+      for k in 0..lanes {
+        // A hole that's too far for a pair stays out of reach.
+        row[k] = pair((xs[k] - x).clamp(-32_768, max_apart), (ys[k] - y).clamp(-32_768, max_apart))
+      }
 
-    within = masks.bitmask_x16(k => is_in_span(u32.wrap(dot(row[k], row[k])), low, high - low))
-    push_chosen(row, within, edit offsets[size..])
-    size += within.count_ones()
+      within = first_lanes(min(end - at, lanes))
+        & masks.bitmask_x16(k => is_in_span(u32.wrap(dot(row[k], row[k])), low, high - low))
+      push_chosen(row, within, edit offsets[size..])
+      size += within.count_ones()
+    }
   }
 
   size

@@ -6,7 +6,8 @@ import ./plain
 
 fn expect_plain_proposals(points: [Point], anchors: [Anchor], shape: Shape, seed: u64) {
   corner = points[0]
-  ground = Ground(Grid(points, shape.max_radius), corner, Area.at(corner).widened(500_000))
+  ground =
+    Ground(Grid(points, shape.max_radius), corner, Area.at(corner).widened(10 * shape.max_radius))
   var made = List.filled(anchors.size, List<Circle>())
   each_batch(ground, anchors, shape, seed, drawn => {
     expect drawn.first_turn == drawn.anchor.first_turn + u64(made[drawn.anchor.index].size)

@@ -5,7 +5,7 @@
 // hole if the holes around the circle were scattered at random.
 import math { tau }
 import ./geometry { Circle, Point, Tolerance }
-import ./grid { Grid }
+import ./grid { Area, Grid }
 
 pub const sectors = 24
 
@@ -28,16 +28,18 @@ pub data Ring {
 pub fn rate(grid: Grid, circle: Circle, tolerance: Tolerance) -> Ring? {
   require tolerance < circle.radius
 
+  (center, radius) = (circle.center, circle.radius)
   var holes_around = 0, count = 0, squared_errors = 0.0, occupied = [u32(0); 3]
-  grid.each_within(circle.center, 2 * circle.radius, place => {
-    holes_around += 1
+  grid.each_near(Area.at(center).widened(2 * radius), place => {
     point = grid.points[place]
-    if not circle.has_on_rim(point, tolerance) { return }
+    squared = (point.x - center.x).pow(2) + (point.y - center.y).pow(2)
+    holes_around += Int(squared <= (2 * radius).pow(2))
+
+    // One test of both edges is quicker than two, since the answer is nearly always no.
+    if (squared - radius * radius - tolerance * tolerance).abs() > 2 * radius * tolerance { return }
 
     count += 1
-    squared_errors += (F64(circle.center.squared_distance(point)).sqrt() - F64(circle.radius)).powi(
-      2
-    )
+    squared_errors += (F64(squared).sqrt() - F64(radius)).powi(2)
     sector = u32(1) << sector_of(circle.center, point)
     for band, quarters in band_quarters {
       if circle.has_on_rim(point, tolerance * quarters / 4) { occupied[band] |= sector }
