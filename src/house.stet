@@ -2,7 +2,7 @@
 import ./geometry { Circle, Tolerance, lies_on_rim }
 import ./grid { Grid }
 import ./rating { Ring, bearing }
-import ./site { Hole }
+import ./site { Hole, Site }
 
 pub type House {
   pub readonly ring: Ring,
@@ -25,10 +25,10 @@ fn House.new(ring: Ring, tolerance: Tolerance, nearby: [Hole]) -> House {
 }
 
 // Returns the best `limit` houses, best first. A ring that repeats a better one is left out.
-// `grid` has the positions of `holes`, in the same order.
+// `grid` is of the site's positions.
 pub fn choose(
   take rings: List<Ring>,
-  holes: [Hole],
+  site: Site,
   grid: Grid,
   tolerance: Tolerance,
   limit: Int,
@@ -38,26 +38,26 @@ pub fn choose(
   claim every house in result { house.tolerance == tolerance }
 
   rings.sort_with((a, b) => a.beats(b))
-  var houses = List<House>(), explained = Set<Text>()
+  var houses = List<House>(), explained = Set<Size>()
   for ring in rings {
     if houses.size == limit { break }
     if houses.any(house => is_same_rim(house.ring.circle, ring.circle, tolerance)) { continue }
 
-    indexes = grid.indexes_within(ring.circle.center, ring.circle.radius + tolerance)
-    house = House(ring, tolerance, indexes.map(index => holes[index]))
-    if house.is_mostly(explained) { continue }
+    var support = grid.indexes_within(ring.circle.center, ring.circle.radius + tolerance)
+    support.retain(index => ring.circle.has_on_rim(site.positions[index], tolerance))
+    if is_mostly(support, explained) { continue }
 
-    for hole in house.holes { explained.add(hole.id) }
-    houses.push(house)
+    explained.extend(support)
+    houses.push(House(ring, tolerance, support.map(index => site.hole(index))))
   }
 
   houses
 }
 
-// Whether at least half of the house's holes are among these. Houses that were rebuilt across one
-// another share only the few holes where their rims cross.
-fn House.is_mostly(self, ids: Set<Text>) -> Bool {
-  2 * @holes.count(hole => ids.has(hole.id)) >= @holes.size
+// Whether at least half of a ring's holes are among those of better houses. Houses that were
+// rebuilt across one another share only the few holes where their rims cross.
+fn is_mostly(support: [Size], explained: Set<Size>) -> Bool {
+  2 * support.count(index => explained.has(index)) >= support.size
 }
 
 // Whether two rims, each widened by the tolerance, overlap all the way around.

@@ -8,7 +8,7 @@ fn houses_among(points: [Point], circles: [Circle], limit: Size = 10) -> List<Ho
   holes = List.filled_by(points.size, index => Hole { id: "{index}", position: points[index] })
   grid = Grid(copy points, 10_000)
   rings = circles.map(each => rating.rate(grid, each, 150) else panic("it's a ring"))
-  choose(rings, holes, grid, 150, limit)
+  choose(rings, Site.of(holes), grid, 150, limit)
 }
 
 fn chosen(points: [Point], circles: [Circle], limit: Size = 10) -> List<Circle> {

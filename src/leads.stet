@@ -4,7 +4,7 @@ import ./geometry { Circle, Tolerance }
 import ./grid { Grid }
 import ./house { House }
 import ./rating { Ring }
-import ./site { Hole }
+import ./site { Site }
 
 // When a lead would be found if the holes took turns as the anchor, in the order of the file. Rings
 // that tie are listed in this order, however the work was really divided.
@@ -21,7 +21,7 @@ const leads_per_house = 64
 // matter.
 pub fn best_houses(
   take leads: List<Lead>,
-  holes: [Hole],
+  site: Site,
   grid: Grid,
   tolerance: Tolerance,
   min_holes: Int,
@@ -45,7 +45,7 @@ pub fn best_houses(
     rings = circles
       .filter_map(circle => rated.get(circle) else none)
       .filter(ring => ring.count >= min_holes and ring.score > bar)
-    houses = house.choose(rings, holes, grid, tolerance, top)
+    houses = house.choose(rings, site, grid, tolerance, top)
     if houses.size == top or end == leads.size { return houses }
     end = min(4 * end, leads.size)
   }

@@ -10,3 +10,16 @@ expect text(-50) == "-0.050"
 test "what's printed reads back exactly" (millimeters: Int) {
   expect read(text(millimeters)) == Reading { millimeters, is_rounded: false }
 }
+
+type Symbol = Int where 0 <= it < 12
+
+test "the quick reading is the general one" (symbols: List<Symbol>) {
+  bytes = symbols.map(symbol => "0123456789..".bytes[symbol])
+  text = bytes.utf8() else panic("it's all ASCII")
+  if read_usual(text) is some(millimeters) { expect Meters.read(text)?.units == millimeters }
+}
+
+test "so it is for each number of places" {
+  text = each("0.5", ".25", "007.125", "99999999999.999", "9999999999999.9")
+  expect read_usual(text) == Meters.read(text)?.units
+}

@@ -12,7 +12,7 @@ import ./site { Site }
 
 pub fn search(site: Site, settings: Settings) -> Findings {
   shape = Shape { ..settings.shape, tolerance: settings.shape.tolerance - Int(site.is_rounded) }
-  points = site.holes.map(hole => hole.position)
+  points = site.positions
   grid = Grid(points, shape.max_radius)
   (even_share, left_over) =
     (settings.proposals / max(points.size, 1), settings.proposals % max(points.size, 1))
@@ -37,7 +37,7 @@ pub fn search(site: Site, settings: Settings) -> Findings {
   rings: List<Ring> = refined.filter_map(circle => rate(points, circle, shape))
   large = rings.filter(ring => ring.count >= settings.min_holes)
   Findings {
-    houses: house.choose(large, site.holes, grid, shape.tolerance, settings.top),
+    houses: house.choose(large, site, grid, shape.tolerance, settings.top),
     circles_counted,
   }
 }

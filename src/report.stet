@@ -19,7 +19,7 @@ pub fn text(site: Site, settings: Settings, findings: Findings) -> Text {
 
 fn heading(site: Site, settings: Settings, findings: Findings) -> Text {
   shape = settings.shape
-  holes = site.holes.size.with_noun("hole", "holes")
+  holes = site.size().with_noun("hole", "holes")
   circles = findings.circles_counted.with_noun("circle", "circles")
   var lines = "Tried {circles} among {holes}, with seed {settings.seed}.\n"
   lines.add("Radius {meters.text(shape.min_radius)} to {meters.text(shape.max_radius)} m, ")

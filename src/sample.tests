@@ -14,7 +14,7 @@ test "a sample has the holes that were asked for, and its posts stand on their r
 
 test "a sample reads back as it was written" {
   sample = make(100, 2, 50_000, 1)
-  expect site.parse(sample.to_csv()) == site.Site { holes: sample.holes }
+  expect site.parse(sample.to_csv()) == site.Site.of(sample.holes)
 }
 
 expect make(8, 1, 50_000, 1) fails TooFewHoles {}

@@ -28,7 +28,7 @@ pub fn search(site: Site, settings: Settings) -> Findings {
     house.tolerance == settings.shape.tolerance - Int(site.is_rounded)
   }
 
-  search_with_room(site, settings, leads_per_house * (min(settings.top, site.holes.size) + 10))
+  search_with_room(site, settings, leads_per_house * (min(settings.top, site.size()) + 10))
 }
 
 // `room` is how many leads to keep at first. It doesn't change the answer.
@@ -40,12 +40,12 @@ fn search_with_room(site: Site, settings: Settings, room: Int) -> Findings {
   // Rounding a position to the millimeter moves it by up to 0.71 mm. Taking a millimeter off the
   // tolerance keeps each listed hole within the user's tolerance, as it was written in the file.
   shape = Shape { ..settings.shape, tolerance: settings.shape.tolerance - Int(site.is_rounded) }
-  grid = Grid(site.holes.map(hole => hole.position), shape.max_radius)
-  shares = share_out(settings.proposals, site.holes.size, settings.seed)
+  grid = Grid(site.positions, shape.max_radius)
+  shares = share_out(settings.proposals, site.size(), settings.seed)
   all_plots = plots.divide(grid)
   var harvests = parallel.map(all_plots, plot => {
     // A small plot may have a house in it too, so each has some room besides its share.
-    its_room = room / 100 + Int(i128(room) * plot.size / site.holes.size)
+    its_room = room / 100 + Int(i128(room) * plot.size / site.size())
     harvest.of_plot(
       grid,
       anchors_of(plot, grid, shares),
@@ -58,8 +58,7 @@ fn search_with_room(site: Site, settings: Settings, room: Int) -> Findings {
 
   loop {
     found = harvests.flat_map(each => each.leads)
-    houses =
-      leads.best_houses(found, site.holes, grid, shape.tolerance, settings.min_holes, settings.top)
+    houses = leads.best_houses(found, site, grid, shape.tolerance, settings.min_holes, settings.top)
     lowest = if houses.size == settings.top { houses[houses.size - 1].ring.score } else { 0.0 }
     if harvests.all(each => F64(each.floor) < lowest) {
       return Findings { houses, circles_counted: harvests.sum(each => each.circles_counted) }

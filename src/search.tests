@@ -14,10 +14,11 @@ const usual = Settings {
 
 const rim = Circle { center: Point { x: 451_000_000, y: 6_123_456_000 }, radius: 5000 }
 
-fn site_of(points: [Point]) -> Site {
-  Site {
-    holes: List.filled_by(points.size, index => Hole { id: "{index}", position: points[index] }),
-  }
+fn site_of(points: [Point], is_rounded: Bool = false) -> Site {
+  Site.of(
+    List.filled_by(points.size, index => Hole { id: "{index}", position: points[index] }),
+    is_rounded,
+  )
 }
 
 fn is_close(a: Circle, b: Circle, margin: Int) -> Bool {
@@ -57,7 +58,7 @@ test "a site with no triangle in it has no circle" {
 test "planted rings outrank the clutter" {
   // Seed 2 plants two rings half a meter apart, like a house and its rebuilding.
   made = sample.make(200, 3, 50_000, each(1, 2, 3))
-  houses = search(Site { holes: made.holes }, Settings { ..usual, proposals: 20_000 }).houses
+  houses = search(Site.of(made.holes), Settings { ..usual, proposals: 20_000 }).houses
   for ring in made.rings {
     expect houses[..3].any(house => is_close(house.ring.circle, ring, 100))
   }
@@ -88,9 +89,10 @@ test "the rules hold for any shape of house" (shape: UsersShape, seed: u64) {
   houses = search(site, settings).houses
   expect search(site, settings).houses == houses
 
+  holes = List.filled_by(site.size(), index => site.hole(index))
   for rank, house in houses {
     circle = house.ring.circle
-    on_rim = site.holes.filter(hole => is_plainly_on_rim(hole.position, circle, shape.tolerance))
+    on_rim = holes.filter(hole => is_plainly_on_rim(hole.position, circle, shape.tolerance))
     expect house.holes.map(hole => hole.id).sorted() == on_rim.map(hole => hole.id).sorted()
     expect house.ring.count == on_rim.size
     expect shape.min_radius <= circle.radius <= shape.max_radius
@@ -112,7 +114,7 @@ fn any_site(shape: Shape, edit rng: random.Rng) -> Site {
     Point { x: west + rng.below(width).round_down(step), y: -rng.below(width).round_down(step) }
   })
 
-  Site { ..site_of(points), is_rounded: rng.chance(0.2) }
+  site_of(points, rng.chance(0.2))
 }
 
 // Mostly the sizes of real houses, but also the smallest and the largest that are allowed.
@@ -143,7 +145,7 @@ test "the search gives the plain search's answers" (seed: u64) {
 
 test "the search gives the plain search's answers on a crowded site" {
   set_time_limit(120s)
-  site = Site { holes: sample.make(400, 3, 26_000, 1).holes }
+  site = Site.of(sample.make(400, 3, 26_000, 1).holes)
   settings = Settings { ..usual, proposals: 20_000, top: each(3, 1000) }
   expect search(site, settings) == plain.search(site, settings)
 }

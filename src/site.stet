@@ -5,9 +5,32 @@ import ./meters
 
 pub data Hole { id: Text, position: Point }
 
-pub data Site {
-  holes: List<Hole>,
-  is_rounded: Bool = false,  // Some position was given more finely than a millimeter.
+pub type Site {
+  pub readonly positions: List<Point> = [],
+  ids: Text = "",  // end to end, which takes a fraction of the memory of a Text for each
+  id_ends: List<Size> = [],
+  pub readonly is_rounded: Bool = false,  // Some position was given more finely than a millimeter.
+}
+
+Site is Equal
+
+pub fn Site.size(self) -> Size { @positions.size }
+
+pub fn Site.hole(self, index: Size) -> Hole { Hole { id: @id(index), position: @positions[index] } }
+
+fn Site.id(self, index: Size) -> Str {
+  @ids[(if index == 0 { 0 } else { @id_ends[index - 1] })..@id_ends[index]]
+}
+
+pub fn Site.of(holes: [Hole], is_rounded: Bool = false) -> Site {
+  var site = Site { positions: holes.map(hole => hole.position), is_rounded }
+  for hole in holes { site.add_id(hole.id) }
+  site
+}
+
+fn Site.add_id(edit self, id: Str) {
+  @ids.add(id)
+  @id_ends.push(@ids.size)
 }
 
 pub type Problem =
@@ -42,37 +65,61 @@ pub fn parse(text: Str) -> Site {
 fn parse_rows(text: Str) -> Site {
   var rows = csv.named_reader(text, ',')
   rows.rename_columns(name => name.trim().lower_ascii())
-  for name in ["x", "y"] {
-    if not rows.names.has(name) {
-      fail Invalid { line: rows.line, problem: :missing_column(name) }
-    }
+  columns = Columns { x: column_of(rows, "x"), y: column_of(rows, "y"), id: rows.names.find("id") }
+
+  var site = Site {}, lines = List<Size>()
+  site.read_holes(edit rows, columns, edit lines) catch e {
+    site.check_ids(lines)  // A repeated id is reported before any later mistake.
+    fail e
   }
 
-  var site = Site { holes: [] }, lines_by_id = Map<Text, Int>()
-  while rows.next() {
-    line = rows.line
-    id: Text = if rows.get("id") is some(cell) { cell.trim() } else { "{line}" }
-    if id.is_empty() { fail Invalid { line, problem: :blank_id } }
-    if lines_by_id.get(id) is some(first_line) {
-      fail Invalid { line, problem: :repeated_id(first_line) }
-    }
-
-    lines_by_id[id] = line
-    (x, is_x_rounded) = read_coordinate(rows, "x")
-    (y, is_y_rounded) = read_coordinate(rows, "y")
-    site.holes.push(Hole { id, position: Point { x, y } })
-    if is_x_rounded or is_y_rounded { site.is_rounded = true }
-  }
-
+  if columns.id is not none { site.check_ids(lines) }
   site
 }
 
+data Columns { x: Int, y: Int, id: Int? }
+
+fn column_of(rows: csv.Reader, name: Str) -> Int {
+  rows.names.find(name) else fail Invalid { line: rows.line, problem: :missing_column(name) }
+}
+
+// Adds each row's hole, and notes its line.
+fn Site.read_holes(edit self, edit rows: csv.Reader, columns: Columns, edit lines: List<Size>) {
+  while rows.next() {
+    line = rows.line
+    if columns.id is some(column) {
+      id = rows.row[column].trim()
+      if id.is_empty() { fail Invalid { line, problem: :blank_id } }
+      @add_id(id)
+    } else {
+      @add_id("{line}")
+    }
+
+    lines.push(line)
+    (x, is_x_rounded) = read_coordinate(rows, columns.x)
+    (y, is_y_rounded) = read_coordinate(rows, columns.y)
+    @positions.push(Point { x, y })
+    if is_x_rounded or is_y_rounded { @is_rounded = true }
+  }
+}
+
+fn Site.check_ids(self, lines: [Size]) {
+  var seen = Set<Str>()
+  seen.reserve(lines.size)
+  for index, line in lines {
+    if seen.add(@id(index)) { continue }
+
+    first = seen.keys().find(@id(index)) else panic("it was added")
+    fail Invalid { line, problem: :repeated_id(lines[first]) }
+  }
+}
+
 // Returns the current row's coordinate in this column, and whether it had to be rounded.
-fn read_coordinate(rows: csv.Reader, column: Str) -> (Coordinate, Bool) {
-  cell = rows.get(column) else panic("the header has this column")
-  if meters.read(cell.trim()) is some(reading) and Coordinate.of(reading.millimeters) is some(n) {
+fn read_coordinate(rows: csv.Reader, column: Int) -> (Coordinate, Bool) {
+  if meters.read(rows.row[column].trim()) is some(reading)
+      and Coordinate.of(reading.millimeters) is some(n) {
     return (n, reading.is_rounded)
   }
 
-  fail Invalid { line: rows.line, problem: :not_a_coordinate(column) }
+  fail Invalid { line: rows.line, problem: :not_a_coordinate(rows.names[column]) }
 }

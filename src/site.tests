@@ -7,16 +7,16 @@ fn refusal(text: Str) -> Text {
 
 test "columns are found by name, and others are ignored" {
   expect parse("Y, depth ,ID, X\r\n2.5,0.3, a ,-1\r\n\r\n6123456.789,,b,451000\r\n")
-    == Site { holes: [hole("a", -1000, 2500), hole("b", 451_000_000, 6_123_456_789)] }
+    == Site.of([hole("a", -1000, 2500), hole("b", 451_000_000, 6_123_456_789)])
 }
 
 test "without ids, a hole is named after its line" {
-  expect parse("x,y\n1,2\n\n1,2\n").holes == [hole("2", 1000, 2000), hole("4", 1000, 2000)]
+  expect parse("x,y\n1,2\n\n1,2\n") == Site.of([hole("2", 1000, 2000), hole("4", 1000, 2000)])
 }
 
 test "the site remembers that a position was rounded" {
   expect parse(each("x,y\n1.0004,2\n3,4", "x,y\n1,2.0004\n3,4"))
-    == Site { holes: [hole("2", 1000, 2000), hole("3", 3000, 4000)], is_rounded: true }
+    == Site.of([hole("2", 1000, 2000), hole("3", 3000, 4000)], true)
 }
 
 test "a mistake is reported with its line" {
@@ -28,6 +28,12 @@ test "a mistake is reported with its line" {
   expect refusal("id,x,y\n ,1,2\n") == "line 2: the id is blank"
   expect refusal("id,x,y\na,1,2\nb,1,2\na,3,4\n") == "line 4: line 2 has the same id"
   expect refusal("x,y\n\"1,2\n") == "line 2: a quote isn't closed"
+}
+
+test "the first mistake in the file is the one that's reported" {
+  later = each("a,3,4\nb,x,y", "a,x,y", "a,3,4\n\"", "a,3,4\n,1,2")
+  expect refusal("id,x,y\na,1,2\n{later}") == "line 3: line 2 has the same id"
+  expect refusal("id,x,y\na,1,2\nb,1\na,1,2").starts_with("line 3: ")
 }
 
 test "a damaged file is read or refused, and never panics" (position: u8, byte: Ascii) {
