@@ -71,7 +71,11 @@ pub fn Atlas.new(
   }
 
   var atlas = Atlas { width, height, layout, holes: [], starts: [] }
-  atlas.starts.reserve_exact(columns * cells_per_column * (bins + 1))
+
+  // Each plot asks for the same room, so it can reuse the last one's. What's unused takes no
+  // memory.
+  atlas.holes.reserve_exact(most_listed)
+  atlas.starts.reserve_exact(most_listed / 2)
   var by_y = List.filled_by(ground.size, i => (ground.xs[i], ground.ys[i]))
   by_y.sort_by_int(hole => hole.1)
   for column in 0..columns {
@@ -280,7 +284,7 @@ const fitting_window = 19.0
 const listing_cost = 45.0
 
 // About this many holes fit in a core's cache.
-const most_listed = 400_000.0
+const most_listed = 400_000
 
 // Chooses a cell size, which only affects the speed. Smaller cells have shorter windows, but take
 // longer to list and more memory.
@@ -302,6 +306,6 @@ pub fn best_cell_size(
   per_width = density * 4.0 * pi * 0.8 * radius
   fitting = 2.5 * (fitting_window / per_width - tolerance)
   balanced = (listing_cost * area * listed / (F64(proposals) * per_width)).cbrt()
-  affordable = (area * listed / most_listed).sqrt()
+  affordable = (area * listed / F64(most_listed)).sqrt()
   max(fitting, max(balanced, affordable)).to_int_clamped(1, 11_000)
 }

@@ -20,7 +20,7 @@ const leads_per_house = 64
 // lead would give, but the leads are rated from the highest ceiling down, until the rest can't
 // matter.
 pub fn best_houses(
-  take leads: List<Lead>,
+  leads: [[Lead]],
   site: Site,
   grid: Grid,
   tolerance: Tolerance,
@@ -29,10 +29,22 @@ pub fn best_houses(
 ) -> List<House> {
   claim every house in result { house.tolerance == tolerance }
 
-  leads.sort_by_int(lead => -Int(lead.ceiling.bits()))
-  var rated = Map<Circle, Ring?>(), end = min(leads.size, leads_per_house * min(top, leads.size))
+  // The bits of floats that aren't negative are in the same order as the floats.
+  var ceilings = List<u32>()
+  for part in leads {
+    for lead in part { ceilings.push(lead.ceiling.bits()) }
+  }
+
+  ceilings.sort()
+  var rated = Map<Circle, Ring?>(), wanted = leads_per_house * min(top, ceilings.size)
   loop {
-    var best = copy leads[..end]
+    bar = if wanted < ceilings.size {
+      F32.from_bits(ceilings[ceilings.size - 1 - wanted])
+    } else {
+      -1.0
+    }
+
+    var best = leads.flat_map(part => part.filter(lead => lead.ceiling > bar))
     best.sort_by(lead => lead.turn)
     circles = Set.of(best.map(lead => lead.circle)).keys()
     fresh = circles.filter(circle => not rated.has(circle))
@@ -41,12 +53,10 @@ pub fn best_houses(
     }
 
     // A ring that's above every ceiling that's left has its final place in the order.
-    bar = F64(leads.get(end)?.ceiling else -1.0)
-    rings = circles
-      .filter_map(circle => rated.get(circle) else none)
-      .filter(ring => ring.count >= min_holes and ring.score > bar)
+    var rings = circles.filter_map(circle => rated.get(circle) else none)
+    rings.retain(ring => ring.count >= min_holes and ring.score > F64(bar))
     houses = house.choose(rings, site, grid, tolerance, top)
-    if houses.size == top or end == leads.size { return houses }
-    end = min(4 * end, leads.size)
+    if houses.size == top or wanted >= ceilings.size { return houses }
+    wanted *= 3
   }
 }

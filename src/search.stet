@@ -57,7 +57,7 @@ fn search_with_room(site: Site, settings: Settings, room: Int) -> Findings {
   })
 
   loop {
-    found = harvests.flat_map(each => each.leads)
+    found = harvests.map(each => each.leads[..])
     houses = leads.best_houses(found, site, grid, shape.tolerance, settings.min_holes, settings.top)
     lowest = if houses.size == settings.top { houses[houses.size - 1].ring.score } else { 0.0 }
     if harvests.all(each => F64(each.floor) < lowest) {
