@@ -65,7 +65,7 @@ pub fn search(
   crowds = Crowding(grid, centers, 2 * shape.max_radius)
   var follow_up = FollowUp {
     shape,
-    refits: Refitter(ground, shape),
+    refits: Refitter(ground, shape, proposals),
     ceilings: Ceilings(crowds, Short(shape.tolerance), min_holes),
   }
 

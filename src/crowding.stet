@@ -4,7 +4,7 @@ import ./grid { Area, Grid }
 import ./rows { lanes }
 import ./triples { Circles }
 
-// A plot is six times the largest radius across, and its table has 16 cells for each.
+// A plot is four times the largest radius across, and its table has 16 cells for each.
 type Side = Int where 0 <= it < 1000
 
 pub type Crowding {

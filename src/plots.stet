@@ -3,7 +3,7 @@
 import ./grid { Grid }
 
 // A plot lies within a square of this many of the grid's cells on a side.
-const cells_per_side = 6
+const cells_per_side = 4
 
 // A plot has at most this fraction of the holes that are left. So the last plots are small, and the
 // cores finish together.

@@ -63,13 +63,13 @@ pub type Refitter {
   circles: [Circles; most_rows] = [no_circles; most_rows],
   rims: [Rims; most_rows] = [Rims {}; most_rows],
   turns: [Turn; capacity] = [0; capacity],  // by ticket
-  seen: Seen = Seen(),
+  seen: Seen,
   moments: Moments = Moments(),
   offsets: List<Pair>,
 }
 
-pub fn Refitter.new(ground: Ground, shape: Shape) -> Refitter {
-  Refitter { shape, offsets: List.filled(ground.size + lanes, 0) }
+pub fn Refitter.new(ground: Ground, shape: Shape, proposals: Int) -> Refitter {
+  Refitter { shape, seen: Seen(proposals), offsets: List.filled(ground.size + lanes, 0) }
 }
 
 pub inline fn Refitter.add(

@@ -32,7 +32,9 @@ test "circles settle where they do one at a time" (seed: u64) {
   corner = Point { x: anchor.x - half, y: anchor.y - half }
   ground = Ground(Grid(points, shape.max_radius), corner, Area.at(anchor).widened(4 * half))
   atlas = Atlas(ground, Local(2 * half), Local(2 * half), shape, half / 3 + 1)
-  var refitter = Refitter(ground, shape), proposed = List<Circle>(), row = no_circles
+  var refitter = Refitter(ground, shape, rng.below(2000))
+  var proposed = List<Circle>()
+  var row = no_circles
   for _ in 0..rng.between(1, 40) {
     circle = plain.propose(anchor, nearby, shape, edit rng) else continue
     proposed.push(circle)

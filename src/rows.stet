@@ -69,12 +69,14 @@ pub inline fn row_at<T: Plain>(items: [T], at: Int) -> [T; lanes] {
   row
 }
 
+type Bit = u32 where it < 8
+
 // For each mask of eight bits, the positions of those that are set.
-const set_bits: List<[u8; 8]> = List.filled_by(256, mask => {
-  var positions = [u8(0); 8], count = 0
+const set_bits: List<[Bit; 8]> = List.filled_by(256, mask => {
+  var positions = [Bit(0); 8], count = 0
   for k in 0..8 {
     if (mask >> k) & 1 == 1 {
-      positions[count] = u8(k)
+      positions[count] = Bit(k)
       count += 1
     }
   }
@@ -89,7 +91,7 @@ pub inline fn copy_chosen<T: Plain>(from: [T], chosen: u8, edit to: [T]) {
   positions = set_bits[Int(chosen)]
   var items = [from[0]; 8], packed = [from[0]; 8]
   for k in 0..8 { items[k] = from[k] }
-  for k in 0..8 { packed[k] = items[Int(positions[k] & 7)] }
+  for k in 0..8 { packed[k] = items[Int(positions[k])] }
   to.copy_from(packed)
 }
 
@@ -175,7 +177,7 @@ simd fn list_positions(chosen: [u16], edit positions: [u16]) -> Size {
       bits = u8.wrap(mask >> (8 * half))
       offsets = set_bits[Int(bits)]
       var listed = [u16(0); 8]
-      for k in 0..8 { listed[k] = u16(lanes * row + 8 * half) + offsets[k] }
+      for k in 0..8 { listed[k] = u16(lanes * row + 8 * half) + u16(offsets[k]) }
       positions[size..size + 8].copy_from(listed)
       size += bits.count_ones()
     }

@@ -6,28 +6,34 @@ import ./leads { Turn }
 import ./rows { RowSize, each_lane, lanes }
 import ./triples { Circles }
 
-const slot_bits = 13
-type Slot = u32 where it < 1 << slot_bits
+// A larger table forgets less, but crowds the atlas out of the cache.
+const most_slots = 1 << 14
+const proposals_per_slot = 32
 
 // No circle's key is 0.
 data Entry { key: u64 = 0, turn: Turn = 0 }
 
 pub type Seen {
-  table: Box<[Entry; 1 << slot_bits]> = Box.of([Entry {}; 1 << slot_bits]),
+  table: List<Entry>,
+  size: u16,
   keys: [u64; lanes] = [0; lanes],
-  slots: [Slot; lanes] = [0; lanes],
+  slots: [u32; lanes] = [0; lanes],
 }
 
-pub fn Seen.new() -> Seen { Seen {} }
+pub fn Seen.new(proposals: Int) -> Seen {
+  size = (proposals / proposals_per_slot).clamp(1, most_slots)
+  Seen { table: List.filled(size, Entry {}), size: u16(size) }
+}
 
 // Sets the row of circles that `has` and `add` are about.
 pub inline fn Seen.look_at(edit self, circles: Circles) {
-  var keys = [u64(0); lanes], slots = [Slot(0); lanes]
+  var keys = [u64(0); lanes], slots = [u32(0); lanes]
   for k in 0..lanes {
     (x, y) = (u32(circles.xs[k] + (1 << 20)), u32(circles.ys[k] + (1 << 20)))
     radius = u32(circles.radii[k])
     keys[k] = (u64(x) << 42) | (u64(y) << 21) | radius
-    slots[k] = ((x ^ (y << 10) ^ (radius << 18)) *% 0x9e37_79b1) >> (32 - slot_bits)
+    hash = ((x ^ (y << 10) ^ (radius << 18)) *% 0x9e37_79b1) >> 16
+    slots[k] = (hash * u32(@size)) >> 16
   }
 
   (@keys, @slots) = (keys, slots)

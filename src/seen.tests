@@ -7,7 +7,7 @@ test "only the very circle that was added is remembered, and from its turn on" (
   bit: u8,
 ) {
   var circles = Circles { xs: [x; lanes], ys: [y; lanes], radii: [radius; lanes], size: lanes }
-  var seen = Seen()
+  var seen = Seen(100_000)
   step = i32(1) << (Int(bit) % 20)
   circles.xs[1] = if x < 0 { x + step } else { x - step }
   circles.ys[2] = if y < 0 { y + step } else { y - step }
