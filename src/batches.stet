@@ -54,6 +54,8 @@ pub fn search(
   corner = Point { x: centers.west, y: centers.south }
   (width, height) = (Local(centers.east - corner.x), Local(centers.north - corner.y))
   ground = Ground(grid, corner, centers.widened(atlas.margin(shape)))
+  if ground.size < 3 { return 0 }
+
   proposals = anchors.sum(anchor => anchor.proposals)
   windows = Atlas(
     ground,

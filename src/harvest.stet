@@ -7,9 +7,9 @@ import ./proposal { Anchor }
 import ./shortlist { Shortlist }
 
 pub data Harvest {
-  leads: List<Lead> = [],
-  floor: F32 = -1.0,  // No ring that was left out of the leads scores higher.
-  circles_counted: Int = 0,
+  leads: List<Lead>,
+  floor: F32,  // No ring that was left out of the leads scores higher.
+  circles_counted: Int,
 }
 
 // This may leave out all but the best `room` leads, and any ring of under `min_holes` holes.
@@ -21,27 +21,35 @@ pub fn of_plot(
   seed: u64,
   room: Int,
 ) -> Harvest {
-  if not batches.suit(anchors, shape) { return one_by_one(grid, anchors, shape, seed) }
+  var found = Shortlist(room), circles_counted = 0
+  if batches.suit(anchors, shape) {
+    circles_counted = batches.search(grid, anchors, shape, min_holes, seed, edit found)
+  } else {
+    // These leads get no ceilings, so they're all kept until they're rated.
+    found = Shortlist(Int.max_value())
+    circles_counted = one_by_one(grid, anchors, shape, seed, edit found)
+  }
 
-  var found = Shortlist(room)
-  circles_counted = batches.search(grid, anchors, shape, min_holes, seed, edit found)
   (best, floor) = found.finish()
   Harvest { leads: best, floor, circles_counted }
 }
 
-fn one_by_one(grid: Grid, anchors: [Anchor], shape: Shape, seed: u64) -> Harvest {
-  var harvest = Harvest {}
+// Returns how many proposals weren't given up.
+fn one_by_one(
+  grid: Grid,
+  anchors: [Anchor],
+  shape: Shape,
+  seed: u64,
+  edit found: Shortlist,
+) -> Int {
+  var circles_counted = 0
   for anchor in anchors {
-    (circles, circles_counted) = proposal.try_each(grid, anchor, shape, seed)
-    harvest.circles_counted += circles_counted
+    (circles, counted) = proposal.try_each(grid, anchor, shape, seed)
+    circles_counted += counted
     for step, circle in circles {
-      harvest.leads.push(Lead {
-        circle,
-        turn: anchor.first_turn + u64(step),
-        ceiling: F32.infinity(),
-      })
+      found.add(Lead { circle, turn: anchor.first_turn + u64(step), ceiling: F32.infinity() })
     }
   }
 
-  harvest
+  circles_counted
 }

@@ -9,13 +9,14 @@ const cells_per_side = 4
 // cores finish together.
 const parts_left = 10
 
-// It isn't worth cutting a plot smaller than this.
+// It isn't worth cutting a plot smaller than this, unless the site would have too few to share out.
 const fewest_holes = 16
 
 // Returns each plot's holes, as places in the grid's points.
 pub fn divide(grid: Grid) -> List<List<Size>> {
   points = grid.points
   side = cells_per_side * grid.cell_size
+  fewest = (points.size / parts_left).clamp(1, fewest_holes)
   var plots = List<List<Size>>(), start: Size = 0
   while start < points.size {
     east = (points[start].x.floor_div(side) + 1) * side
@@ -26,7 +27,7 @@ pub fn divide(grid: Grid) -> List<List<Size>> {
     var rest = strip[..]
     while rest.first() is some(first) {
       north = (points[first].y.floor_div(side) + 1) * side
-      most = max((points.size - start) / parts_left, fewest_holes)
+      most = max((points.size - start) / parts_left, fewest)
       size = rest.first_items(most).partition_point(place => points[place].y < north)
       plots.push(copy rest[..size])
       rest = rest[size..]
