@@ -17,7 +17,10 @@ import ./triples { Circles }
 // A list is only sorted into this many bins, which cover equal areas.
 const bins = 31
 
-// A window has at least this many holes, so that the usual one takes no branch.
+// The extra bin is for the holes that a cell doesn't list.
+type Bin = u8 where it <= bins
+
+// At least this many holes are tested for any window, so that the usual one takes no branch.
 pub const usual_window = 2 * lanes
 
 // In a larger cell, a listed hole could be too far from a center for a pair.
@@ -28,8 +31,8 @@ const most_cells = 1 << 23
 
 // The cells cover the centers from the ground's corner to `width` east and `height` north of it.
 pub type Atlas {
-  pub readonly width: Local,
-  pub readonly height: Local,
+  width: Local,
+  height: Local,
   layout: Layout,
   holes: List<Pair>,  // each cell's list, and then a window's worth of spare lanes
   starts: List<u32>,  // where each cell's bins start in `holes`, and where its last one ends
@@ -101,16 +104,15 @@ simd fn Atlas.add_column(edit self, x: Local, strip: [(Local, Local)]) {
   (low, high) = (u32(layout.nearest * layout.nearest), u32(layout.farthest * layout.farthest))
   var pairs = strip.map(hole => pair(hole.0, hole.1))
   pairs.grow_by(lanes, 0)
-  var hole_bins = List.filled(pairs.size, u8(0)), south: Size = 0, north: Size = 0
+  var hole_bins = List.filled(pairs.size, Bin(0)), south: Size = 0, north: Size = 0
   for cell in 0..layout.cells_per_column {
     y = layout.middle(cell)
     while north < strip.size and strip[north].1 <= y + layout.farthest { north += 1 }
     while south < north and strip[south].1 < y - layout.farthest { south += 1 }
 
-    // A hole that the cell doesn't list goes in an extra bin.
     for at in south..north by lanes {
       holes = row_at(pairs, at)
-      var row = [u8(0); lanes]
+      var row = [Bin(0); lanes]
       for k in 0..lanes {
         squared = squared_distance(holes[k], pair(x, y))
         row[k] =
@@ -125,21 +127,21 @@ simd fn Atlas.add_column(edit self, x: Local, strip: [(Local, Local)]) {
 }
 
 // Sorts a cell's holes into their bins. `spare` is outside any rim whose center is in the cell.
-inline fn Atlas.add_cell(edit self, pairs: [Pair], hole_bins: [u8], spare: Pair) {
+inline fn Atlas.add_cell(edit self, pairs: [Pair], hole_bins: [Bin], spare: Pair) {
   require hole_bins.size == pairs.size
 
   var next = [u32(0); bins + 1], total = u32(@holes.size)
-  for bin in hole_bins { next[Int(bin & bins)] +%= 1 }
-  for edit start in next { (start, total) = (total, total +% start) }
+  for bin in hole_bins { next[Int(bin)] += 1 }
+  for edit start in next { (start, total) = (total, total + start) }
   @starts.extend(next)
 
   end = Int(next[bins])
   @holes.grow_to(@holes.size + pairs.size + usual_window, 0)
   edit holes = @holes[..]
   for i, bin in hole_bins {
-    edit place = next[Int(bin & bins)]
+    edit place = next[Int(bin)]
     holes[Int(place)] = pairs[i]
-    place +%= 1
+    place += 1
   }
 
   holes[end..end + usual_window].fill(spare)
@@ -148,12 +150,13 @@ inline fn Atlas.add_cell(edit self, pairs: [Pair], hole_bins: [u8], spare: Pair)
 
 // A row of circles, made ready to test holes against.
 pub data Rims {
-  size: RowSize = 0,
   centers: [Pair; lanes] = [0; lanes],
   inners: [u32; lanes] = [0; lanes],  // A rim's squared distances are from this to `spans` more.
   spans: [u32; lanes] = [0; lanes],
   starts: [u32; lanes] = [0; lanes],  // the windows
   ends: [u32; lanes] = [0; lanes],
+  size: RowSize = 0,
+  covered: u16 = 0,  // a bit for each center that's in one of the cells
 }
 
 pub inline fn Rims.has(self, lane: Lane16, hole: Pair) -> Bool {
@@ -169,16 +172,6 @@ pub inline fn Rims.long_windows(self) -> u16 {
   first_lanes(@size) & masks.bitmask_x16(k => not is_in_span(@ends[k], @starts[k], usual_window))
 }
 
-// Returns a bit for each circle whose center is in one of the cells.
-pub inline fn Atlas.covers(self, circles: Circles) -> u16 {
-  masks.bitmask_x16(
-    k => (0 <= circles.xs[k])
-      & (circles.xs[k] <= @width)
-      & (0 <= circles.ys[k])
-      & (circles.ys[k] <= @height)
-  )
-}
-
 // The circles have to be of the atlas's shape. One that it doesn't cover gets some other's window.
 pub simd fn Atlas.prepare(self, circles: [Circles], edit rims: [Rims]) {
   require rims.size == circles.size
@@ -187,7 +180,7 @@ pub simd fn Atlas.prepare(self, circles: [Circles], edit rims: [Rims]) {
   (cell_size, half_cell) = (F32(layout.cell_size), F32(layout.cell_size / 2))
   last_cell = u32(layout.columns * layout.cells_per_column - 1)
   for i, drawn in circles {
-    var ready = Rims { size: drawn.size }
+    var ready = Rims { size: drawn.size, covered: @covers(drawn) }
     for k in 0..lanes {
       radius = drawn.radii[k]
       inner = radius - layout.tolerance
@@ -217,6 +210,12 @@ pub simd fn Atlas.prepare(self, circles: [Circles], edit rims: [Rims]) {
   }
 
   look_up_windows(@starts, edit rims)
+}
+
+inline fn Atlas.covers(self, circles: Circles) -> u16 {
+  across = masks.bitmask_x16(k => (0 <= circles.xs[k]) & (circles.xs[k] <= @width))
+  along = masks.bitmask_x16(k => (0 <= circles.ys[k]) & (circles.ys[k] <= @height))
+  first_lanes(circles.size) & across & along
 }
 
 // Replaces each rim's bins with the window that they span.
@@ -249,6 +248,7 @@ pub inline fn Atlas.each_extra_row(self, rims: Rims, lane: Lane16, visit: fn([Pa
   }
 }
 
+// This visits the same holes in one loop, for a case that's too rare to need the speed.
 pub inline fn Atlas.each_row(self, rims: Rims, lane: Lane16, visit: fn([Pair; lanes])) {
   for at in Int(rims.starts[lane])..Int(rims.ends[lane]) by lanes { visit(row_at(@holes, at)) }
 }
@@ -259,6 +259,10 @@ pub simd fn Atlas.count(self, rims: [Rims], edit counts: [[u32; lanes]], edit sc
 
   scratch.clear()
   for i, ready in rims {
+    if ready.covered != first_lanes(ready.size) {
+      panic("the atlas covers each rim that's counted")
+    }
+
     edit row = counts[i]
     for lane in 0..ready.size {
       var count = 0
@@ -301,8 +305,8 @@ pub fn best_cell_size(
   listed = min(density * pi * (1.1 * radius + tolerance).powi(2), F64(ground.size))
     + F64(usual_window + bins)
 
-  // A window has about this many holes for each millimeter of the tolerance, or two and a half of
-  // the cell.
+  // A window has about this many holes for each millimeter of tolerance. A center is two fifths of
+  // a cell from the middle on average, which widens the window in the same way.
   per_width = density * 4.0 * pi * 0.8 * radius
   fitting = 2.5 * (fitting_window / per_width - tolerance)
   balanced = (listing_cost * area * listed / (F64(proposals) * per_width)).cbrt()

@@ -9,6 +9,7 @@ import ./geometry { Point, map_edge }
 import ./grid { Area, Grid }
 import ./ground { Ground }
 import ./leads { Lead }
+import ./picker
 import ./proposal { Anchor }
 import ./proposer { Batch }
 import ./rating { free_holes }
@@ -21,9 +22,10 @@ import ./triples { Circles, no_circles }
 const fewest_proposals = 100
 
 // Batches keep offsets in 16 bits, and don't look out for a center that's off the map.
-pub fn suit(anchors: [Anchor], shape: Shape) -> Bool {
+pub fn suit(grid: Grid, anchors: [Anchor], shape: Shape) -> Bool {
   reach = proposal.reach(shape)
   reach < max_apart
+    and grid.points.size + lanes <= picker.most_holes
     and anchors.sum(anchor => anchor.proposals) >= fewest_proposals
     and anchors.all(
       anchor => max(anchor.position.x.abs(), anchor.position.y.abs()) + 2 * reach <= map_edge
@@ -48,7 +50,7 @@ pub fn search(
   seed: u64,
   edit found: Shortlist,
 ) -> Int {
-  require suit(anchors, shape)
+  require suit(grid, anchors, shape)
 
   centers = area_of_centers(anchors, shape)
   corner = Point { x: centers.west, y: centers.south }
@@ -57,13 +59,8 @@ pub fn search(
   if ground.size < 3 { return 0 }
 
   proposals = anchors.sum(anchor => anchor.proposals)
-  windows = Atlas(
-    ground,
-    width,
-    height,
-    shape,
-    atlas.best_cell_size(ground, width, height, shape, proposals),
-  )
+  cell_size = atlas.best_cell_size(ground, width, height, shape, proposals)
+  windows = Atlas(ground, width, height, shape, cell_size)
   crowds = Crowding(grid, centers, 2 * shape.max_radius)
   var follow_up = FollowUp {
     shape,
@@ -151,7 +148,7 @@ simd fn FollowUp.offer(
   for row, circles in @circles[..used] {
     in_use = first_lanes(circles.size)
     var highest = @ceilings.of_row(windows, circles, @rims[row])
-    each_lane(in_use & ~windows.covers(circles), lane => {
+    each_lane(in_use & ~@rims[row].covered, lane => {
       highest[lane] = ceiling.by_rating(grid, circles.circle(lane, ground.corner), @shape.tolerance)
     })
 

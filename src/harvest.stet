@@ -22,7 +22,7 @@ pub fn of_plot(
   room: Int,
 ) -> Harvest {
   var found = Shortlist(room), circles_counted = 0
-  if batches.suit(anchors, shape) {
+  if batches.suit(grid, anchors, shape) {
     circles_counted = batches.search(grid, anchors, shape, min_holes, seed, edit found)
   } else {
     // These leads get no ceilings, so they're all kept until they're rated.

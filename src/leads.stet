@@ -3,7 +3,7 @@ import parallel
 import ./geometry { Circle, Tolerance }
 import ./grid { Grid }
 import ./house { House }
-import ./rating { Ring }
+import ./rating
 import ./site { Site }
 
 // When a lead would be found if the holes took turns as the anchor, in the order of the file. Rings
@@ -36,7 +36,7 @@ pub fn best_houses(
   }
 
   ceilings.sort()
-  var rated = Map<Circle, Ring?>(), wanted = leads_per_house * min(top, ceilings.size)
+  var wanted = leads_per_house * min(top, ceilings.size)
   loop {
     bar = if wanted < ceilings.size {
       F32.from_bits(ceilings[ceilings.size - 1 - wanted])
@@ -44,19 +44,28 @@ pub fn best_houses(
       -1.0
     }
 
-    var best = leads.flat_map(part => part.filter(lead => lead.ceiling > bar))
-    best.sort_by(lead => lead.turn)
-    circles = Set.of(best.map(lead => lead.circle)).keys()
-    fresh = circles.filter(circle => not rated.has(circle))
-    for i, ring in parallel.map(fresh, circle => rating.rate(grid, circle, tolerance)) {
-      rated[fresh[i]] = ring
-    }
-
     // A ring that's above every ceiling that's left has its final place in the order.
-    var rings = circles.filter_map(circle => rated.get(circle) else none)
+    var rings = parallel
+      .map(circles_above(leads, bar), circle => rating.rate(grid, circle, tolerance))
+      .filter_map(ring => ring)
     rings.retain(ring => ring.count >= min_holes and ring.score > F64(bar))
     houses = house.choose(rings, site, grid, tolerance, top)
     if houses.size == top or wanted >= ceilings.size { return houses }
     wanted *= 3
   }
+}
+
+// Returns each circle once, in the order of its first turn.
+fn circles_above(leads: [[Lead]], bar: F32) -> List<Circle> {
+  var first_turns = Map<Circle, Turn>()
+  for part in leads {
+    for lead in part {
+      if lead.ceiling <= bar { continue }
+
+      edit first = first_turns.get_or_insert(lead.circle, lead.turn)
+      first = min(first, lead.turn)
+    }
+  }
+
+  first_turns.entry_list().sorted_by(entry => entry.value).map(entry => entry.key)
 }

@@ -80,6 +80,8 @@ inline fn Moments.add_row(
   var offsets = [Pair(0); lanes], excesses = [i32(0); lanes]
   for k in 0..lanes {
     is_on_rim = rims.has(lane, holes[k])
+
+    // This may wrap for a spare lane, which is never on the rim.
     excess = i32.wrap(squared_distance(holes[k], rims.centers[lane])) -% @squared_radii[lane]
     offsets[k] = if is_on_rim { difference(holes[k], rims.centers[lane]) } else { 0 }
     excesses[k] = if is_on_rim { excess } else { 0 }
@@ -146,7 +148,8 @@ pub inline fn Moments.fit(
     // over the determinant. The radius takes the center's error, and as much again of its own.
     outer = radius + tolerance
     largest_e = outer * (2.0 * tolerance + 1.0)
-    in_moments = largest_e * (0.5 * outer + mean_x.abs() + mean_y.abs())
+    in_moments =
+      largest_e * (0.5 * outer + mean_x.abs() + mean_y.abs()) + 0.5 * outer * mean_e.abs()
     in_spread = 6.0 * outer * outer * (dx.abs() + dy.abs())
     rows = greater(F32(rims.ends[k] - rims.starts[k]) / F32(lanes) + 1.0, F32(usual_window / lanes))
     error = rounding * (rows + 8.0) * (uu + vv) * inverse * (in_moments + in_spread)

@@ -10,27 +10,36 @@ pub const batch = 128
 
 pub data Picks { seconds: [Pair; batch], thirds: [Pair; batch] }
 
+// A stream can pick from this many holes, which keeps all their places within 32 bits.
+pub const most_holes = 1 << 28
+type Count = u32 where it <= most_holes + 1
+
+type Start = u64 where it < 1 << 63
+
+// Two blocks of eight draws, each with two picks. A row has each stream's fraction and its place.
+type Places = [[[[u32; 2 * streams]; streams]; 2]; 2]
+
 type Words = [u64; streams]
 type State = [Words; 4]
 
 pub type Picker {
   pub readonly picks: [Picks; streams],
   state: State,
-  sizes: [u32; streams],  // how many holes each stream picks from
-  holes: List<Pair>,      // those holes, in a part of `stride` for each stream
-  stride: Size,
-  places: [[[[u32; 2 * streams]; streams]; 2]; 2],
+  sizes: [Count; streams],  // how many holes each stream picks from
+  holes: List<Pair>,        // those holes, in a part of `stride` for each stream
+  stride: Count,
+  places: Places,
 }
 
 pub fn Picker.new(room: Size) -> Picker {
-  require streams * (room + 1) < 1 << 32
+  require room <= most_holes
 
   Picker {
     picks: [Picks { seconds: [0; batch], thirds: [0; batch] }; streams],
     state: [[0; streams]; 4],
     sizes: [0; streams],
     holes: List.filled(streams * (room + 1), 0),
-    stride: room + 1,
+    stride: Count(room + 1),
     places: [[[[0; 2 * streams]; streams]; 2]; 2],
   }
 }
@@ -43,7 +52,7 @@ pub inline fn Picker.start(
   gather: fn(edit [Pair]) -> Size,
 ) -> Size {
   size = gather(edit @holes.chunk(stream, @stride))
-  @sizes[stream] = u32(size)
+  @sizes[stream] = Count(size)
   @set_state(stream, rng)
   size
 }
@@ -79,23 +88,25 @@ fn Picker.pick_plainly(edit self, stream: Size, state: State) {
 // same pick unless the fraction's 32 bits are at most `size`, so it returns each stream's least.
 simd fn pick_all(
   edit state: State,
-  sizes: [u32; streams],
+  sizes: [Count; streams],
   holes: [Pair],
-  stride: Size,
-  edit places: [[[[u32; 2 * streams]; streams]; 2]; 2],
+  stride: Count,
+  edit places: Places,
   edit picks: [Picks; streams],
 ) -> [u32; streams] {
   var a = state[0], b = state[1], c = state[2], d = state[3]
-  var starts = [u64(0); streams], least = [u32.max_value(); 2 * streams]
-  for k in 0..streams { starts[k] = (u64(k * stride) << 32) | sizes[k] }
+  var starts = [Start(0); streams], least = [u32.max_value(); 2 * streams]
+  for k in 0..streams { starts[k] = (u64(k * stride) << 32) + sizes[k] }
 
+  // Each block's holes are looked up while the next is drawn, so that the processor has vector and
+  // scalar work to do side by side.
   for block in 0..=batch / streams {
     for turn in 0..streams {
       if block < batch / streams {
         for half in 0..2 {
           bits = next(edit a, edit b, edit c, edit d)
           var scaled = [u64(0); streams], row = [u32(0); 2 * streams]
-          for k in 0..streams { scaled[k] = (bits[k] >> 32) * u64(sizes[k]) +% starts[k] }
+          for k in 0..streams { scaled[k] = (bits[k] >> 32) * u64(sizes[k]) + starts[k] }
           for k in 0..2 * streams { row[k] = u32.wrap(scaled[k / 2] >> (32 * (k % 2))) }
           for k in 0..2 * streams { least[k] = min(least[k], row[k]) }
           places[block % 2][half][turn] = row

@@ -1,6 +1,5 @@
 // Does what `proposal.refine` does, for a few hundred circles at once.
 import hint
-import hint
 import masks { Lane16 }
 import ./atlas { Atlas, Rims }
 import ./fit { Shape }
@@ -121,7 +120,7 @@ simd fn Refitter.refit_each(edit self, ground: Ground, atlas: Atlas) {
 
     // A fit only sees the holes within reach of its anchor, and a circle can drift partly out of
     // that.
-    usable = atlas.covers(circles) & rims_within(circles, @shape, anchor_xs, anchor_ys, max_apart)
+    usable = @rims[row].covered & rims_within(circles, @shape, anchor_xs, anchor_ys, max_apart)
     @moments.add_up(atlas, circles, @rims[row])
     each_lane(
       in_use & usable & ~rims_within(circles, @shape, anchor_xs, anchor_ys, reach),

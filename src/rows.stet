@@ -25,6 +25,7 @@ pub inline fn pair(x: i32, y: i32) -> Pair { (u32.wrap(x) & 0xffff) | (u32.wrap(
 pub inline fn x_of(point: Pair) -> i16 { i16.wrap(point) }
 pub inline fn y_of(point: Pair) -> i16 { i16.wrap(point >> 16) }
 
+// The sum only wraps if all four numbers are -32,768, and is still right when it's read as a u32.
 pub inline fn dot(a: Pair, b: Pair) -> i32 {
   i32(x_of(a)) * i32(x_of(b)) +% i32(y_of(a)) * i32(y_of(b))
 }

@@ -46,14 +46,8 @@ fn search_with_room(site: Site, settings: Settings, room: Int) -> Findings {
   var harvests = parallel.map(all_plots, plot => {
     // A small plot may have a house in it too, so each has some room besides its share.
     its_room = room / 100 + Int(i128(room) * plot.size / site.size())
-    harvest.of_plot(
-      grid,
-      anchors_of(plot, grid, shares),
-      shape,
-      settings.min_holes,
-      settings.seed,
-      its_room,
-    )
+    anchors = anchors_of(plot, grid, shares)
+    harvest.of_plot(grid, anchors, shape, settings.min_holes, settings.seed, its_room)
   })
 
   loop {
@@ -64,8 +58,7 @@ fn search_with_room(site: Site, settings: Settings, room: Int) -> Findings {
       return Findings { houses, circles_counted: harvests.sum(each => each.circles_counted) }
     }
 
-    // Some plot may have left out a ring that belongs in the list. It's searched again, keeping
-    // all.
+    // Some plot may have left out a ring that belongs in the list. It's searched again in full.
     harvests.parallel_each((i, edit each) => {
       if F64(each.floor) < lowest { return }
       anchors = anchors_of(all_plots[i], grid, shares)

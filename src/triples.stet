@@ -8,7 +8,7 @@ import ./rows {
   greater, lanes, lesser, row_at, x_of, y_of,
 }
 
-// Twice the area of the triangle.
+// Twice the area of the triangle. The bit operations turn (x, y) into (y, -x).
 inline fn cross(b: Pair, c: Pair) -> i32 { dot(b, (c.rotate_left(16) ^ 0xffff_0000) +% 0x1_0000) }
 
 pub fn point_at(anchor: Point, offset: Pair) -> Point {
@@ -43,6 +43,8 @@ pub inline fn Sieve.sift(self, anchor: Point, seconds: [Pair], thirds: [Pair]) -
     for k in 0..lanes {
       (ab, ac) = (dot(bs[k], bs[k]), dot(cs[k], cs[k]))
       between = dot(bs[k], cs[k])
+
+      // The third side can need all 32 bits, so this works modulo 2^32.
       bc = F32(u32.wrap((ab -% between) +% (ac -% between)))
       area = F32(cross(bs[k], cs[k])).powi(2)
       sides = F32(ab) * F32(ac) * bc
