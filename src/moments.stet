@@ -113,6 +113,8 @@ pub inline fn Moments.fit(
   shape: Shape,
   corner: Point,
 ) -> (Circles, u16) {
+  tested claim result.0.are_of(shape)
+
   sums = Sums {
     x: sum_each(i => @partial[i].x),
     y: sum_each(i => @partial[i].y),

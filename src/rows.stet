@@ -51,8 +51,20 @@ pub inline fn squared_distance(a: Pair, b: Pair) -> u32 {
   u32.wrap(dx * dx +% dy * dy)
 }
 
+// Pairs give the true distance between any two points that aren't too far apart.
+tested claim every ax: Local, ay: Local, bx: Local, by: Local {
+  (dx, dy) = (Int(ax - bx), Int(ay - by))
+  if dx.abs() <= max_apart and dy.abs() <= max_apart {
+    squared_distance(pair(ax, ay), pair(bx, by)) == dx * dx + dy * dy
+  }
+}
+
 // Whether `low <= number <= low + span`. A smaller number wraps around, and so is too large.
-pub inline fn is_in_span(number: u32, low: u32, span: u32) -> Bool { number -% low <= span }
+pub inline fn is_in_span(number: u32, low: u32, span: u32) -> Bool {
+  claim if Int(low) + span < 1 << 32 { result == (low <= number <= Int(low) + span) }
+
+  number -% low <= span
+}
 
 // Unlike `min` and `max`, these take no care over NaN, and are one instruction.
 pub inline fn lesser(a: F32, b: F32) -> F32 {

@@ -5,7 +5,7 @@ import ./fit { Shape }
 import ./geometry { Circle, Point }
 import ./rows {
   Local, Pair, RowSize, Selection, Short, first_lanes, floats_of, nearest, to_local, to_short, dot,
-  greater, lanes, lesser, row_at, x_of, y_of,
+  greater, lanes, lesser, max_apart, row_at, x_of, y_of,
 }
 
 // Twice the area of the triangle. The bit operations turn (x, y) into (y, -x).
@@ -87,6 +87,10 @@ pub inline fn Circles.set(edit self, lane: Int, circle: Circle, corner: Point) {
   @radii[lane] = Short(circle.radius)
 }
 
+pub spec fn Circles.are_of(self, shape: Shape) -> Bool {
+  every k in 0..@size { shape.min_radius <= @radii[k] <= shape.max_radius }
+}
+
 pub const no_circles = Circles { size: 0, xs: [0; lanes], ys: [0; lanes], radii: [0; lanes] }
 
 // A center is rounded at most 6 times in 32 bits, and a radius 8 times, each by 2^-24 or less.
@@ -105,7 +109,8 @@ pub simd fn draw_circles(
   edit circles: [Circles],
   edit unsure: Selection,
 ) {
-  require circles.size == size.ceil_div(lanes)
+  require circles.size == size.ceil_div(lanes), shape.max_radius <= max_apart / 2
+  tested claim every drawn in circles { drawn.are_of(shape) }
 
   (smallest, largest) = (F32(shape.min_radius), F32(shape.max_radius))
   (anchor_x, anchor_y) = (F32(anchor.x - corner.x), F32(anchor.y - corner.y))
