@@ -3,7 +3,6 @@
 // The ground is cut into small cells. Each lists the holes around it by their distance from its
 // middle. If a circle's center is d from the middle, the holes on its rim are within d and the
 // tolerance of a radius from there, so they're all in one short window of the list.
-import hint
 import masks { Lane16 }
 import math { pi }
 import ./fit { Shape }
@@ -173,7 +172,12 @@ pub inline fn Rims.long_windows(self) -> u16 {
 }
 
 // The circles have to be of the atlas's shape. One that it doesn't cover gets some other's window.
-pub simd fn Atlas.prepare(self, circles: [Circles], edit rims: [Rims]) {
+pub fn Atlas.prepare(self, circles: [Circles], edit rims: [Rims]) {
+  @find_bins(circles, edit rims)
+  look_up_windows(@starts, edit rims)
+}
+
+simd fn Atlas.find_bins(self, circles: [Circles], edit rims: [Rims]) {
   require rims.size == circles.size
 
   layout = @layout
@@ -208,8 +212,6 @@ pub simd fn Atlas.prepare(self, circles: [Circles], edit rims: [Rims]) {
 
     rims[i] = ready
   }
-
-  look_up_windows(@starts, edit rims)
 }
 
 inline fn Atlas.covers(self, circles: Circles) -> u16 {
@@ -218,9 +220,8 @@ inline fn Atlas.covers(self, circles: Circles) -> u16 {
   first_lanes(circles.size) & across & along
 }
 
-// Replaces each rim's bins with the window that they span.
+// Replaces each rim's bins with the window that they span. This is quicker outside a `simd fn`.
 fn look_up_windows(starts: [u32], edit rims: [Rims]) {
-  hint.no_inline()
   for edit ready in rims {
     for k in 0..ready.size {
       ready.starts[k] = starts[Int(ready.starts[k])]

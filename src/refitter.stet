@@ -1,5 +1,4 @@
 // Does what `proposal.refine` does, for a few hundred circles at once.
-import hint
 import masks { Lane16 }
 import ./atlas { Atlas, Rims }
 import ./fit { Shape }
@@ -168,7 +167,6 @@ inline fn rims_within(
 
 // Fits one of the queue's circles by `best_fit`, and puts the result in `circles`.
 fn Refitter.fit_plainly(edit self, ground: Ground, row: Int, lane: Lane16) {
-  hint.no_inline()
   at = row * lanes + lane
   (x, y, radius) = (@moving.xs[at], @moving.ys[at], @moving.radii[at])
   (center, anchor) = (ground.point(x, y), ground.point(@anchor_xs[at], @anchor_ys[at]))
