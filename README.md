@@ -9,7 +9,7 @@ Build it, make up a site of 3,000 holes with five planted rings, and search that
     tmp/roundhouses sample > tmp/site.csv
     tmp/roundhouses search tmp/site.csv --min-radius 2.5 --max-radius 7.5 --top 6
 
-The search takes about 0.05 s on four cores, and prints:
+The search takes about 0.01 s on four cores, and prints:
 
     Tried 500,000 circles among 3,000 holes, with seed 1.
     Radius 2.500 to 7.500 m, tolerance 0.150 m.
@@ -49,24 +49,52 @@ different leading houses, raise `--proposals`.
 
 ## How it works
 Each hole anchors a share of the proposals, which are circles through it and two random neighbors.
-Vector code counts the holes on each rim, sixteen at a time (src/patch.stet). A circle whose count
-stands out is refitted to its holes by least squares, scored (src/rating.stet), and merged with its
-near duplicates (src/house.stet). Positions and circles are whole millimeters, so the rim test is
-exact, and the circle that's printed is the one that was tested.
+The holes on each rim are counted. A circle whose count stands out is refitted to its holes by least
+squares, scored (src/rating.stet), and merged with its near duplicates (src/house.stet). Positions
+and circles are whole millimeters, so the rim test is exact, and the circle that's printed is the
+one that was tested. src/plain.tests is that search, written as simply as it can be.
+
+The program gives the same answers with far less work:
+- The site is cut into plots, which the cores share (src/plots.stet). A plot's proposals go through
+  each step in **batches**, sixteen to a vector (src/batches.stet).
+- Circles are drawn and refitted in 32-bit floats, with a bound on the error. One that could round
+  to another millimeter is done again by the plain code (src/triples.stet, src/moments.stet).
+- An atlas narrows each rim down to a few dozen holes, which are tested sixteen at a time
+  (src/atlas.stet).
+- A refitted circle gets a quick ceiling on its score (src/ceiling.stet), and is only rated if that
+  could put it in the list (src/leads.stet).
+
+A plot is searched **one by one** instead (src/proposal.stet, src/patch.stet) if the largest radius
+and the tolerance add up to over 16.382 m, if it has under 100 proposals, or at the edge of the map.
+
+## Speed
+These are for `--proposals 20000000 --top 100`, on four cores with AVX-512:
+
+| Site | Time | Memory |
+|-|-|-|
+| `sample --holes 20000 --rings 60 --width 250` | 0.11 s | 11 MB |
+| `sample --holes 3000 --rings 12 --width 70` | 0.14 s | 14 MB |
+
+Without AVX-512 they take half as long again. Searching one by one is many times slower.
 
 ## What's proved, and what's tested
 Proved, for every input:
 - Each hole of a house that the search returns is within the chosen tolerance of that house's rim,
   in whole millimeters. Reading the positions and printing the house are only tested.
+
+Proved only for a plot that's searched one by one, which is not the usual case:
 - The vector code's count equals a hole-by-hole count of the holes that it's given, in exact
   arithmetic. Gathering those holes from the site is only tested.
-- A circle that's drawn through three holes, or refitted, is within the range of sizes. That the
-  list has only such circles is tested.
+- A circle that's drawn through three holes, or refitted, is within the range of sizes.
 
 Checked as the program runs: each counted rim lies wholly inside the area whose holes were gathered.
 
 Only tested:
 - Each proposal's count, and each house's list of holes, matches a plain scan of the whole site.
+- The list has only circles within the range of sizes.
+- Batches draw and refit the same circles as the plain code, and no score is above its ceiling.
+- The whole search gives the plain search's answers, and some large ones print what they did before
+  the program was tuned.
 - The same seed gives the same list, on one core or several.
 - The scores, the order of the list and the merging of near duplicates.
 - Planted rings come first, within seconds, among 3,000 holes with half a million proposals.
