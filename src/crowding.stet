@@ -27,14 +27,11 @@ pub fn Crowding.new(grid: Grid, centers: Area, largest: Int) -> Crowding {
   rows = (area.north - area.south) / cell_size + 1
   stride = rows + 1
   var totals = List.filled((columns + 1) * stride, u16(0))
-  grid.each_near(area, place => {
-    point = grid.points[place]
-    if area.has(point) {
-      (column, row) =
-        (u32(point.x - area.west) / u32(cell_size), u32(point.y - area.south) / u32(cell_size))
-      totals[(Int(column) + 1) * stride + row + 1] +%= 1
-    }
-  })
+  for point in grid.points_in(area) {
+    (column, row) =
+      (u32(point.x - area.west) / u32(cell_size), u32(point.y - area.south) / u32(cell_size))
+    totals[(Int(column) + 1) * stride + row + 1] +%= 1
+  }
 
   for column in 1..=columns {
     add_up(

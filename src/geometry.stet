@@ -25,6 +25,18 @@ pub spec fn lies_on_rim(point: Point, circle: Circle, tolerance: Int) -> Bool {
   nearest * nearest <= dx * dx + dy * dy <= farthest * farthest
 }
 
+pub spec fn is_within(point: Point, center: Point, reach: Int) -> Bool {
+  dx = point.x - center.x
+  dy = point.y - center.y
+  dx * dx + dy * dy <= reach * reach
+}
+
+pub proof fn is_in_square(dx: Int, dy: Int, reach: Int) {
+  claim if reach >= 0 and dx * dx + dy * dy <= reach * reach {
+    -reach <= dx <= reach and -reach <= dy <= reach
+  }
+}
+
 pub fn Point.squared_distance(self, other: Point) -> i128 {
   dx = @x - other.x
   dy = @y - other.y

@@ -19,6 +19,13 @@ test "a lookup finds just the points that a scan of them all does, in grid order
   expect grid.indexes_within(Point { x, y }, reach) == expected
 }
 
+test "an area's points include those on its edges" (places: List<(Near, Near)>, sides: [Near; 4]) {
+  grid = Grid(places.map(place => Point { x: place.0, y: place.1 }), 5)
+  (west, east, south, north) = (sides[0], sides[1], sides[2], sides[3])
+  expect grid.points_in(Area { west, east, south, north })
+    == grid.points.filter(point => west <= point.x <= east and south <= point.y <= north)
+}
+
 test "a lookup works in the corner of the map" {
   corner = Point { x: -1_000_000_000_000, y: 1_000_000_000_000 }
   expect Grid([Point { x: 0, y: 0 }, corner], 7000).points_within(corner, 20_000) == [corner]

@@ -35,15 +35,12 @@ pub fn Ground.new(grid: Grid, corner: Point, area: Area) -> Ground {
   columns = Cells(corner.x, area.west, area.east, grid.cell_size)
   rows = Cells(corner.y, area.south, area.north, grid.cell_size)
   var xs = List<Local>(), ys = List<Local>(), starts = List<Size>()
-  grid.each_near(area, place => {
-    point = grid.points[place]
-    if not area.has(point) { return }
-
+  for point in grid.points_in(area) {
     (x, y) = (Local(point.x - corner.x), Local(point.y - corner.y))
     starts.grow_to(columns.at(x) * rows.count + rows.at(y) + 1, xs.size)
     xs.push(x)
     ys.push(y)
-  })
+  }
 
   size = xs.size
   starts.grow_to(columns.count * rows.count + 1, size)

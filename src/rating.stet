@@ -30,13 +30,14 @@ pub fn rate(grid: Grid, circle: Circle, tolerance: Tolerance) -> Ring? {
 
   (center, radius) = (circle.center, circle.radius)
   var holes_around = 0, count = 0, squared_errors = 0.0, occupied = [u32(0); 3]
-  grid.each_near(Area.at(center).widened(2 * radius), place => {
-    point = grid.points[place]
+  for point in grid.points_in(Area.at(center).widened(2 * radius)) {
     squared = (point.x - center.x).pow(2) + (point.y - center.y).pow(2)
     holes_around += Int(squared <= (2 * radius).pow(2))
 
     // One test of both edges is quicker than two, since the answer is nearly always no.
-    if (squared - radius * radius - tolerance * tolerance).abs() > 2 * radius * tolerance { return }
+    if (squared - radius * radius - tolerance * tolerance).abs() > 2 * radius * tolerance {
+      continue
+    }
 
     count += 1
     squared_errors += (F64(squared).sqrt() - F64(radius)).powi(2)
@@ -44,7 +45,7 @@ pub fn rate(grid: Grid, circle: Circle, tolerance: Tolerance) -> Ring? {
     for band, quarters in band_quarters {
       if circle.has_on_rim(point, tolerance * quarters / 4) { occupied[band] |= sector }
     }
-  })
+  }
 
   if occupied[0].count_ones() <= free_holes { return none }
 

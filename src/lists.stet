@@ -1,0 +1,40 @@
+// Facts about lists that several modules' proofs use.
+
+pub spec fn is_rising(numbers: [Int]) -> Bool {
+  every j in 0..numbers.size {
+    every i in 0..j { numbers[i] < numbers[j] }
+  }
+}
+
+// There's only one way to list, in rising order, the numbers below `end` that pass a test.
+pub proof fn rising_is_filter(numbers: [Int], end: Int, test: fn(Int) -> Bool) {
+  require is_rising(numbers), every n in numbers { 0 <= n < end and test(n) }
+  require every n in 0..end {
+    if test(n) { numbers.has(n) }
+  }
+
+  decreases end
+  claim numbers == range_list(0, end).filter(test)
+
+  if end <= 0 { return }
+  if test(end - 1) {
+    prove numbers[numbers.size - 1] == end - 1
+    rising_is_filter(numbers[..numbers.size - 1], end - 1, test)
+  } else {
+    rising_is_filter(numbers, end - 1, test)
+  }
+}
+
+pub proof fn filter_by_index<T: Exact>(items: [T], test: fn(T) -> Bool) {
+  claim identical(
+    range_list(0, items.size).filter(i => test(items[i])).map(i => items[i]),
+    items.filter(test),
+  )
+
+  prove every end in 0..items.size + 1 {
+    identical(
+      range_list(0, end).filter(i => test(items[i])).map(i => items[i]),
+      items[..end].filter(test),
+    )
+  }
+}
