@@ -25,6 +25,11 @@ pub spec fn lies_on_rim(point: Point, circle: Circle, tolerance: Int) -> Bool {
   nearest * nearest <= dx * dx + dy * dy <= farthest * farthest
 }
 
+// The plain count, which tests the holes one by one.
+pub spec fn holes_on_rim(holes: [Point], circle: Circle, tolerance: Int) -> Int {
+  holes.count(hole => lies_on_rim(hole, circle, tolerance))
+}
+
 pub spec fn is_within(point: Point, center: Point, reach: Int) -> Bool {
   dx = point.x - center.x
   dy = point.y - center.y
@@ -35,6 +40,19 @@ pub proof fn is_in_square(dx: Int, dy: Int, reach: Int) {
   claim if reach >= 0 and dx * dx + dy * dy <= reach * reach {
     -reach <= dx <= reach and -reach <= dy <= reach
   }
+}
+
+// Two steps of at most `a` and `b` go no farther than `a + b`.
+pub proof fn triangle_inequality(ax: Int, ay: Int, a: Int, bx: Int, by: Int, b: Int) {
+  require a >= 0, ax * ax + ay * ay <= a * a
+  require b >= 0, bx * bx + by * by <= b * b
+  claim (ax + bx) * (ax + bx) + (ay + by) * (ay + by) <= (a + b) * (a + b)
+
+  (dot, cross) = (ax * bx + ay * by, ax * by - ay * bx)
+  prove dot * dot + cross * cross == (ax * ax + ay * ay) * (bx * bx + by * by)
+  product_grows(ax * ax + ay * ay, bx * bx + by * by, a * a, b * b)
+  prove dot * dot + cross * cross <= (a * b) * (a * b)
+  is_in_square(dot, cross, a * b)
 }
 
 pub fn Point.squared_distance(self, other: Point) -> i128 {

@@ -38,3 +38,22 @@ pub proof fn filter_by_index<T: Exact>(items: [T], test: fn(T) -> Bool) {
     )
   }
 }
+
+// A filter makes no difference to a count, if it keeps all that's counted.
+pub proof fn count_of_filter<T: Exact>(items: [T], keep: fn(T) -> Bool, test: fn(T) -> Bool) {
+  require every item in items { keep(item) or not test(item) }
+  claim items.filter(keep).count(test) == items.count(test)
+}
+
+pub proof fn count_of_permutation<T: Exact>(a: [T], b: [T], test: fn(T) -> Bool) {
+  require is_permutation(a, b)
+  claim a.count(test) == b.count(test)
+}
+
+// Two lists have the same count if their items agree one by one.
+pub proof fn count_in_step<T: Exact, U: Exact>(a: [T], f: fn(T) -> Bool, b: [U], g: fn(U) -> Bool) {
+  require a.size == b.size, every i in 0..a.size { f(a[i]) == g(b[i]) }
+  claim a.count(f) == b.count(g)
+
+  prove every end in 0..a.size + 1 { a[..end].count(f) == b[..end].count(g) }
+}

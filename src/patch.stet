@@ -1,6 +1,11 @@
 // The holes around one spot, laid out so that vector code can test sixteen of them at a time.
-import ./geometry { Circle, Point, Tolerance }
+part proofs/patch
+
+import ./geometry {
+  Circle, Point, Tolerance, holes_on_rim, is_in_square, is_within, lies_on_rim, triangle_inequality,
+}
 import ./grid { Grid, Reach }
+import ./lists { count_in_step, count_of_filter, count_of_permutation }
 
 const lanes = 16
 
@@ -19,23 +24,38 @@ const far = 46_340
 type RimRadius = Int where 0 <= it < far
 
 pub type Patch {
+  pub readonly site: ProofOnly<List<Point>>,
   pub readonly origin: Point,
   pub readonly points: List<Point>,
   pub readonly reach: Reach,
   blocks: List<Block>,
 }
+  claim is_permutation(@points, @site.filter(point => is_within(point, @origin, @reach)))
+  claim are_packed(@blocks, @points, @origin)
 
 pub fn Patch.around(grid: Grid, origin: Point, reach: Reach) -> Patch {
+  claim result.site == grid.given and result.origin == origin and result.reach == reach
+
   points = grid.points_within(origin, reach)
+  proof permutation_filter(grid.points, grid.given, point => is_within(point, origin, reach))
+  blocks = pack(points, origin)
+  Patch { site: grid.given, origin, points, reach, blocks }
+}
+
+fn pack(points: [Point], origin: Point) -> List<Block> {
+  claim are_packed(result, points, origin)
+
   empty = Block { xs: [nowhere; lanes], ys: [nowhere; lanes] }
   var blocks = List.filled(points.size.ceil_div(lanes), empty)
   for index, point in points {
+    invariant are_packed(blocks, points[..index], origin) and points.size <= lanes * blocks.size
+
     edit block = blocks[index / lanes]
     block.xs[index % lanes] = Offset(point.x - origin.x)
     block.ys[index % lanes] = Offset(point.y - origin.y)
   }
 
-  Patch { origin, points, reach, blocks }
+  blocks
 }
 
 // Whether the whole rim is inside the patch, so that no other hole of the site can be on it.
@@ -47,7 +67,10 @@ pub fn Patch.covers(self, circle: Circle, tolerance: Tolerance) -> Bool {
 // Returns how many of the site's holes lie on the circle's rim.
 pub fn Patch.count_on_rim(self, circle: Circle, tolerance: Tolerance) -> Int {
   require @covers(circle, tolerance)
+  claim result == holes_on_rim(@site, circle, tolerance)
 
+  proof has_whole_rim(self, circle, tolerance)
+  proof blocks_count_points(@blocks, @points, @origin, circle, tolerance)
   count_between(
     @blocks,
     Offset(circle.center.x - @origin.x),

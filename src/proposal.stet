@@ -1,7 +1,7 @@
 // What happens to one proposal: it's drawn, its holes are counted, and it may be refitted.
 import random
 import ./fit { Shape }
-import ./geometry { Circle, Point }
+import ./geometry { Circle, Point, holes_on_rim }
 import ./grid { Grid }
 import ./leads { Turn }
 import ./patch { Patch }
@@ -27,11 +27,17 @@ pub fn try_each(grid: Grid, anchor: Anchor, shape: Shape, seed: u64) -> (List<Ci
   for _ in 0..anchor.proposals {
     circle = propose(patch, shape, edit rng) else continue
     count = patch.count_on_rim(circle, shape.tolerance)
+    note_count(count, grid.given, circle, shape.tolerance)
     circles_counted += 1
     if is_promising(count, circle.radius, patch.points.size, shape) { promising.add(circle) }
   }
 
   (Set.of(promising.map(circle => refine(circle, patch, shape))).keys(), circles_counted)
+}
+
+// This does nothing, but a caller has to prove that its count is the plain one, of the whole site.
+inline fn note_count(_count: Int, _site: ProofOnly<List<Point>>, _circle: Circle, _tolerance: Int) {
+  proved require _count == holes_on_rim(_site, _circle, _tolerance)
 }
 
 // The patch holds the whole rim of any circle that's proposed through the anchor. Such a center is
