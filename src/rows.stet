@@ -1,5 +1,8 @@
 // What the vector code shares. A row is sixteen 32-bit numbers, which is one vector with AVX-512.
+part proofs/rows
+
 import masks { Lane16 }
+import ./lists { is_rising }
 
 pub const lanes = 16
 
@@ -52,11 +55,16 @@ pub inline fn squared_distance(a: Pair, b: Pair) -> u32 {
 }
 
 // Pairs give the true distance between any two points that aren't too far apart.
-tested claim every ax: Local, ay: Local, bx: Local, by: Local {
-  (dx, dy) = (Int(ax - bx), Int(ay - by))
-  if dx.abs() <= max_apart and dy.abs() <= max_apart {
-    squared_distance(pair(ax, ay), pair(bx, by)) == dx * dx + dy * dy
-  }
+pub proof fn pairs_are_exact(ax: Local, ay: Local, bx: Local, by: Local) {
+  spec dx = ax - bx
+  spec dy = ay - by
+
+  require dx.abs() <= max_apart, dy.abs() <= max_apart
+
+  claim squared_distance(pair(ax, ay), pair(bx, by)) == dx * dx + dy * dy
+
+  differences_wrap(ax, ay, bx, by)
+  squares_fit(pair(ax, ay), pair(bx, by))
 }
 
 // Whether `low <= number <= low + span`. A smaller number wraps around, and so is too large.
@@ -161,9 +169,10 @@ pub const most_rows = 48
 
 // Some of the lanes in a batch of rows. Visiting them takes no branch for each row.
 pub type Selection {
-  rows: Size = 0,
-  chosen: [u16; most_rows] = [0; most_rows],
-  positions: [u16; most_rows * lanes] = [0; most_rows * lanes],
+  pub readonly rows: Size = 0,
+  pub readonly chosen: [u16; most_rows] = [0; most_rows],
+  pub readonly positions: [u16; most_rows * lanes] = [0; most_rows * lanes],
+  pub readonly size: Size = 0,  // how many positions are listed
 }
 
 pub fn Selection.new() -> Selection { Selection {} }
@@ -176,23 +185,56 @@ pub inline fn Selection.add_row(edit self, chosen: u16) {
 
 // Visits each chosen lane's row and lane, in order.
 pub inline fn Selection.each(edit self, visit: fn(Size, Lane16)) {
-  size = list_positions(@chosen[..@rows], edit @positions)
-  for position in @positions[..size] { visit(Int(position) / lanes, Int(position) % lanes) }
+  @list()
+  for position in @listed() { visit(Int(position) / lanes, Int(position) % lanes) }
+}
+
+// Puts each chosen lane in `listed` just once, as its row times `lanes` plus its lane.
+pub inline fn Selection.list(edit self) {
+  claim @rows == old @rows and @chosen == old @chosen
+  claim @size <= @positions.size and @rows <= most_rows
+  claim lists_bits(@positions[..@size], @chosen[..@rows], lanes * @rows)
+
+  @size = list_positions(@chosen[..@rows], edit @positions)
+}
+
+pub inline fn Selection.listed(self) -> [u16] { @positions[..@size] }
+
+// The positions are those of the bits that are set, among the first `end` of the masks' bits.
+pub spec fn lists_bits(positions: [u16], chosen: [u16], end: Int) -> Bool {
+  is_rising(positions)
+    and (every position in positions { position < end and is_set(chosen, position) })
+    and every position in 0..end {
+      if is_set(chosen, position) { positions.has(position) }
+    }
+}
+
+pub spec fn is_set(chosen: [u16], position: Int) -> Bool {
+  0 <= position < lanes * chosen.size and has_bit(chosen[position / lanes], position % lanes)
 }
 
 // Lists the position of each bit that's set in a run of rows' masks, and returns their number.
 simd fn list_positions(chosen: [u16], edit positions: [u16]) -> Size {
   require chosen.size <= most_rows, positions.size >= lanes * chosen.size
+  claim result <= positions.size and lists_bits(positions[..result], chosen, lanes * chosen.size)
 
   var size: Size = 0
   for row, mask in chosen {
+    invariant size <= lanes * row and lists_bits(positions[..size], chosen, lanes * row)
+
     for half in 0..2 {
+      invariant size <= lanes * row + 8 * half
+      invariant lists_bits(positions[..size], chosen, lanes * row + 8 * half)
+
       bits = u8.wrap(mask >> (8 * half))
       offsets = set_bits[Int(bits)]
       var listed = [u16(0); 8]
       for k in 0..8 { listed[k] = u16(lanes * row + 8 * half) + u16(offsets[k]) }
+      proof lists_a_byte_more(positions[..size], chosen, row, half, bits, listed)
+      spec before = positions[..size]
       positions[size..size + 8].copy_from(listed)
       size += bits.count_ones()
+      prove positions[..size] == before + listed[..bits.count_ones()]
     }
   }
 
