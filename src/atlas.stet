@@ -3,13 +3,17 @@
 // The ground is cut into small cells. Each lists the holes around it by their distance from its
 // middle. If a circle's center is d from the middle, the holes on its rim are within d and the
 // tolerance of a radius from there, so they're all in one short window of the list.
+part proofs/listing
+
 import masks { Lane16 }
 import math { pi }
 import ./fit { Shape }
+import ./geometry { Point, holes_around, is_in_square, is_on_rim }
+import ./lists { count_in_step, count_of_filter, count_of_permutation, filter_is_run, filter_twice }
 import ./ground { Ground, Reach }
 import ./rows {
-  Local, Pair, RowSize, Selection, Short, first_lanes, greater, is_in_span, lanes, lesser, pair,
-  row_at, squared_distance,
+  Local, Pair, RowSize, Selection, Short, first_lanes, greater, is_in_span, lanes, lesser,
+  max_apart, pair, row_at, squared_distance,
 }
 import ./triples { Circles }
 
@@ -28,14 +32,25 @@ pub type CellSize = Int where 1 <= it <= 11_000
 // A float can number this many cells exactly.
 const most_cells = 1 << 23
 
+// A position that's measured from the ground's corner.
+type Spot = (Local, Local)
+
 // The cells cover the centers from the ground's corner to `width` east and `height` north of it.
 pub type Atlas {
+  pub readonly site: ProofOnly<List<Point>>,
+  pub readonly corner: ProofOnly<Point>,
+  pub readonly shape: ProofOnly<Shape>,
+  spots: ProofOnly<List<Spot>>,    // the ground's holes
+  middles: ProofOnly<List<Spot>>,  // those of the cells that have been listed
   width: Local,
   height: Local,
   layout: Layout,
   holes: List<Pair>,  // each cell's list, and then a window's worth of spare lanes
   starts: List<u32>,  // where each cell's bins start in `holes`, and where its last one ends
 }
+  claim @layout.is_for(@shape, @width, @height)
+  claim have_whole_rims(@spots, @site, @corner, @shape, @width, @height)
+  claim are_listed(@holes, @starts, @middles, @spots, @layout)
 
 data Layout {
   cell_size: CellSize,
@@ -45,7 +60,7 @@ data Layout {
   nearest: Reach,  // the distances from a cell's middle that it lists
   farthest: Reach,
   bins_per_area: F32,
-}
+} where 0.0 < bins_per_area <= 100.0
 
 // The ground has to have every hole that's within `margin` of the centers.
 pub fn margin(shape: Shape) -> Int { shape.max_radius + shape.tolerance }
@@ -57,12 +72,58 @@ pub fn Atlas.new(
   shape: Shape,
   cell_size: CellSize,
 ) -> Atlas {
+  require margin(shape) <= max_apart / 2
+  proved require has_margin(ground, width, height, shape)
+  claim result.site == ground.site and result.corner == ground.corner and result.shape == shape
+
+  layout = Layout.new(width, height, shape, cell_size)
+  by_y = from_south_to_north(ground)
+  proof ground_has_whole_rims(ground, by_y, shape, width, height)
+  var atlas = Atlas {
+    site: ground.site,
+    corner: proof_only(ground.corner),
+    shape: proof_only(shape),
+    spots: proof_only(by_y),
+    middles: proof_only([]),
+    width,
+    height,
+    layout,
+    holes: [],
+    starts: [],
+  }
+
+  // Each plot asks for the same room, so it can reuse the last one's. What's unused takes no
+  // memory.
+  atlas.holes.reserve_exact(most_listed)
+  atlas.starts.reserve_exact(most_listed / 2)
+  for column in 0..layout.columns {
+    invariant atlas.middles.size == column * layout.cells_per_column
+
+    atlas.add_column(column, by_y)
+  }
+
+  atlas
+}
+
+fn from_south_to_north(ground: Ground) -> List<Spot> {
+  claim is_permutation(result, spots_of(ground)) and runs_north(result)
+
+  var spots = List.filled_by(ground.size, i => (ground.xs[i], ground.ys[i]))
+  prove spots == spots_of(ground)
+  spots.sort_by_int(spot => spot.1)
+  spots
+}
+
+fn Layout.new(width: Local, height: Local, shape: Shape, cell_size: CellSize) -> Layout {
+  require margin(shape) <= max_apart / 2
+  claim result.is_for(shape, width, height)
+
   (columns, cells_per_column) = ((width + 1) / cell_size + 1, (height + 1) / cell_size + 1)
   if columns * cells_per_column > most_cells { panic("the cells are too small for the plot") }
   slack = 71 * cell_size / 100 + 4  // A cell's centers are within this of its middle.
   nearest = max(shape.min_radius - shape.tolerance - slack, 0)
   farthest = shape.max_radius + shape.tolerance + slack
-  layout = Layout {
+  Layout {
     cell_size,
     columns,
     cells_per_column,
@@ -71,21 +132,6 @@ pub fn Atlas.new(
     farthest: i32(farthest),
     bins_per_area: F32(bins) / F32(farthest * farthest - nearest * nearest),
   }
-
-  var atlas = Atlas { width, height, layout, holes: [], starts: [] }
-
-  // Each plot asks for the same room, so it can reuse the last one's. What's unused takes no
-  // memory.
-  atlas.holes.reserve_exact(most_listed)
-  atlas.starts.reserve_exact(most_listed / 2)
-  var by_y = List.filled_by(ground.size, i => (ground.xs[i], ground.ys[i]))
-  by_y.sort_by_int(hole => hole.1)
-  for column in 0..columns {
-    x = layout.middle(column)
-    atlas.add_column(x, by_y.filter(hole => (hole.0 - x).abs() <= farthest))
-  }
-
-  atlas
 }
 
 inline fn Layout.middle(self, cell: Int) -> Local { Local(cell * @cell_size + @cell_size / 2) }
@@ -96,55 +142,174 @@ inline fn Layout.bin(self, squared: F32) -> Int {
     .to_int_clamped(0, bins - 1)
 }
 
-// Lists the cells whose middles are at `x`. The strip has the holes on either side, from south to
-// north.
-simd fn Atlas.add_column(edit self, x: Local, strip: [(Local, Local)]) {
+inline fn Layout.bin_of(self, hole: Pair, middle: Pair) -> Bin {
+  (low, high) = (u32(@nearest * @nearest), u32(@farthest * @farthest))
+  squared = squared_distance(hole, middle)
+  u8(if is_in_span(squared, low, high -% low) { @bin(F32(squared)) } else { bins })
+}
+
+// Lists the cells of the next column.
+simd fn Atlas.add_column(edit self, column: Size, by_y: [Spot]) {
+  proved require by_y == @spots and runs_north(by_y)
+  proved require @middles.size == column * @layout.cells_per_column
+  claim @middles.size == old @middles.size + @layout.cells_per_column
+
   layout = @layout
-  (low, high) = (u32(layout.nearest * layout.nearest), u32(layout.farthest * layout.farthest))
+  x = layout.middle(column)
+  strip = by_y.filter(hole => (hole.0 - x).abs() <= layout.farthest)
+  prove runs_north(strip)
   var pairs = strip.map(hole => pair(hole.0, hole.1))
   pairs.grow_by(lanes, 0)
   var hole_bins = List.filled(pairs.size, Bin(0)), south: Size = 0, north: Size = 0
   for cell in 0..layout.cells_per_column {
+    invariant @middles.size == column * layout.cells_per_column + cell
+    invariant south <= north <= strip.size and hole_bins.size == pairs.size
+    invariant every i in 0..north { strip[i].1 <= layout.middle_at(cell) + layout.farthest }
+    invariant every i in 0..south { strip[i].1 < layout.middle_at(cell) - layout.farthest }
+
     y = layout.middle(cell)
-    while north < strip.size and strip[north].1 <= y + layout.farthest { north += 1 }
-    while south < north and strip[south].1 < y - layout.farthest { south += 1 }
+    while north < strip.size and strip[north].1 <= y + layout.farthest {
+      invariant south <= north <= strip.size
+      invariant every i in 0..north { strip[i].1 <= y + layout.farthest }
 
-    for at in south..north by lanes {
-      holes = row_at(pairs, at)
-      var row = [Bin(0); lanes]
-      for k in 0..lanes {
-        squared = squared_distance(holes[k], pair(x, y))
-        row[k] =
-          u8(if is_in_span(squared, low, high - low) { layout.bin(F32(squared)) } else { bins })
-      }
-
-      hole_bins[at..at + lanes].copy_from(row)
+      north += 1
     }
 
-    @add_cell(pairs[south..north], hole_bins[south..north], pair(x + 32_768, y))
+    while south < north and strip[south].1 < y - layout.farthest {
+      invariant south <= north
+      invariant every i in 0..south { strip[i].1 < y - layout.farthest }
+
+      south += 1
+    }
+
+    layout.find_each_bin(pairs, south, north, pair(x, y), edit hole_bins)
+    proof run_is_square(by_y, strip, pairs, south, north, layout, (x, y))
+    proof cell_has_middle(layout, column, cell)
+    @add_cell(pairs[south..north], hole_bins[south..north], (x, y))
   }
 }
 
-// Sorts a cell's holes into their bins. `spare` is outside any rim whose center is in the cell.
-inline fn Atlas.add_cell(edit self, pairs: [Pair], hole_bins: [Bin], spare: Pair) {
+// Sets the bins of the holes from `start` to `end`, and of up to a row more.
+inline fn Layout.find_each_bin(
+  self,
+  pairs: [Pair],
+  start: Size,
+  end: Size,
+  middle: Pair,
+  edit hole_bins: [Bin],
+) {
+  proved require end <= pairs.size and hole_bins.size == pairs.size
+  claim every i in start..end { hole_bins[i] == bin_for(self, pairs[i], middle) }
+
+  for at in start..end by lanes {
+    invariant every i in start..min(at, end) { hole_bins[i] == bin_for(self, pairs[i], middle) }
+
+    holes = row_at(pairs, at)
+    var row = [Bin(0); lanes]
+    for k in 0..lanes {
+      invariant every i in 0..k { row[i] == bin_for(self, holes[i], middle) }
+
+      row[k] = @bin_of(holes[k], middle)
+    }
+
+    hole_bins[at..at + lanes].copy_from(row)
+  }
+}
+
+inline fn Atlas.add_cell(edit self, pairs: [Pair], hole_bins: [Bin], middle: Spot) {
   require hole_bins.size == pairs.size
-
-  var next = [u32(0); bins + 1], total = u32(@holes.size)
-  for bin in hole_bins { next[Int(bin)] += 1 }
-  for edit start in next { (start, total) = (total, total + start) }
-  @starts.extend(next)
-
-  end = Int(next[bins])
-  @holes.grow_to(@holes.size + pairs.size + usual_window, 0)
-  edit holes = @holes[..]
-  for i, bin in hole_bins {
-    edit place = next[Int(bin)]
-    holes[Int(place)] = pairs[i]
-    place += 1
+  proved require pairs == pairs_near(@spots, @layout, middle)
+  proved require every i, hole in pairs {
+    hole_bins[i] == bin_for(@layout, hole, pair(middle.0, middle.1))
   }
 
-  holes[end..end + usual_window].fill(spare)
-  @holes.truncate(end + usual_window)
+  proved require @layout.middle_of(@middles.size) == middle
+  claim @middles.size == old @middles.size + 1
+
+  spec before = @holes
+  starts = sort_into_bins(pairs, hole_bins, spare_for(middle), edit @holes)
+  proof bins_are_a_listing(@holes, starts, pairs, hole_bins, @layout, middle)
+  proof one_more_is_listed(before, @holes, @starts, starts, @middles, middle, @spots, @layout)
+  @starts.extend(starts)
+  @middles = proof_only(@middles + [middle])
+}
+
+// This is outside any rim whose center is in the cell.
+inline fn spare_for(middle: Spot) -> Pair { pair(middle.0 + 32_768, middle.1) }
+
+// Adds each bin's holes to `listed`, and then a window of spare lanes in place of the extra bin.
+// Returns where each bin starts.
+inline fn sort_into_bins(
+  pairs: [Pair],
+  hole_bins: [Bin],
+  spare: Pair,
+  edit listed: List<Pair>,
+) -> [u32; bins + 1] {
+  require hole_bins.size == pairs.size
+  claim (old listed).is_prefix_of(listed)
+  claim has_spares(listed, result[bins], spare)
+  claim every bin in 0..bins {
+    result[bin] <= result[bin + 1] <= result[bins]
+      and listed[result[bin]..result[bin + 1]] == in_bin(pairs, hole_bins, bin)
+  }
+
+  starts = bin_starts(hole_bins, u32(listed.size))
+  end = Int(starts[bins])
+  listed.grow_to(listed.size + pairs.size + usual_window, 0)
+  scatter(pairs, hole_bins, starts, edit listed)
+  spec scattered = listed
+  listed[end..end + usual_window].fill(spare)
+  listed.truncate(end + usual_window)
+  prove listed[..end] == scattered[..end]
+  starts
+}
+
+inline fn bin_starts(hole_bins: [Bin], first: u32) -> [u32; bins + 1] {
+  claim result[0] == first and result[bins] <= first + hole_bins.size
+  claim have_room(result, hole_bins)
+
+  var starts = [u32(0); bins + 1], total = first
+  for done, bin in hole_bins {
+    invariant every b in 0..bins + 1 { starts[b] == bin_size(hole_bins[..done], b) }
+
+    starts[Int(bin)] += 1
+  }
+
+  for bin in 0..bins + 1 {
+    invariant total == first + hole_bins.count(other => other < bin)
+    invariant every b in 0..bin { starts[b] == first + hole_bins.count(other => other < b) }
+    invariant every b in bin..bins + 1 { starts[b] == bin_size(hole_bins, b) }
+
+    proof bins_add_up(hole_bins, bin)
+    (starts[bin], total) = (total, total + starts[bin])
+  }
+
+  proof totals_have_room(starts, hole_bins, first)
+  starts
+}
+
+inline fn scatter(pairs: [Pair], hole_bins: [Bin], starts: [u32; bins + 1], edit listed: [Pair]) {
+  require hole_bins.size == pairs.size
+  proved require have_room(starts, hole_bins) and starts[bins] <= listed.size
+  claim every i in 0..starts[0] { listed[i] == (old listed)[i] }
+  claim every bin in 0..bins {
+    listed[starts[bin]..starts[bin + 1]] == in_bin(pairs, hole_bins, bin)
+  }
+
+  var next = copy starts
+  for done, bin in hole_bins {
+    invariant every b in 0..bins + 1 { next[b] == starts[b] + bin_size(hole_bins[..done], b) }
+    invariant every b in 0..bins { next[b] <= starts[b + 1] }
+    invariant every i in 0..starts[0] { listed[i] == (old listed)[i] }
+    invariant every b in 0..bins {
+      listed[starts[b]..next[b]] == in_bin(pairs[..done], hole_bins[..done], b)
+    }
+
+    prove every b in 0..bins { bin_size(hole_bins[..done + 1], b) <= bin_size(hole_bins, b) }
+    edit place = next[Int(bin)]
+    listed[Int(place)] = pairs[done]
+    place += 1
+  }
 }
 
 // A row of circles, made ready to test holes against.

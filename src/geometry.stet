@@ -18,16 +18,24 @@ pub data Circle { center: Point, radius: Radius }
 // The rule itself: the distance from the center differs from the radius by at most the tolerance.
 // Both sides are squared, so no root is taken and nothing is rounded.
 pub spec fn lies_on_rim(point: Point, circle: Circle, tolerance: Int) -> Bool {
-  dx = point.x - circle.center.x
-  dy = point.y - circle.center.y
-  nearest = max(circle.radius - tolerance, 0)
-  farthest = circle.radius + tolerance
+  is_on_rim(point.x - circle.center.x, point.y - circle.center.y, circle.radius, tolerance)
+}
+
+// The same rule, for a point that's (dx, dy) from the center.
+pub spec fn is_on_rim(dx: Int, dy: Int, radius: Int, tolerance: Int) -> Bool {
+  nearest = max(radius - tolerance, 0)
+  farthest = radius + tolerance
   nearest * nearest <= dx * dx + dy * dy <= farthest * farthest
 }
 
 // The plain count, which tests the holes one by one.
 pub spec fn holes_on_rim(holes: [Point], circle: Circle, tolerance: Int) -> Int {
   holes.count(hole => lies_on_rim(hole, circle, tolerance))
+}
+
+// The same count, for a circle whose center is (x, y).
+pub spec fn holes_around(holes: [Point], x: Int, y: Int, radius: Int, tolerance: Int) -> Int {
+  holes.count(hole => is_on_rim(hole.x - x, hole.y - y, radius, tolerance))
 }
 
 pub spec fn is_within(point: Point, center: Point, reach: Int) -> Bool {

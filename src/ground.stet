@@ -9,6 +9,9 @@ import ./rows {
 pub type Reach = i32 where 0 <= it < max_apart
 
 pub type Ground {
+  pub readonly site: ProofOnly<List<Point>>,
+  pub readonly area: ProofOnly<Area>,
+  pub readonly points: ProofOnly<List<Point>>,
   pub readonly corner: Point,
   pub readonly size: Size,
   pub readonly xs: List<Local>,  // in grid order, with a spare row at the end
@@ -17,6 +20,12 @@ pub type Ground {
   rows: Cells,
   starts: List<Size>,  // where each cell's holes start, and where the last one's end
 }
+  // It has each of the site's holes that's in the area just once, at its true offset.
+  claim is_permutation(@points, @site.filter(point => @area.has(point)))
+  claim @points.size == @size and @size <= @xs.size and @size <= @ys.size
+  claim every i, point in @points {
+    @xs[i] == point.x - @corner.x and @ys[i] == point.y - @corner.y
+  }
 
 // The grid's cells along one side of the ground.
 data Cells { start: Int, size: CellSize, count: Size }
@@ -32,10 +41,19 @@ inline fn Cells.at(self, local: Int) -> Int { min(max(local - @start, 0) / @size
 
 // Takes in the holes that are in the area.
 pub fn Ground.new(grid: Grid, corner: Point, area: Area) -> Ground {
+  claim result.site == grid.given and result.corner == corner and result.area == area
+
   columns = Cells(corner.x, area.west, area.east, grid.cell_size)
   rows = Cells(corner.y, area.south, area.north, grid.cell_size)
   var xs = List<Local>(), ys = List<Local>(), starts = List<Size>()
-  for point in grid.points_in(area) {
+  points = grid.points_in(area)
+  proof permutation_filter(grid.points, grid.given, point => area.has(point))
+  for done, point in points {
+    invariant xs.size == done and ys.size == done
+    invariant every i in 0..done {
+      xs[i] == points[i].x - corner.x and ys[i] == points[i].y - corner.y
+    }
+
     (x, y) = (Local(point.x - corner.x), Local(point.y - corner.y))
     starts.grow_to(columns.at(x) * rows.count + rows.at(y) + 1, xs.size)
     xs.push(x)
@@ -46,7 +64,18 @@ pub fn Ground.new(grid: Grid, corner: Point, area: Area) -> Ground {
   starts.grow_to(columns.count * rows.count + 1, size)
   xs.grow_by(lanes, 0)
   ys.grow_by(lanes, 0)
-  Ground { corner, size, xs, ys, columns, rows, starts }
+  Ground {
+    site: grid.given,
+    area: proof_only(area),
+    points: proof_only(points),
+    corner,
+    size,
+    xs,
+    ys,
+    columns,
+    rows,
+    starts,
+  }
 }
 
 pub fn Ground.local(self, point: Point) -> (Local, Local) {

@@ -57,3 +57,23 @@ pub proof fn count_in_step<T: Exact, U: Exact>(a: [T], f: fn(T) -> Bool, b: [U],
 
   prove every end in 0..a.size + 1 { a[..end].count(f) == b[..end].count(g) }
 }
+
+// A filter makes no difference to a stricter one.
+pub proof fn filter_twice<T: Exact>(items: [T], loose: fn(T) -> Bool, strict: fn(T) -> Bool) {
+  require every item in items { loose(item) or not strict(item) }
+  claim identical(items.filter(loose).filter(strict), items.filter(strict))
+}
+
+pub proof fn filter_is_run<T: Exact>(items: [T], start: Int, end: Int, test: fn(T) -> Bool) {
+  require 0 <= start <= end <= items.size
+  require every i, item in items { test(item) == (start <= i < end) }
+  claim identical(items.filter(test), items[start..end])
+
+  prove identical(items, items[..start] + items[start..end] + items[end..])
+
+  filter_none(items[..start], test)
+  filter_all(items[start..end], test)
+  filter_none(items[end..], test)
+  filter_join(items[..start], items[start..end], test)
+  filter_join(items[..start] + items[start..end], items[end..], test)
+}
