@@ -3,17 +3,17 @@
 // The ground is cut into small cells. Each lists the holes around it by their distance from its
 // middle. If a circle's center is d from the middle, the holes on its rim are within d and the
 // tolerance of a radius from there, so they're all in one short window of the list.
-part proofs/listing
+part proofs/listing, proofs/windows
 
 import masks { Lane16 }
 import math { pi }
 import ./fit { Shape }
-import ./geometry { Point, holes_around, is_in_square, is_on_rim }
+import ./geometry { Point, holes_around, is_in_square, is_on_rim, triangle_inequality }
 import ./lists { count_in_step, count_of_filter, count_of_permutation, filter_is_run, filter_twice }
 import ./ground { Ground, Reach }
 import ./rows {
-  Local, Pair, RowSize, Selection, Short, first_lanes, greater, is_in_span, lanes, lesser,
-  max_apart, pair, row_at, squared_distance,
+  Local, Pair, RowSize, Selection, Short, differences_wrap, first_lanes, is_in_span, is_set, lanes,
+  max_apart, pair, pairs_are_exact, row_at, squared_distance, squares_fit, x_of, y_of,
 }
 import ./triples { Circles }
 
@@ -60,7 +60,8 @@ data Layout {
   nearest: Reach,  // the distances from a cell's middle that it lists
   farthest: Reach,
   bins_per_area: F32,
-} where 0.0 < bins_per_area <= 100.0
+  bin_at_middle: F32,  // It's below zero, since the first bin starts at `nearest`.
+} where 0.0 < bins_per_area <= 100.0, -1e12 <= bin_at_middle <= 0.0
 
 // The ground has to have every hole that's within `margin` of the centers.
 pub fn margin(shape: Shape) -> Int { shape.max_radius + shape.tolerance }
@@ -123,6 +124,7 @@ fn Layout.new(width: Local, height: Local, shape: Shape, cell_size: CellSize) ->
   slack = 71 * cell_size / 100 + 4  // A cell's centers are within this of its middle.
   nearest = max(shape.min_radius - shape.tolerance - slack, 0)
   farthest = shape.max_radius + shape.tolerance + slack
+  bins_per_area = F32(bins) / F32(farthest * farthest - nearest * nearest)
   Layout {
     cell_size,
     columns,
@@ -130,22 +132,22 @@ fn Layout.new(width: Local, height: Local, shape: Shape, cell_size: CellSize) ->
     tolerance: i32(shape.tolerance),
     nearest: i32(nearest),
     farthest: i32(farthest),
-    bins_per_area: F32(bins) / F32(farthest * farthest - nearest * nearest),
+    bins_per_area,
+    bin_at_middle: -F32(nearest * nearest) * bins_per_area,
   }
 }
 
 inline fn Layout.middle(self, cell: Int) -> Local { Local(cell * @cell_size + @cell_size / 2) }
 
 // A greater distance never has a lower bin, which is all that the windows rely on.
-inline fn Layout.bin(self, squared: F32) -> Int {
-  squared.mul_add(@bins_per_area, -F32(@nearest * @nearest) * @bins_per_area)
-    .to_int_clamped(0, bins - 1)
+inline fn Layout.bin(self, squared: u32) -> Int {
+  F32(squared).mul_add(@bins_per_area, @bin_at_middle).to_int_clamped(0, bins - 1)
 }
 
 inline fn Layout.bin_of(self, hole: Pair, middle: Pair) -> Bin {
   (low, high) = (u32(@nearest * @nearest), u32(@farthest * @farthest))
   squared = squared_distance(hole, middle)
-  u8(if is_in_span(squared, low, high -% low) { @bin(F32(squared)) } else { bins })
+  u8(if is_in_span(squared, low, high -% low) { @bin(squared) } else { bins })
 }
 
 // Lists the cells of the next column.
@@ -328,58 +330,104 @@ pub inline fn Rims.has(self, lane: Lane16, hole: Pair) -> Bool {
 }
 
 pub inline fn Rims.count_in(self, lane: Lane16, holes: [Pair; lanes]) -> Int {
-  masks.bitmask_x16(k => @has(lane, holes[k])).count_ones()
+  claim result == hits(holes, @rim(lane))
+
+  on_rim = masks.bitmask_x16(k => @has(lane, holes[k]))
+  prove every k in 0..lanes { has_bit(on_rim, k) == is_hit(holes[k], @rim(lane)) }
+  proof bits_count_hits(on_rim, holes, @rim(lane))
+  on_rim.count_ones()
 }
 
 // Returns a bit for each window that's longer than the usual one.
 pub inline fn Rims.long_windows(self) -> u16 {
+  claim every k in 0..lanes {
+    has_bit(result, k) == (k < @size and not is_in_span(@ends[k], @starts[k], usual_window))
+  }
+
   first_lanes(@size) & masks.bitmask_x16(k => not is_in_span(@ends[k], @starts[k], usual_window))
 }
 
 // The circles have to be of the atlas's shape. One that it doesn't cover gets some other's window.
 pub fn Atlas.prepare(self, circles: [Circles], edit rims: [Rims]) {
+  claim rims.size == circles.size
+  claim every i, drawn in circles { @are_windows(rims[i], drawn) }
+
   @find_bins(circles, edit rims)
+  spec aimed = rims
   look_up_windows(@starts, edit rims)
+  prove every i, drawn in circles { @are_windows(rims[i], drawn) } by {
+    bins_give_windows(self, drawn, aimed[i], rims[i])
+  }
 }
 
 simd fn Atlas.find_bins(self, circles: [Circles], edit rims: [Rims]) {
   require rims.size == circles.size
+  claim every i, drawn in circles { @are_aimed(rims[i], drawn) }
 
-  layout = @layout
-  (cell_size, half_cell) = (F32(layout.cell_size), F32(layout.cell_size / 2))
-  last_cell = u32(layout.columns * layout.cells_per_column - 1)
   for i, drawn in circles {
-    var ready = Rims { size: drawn.size, covered: @covers(drawn) }
-    for k in 0..lanes {
-      radius = drawn.radii[k]
-      inner = radius - layout.tolerance
-      ready.centers[k] = pair(drawn.xs[k], drawn.ys[k])
-      ready.inners[k] = u32(inner * inner)
-      ready.spans[k] = u32(radius * (4 * layout.tolerance))
+    invariant every done in 0..i { @are_aimed(rims[done], circles[done]) }
 
-      (x, y) = (F32(drawn.xs[k]), F32(drawn.ys[k]))
-      (column, row) = ((x * (1.0 / cell_size)).floor(), (y * (1.0 / cell_size)).floor())
-      dx = column.mul_add(cell_size, half_cell - x).abs()
-      dy = row.mul_add(cell_size, half_cell - y).abs()
-      cell = min(
-        u32(column.mul_add(F32(layout.cells_per_column), row).to_int_clamped(0, most_cells)),
-        last_cell,
-      )
-
-      // The first two terms are at least the center's distance from the middle, and a millimeter
-      // allows for rounding.
-      slack = lesser(dx, dy).mul_add(0.4143, greater(dx, dy)) + F32(layout.tolerance + 1)
-      first_bin = layout.bin(greater(F32(radius) - slack, 0.0).powi(2))
-      last_bin = layout.bin((F32(radius) + slack).powi(2))
-      ready.starts[k] = cell * (bins + 1) + u32(first_bin)
-      ready.ends[k] = cell * (bins + 1) + u32(last_bin) + 1
-    }
-
-    rims[i] = ready
+    rims[i] = @aim(drawn)
   }
 }
 
+// Returns the circles' rims, with places in `starts` where their windows will go.
+inline fn Atlas.aim(self, drawn: Circles) -> Rims {
+  claim @are_aimed(result, drawn)
+
+  layout = @layout
+  var ready = Rims { size: drawn.size, covered: @covers(drawn) }
+  for k in 0..lanes {
+    invariant every lane in 0..k { is_aimed(layout, ready, drawn, lane) }
+
+    radius = drawn.radii[k]
+    inner = radius - layout.tolerance
+    ready.centers[k] = pair(drawn.xs[k], drawn.ys[k])
+    ready.inners[k] = u32(inner * inner)
+    ready.spans[k] = u32(radius * (4 * layout.tolerance))
+    (ready.starts[k], ready.ends[k]) = layout.bins_of(drawn.xs[k], drawn.ys[k], radius)
+  }
+
+  ready
+}
+
+// Returns the places in `starts` of a rim's first bin, and of the one after its last.
+inline fn Layout.bins_of(self, x: Local, y: Local, radius: Short) -> (u32, u32) {
+  claim are_bins_of(self, x, y, radius, result.0, result.1)
+
+  ((column, dx), (row, dy)) = (@locate(x), @locate(y))
+  last_cell = u32(@columns * @cells_per_column - 1)
+  cell = min(column *% u32(@cells_per_column) +% row, last_cell)
+  slack = at_least_length(dx, dy) + @tolerance
+  (near, far) = (max(radius - slack, 0), min(radius + slack, max_apart))
+  (
+    cell * (bins + 1) + u32(@bin(u32(near * near))),
+    cell * (bins + 1) + u32(@bin(u32(far * far))) + 1,
+  )
+}
+
+// Returns a coordinate's column or row of cells, and how far it is from the middle of that. Either
+// cell may be chosen at an edge, and the answer is junk if the coordinate is negative.
+inline fn Layout.locate(self, coordinate: Local) -> (u32, Reach) {
+  claim if coordinate >= 0 { is_located(self, coordinate, result.0, result.1) }
+
+  cell = i32((F32(coordinate) * (1.0 / F32(@cell_size))).to_int_clamped(0, 2_000_000))
+  prove if coordinate >= 0 {
+    cell * @cell_size <= coordinate <= cell * @cell_size + @cell_size
+  }
+
+  offset = coordinate -% cell *% i32(@cell_size) -% i32(@cell_size / 2)
+  (u32(cell), i32(min(offset.abs(), max_apart - 1)))
+}
+
+// This is within 9% of the length of (dx, dy), and never under it. 425 / 1024 is just over √2 - 1.
+inline fn at_least_length(dx: Reach, dy: Reach) -> i32 {
+  max(dx, dy) + ((425 * min(dx, dy)) >> 10) + 1
+}
+
 inline fn Atlas.covers(self, circles: Circles) -> u16 {
+  claim every k in 0..lanes { has_bit(result, k) == @covers_lane(circles, k) }
+
   across = masks.bitmask_x16(k => (0 <= circles.xs[k]) & (circles.xs[k] <= @width))
   along = masks.bitmask_x16(k => (0 <= circles.ys[k]) & (circles.ys[k] <= @height))
   first_lanes(circles.size) & across & along
@@ -387,8 +435,18 @@ inline fn Atlas.covers(self, circles: Circles) -> u16 {
 
 // Replaces each rim's bins with the window that they span. This is quicker outside a `simd fn`.
 fn look_up_windows(starts: [u32], edit rims: [Rims]) {
-  for edit ready in rims {
+  claim every i, ready in rims { is_looked_up(ready, (old rims)[i], starts, ready.size) }
+
+  for i, edit ready in rims {
+    invariant every done in 0..i {
+      is_looked_up(rims[done], (old rims)[done], starts, rims[done].size)
+    }
+
+    invariant every later in i..rims.size { rims[later] == (old rims)[later] }
+
     for k in 0..ready.size {
+      invariant is_looked_up(ready, (old rims)[i], starts, k)
+
       ready.starts[k] = starts[Int(ready.starts[k])]
       ready.ends[k] = starts[Int(ready.ends[k])]
     }

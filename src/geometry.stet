@@ -55,6 +55,9 @@ pub proof fn triangle_inequality(ax: Int, ay: Int, a: Int, bx: Int, by: Int, b: 
   require a >= 0, ax * ax + ay * ay <= a * a
   require b >= 0, bx * bx + by * by <= b * b
   claim (ax + bx) * (ax + bx) + (ay + by) * (ay + by) <= (a + b) * (a + b)
+  claim if ax * ax + ay * ay < a * a {
+    (ax + bx) * (ax + bx) + (ay + by) * (ay + by) < (a + b) * (a + b)
+  }
 
   (dot, cross) = (ax * bx + ay * by, ax * by - ay * bx)
   prove dot * dot + cross * cross == (ax * ax + ay * ay) * (bx * bx + by * by)

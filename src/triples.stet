@@ -1,8 +1,8 @@
 // Does what `Shape.circle_through` does, for many triples at once. A triple is an anchor and two
 // holes' offsets from it, each shorter than `max_apart`.
-import masks
+import masks { Lane16 }
 import ./fit { Shape }
-import ./geometry { Circle, Point }
+import ./geometry { Circle, Point, holes_around, holes_on_rim }
 import ./rows {
   Local, Pair, RowSize, Selection, Short, first_lanes, floats_of, nearest, to_local, to_short, dot,
   greater, lanes, lesser, max_apart, row_at, x_of, y_of,
@@ -80,6 +80,32 @@ pub fn Circles.circle(self, lane: Int, corner: Point) -> Circle {
     center: Point { x: corner.x + @xs[lane], y: corner.y + @ys[lane] },
     radius: @radii[lane],
   }
+}
+
+// How many of the site's holes are on one lane's rim, if they're tested one by one.
+pub spec fn Circles.plain_count(
+  self,
+  lane: Lane16,
+  corner: Point,
+  site: [Point],
+  tolerance: Int,
+) -> Int {
+  holes_around(site, corner.x + @xs[lane], corner.y + @ys[lane], @radii[lane], tolerance)
+}
+
+// That's the very count that's claimed of a patch.
+pub proof fn plain_counts_agree(
+  circles: Circles,
+  lane: Lane16,
+  corner: Point,
+  circle: Circle,
+  site: [Point],
+  tolerance: Int,
+) {
+  require circle.center.x == corner.x + circles.xs[lane]
+  require circle.center.y == corner.y + circles.ys[lane]
+  require circle.radius == circles.radii[lane]
+  claim circles.plain_count(lane, corner, site, tolerance) == holes_on_rim(site, circle, tolerance)
 }
 
 pub inline fn Circles.set(edit self, lane: Int, circle: Circle, corner: Point) {
