@@ -51,6 +51,7 @@ pub fn search(
   edit found: Shortlist,
 ) -> Int {
   require suit(grid, anchors, shape)
+  proved require found.shape == shape
 
   centers = area_of_centers(anchors, shape)
   corner = Point { x: centers.west, y: centers.south }
@@ -128,6 +129,8 @@ inline fn stand_out(counts: [u32; lanes], circles: Circles, clutter_per_radius: 
 
 // Refits the promising circles that have been saved up, and offers them to the shortlist.
 fn FollowUp.run(edit self, grid: Grid, ground: Ground, windows: Atlas, edit found: Shortlist) {
+  proved require found.shape == @refits.shape
+
   @refits.settle(ground, windows)
   @offer(grid, ground, windows, true, edit found)
   @offer(grid, ground, windows, false, edit found)
@@ -142,6 +145,8 @@ simd fn FollowUp.offer(
   are_still: Bool,
   edit found: Shortlist,
 ) {
+  proved require found.shape == @refits.shape
+
   queue = if are_still { @refits.still } else { @refits.moving }
   used = queue.write_rows(edit @circles)
   windows.prepare(@circles[..used], edit @rims[..used])

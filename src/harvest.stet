@@ -21,12 +21,14 @@ pub fn of_plot(
   seed: u64,
   room: Int,
 ) -> Harvest {
-  var found = Shortlist(room), circles_counted = 0
+  claim every lead in result.leads { shape.allows(lead.circle) }
+
+  var found = Shortlist(shape, room), circles_counted = 0
   if batches.suit(grid, anchors, shape) {
     circles_counted = batches.search(grid, anchors, shape, min_holes, seed, edit found)
   } else {
     // These leads get no ceilings, so they're all kept until they're rated.
-    found = Shortlist(Int.max_value())
+    found = Shortlist(shape, Int.max_value())
     circles_counted = one_by_one(grid, anchors, shape, seed, edit found)
   }
 
@@ -42,6 +44,8 @@ fn one_by_one(
   seed: u64,
   edit found: Shortlist,
 ) -> Int {
+  proved require found.shape == shape
+
   var circles_counted = 0
   for anchor in anchors {
     (circles, counted) = proposal.try_each(grid, anchor, shape, seed)

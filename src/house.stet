@@ -14,7 +14,7 @@ pub type House {
 
 // Makes a house of those holes that lie on the ring's rim.
 fn House.new(ring: Ring, tolerance: Tolerance, nearby: [Hole]) -> House {
-  claim result.ring.circle == ring.circle and result.tolerance == tolerance
+  claim identical(result.ring, ring) and result.tolerance == tolerance
   claim every hole in nearby {
     if lies_on_rim(hole.position, ring.circle, tolerance) { result.holes.has(hole) }
   }
@@ -36,6 +36,9 @@ pub fn choose(
   require limit >= 0
   claim result.size <= limit
   claim every house in result { house.tolerance == tolerance }
+  claim every house in result {
+    any ring in rings { identical(ring, house.ring) }
+  }
 
   rings.sort_with((a, b) => a.beats(b))
   var houses = List<House>(), explained = Set<Size>()

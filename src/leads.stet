@@ -1,6 +1,7 @@
 // A lead is a circle that a proposal settled on. This rates the leads, and picks the houses.
 import parallel
-import ./geometry { Circle, Tolerance }
+import ./fit { Shape }
+import ./geometry { Circle }
 import ./grid { Grid }
 import ./house { House }
 import ./rating
@@ -13,6 +14,18 @@ pub type Turn = u64
 // The circle's score is no higher than `ceiling`.
 pub data Lead { circle: Circle, turn: Turn, ceiling: F32 }
 
+pub spec fn are_of(leads: [[Lead]], shape: Shape) -> Bool {
+  every part in leads {
+    every lead in part { shape.allows(lead.circle) }
+  }
+}
+
+spec fn has_lead_to(leads: [[Lead]], circle: Circle) -> Bool {
+  any part in leads {
+    any lead in part { lead.circle == circle }
+  }
+}
+
 // The first attempt rates this many leads for each house that's wanted.
 const leads_per_house = 64
 
@@ -23,11 +36,15 @@ pub fn best_houses(
   leads: [[Lead]],
   site: Site,
   grid: Grid,
-  tolerance: Tolerance,
+  shape: Shape,
   min_holes: Int,
   top: Int,
 ) -> List<House> {
-  claim every house in result { house.tolerance == tolerance }
+  proved require are_of(leads, shape)
+  claim every house in result { house.tolerance == shape.tolerance }
+  claim every house in result { shape.allows(house.ring.circle) }
+
+  tolerance = shape.tolerance
 
   // The bits of floats that aren't negative are in the same order as the floats.
   var ceilings = List<u32>()
@@ -57,9 +74,15 @@ pub fn best_houses(
 
 // Returns each circle once, in the order of its first turn.
 fn circles_above(leads: [[Lead]], bar: F32) -> List<Circle> {
+  claim every circle in result { has_lead_to(leads, circle) }
+
   var first_turns = Map<Circle, Turn>()
   for part in leads {
+    invariant every circle, _ in first_turns { has_lead_to(leads, circle) }
+
     for lead in part {
+      invariant every circle, _ in first_turns { has_lead_to(leads, circle) }
+
       if lead.ceiling <= bar { continue }
 
       edit first = first_turns.get_or_insert(lead.circle, lead.turn)

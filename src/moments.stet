@@ -8,7 +8,7 @@ import ./atlas { Atlas, Rims, usual_window }
 import ./fit { Shape }
 import ./geometry { Point }
 import ./rows {
-  Pair, Short, difference, each_lane, floats_of, greater, lanes, lesser, to_short, squared_distance,
+  Pair, Short, difference, each_lane, floats_of, greater, lanes, to_radius, squared_distance,
   sum_each, to_local,
 }
 import ./triples { Circles }
@@ -113,7 +113,7 @@ pub inline fn Moments.fit(
   shape: Shape,
   corner: Point,
 ) -> (Circles, u16) {
-  tested claim result.0.are_of(shape)
+  claim result.0.are_of(shape)
 
   sums = Sums {
     x: sum_each(i => @partial[i].x),
@@ -129,6 +129,8 @@ pub inline fn Moments.fit(
   (smallest, largest) = (Short(shape.min_radius), Short(shape.max_radius))
   var fitted = circles, is_sure = [u32(0); lanes]
   for k in 0..lanes {
+    invariant every lane in 0..k { smallest <= fitted.radii[lane] <= largest }
+
     radius = F32(circles.radii[k])
     share = 1.0 / F32(@counts[k])
     (mean_x, mean_y, mean_e) = (sums.x[k] * share, sums.y[k] * share, sums.e[k] * share)
@@ -171,7 +173,7 @@ pub inline fn Moments.fit(
 
     fitted.xs[k] = to_local(F32(circles.xs[k]) + whole_x)
     fitted.ys[k] = to_local(F32(circles.ys[k]) + whole_y)
-    fitted.radii[k] = to_short(greater(lesser(new_radius, F32(largest)), F32(smallest)))
+    fitted.radii[k] = to_radius(new_radius, smallest, largest)
   }
 
   (fitted, masks.bitmask_x16(k => is_sure[k] != 0))

@@ -22,6 +22,8 @@ pub fn Anchor.stream(self, seed: u64) -> random.Rng { random.stream(seed, @index
 // Makes an anchor's proposals one by one. Returns the circles that the promising ones settle on,
 // and how many proposals weren't given up.
 pub fn try_each(grid: Grid, anchor: Anchor, shape: Shape, seed: u64) -> (List<Circle>, Int) {
+  claim every circle in result.0 { shape.allows(circle) }
+
   patch = patch_for(grid, anchor.position, shape)
   var rng = anchor.stream(seed), promising = Set<Circle>(), circles_counted = 0
   for _ in 0..anchor.proposals {
@@ -50,6 +52,8 @@ fn patch_for(grid: Grid, anchor: Point, shape: Shape) -> Patch {
 
 // Draws a circle through the patch's origin and two more of its holes.
 fn propose(patch: Patch, shape: Shape, edit rng: random.Rng) -> Circle? {
+  claim if result is some(circle) { shape.allows(circle) }
+
   size = patch.points.size
   if size < 3 { return none }
   for _ in 0..max_draws {
@@ -64,6 +68,8 @@ fn propose(patch: Patch, shape: Shape, edit rng: random.Rng) -> Circle? {
 // bring more of them within the tolerance, and goes on until it settles. The fit is taken even if
 // it loses a hole: holding on to strays put the centers of planted rings half as far off again.
 fn refine(proposal: Circle, patch: Patch, shape: Shape) -> Circle {
+  claim if shape.allows(proposal) { shape.allows(result) }
+
   var circle = proposal
   for _ in 0..max_refits {
     support = patch.points.filter(point => circle.has_on_rim(point, shape.tolerance))

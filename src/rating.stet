@@ -27,6 +27,7 @@ pub data Ring {
 // Returns none if the rim's holes fill too few sectors to be any evidence.
 pub fn rate(grid: Grid, circle: Circle, tolerance: Tolerance) -> Ring? {
   require tolerance < circle.radius
+  claim if result is some(ring) { ring.circle == circle }
 
   (center, radius) = (circle.center, circle.radius)
   var holes_around = 0, count = 0, squared_errors = 0.0, occupied = [u32(0); 3]

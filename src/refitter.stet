@@ -25,12 +25,24 @@ pub type Queue {
   pub readonly size: Size = 0,
   xs: [Local; room] = [0; room],
   ys: [Local; room] = [0; room],
-  radii: [Short; room] = [0; room],
+  radii: [Short; room],
   tickets: [Ticket; room] = [0; room],
+}
+
+// The spare places have a house's radius too, so no row that's read from a queue has any other.
+pub spec fn Queue.is_of(self, shape: Shape) -> Bool {
+  every radius in @radii { shape.min_radius <= radius <= shape.max_radius }
 }
 
 // Lays the circles out in rows, and returns their number. A spare lane has an old circle, or none.
 pub inline fn Queue.write_rows(self, edit rows: [Circles]) -> Size {
+  claim result <= rows.size
+  claim every shape: Shape {
+    if @is_of(shape) {
+      every i in 0..result { rows[i].are_of(shape) }
+    }
+  }
+
   used = @size.ceil_div(lanes)
   for i, edit row in rows[..used] {
     row = Circles {
@@ -45,6 +57,10 @@ pub inline fn Queue.write_rows(self, edit rows: [Circles]) -> Size {
 }
 
 inline fn Queue.push_chosen(edit self, circles: Circles, tickets: [Ticket; lanes], chosen: u16) {
+  claim every shape: Shape {
+    if (old self).is_of(shape) and circles.are_of(shape) { @is_of(shape) }
+  }
+
   push_chosen(circles.xs, chosen, edit @xs[@size..])
   push_chosen(circles.ys, chosen, edit @ys[@size..])
   push_chosen(circles.radii, chosen, edit @radii[@size..])
@@ -53,9 +69,9 @@ inline fn Queue.push_chosen(edit self, circles: Circles, tickets: [Ticket; lanes
 }
 
 pub type Refitter {
-  shape: Shape,
-  pub readonly moving: Queue = Queue {},
-  pub readonly still: Queue = Queue {},  // No anchor that has one of these in reach would move it.
+  pub readonly shape: Shape,
+  pub readonly moving: Queue,
+  pub readonly still: Queue,             // No anchor that has one of these in reach would move it.
   anchor_xs: [Local; room] = [0; room],  // those of the moving circles
   anchor_ys: [Local; room] = [0; room],
   circles: [Circles; most_rows] = [no_circles; most_rows],
@@ -65,9 +81,20 @@ pub type Refitter {
   moments: Moments = Moments(),
   offsets: List<Pair>,
 }
+  // Refitting never takes a circle out of the range of sizes.
+  claim @moving.is_of(@shape) and @still.is_of(@shape)
 
 pub fn Refitter.new(ground: Ground, shape: Shape, proposals: Int) -> Refitter {
-  Refitter { shape, seen: Seen(proposals), offsets: List.filled(ground.size + lanes, 0) }
+  claim result.shape == shape
+
+  empty = Queue { radii: [Short(shape.min_radius); room] }
+  Refitter {
+    shape,
+    moving: empty,
+    still: empty,
+    seen: Seen(proposals),
+    offsets: List.filled(ground.size + lanes, 0),
+  }
 }
 
 pub inline fn Refitter.add(
@@ -78,6 +105,7 @@ pub inline fn Refitter.add(
   turn: Turn,
 ) {
   require @moving.size < capacity
+  proved require @shape.min_radius <= circles.radii[lane] <= @shape.max_radius
 
   at = @moving.size
   @moving.xs[at] = circles.xs[lane]
@@ -131,7 +159,11 @@ simd fn Refitter.refit_each(edit self, ground: Ground, atlas: Atlas) {
 
     (quick_fits, sure) = @moments.fit(circles, @rims[row], @shape, ground.corner)
     @circles[row] = quick_fits
-    each_lane(in_use & ~(sure & usable), lane => @fit_plainly(ground, row, lane))
+    each_lane(in_use & ~(sure & usable), lane => {
+      invariant @circles[row].are_of(@shape)
+
+      @fit_plainly(ground, row, lane)
+    })
 
     fits = @circles[row]
     in_reach = rims_within(fits, @shape, anchor_xs, anchor_ys, reach)
@@ -167,6 +199,9 @@ inline fn rims_within(
 
 // Fits one of the queue's circles by `best_fit`, and puts the result in `circles`.
 fn Refitter.fit_plainly(edit self, ground: Ground, row: Int, lane: Lane16) {
+  proved require 0 <= row < most_rows and @circles[row].are_of(@shape)
+  claim @circles[row].are_of(@shape)
+
   at = row * lanes + lane
   (x, y, radius) = (@moving.xs[at], @moving.ys[at], @moving.radii[at])
   (center, anchor) = (ground.point(x, y), ground.point(@anchor_xs[at], @anchor_ys[at]))

@@ -43,7 +43,11 @@ pub inline fn nearest(number: F32) -> F32 { (number + 12_582_912.0) - 12_582_912
 // A lane that's thrown away afterward may hold any float, even a NaN, so this can't refuse one.
 pub inline fn to_local(whole: F32) -> Local { i32(whole.to_int_clamped(-1_000_000, 1_000_000)) }
 
-pub inline fn to_short(whole: F32) -> Short { i32(whole.to_int_clamped(0, max_apart / 2)) }
+pub inline fn to_radius(whole: F32, smallest: Short, largest: Short) -> Short {
+  claim if smallest <= largest { smallest <= result <= largest }
+
+  max(min(i32(whole.to_int_clamped(0, max_apart / 2)), largest), smallest)
+}
 
 pub inline fn difference(a: Pair, b: Pair) -> Pair {
   u32(u16.wrap(a) -% u16.wrap(b)) | (u32(u16.wrap(a >> 16) -% u16.wrap(b >> 16)) << 16)
@@ -108,6 +112,9 @@ const set_bits: List<[Bit; 8]> = List.filled_by(256, mask => {
 // Copies those of eight items whose bits are set to the start of `to`, and junk to the rest of it.
 pub inline fn copy_chosen<T: Plain>(from: [T], chosen: u8, edit to: [T]) {
   require from.size == 8, to.size == 8
+  claim every item in to {
+    any source in from { identical(item, source) }
+  }
 
   positions = set_bits[Int(chosen)]
   var items = [from[0]; 8], packed = [from[0]; 8]
@@ -118,6 +125,10 @@ pub inline fn copy_chosen<T: Plain>(from: [T], chosen: u8, edit to: [T]) {
 
 // The same for a whole row. `to` needs room for all of it.
 pub inline fn push_chosen<T: Plain>(row: [T; lanes], chosen: u16, edit to: [T]) {
+  claim every i, item in to {
+    identical(item, (old to)[i]) or any source in row { identical(item, source) }
+  }
+
   (low, high) = (u8.wrap(chosen), u8.wrap(chosen >> 8))
   edit room = to[..lanes]
   copy_chosen(row[..8], low, edit room[..8])

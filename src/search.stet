@@ -28,6 +28,11 @@ pub fn search(site: Site, settings: Settings) -> Findings {
     house.tolerance == settings.shape.tolerance - Int(site.is_rounded)
   }
 
+  // Every house is within the range of sizes.
+  claim every house in result.houses {
+    settings.shape.min_radius <= house.ring.circle.radius <= settings.shape.max_radius
+  }
+
   search_with_room(site, settings, leads_per_house * (min(settings.top, site.size()) + 10))
 }
 
@@ -35,6 +40,11 @@ pub fn search(site: Site, settings: Settings) -> Findings {
 fn search_with_room(site: Site, settings: Settings, room: Int) -> Findings {
   claim every house in result.houses {
     house.tolerance == settings.shape.tolerance - Int(site.is_rounded)
+  }
+
+  // Every house is within the range of sizes.
+  claim every house in result.houses {
+    settings.shape.min_radius <= house.ring.circle.radius <= settings.shape.max_radius
   }
 
   // Rounding a position to the millimeter moves it by up to 0.71 mm. Taking a millimeter off the
@@ -51,8 +61,10 @@ fn search_with_room(site: Site, settings: Settings, room: Int) -> Findings {
   })
 
   loop {
+    invariant every each in harvests { each.leads.all(lead => shape.allows(lead.circle)) }
+
     found = harvests.map(each => each.leads[..])
-    houses = leads.best_houses(found, site, grid, shape.tolerance, settings.min_holes, settings.top)
+    houses = leads.best_houses(found, site, grid, shape, settings.min_holes, settings.top)
     lowest = if houses.size == settings.top { houses[houses.size - 1].ring.score } else { 0.0 }
     if harvests.all(each => F64(each.floor) < lowest) {
       return Findings { houses, circles_counted: harvests.sum(each => each.circles_counted) }

@@ -1,17 +1,22 @@
 // The leads with the highest ceilings. A thorough search finds millions, and few of them matter.
+import ./fit { Shape }
 import ./geometry { Circle }
 import ./leads { Lead }
 
 pub type Shortlist {
+  pub readonly shape: Shape,
   room: Int,
   by_circle: Map<Circle, Lead> = Map(),
   pub readonly floor: F32 = -1.0,  // No lead that was left out has a higher ceiling.
 }
+  claim every _, lead in @by_circle { @shape.allows(lead.circle) }
 
-pub fn Shortlist.new(room: Int) -> Shortlist { Shortlist { room } }
+pub fn Shortlist.new(shape: Shape, room: Int) -> Shortlist { Shortlist { shape, room } }
 
 // Of two leads with one circle, the earlier is kept.
 pub fn Shortlist.add(edit self, lead: Lead) {
+  proved require @shape.allows(lead.circle)
+
   if lead.ceiling <= @floor { return }
 
   edit listed = @by_circle.get_or_insert(lead.circle, lead)
@@ -32,6 +37,8 @@ fn Shortlist.trim(edit self) {
 
 // Returns the leads and the floor.
 pub fn Shortlist.finish(take self) -> (List<Lead>, F32) {
+  claim every lead in result.0 { @shape.allows(lead.circle) }
+
   @trim()
   (@by_circle.values(), @floor)
 }

@@ -12,7 +12,7 @@ test "it keeps the first lead to each circle above its floor, and no more than i
     ceiling: F32(radius / 2),
   })
 
-  var shortlist = Shortlist(room)
+  var shortlist = Shortlist(Shape { min_radius: 1, max_radius: 12, tolerance: 0 }, room)
   for lead in offered { shortlist.add(lead) }
   (kept, floor) = shortlist.finish()
 

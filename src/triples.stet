@@ -4,7 +4,7 @@ import masks { Lane16 }
 import ./fit { Shape }
 import ./geometry { Circle, Point, holes_around, holes_on_rim }
 import ./rows {
-  Local, Pair, RowSize, Selection, Short, first_lanes, floats_of, nearest, to_local, to_short, dot,
+  Local, Pair, RowSize, Selection, Short, first_lanes, floats_of, nearest, to_local, to_radius, dot,
   greater, lanes, lesser, max_apart, row_at, x_of, y_of,
 }
 
@@ -113,8 +113,9 @@ pub inline fn Circles.set(edit self, lane: Int, circle: Circle, corner: Point) {
   @radii[lane] = Short(circle.radius)
 }
 
+// This covers the spare lanes too, since whole rows are copied about.
 pub spec fn Circles.are_of(self, shape: Shape) -> Bool {
-  every k in 0..@size { shape.min_radius <= @radii[k] <= shape.max_radius }
+  every radius in @radii { shape.min_radius <= radius <= shape.max_radius }
 }
 
 pub const no_circles = Circles { size: 0, xs: [0; lanes], ys: [0; lanes], radii: [0; lanes] }
@@ -136,17 +137,21 @@ pub simd fn draw_circles(
   edit unsure: Selection,
 ) {
   require circles.size == size.ceil_div(lanes), shape.max_radius <= max_apart / 2
-  tested claim every drawn in circles { drawn.are_of(shape) }
+  claim every drawn in circles { drawn.are_of(shape) }
 
-  (smallest, largest) = (F32(shape.min_radius), F32(shape.max_radius))
+  (smallest, largest) = (Short(shape.min_radius), Short(shape.max_radius))
   (anchor_x, anchor_y) = (F32(anchor.x - corner.x), F32(anchor.y - corner.y))
   limit = surely_below_half(corner)
   unsure.clear()
   for row, edit drawn in circles {
+    invariant every done in 0..row { circles[done].are_of(shape) }
+
     (bs, cs) = (row_at(seconds, lanes * row), row_at(thirds, lanes * row))
     var xs = [Local(0); lanes], ys = [Local(0); lanes], radii = [Short(0); lanes]
     var doubts = [F32(0); lanes]
     for k in 0..lanes {
+      invariant every lane in 0..k { smallest <= radii[lane] <= largest }
+
       ((bx, by), (cx, cy)) = (floats_of(bs[k]), floats_of(cs[k]))
       (ab, ac) = (dot(bs[k], bs[k]), dot(cs[k], cs[k]))
       inverse = 0.5 / F32(cross(bs[k], cs[k]))
@@ -161,7 +166,7 @@ pub simd fn draw_circles(
       )
 
       (xs[k], ys[k]) = (to_local(anchor_x + whole_x), to_local(anchor_y + whole_y))
-      radii[k] = to_short(greater(lesser(whole_radius, largest), smallest))
+      radii[k] = to_radius(whole_radius, smallest, largest)
     }
 
     drawn = Circles { xs, ys, radii, size: min(size - lanes * row, lanes) }
@@ -169,6 +174,8 @@ pub simd fn draw_circles(
   }
 
   unsure.each((row, lane) => {
+    invariant every drawn in circles { drawn.are_of(shape) }
+
     (second, third) = (seconds[lanes * row + lane], thirds[lanes * row + lane])
     circle = shape.circle_through(anchor, point_at(anchor, second), point_at(anchor, third))
       else panic("the triple passed the sieve")
