@@ -3,7 +3,7 @@
 // The ground is cut into small cells. Each lists the holes around it by their distance from its
 // middle. If a circle's center is d from the middle, the holes on its rim are within d and the
 // tolerance of a radius from there, so they're all in one short window of the list.
-part proofs/listing, proofs/windows
+part proofs/listing, proofs/windows, proofs/counting
 
 import masks { Lane16 }
 import math { pi }
@@ -13,7 +13,7 @@ import ./lists { count_in_step, count_of_filter, count_of_permutation, filter_is
 import ./ground { Ground, Reach }
 import ./rows {
   Local, Pair, RowSize, Selection, Short, differences_wrap, first_lanes, is_in_span, is_set, lanes,
-  max_apart, pair, pairs_are_exact, row_at, squared_distance, squares_fit, x_of, y_of,
+  max_apart, most_rows, pair, pairs_are_exact, row_at, squared_distance, squares_fit, x_of, y_of,
 }
 import ./triples { Circles }
 
@@ -477,32 +477,123 @@ pub inline fn Atlas.each_row(self, rims: Rims, lane: Lane16, visit: fn([Pair; la
   for at in Int(rims.starts[lane])..Int(rims.ends[lane]) by lanes { visit(row_at(@holes, at)) }
 }
 
-// Counts the holes on each rim, sixteen holes at a time.
-pub simd fn Atlas.count(self, rims: [Rims], edit counts: [[u32; lanes]], edit scratch: Selection) {
+// Counts the holes on each circle's rim, sixteen holes at a time. `rims` and `scratch` are only
+// room to work in.
+pub fn Atlas.count(
+  self,
+  circles: [Circles],
+  edit counts: [[u32; lanes]],
+  edit rims: [Rims],
+  edit scratch: Selection,
+) {
+  proved require every drawn in circles { drawn.are_of(@shape) }
+
+  // Each count is what testing every hole of the site, one by one, would give.
+  claim triples.are_plain_counts(counts, circles, @corner, @site, @shape.tolerance)
+
+  @prepare(circles, edit rims)
+  prove every i, drawn in circles { @are_windows(rims[i], drawn) }
+  @count_windows(rims, edit counts, edit scratch)
+  prove every i, drawn in circles {
+    every k in 0..drawn.size {
+      counts[i][k] == drawn.plain_count(k, @corner, @site, @shape.tolerance)
+    }
+  } by {
+    counts_are_plain(self, drawn, rims[i], counts[i])
+  }
+}
+
+simd fn Atlas.count_windows(
+  self,
+  rims: [Rims],
+  edit counts: [[u32; lanes]],
+  edit scratch: Selection,
+) {
   require counts.size == rims.size
+  claim every i, ready in rims { are_counted(@holes, ready, counts[i]) }
 
   scratch.clear()
   for i, ready in rims {
+    invariant scratch.rows == i and i <= most_rows
+    invariant every done in 0..i {
+      are_begun(@holes, rims[done], counts[done], scratch.chosen[done])
+    }
+
     if ready.covered != first_lanes(ready.size) {
       panic("the atlas covers each rim that's counted")
     }
 
-    edit row = counts[i]
-    for lane in 0..ready.size {
-      var count = 0
-      @each_usual_row(ready, lane, holes => { count += ready.count_in(lane, holes) })
-      row[lane] = u32(count)
-    }
-
+    @count_usual_rows(ready, edit counts[i])
     scratch.add_row(ready.long_windows())
   }
 
   // The long windows are finished afterward, since a branch for them would be hard to predict.
-  scratch.each((i, lane) => {
-    ready = rims[i]
-    edit count = counts[i][lane]
-    @each_extra_row(ready, lane, holes => { count += u32(ready.count_in(lane, holes)) })
-  })
+  spec begun = counts
+  scratch.list()
+  positions = scratch.listed()
+  for done, position in positions {
+    invariant every i in 0..rims.size, k in 0..lanes {
+      if positions[..done].has(u16(lanes * i + k)) {
+        is_finished(@holes, rims[i], k, begun[i][k], counts[i][k])
+      } else {
+        counts[i][k] == begun[i][k]
+      }
+    }
+
+    (row, lane) = (Int(position) / lanes, Int(position) % lanes)
+    counts[row][lane] += u32(@count_extra_rows(rims[row], lane))
+  }
+
+  prove every i, ready in rims { are_counted(@holes, ready, counts[i]) } by {
+    prove every k in 0..lanes {
+      positions.has(u16(lanes * i + k)) == has_bit(scratch.chosen[i], k)
+    } by {
+      prove is_set(scratch.chosen[..scratch.rows], lanes * i + k) == has_bit(scratch.chosen[i], k)
+    }
+
+    both_passes_count(@holes, ready, begun[i], scratch.chosen[i], counts[i])
+  }
+}
+
+inline fn Atlas.count_usual_rows(self, rims: Rims, edit counts: [u32; lanes]) {
+  claim every k in 0..rims.size { is_begun(@holes, rims, k, counts[k]) }
+
+  for lane in 0..rims.size {
+    invariant every k in 0..lane { is_begun(@holes, rims, k, counts[k]) }
+
+    var count = 0
+    @each_usual_row(rims, lane, holes => { count += rims.count_in(lane, holes) })
+    prove is_begun(@holes, rims, lane, count) by {
+      start = Int(rims.starts[lane])
+      hits_add_up(@holes, start, start + lanes, start + usual_window, rims.rim(lane))
+    }
+
+    counts[lane] = u32(count)
+  }
+}
+
+// Counts in the rows that `each_extra_row` would visit.
+inline fn Atlas.count_extra_rows(self, rims: Rims, lane: Lane16) -> Int {
+  claim is_rest(@holes, rims, lane, result)
+
+  var at = Int(rims.starts[lane]) + usual_window, count = 0
+  spec start = at
+  loop {
+    invariant start <= at and (at == start or at < rims.ends[lane])
+    invariant if at == start {
+      count == 0
+    } else {
+      at <= @holes.size and count == hits(@holes[start..at], rims.rim(lane))
+    }
+
+    count += rims.count_in(lane, row_at(@holes, at))
+    proof hits_add_up(@holes, start, at, at + lanes, rims.rim(lane))
+    at += lanes
+    if at >= rims.ends[lane] { break }
+  }
+
+  proof overrun_adds_nothing(@holes, rims, lane, at)
+  count
 }
 
 // If windows have this many holes on average, few are longer than the usual one.

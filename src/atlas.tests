@@ -17,8 +17,7 @@ fn expect_plain_counts(
   area = Area { west: 0, east: side, south: 0, north: side }.widened(margin(shape))
   atlas = Atlas(Ground(Grid(points, shape.max_radius), zero, area), side, side, shape, cell_size)
   var rims = [Rims {}], counts = [[u32(0); lanes]], scratch = Selection()
-  atlas.prepare([circles], edit rims)
-  atlas.count(rims, edit counts, edit scratch)
+  atlas.count([circles], edit counts, edit rims, edit scratch)
   for k in 0..lanes {
     expect counts[0][k] == plain_count(points, circles.circle(k, zero), shape.tolerance)
   }

@@ -76,9 +76,8 @@ pub fn search(
   proposer.each_batch(ground, anchors, shape, seed, batch => {
     circles_counted += batch.size
     used = batch.circles.size
-    windows.prepare(batch.circles, edit rims[..used])
-    windows.count(rims[..used], edit counts[..used], edit chosen)
-    find_promising(batch, counts, shape, edit chosen)
+    windows.count(batch.circles, edit counts[..used], edit rims[..used], edit chosen)
+    find_promising(batch, counts[..used], shape, grid.given, corner, edit chosen)
     anchor = ground.local(batch.anchor.position)
     chosen.each((row, lane) => {
       turn = batch.first_turn + u64(row * lanes + lane)
@@ -100,8 +99,18 @@ fn area_of_centers(anchors: [Anchor], shape: Shape) -> Area {
   area.widened(proposal.reach(shape) / 2 + shape.tolerance + 1)
 }
 
-// Chooses the circles that `proposal.is_promising` would.
-simd fn find_promising(batch: Batch, counts: [[u32; lanes]], shape: Shape, edit chosen: Selection) {
+// Chooses the circles that `proposal.is_promising` would. A caller has to prove that the counts are
+// the plain ones, of the whole site.
+simd fn find_promising(
+  batch: Batch,
+  counts: [[u32; lanes]],
+  shape: Shape,
+  _site: ProofOnly<List<Point>>,
+  _corner: Point,
+  edit chosen: Selection,
+) {
+  proved require triples.are_plain_counts(counts, batch.circles, _corner, _site, shape.tolerance)
+
   per_radius = F32(proposal.clutter_on_rim(1, batch.holes_nearby, shape))
   chosen.clear()
   for row, circles in batch.circles {

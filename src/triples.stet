@@ -93,6 +93,20 @@ pub spec fn Circles.plain_count(
   holes_around(site, corner.x + @xs[lane], corner.y + @ys[lane], @radii[lane], tolerance)
 }
 
+pub spec fn are_plain_counts(
+  counts: [[u32; lanes]],
+  circles: [Circles],
+  corner: Point,
+  site: [Point],
+  tolerance: Int,
+) -> Bool {
+  counts.size == circles.size and every row, drawn in circles {
+    every k in 0..drawn.size {
+      counts[row][k] == drawn.plain_count(k, corner, site, tolerance)
+    }
+  }
+}
+
 // That's the very count that's claimed of a patch.
 pub proof fn plain_counts_agree(
   circles: Circles,
