@@ -1,36 +1,44 @@
 // An excavation's post holes, and how they're read from a CSV file.
 import csv
 import ./geometry { Coordinate, Point }
+import ./ids { Ids }
 import ./meters
 
 pub data Hole { id: Text, position: Point }
 
 pub type Site {
-  pub readonly positions: List<Point> = [],
-  ids: Text = "",  // end to end, which takes a fraction of the memory of a Text for each
-  id_ends: List<Size> = [],
-  pub readonly is_rounded: Bool = false,  // Some position was given more finely than a millimeter.
+  pub readonly positions: List<Point>,
+  ids: Ids,
+  pub readonly is_rounded: Bool,  // Some position was given more finely than a millimeter.
 }
+  claim @ids.size() == @positions.size
 
 Site is Equal
 
 pub fn Site.size(self) -> Size { @positions.size }
 
-pub fn Site.hole(self, index: Size) -> Hole { Hole { id: @id(index), position: @positions[index] } }
+// Whether this is the site's hole with that index, by both its id and its position.
+pub spec fn Site.has_at(self, index: Int, hole: Hole) -> Bool {
+  0 <= index < @size() and hole.id.bytes == @ids.at(index) and hole.position == @positions[index]
+}
 
-fn Site.id(self, index: Size) -> Str {
-  @ids[(if index == 0 { 0 } else { @id_ends[index - 1] })..@id_ends[index]]
+pub fn Site.hole(self, index: Size) -> Hole {
+  claim @has_at(index, result)
+
+  Hole { id: @ids.get(index), position: @positions[index] }
 }
 
 pub fn Site.of(holes: [Hole], is_rounded: Bool = false) -> Site {
-  var site = Site { positions: holes.map(hole => hole.position), is_rounded }
-  for hole in holes { site.add_id(hole.id) }
-  site
-}
+  claim result.size() == holes.size and every index, hole in holes { result.has_at(index, hole) }
 
-fn Site.add_id(edit self, id: Str) {
-  @ids.add(id)
-  @id_ends.push(@ids.size)
+  var ids = Ids()
+  for done, hole in holes {
+    invariant ids.size() == done and every i in 0..done { ids.at(i) == holes[i].id.bytes }
+
+    ids.add(hole.id)
+  }
+
+  Site { positions: holes.map(hole => hole.position), ids, is_rounded }
 }
 
 pub type Problem =
@@ -67,14 +75,23 @@ fn parse_rows(text: Str) -> Site {
   rows.rename_columns(name => name.trim().lower_ascii())
   columns = Columns { x: column_of(rows, "x"), y: column_of(rows, "y"), id: rows.names.find("id") }
 
-  var site = Site {}, lines = List<Size>()
-  site.read_holes(edit rows, columns, edit lines) catch e {
-    site.check_ids(lines)  // A repeated id is reported before any later mistake.
+  var draft = Draft {}
+  draft.read_holes(edit rows, columns) catch e {
+    draft.check_ids()  // A repeated id is reported before any later mistake.
     fail e
   }
 
-  if columns.id is not none { site.check_ids(lines) }
-  site
+  if columns.id is not none { draft.check_ids() }
+  Draft { positions, ids, is_rounded, .. } = take draft
+  Site { positions, ids, is_rounded }
+}
+
+// The holes that have been read. After a mistake, the last may have an id and no position.
+data Draft {
+  positions: List<Point> = [],
+  ids: Ids = Ids(),
+  lines: List<Size> = [],
+  is_rounded: Bool = false,
 }
 
 data Columns { x: Int, y: Int, id: Int? }
@@ -84,18 +101,23 @@ fn column_of(rows: csv.Reader, name: Str) -> Int {
 }
 
 // Adds each row's hole, and notes its line.
-fn Site.read_holes(edit self, edit rows: csv.Reader, columns: Columns, edit lines: List<Size>) {
+fn Draft.read_holes(edit self, edit rows: csv.Reader, columns: Columns) {
+  proved require @ids.size() == @positions.size
+  claim if succeeds { @ids.size() == @positions.size }
+
   while rows.next() {
+    invariant @ids.size() == @positions.size
+
     line = rows.line
     if columns.id is some(column) {
       id = rows.row[column].trim()
       if id.is_empty() { fail Invalid { line, problem: :blank_id } }
-      @add_id(id)
+      @ids.add(id)
     } else {
-      @add_id("{line}")
+      @ids.add("{line}")
     }
 
-    lines.push(line)
+    @lines.push(line)
     (x, is_x_rounded) = read_coordinate(rows, columns.x)
     (y, is_y_rounded) = read_coordinate(rows, columns.y)
     @positions.push(Point { x, y })
@@ -103,14 +125,14 @@ fn Site.read_holes(edit self, edit rows: csv.Reader, columns: Columns, edit line
   }
 }
 
-fn Site.check_ids(self, lines: [Size]) {
+fn Draft.check_ids(self) {
   var seen = Set<Str>()
-  seen.reserve(lines.size)
-  for index, line in lines {
-    if seen.add(@id(index)) { continue }
+  seen.reserve(@lines.size)
+  for index, line in @lines {
+    if seen.add(@ids.get(index)) { continue }
 
-    first = seen.keys().find(@id(index)) else panic("it was added")
-    fail Invalid { line, problem: :repeated_id(lines[first]) }
+    first = seen.keys().find(@ids.get(index)) else panic("it was added")
+    fail Invalid { line, problem: :repeated_id(@lines[first]) }
   }
 }
 
