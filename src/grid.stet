@@ -220,6 +220,12 @@ fn Grid.places_within(self, center: Point, reach: Reach) -> List<Size> {
 
 // Returns the given index of each point that's at most `reach` from `center`.
 pub fn Grid.indexes_within(self, center: Point, reach: Reach) -> List<Size> {
+  claim is_permutation(
+    result,
+    range_list(0, @given.size).filter(index => is_within(@given[index], center, reach)),
+  )
+
+  proof places_give_indexes(self, point => is_within(point, center, reach))
   @places_within(center, reach).map(place => @indexes[place])
 }
 

@@ -40,8 +40,12 @@ pub fn best_houses(
   min_holes: Int,
   top: Int,
 ) -> List<House> {
-  proved require are_of(leads, shape)
-  claim every house in result { house.tolerance == shape.tolerance }
+  proved require are_of(leads, shape) and grid.given == site.positions
+  claim every house in result {
+    house.tolerance == shape.tolerance and house.lists_its_rim(site)
+  }
+
+  claim every house in result { house.holes.size == house.ring.count >= min_holes }
   claim every house in result { shape.allows(house.ring.circle) }
 
   tolerance = shape.tolerance

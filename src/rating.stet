@@ -4,8 +4,9 @@
 // rim is cut into sectors, and the score is the improbability that as many of them would hold a
 // hole if the holes around the circle were scattered at random.
 import math { tau }
-import ./geometry { Circle, Point, Tolerance }
+import ./geometry { Circle, Point, Tolerance, holes_on_rim, is_in_square, lies_on_rim }
 import ./grid { Area, Grid }
+import ./lists { count_of_filter, count_of_permutation }
 
 pub const sectors = 24
 
@@ -27,18 +28,25 @@ pub data Ring {
 // Returns none if the rim's holes fill too few sectors to be any evidence.
 pub fn rate(grid: Grid, circle: Circle, tolerance: Tolerance) -> Ring? {
   require tolerance < circle.radius
-  claim if result is some(ring) { ring.circle == circle }
+  claim if result is some(ring) {
+    ring.circle == circle and ring.count == holes_on_rim(grid.given, circle, tolerance)
+  }
 
   (center, radius) = (circle.center, circle.radius)
   var holes_around = 0, count = 0, squared_errors = 0.0, occupied = [u32(0); 3]
-  for point in grid.points_in(Area.at(center).widened(2 * radius)) {
+  square = Area.at(center).widened(2 * radius)
+  points = grid.points_in(square)
+  proof square_has_whole_rim(grid, square, circle, tolerance)
+  for done, point in points {
+    invariant count == holes_on_rim(points[..done], circle, tolerance)
+
     squared = (point.x - center.x).pow(2) + (point.y - center.y).pow(2)
     holes_around += Int(squared <= (2 * radius).pow(2))
 
     // One test of both edges is quicker than two, since the answer is nearly always no.
-    if (squared - radius * radius - tolerance * tolerance).abs() > 2 * radius * tolerance {
-      continue
-    }
+    is_off_rim = (squared - radius * radius - tolerance * tolerance).abs() > 2 * radius * tolerance
+    prove is_off_rim == not lies_on_rim(point, circle, tolerance)
+    if is_off_rim { continue }
 
     count += 1
     squared_errors += (F64(squared).sqrt() - F64(radius)).powi(2)
@@ -62,6 +70,25 @@ pub fn rate(grid: Grid, circle: Circle, tolerance: Tolerance) -> Ring? {
   }
 
   Ring { circle, count, score, misfit: (squared_errors / F64(count)).sqrt() }
+}
+
+proof fn square_has_whole_rim(grid: Grid, square: Area, circle: Circle, tolerance: Tolerance) {
+  require tolerance < circle.radius, square == Area.at(circle.center).widened(2 * circle.radius)
+  claim holes_on_rim(grid.points.filter(point => square.has(point)), circle, tolerance)
+    == holes_on_rim(grid.given, circle, tolerance)
+
+  prove every point in grid.points {
+    square.has(point) or not lies_on_rim(point, circle, tolerance)
+  } by {
+    is_in_square(point.x - circle.center.x, point.y - circle.center.y, circle.radius + tolerance)
+  }
+
+  count_of_filter(
+    grid.points,
+    point => square.has(point),
+    point => lies_on_rim(point, circle, tolerance),
+  )
+  count_of_permutation(grid.points, grid.given, point => lies_on_rim(point, circle, tolerance))
 }
 
 // The score for filling this many sectors, if chance would put `mean` holes in each.

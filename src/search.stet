@@ -28,6 +28,11 @@ pub fn search(site: Site, settings: Settings) -> Findings {
     house.tolerance == settings.shape.tolerance - Int(site.is_rounded)
   }
 
+  // A house lists every hole of the site that's on its rim, once, and has enough of them.
+  claim every house in result.houses {
+    house.lists_its_rim(site) and house.holes.size == house.ring.count >= settings.min_holes
+  }
+
   // Every house is within the range of sizes.
   claim every house in result.houses {
     settings.shape.min_radius <= house.ring.circle.radius <= settings.shape.max_radius
@@ -40,6 +45,11 @@ pub fn search(site: Site, settings: Settings) -> Findings {
 fn search_with_room(site: Site, settings: Settings, room: Int) -> Findings {
   claim every house in result.houses {
     house.tolerance == settings.shape.tolerance - Int(site.is_rounded)
+  }
+
+  // A house lists every hole of the site that's on its rim, once, and has enough of them.
+  claim every house in result.houses {
+    house.lists_its_rim(site) and house.holes.size == house.ring.count >= settings.min_holes
   }
 
   // Every house is within the range of sizes.

@@ -60,3 +60,23 @@ proof fn reordering_keeps_points(given: [Point], indexes: [Size], points: [Point
   prove points == indexes.map(index => given.get(index) else other)
   prove given == range_list(0, given.size).map(index => given.get(index) else other)
 }
+
+proof fn places_give_indexes(grid: Grid, test: fn(Point) -> Bool) {
+  spec size = grid.points.size
+  claim is_permutation(
+    range_list(0, size).filter(place => test(grid.points[place])).map(place => grid.indexes[place]),
+    range_list(0, grid.given.size).filter(index => test(grid.given[index])),
+  )
+
+  filter_by_index(grid.indexes, index => grid.given.get(index) is some(point) and test(point))
+  permutation_filter(
+    grid.indexes,
+    range_list(0, grid.given.size),
+    index => grid.given.get(index) is some(point) and test(point),
+  )
+  prove range_list(0, size).filter(place => test(grid.points[place])) == range_list(0, size)
+    .filter(place => grid.given.get(grid.indexes[place]) is some(point) and test(point))
+  prove range_list(0, grid.given.size).filter(index => test(grid.given[index]))
+    == range_list(0, grid.given.size)
+      .filter(index => grid.given.get(index) is some(point) and test(point))
+}
