@@ -3,7 +3,7 @@ part proofs/house
 
 import ./geometry { Circle, Point, Tolerance, holes_on_rim, is_within, lies_on_rim }
 import ./grid { Grid }
-import ./lists { filter_by_index, filter_twice }
+import ./lists { count_of_permutation, filter_by_index, filter_twice }
 import ./rating { Ring, bearing }
 import ./site { Hole, Site }
 
@@ -29,10 +29,81 @@ pub spec fn indexes_on_rim(holes: [Point], circle: Circle, tolerance: Int) -> [I
   range_list(0, holes.size).filter(index => lies_on_rim(holes[index], circle, tolerance))
 }
 
+// No house is listed after one that's less likely.
+pub spec fn are_ranked(houses: [House]) -> Bool {
+  every j in 0..houses.size {
+    every i in 0..j { houses[i].ring.is_as_likely_as(houses[j].ring) }
+  }
+}
+
+// No house repeats those before it.
+pub spec fn are_distinct(houses: [House], site: Site) -> Bool {
+  every rank, house in houses {
+    not repeats(house.ring.circle, houses[..rank], site, house.tolerance)
+  }
+}
+
+// The rim runs alongside one of theirs all the way around, or they have at least half of its holes.
+pub spec fn repeats(circle: Circle, houses: [House], site: Site, tolerance: Int) -> Bool {
+  own = indexes_on_rim(site.positions, circle, tolerance)
+  (any house in houses { run_alongside(house.ring.circle, circle, tolerance) })
+    or 2 * own.count(index => is_in_a_house(index, houses)) >= own.size
+}
+
+pub spec fn run_alongside(a: Circle, b: Circle, tolerance: Int) -> Bool {
+  slack = 2 * tolerance - (a.radius - b.radius).abs()
+  slack >= 0 and is_within(a.center, b.center, slack)
+}
+
+pub spec fn is_in_a_house(index: Int, houses: [House]) -> Bool {
+  any house in houses {
+    any own in house.indexes { own == index }
+  }
+}
+
+// Some leading houses are each at least as likely as the ring, and they fill the list or the ring
+// repeats them. A ring that's listed repeats itself.
+pub spec fn account_for(
+  houses: [House],
+  ring: Ring,
+  site: Site,
+  tolerance: Int,
+  limit: Int,
+) -> Bool {
+  any size in 0..houses.size + 1 { lead_ring(houses[..size], ring, site, tolerance, limit) }
+}
+
+pub spec fn lead_ring(houses: [House], ring: Ring, site: Site, tolerance: Int, limit: Int) -> Bool {
+  opaque
+
+  (every house in houses { house.ring.is_as_likely_as(ring) })
+    and (houses.size == limit or repeats(ring.circle, houses, site, tolerance))
+}
+
+// Two houses of a list never have the same circle, or even half of the later one's holes.
+pub proof fn none_is_listed_twice(houses: [House], site: Site, first: Size, second: Size) {
+  require are_distinct(houses, site), first < second < houses.size
+  require houses[second].lists_its_rim(site)
+  claim houses[first].ring.circle != houses[second].ring.circle
+  claim 2 * houses[second].indexes.count(index => houses[first].indexes.has(index))
+    < houses[second].holes.size
+
+  (house, earlier, other) = (houses[second], houses[..second], houses[first])
+  prove not repeats(house.ring.circle, earlier, site, house.tolerance)
+  prove not run_alongside(other.ring.circle, house.ring.circle, house.tolerance)
+  count_of_permutation(
+    house.indexes,
+    indexes_on_rim(site.positions, house.ring.circle, house.tolerance),
+    index => is_in_a_house(index, earlier),
+  )
+  prove house.indexes.count(index => other.indexes.has(index))
+    <= house.indexes.count(index => is_in_a_house(index, earlier))
+}
+
 fn House.new(ring: Ring, tolerance: Tolerance, site: Site, take support: List<Size>) -> House {
   proved require is_permutation(support, indexes_on_rim(site.positions, ring.circle, tolerance))
   claim identical(result.ring, ring) and result.tolerance == tolerance
-  claim result.lists_its_rim(site)
+  claim result.lists_its_rim(site) and is_permutation(result.indexes, support)
 
   support.sort_by(index => bearing(ring.circle.center, site.positions[index]))
   proof one_index_for_each(site.positions, ring.circle, tolerance)
@@ -71,20 +142,83 @@ pub fn choose(
     any ring in rings { identical(ring, house.ring) }
   }
 
-  rings.sort_with((a, b) => a.beats(b))
-  var houses = List<House>(), explained = Set<Size>()
-  for ring in rings {
-    if houses.size == limit { break }
-    if houses.any(house => is_same_rim(house.ring.circle, ring.circle, tolerance)) { continue }
+  // The likeliest comes first, and none is listed twice.
+  claim are_ranked(result) and are_distinct(result, site)
 
-    support = support_of(ring.circle, tolerance, site, grid)
-    if is_mostly(support, explained) { continue }
+  // No ring is left out without a reason.
+  claim every ring in rings { account_for(result, ring, site, tolerance, limit) }
+
+  sort_best_first(edit rings)
+  var houses = List<House>(), explained = Set<Size>()
+  for done, ring in rings {
+    invariant houses.size <= limit and are_ranked(houses) and are_distinct(houses, site)
+    invariant every house in houses { house.tolerance == tolerance and house.lists_its_rim(site) }
+    invariant every house in houses {
+      any i in 0..done { identical(rings[i], house.ring) }
+    }
+
+    invariant every index: Size { explained.has(index) == is_in_a_house(index, houses) }
+    invariant every i in 0..done { account_for(houses, rings[i], site, tolerance, limit) }
+
+    prove every house in houses {
+      every i in done..rings.size { house.ring.is_as_likely_as(rings[i]) }
+    }
+
+    if houses.size == limit {
+      prove every i in done..rings.size {
+        account_for(houses, rings[i], site, tolerance, limit)
+      } by {
+        all_lead_ring(houses, rings[i], site, tolerance, limit)
+      }
+
+      break
+    }
+
+    support = support_if_new(ring.circle, tolerance, site, grid, houses, explained) else {
+      proof all_lead_ring(houses, ring, site, tolerance, limit)
+      continue
+    }
 
     explained.extend(support)
-    houses.push(House(ring, tolerance, site, support))
+    house = House(ring, tolerance, site, support)
+    proof one_more_house(houses, house, rings[..done], site, limit)
+    houses.push(house)
   }
 
   houses
+}
+
+fn sort_best_first(edit rings: List<Ring>) {
+  claim is_permutation(rings, old rings)
+  claim every j in 0..rings.size {
+    every i in 0..j { rings[i].is_as_likely_as(rings[j]) }
+  }
+
+  rings.sort_with((a, b) => a.beats(b))
+}
+
+// Returns the index of each hole on the rim, unless the circle repeats the houses.
+fn support_if_new(
+  circle: Circle,
+  tolerance: Tolerance,
+  site: Site,
+  grid: Grid,
+  houses: [House],
+  explained: Set<Size>,
+) -> List<Size>? {
+  spec own = indexes_on_rim(site.positions, circle, tolerance)
+  proved require grid.given == site.positions
+  proved require every index: Size { explained.has(index) == is_in_a_house(index, houses) }
+  claim (result is none) == repeats(circle, houses, site, tolerance)
+  claim if result is some(support) { is_permutation(support, own) }
+
+  if houses.any(house => is_same_rim(house.ring.circle, circle, tolerance)) { return none }
+
+  support = support_of(circle, tolerance, site, grid)
+  proof count_of_permutation(support, own, index => is_in_a_house(index, houses))
+  prove support.count(index => explained.has(index))
+    == support.count(index => is_in_a_house(index, houses))
+  if is_mostly(support, explained) { none } else { support }
 }
 
 // Whether at least half of a ring's holes are among those of better houses. Houses that were
@@ -95,6 +229,8 @@ fn is_mostly(support: [Size], explained: Set<Size>) -> Bool {
 
 // Whether two rims, each widened by the tolerance, overlap all the way around.
 fn is_same_rim(a: Circle, b: Circle, tolerance: Tolerance) -> Bool {
+  claim result == run_alongside(a, b, tolerance)
+
   slack = 2 * tolerance - (a.radius - b.radius).abs()
   slack >= 0 and a.center.squared_distance(b.center) <= slack * slack
 }

@@ -47,6 +47,7 @@ pub fn best_houses(
 
   claim every house in result { house.holes.size == house.ring.count >= min_holes }
   claim every house in result { shape.allows(house.ring.circle) }
+  claim result.size <= top and house.are_ranked(result) and house.are_distinct(result, site)
 
   tolerance = shape.tolerance
 

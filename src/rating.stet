@@ -23,7 +23,7 @@ pub data Ring {
   count: Int,   // how many holes lie on the rim
   score: F64,   // 6 means that about one circle in a million would do as well by chance
   misfit: F64,  // the root mean square of those holes' distances from the rim
-}
+} where score >= 0.0, misfit >= 0.0  // So neither is a NaN, which would upset the order.
 
 // Returns none if the rim's holes fill too few sectors to be any evidence.
 pub fn rate(grid: Grid, circle: Circle, tolerance: Tolerance) -> Ring? {
@@ -97,8 +97,16 @@ pub fn score_of_filling(filled: Int, mean: F64) -> F64 {
   if chance < 1.0 { -chance.log10() } else { 0.0 }  // Rounding can take the sum past 1.
 }
 
+pub spec fn Ring.is_as_likely_as(self, other: Ring) -> Bool {
+  @score > other.score
+    or (@score == other.score and @count > other.count)
+    or (@score == other.score and @count == other.count and @misfit <= other.misfit)
+}
+
 // The order of the report: by score, then by count, and then by how closely the holes fit.
 pub fn Ring.beats(self, other: Ring) -> Bool {
+  claim result == not other.is_as_likely_as(self)
+
   if @score != other.score { return @score > other.score }
   if @count != other.count { return @count > other.count }
   @misfit < other.misfit

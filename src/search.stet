@@ -4,7 +4,7 @@ import random
 import ./fit { Shape }
 import ./grid { Grid }
 import ./harvest
-import ./house { House }
+import ./house { House, are_distinct, are_ranked }
 import ./leads
 import ./plots
 import ./proposal { Anchor }
@@ -33,6 +33,10 @@ pub fn search(site: Site, settings: Settings) -> Findings {
     house.lists_its_rim(site) and house.holes.size == house.ring.count >= settings.min_holes
   }
 
+  // The likeliest house comes first, and none is listed twice.
+  claim are_ranked(result.houses) and are_distinct(result.houses, site)
+  claim result.houses.size <= settings.top
+
   // Every house is within the range of sizes.
   claim every house in result.houses {
     settings.shape.min_radius <= house.ring.circle.radius <= settings.shape.max_radius
@@ -51,6 +55,10 @@ fn search_with_room(site: Site, settings: Settings, room: Int) -> Findings {
   claim every house in result.houses {
     house.lists_its_rim(site) and house.holes.size == house.ring.count >= settings.min_holes
   }
+
+  // The likeliest house comes first, and none is listed twice.
+  claim are_ranked(result.houses) and are_distinct(result.houses, site)
+  claim result.houses.size <= settings.top
 
   // Every house is within the range of sizes.
   claim every house in result.houses {

@@ -31,3 +31,28 @@ proof fn rim_is_within_reach(near: [Size], holes: [Point], circle: Circle, toler
     index => holes.get(index) is some(hole) and lies_on_rim(hole, circle, tolerance),
   )
 }
+
+proof fn all_lead_ring(houses: [House], ring: Ring, site: Site, tolerance: Int, limit: Int) {
+  require every house in houses { house.ring.is_as_likely_as(ring) }
+  require houses.size == limit or repeats(ring.circle, houses, site, tolerance)
+  claim account_for(houses, ring, site, tolerance, limit)
+
+  prove lead_ring(houses[..houses.size], ring, site, tolerance, limit)
+}
+
+proof fn one_more_house(houses: [House], house: House, rings: [Ring], site: Site, limit: Int) {
+  spec more = houses + [house]
+  spec tolerance = house.tolerance
+
+  require are_ranked(houses), every other in houses { other.ring.is_as_likely_as(house.ring) }
+  require are_distinct(houses, site), not repeats(house.ring.circle, houses, site, tolerance)
+  require every ring in rings { account_for(houses, ring, site, tolerance, limit) }
+
+  claim are_ranked(more) and are_distinct(more, site)
+  claim account_for(more, house.ring, site, tolerance, limit)
+  claim every ring in rings { account_for(more, ring, site, tolerance, limit) }
+
+  prove every size in 0..houses.size + 1 { identical(more[..size], houses[..size]) }
+  prove run_alongside(more[houses.size].ring.circle, house.ring.circle, tolerance)
+  all_lead_ring(more, house.ring, site, tolerance, limit)
+}
