@@ -1,10 +1,10 @@
 // A lead is a circle that a proposal settled on. This rates the leads, and picks the houses.
 import parallel
 import ./fit { Shape }
-import ./geometry { Circle }
+import ./geometry { Circle, holes_on_rim }
 import ./grid { Grid }
 import ./house { House }
-import ./rating
+import ./rating { Ring }
 import ./site { Site }
 
 // When a lead would be found if the holes took turns as the anchor, in the order of the file. Rings
@@ -12,7 +12,7 @@ import ./site { Site }
 pub type Turn = u64
 
 // The circle's score is no higher than `ceiling`.
-pub data Lead { circle: Circle, turn: Turn, ceiling: F32 }
+pub data Lead { circle: Circle, turn: Turn, ceiling: F32 } where ceiling >= -1.0
 
 pub spec fn are_of(leads: [[Lead]], shape: Shape) -> Bool {
   every part in leads {
@@ -49,6 +49,17 @@ pub fn best_houses(
   claim every house in result { shape.allows(house.ring.circle) }
   claim result.size <= top and house.are_ranked(result) and house.are_distinct(result, site)
 
+  // A ring can only be lost if its ceiling was too low.
+  claim every part in leads {
+    every lead in part {
+      if rating.rate(grid, lead.circle, shape.tolerance) returns some(ring) {
+        if ring.count >= min_holes and ring.score <= F64(lead.ceiling) {
+          house.account_for(result, ring, site, shape.tolerance, top)
+        }
+      }
+    }
+  }
+
   tolerance = shape.tolerance
 
   // The bits of floats that aren't negative are in the same order as the floats.
@@ -61,39 +72,112 @@ pub fn best_houses(
   var wanted = leads_per_house * min(top, ceilings.size)
   loop {
     bar = if wanted < ceilings.size {
-      F32.from_bits(ceilings[ceilings.size - 1 - wanted])
+      F64(F32.from_bits(ceilings[ceilings.size - 1 - wanted]))
     } else {
       -1.0
     }
 
     // A ring that's above every ceiling that's left has its final place in the order.
-    var rings = parallel
-      .map(circles_above(leads, bar), circle => rating.rate(grid, circle, tolerance))
-      .filter_map(ring => ring)
-    rings.retain(ring => ring.count >= min_holes and ring.score > F64(bar))
+    rings = rings_above(leads, bar, grid, shape, min_holes)
     houses = house.choose(rings, site, grid, tolerance, top)
-    if houses.size == top or wanted >= ceilings.size { return houses }
+    if houses.size == top or wanted >= ceilings.size {
+      proof house.full_list_leads(houses, bar, site, tolerance, top)
+      return houses
+    }
+
     wanted *= 3
   }
 }
 
-// Returns each circle once, in the order of its first turn.
-fn circles_above(leads: [[Lead]], bar: F32) -> List<Circle> {
-  claim every circle in result { has_lead_to(leads, circle) }
+// Returns the rings of at least `min_holes` holes that score above the bar.
+fn rings_above(leads: [[Lead]], bar: F64, grid: Grid, shape: Shape, min_holes: Int) -> List<Ring> {
+  proved require are_of(leads, shape)
+  claim every ring in result {
+    has_lead_to(leads, ring.circle)
+      and ring.count == holes_on_rim(grid.given, ring.circle, shape.tolerance)
+      and ring.count >= min_holes
+      and ring.score > bar
+  }
 
-  var first_turns = Map<Circle, Turn>()
-  for part in leads {
-    invariant every circle, _ in first_turns { has_lead_to(leads, circle) }
-
-    for lead in part {
-      invariant every circle, _ in first_turns { has_lead_to(leads, circle) }
-
-      if lead.ceiling <= bar { continue }
-
-      edit first = first_turns.get_or_insert(lead.circle, lead.turn)
-      first = min(first, lead.turn)
+  claim every part in leads {
+    every lead in part {
+      if rating.rate(grid, lead.circle, shape.tolerance) returns some(ring) {
+        if ring.count >= min_holes and bar < ring.score <= F64(lead.ceiling) {
+          any kept in result { identical(kept, ring) }
+        }
+      }
     }
   }
 
-  first_turns.entry_list().sorted_by(entry => entry.value).map(entry => entry.key)
+  firsts = first_leads_above(leads, bar)
+  rated = parallel.map(firsts, lead => rating.rate(grid, lead.circle, shape.tolerance))
+  var rings = List<Ring>()
+  for done, lead in firsts {
+    invariant every i in 0..done {
+      if rated[i] is some(ring) and ring.count >= min_holes and ring.score > bar {
+        any kept in rings { identical(kept, ring) }
+      }
+    }
+
+    ring = rated[done] else continue
+    if ring.score > F64(lead.ceiling) { panic("no ring scores above its ceiling") }
+    if ring.count >= min_holes and ring.score > bar { rings.push(ring) }
+  }
+
+  prove every first in firsts {
+    if rating.rate(grid, first.circle, shape.tolerance) returns some(ring) {
+      if ring.count >= min_holes and ring.score > bar {
+        any kept in rings { identical(kept, ring) }
+      }
+    }
+  }
+
+  prove every part in leads {
+    every lead in part {
+      if bar < F64(lead.ceiling) {
+        any first in firsts { first.circle == lead.circle }
+      }
+    }
+  }
+
+  rings
+}
+
+// Returns the first lead to each circle, in the order of their turns.
+fn first_leads_above(leads: [[Lead]], bar: F64) -> List<Lead> {
+  claim every first in result { has_lead_to(leads, first.circle) }
+  claim every part in leads {
+    every lead in part {
+      F64(lead.ceiling) <= bar or any first in result { first.circle == lead.circle }
+    }
+  }
+
+  var firsts = Map<Circle, Lead>()
+  for done, part in leads {
+    invariant every circle, first in firsts {
+      first.circle == circle and has_lead_to(leads, circle)
+    }
+
+    invariant every i in 0..done { are_among(leads[i], bar, firsts) }
+
+    for at, lead in part {
+      invariant every circle, first in firsts {
+        first.circle == circle and has_lead_to(leads, circle)
+      }
+
+      invariant every i in 0..done { are_among(leads[i], bar, firsts) }
+      invariant are_among(part[..at], bar, firsts)
+
+      if F64(lead.ceiling) <= bar { continue }
+
+      edit first = firsts.get_or_insert(lead.circle, lead)
+      if lead.turn < first.turn { first = lead }
+    }
+  }
+
+  firsts.values().sorted_by(lead => lead.turn)
+}
+
+spec fn are_among(leads: [Lead], bar: F64, firsts: Map<Circle, Lead>) -> Bool {
+  every lead in leads { F64(lead.ceiling) <= bar or firsts.has(lead.circle) }
 }

@@ -56,3 +56,15 @@ proof fn one_more_house(houses: [House], house: House, rings: [Ring], site: Site
   prove run_alongside(more[houses.size].ring.circle, house.ring.circle, tolerance)
   all_lead_ring(more, house.ring, site, tolerance, limit)
 }
+
+// A full list of houses that all score above a bar accounts for any ring that doesn't.
+pub proof fn full_list_leads(houses: [House], bar: F64, site: Site, tolerance: Int, limit: Int) {
+  require every house in houses { house.ring.score > bar }
+  claim every ring: Ring {
+    if houses.size == limit and ring.score <= bar {
+      account_for(houses, ring, site, tolerance, limit)
+    }
+  } by {
+    all_lead_ring(houses, ring, site, tolerance, limit)
+  }
+}
