@@ -52,6 +52,7 @@ pub fn search(
 ) -> Int {
   require suit(grid, anchors, shape)
   proved require found.shape == shape
+  claim terminates
 
   centers = area_of_centers(anchors, shape)
   corner = Point { x: centers.west, y: centers.south }

@@ -61,6 +61,7 @@ type Columns = Map<Int, (Size, Size)>
 
 pub fn Grid.new(given: [Point], cell_size: CellSize) -> Grid {
   claim result.given == given and result.cell_size == cell_size
+  claim terminates
 
   indexes = grid_order(given, cell_size)
   points = indexes.map(index => given[index])

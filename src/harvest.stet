@@ -12,6 +12,9 @@ pub data Harvest {
   circles_counted: Int,
 }
 
+// No ring was left out, since no score is below zero.
+pub spec fn Harvest.is_full(self) -> Bool { F64(@floor) < 0.0 }
+
 // This may leave out all but the best `room` leads, and any ring of under `min_holes` holes.
 pub fn of_plot(
   grid: Grid,
@@ -22,6 +25,8 @@ pub fn of_plot(
   room: Int,
 ) -> Harvest {
   claim every lead in result.leads { shape.allows(lead.circle) }
+  claim terminates
+  claim if room == Int.max_value() { result.is_full() }
 
   var found = Shortlist(shape, room), circles_counted = 0
   if batches.suit(grid, anchors, shape) {

@@ -136,6 +136,7 @@ pub fn choose(
 ) -> List<House> {
   require limit >= 0
   proved require grid.given == site.positions
+  claim terminates
   claim result.size <= limit
   claim every house in result { house.tolerance == tolerance and house.lists_its_rim(site) }
   claim every house in result {

@@ -1,4 +1,7 @@
 // The command line. Only this module reads or prints anything.
+must terminate
+must be proved
+
 import cli
 import io
 import system

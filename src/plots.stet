@@ -14,18 +14,27 @@ const fewest_holes = 16
 
 // Returns each plot's holes, as places in the grid's points.
 pub fn divide(grid: Grid) -> List<List<Size>> {
+  claim terminates
+
   points = grid.points
   side = cells_per_side * grid.cell_size
   fewest = (points.size / parts_left).clamp(1, fewest_holes)
   var plots = List<List<Size>>(), start: Size = 0
   while start < points.size {
+    decreases points.size - start
+
     east = (points[start].x.floor_div(side) + 1) * side
     width = points[start..].partition_point(point => point.x < east)
+    prove width > 0
+    spec end = start + width
     var strip: List<Size> = List.filled_by(width, i => start + i)
     strip.sort_by_int(place => points[place].y.floor_div(side))
 
     var rest = strip[..]
     while rest.first() is some(first) {
+      invariant start + rest.size == end
+      decreases rest.size
+
       north = (points[first].y.floor_div(side) + 1) * side
       most = max((points.size - start) / parts_left, fewest)
       size = rest.first_items(most).partition_point(place => points[place].y < north)

@@ -13,9 +13,12 @@ pub const max_draws = 64
 // Refitting could swing between two circles forever, so it stops after this many rounds.
 pub const max_refits = 6
 
+// A number of proposals.
+pub type Share = Int where it >= 0
+
 // A hole that proposals are drawn through. Each has a random stream of its own, so the answer
 // doesn't depend on how the work is split among the cores.
-pub data Anchor { index: Size, position: Point, proposals: Int, first_turn: Turn }
+pub data Anchor { index: Size, position: Point, proposals: Share, first_turn: Turn }
 
 pub fn Anchor.stream(self, seed: u64) -> random.Rng { random.stream(seed, @index + 1) }
 

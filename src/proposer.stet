@@ -3,7 +3,7 @@ import ./fit { Shape }
 import ./ground { Ground }
 import ./leads { Turn }
 import ./picker { Picker, Picks, batch, streams }
-import ./proposal { Anchor, max_draws }
+import ./proposal { Anchor, Share, max_draws }
 import ./rows { Pair, Selection, copy_chosen, lanes, most_rows }
 import ./triples { Circles, Sieve, no_circles }
 
@@ -11,14 +11,16 @@ import ./triples { Circles, Sieve, no_circles }
 const enough = 512
 const room = enough + batch + lanes
 
+type Positive = Int where it > 0
+
 // An anchor whose proposals are being made.
 type Progress {
   anchor: Anchor,
   holes_nearby: Size,
-  proposals_left: Int,
-  turn: Turn,   // that of the first triple that's saved up
-  misses: Int,  // the draws that the current proposal has had
-  size: Size,   // how many triples are saved up
+  proposals_left: Share,
+  turn: Turn,    // that of the first triple that's saved up
+  misses: Size,  // the draws that the current proposal has had
+  size: Size,    // how many triples are saved up
   seconds: [Pair; room],
   thirds: [Pair; room],
 }
@@ -43,7 +45,10 @@ pub inline fn each_batch(
   var picker = Picker(ground.size + lanes), waiting = anchors, circles = [no_circles; most_rows]
   var scratch = Selection()
   var active = List.filled(streams, Progress.idle(anchors[0]))
+  var unsettled: Share = anchors.sum(anchor => anchor.proposals)
   loop {
+    decreases unsettled
+
     for stream, edit progress in active {
       while progress.proposals_left == 0 and waiting.first() is some(anchor) {
         waiting = waiting[1..]
@@ -56,8 +61,8 @@ pub inline fn each_batch(
 
     if active.all(progress => progress.proposals_left == 0) { break }
     picker.pick()
-    for stream, edit progress in active {
-      progress.save(picker.picks[stream], sieve)
+    unsettled -= Positive(save_each(edit active, picker.picks, sieve))
+    for edit progress in active {
       if progress.size >= enough or (progress.size > 0 and progress.proposals_left == 0) {
         used = progress.size.ceil_div(lanes)
         triples.draw_circles(
@@ -85,6 +90,26 @@ pub inline fn each_batch(
   }
 }
 
+// Returns how many proposals were made or given up.
+inline fn save_each(edit active: [Progress], picks: [Picks], sieve: Sieve) -> Int {
+  claim if any progress in old active { progress.proposals_left > 0 } { result > 0 }
+
+  var settled = 0
+  for stream, edit progress in active {
+    invariant settled > 0
+      or (settled == 0 and every i in 0..stream { (old active)[i].proposals_left == 0 })
+    invariant every i in stream..active.size {
+      active[i].proposals_left == (old active)[i].proposals_left
+    }
+
+    before = progress.proposals_left
+    progress.save(picks[stream], sieve)
+    settled += before - progress.proposals_left
+  }
+
+  settled
+}
+
 fn Progress.idle(anchor: Anchor) -> Progress {
   Progress {
     anchor,
@@ -108,18 +133,28 @@ fn Progress.start(edit self, anchor: Anchor, holes_nearby: Size) {
 
 // Saves the triples that have circles, until the anchor runs out of proposals.
 simd fn Progress.save(edit self, picks: Picks, sieve: Sieve) {
+  // Every batch of picks makes a proposal or gives one up, which is why the search ends.
+  claim @proposals_left <= max(old @proposals_left - 1, 0)
+
   for start in 0..batch by max_draws {
+    invariant @proposals_left <= old @proposals_left
+    invariant start == 0 or @proposals_left < old @proposals_left
+
     if @proposals_left == 0 { return }
 
     (seconds, thirds) = (picks.seconds[start..start + 64], picks.thirds[start..start + 64])
     passed = sieve.sift(@anchor.position, seconds, thirds)
     var end = @size
     for at in 0..64 by 8 {
+      invariant end >= @size and (end > @size or passed % (u64(1) << at) == 0)
+
       chosen = u8.wrap(passed >> at)
       copy_chosen(seconds[at..at + 8], chosen, edit @seconds[end..end + 8])
       copy_chosen(thirds[at..at + 8], chosen, edit @thirds[end..end + 8])
       end += chosen.count_ones()
     }
+
+    prove end >= @size and (passed == 0 or end > @size)
 
     // The mask is as long as a proposal's draws, so only the one that began before it, or with it,
     // can be given up here.

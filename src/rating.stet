@@ -28,6 +28,7 @@ pub data Ring {
 // Returns none if the rim's holes fill too few sectors to be any evidence.
 pub fn rate(grid: Grid, circle: Circle, tolerance: Tolerance) -> Ring? {
   require tolerance < circle.radius
+  claim terminates
   claim if result is some(ring) {
     ring.circle == circle and ring.count == holes_on_rim(grid.given, circle, tolerance)
   }

@@ -78,18 +78,37 @@ fn search_with_room(site: Site, settings: Settings, room: Int) -> Findings {
     harvest.of_plot(grid, anchors, shape, settings.min_holes, settings.seed, its_room)
   })
 
+  // These are the plots that haven't been searched again in full.
+  var trimmed: List<Size> = List.filled_by(harvests.size, i => i)
   loop {
     invariant every each in harvests { each.leads.all(lead => shape.allows(lead.circle)) }
+    invariant every i, each in harvests { each.is_full() or trimmed.has(i) }
+    decreases trimmed.size
 
     found = harvests.map(each => each.leads[..])
     houses = leads.best_houses(found, site, grid, shape, settings.min_holes, settings.top)
     lowest = if houses.size == settings.top { houses[houses.size - 1].ring.score } else { 0.0 }
-    if harvests.all(each => F64(each.floor) < lowest) {
+    before = trimmed.size
+    spec were_trimmed = trimmed
+    trimmed.retain(i => F64(harvests[i].floor) < lowest)
+    prove every i in were_trimmed { trimmed.has(i) or not F64(harvests[i].floor) < lowest }
+    prove every k, other in harvests {
+      other.is_full() or trimmed.has(k) or not F64(other.floor) < lowest
+    }
+
+    if trimmed.size == before {
+      // No plot left out a lead whose ceiling reaches the last house's score.
+      prove every each in harvests { F64(each.floor) < lowest }
       return Findings { houses, circles_counted: harvests.sum(each => each.circles_counted) }
     }
 
     // Some plot may have left out a ring that belongs in the list. It's searched again in full.
     harvests.parallel_each((i, edit each) => {
+      invariant every other in harvests { other.leads.all(lead => shape.allows(lead.circle)) }
+      invariant every k, other in harvests {
+        other.is_full() or trimmed.has(k) or (k >= i and not F64(other.floor) < lowest)
+      }
+
       if F64(each.floor) < lowest { return }
       anchors = anchors_of(all_plots[i], grid, shares)
       each =

@@ -10,7 +10,7 @@ pub type Shortlist {
   by_circle: Map<Circle, Lead> = Map(),
   pub readonly floor: F32 = -1.0,  // No lead that was left out has a higher ceiling.
 }
-  claim @floor >= -1.0
+  claim @floor >= -1.0 and (@room < Int.max_value() or @floor == -1.0)
   claim every circle, lead in @by_circle {
     lead.circle == circle
       and @shape.allows(circle)
@@ -59,6 +59,7 @@ fn Shortlist.trim(edit self) {
 // Returns the leads and the floor.
 pub fn Shortlist.finish(take self) -> (List<Lead>, F32) {
   claim every lead in result.0 { @shape.allows(lead.circle) }
+  claim if @room == Int.max_value() { result.1 == -1.0 }
 
   // A circle is only left out if its ceiling isn't above the floor.
   claim every lead in @offered {
