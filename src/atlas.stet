@@ -29,8 +29,12 @@ pub const usual_window = 2 * lanes
 // In a larger cell, a listed hole could be too far from a center for a pair.
 pub type CellSize = Int where 1 <= it <= 11_000
 
-// A float can number this many cells exactly.
+// The places of this many cells' bins fit in 32 bits.
 const most_cells = 1 << 23
+
+// How far a center is from its cell's middle. It's only this far if the atlas doesn't cover it.
+const widest_gap = 1 << 20
+type Gap = i32 where 0 <= it <= widest_gap
 
 // A position that's measured from the ground's corner.
 type Spot = (Local, Local)
@@ -140,14 +144,14 @@ fn Layout.new(width: Local, height: Local, shape: Shape, cell_size: CellSize) ->
 inline fn Layout.middle(self, cell: Int) -> Local { Local(cell * @cell_size + @cell_size / 2) }
 
 // A greater distance never has a lower bin, which is all that the windows rely on.
-inline fn Layout.bin(self, squared: u32) -> Int {
+inline fn Layout.bin(self, squared: i32) -> Int {
   F32(squared).mul_add(@bins_per_area, @bin_at_middle).to_int_clamped(0, bins - 1)
 }
 
 inline fn Layout.bin_of(self, hole: Pair, middle: Pair) -> Bin {
   (low, high) = (u32(@nearest * @nearest), u32(@farthest * @farthest))
   squared = squared_distance(hole, middle)
-  u8(if is_in_span(squared, low, high -% low) { @bin(squared) } else { bins })
+  u8(if is_in_span(squared, low, high -% low) { @bin(i32.wrap(squared)) } else { bins })
 }
 
 // Lists the cells of the next column.
@@ -396,19 +400,16 @@ inline fn Layout.bins_of(self, x: Local, y: Local, radius: Short) -> (u32, u32) 
   claim are_bins_of(self, x, y, radius, result.0, result.1)
 
   ((column, dx), (row, dy)) = (@locate(x), @locate(y))
-  last_cell = u32(@columns * @cells_per_column - 1)
+  last_cell = u32(min(@columns * @cells_per_column, most_cells) - 1)
   cell = min(column *% u32(@cells_per_column) +% row, last_cell)
   slack = at_least_length(dx, dy) + @tolerance
   (near, far) = (max(radius - slack, 0), min(radius + slack, max_apart))
-  (
-    cell * (bins + 1) + u32(@bin(u32(near * near))),
-    cell * (bins + 1) + u32(@bin(u32(far * far))) + 1,
-  )
+  (cell * (bins + 1) + u32(@bin(near * near)), cell * (bins + 1) + u32(@bin(far * far)) + 1)
 }
 
 // Returns a coordinate's column or row of cells, and how far it is from the middle of that. Either
 // cell may be chosen at an edge, and the answer is junk if the coordinate is negative.
-inline fn Layout.locate(self, coordinate: Local) -> (u32, Reach) {
+inline fn Layout.locate(self, coordinate: Local) -> (u32, Gap) {
   claim if coordinate >= 0 { is_located(self, coordinate, result.0, result.1) }
 
   cell = i32((F32(coordinate) * (1.0 / F32(@cell_size))).to_int_clamped(0, 2_000_000))
@@ -417,13 +418,11 @@ inline fn Layout.locate(self, coordinate: Local) -> (u32, Reach) {
   }
 
   offset = coordinate -% cell *% i32(@cell_size) -% i32(@cell_size / 2)
-  (u32(cell), i32(min(offset.abs(), max_apart - 1)))
+  (u32(cell), i32(min(offset.abs(), widest_gap)))
 }
 
 // This is within 9% of the length of (dx, dy), and never under it. 425 / 1024 is just over √2 - 1.
-inline fn at_least_length(dx: Reach, dy: Reach) -> i32 {
-  max(dx, dy) + ((425 * min(dx, dy)) >> 10) + 1
-}
+inline fn at_least_length(dx: Gap, dy: Gap) -> i32 { max(dx, dy) + ((425 * min(dx, dy)) >> 10) + 1 }
 
 inline fn Atlas.covers(self, circles: Circles) -> u16 {
   claim every k in 0..lanes { has_bit(result, k) == @covers_lane(circles, k) }

@@ -5,7 +5,7 @@
 part proofs/grid
 
 import ./geometry { Point, is_in_square, is_within }
-import ./lists { filter_by_index, is_rising, rising_is_filter }
+import ./lists { count_of_permutation, filter_by_index, is_rising, rising_is_filter }
 
 pub type CellSize = Int where it >= 1
 
@@ -107,21 +107,16 @@ fn find_columns(points: [Point], cell_size: CellSize) -> Columns {
   columns
 }
 
-// Returns the place in `points` of each point that passes the test, once and in order. Only the
-// cells that touch the area are looked at.
-inline fn Grid.places_where(self, area: Area, test: fn(Point) -> Bool) -> List<Size> {
-  proved require every point in @points { not test(point) or area.has(point) }
-  claim result == range_list(0, @points.size).filter(place => test(@points[place]))
+// Returns the place in `points` of each point whose cell touches the area, once and in order.
+pub fn Grid.places_near(self, area: Area) -> List<Size> {
+  claim @are_places_for(result, area)
 
   var found = List<Size>()
   for column in area.west.floor_div(@cell_size)..area.east.floor_div(@cell_size) + 1 {
     invariant is_rising(found)
-    invariant every place in found {
-      place < @points.size and test(@points[place]) and @column_at(place) < column
-    }
-
+    invariant every place in found { place < @points.size and @column_at(place) < column }
     invariant every place in 0..@points.size {
-      if test(@points[place]) and @column_at(place) < column { found.has(place) }
+      if area.has(@points[place]) and @column_at(place) < column { found.has(place) }
     }
 
     (first, end) = @run_in(column, area)
@@ -129,18 +124,16 @@ inline fn Grid.places_where(self, area: Area, test: fn(Point) -> Bool) -> List<S
     for next in first..end {
       invariant is_rising(found)
       invariant every place in found {
-        place < @points.size
-          and test(@points[place])
-          and (@column_at(place) < column or first <= place < next)
+        place < @points.size and (@column_at(place) < column or first <= place < next)
       }
 
       invariant every place in 0..@points.size {
-        if test(@points[place]) and (@column_at(place) < column or first <= place < next) {
+        if area.has(@points[place]) and (@column_at(place) < column or first <= place < next) {
           found.has(place)
         }
       }
 
-      if test(@points[next]) { found.push(next) }
+      found.push(next)
     }
   }
 
@@ -150,12 +143,25 @@ inline fn Grid.places_where(self, area: Area, test: fn(Point) -> Bool) -> List<S
     }
   }
 
-  proof rising_is_filter(
-    found,
-    @points.size,
-    place => 0 <= place < @points.size and test(@points[place]),
-  )
   found
+}
+
+// The places are in order, and include that of each point in the area.
+pub spec fn Grid.are_places_for(self, places: [Size], area: Area) -> Bool {
+  is_rising(places)
+    and (every place in places { place < @points.size })
+    and every place, point in @points { not area.has(point) or places.has(place) }
+}
+
+// Returns the place of each point that passes the test, which no point outside the area may pass.
+inline fn Grid.places_where(self, area: Area, test: fn(Point) -> Bool) -> List<Size> {
+  proved require every point in @points { not test(point) or area.has(point) }
+  claim result == range_list(0, @points.size).filter(place => test(@points[place]))
+
+  var places = @places_near(area)
+  proof near_places_suffice(self, places, area, test)
+  places.retain(place => test(@points[place]))
+  places
 }
 
 // Returns a range of places in one column, which has all of that column's points in the area.

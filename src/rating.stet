@@ -5,8 +5,7 @@
 // hole if the holes around the circle were scattered at random.
 import math { tau }
 import ./geometry { Circle, Point, Tolerance, holes_on_rim, is_in_square, lies_on_rim }
-import ./grid { Area, Grid }
-import ./lists { count_of_filter, count_of_permutation }
+import ./grid { Area, Grid, near_places_suffice }
 
 pub const sectors = 24
 
@@ -35,12 +34,13 @@ pub fn rate(grid: Grid, circle: Circle, tolerance: Tolerance) -> Ring? {
 
   (center, radius) = (circle.center, circle.radius)
   var holes_around = 0, count = 0, squared_errors = 0.0, occupied = [u32(0); 3]
-  square = Area.at(center).widened(2 * radius)
-  points = grid.points_in(square)
-  proof square_has_whole_rim(grid, square, circle, tolerance)
-  for done, point in points {
-    invariant count == holes_on_rim(points[..done], circle, tolerance)
+  places = grid.places_near(Area.at(center).widened(2 * radius))
+  proof square_has_whole_rim(grid, places, circle, tolerance)
+  for done, place in places {
+    invariant count
+      == places[..done].count(seen => lies_on_rim(grid.points[seen], circle, tolerance))
 
+    point = grid.points[place]
     squared = (point.x - center.x).pow(2) + (point.y - center.y).pow(2)
     holes_around += Int(squared <= (2 * radius).pow(2))
 
@@ -73,9 +73,12 @@ pub fn rate(grid: Grid, circle: Circle, tolerance: Tolerance) -> Ring? {
   Ring { circle, count, score, misfit: (squared_errors / F64(count)).sqrt() }
 }
 
-proof fn square_has_whole_rim(grid: Grid, square: Area, circle: Circle, tolerance: Tolerance) {
-  require tolerance < circle.radius, square == Area.at(circle.center).widened(2 * circle.radius)
-  claim holes_on_rim(grid.points.filter(point => square.has(point)), circle, tolerance)
+proof fn square_has_whole_rim(grid: Grid, places: [Size], circle: Circle, tolerance: Tolerance) {
+  spec square = Area.at(circle.center).widened(2 * circle.radius)
+
+  require tolerance < circle.radius, grid.are_places_for(places, square)
+
+  claim places.count(place => lies_on_rim(grid.points[place], circle, tolerance))
     == holes_on_rim(grid.given, circle, tolerance)
 
   prove every point in grid.points {
@@ -84,12 +87,7 @@ proof fn square_has_whole_rim(grid: Grid, square: Area, circle: Circle, toleranc
     is_in_square(point.x - circle.center.x, point.y - circle.center.y, circle.radius + tolerance)
   }
 
-  count_of_filter(
-    grid.points,
-    point => square.has(point),
-    point => lies_on_rim(point, circle, tolerance),
-  )
-  count_of_permutation(grid.points, grid.given, point => lies_on_rim(point, circle, tolerance))
+  near_places_suffice(grid, places, square, point => lies_on_rim(point, circle, tolerance))
 }
 
 // The score for filling this many sectors, if chance would put `mean` holes in each.

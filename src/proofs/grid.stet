@@ -80,3 +80,23 @@ proof fn places_give_indexes(grid: Grid, test: fn(Point) -> Bool) {
     == range_list(0, grid.given.size)
       .filter(index => grid.given.get(index) is some(point) and test(point))
 }
+
+// A test that only passes inside the area needs no other places than those near it.
+pub proof fn near_places_suffice(grid: Grid, places: [Size], area: Area, test: fn(Point) -> Bool) {
+  spec points = grid.points
+
+  require grid.are_places_for(places, area),
+    every point in points { not test(point) or area.has(point) }
+
+  claim places.filter(place => test(points[place]))
+    == range_list(0, points.size).filter(place => test(points[place]))
+  claim places.count(place => test(points[place])) == grid.given.count(test)
+
+  passing = places.filter(place => test(points[place]))
+  prove is_rising(passing)
+  rising_is_filter(passing, points.size, place => 0 <= place < points.size and test(points[place]))
+  prove passing == range_list(0, points.size).filter(place => test(points[place]))
+  filter_by_index(points, test)
+  prove passing.size == points.filter(test).size
+  count_of_permutation(points, grid.given, test)
+}

@@ -110,24 +110,24 @@ spec fn bin_at(layout: Layout, squared: Int) -> Int {
 
   claim 0 <= result < bins
 
-  layout.bin(u32.wrap(squared))
+  layout.bin(i32.wrap(squared))
 }
 
-proof fn bins_rise(layout: Layout, a: u32, b: u32) {
-  require a <= b
+proof fn bins_rise(layout: Layout, a: i32, b: i32) {
+  require 0 <= a <= b
   claim bin_at(layout, a) <= bin_at(layout, b)
 
   rounding_keeps_order(a, b, layout.bins_per_area, layout.bin_at_middle)
   prove layout.bin(a) <= layout.bin(b)
 }
 
-proof fn rounding_keeps_order(a: u32, b: u32, scale: F32, offset: F32) {
-  require a <= b, 0.0 < scale <= 100.0, -1e12 <= offset <= 0.0
+proof fn rounding_keeps_order(a: i32, b: i32, scale: F32, offset: F32) {
+  require 0 <= a <= b, 0.0 < scale <= 100.0, -1e12 <= offset <= 0.0
   claim F32(a).mul_add(scale, offset).to_int_clamped(0, bins - 1)
     <= F32(b).mul_add(scale, offset).to_int_clamped(0, bins - 1)
 }
 
-proof fn length_is_enough(dx: Reach, dy: Reach) {
+proof fn length_is_enough(dx: Gap, dy: Gap) {
   spec length = Int(at_least_length(dx, dy))
   claim length >= 0 and dx * dx + dy * dy <= length * length
 
@@ -247,8 +247,8 @@ proof fn rim_is_in_bins(layout: Layout, circle: Placed, spot: Spot) {
   product_grows(layout.farthest, layout.farthest, max_apart, max_apart)
   product_grows(far, far, max_apart, max_apart)
   prove near * near <= squared <= far * far
-  bins_rise(layout, u32(near * near), u32(squared))
-  bins_rise(layout, u32(squared), u32(far * far))
+  bins_rise(layout, i32(near * near), i32(squared))
+  bins_rise(layout, i32(squared), i32(far * far))
 }
 
 proof fn corner_is_near(x: Int, y: Int, cell_size: CellSize) {
@@ -373,7 +373,7 @@ proof fn bins_are_in_order(layout: Layout, circle: Placed) {
   (near, far) = (max(circle.radius - slack, 0), min(circle.radius + slack, max_apart))
   product_grows(near, near, far, far)
   product_grows(far, far, max_apart, max_apart)
-  bins_rise(layout, u32(near * near), u32(far * far))
+  bins_rise(layout, i32(near * near), i32(far * far))
 }
 
 // The bins from `first` to `end` make a window, if every hit is in one of them.
