@@ -54,10 +54,9 @@ pub simd fn Ceilings.of_row(edit self, atlas: Atlas, circles: Circles, rims: Rim
   @crowding.at_least(circles, edit @around)
   var ceilings = [F32(-1.0); lanes]
   for band in 0..bands {
-    per_hole = 0.9999 / F32(sectors) * (F32(@width(band)) + 0.5)
+    width = @width(band)
     for k in 0..lanes {
-      mean = per_hole * F32(max(u32(@around[k]), @counts[k])) / F32(circles.radii[k])
-      step = (mean.bits() >> dropped_bits).clamp(first_step, last_step) - first_step
+      step = step_of(least_mean(max(u32(@around[k]), @counts[k]), width, circles.radii[k]))
       evidence = if Int(@counts[k]) < @min_holes { 0 } else { u32(filled[band][k].count_ones()) }
       @entries[band][k] = evidence * steps + step
     }
@@ -70,6 +69,20 @@ pub simd fn Ceilings.of_row(edit self, atlas: Atlas, circles: Circles, rims: Rim
   }
 
   ceilings
+}
+
+// Returns a little under the mean that `rating.rate` finds for a band, with this many holes around.
+inline fn least_mean(holes: u32, width: Short, radius: Short) -> F32 {
+  claim if radius >= 1 and holes >= 1 {
+    0.0 < F64(result) <= F64(holes) * (F64(width) + 0.5) / F64(radius) / F64(sectors)
+  }
+
+  per_hole = 0.9999 / F32(sectors) * (F32(width) + 0.5)
+  per_hole * F32(holes) / F32(radius)
+}
+
+inline fn step_of(mean: F32) -> u32 {
+  (mean.bits() >> dropped_bits).clamp(first_step, last_step) - first_step
 }
 
 inline fn Ceilings.width(self, band: Int) -> Short { Short(@tolerance * band_quarters[band] / 4) }

@@ -64,3 +64,55 @@ test "a hole's bits include its sector, on both sides of every edge" {
     }
   }
 }
+
+// Only such holes can be put in the wrong sector by rounding, and this tries every one of them.
+test "so they do for the nearest holes to each edge, at every distance that a batch allows" {
+  set_time_limit(120s)
+  angle = F64(each(0..sectors)) * tau / F64(sectors)
+  longer = max(angle.sin().abs(), angle.cos().abs())
+  (east, north) = (angle.sin() / longer, angle.cos() / longer)
+  var holes = [Pair(0); lanes]
+  for start in 2..16_384 by 4 {
+    for k in 0..lanes {
+      x = (F64(start + k / 4) * east).round().to_int() else panic("it's small")
+      y = (F64(start + k / 4) * north).round().to_int() else panic("it's small")
+      aside = i32(k % 4 - 1)
+      holes[k] = if north.abs() > east.abs() {
+        pair(i32(x) + aside, i32(y))
+      } else {
+        pair(i32(x), i32(y) + aside)
+      }
+    }
+
+    for k, bits in sector_bits(holes, 0) {
+      sector = rating.sector_of(zero, Point { x: x_of(holes[k]), y: y_of(holes[k]) })
+      expect (bits >> sector) & 1 == 1
+    }
+  }
+}
+
+fn looked_up(filled: Int, mean: F32) -> F64 { scores[filled * steps + step_of(mean)] }
+
+test "the table is above the score all through each step, and for fewer sectors too" {
+  filled = each(free_holes + 1..sectors + 1)
+  for step in first_step..last_step + 64 {
+    for part in [0, 1, 1 << 17, (1 << 18) - 1] {
+      mean = F32.from_bits(u32((Int(step) << dropped_bits) + part))
+      expect rating.score_of_filling(filled, mean) <= looked_up(filled, mean)
+      expect looked_up(filled - 1, mean) <= looked_up(filled, mean) + 1e-9
+    }
+  }
+}
+
+test "the table goes down to the emptiest ground that a ring can be on" {
+  mean = least_mean(free_holes + 1, 0, 16_383)
+  expect rating.score_of_filling(sectors, mean) <= looked_up(sectors, mean)
+}
+
+test "a ceiling that's found by rating is just above the score" {
+  rim = Circle { center: zero, radius: 5000 }
+  grid = Grid(ring_of(each(4..30), rim), 7500)
+  score = rating.rate(grid, rim, 150)?.score else panic("it's a ring")
+  expect score <= F64(by_rating(grid, rim, 150)) < score + 0.01
+  expect by_rating(grid, Circle { ..rim, radius: 3000 }, 150) < 0.0
+}

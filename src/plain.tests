@@ -81,7 +81,7 @@ pub fn refine(proposal: Circle, nearby: [Point], shape: Shape) -> Circle {
   circle
 }
 
-fn rate(points: [Point], circle: Circle, shape: Shape) -> Ring? {
+pub fn rate(points: [Point], circle: Circle, shape: Shape) -> Ring? {
   around = in_grid_order(points, circle.center, 2 * circle.radius, shape)
   support = around.filter(point => is_plainly_on_rim(point, circle, shape.tolerance))
   var score = try score_band(circle, shape.tolerance, support, around.size)
