@@ -105,6 +105,57 @@ inline fn Moments.add_row(
 // The relative error of one rounding, with a fifth to spare for errors in the bound itself.
 const rounding: F32 = 7.2e-8
 
+inline fn Moments.sums(self) -> Sums {
+  Sums {
+    x: sum_each(i => @partial[i].x),
+    y: sum_each(i => @partial[i].y),
+    e: sum_each(i => @partial[i].e),
+    xx: sum_each(i => @partial[i].xx),
+    xy: sum_each(i => @partial[i].xy),
+    xe: sum_each(i => @partial[i].xe),
+    ye: sum_each(i => @partial[i].ye),
+  }
+}
+
+// How a best fit differs from its circle. If `inverse` is above zero, each of dx and dy is right to
+// within `error`, and dr to within twice that.
+data Shift { dx: F32, dy: F32, dr: F32, error: F32, inverse: F32 }
+
+inline fn Moments.shift(
+  self,
+  sums: Sums,
+  rims: Rims,
+  k: Lane16,
+  radius: F32,
+  tolerance: F32,
+) -> Shift {
+  share = 1.0 / F32(@counts[k])
+  (mean_x, mean_y, mean_e) = (sums.x[k] * share, sums.y[k] * share, sums.e[k] * share)
+  uu = sums.xx[k] * share - mean_x * mean_x
+  uv = sums.xy[k] * share - mean_x * mean_y
+  vv = (radius * radius + mean_e - sums.xx[k] * share) - mean_y * mean_y
+  ue = sums.xe[k] * share - mean_x * mean_e
+  ve = sums.ye[k] * share - mean_y * mean_e
+
+  // The center moves by (dx, dy), and the radius grows by dr.
+  inverse = 1.0 / (uu * vv - uv * uv)
+  dx = 0.5 * (vv * ue - uv * ve) * inverse
+  dy = 0.5 * (uu * ve - uv * ue) * inverse
+  growth = mean_e + dx * (dx - 2.0 * mean_x) + dy * (dy - 2.0 * mean_y)
+  dr = growth / (radius + (radius * radius + growth).sqrt())
+
+  // A mean has been rounded once for each row, and up to eight times more. Its terms are limited
+  // by `outer` and `largest_e`. Solving the equations magnifies their errors by at most the trace
+  // over the determinant. The radius takes the center's error, and as much again of its own.
+  outer = radius + tolerance
+  largest_e = outer * (2.0 * tolerance + 1.0)
+  in_moments = largest_e * (0.5 * outer + mean_x.abs() + mean_y.abs()) + 0.5 * outer * mean_e.abs()
+  in_spread = 6.0 * outer * outer * (dx.abs() + dy.abs())
+  rows = greater(F32(rims.ends[k] - rims.starts[k]) / F32(lanes) + 1.0, F32(usual_window / lanes))
+  error = rounding * (rows + 8.0) * (uu + vv) * inverse * (in_moments + in_spread)
+  Shift { dx, dy, dr, error, inverse }
+}
+
 // Returns the best fits, and a bit for each that's surely the one that `best_fit` would give.
 pub inline fn Moments.fit(
   self,
@@ -115,16 +166,7 @@ pub inline fn Moments.fit(
 ) -> (Circles, u16) {
   claim result.0.are_of(shape)
 
-  sums = Sums {
-    x: sum_each(i => @partial[i].x),
-    y: sum_each(i => @partial[i].y),
-    e: sum_each(i => @partial[i].e),
-    xx: sum_each(i => @partial[i].xx),
-    xy: sum_each(i => @partial[i].xy),
-    xe: sum_each(i => @partial[i].xe),
-    ye: sum_each(i => @partial[i].ye),
-  }
-
+  sums = @sums()
   (tolerance, limit) = (F32(shape.tolerance), triples.surely_below_half(corner))
   (smallest, largest) = (Short(shape.min_radius), Short(shape.max_radius))
   var fitted = circles, is_sure = [u32(0); lanes]
@@ -132,32 +174,7 @@ pub inline fn Moments.fit(
     invariant every lane in 0..k { smallest <= fitted.radii[lane] <= largest }
 
     radius = F32(circles.radii[k])
-    share = 1.0 / F32(@counts[k])
-    (mean_x, mean_y, mean_e) = (sums.x[k] * share, sums.y[k] * share, sums.e[k] * share)
-    uu = sums.xx[k] * share - mean_x * mean_x
-    uv = sums.xy[k] * share - mean_x * mean_y
-    vv = (radius * radius + mean_e - sums.xx[k] * share) - mean_y * mean_y
-    ue = sums.xe[k] * share - mean_x * mean_e
-    ve = sums.ye[k] * share - mean_y * mean_e
-
-    // The center moves by (dx, dy), and the radius grows by dr.
-    inverse = 1.0 / (uu * vv - uv * uv)
-    dx = 0.5 * (vv * ue - uv * ve) * inverse
-    dy = 0.5 * (uu * ve - uv * ue) * inverse
-    growth = mean_e + dx * (dx - 2.0 * mean_x) + dy * (dy - 2.0 * mean_y)
-    dr = growth / (radius + (radius * radius + growth).sqrt())
-
-    // A mean has been rounded once for each row, and up to eight times more. Its terms are limited
-    // by `outer` and `largest_e`. Solving the equations magnifies their errors by at most the trace
-    // over the determinant. The radius takes the center's error, and as much again of its own.
-    outer = radius + tolerance
-    largest_e = outer * (2.0 * tolerance + 1.0)
-    in_moments =
-      largest_e * (0.5 * outer + mean_x.abs() + mean_y.abs()) + 0.5 * outer * mean_e.abs()
-    in_spread = 6.0 * outer * outer * (dx.abs() + dy.abs())
-    rows = greater(F32(rims.ends[k] - rims.starts[k]) / F32(lanes) + 1.0, F32(usual_window / lanes))
-    error = rounding * (rows + 8.0) * (uu + vv) * inverse * (in_moments + in_spread)
-
+    Shift { dx, dy, dr, error, inverse } = @shift(sums, rims, k, radius, tolerance)
     (whole_x, whole_y, whole_r) = (dx.round_half_even(), dy.round_half_even(), dr.round_half_even())
     off_whole =
       greater(greater((dx - whole_x).abs(), (dy - whole_y).abs()), (dr - whole_r).abs() + error)

@@ -71,3 +71,16 @@ test "so does a triple that's exactly at a limit" {
   usual = Shape { min_radius: 2500, max_radius: 7500, tolerance: 150 }
   expect_plain_circles(usual, Point { x: -4000, y: 9 }, [b; 64], [c; 64])
 }
+
+// Out there, the plain code's own rounding can carry such a center past the half.
+test "so does a center that's just under half a millimeter, far out on the map" {
+  (b, c) = each(
+    (pair(101, -114), pair(123, 53)),
+    (pair(-47, -106), pair(113, -103)),
+    (pair(119, 103), pair(103, -67)),
+    (pair(-109, -41), pair(-122, 116)),
+  )
+
+  shape = Shape { min_radius: 2, max_radius: 200, tolerance: 1 }
+  expect_plain_circles(shape, Point { x: 999_000_000_000, y: 0 }, [b; 64], [c; 64])
+}
