@@ -1,15 +1,18 @@
 // Lays out a search's findings for a person to read.
 import unicode
+import ./geometry { holes_on_rim }
 import ./house { House }
 import ./meters
 import ./search { Findings, Settings }
 import ./site { Site }
 
 pub fn text(site: Site, settings: Settings, findings: Findings) -> Text {
+  proved require every house in findings.houses { house.lists_its_rim(site) }
+
   body = if findings.houses.is_empty() {
     "No ring of {settings.min_holes} or more holes was found.\n"
   } else {
-    ranking(findings.houses)
+    ranking(findings.houses, site)
       + "\nSupporting holes, clockwise from north:\n"
       + support(findings.houses)
   }
@@ -31,25 +34,35 @@ fn heading(site: Site, settings: Settings, findings: Findings) -> Text {
   lines
 }
 
-// A circle is printed in full, so that anyone can check its holes against these very numbers.
-fn ranking(houses: [House]) -> Text {
+fn ranking(houses: [House], site: Site) -> Text {
+  proved require every house in houses { house.lists_its_rim(site) }
+
   var rows: List<List<Text>> = [
     ["rank", "score", "center x", "center y", "radius", "holes", "misfit"],
   ]
-  for index, house in houses {
-    circle = house.ring.circle
-    rows.push([
-      "{index + 1}",
-      house.ring.score.to_fixed(1),
-      meters.text(circle.center.x),
-      meters.text(circle.center.y),
-      meters.text(circle.radius),
-      "{house.holes.size}",
-      (house.ring.misfit / 1000.0).to_fixed(3),
-    ])
-  }
-
+  for index, house in houses { rows.push(ranking_row(index + 1, house, site)) }
   unicode.format_table(rows, List.filled(rows[0].size, unicode.Align.right))
+}
+
+// A circle is printed in full, so that anyone can check its holes against these very numbers.
+fn ranking_row(rank: Int, house: House, _site: Site) -> List<Text> {
+  proved require house.lists_its_rim(_site)
+
+  // The "holes" column has the number of the site's holes that are on the rim.
+  claim result.size == 7
+    and result[5].bytes
+      == signed_decimal(holes_on_rim(_site.positions, house.ring.circle, house.tolerance))
+
+  circle = house.ring.circle
+  [
+    "{rank}",
+    house.ring.score.to_fixed(1),
+    meters.text(circle.center.x),
+    meters.text(circle.center.y),
+    meters.text(circle.radius),
+    "{house.holes.size}",
+    (house.ring.misfit / 1000.0).to_fixed(3),
+  ]
 }
 
 fn support(houses: [House]) -> Text {

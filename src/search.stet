@@ -23,7 +23,8 @@ pub data Findings {
   circles_counted: Int,  // the proposals that weren't given up
 }
 
-pub fn search(site: Site, settings: Settings) -> Findings {
+// This can't read a clock or any other source of chance, so the seed decides the list.
+pub fn search(site: Site, settings: Settings) -> Findings uses nothing {
   claim every house in result.houses {
     house.tolerance == settings.shape.tolerance - Int(site.is_rounded)
   }
