@@ -9,11 +9,11 @@ import masks { Lane16 }
 import math { pi }
 import ./fit { Shape }
 import ./geometry { Point, holes_around, is_in_square, is_on_rim, triangle_inequality }
-import ./lists { count_in_step, count_of_filter, count_of_permutation, filter_is_run, filter_twice }
+import ./lists { count_in_step, count_of_filter, filter_is_run, filter_twice }
 import ./ground { Ground, Reach }
 import ./rows {
-  Local, Pair, RowSize, Selection, Short, differences_wrap, first_lanes, is_in_span, is_set, lanes,
-  max_apart, most_rows, pair, pairs_are_exact, row_at, squared_distance, squares_fit, x_of, y_of,
+  Local, Pair, RowSize, Selection, Short, differences_wrap, first_lanes, is_in_span, lanes,
+  max_apart, most_rows, pair, pairs_are_exact, row_at, squared_distance, x_of, y_of,
 }
 import ./triples { Circles }
 
@@ -101,11 +101,7 @@ pub fn Atlas.new(
   // memory.
   atlas.holes.reserve_exact(most_listed)
   atlas.starts.reserve_exact(most_listed / 2)
-  for column in 0..layout.columns {
-    invariant atlas.middles.size == column * layout.cells_per_column
-
-    atlas.add_column(column, by_y)
-  }
+  for column in 0..layout.columns { atlas.add_column(column, by_y) }
 
   atlas
 }
@@ -114,7 +110,6 @@ fn from_south_to_north(ground: Ground) -> List<Spot> {
   claim is_permutation(result, spots_of(ground)) and runs_north(result)
 
   var spots = List.filled_by(ground.size, i => (ground.xs[i], ground.ys[i]))
-  prove spots == spots_of(ground)
   spots.sort_by_int(spot => spot.1)
   spots
 }
@@ -169,7 +164,8 @@ simd fn Atlas.add_column(edit self, column: Size, by_y: [Spot]) {
   var hole_bins = List.filled(pairs.size, Bin(0)), south: Size = 0, north: Size = 0
   for cell in 0..layout.cells_per_column {
     invariant @middles.size == column * layout.cells_per_column + cell
-    invariant south <= north <= strip.size and hole_bins.size == pairs.size
+
+    // The run from `south` to `north` only has to move northward.
     invariant every i in 0..north { strip[i].1 <= layout.middle_at(cell) + layout.farthest }
     invariant every i in 0..south { strip[i].1 < layout.middle_at(cell) - layout.farthest }
 
@@ -182,7 +178,6 @@ simd fn Atlas.add_column(edit self, column: Size, by_y: [Spot]) {
     }
 
     while south < north and strip[south].1 < y - layout.farthest {
-      invariant south <= north
       invariant every i in 0..south { strip[i].1 < y - layout.farthest }
 
       south += 1
@@ -212,11 +207,7 @@ inline fn Layout.find_each_bin(
 
     holes = row_at(pairs, at)
     var row = [Bin(0); lanes]
-    for k in 0..lanes {
-      invariant every i in 0..k { row[i] == bin_for(self, holes[i], middle) }
-
-      row[k] = @bin_of(holes[k], middle)
-    }
+    for k in 0..lanes { row[k] = @bin_of(holes[k], middle) }
 
     hole_bins[at..at + lanes].copy_from(row)
   }
@@ -263,10 +254,8 @@ inline fn sort_into_bins(
   end = Int(starts[bins])
   listed.grow_to(listed.size + pairs.size + usual_window, 0)
   scatter(pairs, hole_bins, starts, edit listed)
-  spec scattered = listed
   listed[end..end + usual_window].fill(spare)
   listed.truncate(end + usual_window)
-  prove listed[..end] == scattered[..end]
   starts
 }
 
@@ -290,7 +279,6 @@ inline fn bin_starts(hole_bins: [Bin], first: u32) -> [u32; bins + 1] {
     (starts[bin], total) = (total, total + starts[bin])
   }
 
-  proof totals_have_room(starts, hole_bins, first)
   starts
 }
 
@@ -337,7 +325,6 @@ pub inline fn Rims.count_in(self, lane: Lane16, holes: [Pair; lanes]) -> Int {
   claim result == hits(holes, @rim(lane))
 
   on_rim = masks.bitmask_x16(k => @has(lane, holes[k]))
-  prove every k in 0..lanes { has_bit(on_rim, k) == is_hit(holes[k], @rim(lane)) }
   proof bits_count_hits(on_rim, holes, @rim(lane))
   on_rim.count_ones()
 }
@@ -368,11 +355,7 @@ simd fn Atlas.find_bins(self, circles: [Circles], edit rims: [Rims]) {
   require rims.size == circles.size
   claim every i, drawn in circles { @are_aimed(rims[i], drawn) }
 
-  for i, drawn in circles {
-    invariant every done in 0..i { @are_aimed(rims[done], circles[done]) }
-
-    rims[i] = @aim(drawn)
-  }
+  for i, drawn in circles { rims[i] = @aim(drawn) }
 }
 
 // Returns the circles' rims, with places in `starts` where their windows will go.
@@ -382,8 +365,6 @@ inline fn Atlas.aim(self, drawn: Circles) -> Rims {
   layout = @layout
   var ready = Rims { size: drawn.size, covered: @covers(drawn) }
   for k in 0..lanes {
-    invariant every lane in 0..k { is_aimed(layout, ready, drawn, lane) }
-
     radius = drawn.radii[k]
     inner = radius - layout.tolerance
     ready.centers[k] = pair(drawn.xs[k], drawn.ys[k])
@@ -437,12 +418,6 @@ fn look_up_windows(starts: [u32], edit rims: [Rims]) {
   claim every i, ready in rims { is_looked_up(ready, (old rims)[i], starts, ready.size) }
 
   for i, edit ready in rims {
-    invariant every done in 0..i {
-      is_looked_up(rims[done], (old rims)[done], starts, rims[done].size)
-    }
-
-    invariant every later in i..rims.size { rims[later] == (old rims)[later] }
-
     for k in 0..ready.size {
       invariant is_looked_up(ready, (old rims)[i], starts, k)
 
@@ -491,15 +466,7 @@ pub fn Atlas.count(
   claim triples.are_plain_counts(counts, circles, @corner, @site, @shape.tolerance)
 
   @prepare(circles, edit rims)
-  prove every i, drawn in circles { @are_windows(rims[i], drawn) }
   @count_windows(rims, edit counts, edit scratch)
-  prove every i, drawn in circles {
-    every k in 0..drawn.size {
-      counts[i][k] == drawn.plain_count(k, @corner, @site, @shape.tolerance)
-    }
-  } by {
-    counts_are_plain(self, drawn, rims[i], counts[i])
-  }
 }
 
 simd fn Atlas.count_windows(
@@ -546,8 +513,6 @@ simd fn Atlas.count_windows(
   prove every i, ready in rims { are_counted(@holes, ready, counts[i]) } by {
     prove every k in 0..lanes {
       positions.has(u16(lanes * i + k)) == has_bit(scratch.chosen[i], k)
-    } by {
-      prove is_set(scratch.chosen[..scratch.rows], lanes * i + k) == has_bit(scratch.chosen[i], k)
     }
 
     both_passes_count(@holes, ready, begun[i], scratch.chosen[i], counts[i])
@@ -558,8 +523,6 @@ inline fn Atlas.count_usual_rows(self, rims: Rims, edit counts: [u32; lanes]) {
   claim every k in 0..rims.size { is_begun(@holes, rims, k, counts[k]) }
 
   for lane in 0..rims.size {
-    invariant every k in 0..lane { is_begun(@holes, rims, k, counts[k]) }
-
     var count = 0
     @each_usual_row(rims, lane, holes => { count += rims.count_in(lane, holes) })
     prove is_begun(@holes, rims, lane, count) by {

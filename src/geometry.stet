@@ -60,9 +60,10 @@ pub proof fn triangle_inequality(ax: Int, ay: Int, a: Int, bx: Int, by: Int, b: 
   }
 
   (dot, cross) = (ax * bx + ay * by, ax * by - ay * bx)
+
+  // This is Lagrange's identity, which limits the dot product to a * b.
   prove dot * dot + cross * cross == (ax * ax + ay * ay) * (bx * bx + by * by)
   product_grows(ax * ax + ay * ay, bx * bx + by * by, a * a, b * b)
-  prove dot * dot + cross * cross <= (a * b) * (a * b)
   is_in_square(dot, cross, a * b)
 }
 

@@ -4,8 +4,8 @@
 // Lookups return them in that order, and a seed's triples depend on it.
 part proofs/grid
 
-import ./geometry { Point, is_in_square, is_within }
-import ./lists { count_of_permutation, filter_by_index, is_rising, rising_is_filter }
+import ./geometry { Point, is_within }
+import ./lists { filter_by_index, is_rising, rising_is_filter }
 
 pub type CellSize = Int where it >= 1
 
@@ -137,12 +137,6 @@ pub fn Grid.places_near(self, area: Area) -> List<Size> {
     }
   }
 
-  prove every point in @points {
-    if area.has(point) {
-      cell_of(point.x, @cell_size) <= cell_of(area.east, @cell_size)
-    }
-  }
-
   found
 }
 
@@ -175,13 +169,6 @@ fn Grid.run_in(self, column: Int, area: Area) -> (Size, Size) {
   (start, end) = @columns.get(column) else return (0, 0)
   first = start + count_below(@points[start..end], area.south.floor_div(@cell_size), @cell_size)
   last = first + count_below(@points[first..end], area.north.floor_div(@cell_size) + 1, @cell_size)
-  prove every point in @points {
-    if area.has(point) {
-      cell_of(area.south, @cell_size)
-        <= cell_of(point.y, @cell_size)
-        <= cell_of(area.north, @cell_size)
-    }
-  }
 
   (first, last)
 }
@@ -216,11 +203,6 @@ fn Grid.places_within(self, center: Point, reach: Reach) -> List<Size> {
     == range_list(0, @points.size).filter(place => is_within(@points[place], center, reach))
 
   square = Area.at(center).widened(reach)
-  prove every point in @points {
-    if is_within(point, center, reach) { square.has(point) }
-  } by {
-    is_in_square(point.x - center.x, point.y - center.y, reach)
-  }
 
   @places_where(square, point => center.squared_distance(point) <= reach * reach)
 }

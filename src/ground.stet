@@ -47,12 +47,8 @@ pub fn Ground.new(grid: Grid, corner: Point, area: Area) -> Ground {
   rows = Cells(corner.y, area.south, area.north, grid.cell_size)
   var xs = List<Local>(), ys = List<Local>(), starts = List<Size>()
   points = grid.points_in(area)
-  proof permutation_filter(grid.points, grid.given, point => area.has(point))
   for done, point in points {
     invariant xs.size == done and ys.size == done
-    invariant every i in 0..done {
-      xs[i] == points[i].x - corner.x and ys[i] == points[i].y - corner.y
-    }
 
     (x, y) = (Local(point.x - corner.x), Local(point.y - corner.y))
     starts.grow_to(columns.at(x) * rows.count + rows.at(y) + 1, xs.size)

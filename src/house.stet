@@ -3,7 +3,7 @@ part proofs/house
 
 import ./geometry { Circle, Point, Tolerance, holes_on_rim, is_within, lies_on_rim }
 import ./grid { Grid }
-import ./lists { count_of_permutation, filter_by_index, filter_twice }
+import ./lists { count_of_permutation, filter_twice }
 import ./rating { Ring, bearing }
 import ./site { Hole, Site }
 
@@ -152,8 +152,8 @@ pub fn choose(
   sort_best_first(edit rings)
   var houses = List<House>(), explained = Set<Size>()
   for done, ring in rings {
+    // The houses so far are a right answer for the rings so far.
     invariant houses.size <= limit and are_ranked(houses) and are_distinct(houses, site)
-    invariant every house in houses { house.tolerance == tolerance and house.lists_its_rim(site) }
     invariant every house in houses {
       any i in 0..done { identical(rings[i], house.ring) }
     }

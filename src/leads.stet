@@ -132,14 +132,6 @@ fn rings_above(leads: [[Lead]], bar: F64, grid: Grid, shape: Shape, min_holes: I
     }
   }
 
-  prove every part in leads {
-    every lead in part {
-      if bar < F64(lead.ceiling) {
-        any first in firsts { first.circle == lead.circle }
-      }
-    }
-  }
-
   rings
 }
 
@@ -161,10 +153,6 @@ fn first_leads_above(leads: [[Lead]], bar: F64) -> List<Lead> {
     invariant every i in 0..done { are_among(leads[i], bar, firsts) }
 
     for at, lead in part {
-      invariant every circle, first in firsts {
-        first.circle == circle and has_lead_to(leads, circle)
-      }
-
       invariant every i in 0..done { are_among(leads[i], bar, firsts) }
       invariant are_among(part[..at], bar, firsts)
 

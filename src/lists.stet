@@ -18,7 +18,6 @@ pub proof fn rising_is_filter(numbers: [Int], end: Int, test: fn(Int) -> Bool) {
 
   if end <= 0 { return }
   if test(end - 1) {
-    prove numbers[numbers.size - 1] == end - 1
     rising_is_filter(numbers[..numbers.size - 1], end - 1, test)
   } else {
     rising_is_filter(numbers, end - 1, test)
@@ -54,8 +53,6 @@ pub proof fn count_of_permutation<T: Exact>(a: [T], b: [T], test: fn(T) -> Bool)
 pub proof fn count_in_step<T: Exact, U: Exact>(a: [T], f: fn(T) -> Bool, b: [U], g: fn(U) -> Bool) {
   require a.size == b.size, every i in 0..a.size { f(a[i]) == g(b[i]) }
   claim a.count(f) == b.count(g)
-
-  prove every end in 0..a.size + 1 { a[..end].count(f) == b[..end].count(g) }
 }
 
 // A filter makes no difference to a stricter one.
@@ -69,11 +66,6 @@ pub proof fn filter_is_run<T: Exact>(items: [T], start: Int, end: Int, test: fn(
   require every i, item in items { test(item) == (start <= i < end) }
   claim identical(items.filter(test), items[start..end])
 
-  prove identical(items, items[..start] + items[start..end] + items[end..])
-
   filter_none(items[..start], test)
   filter_all(items[start..end], test)
-  filter_none(items[end..], test)
-  filter_join(items[..start], items[start..end], test)
-  filter_join(items[..start] + items[start..end], items[end..], test)
 }

@@ -5,7 +5,7 @@ import ./geometry {
   Circle, Point, Tolerance, holes_on_rim, is_in_square, is_within, lies_on_rim, triangle_inequality,
 }
 import ./grid { Grid, Reach }
-import ./lists { count_in_step, count_of_filter, count_of_permutation }
+import ./lists { count_in_step }
 
 const lanes = 16
 
@@ -37,7 +37,6 @@ pub fn Patch.around(grid: Grid, origin: Point, reach: Reach) -> Patch {
   claim result.site == grid.given and result.origin == origin and result.reach == reach
 
   points = grid.points_within(origin, reach)
-  proof permutation_filter(grid.points, grid.given, point => is_within(point, origin, reach))
   blocks = pack(points, origin)
   Patch { site: grid.given, origin, points, reach, blocks }
 }
@@ -48,8 +47,6 @@ fn pack(points: [Point], origin: Point) -> List<Block> {
   empty = Block { xs: [nowhere; lanes], ys: [nowhere; lanes] }
   var blocks = List.filled(points.size.ceil_div(lanes), empty)
   for index, point in points {
-    invariant are_packed(blocks, points[..index], origin) and points.size <= lanes * blocks.size
-
     edit block = blocks[index / lanes]
     block.xs[index % lanes] = Offset(point.x - origin.x)
     block.ys[index % lanes] = Offset(point.y - origin.y)

@@ -26,13 +26,11 @@ pub fn divide(grid: Grid) -> List<List<Size>> {
     east = (points[start].x.floor_div(side) + 1) * side
     width = points[start..].partition_point(point => point.x < east)
     prove width > 0
-    spec end = start + width
     var strip: List<Size> = List.filled_by(width, i => start + i)
     strip.sort_by_int(place => points[place].y.floor_div(side))
 
     var rest = strip[..]
     while rest.first() is some(first) {
-      invariant start + rest.size == end
       decreases rest.size
 
       north = (points[first].y.floor_div(side) + 1) * side

@@ -98,9 +98,6 @@ inline fn save_each(edit active: [Progress], picks: [Picks], sieve: Sieve) -> In
   for stream, edit progress in active {
     invariant settled > 0
       or (settled == 0 and every i in 0..stream { (old active)[i].proposals_left == 0 })
-    invariant every i in stream..active.size {
-      active[i].proposals_left == (old active)[i].proposals_left
-    }
 
     before = progress.proposals_left
     progress.save(picks[stream], sieve)
@@ -153,8 +150,6 @@ simd fn Progress.save(edit self, picks: Picks, sieve: Sieve) {
       copy_chosen(thirds[at..at + 8], chosen, edit @thirds[end..end + 8])
       end += chosen.count_ones()
     }
-
-    prove end >= @size and (passed == 0 or end > @size)
 
     // The mask is as long as a proposal's draws, so only the one that began before it, or with it,
     // can be given up here.

@@ -4,7 +4,7 @@
 // rim is cut into sectors, and the score is the improbability that as many of them would hold a
 // hole if the holes around the circle were scattered at random.
 import math { tau }
-import ./geometry { Circle, Point, Tolerance, holes_on_rim, is_in_square, lies_on_rim }
+import ./geometry { Circle, Point, Tolerance, holes_on_rim, lies_on_rim }
 import ./grid { Area, Grid, near_places_suffice }
 
 pub const sectors = 24
@@ -36,10 +36,7 @@ pub fn rate(grid: Grid, circle: Circle, tolerance: Tolerance) -> Ring? {
   var holes_around = 0, count = 0, squared_errors = 0.0, occupied = [u32(0); 3]
   places = grid.places_near(Area.at(center).widened(2 * radius))
   proof square_has_whole_rim(grid, places, circle, tolerance)
-  for done, place in places {
-    invariant count
-      == places[..done].count(seen => lies_on_rim(grid.points[seen], circle, tolerance))
-
+  for place in places {
     point = grid.points[place]
     squared = (point.x - center.x).pow(2) + (point.y - center.y).pow(2)
     holes_around += Int(squared <= (2 * radius).pow(2))
@@ -80,12 +77,6 @@ proof fn square_has_whole_rim(grid: Grid, places: [Size], circle: Circle, tolera
 
   claim places.count(place => lies_on_rim(grid.points[place], circle, tolerance))
     == holes_on_rim(grid.given, circle, tolerance)
-
-  prove every point in grid.points {
-    square.has(point) or not lies_on_rim(point, circle, tolerance)
-  } by {
-    is_in_square(point.x - circle.center.x, point.y - circle.center.y, circle.radius + tolerance)
-  }
 
   near_places_suffice(grid, places, square, point => lies_on_rim(point, circle, tolerance))
 }

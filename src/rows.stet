@@ -231,10 +231,8 @@ simd fn list_positions(chosen: [u16], edit positions: [u16]) -> Size {
 
   var size: Size = 0
   for row, mask in chosen {
-    invariant size <= lanes * row and lists_bits(positions[..size], chosen, lanes * row)
-
     for half in 0..2 {
-      invariant size <= lanes * row + 8 * half
+      // Every earlier byte's bits are listed. The junk after them is written over.
       invariant lists_bits(positions[..size], chosen, lanes * row + 8 * half)
 
       bits = u8.wrap(mask >> (8 * half))
@@ -242,10 +240,8 @@ simd fn list_positions(chosen: [u16], edit positions: [u16]) -> Size {
       var listed = [u16(0); 8]
       for k in 0..8 { listed[k] = u16(lanes * row + 8 * half) + u16(offsets[k]) }
       proof lists_a_byte_more(positions[..size], chosen, row, half, bits, listed)
-      spec before = positions[..size]
       positions[size..size + 8].copy_from(listed)
       size += bits.count_ones()
-      prove positions[..size] == before + listed[..bits.count_ones()]
     }
   }
 

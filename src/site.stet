@@ -106,8 +106,6 @@ fn Draft.read_holes(edit self, edit rows: csv.Reader, columns: Columns) {
   claim if succeeds { @ids.size() == @positions.size }
 
   while rows.next() {
-    invariant @ids.size() == @positions.size
-
     line = rows.line
     if columns.id is some(column) {
       id = rows.row[column].trim()

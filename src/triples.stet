@@ -188,8 +188,6 @@ pub simd fn draw_circles(
   }
 
   unsure.each((row, lane) => {
-    invariant every drawn in circles { drawn.are_of(shape) }
-
     (second, third) = (seconds[lanes * row + lane], thirds[lanes * row + lane])
     circle = shape.circle_through(anchor, point_at(anchor, second), point_at(anchor, third))
       else panic("the triple passed the sieve")

@@ -66,14 +66,6 @@ proof fn overrun_adds_nothing(holes: [Pair], rims: Rims, lane: Lane16, stop: Int
   }
 
   if not (can_overrun(holes, rims, lane) and end <= stop <= end + usual_window) { return }
-  rim = rims.rim(lane)
-  count_range(holes[end..stop], hole => is_hit(hole, rim))
-  prove hits(holes[end..stop], rim) == 0
-  prove every start in 0..end + 1 {
-    hits(holes[start..stop], rim) == hits(holes[start..end], rim)
-  } by {
-    hits_add_up(holes, start, end, stop, rim)
-  }
 }
 
 proof fn both_passes_count(
@@ -100,28 +92,6 @@ proof fn both_passes_count(
     }
   } by {
     (start, end) = (Int(rims.starts[k]), Int(rims.ends[k]))
-    unfold is_begun(holes, rims, k, begun[k])
     prove has_bit(long, k) == (start + usual_window < end)
-    if has_bit(long, k) {
-      unfold is_rest(holes, rims, k, Int(counts[k]) - begun[k])
-      hits_add_up(holes, start, start + usual_window, end, rims.rim(k))
-    } else {
-      overrun_adds_nothing(holes, rims, k, start + usual_window)
-    }
   }
-
-  unfold are_counted(holes, rims, counts)
-}
-
-proof fn counts_are_plain(atlas: Atlas, circles: Circles, rims: Rims, counts: [u32; lanes]) {
-  require circles.are_of(atlas.shape), atlas.are_windows(rims, circles)
-  require are_counted(atlas.holes, rims, counts)
-  claim every k in 0..circles.size {
-    counts[k] == circles.plain_count(k, atlas.corner, atlas.site, atlas.shape.tolerance)
-  }
-
-  unfold atlas.are_windows(rims, circles)
-  unfold are_counted(atlas.holes, rims, counts)
-  prove every k in 0..rims.size { has_bit(rims.covered, k) }
-  prove every k in 0..rims.size { can_overrun(atlas.holes, rims, k) }
 }

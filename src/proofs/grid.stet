@@ -30,23 +30,13 @@ spec fn are_columns_of(columns: Columns, points: [Point], cell_size: CellSize, d
     }
 }
 
-proof fn is_before_edge(coordinate: Int, cell: Int, cell_size: CellSize) {
-  claim (coordinate < cell * cell_size) == (cell_of(coordinate, cell_size) < cell)
-
-  scaling_keeps_order(cell_of(coordinate, cell_size), cell, cell_size)
-}
-
 proof fn are_before_edge(points: [Point], cell: Int, cell_size: CellSize) {
   claim every point in points {
     (point.x < cell * cell_size) == (cell_of(point.x, cell_size) < cell)
-  } by {
-    is_before_edge(point.x, cell, cell_size)
   }
 
   claim every point in points {
     (point.y < cell * cell_size) == (cell_of(point.y, cell_size) < cell)
-  } by {
-    is_before_edge(point.y, cell, cell_size)
   }
 }
 
@@ -56,7 +46,6 @@ proof fn reordering_keeps_points(given: [Point], indexes: [Size], points: [Point
   claim is_permutation(points, given)
 
   other = Point { x: 0, y: 0 }
-  permutation_map(indexes, range_list(0, given.size), index => given.get(index) else other)
   prove points == indexes.map(index => given.get(index) else other)
   prove given == range_list(0, given.size).map(index => given.get(index) else other)
 }
@@ -93,10 +82,6 @@ pub proof fn near_places_suffice(grid: Grid, places: [Size], area: Area, test: f
   claim places.count(place => test(points[place])) == grid.given.count(test)
 
   passing = places.filter(place => test(points[place]))
-  prove is_rising(passing)
   rising_is_filter(passing, points.size, place => 0 <= place < points.size and test(points[place]))
-  prove passing == range_list(0, points.size).filter(place => test(points[place]))
   filter_by_index(points, test)
-  prove passing.size == points.filter(test).size
-  count_of_permutation(points, grid.given, test)
 }

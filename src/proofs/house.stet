@@ -3,7 +3,6 @@ part of house
 proof fn one_index_for_each(holes: [Point], circle: Circle, tolerance: Int) {
   claim indexes_on_rim(holes, circle, tolerance).size == holes_on_rim(holes, circle, tolerance)
 
-  filter_by_index(holes, point => lies_on_rim(point, circle, tolerance))
   filter_is(holes, point => lies_on_rim(point, circle, tolerance))
 }
 
@@ -36,8 +35,6 @@ proof fn all_lead_ring(houses: [House], ring: Ring, site: Site, tolerance: Int, 
   require every house in houses { house.ring.is_as_likely_as(ring) }
   require houses.size == limit or repeats(ring.circle, houses, site, tolerance)
   claim account_for(houses, ring, site, tolerance, limit)
-
-  prove lead_ring(houses[..houses.size], ring, site, tolerance, limit)
 }
 
 proof fn one_more_house(houses: [House], house: House, rings: [Ring], site: Site, limit: Int) {
@@ -52,9 +49,7 @@ proof fn one_more_house(houses: [House], house: House, rings: [Ring], site: Site
   claim account_for(more, house.ring, site, tolerance, limit)
   claim every ring in rings { account_for(more, ring, site, tolerance, limit) }
 
-  prove every size in 0..houses.size + 1 { identical(more[..size], houses[..size]) }
   prove run_alongside(more[houses.size].ring.circle, house.ring.circle, tolerance)
-  all_lead_ring(more, house.ring, site, tolerance, limit)
 }
 
 // A full list of houses that all score above a bar accounts for any ring that doesn't.

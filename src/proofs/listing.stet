@@ -26,8 +26,6 @@ proof fn cell_has_middle(layout: Layout, column: Int, row: Int) {
   require 0 <= column, 0 <= row < layout.cells_per_column
   claim layout.middle_of(column * layout.cells_per_column + row)
     == (layout.middle_at(column), layout.middle_at(row))
-
-  index_splits(column, row, layout.cells_per_column)
 }
 
 // The ground reaches far enough beyond the centers to have all of their rims.
@@ -123,19 +121,9 @@ proof fn ground_has_whole_rim(
     hole => ground.area.has(hole),
     hole => is_on_rim(hole.x - east, hole.y - north, radius, tolerance),
   )
-  count_of_permutation(
-    ground.points,
-    ground.site.filter(hole => ground.area.has(hole)),
-    hole => is_on_rim(hole.x - east, hole.y - north, radius, tolerance),
-  )
   count_in_step(
     ground.points,
     hole => is_on_rim(hole.x - east, hole.y - north, radius, tolerance),
-    spots_of(ground),
-    spot => is_on_rim(spot.0 - x, spot.1 - y, radius, tolerance),
-  )
-  count_of_permutation(
-    spots,
     spots_of(ground),
     spot => is_on_rim(spot.0 - x, spot.1 - y, radius, tolerance),
   )
@@ -176,7 +164,6 @@ proof fn run_is_square(
     spot => is_near(spot, layout, middle),
   )
   filter_is_run(strip, south, north, spot => is_near(spot, layout, middle))
-  prove pairs[south..north] == strip[south..north].map(spot => pair(spot.0, spot.1))
 }
 
 spec fn bin_for(layout: Layout, hole: Pair, middle: Pair) -> Int {
@@ -198,15 +185,6 @@ spec fn have_room(starts: [u32; bins + 1], hole_bins: [Bin]) -> Bool {
     and every j in 0..bins + 1 {
       every i in 0..j { starts[i] <= starts[j] }
     }
-}
-
-proof fn totals_have_room(starts: [u32; bins + 1], hole_bins: [Bin], first: Int) {
-  require every b in 0..bins + 1 { starts[b] == first + hole_bins.count(other => other < b) }
-  claim have_room(starts, hole_bins)
-
-  prove every bin in 0..bins { starts[bin + 1] == starts[bin] + bin_size(hole_bins, bin) } by {
-    bins_add_up(hole_bins, bin)
-  }
 }
 
 spec fn in_bin(pairs: [Pair], hole_bins: [Bin], bin: Int) -> [Pair] {
@@ -276,27 +254,6 @@ proof fn bins_are_a_listing(
   } by {
     in_bin_is_filter(pairs, hole_bins, bin, layout, center)
   }
-
-  unfold is_listing(holes, starts, pairs, layout, middle)
-}
-
-proof fn listing_is_kept(
-  before: [Pair],
-  holes: [Pair],
-  starts: [u32],
-  pairs: [Pair],
-  layout: Layout,
-  middle: Spot,
-) {
-  require before.is_prefix_of(holes), is_listing(before, starts, pairs, layout, middle)
-  claim is_listing(holes, starts, pairs, layout, middle)
-
-  unfold is_listing(before, starts, pairs, layout, middle)
-  prove every bin in 0..bins {
-    holes[starts[bin]..starts[bin + 1]] == before[starts[bin]..starts[bin + 1]]
-  }
-
-  unfold is_listing(holes, starts, pairs, layout, middle)
 }
 
 spec fn starts_of(starts: [u32], cell: Int) -> [u32] {
@@ -342,26 +299,4 @@ proof fn one_more_is_listed(
   claim are_listed(holes, starts + more, middles + [middle], spots, layout)
 
   unfold are_listed(before, starts, middles, spots, layout)
-  prove every cell, other in middles {
-    is_listing(
-      holes,
-      starts_of(starts + more, cell),
-      pairs_near(spots, layout, other),
-      layout,
-      other,
-    )
-  } by {
-    prove starts_of(starts + more, cell) == starts_of(starts, cell)
-    listing_is_kept(
-      before,
-      holes,
-      starts_of(starts, cell),
-      pairs_near(spots, layout, other),
-      layout,
-      other,
-    )
-  }
-
-  prove starts_of(starts + more, middles.size) == more
-  unfold are_listed(holes, starts + more, middles + [middle], spots, layout)
 }

@@ -20,7 +20,6 @@ proof fn has_whole_rim(patch: Patch, circle: Circle, tolerance: Tolerance) {
   claim (circle.center.x - patch.origin.x).abs() <= patch.reach
 
   (center, origin, outer) = (circle.center, patch.origin, circle.radius + tolerance)
-  is_in_square(center.x - origin.x, center.y - origin.y, patch.reach - outer)
   prove every point in patch.site {
     if lies_on_rim(point, circle, tolerance) { is_within(point, origin, patch.reach) }
   } by {
@@ -33,17 +32,6 @@ proof fn has_whole_rim(patch: Patch, circle: Circle, tolerance: Tolerance) {
       patch.reach - outer,
     )
   }
-
-  count_of_filter(
-    patch.site,
-    point => is_within(point, origin, patch.reach),
-    point => lies_on_rim(point, circle, tolerance),
-  )
-  count_of_permutation(
-    patch.points,
-    patch.site.filter(point => is_within(point, origin, patch.reach)),
-    point => lies_on_rim(point, circle, tolerance),
-  )
 }
 
 proof fn blocks_count_points(

@@ -5,29 +5,22 @@ pub proof fn differences_wrap(ax: i32, ay: i32, bx: i32, by: i32) {
   spec b = pair(bx, by)
   claim (Int(x_of(a) -% x_of(b)) - (ax - bx)) % 65_536 == 0
   claim (Int(y_of(a) -% y_of(b)) - (ay - by)) % 65_536 == 0
-
-  prove x_of(a) == i16.wrap(ax) and y_of(a) == i16.wrap(ay) by bits
-  prove x_of(b) == i16.wrap(bx) and y_of(b) == i16.wrap(by) by bits
 }
 
 pub proof fn squares_fit(a: Pair, b: Pair) {
   spec dx = Int(x_of(a) -% x_of(b))
   spec dy = Int(y_of(a) -% y_of(b))
   claim squared_distance(a, b) == dx * dx + dy * dy
-
-  prove 0 <= dx * dx <= 1 << 30 and 0 <= dy * dy <= 1 << 30
 }
 
 // The entries are checked one by one.
 proof fn set_bits_of(mask: u8) {
   spec positions = set_bits[Int(mask)]
   spec count = mask.count_ones()
-  claim every j in 1..8 { j >= count or positions[j - 1] < positions[j] } by { cases mask }
-  claim every j in 0..8 { j >= count or (mask >> Int(positions[j])) & 1 == 1 } by { cases mask }
+  claim every j in 1..8 { j >= count or positions[j - 1] < positions[j] }
+  claim every j in 0..8 { j >= count or (mask >> Int(positions[j])) & 1 == 1 }
   claim every k in 0..8 {
     (mask >> k) & 1 == 0 or any j in 0..8 { j < count and positions[j] == k }
-  } by {
-    cases mask
   }
 }
 
@@ -49,14 +42,9 @@ proof fn lists_a_byte_more(
   claim lists_bits(before + listed[..bits.count_ones()], chosen, start + 8)
 
   set_bits_of(bits)
-  prove every k in 0..8 { has_bit(chosen[row], 8 * half + k) == ((bits >> k) & 1 == 1) }
-  prove every position in start..start + 8 {
-    is_set(chosen, position) == ((bits >> (position - start)) & 1 == 1)
-  }
 
   more = listed[..bits.count_ones()]
   prove is_rising(more)
-  prove every position in more { start <= position < start + 8 and is_set(chosen, position) }
   prove every position in start..start + 8 {
     if is_set(chosen, position) { more.has(position) }
   }

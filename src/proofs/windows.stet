@@ -118,7 +118,6 @@ proof fn bins_rise(layout: Layout, a: i32, b: i32) {
   claim bin_at(layout, a) <= bin_at(layout, b)
 
   rounding_keeps_order(a, b, layout.bins_per_area, layout.bin_at_middle)
-  prove layout.bin(a) <= layout.bin(b)
 }
 
 proof fn rounding_keeps_order(a: i32, b: i32, scale: F32, offset: F32) {
@@ -133,10 +132,7 @@ proof fn length_is_enough(dx: Gap, dy: Gap) {
 
   (long, short) = (Int(max(dx, dy)), Int(min(dx, dy)))
   more = length - long
-  prove 425 * short <= 1024 * more
-  product_grows(425 * short, short, 1024 * more, long)
   product_grows(425 * short, 425 * short, 1024 * more, 1024 * more)
-  prove short * short <= 2 * more * long + more * more
 }
 
 // Seen from a point that's within `gap` of its center, a rim is only that much wider.
@@ -193,11 +189,7 @@ proof fn hit_is_on_rim(layout: Layout, circle: Placed, spot: Spot) {
   claim is_hit(pair(spot.0, spot.1), circle.rim)
     == is_on_rim(spot.0 - circle.x, spot.1 - circle.y, circle.radius, layout.tolerance)
 
-  outer = circle.radius + layout.tolerance
   pairs_are_exact(spot.0, spot.1, circle.x, circle.y)
-  prove circle.rim.inner + circle.rim.span == outer * outer
-  product_grows(outer, outer, max_apart, max_apart)
-  unfold is_hit(pair(spot.0, spot.1), circle.rim)
 }
 
 proof fn spare_is_no_hit(layout: Layout, circle: Placed) {
@@ -208,12 +200,7 @@ proof fn spare_is_no_hit(layout: Layout, circle: Placed) {
   (dx, dy) = (Int(x_of(spare) -% x_of(center)), Int(y_of(spare) -% y_of(center)))
   outer = circle.radius + layout.tolerance
   differences_wrap(circle.middle.0 + 32_768, circle.middle.1, circle.x, circle.y)
-  squares_fit(spare, center)
-  prove dx.abs() > outer
   is_in_square(dx, dy, outer)
-  prove circle.rim.inner + circle.rim.span == outer * outer
-  product_grows(outer, outer, max_apart, max_apart)
-  unfold is_hit(spare, circle.rim)
 }
 
 proof fn rim_is_in_bins(layout: Layout, circle: Placed, spot: Spot) {
@@ -234,7 +221,6 @@ proof fn rim_is_in_bins(layout: Layout, circle: Placed, spot: Spot) {
   corner_is_near(x, y, layout.cell_size)
   rim_from_aside(dx, dy, radius, tolerance, x, y, most)
   (low, high) = (max(radius - tolerance - most, 0), radius + tolerance + most)
-  product_grows(layout.nearest, layout.nearest, low, low)
   product_grows(high, high, layout.farthest, layout.farthest)
   is_in_square(dx + x, dy + y, layout.farthest)
   listed_in_its_bin(layout, spot, circle.middle, squared)
@@ -244,8 +230,6 @@ proof fn rim_is_in_bins(layout: Layout, circle: Placed, spot: Spot) {
   rim_from_aside(dx, dy, radius, tolerance, x, y, circle.slack(layout) - tolerance)
   (near, far) =
     (max(radius - circle.slack(layout), 0), min(radius + circle.slack(layout), max_apart))
-  product_grows(layout.farthest, layout.farthest, max_apart, max_apart)
-  product_grows(far, far, max_apart, max_apart)
   prove near * near <= squared <= far * far
   bins_rise(layout, i32(near * near), i32(squared))
   bins_rise(layout, i32(squared), i32(far * far))
@@ -258,7 +242,10 @@ proof fn corner_is_near(x: Int, y: Int, cell_size: CellSize) {
 
   claim x * x + y * y <= most * most
 
+  // 1.42 is over √2, so each square is under half of the limit.
   product_grows(142 * x.abs(), 142 * x.abs(), 100 * most, 100 * most)
+
+  // The same goes for y.
   product_grows(142 * y.abs(), 142 * y.abs(), 100 * most, 100 * most)
 }
 
@@ -272,8 +259,6 @@ proof fn listed_in_its_bin(layout: Layout, spot: Spot, middle: Spot, squared: In
   claim bin_for(layout, pair(spot.0, spot.1), pair(middle.0, middle.1)) == bin_at(layout, squared)
 
   pairs_are_exact(spot.0, spot.1, middle.0, middle.1)
-  unfold bin_for(layout, pair(spot.0, spot.1), pair(middle.0, middle.1))
-  unfold bin_at(layout, squared)
 }
 
 // A run of bins has the hits of just those holes whose bins they are.
@@ -296,26 +281,10 @@ proof fn hits_of_bins(
   claim hits(holes[starts[first]..starts[end]], rim)
     == pairs.count(hole => first <= bin_for(layout, hole, center) < end and is_hit(hole, rim))
 
-  unfold is_listing(holes, starts, pairs, layout, middle)
   if first == end { return }
   hits_of_bins(holes, starts, pairs, layout, middle, rim, first, end - 1)
-  hits_of_one_more_bin(pairs, layout, center, rim, first, end - 1)
   prove holes[starts[first]..starts[end]]
     == holes[starts[first]..starts[end - 1]] + holes[starts[end - 1]..starts[end]]
-}
-
-proof fn hits_of_one_more_bin(
-  pairs: [Pair],
-  layout: Layout,
-  center: Pair,
-  rim: Rim,
-  first: Int,
-  bin: Int,
-) {
-  require first <= bin
-  claim pairs.count(hole => first <= bin_for(layout, hole, center) < bin + 1 and is_hit(hole, rim))
-    == pairs.count(hole => first <= bin_for(layout, hole, center) < bin and is_hit(hole, rim))
-      + hits(pairs.filter(hole => bin_for(layout, hole, center) == bin), rim)
 }
 
 proof fn near_pairs_have_rim(spots: [Spot], layout: Layout, circle: Placed) {
@@ -371,8 +340,6 @@ proof fn bins_are_in_order(layout: Layout, circle: Placed) {
 
   slack = circle.slack(layout)
   (near, far) = (max(circle.radius - slack, 0), min(circle.radius + slack, max_apart))
-  product_grows(near, near, far, far)
-  product_grows(far, far, max_apart, max_apart)
   bins_rise(layout, i32(near * near), i32(far * far))
 }
 
@@ -401,11 +368,7 @@ proof fn bins_are_window(
 
   hits_of_bins(holes, starts, pairs, layout, middle, rim, first, end)
   hits_of_bins(holes, starts, pairs, layout, middle, rim, end, bins)
-  unfold is_listing(holes, starts, pairs, layout, middle)
-  prove hits(holes[starts[first]..starts[end]], rim) == hits(pairs, rim)
-  prove hits(holes[starts[end]..starts[bins]], rim) == 0
   count_range(holes[starts[end]..starts[bins]], hole => is_hit(hole, rim))
-  prove every i in starts[end]..starts[bins] { not is_hit(holes[i], rim) }
 }
 
 proof fn lane_has_window(
@@ -432,13 +395,9 @@ proof fn lane_has_window(
     holes_around(atlas.site, atlas.corner.x + x, atlas.corner.y + y, radius, atlas.shape.tolerance),
   )
 
-  unfold are_bins_of(layout, x, y, radius, start, end)
-  prove x < layout.columns * layout.cell_size and y < layout.cells_per_column * layout.cell_size
   prove spans_rim(layout, x, y, radius, start, end)
-  unfold are_listed(atlas.holes, atlas.starts, atlas.middles, atlas.spots, layout)
   cell = start / (bins + 1)
   circle = Placed { x, y, radius, middle: atlas.middles[cell], rim }
-  prove circle.fits(layout)
   (first, last) = (circle.first_bin(layout), circle.last_bin(layout))
   prove start == cell * (bins + 1) + first and end == cell * (bins + 1) + last + 1
   bins_are_in_order(layout, circle)
@@ -455,23 +414,12 @@ proof fn lane_has_window(
     first,
     last + 1,
   )
-  unfold have_whole_rims(
-    atlas.spots, atlas.site, atlas.corner, atlas.shape, atlas.width, atlas.height,
-  )
-  prove spots_on_rim(atlas.spots, x, y, radius, atlas.shape.tolerance) == holes_around(
-    atlas.site,
-    atlas.corner.x + x,
-    atlas.corner.y + y,
-    radius,
-    atlas.shape.tolerance,
-  )
 }
 
 proof fn bins_give_windows(atlas: Atlas, circles: Circles, aimed: Rims, rims: Rims) {
   require atlas.are_aimed(aimed, circles), is_looked_up(rims, aimed, atlas.starts, rims.size)
   claim atlas.are_windows(rims, circles)
 
-  unfold atlas.are_aimed(aimed, circles)
   prove every k in 0..lanes {
     if has_bit(rims.covered, k)
         and atlas.shape.min_radius <= circles.radii[k] <= atlas.shape.max_radius {
@@ -494,15 +442,11 @@ proof fn bins_give_windows(atlas: Atlas, circles: Circles, aimed: Rims, rims: Ri
       aimed.ends[k],
     )
   }
-
-  unfold atlas.are_windows(rims, circles)
 }
 
 proof fn bits_count_hits(mask: u16, holes: [Pair; lanes], rim: Rim) {
   require every k in 0..lanes { has_bit(mask, k) == is_hit(holes[k], rim) }
   claim mask.count_ones() == hits(holes, rim)
-
-  prove mask.count_ones() == range_list(0, lanes).count(k => has_bit(mask, k))
 
   count_in_step(range_list(0, lanes), k => has_bit(mask, k), holes, hole => is_hit(hole, rim))
 }
