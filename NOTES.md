@@ -4,6 +4,8 @@
 - The spec names no units or file format. Positions are read as meters, from CSV.
 - The spec sets no largest house. A radius is at most 40 m and a tolerance at most 5 m, so that
   squared distances in millimeters are exact in 32-bit vector lanes. Is anything larger wanted?
+- An id may contain a comma. It's printed as it is, so `a, b` reads as two holes in a house's list,
+  though the "holes" column counts it once. Should such an id be quoted, or refused?
 
 ## Rules that must always hold
 1. Every hole listed for a house really lies within my tolerance of its rim, measured from the
@@ -13,6 +15,9 @@
 4. Every house is within the range of sizes that I gave.
 5. The likeliest house comes first, and no house is listed twice.
 6. On a made-up site of 3,000 holes, half a million proposals find the planted rings in seconds.
+7. A house lists every hole of my site that's on its rim, once, under its own id, and the "holes"
+   column says how many that is.
+8. No ring that the search found is left out for a worse one, unless it repeats a better house.
 
 ## Other rules
 - Positions are rounded to the millimeter. If any had to be, 1 mm is taken off the tolerance, so that

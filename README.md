@@ -78,23 +78,50 @@ These are for `--proposals 20000000 --top 100`, on four cores with AVX-512:
 Without AVX-512 they take half as long again. Searching one by one is many times slower.
 
 ## What's proved, and what's tested
-Proved, for every input:
-- Each hole of a house that the search returns is within the chosen tolerance of that house's rim,
-  in whole millimeters. Reading the positions and printing the house are only tested.
+**Proved, for every site and every setting,** whether a plot is searched in batches or one by one:
+- Each proposal's count is what testing every hole of the site, one by one, would give. That covers
+  the grid, the packing into vectors, the atlas's windows and the vector arithmetic.
+- Each hole of a house is within the chosen tolerance of its rim, in whole millimeters.
+- A house lists every hole of the site that's on its rim, just once, with that hole's own id and
+  position. The report's "holes" cell is their number, which is at least `--min-holes`.
+- Every house is within the range of sizes.
+- The houses are in order of score, then of holes, and then of misfit, and there are at most `--top`.
+- No house is listed twice: no two rims run alongside each other all the way around, and better
+  houses have under half of any house's holes.
+- The search ends. `stet prove` shows that for each plot's search and for rating and choosing the
+  rings, and `stet release` shows it for the whole program.
 
-Proved only for a plot that's searched one by one, which is not the usual case:
-- The vector code's count equals a hole-by-hole count of the holes that it's given, in exact
-  arithmetic. Gathering those holes from the site is only tested.
-- A circle that's drawn through three holes, or refitted, is within the range of sizes.
+These proofs start from the site as it was read, and stop at the cells of the report. Reading the
+file, rounding its positions and printing are only tested. They say nothing about a run that stops
+at a failed check, or about which circles are tried and what they score. The claims are on `search`
+in src/search.stet, `Atlas.count` and `Patch.count_on_rim`, and most lemmas are in src/proofs/.
 
-Checked as the program runs: each counted rim lies wholly inside the area whose holes were gathered.
+**That no good ring is lost is only partly proved.** These steps are, each by itself:
+- A plot's shortlist only drops a circle whose ceiling is no higher than the plot's floor, and the
+  search only finishes when every floor is below the last house's score, or the list has room and
+  every floor is below zero.
+- If a kept circle has enough holes and a ceiling that's not below its score, it's listed, or it
+  repeats houses that are at least as likely, or the list is full of those.
 
-Only tested:
-- Each proposal's count, and each house's list of holes, matches a plain scan of the whole site.
-- The list has only circles within the range of sizes.
-- Batches draw and refit the same circles as the plain code, and no score is above its ceiling.
+That the ceilings are high enough, and that every refitted circle reaches the shortlist unless its
+ceiling is too low, are tested. A score takes `atan2`, `exp` and `log10`, which the prover can't
+follow.
+
+**Checked as the program runs,** which stops if one fails:
+- Each counted rim lies wholly inside the area whose holes were gathered.
+- No ring that's rated for the list scores above its ceiling. This can't see a circle that was
+  dropped unrated.
+- No score or misfit is a NaN.
+
+**Only tested:**
+- The printed houses are true of the positions in the file, even if those had to be rounded.
+- Batches draw, pick out and refit the same circles as the plain code. The error bounds of their
+  32-bit floats are argued in comments, and the quick fit's error is measured against its bound.
+- No score is above its ceiling. The sectors are tried at the holes nearest to each edge, at every
+  distance, and the table of scores at both ends of every step.
 - The whole search gives the plain search's answers, and some large ones print what they did before
   the program was tuned.
-- The same seed gives the same list, on one core or several.
-- The scores, the order of the list and the merging of near duplicates.
+- The same seed gives the same list, on one core or several. The compiler does see to it that the
+  search can't read a clock or any other source of chance.
+- The scores and the misfits, and that a house's holes run clockwise.
 - Planted rings come first, within seconds, among 3,000 holes with half a million proposals.
