@@ -158,3 +158,10 @@ test "houses that tie are listed in the order that they were found" {
   expect houses.size == 2 and not houses[0].ring.beats(houses[1].ring)
   expect houses[0].holes[0].id == "0"
 }
+
+test "a house inside a palisade comes first" {
+  hut = Circle { ..rim, radius: 4000 }
+  site = site_of(ring_of(8, hut) + ring_of(250, Circle { ..rim, radius: 10_000 }))
+  houses = search(site, Settings { ..usual, proposals: 500_000 }).houses
+  expect is_close(houses[0].ring.circle, hut, 1)
+}
