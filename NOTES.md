@@ -18,6 +18,8 @@
 7. A house lists every hole of my site that's on its rim, once, under its own id, and the "holes"
    column says how many that is.
 8. No ring that the search found is left out for a worse one, unless it repeats a better house.
+9. A lone ring that scores 5 or more isn't hidden by holes that are over twice its radius from its
+   center, though it may take more proposals to find.
 
 ## Other rules
 - Positions are rounded to the millimeter. If any had to be, 1 mm is taken off the tolerance, so that
@@ -29,6 +31,9 @@
 - A triple is nearly straight if one hole is within the tolerance of the line through the other two.
 - A proposal draws up to 64 triples to get a circle of a house's size, and is given up after that.
   The report says how many circles were really tried.
+- A circle is passed over unless its holes, after the first three, outnumber the clutter that's
+  expected on its rim. They need two standard deviations over that of the ground within twice the
+  largest radius of its first hole, or three over that within about its own radius.
 - A radius that misses the range by no more than the tolerance is moved to the end of the range.
 - A ring's holes have to fall in at least 4 of the rim's 24 sectors.
 - A ring is left out if at least half of its holes belong to better houses, or if its rim stays

@@ -45,14 +45,16 @@ for how crowded the ground is. The **misfit** is the holes' typical distance fro
 Among so many circles, some score well by luck. On 40 made-up sites like the one above, but with no
 rings, the best scored from 4.3 to 6.1. So house 6 is clutter, and a small house on crowded ground
 can rank below such circles. The search is random, and can miss a ring: if another seed gives
-different leading houses, raise `--proposals`.
+different leading houses, raise `--proposals`. That won't find a ring that has too few holes to
+stand out from the clutter right beside its posts, as well as from that of the wider ground.
 
 ## How it works
 Each hole anchors a share of the proposals, which are circles through it and two random neighbors.
-The holes on each rim are counted. A circle whose count stands out is refitted to its holes by least
-squares, scored (src/rating.stet), and merged with its near duplicates (src/house.stet). Positions
-and circles are whole millimeters, so the rim test is exact, and the circle that's printed is the
-one that was tested. src/plain.tests is that search, written as simply as it can be.
+The holes on each rim are counted. A circle whose count stands out, among all those neighbors or
+just the nearest (src/clearing.stet), is refitted to its holes by least squares, scored
+(src/rating.stet), and merged with its near duplicates (src/house.stet). Positions and circles are
+whole millimeters, so the rim test is exact, and the circle that's printed is the one that was
+tested. src/plain.tests is that search, written as simply as it can be.
 
 The program gives the same answers with far less work:
 - The site is cut into plots, which the cores share (src/plots.stet). A plot's proposals go through
@@ -119,9 +121,10 @@ follow.
   32-bit floats are argued in comments, and the quick fit's error is measured against its bound.
 - No score is above its ceiling. The sectors are tried at the holes nearest to each edge, at every
   distance, and the table of scores at both ends of every step.
-- The whole search gives the plain search's answers, and some large ones print what they did before
-  the program was tuned.
+- The whole search gives the plain search's answers, and some large ones print the reports that
+  were recorded for them.
 - The same seed gives the same list, on one core or several. The compiler does see to it that the
   search can't read a clock or any other source of chance.
 - The scores and the misfits, and that a house's holes run clockwise.
 - Planted rings come first, within seconds, among 3,000 holes with half a million proposals.
+- A lone ring that scores 5 or more is found beside a palisade, a fence or a cluster of stakes.

@@ -115,12 +115,23 @@ simd fn find_promising(
   per_radius = F32(proposal.clutter_on_rim(1, batch.holes_nearby, shape))
   chosen.clear()
   for row, circles in batch.circles {
+    var in_patch = [F32(0); lanes], in_clearing = [F32(0); lanes]
+    for k in 0..lanes {
+      in_patch[k] = per_radius * F32(circles.radii[k])
+      in_clearing[k] = batch.clearing.quick_clutter(circles.radii[k], shape.tolerance)
+    }
+
     // A little less and a little more clutter than there is allow for rounding.
-    likely = first_lanes(circles.size) & stand_out(counts[row], circles, 0.999_99 * per_radius)
-    var promising = likely & stand_out(counts[row], circles, 1.000_01 * per_radius)
+    likely = first_lanes(circles.size) & stand_out(counts[row], in_patch, in_clearing, 0.999_99)
+    var promising = likely & stand_out(counts[row], in_patch, in_clearing, 1.000_01)
     each_lane(likely & ~promising, lane => {
-      is_promising =
-        proposal.is_promising(counts[row][lane], circles.radii[lane], batch.holes_nearby, shape)
+      is_promising = proposal.is_promising(
+        counts[row][lane],
+        circles.radii[lane],
+        batch.holes_nearby,
+        batch.clearing,
+        shape,
+      )
       promising |= u16(is_promising) << lane
     })
 
@@ -129,12 +140,21 @@ simd fn find_promising(
 }
 
 // The test of `proposal.is_promising`, with both sides squared.
-inline fn stand_out(counts: [u32; lanes], circles: Circles, clutter_per_radius: F32) -> u16 {
+inline fn stand_out(
+  counts: [u32; lanes],
+  in_patch: [F32; lanes],
+  in_clearing: [F32; lanes],
+  scale: F32,
+) -> u16 {
   masks.bitmask_x16(k => {
-    expected = clutter_per_radius * F32(circles.radii[k])
-    excess = F32(counts[k]) - F32(free_holes) - expected
-    excess * excess.abs() > 4.0 * expected
+    stands_out(counts[k], scale * in_patch[k], F32(proposal.patch_deviations))
+      | stands_out(counts[k], scale * in_clearing[k], F32(proposal.clearing_deviations))
   })
+}
+
+inline fn stands_out(count: u32, expected: F32, deviations: F32) -> Bool {
+  excess = F32(count) - F32(free_holes) - expected
+  excess * excess.abs() > deviations * deviations * expected
 }
 
 // Refits the promising circles that have been saved up, and offers them to the shortlist.

@@ -1,3 +1,4 @@
+import ./clearing { Clearing }
 import ./geometry { Circle }
 import ./helpers { ring_of }
 import ./plain
@@ -6,7 +7,10 @@ const usual = Shape { min_radius: 2500, max_radius: 7500, tolerance: 150 }
 const zero = Point { x: 0, y: 0 }
 
 test "a count on either side of the threshold is promising just when it plainly is" {
-  holes_nearby = each(4, 100, 1000, 30_000)
+  // The patch sets the threshold in the first four, and the clearing in the others.
+  (holes_nearby, holes_beside) =
+    each((4, 4), (100, 100), (1000, 1000), (30_000, 30_000), (1000, 1), (30_000, 200))
+  clearing = Clearing(usual, _ => holes_beside)
   anchor = Anchor { index: 0, position: zero, proposals: 1, first_turn: 0 }
   grid = Grid([], 7500)
   var chosen = Selection()
@@ -15,16 +19,18 @@ test "a count on either side of the threshold is promising just when it plainly 
   for start in usual.min_radius..usual.max_radius by lanes / 2 {
     for k in 0..lanes {
       circles.radii[k] = i32(start + k / 2)
-      expected = proposal.clutter_on_rim(circles.radii[k], holes_nearby, usual)
-      threshold = (expected + 2.0 * expected.sqrt()).floor().to_int() else panic("it's small")
+      far = proposal.clutter_on_rim(circles.radii[k], holes_nearby, usual)
+      near = clearing.clutter_on_rim(circles.radii[k], usual.tolerance)
+      threshold = min(far + 2.0 * far.sqrt(), near + 3.0 * near.sqrt()).floor().to_int()
+        else panic("it's small")
       counts[k] = u32(free_holes + threshold + k % 2)
     }
 
-    batch = Batch { anchor, first_turn: 0, holes_nearby, size: lanes, circles: [circles] }
+    batch = Batch { anchor, first_turn: 0, holes_nearby, clearing, size: lanes, circles: [circles] }
     find_promising(batch, [counts], usual, grid.given, zero, edit chosen)
     for k in 0..lanes {
       expect ((chosen.chosen[0] >> k) & 1 == 1)
-        == plain.is_promising(counts[k], circles.circle(k, zero), holes_nearby, usual)
+        == plain.is_promising(counts[k], circles.circle(k, zero), holes_nearby, holes_beside, usual)
     }
   }
 }

@@ -44,17 +44,15 @@ pub fn Picker.new(room: Size) -> Picker {
   }
 }
 
-// Sets a stream to pick from the holes that `gather` writes. Returns their number, as it does.
+// Sets a stream to pick from the holes that `gather` writes, which returns their number.
 pub inline fn Picker.start(
   edit self,
   stream: Size,
   rng: random.Rng,
   gather: fn(edit [Pair]) -> Size,
-) -> Size {
-  size = gather(edit @holes.chunk(stream, @stride))
-  @sizes[stream] = Count(size)
+) {
+  @sizes[stream] = Count(gather(edit @holes.chunk(stream, @stride)))
   @set_state(stream, rng)
-  size
 }
 
 fn Picker.set_state(edit self, stream: Size, rng: random.Rng) {

@@ -1,6 +1,6 @@
 // Starts a stream on holes that are their own indexes.
 fn Picker.start_counting(edit self, stream: Size, rng: random.Rng, size: Size) {
-  _ = @start(stream, rng, (edit holes) => {
+  @start(stream, rng, (edit holes) => {
     for index in 0..size { holes[index] = u32(index) }
     size
   })

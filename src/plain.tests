@@ -28,7 +28,9 @@ pub fn search(site: Site, settings: Settings) -> Findings {
     for _ in 0..shares[anchor] {
       circle = propose(origin, nearby, shape, edit rng) else continue
       circles_counted += 1
-      if is_promising(plain_count(nearby, circle, shape.tolerance), circle, nearby.size, shape) {
+      count = plain_count(nearby, circle, shape.tolerance)
+      beside = nearby.count(point => origin.squared_distance(point) <= clearing_for(circle))
+      if is_promising(count, circle, nearby.size, beside, shape) {
         refined.add(refine(circle, nearby, shape))
       }
     }
@@ -65,10 +67,24 @@ pub fn propose(origin: Point, nearby: [Point], shape: Shape, edit rng: random.Rn
   none
 }
 
-pub fn is_promising(count: Int, circle: Circle, holes_nearby: Int, shape: Shape) -> Bool {
+// The square of the radius of the anchor's clearing.
+fn clearing_for(circle: Circle) -> Int {
+  var squared = 1
+  while 2 * squared <= circle.radius.pow(2) { squared *= 2 }
+  squared
+}
+
+pub fn is_promising(
+  count: Int,
+  circle: Circle,
+  holes_nearby: Int,
+  holes_beside: Int,
+  shape: Shape,
+) -> Bool {
   rim_area = 4.0 * F64(circle.radius) * (F64(shape.tolerance) + 0.5)
-  expected = F64(holes_nearby - 3) * rim_area / F64(reach(shape)).powi(2)
-  F64(count - 3) > expected + 2.0 * expected.sqrt()
+  far = F64(holes_nearby - 3) * rim_area / F64(reach(shape)).powi(2)
+  near = F64(max(holes_beside - 3, 1)) * rim_area / F64(clearing_for(circle))
+  F64(count - 3) > min(far + 2.0 * far.sqrt(), near + 3.0 * near.sqrt())
 }
 
 pub fn refine(proposal: Circle, nearby: [Point], shape: Shape) -> Circle {

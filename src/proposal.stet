@@ -1,7 +1,8 @@
 // What happens to one proposal: it's drawn, its holes are counted, and it may be refitted.
 import random
+import ./clearing { Clearing }
 import ./fit { Shape }
-import ./geometry { Circle, Point, holes_on_rim }
+import ./geometry { Circle, Point, Radius, holes_on_rim }
 import ./grid { Grid }
 import ./leads { Turn }
 import ./patch { Patch }
@@ -28,13 +29,19 @@ pub fn try_each(grid: Grid, anchor: Anchor, shape: Shape, seed: u64) -> (List<Ci
   claim every circle in result.0 { shape.allows(circle) }
 
   patch = patch_for(grid, anchor.position, shape)
+  clearing = Clearing(shape, squared => {
+    patch.points.count(point => anchor.position.squared_distance(point) <= squared)
+  })
+
   var rng = anchor.stream(seed), promising = Set<Circle>(), circles_counted = 0
   for _ in 0..anchor.proposals {
     circle = propose(patch, shape, edit rng) else continue
     count = patch.count_on_rim(circle, shape.tolerance)
     note_count(count, grid.given, circle, shape.tolerance)
     circles_counted += 1
-    if is_promising(count, circle.radius, patch.points.size, shape) { promising.add(circle) }
+    if is_promising(count, circle.radius, patch.points.size, clearing, shape) {
+      promising.add(circle)
+    }
   }
 
   (Set.of(promising.map(circle => refine(circle, patch, shape))).keys(), circles_counted)
@@ -84,11 +91,27 @@ fn refine(proposal: Circle, patch: Patch, shape: Shape) -> Circle {
   circle
 }
 
+// How many standard deviations a count has to be above the clutter. A clearing has few holes to go
+// by, so it asks for more.
+pub const patch_deviations = 2.0
+pub const clearing_deviations = 3.0
+
 // Refitting and scoring a circle cost far more than counting its holes. So they're kept for a count
-// that's two standard deviations above what the patch's clutter would put on a rim of that size.
-pub fn is_promising(count: Int, radius: Int, holes_nearby: Size, shape: Shape) -> Bool {
-  expected = clutter_on_rim(radius, holes_nearby, shape)
-  F64(count - free_holes) > expected + 2.0 * expected.sqrt()
+// that stands out from the clutter of the patch, or from that of the anchor's clearing. By the
+// patch alone, a palisade would hide the house inside it.
+pub fn is_promising(
+  count: Int,
+  radius: Radius,
+  holes_nearby: Size,
+  clearing: Clearing,
+  shape: Shape,
+) -> Bool {
+  stands_out(count, clutter_on_rim(radius, holes_nearby, shape), patch_deviations)
+    or stands_out(count, clearing.clutter_on_rim(radius, shape.tolerance), clearing_deviations)
+}
+
+fn stands_out(count: Int, expected: F64, deviations: F64) -> Bool {
+  F64(count - free_holes) > expected + deviations * expected.sqrt()
 }
 
 pub fn clutter_on_rim(radius: Int, holes_nearby: Size, shape: Shape) -> F64 {

@@ -1,10 +1,11 @@
 // Makes a plot's proposals in batches. They're the ones that `proposal.try_each` would make.
+import ./clearing { Clearing, no_clearing }
 import ./fit { Shape }
 import ./ground { Ground }
 import ./leads { Turn }
 import ./picker { Picker, Picks, batch, streams }
 import ./proposal { Anchor, Share, max_draws }
-import ./rows { Pair, Selection, copy_chosen, lanes, most_rows }
+import ./rows { Pair, Selection, copy_chosen, dot, lanes, most_rows }
 import ./triples { Circles, Sieve, no_circles }
 
 // An anchor's triples are saved up until there are this many.
@@ -17,6 +18,7 @@ type Positive = Int where it > 0
 type Progress {
   anchor: Anchor,
   holes_nearby: Size,
+  clearing: Clearing,
   proposals_left: Share,
   turn: Turn,    // that of the first triple that's saved up
   misses: Size,  // the draws that the current proposal has had
@@ -30,6 +32,7 @@ pub data Batch {
   anchor: Anchor,
   first_turn: Turn,
   holes_nearby: Size,
+  clearing: Clearing,
   size: Size,
   circles: [Circles],
 }
@@ -53,9 +56,11 @@ pub inline fn each_batch(
       while progress.proposals_left == 0 and waiting.first() is some(anchor) {
         waiting = waiting[1..]
         (x, y) = ground.local(anchor.position)
-        progress.start(anchor, picker.start(stream, anchor.stream(seed), (edit holes) => {
-          ground.gather(x, y, 0, i32(proposal.reach(shape)), edit holes)
-        }))
+        picker.start(stream, anchor.stream(seed), (edit holes) => {
+          size = ground.gather(x, y, 0, i32(proposal.reach(shape)), edit holes)
+          progress.start(anchor, holes[..size], shape)
+          size
+        })
       }
     }
 
@@ -79,6 +84,7 @@ pub inline fn each_batch(
           anchor: progress.anchor,
           first_turn: progress.turn,
           holes_nearby: progress.holes_nearby,
+          clearing: progress.clearing,
           size: progress.size,
           circles: circles[..used],
         })
@@ -111,6 +117,7 @@ fn Progress.idle(anchor: Anchor) -> Progress {
   Progress {
     anchor,
     holes_nearby: 0,
+    clearing: no_clearing,
     proposals_left: 0,
     turn: 0,
     misses: 0,
@@ -120,10 +127,12 @@ fn Progress.idle(anchor: Anchor) -> Progress {
   }
 }
 
-fn Progress.start(edit self, anchor: Anchor, holes_nearby: Size) {
+// `nearby` has the offset of each hole that's within the anchor's reach.
+simd fn Progress.start(edit self, anchor: Anchor, nearby: [Pair], shape: Shape) {
   @anchor = anchor
-  @holes_nearby = holes_nearby
-  @proposals_left = if holes_nearby < 3 { 0 } else { anchor.proposals }
+  @holes_nearby = nearby.size
+  @clearing = Clearing(shape, squared => nearby.count(hole => dot(hole, hole) <= squared))
+  @proposals_left = if nearby.size < 3 { 0 } else { anchor.proposals }
   @turn = anchor.first_turn
   @misses = 0
 }
