@@ -90,6 +90,14 @@ test "an id can't send control codes to the terminal" with scenarios {
   })
 }
 
+test "an id can't be mistaken for that of a hole that's off the rim" with scenarios {
+  (written, printed) = each((`"sw, stray"`, `"sw, stray"`), ("stray\u{200e}", `"stray\u200e"`))
+  with_tool(() => {
+    report = run_command("search - --proposals 100", input: hut.replace("sw", written)).stdout
+    expect report.ends_with("   1  north, ne, se, {printed}, west, nw\n")
+  })
+}
+
 test "search refuses input that it can't read" with scenarios {
   with_tool(() => {
     expect run_command("search gone.csv") == refused("\"gone.csv\": no such file or folder")
