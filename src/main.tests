@@ -170,3 +170,59 @@ test "the printed houses are true of the positions in the file" (seed: u64) with
     }
   })
 }
+
+// Reads a list of ids as README.md describes it.
+fn read_ids(list: Str) -> List<Text> {
+  var ids = List<Text>(), rest = list
+  loop {
+    var id = ""
+    if rest.strip_prefix("\"") is some(inside) {
+      rest = inside
+      while not rest.starts_with("\"") {
+        if rest.starts_with("\\u") {
+          code = rest[2..6].parse_digits(16) else panic("it's four digits")
+          id.push_char(Char.of(u32(code)) else panic("it's a character"))
+          rest = rest[6..]
+        } else {
+          if rest.starts_with("\\") { rest = rest[1..] }
+          character = rest.char_list()[0]
+          id.push_char(character)
+          rest = rest[character.utf8_size()..]
+        }
+      }
+
+      rest = rest[1..]
+    } else {
+      id.add(rest.cut(',').0)
+      rest = rest[id.size..]
+    }
+
+    ids.push(id)
+    if rest.is_empty() { return ids }
+    rest = rest.strip_prefix(", ") else panic("a comma follows an id")
+  }
+}
+
+const awkward = ", \"\\u0\n\r\t\u{1b}\u{7f}\u{85}\u{a0}\u{61c}\u{200e}\u{202e}\u{2028}\u{fffd}ü柱𝄞"
+
+test "the printed ids read back as those in the file" (seed: u64, anything: Text) with scenarios {
+  var rng = random.new(seed)
+  characters = awkward.char_list()
+  posts = ["100,205", "104,203", "103,196", "97,196", "95,200", "96,203"]  // clockwise
+  var file = "x,y,id\n", ids = List<Text>()
+  for index, post in posts {
+    var id = "{index}"
+    for _ in 0..rng.below(4) { id.insert(0, "{rng.choice(characters) else 'a'}") }
+    id.add(if index == 3 { anything } else { "" })
+    for _ in 0..rng.below(3) { id.push_char(rng.choice(characters) else 'a') }
+    file.add("{post},\"{id.replace("\"", "\"\"")}\"\n")
+    ids.push(id.trim())
+  }
+
+  with_tool(() => {
+    report = run_command("search - --proposals 60", input: file).stdout
+    list = report.cut_text("north:\n   1  ").1?.strip_suffix("\n") else panic("it's a house")
+    expect read_ids(list) == ids
+    expect not list.char_list().any(character => character.is_unsafe_to_print())
+  })
+}
