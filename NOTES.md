@@ -4,8 +4,6 @@
 - The spec names no units or file format. Positions are read as meters, from CSV.
 - The spec sets no largest house. A radius is at most 40 m and a tolerance at most 5 m, so that
   squared distances in millimeters are exact in 32-bit vector lanes. Is anything larger wanted?
-- An id may contain a comma. It's printed as it is, so `a, b` reads as two holes in a house's list,
-  though the "holes" column counts it once. Should such an id be quoted, or refused?
 
 ## Rules that must always hold
 1. Every hole listed for a house really lies within my tolerance of its rim, measured from the

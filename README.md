@@ -42,6 +42,9 @@ The **score** says how hard a ring is to explain as chance: at 6, about one circ
 would do as well. It rewards holes that are close to the rim and spread all around it, and allows
 for how crowded the ground is. The **misfit** is the holes' typical distance from the rim, in meters.
 
+An id with a comma, a quote or a control character is printed in quotes, as in `"12, 13"`. Inside
+them, a quote is `\"`, a backslash is `\\`, and a control character has its code, as in `\u{1b}`.
+
 Among so many circles, some score well by luck. On 40 made-up sites like the one above, but with no
 rings, the best scored from 4.3 to 6.1. So house 6 is clutter, and a small house on crowded ground
 can rank below such circles. The search is random, and can miss a ring: if another seed gives
@@ -116,7 +119,8 @@ follow.
 - No score or misfit is a NaN.
 
 **Only tested:**
-- The printed houses are true of the positions in the file, even if those had to be rounded.
+- The printed houses are true of the positions in the file, even if those had to be rounded,
+  and each id reads back as it was written.
 - Batches draw, pick out and refit the same circles as the plain code. The error bounds of their
   32-bit floats are argued in comments, and the quick fit's error is measured against its bound.
 - No score is above its ceiling. The sectors are tried at the holes nearest to each edge, at every

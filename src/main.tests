@@ -86,12 +86,12 @@ test "an id can't send control codes to the terminal" with scenarios {
   with_tool(() => {
     report =
       run_command("search - --proposals 100", input: hut.replace("west", "w\u{1b}[2J")).stdout
-    expect report.contains("sw, w\u{fffd}[2J, nw")
+    expect report.contains(`sw, "w\u{1b}[2J", nw`)
   })
 }
 
 test "an id can't be mistaken for that of a hole that's off the rim" with scenarios {
-  (written, printed) = each((`"sw, stray"`, `"sw, stray"`), ("stray\u{200e}", `"stray\u200e"`))
+  (written, printed) = each((`"sw, stray"`, `"sw, stray"`), ("stray\u{200e}", `"stray\u{200e}"`))
   with_tool(() => {
     report = run_command("search - --proposals 100", input: hut.replace("sw", written)).stdout
     expect report.ends_with("   1  north, ne, se, {printed}, west, nw\n")
@@ -179,10 +179,11 @@ fn read_ids(list: Str) -> List<Text> {
     if rest.strip_prefix("\"") is some(inside) {
       rest = inside
       while not rest.starts_with("\"") {
-        if rest.starts_with("\\u") {
-          code = rest[2..6].parse_digits(16) else panic("it's four digits")
+        if rest.strip_prefix(`\u{`) is some(escape) {
+          (digits, some(after)) = escape.cut('}') else panic("it's closed")
+          code = digits.parse_digits(16) else panic("it's hexadecimal")
           id.push_char(Char.of(u32(code)) else panic("it's a character"))
-          rest = rest[6..]
+          rest = after
         } else {
           if rest.starts_with("\\") { rest = rest[1..] }
           character = rest.char_list()[0]
@@ -203,7 +204,8 @@ fn read_ids(list: Str) -> List<Text> {
   }
 }
 
-const awkward = ", \"\\u0\n\r\t\u{1b}\u{7f}\u{85}\u{a0}\u{61c}\u{200e}\u{202e}\u{2028}\u{fffd}ü柱𝄞"
+const awkward =
+  ", \"\\u0\n\r\t\u{1b}\u{7f}\u{85}\u{a0}\u{61c}\u{200e}\u{202e}\u{2028}\u{fffd}\u{10fe80}ü柱"
 
 test "the printed ids read back as those in the file" (seed: u64, anything: Text) with scenarios {
   var rng = random.new(seed)

@@ -68,8 +68,27 @@ fn ranking_row(rank: Int, house: House, _site: Site) -> List<Text> {
 fn support(houses: [House]) -> Text {
   var rows = List<List<Text>>()
   for index, house in houses {
-    rows.push(["{index + 1}".pad_start("rank".size), house.holes.map(hole => hole.id).join(", ")])
+    ids = house.holes.map(hole => printed_id(hole.id))
+    rows.push(["{index + 1}".pad_start("rank".size), ids.join(", ")])
   }
 
   unicode.format_table(rows, [:right])
+}
+
+// Quotes an id that could be read as two, or that the table would change into another.
+fn printed_id(id: Str) -> Text {
+  characters = id.char_list()
+  if not characters.any(c => c is ',' | '"' or c.is_unsafe_to_print()) { return id }
+
+  var quoted = "\""
+  for c in characters {
+    if c.is_unsafe_to_print() {
+      quoted.add(`\u{` + Int(c).hex(1) + `}`)
+    } else {
+      if c is '"' | '\\' { quoted.add("\\") }
+      quoted.push_char(c)
+    }
+  }
+
+  quoted + "\""
 }
