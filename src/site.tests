@@ -10,6 +10,11 @@ test "columns are found by name, and others are ignored" {
     == Site.of([hole("a", -1000, 2500), hole("b", 451_000_000, 6_123_456_789)])
 }
 
+test "columns that are ignored may share a name" {
+  expect parse("id,x,y,fill,finds,fill,Finds\na,1,2,silt,,clay,\n")
+    == Site.of([hole("a", 1000, 2000)])
+}
+
 test "without ids, a hole is named after its line" {
   expect parse("x,y\n1,2\n\n1,2\n") == Site.of([hole("2", 1000, 2000), hole("4", 1000, 2000)])
 }
