@@ -1,3 +1,5 @@
+import random
+
 fn hole(id: Str, x: Coordinate, y: Coordinate) -> Hole { Hole { id, position: Point { x, y } } }
 
 fn refusal(text: Str) -> Text {
@@ -13,6 +15,26 @@ test "columns are found by name, and others are ignored" {
 test "columns that are ignored may share a name" {
   expect parse("id,x,y,fill,finds,fill,Finds\na,1,2,silt,,clay,\n")
     == Site.of([hole("a", 1000, 2000)])
+}
+
+test "other columns make no difference, whatever their names, cells and places" (seed: u64) {
+  var rng = random.new(seed)
+  var columns: List<(Str, Str)> = [("id", "a"), ("x", "1"), ("y", "2")]
+  for _ in 0..rng.below(8) {
+    name = rng.choice(["", " ", "z", "Z", " z", "x2", "\"x,y\"", "höhe"]) else ""
+    columns.push((name, rng.choice(["", "7", "id", "\"a,\"\"b\"\"\n\""]) else ""))
+  }
+
+  rng.shuffle(edit columns)
+  (header, row) = (columns.map(column => column.0), columns.map(column => column.1))
+  expect parse("{header.join(",")}\n{row.join(",")}") == Site.of([hole("a", 1000, 2000)])
+}
+
+test "a column that's used can't be there twice, and each row has to fit the header" {
+  expect refusal("id,x,y,{each("x", " Y", "ID")}\na,1,2,3")
+    == "line 1: two columns have the same name"
+  expect refusal("x,y,z\n1,2,3\n{each("1,2", "1,5,2,3", "1,2,3,")}")
+    == "line 3: a row has a different number of cells than the header"
 }
 
 test "without ids, a hole is named after its line" {
