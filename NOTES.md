@@ -25,7 +25,8 @@
 - A hole exactly at the tolerance is on the rim.
 - Without an `id` column, a hole is named by its line number. A blank or repeated id is refused.
   Two holes may have the same position, and both count.
-- Column names may be in any case. The file has to be UTF-8, and coordinates within 1e9 m of zero.
+- Column names may be in any case, and only `x`, `y` and `id` can't be repeated. Every row has as many
+  cells as the header. The file has to be UTF-8, and coordinates within 1e9 m of zero.
 - A triple is nearly straight if one hole is within the tolerance of the line through the other two.
 - A proposal draws up to 64 triples to get a circle of a house's size, and is given up after that.
   The report says how many circles were really tried.

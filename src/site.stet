@@ -71,9 +71,8 @@ pub fn parse(text: Str) -> Site {
 }
 
 fn parse_rows(text: Str) -> Site {
-  var rows = csv.named_reader(text, ',')
-  rows.rename_columns(name => name.trim().lower_ascii())
-  columns = Columns { x: column_of(rows, "x"), y: column_of(rows, "y"), id: rows.names.find("id") }
+  var rows = csv.reader(text, ',')
+  columns = read_header(edit rows)
 
   var draft = Draft {}
   draft.read_holes(edit rows, columns) catch e {
@@ -94,10 +93,19 @@ data Draft {
   is_rounded: Bool = false,
 }
 
-data Columns { x: Int, y: Int, id: Int? }
+data Columns { x: Int, y: Int, id: Int?, count: Size }
 
-fn column_of(rows: csv.Reader, name: Str) -> Int {
-  rows.names.find(name) else fail Invalid { line: rows.line, problem: :missing_column(name) }
+// Unlike `csv.named_reader`, this lets the columns that are ignored share a name.
+fn read_header(edit rows: csv.Reader) -> Columns {
+  names: List<Text> = if rows.next() { rows.row.map(name => name.trim().lower_ascii()) } else { [] }
+  line = rows.line
+  if ["x", "y", "id"].any(used => names.count(name => name == used) > 1) {
+    fail Invalid { line, problem: :not_csv(:duplicate_column) }
+  }
+
+  x = names.find("x") else fail Invalid { line, problem: :missing_column("x") }
+  y = names.find("y") else fail Invalid { line, problem: :missing_column("y") }
+  Columns { x, y, id: names.find("id"), count: names.size }
 }
 
 // Adds each row's hole, and notes its line.
@@ -107,6 +115,10 @@ fn Draft.read_holes(edit self, edit rows: csv.Reader, columns: Columns) {
 
   while rows.next() {
     line = rows.line
+    if rows.row.size != columns.count {
+      fail Invalid { line, problem: :not_csv(:wrong_cell_count) }
+    }
+
     if columns.id is some(column) {
       id = rows.row[column].trim()
       if id.is_empty() { fail Invalid { line, problem: :blank_id } }
@@ -116,8 +128,8 @@ fn Draft.read_holes(edit self, edit rows: csv.Reader, columns: Columns) {
     }
 
     @lines.push(line)
-    (x, is_x_rounded) = read_coordinate(rows, columns.x)
-    (y, is_y_rounded) = read_coordinate(rows, columns.y)
+    (x, is_x_rounded) = read_coordinate(rows, columns.x, "x")
+    (y, is_y_rounded) = read_coordinate(rows, columns.y, "y")
     @positions.push(Point { x, y })
     if is_x_rounded or is_y_rounded { @is_rounded = true }
   }
@@ -135,11 +147,11 @@ fn Draft.check_ids(self) {
 }
 
 // Returns the current row's coordinate in this column, and whether it had to be rounded.
-fn read_coordinate(rows: csv.Reader, column: Int) -> (Coordinate, Bool) {
+fn read_coordinate(rows: csv.Reader, column: Int, name: Str) -> (Coordinate, Bool) {
   if meters.read(rows.row[column].trim()) is some(reading)
       and Coordinate.of(reading.millimeters) is some(n) {
     return (n, reading.is_rounded)
   }
 
-  fail Invalid { line: rows.line, problem: :not_a_coordinate(rows.names[column]) }
+  fail Invalid { line: rows.line, problem: :not_a_coordinate(name) }
 }
