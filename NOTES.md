@@ -4,6 +4,11 @@
 - The spec names no units or file format. Positions are read as meters, from CSV.
 - The spec sets no largest house. A radius is at most 40 m and a tolerance at most 5 m, so that
   squared distances in millimeters are exact in 32-bit vector lanes. Is anything larger wanted?
+- A circle is only scored if its count stands out (see below). So 16 posts that score 7 are missed
+  if a wall of 150 stakes stands 0.6 m outside them, and a palisade of 700 beyond that. Scoring every
+  circle would find them, but be many times slower. Is that wanted, perhaps as an option?
+- One position that's finer than a millimeter takes 1 mm off the tolerance for the whole site. A hole
+  up to 1.7 mm inside my tolerance may then go unlisted, despite rule 7. Is that close enough?
 
 ## Rules that must always hold
 1. Every hole listed for a house really lies within my tolerance of its rim, measured from the

@@ -80,13 +80,16 @@ These are for `--proposals 20000000 --top 100`, on four cores with AVX-512:
 | `sample --holes 20000 --rings 60 --width 250` | 0.11 s | 11 MB |
 | `sample --holes 3000 --rings 12 --width 70` | 0.14 s | 14 MB |
 
-Without AVX-512 they take half as long again. Searching one by one is many times slower.
+Without AVX-512 they take half as long again. Searching one by one is many times slower. So is a
+site with a tight cluster of holes, or a `--top` that's more than a crowded site has houses for,
+since nearly every circle then has to be rated.
 
 ## What's proved, and what's tested
 **Proved, for every site and every setting,** whether a plot is searched in batches or one by one:
 - Each proposal's count is what testing every hole of the site, one by one, would give. That covers
   the grid, the packing into vectors, the atlas's windows and the vector arithmetic.
-- Each hole of a house is within the chosen tolerance of its rim, in whole millimeters.
+- Each hole of a house is within the chosen tolerance of its rim, in whole millimeters. If any
+  position had to be rounded, the tolerance is 1 mm less, here and below.
 - A house lists every hole of the site that's on its rim, just once, with that hole's own id and
   position. The report's "holes" cell is their number, which is at least `--min-holes`.
 - Every house is within the range of sizes.
@@ -96,10 +99,11 @@ Without AVX-512 they take half as long again. Searching one by one is many times
 - The search ends. `stet prove` shows that for each plot's search and for rating and choosing the
   rings, and `stet release` shows it for the whole program.
 
-These proofs start from the site as it was read, and stop at the cells of the report. Reading the
-file, rounding its positions and printing are only tested. They say nothing about a run that stops
-at a failed check, or about which circles are tried and what they score. The claims are on `search`
-in src/search.stet, `Atlas.count` and `Patch.count_on_rim`, and most lemmas are in src/proofs/.
+These proofs are about the houses that are listed, so an empty list would meet them. That a house is
+found at all is only tested, as are which circles are tried and refitted, and what they score. So
+are reading the options and the file, rounding its positions, and all of the report but the "holes"
+cell. The proofs say nothing about a run that stops at a failed check. The claims are on `search` in
+src/search.stet, `Atlas.count` and `Patch.count_on_rim`, and most lemmas are in src/proofs/.
 
 **That no good ring is lost is only partly proved.** These steps are, each by itself:
 - A plot's shortlist only drops a circle whose ceiling is no higher than the plot's floor, and the
