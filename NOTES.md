@@ -1,16 +1,12 @@
 # Notes
 
 ## Open questions
-- The spec names no units or file format. Positions are read as meters, from CSV.
-- The spec sets no largest house. A radius is at most 40 m and a tolerance at most 5 m, so that
-  squared distances in millimeters are exact in 32-bit vector lanes. Is anything larger wanted?
-- A circle is only scored if its count stands out (see below). So 16 posts that score 7 are missed
-  if a wall of 150 stakes stands 0.6 m outside them, and a palisade of 700 beyond that. Scoring every
-  circle would find them, but be many times slower. Is that wanted, perhaps as an option?
-- One position that's finer than a millimeter takes 1 mm off the tolerance for the whole site. A hole
-  up to 1.7 mm inside my tolerance may then go unlisted, despite rule 7. Is that close enough?
+None.
 
 ## Rules that must always hold
+With `--same` or `--alike`, these hold across the whole list, and rules 2, 5, 7 and 9 count only the
+holes that fit. Without them, every hole fits.
+
 1. Every hole listed for a house really lies within my tolerance of its rim, measured from the
    position in my file to the center and radius that the report prints.
 2. Each circle's count is exactly what I'd get by testing every hole of the site, one by one.
@@ -23,15 +19,26 @@
 8. No ring that the search found is left out for a worse one, unless it repeats a better house.
 9. A lone ring that scores 5 or more isn't hidden by holes that are over twice its radius from its
    center, though it may take more proposals to find.
+10. No house has two holes with different recorded `--same` texts, or with rounded `--alike` numbers
+    that are over `--spread` apart.
+11. Every hole on a house's rim is listed for it once, as supporting if it fits and otherwise as
+    other. No hole off the rim is.
+12. A house's text is that of one of its own holes, and its band starts at the least of their
+    numbers. If they're all unrecorded in a column, only unrecorded cells fit there.
+13. A house is scored as if the site had only the holes that fit it.
 
 ## Other rules
 - Positions are rounded to the millimeter. If any had to be, 1 mm is taken off the tolerance, so that
-  rule 1 holds for the positions as they were written, and the report says so.
+  rule 1 holds for the positions as they were written, and the report says so. A hole up to 1.7 mm
+  inside my tolerance may then go unlisted, which is close enough for rules 7 and 11.
+- `--alike` numbers are rounded to the nearest thousandth, which takes nothing off the tolerance.
+  A recorded one has to be within 1e9 of zero.
 - A hole exactly at the tolerance is on the rim.
 - Without an `id` column, a hole is named by its line number. A blank or repeated id is refused.
   Two holes may have the same position, and both count.
-- Column names may be in any case, and only `x`, `y` and `id` can't be repeated. Every row has as many
-  cells as the header. The file has to be UTF-8, and coordinates within 1e9 m of zero.
+- Column names may be in any case. Only `x`, `y`, `id` and those that an option names can't be
+  repeated. Every row has as many cells as the header. The file has to be UTF-8, and coordinates
+  within 1e9 m of zero.
 - A triple is nearly straight if one hole is within the tolerance of the line through the other two.
 - A proposal draws up to 64 triples to get a circle of a house's size, and is given up after that.
   The report says how many circles were really tried.
@@ -41,7 +48,8 @@
 - A radius that misses the range by no more than the tolerance is moved to the end of the range.
 - A ring's holes have to fall in at least 4 of the rim's 24 sectors.
 - A ring is left out if at least half of its holes belong to better houses, or if its rim stays
-  within twice the tolerance of a better house's all the way around.
+  within twice the tolerance of a better house's all the way around. That second test doesn't apply
+  to two houses with different recorded `--same` texts.
 - Equal scores are ranked by the number of holes, and then by the misfit.
 - Reordering the file's rows changes which triples a seed draws.
 - In a sample, `R2.7` is the seventh post of ring 2, and `P7` is clutter. Planted rings have a radius
