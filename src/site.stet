@@ -1,21 +1,39 @@
 // An excavation's post holes, and how they're read from a CSV file.
 import csv
+import unicode
 import ./geometry { Coordinate, Point }
 import ./ids { Ids }
+import ./kinds { Kind, Number, Spread, TextId, Traits }
 import ./meters
 
 pub data Hole { id: Text, position: Point }
+
+// The columns that say which holes belong together, spelled as the options spell them.
+pub data Grouping { same: Text? = none, alike: Text? = none, spread: Spread = 0 }
 
 pub type Site {
   pub readonly positions: List<Point>,
   ids: Ids,
   pub readonly is_rounded: Bool,  // Some position was given more finely than a millimeter.
+  pub readonly grouping: Grouping = Grouping {},
+  pub readonly texts: List<Text> = [],  // the different texts of the --same column
+  recorded: List<Traits> = [],          // one for each hole, unless no column was named
 }
   claim @ids.size() == @positions.size
 
 Site is Equal
 
 pub fn Site.size(self) -> Size { @positions.size }
+
+pub fn Site.has_traits(self) -> Bool { not @recorded.is_empty() }
+
+pub fn Site.traits(self, index: Size) -> Traits {
+  if @has_traits() { @recorded[index] } else { Traits {} }
+}
+
+pub fn Site.fits(self, index: Size, kind: Kind) -> Bool {
+  kind.fits(@traits(index), @grouping.spread)
+}
 
 // Whether this is the site's hole with that index, by both its id and its position.
 pub spec fn Site.has_at(self, index: Int, hole: Hole) -> Bool {
@@ -44,7 +62,9 @@ pub fn Site.of(holes: [Hole], is_rounded: Bool = false) -> Site {
 pub type Problem =
   | not_csv(csv.ErrorKind)
   | missing_column(Text)
+  | repeated_column(Text)
   | not_a_coordinate(Text)
+  | not_a_number(Text)
   | blank_id
   | repeated_id(first_line: Int)
 
@@ -54,7 +74,9 @@ pub fn Invalid.message(self) -> Text {
   reason: Text = match @problem {
     :not_csv(kind) => "{kind.message()}"
     :missing_column(name) => "the header has no column named {name}"
+    :repeated_column(name) => "the header has more than one column named {name}"
     :not_a_coordinate(name) => "{name} isn't a number of meters between -1e9 and 1e9"
+    :not_a_number(name) => "{name} isn't a number between -1e9 and 1e9"
     :blank_id => "the id is blank"
     :repeated_id(first_line) => "line {first_line} has the same id"
   }
@@ -63,16 +85,16 @@ pub fn Invalid.message(self) -> Text {
 }
 
 // Reads a table with the columns x and y, and perhaps id. Without ids, each hole is named after
-// its line.
-pub fn parse(text: Str) -> Site {
-  parse_rows(text) catch csv.ParseError(e) {
+// its line. It also has to have the grouping's columns.
+pub fn parse(text: Str, grouping: Grouping = Grouping {}) -> Site {
+  parse_rows(text, grouping) catch csv.ParseError(e) {
     fail Invalid { line: e.line, problem: :not_csv(e.kind) }
   }
 }
 
-fn parse_rows(text: Str) -> Site {
+fn parse_rows(text: Str, grouping: Grouping) -> Site {
   var rows = csv.reader(text, ',')
-  columns = read_header(edit rows)
+  columns = read_header(edit rows, grouping)
 
   var draft = Draft {}
   draft.read_holes(edit rows, columns) catch e {
@@ -81,8 +103,8 @@ fn parse_rows(text: Str) -> Site {
   }
 
   if columns.id is not none { draft.check_ids() }
-  Draft { positions, ids, is_rounded, .. } = take draft
-  Site { positions, ids, is_rounded }
+  Draft { positions, ids, is_rounded, texts, recorded, .. } = take draft
+  Site { positions, ids, is_rounded, grouping, texts: texts.keys(), recorded }
 }
 
 // The holes that have been read. After a mistake, the last may have an id and no position.
@@ -91,12 +113,17 @@ data Draft {
   ids: Ids = Ids(),
   lines: List<Size> = [],
   is_rounded: Bool = false,
+  texts: Map<Text, TextId> = Map(),
+  recorded: List<Traits> = [],
 }
 
-data Columns { x: Int, y: Int, id: Int?, count: Size }
+data Columns { x: Int, y: Int, id: Int?, same: Named?, alike: Named?, count: Size }
+
+// A column that an option names.
+data Named { name: Text, place: Int }
 
 // Unlike `csv.named_reader`, this lets the columns that are ignored share a name.
-fn read_header(edit rows: csv.Reader) -> Columns {
+fn read_header(edit rows: csv.Reader, grouping: Grouping) -> Columns {
   names: List<Text> = if rows.next() { rows.row.map(name => name.trim().lower_ascii()) } else { [] }
   line = rows.line
   if ["x", "y", "id"].any(used => names.count(name => name == used) > 1) {
@@ -105,7 +132,18 @@ fn read_header(edit rows: csv.Reader) -> Columns {
 
   x = names.find("x") else fail Invalid { line, problem: :missing_column("x") }
   y = names.find("y") else fail Invalid { line, problem: :missing_column("y") }
-  Columns { x, y, id: names.find("id"), count: names.size }
+  same = find_named(grouping.same, names, line)
+  alike = find_named(grouping.alike, names, line)
+  Columns { x, y, id: names.find("id"), same, alike, count: names.size }
+}
+
+fn find_named(wanted: Text?, names: [Text], line: Int) -> Named? {
+  name = try wanted
+  keys = names.map(each => unicode.name_key(each))
+  key = unicode.name_key(name)
+  place = keys.find(key) else fail Invalid { line, problem: :missing_column(name) }
+  if keys[place + 1..].has(key) { fail Invalid { line, problem: :repeated_column(name) } }
+  Named { name, place }
 }
 
 // Adds each row's hole, and notes its line.
@@ -132,6 +170,10 @@ fn Draft.read_holes(edit self, edit rows: csv.Reader, columns: Columns) {
     (y, is_y_rounded) = read_coordinate(rows, columns.y, "y")
     @positions.push(Point { x, y })
     if is_x_rounded or is_y_rounded { @is_rounded = true }
+    if columns.same is not none or columns.alike is not none {
+      text = read_text(rows, columns.same, edit @texts)
+      @recorded.push(Traits { text, number: read_number(rows, columns.alike) })
+    }
   }
 }
 
@@ -154,4 +196,24 @@ fn read_coordinate(rows: csv.Reader, column: Int, name: Str) -> (Coordinate, Boo
   }
 
   fail Invalid { line: rows.line, problem: :not_a_coordinate(name) }
+}
+
+// Returns the current row's cell in this column, unless it's unrecorded.
+fn recorded_cell(rows: csv.Reader, column: Named) -> Str? {
+  cell = rows.row[column.place].trim()
+  if cell is "" | "-" | "?" { none } else { cell }
+}
+
+fn read_text(rows: csv.Reader, same: Named?, edit texts: Map<Text, TextId>) -> TextId? {
+  cell = try recorded_cell(rows, try same)
+  texts.get_or_insert(cell, texts.size)
+}
+
+// A number is read in thousandths, just as meters are.
+fn read_number(rows: csv.Reader, alike: Named?) -> Number? {
+  column = try alike
+  cell = try recorded_cell(rows, column)
+  if meters.read(cell) is some(reading) and Number.of(reading.millimeters) is some(n) { return n }
+
+  fail Invalid { line: rows.line, problem: :not_a_number(column.name) }
 }

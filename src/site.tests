@@ -2,8 +2,8 @@ import random
 
 fn hole(id: Str, x: Coordinate, y: Coordinate) -> Hole { Hole { id, position: Point { x, y } } }
 
-fn refusal(text: Str) -> Text {
-  _ = parse(text) catch e { return e.message() }
+fn refusal(text: Str, grouping: Grouping = Grouping {}) -> Text {
+  _ = parse(text, grouping) catch e { return e.message() }
   "accepted"
 }
 
@@ -67,4 +67,40 @@ test "a damaged file is read or refused, and never panics" (position: u8, byte: 
   var bytes = copy "id,x,y\na,1.25,-2\n\"b\",3e2,4.00001\n".bytes
   bytes[Int(position) % bytes.size] = byte
   _ = refusal(bytes.utf8() else panic("it's all ASCII"))
+}
+
+const both = Grouping { same: "Phase", alike: "höhe", spread: 100 }
+
+fn traits_of(site: Site) -> List<Traits> { List.filled_by(site.size(), i => site.traits(i)) }
+
+test "named columns match in any case, and their texts are trimmed and then compared exactly" {
+  site = parse("x,y, HÖHE ,PHASE\n0,0,1,early\n0,0,2, early \n0,0,3,Early\n0,0,4,--", both)
+  expect site.texts == ["early", "Early", "--"]
+  expect traits_of(site).map(traits => traits.text else 9) == [0, 0, 1, 2]
+}
+
+test "a cell that's blank, a dash or a question mark is unrecorded" {
+  cell = each("", " ", "-", " ? ", "\"?\"")
+  expect traits_of(parse("x,y,höhe,phase\n0,0,{cell},{cell}", both)) == [Traits {}]
+}
+
+test "numbers are rounded to the thousandth, and that costs none of the tolerance" {
+  (cell, number) =
+    each(("0.4004", 400), (" -0.2996", -300), ("3", 3000), ("-1e9", -1_000_000_000_000))
+  site = parse("x,y,höhe,phase\n0,0,{cell},", both)
+  expect site.traits(0).number == Number(number) and not site.is_rounded
+}
+
+test "a named column has to be there just once" {
+  expect refusal("x,y,höhe\n", both) == "line 1: the header has no column named Phase"
+  expect refusal("x,y,phase,höhe,HÖHE\n", both)
+    == "line 1: the header has more than one column named höhe"
+  expect refusal("x,y,phase,höhe,HÖHE\n0,0,a,deep,", Grouping { same: "phase" }) == "accepted"
+  expect refusal("x,y\n0,0", Grouping { same: "x", alike: "x" }) == "accepted"
+}
+
+test "a recorded number has to be a number within 1e9 of zero" {
+  cell = each("deep", "nan", "inf", "0.3 m", "1000000000.001", "-1e300", "??")
+  expect refusal("x,y,phase,höhe\n0,0,a,1\n\n0,0,a,{cell}", both)
+    == "line 4: höhe isn't a number between -1e9 and 1e9"
 }

@@ -1,0 +1,27 @@
+// Which holes could have stood together, going by the columns that --same and --alike name.
+
+// A number from the --alike column, in thousandths.
+pub type Number = Int where -1_000_000_000_000 <= it <= 1_000_000_000_000
+
+// How far apart a house's numbers may be, in thousandths.
+pub type Spread = Int where it >= 0
+
+// The place of a --same text in the site's list of them.
+pub type TextId = Size
+
+// A hole's cells in the two columns. Either is none if it's unrecorded, or has no column.
+pub data Traits { text: TextId? = none, number: Number? = none }
+
+// A house's text, and the start of its band. Where either is none, only unrecorded cells fit.
+pub data Kind { text: TextId? = none, least: Number? = none }
+
+pub fn Kind.fits(self, hole: Traits, spread: Spread) -> Bool {
+  @fits_text(hole) and @fits_number(hole, spread)
+}
+
+pub fn Kind.fits_text(self, hole: Traits) -> Bool { hole.text is none or hole.text == @text }
+
+pub fn Kind.fits_number(self, hole: Traits, spread: Spread) -> Bool {
+  number = hole.number else return true
+  @least is some(least) and 0 <= number - least <= spread
+}

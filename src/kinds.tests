@@ -1,0 +1,21 @@
+test "a band includes both of its ends" {
+  kind = Kind { least: 300 }
+  expect [299, 300, 400, 401].map(number => kind.fits(Traits { number: Number(number) }, 100))
+    == [false, true, true, false]
+  expect kind.fits(Traits { number: 1_000_000_000_000 }, Int.max_value())
+}
+
+test "an unrecorded cell fits every house" (kind: Kind, spread: Spread) {
+  expect kind.fits(Traits {}, spread)
+}
+
+test "a hole has to fit in both columns" {
+  kind = Kind { text: 1, least: 300 }
+  expect kind.fits(each(Traits { text: 1, number: 350 }, Traits { text: 1 }), 100)
+  expect not kind.fits(each(Traits { text: 0, number: 350 }, Traits { text: 1, number: 0 }), 100)
+}
+
+test "a house with nothing recorded in a column takes only unrecorded cells there" {
+  expect not Kind { least: 0 }.fits(Traits { text: 0 }, 100)
+  expect not Kind { text: 0 }.fits(Traits { number: 0 }, 100)
+}
