@@ -3,6 +3,8 @@ import math { tau }
 import random
 import ./fit { Shape }
 import ./geometry { Circle, Point }
+import ./meters
+import ./site { Grouping, Site }
 
 // The plain version of the rim test. It calls nothing of the program's.
 pub fn is_plainly_on_rim(point: Point, circle: Circle, tolerance: Int) -> Bool {
@@ -36,4 +38,28 @@ pub fn any_small_shape(edit rng: random.Rng) -> Shape {
   tolerance = rng.between(0, if rng.chance(0.2) { min((outer - 1) / 2, 5000) } else { outer / 25 })
   max_radius = outer - tolerance
   Shape { min_radius: rng.between(tolerance + 1, max_radius), max_radius, tolerance }
+}
+
+// A hole with its cells in the columns "phase" and "depth", as they'd be written.
+pub data Dug { position: Point, phase: Text = "", depth: Text = "" }
+
+pub fn dug(points: [Point], phase: Str = "", depth: Str = "") -> List<Dug> {
+  points.map(position => Dug { position, phase, depth })
+}
+
+pub const by_both = Grouping { same: "phase", alike: "depth", spread: 100 }
+
+// Each hole's id is its index.
+pub fn csv_of(holes: [Dug]) -> Text {
+  var file = "id,x,y,phase,depth\n"
+  for index, hole in holes {
+    (x, y) = (meters.text(hole.position.x), meters.text(hole.position.y))
+    file.add("{index},{x},{y},{hole.phase},{hole.depth}\n")
+  }
+
+  file
+}
+
+pub fn grouped_site(holes: [Dug], grouping: Grouping = by_both) -> Site {
+  site.parse(csv_of(holes), grouping) catch _ { panic("the file is valid") }
 }

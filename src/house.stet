@@ -3,6 +3,7 @@ part proofs/house
 
 import ./geometry { Circle, Point, Tolerance, holes_on_rim, is_within, lies_on_rim }
 import ./grid { Grid }
+import ./kinds { Kind }
 import ./lists { count_of_permutation, filter_twice }
 import ./rating { Ring, bearing }
 import ./site { Hole, Site }
@@ -10,19 +11,35 @@ import ./site { Hole, Site }
 pub type House {
   pub readonly ring: Ring,
   pub readonly tolerance: Tolerance,
-  pub readonly holes: List<Hole>,    // clockwise from north
+  pub readonly holes: List<Hole>,    // those on its rim that fit, clockwise from north
   pub readonly indexes: List<Size>,  // where each of them is in the site
+  pub readonly others: List<Hole>,   // those that don't fit, in the same way
+  pub readonly other_indexes: List<Size>,
 }
   // Every hole listed for a house really lies within the tolerance of its rim.
   claim every hole in @holes { lies_on_rim(hole.position, @ring.circle, @tolerance) }
+  claim every hole in @others { lies_on_rim(hole.position, @ring.circle, @tolerance) }
 
 // The house lists each hole of the site that's on its rim just once, with that hole's own id and
-// position, and lists nothing else.
+// position, and lists nothing else. Those that fit are its own, and the rest are the others.
 pub spec fn House.lists_its_rim(self, site: Site) -> Bool {
-  is_permutation(@indexes, indexes_on_rim(site.positions, @ring.circle, @tolerance))
-    and @holes.size == @indexes.size
-    and (every k, index in @indexes { site.has_at(index, @holes[k]) })
-    and @holes.size == holes_on_rim(site.positions, @ring.circle, @tolerance)
+  is_permutation(@indexes, fitting_on_rim(site, @ring.circle, @ring.kind, @tolerance))
+    and is_permutation(@other_indexes, others_on_rim(site, @ring.circle, @ring.kind, @tolerance))
+    and are_holes_at(@holes, @indexes, site)
+    and are_holes_at(@others, @other_indexes, site)
+    and @holes.size == holes_on_rim(site.positions_for(@ring.kind), @ring.circle, @tolerance)
+}
+
+pub spec fn are_holes_at(holes: [Hole], indexes: [Size], site: Site) -> Bool {
+  holes.size == indexes.size and every k, index in indexes { site.has_at(index, holes[k]) }
+}
+
+pub spec fn fitting_on_rim(site: Site, circle: Circle, kind: Kind, tolerance: Int) -> [Int] {
+  indexes_on_rim(site.positions, circle, tolerance).filter(index => site.fits_at(index, kind))
+}
+
+pub spec fn others_on_rim(site: Site, circle: Circle, kind: Kind, tolerance: Int) -> [Int] {
+  indexes_on_rim(site.positions, circle, tolerance).filter(index => not site.fits_at(index, kind))
 }
 
 pub spec fn indexes_on_rim(holes: [Point], circle: Circle, tolerance: Int) -> [Int] {
@@ -39,15 +56,22 @@ pub spec fn are_ranked(houses: [House]) -> Bool {
 // No house repeats those before it.
 pub spec fn are_distinct(houses: [House], site: Site) -> Bool {
   every rank, house in houses {
-    not repeats(house.ring.circle, houses[..rank], site, house.tolerance)
+    not repeats(house.ring, houses[..rank], site, house.tolerance)
   }
 }
 
 // The rim runs alongside one of theirs all the way around, or they have at least half of its holes.
-pub spec fn repeats(circle: Circle, houses: [House], site: Site, tolerance: Int) -> Bool {
-  own = indexes_on_rim(site.positions, circle, tolerance)
-  (any house in houses { run_alongside(house.ring.circle, circle, tolerance) })
-    or 2 * own.count(index => is_in_a_house(index, houses)) >= own.size
+// A house with another recorded text may stand on the same spot.
+pub spec fn repeats(ring: Ring, houses: [House], site: Site, tolerance: Int) -> Bool {
+  own = fitting_on_rim(site, ring.circle, ring.kind, tolerance)
+  (any house in houses {
+    run_alongside(house.ring.circle, ring.circle, tolerance)
+      and not have_different_texts(house.ring.kind, ring.kind)
+  }) or 2 * own.count(index => is_in_a_house(index, houses)) >= own.size
+}
+
+pub spec fn have_different_texts(a: Kind, b: Kind) -> Bool {
+  a.text is some(first) and b.text is some(second) and first != second
 }
 
 pub spec fn run_alongside(a: Circle, b: Circle, tolerance: Int) -> Bool {
@@ -77,45 +101,76 @@ pub spec fn lead_ring(houses: [House], ring: Ring, site: Site, tolerance: Int, l
   opaque
 
   (every house in houses { house.ring.is_as_likely_as(ring) })
-    and (houses.size == limit or repeats(ring.circle, houses, site, tolerance))
+    and (houses.size == limit or repeats(ring, houses, site, tolerance))
 }
 
-// Two houses of a list never have the same circle, or even half of the later one's holes.
+// Two houses of a list never share half of the later one's holes, and only have the same circle if
+// their texts differ.
 pub proof fn none_is_listed_twice(houses: [House], site: Site, first: Size, second: Size) {
   require are_distinct(houses, site), first < second < houses.size
   require houses[second].lists_its_rim(site)
   claim houses[first].ring.circle != houses[second].ring.circle
+    or have_different_texts(houses[first].ring.kind, houses[second].ring.kind)
   claim 2 * houses[second].indexes.count(index => houses[first].indexes.has(index))
     < houses[second].holes.size
 
   (house, earlier, other) = (houses[second], houses[..second], houses[first])
-  prove not repeats(house.ring.circle, earlier, site, house.tolerance)
+  prove not repeats(house.ring, earlier, site, house.tolerance)
   prove not run_alongside(other.ring.circle, house.ring.circle, house.tolerance)
+    or have_different_texts(other.ring.kind, house.ring.kind)
   count_of_permutation(
     house.indexes,
-    indexes_on_rim(site.positions, house.ring.circle, house.tolerance),
+    fitting_on_rim(site, house.ring.circle, house.ring.kind, house.tolerance),
     index => is_in_a_house(index, earlier),
   )
   prove house.indexes.count(index => other.indexes.has(index))
     <= house.indexes.count(index => is_in_a_house(index, earlier))
 }
 
-fn House.new(ring: Ring, tolerance: Tolerance, site: Site, take support: List<Size>) -> House {
-  proved require is_permutation(support, indexes_on_rim(site.positions, ring.circle, tolerance))
+fn House.new(
+  ring: Ring,
+  tolerance: Tolerance,
+  site: Site,
+  take support: List<Size>,
+  take others: List<Size>,
+) -> House {
+  proved require is_permutation(support, fitting_on_rim(site, ring.circle, ring.kind, tolerance))
+  proved require is_permutation(others, others_on_rim(site, ring.circle, ring.kind, tolerance))
   claim identical(result.ring, ring) and result.tolerance == tolerance
   claim result.lists_its_rim(site) and is_permutation(result.indexes, support)
 
   support.sort_by(index => bearing(ring.circle.center, site.positions[index]))
-  proof one_index_for_each(site.positions, ring.circle, tolerance)
+  others.sort_by(index => bearing(ring.circle.center, site.positions[index]))
+  proof one_index_for_each(site, ring.circle, ring.kind, tolerance)
   prove every index in support {
     index < site.size() and lies_on_rim(site.positions[index], ring.circle, tolerance)
   }
 
-  House { ring, tolerance, holes: support.map(index => site.hole(index)), indexes: support }
+  House {
+    ring,
+    tolerance,
+    holes: support.map(index => site.hole(index)),
+    indexes: support,
+    others: others.map(index => site.hole(index)),
+    other_indexes: others,
+  }
+}
+
+// Returns the index of each hole on the rim that fits, and of each that doesn't.
+fn split_rim(ring: Ring, tolerance: Tolerance, site: Site, grid: Grid) -> (List<Size>, List<Size>) {
+  proved require grid.given == site.positions
+  claim is_permutation(result.0, fitting_on_rim(site, ring.circle, ring.kind, tolerance))
+  claim is_permutation(result.1, others_on_rim(site, ring.circle, ring.kind, tolerance))
+
+  rim = rim_of(ring.circle, tolerance, site, grid)
+  (
+    rim.filter(index => site.fits(index, ring.kind)),
+    rim.filter(index => not site.fits(index, ring.kind)),
+  )
 }
 
 // Returns the index of each hole on the rim.
-fn support_of(circle: Circle, tolerance: Tolerance, site: Site, grid: Grid) -> List<Size> {
+pub fn rim_of(circle: Circle, tolerance: Tolerance, site: Site, grid: Grid) -> List<Size> {
   proved require grid.given == site.positions
   claim is_permutation(result, indexes_on_rim(site.positions, circle, tolerance))
 
@@ -175,13 +230,13 @@ pub fn choose(
       break
     }
 
-    support = support_if_new(ring.circle, tolerance, site, grid, houses, explained) else {
+    (support, others) = rim_if_new(ring, tolerance, site, grid, houses, explained) else {
       proof all_lead_ring(houses, ring, site, tolerance, limit)
       continue
     }
 
     explained.extend(support)
-    house = House(ring, tolerance, site, support)
+    house = House(ring, tolerance, site, support, others)
     proof one_more_house(houses, house, rings[..done], site, limit)
     houses.push(house)
   }
@@ -198,28 +253,40 @@ fn sort_best_first(edit rings: List<Ring>) {
   rings.sort_with((a, b) => a.beats(b))
 }
 
-// Returns the index of each hole on the rim, unless the circle repeats the houses.
-fn support_if_new(
-  circle: Circle,
+// Returns what `split_rim` does, unless the ring repeats the houses.
+fn rim_if_new(
+  ring: Ring,
   tolerance: Tolerance,
   site: Site,
   grid: Grid,
   houses: [House],
   explained: Set<Size>,
-) -> List<Size>? {
-  spec own = indexes_on_rim(site.positions, circle, tolerance)
+) -> (List<Size>, List<Size>)? {
+  spec own = fitting_on_rim(site, ring.circle, ring.kind, tolerance)
   proved require grid.given == site.positions
   proved require every index: Size { explained.has(index) == is_in_a_house(index, houses) }
-  claim (result is none) == repeats(circle, houses, site, tolerance)
-  claim if result is some(support) { is_permutation(support, own) }
+  claim (result is none) == repeats(ring, houses, site, tolerance)
+  claim if result is some(rim) {
+    is_permutation(rim.0, own)
+      and is_permutation(rim.1, others_on_rim(site, ring.circle, ring.kind, tolerance))
+  }
 
-  if houses.any(house => is_same_rim(house.ring.circle, circle, tolerance)) { return none }
+  if houses.any(house => is_same_building(house.ring, ring, tolerance)) { return none }
 
-  support = support_of(circle, tolerance, site, grid)
+  (support, others) = split_rim(ring, tolerance, site, grid)
   proof count_of_permutation(support, own, index => is_in_a_house(index, houses))
   prove support.count(index => explained.has(index))
     == support.count(index => is_in_a_house(index, houses))
-  if is_mostly(support, explained) { none } else { support }
+  if is_mostly(support, explained) { none } else { (support, others) }
+}
+
+// Houses were rebuilt on the same spot, so two with different recorded texts can share a rim.
+fn is_same_building(a: Ring, b: Ring, tolerance: Tolerance) -> Bool {
+  claim result
+    == (run_alongside(a.circle, b.circle, tolerance) and not have_different_texts(a.kind, b.kind))
+
+  is_same_rim(a.circle, b.circle, tolerance)
+    and (a.kind.text is none or b.kind.text is none or a.kind.text == b.kind.text)
 }
 
 // Whether at least half of a ring's holes are among those of better houses. Houses that were

@@ -1,5 +1,5 @@
 import ./geometry { Coordinate, Point, Radius }
-import ./helpers { ring_of }
+import ./helpers { Dug, dug, grouped_site, ring_of }
 import ./rating
 
 fn circle(x: Coordinate, radius: Radius) -> Circle { Circle { center: Point { x, y: 0 }, radius } }
@@ -48,4 +48,43 @@ test "a rebuilt house and a double ring are kept apart" {
   first = circle(0, 5000)
   second = each(circle(2000, 5000), circle(0, 5301))
   expect chosen(ring_of(16, first) + ring_of(9, second), [second, first]) == [first, second]
+}
+
+// Chooses among rings that are given best first.
+fn houses_of_kinds(holes: [Dug], rings: [(Circle, Kind)]) -> List<House> {
+  site = grouped_site(holes)
+  rated = List.filled_by(rings.size, i => {
+    Ring { circle: rings[i].0, kind: rings[i].1, count: 0, score: F64(100 - i), misfit: 0.0 }
+  })
+
+  choose(rated, site, Grid(site.positions, 10_000), 150, 10)
+}
+
+test "the holes on a rim that don't fit are listed apart, clockwise from north" {
+  posts = ring_of(6, circle(0, 5000)).reversed()
+  holes = dug(posts[..2], "a", "0.3")
+    + dug(posts[2..3], "b", "0.3")
+    + dug(posts[3..4], "a", "0.401")
+    + dug(posts[4..])
+    + dug(ring_of(3, circle(0, 4840)), "b")
+  house = houses_of_kinds(holes, [(circle(0, 5000), Kind { text: 0, least: 300 })])[0]
+  expect house.holes.map(hole => hole.id) == ["5", "4", "1", "0"]
+  expect house.others.map(hole => hole.id) == ["3", "2"]
+}
+
+test "two houses share a rim only if both have a recorded text, and those differ" {
+  (first, second, listed) = each(("a", "b", 2), ("a", "a", 1), ("a", "", 1), ("", "a", 1))
+  rim = circle(0, 5000)
+  holes = dug(ring_of(9, rim), first, "0.2") + dug(ring_of(7, rim), second, "0.6")
+  site = grouped_site(holes)
+  early = Kind { text: site.traits(0).text, least: 200 }
+  late = Kind { text: site.traits(9).text, least: 600 }
+  expect houses_of_kinds(holes, [(rim, early), (rim, late)]).size == listed
+}
+
+test "a house with another text is still left out if half of its own holes are taken" {
+  (shared_posts, listed) = each((3, 2), (4, 1))
+  rim = circle(0, 5000)
+  holes = dug(ring_of(9, rim), "a") + dug(ring_of(4, rim), "b") + dug(ring_of(shared_posts, rim))
+  expect houses_of_kinds(holes, [(rim, Kind { text: 0 }), (rim, Kind { text: 1 })]).size == listed
 }

@@ -15,7 +15,19 @@ pub data Traits { text: TextId? = none, number: Number? = none }
 // A house's text, and the start of its band. Where either is none, only unrecorded cells fit.
 pub data Kind { text: TextId? = none, least: Number? = none }
 
+// The rule itself.
+pub spec fn is_of_kind(hole: Traits, kind: Kind, spread: Int) -> Bool {
+  (if hole.text is some(text) { kind.text is some(its_text) and its_text == text } else { true })
+    and if hole.number is some(number) {
+      kind.least is some(least) and least <= number <= least + spread
+    } else {
+      true
+    }
+}
+
 pub fn Kind.fits(self, hole: Traits, spread: Spread) -> Bool {
+  claim result == is_of_kind(hole, self, spread)
+
   @fits_text(hole) and @fits_number(hole, spread)
 }
 

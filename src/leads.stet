@@ -4,6 +4,7 @@ import ./fit { Shape }
 import ./geometry { Circle, holes_on_rim }
 import ./grid { Grid }
 import ./house { House }
+import ./kinds { Kind }
 import ./rating { Ring }
 import ./site { Site }
 
@@ -40,7 +41,8 @@ pub fn best_houses(
   min_holes: Int,
   top: Int,
 ) -> List<House> {
-  proved require are_of(leads, shape) and grid.given == site.positions
+  proved require are_of(leads, shape) and grid.given == site.positions and not site.has_traits()
+  claim every house in result { house.ring.kind == Kind {} }
   claim every house in result {
     house.tolerance == shape.tolerance and house.lists_its_rim(site)
   }
@@ -94,6 +96,7 @@ fn rings_above(leads: [[Lead]], bar: F64, grid: Grid, shape: Shape, min_holes: I
   proved require are_of(leads, shape)
   claim every ring in result {
     has_lead_to(leads, ring.circle)
+      and ring.kind == Kind {}
       and ring.count == holes_on_rim(grid.given, ring.circle, shape.tolerance)
       and ring.count >= min_holes
       and ring.score > bar

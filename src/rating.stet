@@ -6,6 +6,7 @@
 import math { tau }
 import ./geometry { Circle, Point, Tolerance, holes_on_rim, lies_on_rim }
 import ./grid { Area, Grid, near_places_suffice }
+import ./kinds { Kind }
 
 pub const sectors = 24
 
@@ -19,9 +20,10 @@ pub const free_holes = 3
 
 pub data Ring {
   circle: Circle,
-  count: Int,   // how many holes lie on the rim
-  score: F64,   // 6 means that about one circle in a million would do as well by chance
-  misfit: F64,  // the root mean square of those holes' distances from the rim
+  kind: Kind = Kind {},  // Only the holes that fit this count, here and as clutter.
+  count: Int,            // how many holes lie on the rim
+  score: F64,            // 6 means that about one circle in a million would do as well by chance
+  misfit: F64,           // the root mean square of those holes' distances from the rim
 } where score >= 0.0, misfit >= 0.0  // So neither is a NaN, which would upset the order.
 
 // Returns none if the rim's holes fill too few sectors to be any evidence.
@@ -29,7 +31,9 @@ pub fn rate(grid: Grid, circle: Circle, tolerance: Tolerance) -> Ring? {
   require tolerance < circle.radius
   claim terminates
   claim if result is some(ring) {
-    ring.circle == circle and ring.count == holes_on_rim(grid.given, circle, tolerance)
+    ring.circle == circle
+      and ring.kind == Kind {}
+      and ring.count == holes_on_rim(grid.given, circle, tolerance)
   }
 
   (center, radius) = (circle.center, circle.radius)

@@ -48,10 +48,11 @@ fn ranking(houses: [House], site: Site) -> Text {
 fn ranking_row(rank: Int, house: House, _site: Site) -> List<Text> {
   proved require house.lists_its_rim(_site)
 
-  // The "holes" column has the number of the site's holes that are on the rim.
+  // The "holes" column has the number of the site's holes that are on the rim and fit.
   claim result.size == 7
-    and result[5].bytes
-      == signed_decimal(holes_on_rim(_site.positions, house.ring.circle, house.tolerance))
+    and result[5].bytes == signed_decimal(
+      holes_on_rim(_site.positions_for(house.ring.kind), house.ring.circle, house.tolerance)
+    )
 
   circle = house.ring.circle
   [

@@ -3,7 +3,7 @@ import csv
 import unicode
 import ./geometry { Coordinate, Point }
 import ./ids { Ids }
-import ./kinds { Kind, Number, Spread, TextId, Traits }
+import ./kinds { Kind, Number, Spread, TextId, Traits, is_of_kind }
 import ./meters
 
 pub data Hole { id: Text, position: Point }
@@ -27,11 +27,26 @@ pub fn Site.size(self) -> Size { @positions.size }
 
 pub fn Site.has_traits(self) -> Bool { not @recorded.is_empty() }
 
+pub spec fn Site.traits_at(self, index: Int) -> Traits { @recorded.get(index) else Traits {} }
+
 pub fn Site.traits(self, index: Size) -> Traits {
+  claim result == @traits_at(index)
+
   if @has_traits() { @recorded[index] } else { Traits {} }
 }
 
+pub spec fn Site.fits_at(self, index: Int, kind: Kind) -> Bool {
+  is_of_kind(@traits_at(index), kind, @grouping.spread)
+}
+
+// The site as it would be with only the holes that fit.
+pub spec fn Site.positions_for(self, kind: Kind) -> [Point] {
+  range_list(0, @size()).filter(index => @fits_at(index, kind)).map(index => @positions[index])
+}
+
 pub fn Site.fits(self, index: Size, kind: Kind) -> Bool {
+  claim result == @fits_at(index, kind)
+
   kind.fits(@traits(index), @grouping.spread)
 }
 

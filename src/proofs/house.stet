@@ -1,9 +1,8 @@
 part of house
 
-proof fn one_index_for_each(holes: [Point], circle: Circle, tolerance: Int) {
-  claim indexes_on_rim(holes, circle, tolerance).size == holes_on_rim(holes, circle, tolerance)
-
-  filter_is(holes, point => lies_on_rim(point, circle, tolerance))
+proof fn one_index_for_each(site: Site, circle: Circle, kind: Kind, tolerance: Int) {
+  claim fitting_on_rim(site, circle, kind, tolerance).size
+    == holes_on_rim(site.positions_for(kind), circle, tolerance)
 }
 
 proof fn rim_is_within_reach(near: [Size], holes: [Point], circle: Circle, tolerance: Tolerance) {
@@ -33,7 +32,7 @@ proof fn rim_is_within_reach(near: [Size], holes: [Point], circle: Circle, toler
 
 proof fn all_lead_ring(houses: [House], ring: Ring, site: Site, tolerance: Int, limit: Int) {
   require every house in houses { house.ring.is_as_likely_as(ring) }
-  require houses.size == limit or repeats(ring.circle, houses, site, tolerance)
+  require houses.size == limit or repeats(ring, houses, site, tolerance)
   claim account_for(houses, ring, site, tolerance, limit)
 }
 
@@ -42,7 +41,7 @@ proof fn one_more_house(houses: [House], house: House, rings: [Ring], site: Site
   spec tolerance = house.tolerance
 
   require are_ranked(houses), every other in houses { other.ring.is_as_likely_as(house.ring) }
-  require are_distinct(houses, site), not repeats(house.ring.circle, houses, site, tolerance)
+  require are_distinct(houses, site), not repeats(house.ring, houses, site, tolerance)
   require every ring in rings { account_for(houses, ring, site, tolerance, limit) }
 
   claim are_ranked(more) and are_distinct(more, site)
