@@ -30,6 +30,14 @@ pub spec fn House.lists_its_rim(self, site: Site) -> Bool {
     and @holes.size == holes_on_rim(site.positions_for(@ring.kind), @ring.circle, @tolerance)
 }
 
+// The ring's text is that of one of its own holes, and its band starts at the number of one.
+pub spec fn has_its_own_kind(ring: Ring, site: Site, tolerance: Int) -> Bool {
+  own = fitting_on_rim(site, ring.circle, ring.kind, tolerance)
+  (ring.kind.text is none or any index in own { site.traits_at(index).text == ring.kind.text })
+    and (ring.kind.least is none
+      or any index in own { site.traits_at(index).number == ring.kind.least })
+}
+
 pub spec fn are_holes_at(holes: [Hole], indexes: [Size], site: Site) -> Bool {
   holes.size == indexes.size and every k, index in indexes { site.has_at(index, holes[k]) }
 }

@@ -37,3 +37,25 @@ pub fn Kind.fits_number(self, hole: Traits, spread: Spread) -> Bool {
   number = hole.number else return true
   @least is some(least) and 0 <= number - least <= spread
 }
+
+// Returns the kind of the house that has those of a rim's holes that fit. Its band starts at the
+// least of their numbers, which may let in more of them.
+pub fn Kind.settled_on(self, rim: [Traits], spread: Spread) -> Kind {
+  claim result.text is none or any hole in rim {
+    is_of_kind(hole, result, spread) and hole.text == result.text
+  }
+
+  claim result.least is none or any hole in rim {
+    is_of_kind(hole, result, spread) and hole.number == result.least
+  }
+
+  // No hole is lost.
+  claim every hole in rim {
+    is_of_kind(hole, result, spread) or not is_of_kind(hole, self, spread)
+  }
+
+  least = rim.filter(hole => @fits(hole, spread)).filter_map(hole => hole.number).min()
+  banded = Kind { text: @text, least }
+  has_text = rim.any(hole => banded.fits(hole, spread) and hole.text is not none)
+  if has_text { banded } else { Kind { least } }
+}

@@ -19,3 +19,12 @@ test "a house with nothing recorded in a column takes only unrecorded cells ther
   expect not Kind { least: 0 }.fits(Traits { text: 0 }, 100)
   expect not Kind { text: 0 }.fits(Traits { number: 0 }, 100)
 }
+
+test "a band starts at the least number that fits, and then takes in more" {
+  rim = [Traits { number: 290 }, Traits { text: 1, number: 310 }, Traits { number: 350 }]
+  sought = Kind { text: 0, least: 300 }
+  expect sought.settled_on(rim, 100) == Kind { least: 350 }
+  expect sought.settled_on(rim + [Traits { text: 0, number: 450 }], 100)
+    == Kind { text: 0, least: 350 }
+  expect sought.settled_on([Traits { text: 0 }, Traits { number: 401 }], 100) == Kind { text: 0 }
+}

@@ -1,0 +1,35 @@
+import ./fit { Shape }
+import ./helpers { Dug, dug, grouped_site, ring_of }
+import ./plain
+
+const usual = Shape { min_radius: 2500, max_radius: 7500, tolerance: 150 }
+const rim = Circle { center: Point { x: 0, y: 0 }, radius: 5000 }
+
+fn rated(holes: [Dug], sought: Kind, min_holes: Int = 6) -> Ring? {
+  site = grouped_site(holes)
+  rate(site, Grid(site.positions, 7500), rim, sought, 150, min_holes)
+}
+
+test "a ring is scored as if the site had only the holes that fit it" {
+  (posts, clutter) = (ring_of(9, rim), ring_of(30, Circle { ..rim, radius: 10_000 }))
+  strangers =
+    ring_of(7, Circle { ..rim, radius: 5100 }) + ring_of(50, Circle { ..rim, radius: 900 })
+  holes = dug(posts, "a", "0.3")
+    + dug(clutter)
+    + each(dug(strangers, "b", "0.3"), dug(strangers, "a", "0.299"), dug(strangers, "", "0.401"))
+  kind = Kind { text: 0, least: 300 }
+  alone = plain.rate(posts + clutter, rim, usual) else panic("it's a ring")
+  expect rated(holes, kind) == Ring { ..alone, kind }
+}
+
+test "a ring is scored for its own kind, and not the one that was sought" {
+  holes = dug(ring_of(9, rim), "", "0.35") + dug([Point { x: 0, y: 0 }], "a", "0.3")
+  alone = plain.rate(ring_of(9, rim), rim, usual) else panic("it's a ring")
+  expect rated(holes, Kind { text: 0, least: 300 }) == Ring { ..alone, kind: Kind { least: 350 } }
+}
+
+test "only the holes that fit count toward the fewest that make a house" {
+  holes = dug(ring_of(6, rim), "a") + dug(ring_of(9, rim), "b")
+  expect rated(holes, Kind { text: 0 }, 6)?.count == 6
+  expect rated(holes, Kind { text: 0 }, 7) is none
+}
