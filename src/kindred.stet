@@ -1,10 +1,93 @@
 // The search for houses whose holes belong together, under --same or --alike.
+//
+// A hole anchors proposals as if the site had only the holes of its own kind, which has its text
+// and a band that starts at its number. So every house is sought among just the holes that fit it,
+// by the one with its least number, or by any with its text if none has a number.
+import random
+import ./fit { Shape }
 import ./geometry { Circle, Point, Tolerance, holes_on_rim, is_within }
 import ./grid { Grid, Reach }
 import ./house { has_its_own_kind }
-import ./kinds { Kind }
+import ./kinds { Kind, TextId }
+import ./patch { Patch }
 import ./rating { Ring }
 import ./site { Site }
+import ./proposal
+
+// Returns the kinds of house that a hole looks for. Each has a triple of holes nearby to draw.
+pub fn kinds_to_seek(site: Site, grid: Grid, anchor: Size, shape: Shape) -> List<Kind> {
+  (traits, spread) = (site.traits(anchor), site.grouping.spread)
+  own = Kind { text: traits.text, least: traits.number }
+  nearby = grid.indexes_within(site.positions[anchor], proposal.reach(shape))
+  fitting = nearby.count(index => site.fits(index, own))
+  var kinds: List<Kind> = if fitting >= 3 { [own] } else { [] }
+
+  // A hole with a number and no text could have the least number of a house with any text.
+  if traits.text is none and traits.number is not none {
+    var with_text = Map<TextId, Int>()
+    for index in nearby {
+      hole = site.traits(index)
+      if hole.text is some(text) and own.fits_number(hole, spread) { with_text.increment(text) }
+    }
+
+    for text, more in with_text {
+      if fitting + more >= 3 { kinds.push(Kind { ..own, text }) }
+    }
+  }
+
+  kinds
+}
+
+// The ring is true of the site, and is large enough to be a house.
+pub spec fn is_sound(ring: Ring, site: Site, shape: Shape, min_holes: Int) -> Bool {
+  shape.min_radius <= ring.circle.radius <= shape.max_radius
+    and ring.count == holes_on_rim(site.positions_for(ring.kind), ring.circle, shape.tolerance)
+    and ring.count >= min_holes
+    and has_its_own_kind(ring, site, shape.tolerance)
+}
+
+pub data Catch { rings: List<Ring> = [], circles_counted: Int = 0 }
+
+// Makes a hole's proposals, which are split evenly among the kinds that it seeks.
+pub fn try_anchor(
+  site: Site,
+  grid: Grid,
+  anchor: Size,
+  proposals: Int,
+  shape: Shape,
+  min_holes: Int,
+  seed: u64,
+) -> Catch {
+  proved require grid.given == site.positions
+  claim terminates
+  claim every ring in result.rings { is_sound(ring, site, shape, min_holes) }
+
+  var found = Catch {}, rng = random.stream(seed, anchor + 1)
+  kinds = kinds_to_seek(site, grid, anchor, shape)
+  for turn, kind in kinds.first_items(proposals) {
+    share = proposals / kinds.size + Int(turn < proposals % kinds.size)
+    patch = patch_of_kind(site, grid, kind, site.positions[anchor], shape)
+    (circles, counted) = proposal.try_in(patch, share, shape, edit rng)
+    found.circles_counted += counted
+    for circle in circles {
+      if rate(site, grid, circle, kind, shape.tolerance, min_holes) is some(ring) {
+        found.rings.push(ring)
+      }
+    }
+  }
+
+  found
+}
+
+// A count in this patch is that of all the site's holes that fit.
+fn patch_of_kind(site: Site, grid: Grid, kind: Kind, origin: Point, shape: Shape) -> Patch {
+  proved require grid.given == site.positions
+  claim result.site == site.positions_for(kind)
+
+  reach = proposal.reach(shape)
+  points = fitting_near(site, grid, kind, origin, reach)
+  Patch.of(points, proof_only(site.positions_for(kind)), origin, reach)
+}
 
 // Returns the holes that fit, and are at most `reach` from `center`, in grid order.
 fn fitting_near(site: Site, grid: Grid, kind: Kind, center: Point, reach: Reach) -> List<Point> {

@@ -1,4 +1,3 @@
-import ./fit { Shape }
 import ./helpers { Dug, dug, grouped_site, ring_of }
 import ./plain
 
@@ -32,4 +31,19 @@ test "only the holes that fit count toward the fewest that make a house" {
   holes = dug(ring_of(6, rim), "a") + dug(ring_of(9, rim), "b")
   expect rated(holes, Kind { text: 0 }, 6)?.count == 6
   expect rated(holes, Kind { text: 0 }, 7) is none
+}
+
+test "a hole seeks its own kind, and with a number and no text, each nearby text too" {
+  posts = ring_of(9, rim)
+  site = grouped_site(
+    dug(posts[..3], "a", "0.3")
+      + dug(posts[3..5], "b", "0.35")
+      + dug(posts[5..8], "c", "0.401")
+      + dug(posts[8..], "", "0.3")
+  )
+  grid = Grid(site.positions, 7500)
+  expect kinds_to_seek(site, grid, 0, usual) == [Kind { text: 0, least: 300 }]
+  expect kinds_to_seek(site, grid, 3, usual).is_empty()
+  expect Set.of(kinds_to_seek(site, grid, 8, usual))
+    == Set.of([Kind { text: 0, least: 300 }, Kind { text: 1, least: 300 }])
 }

@@ -36,9 +36,21 @@ pub type Patch {
 pub fn Patch.around(grid: Grid, origin: Point, reach: Reach) -> Patch {
   claim result.site == grid.given and result.origin == origin and result.reach == reach
 
-  points = grid.points_within(origin, reach)
+  Patch.of(grid.points_within(origin, reach), grid.given, origin, reach)
+}
+
+// `points` are those of the site that are within reach of the origin.
+pub fn Patch.of(
+  take points: List<Point>,
+  site: ProofOnly<List<Point>>,
+  origin: Point,
+  reach: Reach,
+) -> Patch {
+  proved require is_permutation(points, site.filter(point => is_within(point, origin, reach)))
+  claim result.site == site and result.origin == origin and result.reach == reach
+
   blocks = pack(points, origin)
-  Patch { site: grid.given, origin, points, reach, blocks }
+  Patch { site, origin, points, reach, blocks }
 }
 
 fn pack(points: [Point], origin: Point) -> List<Block> {

@@ -6,6 +6,7 @@ import ./geometry { Circle, Point }
 import ./grid { Grid }
 import ./helpers { is_plainly_on_rim, plain_count }
 import ./house
+import ./kinds { Kind, Traits }
 import ./rating { Ring }
 import ./search { Findings, Settings }
 import ./site { Site }
@@ -14,26 +15,13 @@ pub fn search(site: Site, settings: Settings) -> Findings {
   shape = Shape { ..settings.shape, tolerance: settings.shape.tolerance - Int(site.is_rounded) }
   points = site.positions
   grid = Grid(points, shape.max_radius)
-  (even_share, left_over) =
-    (settings.proposals / max(points.size, 1), settings.proposals % max(points.size, 1))
-  var shares = List.filled_by(points.size, index => even_share + Int(index < left_over))
-  var dealer = random.stream(settings.seed, 0)
-  dealer.shuffle(edit shares)
-
+  shares = deal(settings, points.size)
   var refined = Set<Circle>(), circles_counted = 0
   for anchor, origin in points {
     if shares[anchor] == 0 { continue }
     nearby = neighbors(points, origin, shape)
     var rng = random.stream(settings.seed, anchor + 1)
-    for _ in 0..shares[anchor] {
-      circle = propose(origin, nearby, shape, edit rng) else continue
-      circles_counted += 1
-      count = plain_count(nearby, circle, shape.tolerance)
-      beside = nearby.count(point => origin.squared_distance(point) <= clearing_for(circle))
-      if is_promising(count, circle, nearby.size, beside, shape) {
-        refined.add(refine(circle, nearby, shape))
-      }
-    }
+    circles_counted += try_each(origin, nearby, shares[anchor], shape, edit rng, edit refined)
   }
 
   rings: List<Ring> = refined.filter_map(circle => rate(points, circle, shape))
@@ -41,6 +29,125 @@ pub fn search(site: Site, settings: Settings) -> Findings {
   Findings {
     houses: house.choose(large, site, grid, shape.tolerance, settings.top),
     circles_counted,
+  }
+}
+
+fn deal(settings: Settings, anchors: Size) -> List<Int> {
+  (even_share, left_over) =
+    (settings.proposals / max(anchors, 1), settings.proposals % max(anchors, 1))
+  var shares = List.filled_by(anchors, index => even_share + Int(index < left_over))
+  var dealer = random.stream(settings.seed, 0)
+  dealer.shuffle(edit shares)
+  shares
+}
+
+// Returns how many proposals weren't given up.
+fn try_each(
+  origin: Point,
+  nearby: [Point],
+  proposals: Int,
+  shape: Shape,
+  edit rng: random.Rng,
+  edit refined: Set<Circle>,
+) -> Int {
+  var circles_counted = 0
+  for _ in 0..proposals {
+    circle = propose(origin, nearby, shape, edit rng) else continue
+    circles_counted += 1
+    count = plain_count(nearby, circle, shape.tolerance)
+    beside = nearby.count(point => origin.squared_distance(point) <= clearing_for(circle))
+    if is_promising(count, circle, nearby.size, beside, shape) {
+      refined.add(refine(circle, nearby, shape))
+    }
+  }
+
+  circles_counted
+}
+
+// The search under --same or --alike.
+pub fn search_by_kind(site: Site, settings: Settings) -> Findings {
+  shape = Shape { ..settings.shape, tolerance: settings.shape.tolerance - Int(site.is_rounded) }
+  anchors = all_of(site).filter(index => not kinds_to_seek(site, index, shape).is_empty())
+  shares = deal(settings, anchors.size)
+  var rings = List<Ring>(), circles_counted = 0
+  for i, anchor in anchors {
+    (origin, kinds) = (site.positions[anchor], kinds_to_seek(site, anchor, shape))
+    var rng = random.stream(settings.seed, anchor + 1)
+    for turn, kind in kinds {
+      nearby = neighbors(only_fitting(site, kind), origin, shape)
+      share = (shares[i] - turn + kinds.size - 1) / kinds.size
+      var refined = Set<Circle>()
+      circles_counted += try_each(origin, nearby, share, shape, edit rng, edit refined)
+      for circle in refined {
+        if rate_as(site, circle, kind, shape) is some(ring) { rings.push(ring) }
+      }
+    }
+  }
+
+  large = rings.filter(ring => ring.count >= settings.min_holes)
+  grid = Grid(site.positions, shape.max_radius)
+  Findings {
+    houses: house.choose(large, site, grid, shape.tolerance, settings.top),
+    circles_counted,
+  }
+}
+
+pub fn all_of(site: Site) -> List<Size> { List.filled_by(site.size(), index => index) }
+
+pub fn fits(site: Site, index: Size, kind: Kind) -> Bool {
+  hole = site.traits(index)
+  if hole.text is not none and hole.text != kind.text { return false }
+  number = hole.number else return true
+  least = kind.least else return false
+  least <= number <= i128(least) + site.grouping.spread
+}
+
+pub fn only_fitting(site: Site, kind: Kind) -> List<Point> {
+  all_of(site).filter(index => fits(site, index, kind)).map(index => site.positions[index])
+}
+
+fn kinds_to_seek(site: Site, anchor: Size, shape: Shape) -> List<Kind> {
+  (origin, traits) = (site.positions[anchor], site.traits(anchor))
+  var kinds: List<Kind> = [Kind { text: traits.text, least: traits.number }]
+  if traits.text is none and traits.number is not none {
+    nearby = all_of(site)
+      .filter(index => origin.squared_distance(site.positions[index]) <= reach(shape).pow(2))
+      .sorted_by(index => cell_of(site.positions[index], shape))
+    for index in nearby {
+      kind = Kind { text: site.traits(index).text, least: traits.number }
+      if fits(site, index, kind) { kinds.push_unique(kind) }
+    }
+  }
+
+  kinds.filter(kind => neighbors(only_fitting(site, kind), origin, shape).size >= 3)
+}
+
+pub fn own_holes(site: Site, circle: Circle, kind: Kind, shape: Shape) -> List<Size> {
+  all_of(site).filter(index => {
+    fits(site, index, kind) and is_plainly_on_rim(site.positions[index], circle, shape.tolerance)
+  })
+}
+
+// The kind that these holes give a house.
+pub fn kind_of(holes: [Traits]) -> Kind {
+  Kind {
+    text: holes.filter_map(hole => hole.text).first(),
+    least: holes.filter_map(hole => hole.number).min(),
+  }
+}
+
+// Goes back and forth between a kind and its holes, until they agree.
+pub fn rate_as(site: Site, circle: Circle, sought: Kind, shape: Shape) -> Ring? {
+  var kind = sought
+  loop {
+    own = own_holes(site, circle, kind, shape).map(index => site.traits(index))
+    if kind.least != kind_of(own).least {
+      kind.least = kind_of(own).least
+    } else if kind.text != kind_of(own).text {
+      kind.text = kind_of(own).text
+    } else {
+      return Ring { ..try rate(only_fitting(site, kind), circle, shape), kind }
+    }
   }
 }
 
@@ -54,7 +161,11 @@ pub fn neighbors(points: [Point], origin: Point, shape: Shape) -> List<Point> {
 fn in_grid_order(points: [Point], center: Point, distance: Int, shape: Shape) -> List<Point> {
   points
     .filter(point => center.squared_distance(point) <= distance * distance)
-    .sorted_by(point => (point.x.floor_div(shape.max_radius), point.y.floor_div(shape.max_radius)))
+    .sorted_by(point => cell_of(point, shape))
+}
+
+fn cell_of(point: Point, shape: Shape) -> (Int, Int) {
+  (point.x.floor_div(shape.max_radius), point.y.floor_div(shape.max_radius))
 }
 
 pub fn propose(origin: Point, nearby: [Point], shape: Shape, edit rng: random.Rng) -> Circle? {

@@ -28,16 +28,28 @@ pub fn Anchor.stream(self, seed: u64) -> random.Rng { random.stream(seed, @index
 pub fn try_each(grid: Grid, anchor: Anchor, shape: Shape, seed: u64) -> (List<Circle>, Int) {
   claim every circle in result.0 { shape.allows(circle) }
 
-  patch = patch_for(grid, anchor.position, shape)
+  var rng = anchor.stream(seed)
+  try_in(patch_for(grid, anchor.position, shape), anchor.proposals, shape, edit rng)
+}
+
+// The same, for the anchor that's at the patch's origin.
+pub fn try_in(
+  patch: Patch,
+  proposals: Int,
+  shape: Shape,
+  edit rng: random.Rng,
+) -> (List<Circle>, Int) {
+  claim every circle in result.0 { shape.allows(circle) }
+
   clearing = Clearing(shape, squared => {
-    patch.points.count(point => anchor.position.squared_distance(point) <= squared)
+    patch.points.count(point => patch.origin.squared_distance(point) <= squared)
   })
 
-  var rng = anchor.stream(seed), promising = Set<Circle>(), circles_counted = 0
-  for _ in 0..anchor.proposals {
+  var promising = Set<Circle>(), circles_counted = 0
+  for _ in 0..proposals {
     circle = propose(patch, shape, edit rng) else continue
     count = patch.count_on_rim(circle, shape.tolerance)
-    note_count(count, grid.given, circle, shape.tolerance)
+    note_count(count, patch.site, circle, shape.tolerance)
     circles_counted += 1
     if is_promising(count, circle.radius, patch.points.size, clearing, shape) {
       promising.add(circle)

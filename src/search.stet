@@ -4,7 +4,9 @@ import random
 import ./fit { Shape }
 import ./grid { Grid }
 import ./harvest
-import ./house { House, are_distinct, are_ranked }
+import ./house { House, are_distinct, are_ranked, has_its_own_kind }
+import ./kindred
+import ./kinds { Kind }
 import ./leads
 import ./plots
 import ./proposal { Anchor }
@@ -43,11 +45,44 @@ pub fn search(site: Site, settings: Settings) -> Findings uses nothing {
     settings.shape.min_radius <= house.ring.circle.radius <= settings.shape.max_radius
   }
 
+  // A house takes its text and the start of its band from its own holes.
+  claim every house in result.houses { has_its_own_kind(house.ring, site, house.tolerance) }
+
+  if site.has_traits() { return search_by_kind(site, settings) }
   search_with_room(site, settings, leads_per_house * (min(settings.top, site.size()) + 10))
+}
+
+// Rounding a position to the millimeter moves it by up to 0.71 mm. Taking a millimeter off the
+// tolerance keeps each listed hole within the user's tolerance, as it was written in the file.
+fn shape_for(site: Site, settings: Settings) -> Shape {
+  Shape { ..settings.shape, tolerance: settings.shape.tolerance - Int(site.is_rounded) }
+}
+
+// The holes that have any kind to seek share the proposals, and every ring that they find is rated.
+fn search_by_kind(site: Site, settings: Settings) -> Findings {
+  shape = shape_for(site, settings)
+  grid = Grid(site.positions, shape.max_radius)
+  anchors = parallel.filter(grid.indexes.sorted(), index => {
+    not kindred.kinds_to_seek(site, grid, index, shape).is_empty()
+  })
+
+  shares = share_out(settings.proposals, anchors.size, settings.seed)
+  catches = parallel.filled_by(anchors.size, i => {
+    proposals = shares.of_hole(i)
+    kindred.try_anchor(site, grid, anchors[i], proposals, shape, settings.min_holes, settings.seed)
+  })
+
+  rings = catches.flat_map(each => each.rings)
+  Findings {
+    houses: house.choose(rings, site, grid, shape.tolerance, settings.top),
+    circles_counted: catches.sum(each => each.circles_counted),
+  }
 }
 
 // `room` is how many leads to keep at first. It doesn't change the answer.
 fn search_with_room(site: Site, settings: Settings, room: Int) -> Findings {
+  proved require not site.has_traits()
+  claim every house in result.houses { house.ring.kind == Kind {} }
   claim every house in result.houses {
     house.tolerance == settings.shape.tolerance - Int(site.is_rounded)
   }
@@ -66,9 +101,7 @@ fn search_with_room(site: Site, settings: Settings, room: Int) -> Findings {
     settings.shape.min_radius <= house.ring.circle.radius <= settings.shape.max_radius
   }
 
-  // Rounding a position to the millimeter moves it by up to 0.71 mm. Taking a millimeter off the
-  // tolerance keeps each listed hole within the user's tolerance, as it was written in the file.
-  shape = Shape { ..settings.shape, tolerance: settings.shape.tolerance - Int(site.is_rounded) }
+  shape = shape_for(site, settings)
   grid = Grid(site.positions, shape.max_radius)
   shares = share_out(settings.proposals, site.size(), settings.seed)
   all_plots = plots.divide(grid)

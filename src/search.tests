@@ -1,8 +1,8 @@
 import ./geometry { Circle, Point }
-import ./helpers { is_plainly_on_rim, ring_of }
+import ./helpers { Dug, dug, grouped_site, is_plainly_on_rim, ring_of }
 import ./plain
 import ./sample
-import ./site { Hole }
+import ./site { Grouping, Hole }
 
 const usual = Settings {
   shape: Shape { min_radius: 2500, max_radius: 7500, tolerance: 150 },
@@ -164,4 +164,91 @@ test "a house inside a palisade comes first" {
   site = site_of(ring_of(8, hut) + ring_of(250, Circle { ..rim, radius: 10_000 }))
   houses = search(site, Settings { ..usual, proposals: 500_000 }).houses
   expect is_close(houses[0].ring.circle, hut, 1)
+}
+
+// Gives the points a few phases and depths, of which some are unrecorded, and names one column or
+// both.
+fn with_any_traits(points: [Point], edit rng: random.Rng) -> Site {
+  (phases, depths) = (rng.between(1, 3), rng.between(1, 12))
+  (no_phase, no_depth) = (rng.float().powi(2), rng.float().powi(2))
+  holes = points.map(position => Dug {
+    position,
+    phase: if rng.chance(no_phase) { "" } else { "p{rng.below(phases)}" },
+    depth: if rng.chance(no_depth) { "?" } else { "{rng.below(depths) - 3}e-3" },
+  })
+
+  spread = rng.choice([0, 1, 3, 6, Int.max_value()]) else panic("there are choices")
+  grouped_site(holes, match rng.below(4) {
+    0 => Grouping { same: "phase" }
+    1 => Grouping { alike: "depth", spread }
+    else => Grouping { same: "phase", alike: "depth", spread }
+  })
+}
+
+test "the search by kind gives the plain search's answers, and keeps the rules" (seed: u64) {
+  set_time_limit(120s)
+  var rng = random.new(seed)
+  shape = any_shape(edit rng)
+  site = with_any_traits(any_site(shape, edit rng).positions, edit rng)
+  settings = Settings {
+    shape,
+    min_holes: rng.between(4, 6),
+    proposals: rng.between(1, 800),
+    top: rng.between(1, 12),
+    seed,
+  }
+
+  findings = search(site, settings)
+  expect findings == plain.search_by_kind(site, settings)
+  expect findings.circles_counted <= settings.proposals
+  for house in findings.houses {
+    (circle, own) = (house.ring.circle, house.indexes.map(index => site.traits(index)))
+    numbers = own.filter_map(hole => hole.number)
+    expect Set.of(own.filter_map(hole => hole.text)).size <= 1
+    expect (numbers.max() else 0) - (numbers.min() else 0) <= site.grouping.spread
+    expect house.indexes.sorted() == plain.own_holes(site, circle, plain.kind_of(own), shape)
+    expect (house.indexes + house.other_indexes).sorted() == plain.all_of(site)
+      .filter(i => is_plainly_on_rim(site.positions[i], circle, shape.tolerance))
+  }
+}
+
+// This tries every kind on the one circle, and knows nothing of which ones the search seeks.
+test "a lone rim's first house is the best of every kind that it could have" (seed: u64) {
+  set_time_limit(120s)
+  var rng = random.new(seed)
+  site = with_any_traits(ring_of(rng.between(6, 14), rim), edit rng)
+  traits = plain.all_of(site).map(index => site.traits(index))
+  var best = 0.0
+  for first in traits {
+    for second in traits {
+      kind = Kind { text: first.text, least: second.number }
+      ring = plain.rate_as(site, rim, kind, usual.shape) else continue
+      if ring.count >= usual.min_holes { best = max(best, ring.score) }
+    }
+  }
+
+  houses = search(site, Settings { ..usual, proposals: 600 }).houses
+  expect (houses.first()?.ring.score else 0.0).is_near(best, 0.01)
+}
+
+test "a house is found though no hole has both of its cells recorded" {
+  posts = ring_of(6, rim)
+  site = grouped_site(dug(posts[..3], "a", "") + dug(posts[3..], "", "0.3"))
+  expect search(site, usual).houses.map(house => house.holes.size) == [6]
+}
+
+test "columns that tell no holes apart change nothing" {
+  points = sample.make(200, 3, 30_000, 1).holes.map(hole => hole.position)
+  grouped = search(grouped_site(dug(points, each("", "a"), each("", "0.3"))), usual)
+  expect grouped.houses.map(house => (house.ring.circle, house.ring.score, house.holes))
+    == search(site_of(points), usual).houses
+      .map(house => (house.ring.circle, house.ring.score, house.holes))
+}
+
+test "a house isn't hidden by a crowd of holes that don't fit it" {
+  (phase, depth) = each(("b", "0.3"), ("a", "0.401"), ("a", "0.1"))
+  crowd =
+    ring_of(150, Circle { ..rim, radius: 4400 }) + ring_of(150, Circle { ..rim, radius: 5600 })
+  site = grouped_site(dug(ring_of(7, rim), "a", "0.3") + dug(crowd, phase, depth))
+  expect search(site, usual).houses.any(house => house.indexes.sorted() == [0, 1, 2, 3, 4, 5, 6])
 }
