@@ -10,7 +10,7 @@ import ./meters { Meters }
 import ./report
 import ./sample
 import ./search { Count, Settings }
-import ./site
+import ./site { Grouping }
 
 // Searches an excavation's post holes for rings, and ranks the likeliest roundhouses.
 type Command =
@@ -19,6 +19,7 @@ type Command =
 
 type RadiusOption = Meters where 0 < it <= 40, "must be above 0 and at most 40 meters"
 type ToleranceOption = Meters where 0 < it <= 5, "must be above 0 and at most 5 meters"
+type SpreadOption = Decimal(3) where it >= 0, "must be 0 or more"
 type MinHoles = Int where it >= 4, "must be at least 4, since any three holes lie on a circle"
 
 data SearchOptions {
@@ -29,9 +30,14 @@ data SearchOptions {
   proposals: Count = 500_000,         // how many circles to try
   top: Count = 10,                    // how many houses to list
   seed: u64 = 1,                      // the same seed gives the same list
+  same: Text?,                        // a house's holes have the same text in this column
+  alike: Text?,                       // their numbers in this column differ by at most --spread
+  spread: SpreadOption?,              // how far apart those numbers may be
 }
   where min_radius <= max_radius, "--min-radius is above --max-radius",
-    tolerance < min_radius, "--tolerance must be below --min-radius"
+    tolerance < min_radius, "--tolerance must be below --min-radius",
+    alike is none or spread is not none, "--alike needs --spread",
+    spread is none or alike is not none, "--spread needs --alike"
 
 data SampleOptions {
   holes: Size = 3000,   // how many holes, including the rings' posts
@@ -45,7 +51,10 @@ Command is cli.Cli
 SearchOptions is cli.Cli {
   min_radius as "--min-radius METERS",
   max_radius as "--max-radius METERS",
-  tolerance as "--tolerance METERS"
+  tolerance as "--tolerance METERS",
+  same as "--same COLUMN",
+  alike as "--alike COLUMN",
+  spread as "--spread N"
 }
 
 SampleOptions is cli.Cli { width as "--width METERS" }
@@ -53,10 +62,10 @@ SampleOptions is cli.Cli { width as "--width METERS" }
 // The input or the options were wrong. This holds the message for the user.
 type Refusal { message: Text }
 
-fn read_site(file: cli.FileOrDash) -> site.Site {
+fn read_site(file: cli.FileOrDash, grouping: Grouping) -> site.Site {
   bytes = io.reader_or_stdin(file.path()).read_all() catch e { fail Refusal { message: "{e}" } }
   text = bytes.utf8() else fail Refusal { message: "the site isn't UTF-8 text" }
-  site.parse(text) catch e { fail Refusal { message: e.message() } }
+  site.parse(text, grouping) catch e { fail Refusal { message: e.message() } }
 }
 
 fn run_search(file: cli.FileOrDash, options: SearchOptions) -> Text {
@@ -72,7 +81,8 @@ fn run_search(file: cli.FileOrDash, options: SearchOptions) -> Text {
     seed: options.seed,
   }
 
-  excavation = read_site(file)
+  spread = options.spread?.units else 0
+  excavation = read_site(file, Grouping { same: options.same, alike: options.alike, spread })
   report.text(excavation, settings, search.search(excavation, settings))
 }
 

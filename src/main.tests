@@ -1,6 +1,6 @@
 // These tests run the real main on a simulated machine.
 import random
-import server/scenarios { CommandResult, run_command }
+import server/scenarios { CommandResult, run_command, write_file }
 
 // Six posts that are exactly 5 m from (100, 200), and a stray hole.
 const hut = """
@@ -115,6 +115,9 @@ test "search refuses options that make no sense" with scenarios {
     ("--tolerance 2.5", "--tolerance must be below --min-radius"),
     ("--min-holes 3", "--min-holes: must be at least 4, since any three holes lie on a circle"),
     ("--proposals 0", "--proposals must be at least 1"),
+    ("--alike depth", "--alike needs --spread"),
+    ("--same id --spread 0", "--spread needs --alike"),
+    ("--alike x --spread -0.001", "--spread: must be 0 or more"),
   )
 
   with_tool(() => {
@@ -226,5 +229,227 @@ test "the printed ids read back as those in the file" (seed: u64, anything: Text
     list = report.cut_text("north:\n   1  ").1?.strip_suffix("\n") else panic("it's a house")
     expect read_ids(list) == ids
     expect not list.char_list().any(character => character.is_unsafe_to_print())
+  })
+}
+
+// A house that was rebuilt on the same spot.
+const rebuilt = """
+  id,x,y,Phase,Depth
+  p1,11.4,24.8,early,0.2
+  p2,13,24,late,0.6
+  p3,14,23,early,0.2
+  p4,14.8,21.4,late,0.6
+  p5,14.8,18.6, early ,0.2
+  p6,14,17,late,0.6
+  p7,13,16,early,0.2
+  p8,11.4,15.2,early,0.2
+  p9,8.6,15.2,late,0.6
+  p10,7,16,early,0.2
+  p11,6,17,late,0.6
+  p12,5.2,18.6,early,0.2
+  p13,5.2,21.4,late,0.6
+  p14,6,23,early,0.2
+  p15,7,24,late,0.6
+  p16,8.6,24.8,early,0.2
+  """
+
+test "--same lists a house and its rebuilding, each with the other's holes apart" with scenarios {
+  expected = """
+    Tried 2,000 circles among 16 holes, with seed 1.
+    Radius 2.500 to 7.500 m, tolerance 0.150 m.
+    A house's holes have the same phase.
+
+    rank  score  center x  center y  radius  holes  misfit  phase
+       1    8.8    10.000    20.000   5.000      9   0.000  early
+       2    5.7    10.000    20.000   5.000      7   0.000   late
+
+    Supporting holes, clockwise from north:
+       1  p1, p3, p5, p7, p8, p10, p12, p14, p16
+       2  p2, p4, p6, p9, p11, p13, p15
+
+    Other holes on the rim, clockwise from north:
+       1  p2, p4, p6, p9, p11, p13, p15
+       2  p1, p3, p5, p7, p8, p10, p12, p14, p16
+
+    """
+  with_tool(() => {
+    write_file("site.csv", rebuilt)
+    expect run_command("search site.csv --same phase --proposals 2000")
+      == CommandResult { stdout: expected }
+  })
+}
+
+test "--alike merges houses that share a rim" with scenarios {
+  expected = """
+    Tried 2,000 circles among 16 holes, with seed 1.
+    Radius 2.500 to 7.500 m, tolerance 0.150 m.
+    A house's holes differ in depth by at most 0.000.
+
+    rank  score  center x  center y  radius  holes  misfit           depth
+       1    8.8    10.000    20.000   5.000      9   0.000  0.200 to 0.200
+
+    Supporting holes, clockwise from north:
+       1  p1, p3, p5, p7, p8, p10, p12, p14, p16
+
+    Other holes on the rim, clockwise from north:
+       1  p2, p4, p6, p9, p11, p13, p15
+
+    """
+  with_tool(() => {
+    expect run_command("search - --alike depth --spread 0 --proposals 2000", input: rebuilt)
+      == CommandResult { stdout: expected }
+  })
+}
+
+test "an unrecorded text fits, and a house's text is quoted as an id is" with scenarios {
+  input = """
+    id,x,y,phase,depth
+    p1,11.4,24.8,"IA, early",deep
+    p3,14,23,,deep
+    p4,14.8,21.4,Roman,deep
+    p5,14.8,18.6,"IA, early",deep
+    p7,13,16,-,deep
+    p8,11.4,15.2,"IA, early",deep
+    p10,7,16,Roman,deep
+    p11,6,17,"IA, early",deep
+    p13,5.2,21.4,?,deep
+    p14,6,23,"IA, early",deep
+    p16,8.6,24.8,Roman,deep
+    """
+  expected = """
+    Tried 2,000 circles among 11 holes, with seed 1.
+    Radius 2.500 to 7.500 m, tolerance 0.150 m.
+    A house's holes have the same Phase.
+
+    rank  score  center x  center y  radius  holes  misfit        Phase
+       1    7.2    10.000    20.000   5.000      8   0.000  "IA, early"
+
+    Supporting holes, clockwise from north:
+       1  p1, p3, p5, p7, p8, p11, p13, p14
+
+    Other holes on the rim, clockwise from north:
+       1  p4, p10, p16
+
+    """
+  with_tool(() => {
+    expect run_command("search - --same Phase --proposals 2000", input: input)
+      == CommandResult { stdout: expected }
+  })
+}
+
+test "a band runs from the least number, and includes its end" with scenarios {
+  input = """
+    id,x,y,phase,depth
+    p1,11.4,24.8,,0.30
+    p2,13,24,,0.401
+    p3,14,23,,0.40
+    p5,14.8,18.6,,0.3
+    p6,14,17,,0.35
+    p7,13,16,,0.401
+    p8,11.4,15.2,,0.4004
+    p10,7,16,,0.30
+    p11,6,17,,0.38
+    p12,5.2,18.6,,0.401
+    p13,5.2,21.4,,0.4
+    p15,7,24,,0.30
+    """
+  expected = """
+    Tried 2,000 circles among 12 holes, with seed 1.
+    Radius 2.500 to 7.500 m, tolerance 0.150 m.
+    A house's holes differ in depth by at most 0.100.
+
+    rank  score  center x  center y  radius  holes  misfit           depth
+       1    8.8    10.000    20.000   5.000      9   0.000  0.300 to 0.400
+
+    Supporting holes, clockwise from north:
+       1  p1, p3, p5, p6, p8, p10, p11, p13, p15
+
+    Other holes on the rim, clockwise from north:
+       1  p2, p7, p12
+
+    """
+  with_tool(() => {
+    expect run_command("search - --alike depth --spread 0.1 --proposals 2000", input: input)
+      == CommandResult { stdout: expected }
+  })
+}
+
+test "with both options --same comes first, and a house may have nothing recorded" with scenarios {
+  input = """
+    id,x,y,phase,depth
+    a1,11.4,24.8,2,0.3
+    a2,14,23,2,0.25
+    a3,14.8,18.6,2,0.3
+    a4,13,16,2,0.25
+    a5,11.4,15.2,2,0.3
+    a6,8.6,15.2,2,0.25
+    a7,6,17,2,0.3
+    a8,5.2,21.4,2,0.25
+    a9,7,24,2,0.3
+    b1,14.62,24.84,,
+    b2,16.7,23.4,,
+    b3,16.7,18.6,,
+    b4,14.62,17.16,,
+    b5,11.1,17.8,,
+    b6,9.66,19.88,,
+    b7,10.3,23.4,,
+    """
+  expected = """
+    Tried 2,000 circles among 16 holes, with seed 1.
+    Radius 2.500 to 7.500 m, tolerance 0.150 m.
+    A house's holes have the same phase.
+    A house's holes differ in depth by at most 0.050.
+
+    rank  score  center x  center y  radius  holes  misfit  phase           depth
+       1    7.3    10.000    20.000   5.000      9   0.000      2  0.250 to 0.300
+       2    5.3    13.500    21.000   4.000      7   0.000      -               -
+
+    Supporting holes, clockwise from north:
+       1  a1, a2, a3, a4, a5, a6, a7, a8, a9
+       2  b1, b2, b3, b4, b5, b6, b7
+
+    """
+  with_tool(() => {
+    expect run_command(
+      "search - --alike depth --spread 0.05 --same phase --proposals 2000",
+      input: input,
+    ) == CommandResult { stdout: expected }
+  })
+}
+
+test "a house with no other holes is skipped, and the rest keep their ranks" with scenarios {
+  far = "a,95,200,x,\nb,100,205,x,\nc,103,196,x,\nd,104,203,x,\ne,97,196,x,\nf,96,203,x,\n"
+    + "g,100,195,x,\nh,105,200,x,\n"
+  with_tool(() => {
+    report = run_command("search - --same phase --proposals 900", input: "{rebuilt}\n{far}").stdout
+    others = report.cut_text("Other holes on the rim, clockwise from north:\n").1 else ""
+    expect others.lines().map(line => line.first_bytes(8)) == ["   1  p2", "   3  p1"]
+  })
+}
+
+test "the heading names the columns, after any rounding, even if there's no house" with scenarios {
+  expected = """
+    Tried 0 circles among 1 hole, with seed 1.
+    Radius 2.500 to 7.500 m, tolerance 0.150 m.
+    Positions were rounded to the millimeter, so 1 mm was taken off the tolerance.
+    A house's holes have the same Z.
+    A house's holes differ in z by at most 12.000.
+
+    No ring of 6 or more holes was found.
+
+    """
+  with_tool(() => {
+    expect run_command("search - --same Z --alike z --spread 12", input: "x,y,z\n0.0001,0,1")
+      == CommandResult { stdout: expected }
+  })
+}
+
+test "search refuses columns that it can't use" with scenarios {
+  input = "id,x,y,depth\na,0,0,0.3\nb,1,0,deep\n"
+  with_tool(() => {
+    expect run_command("search - --alike depth --spread 0.1", input: input)
+      == refused("line 3: depth isn't a number between -1e9 and 1e9")
+    expect run_command("search - --same phase", input: input)
+      == refused("line 1: the header has no column named phase")
   })
 }

@@ -4,7 +4,7 @@ import ./geometry { holes_on_rim }
 import ./house { House }
 import ./meters
 import ./search { Findings, Settings }
-import ./site { Site }
+import ./site { Hole, Site }
 
 pub fn text(site: Site, settings: Settings, findings: Findings) -> Text {
   proved require every house in findings.houses { house.lists_its_rim(site) }
@@ -13,8 +13,8 @@ pub fn text(site: Site, settings: Settings, findings: Findings) -> Text {
     "No ring of {settings.min_holes} or more holes was found.\n"
   } else {
     ranking(findings.houses, site)
-      + "\nSupporting holes, clockwise from north:\n"
-      + support(findings.houses)
+      + hole_lists("Supporting holes", findings.houses.map(house => house.holes[..]))
+      + hole_lists("Other holes on the rim", findings.houses.map(house => house.others[..]))
   }
 
   heading(site, settings, findings) + "\n" + body
@@ -31,6 +31,12 @@ fn heading(site: Site, settings: Settings, findings: Findings) -> Text {
     lines.add("Positions were rounded to the millimeter, so 1 mm was taken off the tolerance.\n")
   }
 
+  grouping = site.grouping
+  if grouping.same is some(column) { lines.add("A house's holes have the same {column}.\n") }
+  if grouping.alike is some(column) {
+    lines.add("A house's holes differ in {column} by at most {meters.text(grouping.spread)}.\n")
+  }
+
   lines
 }
 
@@ -40,7 +46,15 @@ fn ranking(houses: [House], site: Site) -> Text {
   var rows: List<List<Text>> = [
     ["rank", "score", "center x", "center y", "radius", "holes", "misfit"],
   ]
-  for index, house in houses { rows.push(ranking_row(index + 1, house, site)) }
+  if site.grouping.same is some(column) { rows[0].push(column) }
+  if site.grouping.alike is some(column) { rows[0].push(column) }
+  for index, house in houses {
+    var row = ranking_row(index + 1, house, site)
+    if site.grouping.same is not none { row.push(text_cell(house, site)) }
+    if site.grouping.alike is not none { row.push(numbers_cell(house, site)) }
+    rows.push(row)
+  }
+
   unicode.format_table(rows, List.filled(rows[0].size, unicode.Align.right))
 }
 
@@ -66,14 +80,28 @@ fn ranking_row(rank: Int, house: House, _site: Site) -> List<Text> {
   ]
 }
 
-fn support(houses: [House]) -> Text {
+fn text_cell(house: House, site: Site) -> Text {
+  if house.ring.kind.text is some(id) { printed_id(site.texts[id]) } else { "-" }
+}
+
+fn numbers_cell(house: House, site: Site) -> Text {
+  numbers = house.indexes.filter_map(index => site.traits(index).number)
+  (some(least), some(greatest)) = (numbers.min(), numbers.max()) else return "-"
+  "{meters.text(least)} to {meters.text(greatest)}"
+}
+
+// A section with a line for each house that has any of these holes, unless none has.
+fn hole_lists(title: Str, by_rank: [[Hole]]) -> Text {
   var rows = List<List<Text>>()
-  for index, house in houses {
-    ids = house.holes.map(hole => printed_id(hole.id))
+  for index, holes in by_rank {
+    if holes.is_empty() { continue }
+
+    ids = holes.map(hole => printed_id(hole.id))
     rows.push(["{index + 1}".pad_start("rank".size), ids.join(", ")])
   }
 
-  unicode.format_table(rows, [:right])
+  if rows.is_empty() { return "" }
+  "\n{title}, clockwise from north:\n" + unicode.format_table(rows, [:right])
 }
 
 // Quotes an id that could be read as two, or that the table would change into another.
