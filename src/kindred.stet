@@ -8,7 +8,7 @@ import ./fit { Shape }
 import ./geometry { Circle, Point, Tolerance, holes_on_rim, is_within }
 import ./grid { Grid, Reach }
 import ./house { has_its_own_kind }
-import ./kinds { Kind, TextId }
+import ./kinds { Kind, TextId, Traits }
 import ./patch { Patch }
 import ./rating { Ring }
 import ./site { Site }
@@ -63,14 +63,23 @@ pub fn try_anchor(
   claim every ring in result.rings { is_sound(ring, site, shape, min_holes) }
 
   var found = Catch {}, rng = random.stream(seed, anchor + 1)
-  kinds = kinds_to_seek(site, grid, anchor, shape)
+  (origin, kinds) = (site.positions[anchor], kinds_to_seek(site, grid, anchor, shape))
   for turn, kind in kinds.first_items(proposals) {
     share = proposals / kinds.size + Int(turn < proposals % kinds.size)
-    patch = patch_of_kind(site, grid, kind, site.positions[anchor], shape)
+    patch = patch_of_kind(site, grid, kind, origin, shape)
     (circles, counted) = proposal.try_in(patch, share, shape, edit rng)
     found.circles_counted += counted
     for circle in circles {
       if rate(site, grid, circle, kind, shape.tolerance, min_holes) is some(ring) {
+        found.rings.push(ring)
+      }
+
+      // These holes may be just the deeper posts of a house, or those with an unrecorded cell.
+      rim = traits_on_rim(site, grid, circle, shape.tolerance)
+      wider = kind.widened_on(rim, site.grouping.spread) else continue
+      nearby = fitting_near(site, grid, wider, origin, proposal.reach(shape))
+      refitted = proposal.refine(circle, nearby, shape)
+      if rate(site, grid, refitted, wider, shape.tolerance, min_holes) is some(ring) {
         found.rings.push(ring)
       }
     }
@@ -101,6 +110,12 @@ fn fitting_near(site: Site, grid: Grid, kind: Kind, center: Point, reach: Reach)
   near.filter(index => site.fits(index, kind)).map(index => site.positions[index])
 }
 
+fn traits_on_rim(site: Site, grid: Grid, circle: Circle, tolerance: Tolerance) -> List<Traits> {
+  proved require grid.given == site.positions
+
+  house.rim_of(circle, tolerance, site, grid).map(index => site.traits(index))
+}
+
 // Rates the house that has the rim's holes of this kind, unless it has under `min_holes`.
 fn rate(
   site: Site,
@@ -119,9 +134,9 @@ fn rate(
   }
 
   spread = site.grouping.spread
-  rim = house.rim_of(circle, tolerance, site, grid).map(index => site.traits(index))
+  rim = traits_on_rim(site, grid, circle, tolerance)
   kind = sought.settled_on(rim, spread)
-  if rim.count(hole => kind.fits(hole, spread)) < min_holes { return none }
+  if kind.count_in(rim, spread) < min_holes { return none }
 
   // A score only depends on the holes within twice the radius.
   ground = Grid(fitting_near(site, grid, kind, circle.center, 2 * circle.radius), grid.cell_size)

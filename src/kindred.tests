@@ -47,3 +47,11 @@ test "a hole seeks its own kind, and with a number and no text, each nearby text
   expect Set.of(kinds_to_seek(site, grid, 8, usual))
     == Set.of([Kind { text: 0, least: 300 }, Kind { text: 1, least: 300 }])
 }
+
+test "a hole that's found part of a house goes on to find the rest" {
+  (phase, depth) = each(("a", "0.3"), ("", "0.3"), ("a", ""), ("", ""))
+  posts = ring_of(10, rim)
+  site = grouped_site(dug(posts[..5], phase, depth) + dug(posts[5..], "a", "0.25"))
+  found = try_anchor(site, Grid(site.positions, 7500), 0, 20, usual, 6, 1)
+  expect found.rings.any(ring => ring.count == 10 and ring.kind == Kind { text: 0, least: 250 })
+}

@@ -59,3 +59,27 @@ pub fn Kind.settled_on(self, rim: [Traits], spread: Spread) -> Kind {
   has_text = rim.any(hole => banded.fits(hole, spread) and hole.text is not none)
   if has_text { banded } else { Kind { least } }
 }
+
+// Looks for a kind that more of a rim's holes fit. It fills in a missing text with the commonest,
+// and then slides the band to where it has the most holes, but never off its old start.
+pub fn Kind.widened_on(self, rim: [Traits], spread: Spread) -> Kind? {
+  wider = Kind { text: @text else commonest_text(rim) }
+  numbers = rim.filter(hole => wider.fits_text(hole)).filter_map(hole => hole.number).sorted()
+  starts = numbers.filter(least => Kind { least }.fits_number(Traits { number: @least }, spread))
+  least = starts.max_by(start => {
+    numbers.partition_point(n => n - start <= spread) - numbers.partition_point(n => n < start)
+  })
+
+  fullest = Kind { ..wider, least }
+  if fullest.count_in(rim, spread) > @count_in(rim, spread) { fullest } else { none }
+}
+
+pub fn Kind.count_in(self, holes: [Traits], spread: Spread) -> Int {
+  holes.count(hole => @fits(hole, spread))
+}
+
+fn commonest_text(holes: [Traits]) -> TextId? {
+  var counts = Map<TextId, Int>()
+  for text in holes.filter_map(hole => hole.text) { counts.increment(text) }
+  counts.entry_list().max_by(entry => entry.value)?.key
+}

@@ -28,3 +28,16 @@ test "a band starts at the least number that fits, and then takes in more" {
     == Kind { text: 0, least: 350 }
   expect sought.settled_on([Traits { text: 0 }, Traits { number: 401 }], 100) == Kind { text: 0 }
 }
+
+test "widening slides a band to the most holes, and keeps its old start inside it" {
+  rim = [100, 110, 120, 130, 250, 300, 340, 350, 400].map(n => Traits { number: Number(n) })
+  expect Kind { least: 340 }.widened_on(rim, 100) == Kind { least: 250 }
+  expect Kind { least: 300 }.widened_on(rim, 100) is none
+  expect Kind {}.widened_on(rim, 100) == Kind { least: 100 }
+}
+
+test "widening fills in a missing text, and never changes one" {
+  rim = [0, 1, 1].map(text => Traits { text: Size(text) })
+  expect Kind {}.widened_on(rim, 0) == Kind { text: 1 }
+  expect Kind { text: 0 }.widened_on(rim, 0) is none
+}

@@ -80,6 +80,9 @@ pub fn search_by_kind(site: Site, settings: Settings) -> Findings {
       circles_counted += try_each(origin, nearby, share, shape, edit rng, edit refined)
       for circle in refined {
         if rate_as(site, circle, kind, shape) is some(ring) { rings.push(ring) }
+        wider = widen(site, circle, kind, shape) else continue
+        refitted = refine(circle, neighbors(only_fitting(site, wider), origin, shape), shape)
+        if rate_as(site, refitted, wider, shape) is some(ring) { rings.push(ring) }
       }
     }
   }
@@ -126,6 +129,28 @@ pub fn own_holes(site: Site, circle: Circle, kind: Kind, shape: Shape) -> List<S
   all_of(site).filter(index => {
     fits(site, index, kind) and is_plainly_on_rim(site.positions[index], circle, shape.tolerance)
   })
+}
+
+// Tries every start for the band. Ties go to the first text in grid order, and the least start.
+fn widen(site: Site, circle: Circle, kind: Kind, shape: Shape) -> Kind? {
+  rim = all_of(site)
+    .filter(index => is_plainly_on_rim(site.positions[index], circle, shape.tolerance))
+    .sorted_by(index => cell_of(site.positions[index], shape))
+    .map(index => site.traits(index))
+  texts = rim.filter_map(hole => hole.text)
+  text: Size? = kind.text else texts.max_by(each => texts.count(other => other == each))
+  var best = Kind { text }
+  with_text = rim.filter(hole => hole.text is none or hole.text == text)
+  for least in with_text.filter_map(hole => hole.number).sorted() {
+    if kind.least is some(start) and not 0 <= start - least <= site.grouping.spread { continue }
+    if own_holes(site, circle, Kind { text, least }, shape).size
+        > own_holes(site, circle, best, shape).size {
+      best = Kind { text, least }
+    }
+  }
+
+  is_wider = own_holes(site, circle, best, shape).size > own_holes(site, circle, kind, shape).size
+  if is_wider { best } else { none }
 }
 
 // The kind that these holes give a house.

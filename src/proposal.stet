@@ -56,7 +56,7 @@ pub fn try_in(
     }
   }
 
-  (Set.of(promising.map(circle => refine(circle, patch, shape))).keys(), circles_counted)
+  (Set.of(promising.map(circle => refine(circle, patch.points, shape))).keys(), circles_counted)
 }
 
 // This does nothing, but a caller has to prove that its count is the plain one, of the whole site.
@@ -89,12 +89,12 @@ fn propose(patch: Patch, shape: Shape, edit rng: random.Rng) -> Circle? {
 // Three holes place a circle only roughly. This fits it to all the holes on its rim, which may
 // bring more of them within the tolerance, and goes on until it settles. The fit is taken even if
 // it loses a hole: holding on to strays put the centers of planted rings half as far off again.
-fn refine(proposal: Circle, patch: Patch, shape: Shape) -> Circle {
+pub fn refine(proposal: Circle, nearby: [Point], shape: Shape) -> Circle {
   claim if shape.allows(proposal) { shape.allows(result) }
 
   var circle = proposal
   for _ in 0..max_refits {
-    support = patch.points.filter(point => circle.has_on_rim(point, shape.tolerance))
+    support = nearby.filter(point => circle.has_on_rim(point, shape.tolerance))
     fitted = shape.best_fit(support) else break
     if fitted == circle { break }
     circle = fitted
