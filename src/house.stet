@@ -6,7 +6,7 @@ import ./grid { Grid }
 import ./kinds { Kind }
 import ./lists { count_of_permutation, filter_twice }
 import ./rating { Ring, bearing }
-import ./site { Hole, Site }
+import ./site { Hole, Site, kind_first_or_last }
 
 pub type House {
   pub readonly ring: Ring,
@@ -28,6 +28,19 @@ pub spec fn House.lists_its_rim(self, site: Site) -> Bool {
     and are_holes_at(@holes, @indexes, site)
     and are_holes_at(@others, @other_indexes, site)
     and @holes.size == holes_on_rim(site.positions_for(@ring.kind), @ring.circle, @tolerance)
+}
+
+// No two of its holes have different recorded texts, or numbers that are over the spread apart.
+pub spec fn House.holds_together(self, site: Site) -> Bool {
+  every i in @indexes, j in @indexes {
+    (first, second) = (site.traits_at(i), site.traits_at(j))
+    (first.text is none or second.text is none or first.text == second.text)
+      and if first.number is some(a) and second.number is some(b) {
+        a - b <= site.grouping.spread
+      } else {
+        true
+      }
+  }
 }
 
 // The ring's text is that of one of its own holes, and its band starts at the number of one.
@@ -133,6 +146,21 @@ pub proof fn none_is_listed_twice(houses: [House], site: Site, first: Size, seco
   )
   prove house.indexes.count(index => other.indexes.has(index))
     <= house.indexes.count(index => is_in_a_house(index, earlier))
+}
+
+// No house has holes that couldn't have stood together.
+pub proof fn holes_belong_together(house: House, site: Site) {
+  require house.lists_its_rim(site)
+  claim house.holds_together(site)
+}
+
+// Between them, a house's two lists have each hole on its rim once, and no other.
+pub proof fn rim_is_listed_once(house: House, site: Site) {
+  require house.lists_its_rim(site)
+  claim is_permutation(
+    house.indexes + house.other_indexes,
+    indexes_on_rim(site.positions, house.ring.circle, house.tolerance),
+  )
 }
 
 fn House.new(

@@ -3,15 +3,18 @@
 // A hole anchors proposals as if the site had only the holes of its own kind, which has its text
 // and a band that starts at its number. So every house is sought among just the holes that fit it,
 // by the one with its least number, or by any with its text if none has a number.
+part proofs/kindred
+
 import random
 import ./fit { Shape }
-import ./geometry { Circle, Point, Tolerance, holes_on_rim, is_within }
+import ./geometry { Circle, Point, Tolerance, holes_on_rim, is_within, lies_on_rim }
 import ./grid { Grid, Reach }
-import ./house { has_its_own_kind }
-import ./kinds { Kind, TextId, Traits }
+import ./house { fitting_on_rim, has_its_own_kind, indexes_on_rim, one_index_for_each }
+import ./kinds { Kind, TextId, Traits, is_of_kind }
+import ./lists { count_in_step, count_of_filter, count_of_permutation }
 import ./patch { Patch }
 import ./rating { Ring }
-import ./site { Site }
+import ./site { Site, kind_first_or_last }
 import ./proposal
 
 // Returns the kinds of house that a hole looks for. Each has a triple of holes nearby to draw.
@@ -75,7 +78,7 @@ pub fn try_anchor(
       }
 
       // These holes may be just the deeper posts of a house, or those with an unrecorded cell.
-      rim = traits_on_rim(site, grid, circle, shape.tolerance)
+      rim = house.rim_of(circle, shape.tolerance, site, grid).map(index => site.traits(index))
       wider = kind.widened_on(rim, site.grouping.spread) else continue
       nearby = fitting_near(site, grid, wider, origin, proposal.reach(shape))
       refitted = proposal.refine(circle, nearby, shape)
@@ -107,13 +110,12 @@ fn fitting_near(site: Site, grid: Grid, kind: Kind, center: Point, reach: Reach)
   )
 
   near = grid.indexes_within(center, reach)
-  near.filter(index => site.fits(index, kind)).map(index => site.positions[index])
-}
-
-fn traits_on_rim(site: Site, grid: Grid, circle: Circle, tolerance: Tolerance) -> List<Traits> {
-  proved require grid.given == site.positions
-
-  house.rim_of(circle, tolerance, site, grid).map(index => site.traits(index))
+  proof near_holes_of_kind(near, site, kind, center, reach)
+  fitting = near.filter(index => site.fits(index, kind))
+  prove fitting == near.filter(index => site.fits_at(index, kind))
+  points = fitting.map(index => site.positions[index])
+  prove points == fitting.map(index => site.position_at(index))
+  points
 }
 
 // Rates the house that has the rim's holes of this kind, unless it has under `min_holes`.
@@ -134,11 +136,16 @@ fn rate(
   }
 
   spread = site.grouping.spread
-  rim = traits_on_rim(site, grid, circle, tolerance)
+  on_rim = house.rim_of(circle, tolerance, site, grid)
+  rim = on_rim.map(index => site.traits(index))
   kind = sought.settled_on(rim, spread)
   if kind.count_in(rim, spread) < min_holes { return none }
 
+  proof rim_has_own_holes(on_rim, rim, site, circle, kind, tolerance)
+
   // A score only depends on the holes within twice the radius.
   ground = Grid(fitting_near(site, grid, kind, circle.center, 2 * circle.radius), grid.cell_size)
-  Ring { ..try rating.rate(ground, circle, tolerance), kind }
+  ring = try rating.rate(ground, circle, tolerance)
+  proof ground_has_whole_rim(ground.given, site.positions_for(kind), circle, tolerance)
+  Ring { ..ring, kind }
 }

@@ -69,3 +69,31 @@ pub proof fn filter_is_run<T: Exact>(items: [T], start: Int, end: Int, test: fn(
   filter_none(items[..start], test)
   filter_all(items[start..end], test)
 }
+
+// Two filters can be applied in either order, even with a map between them.
+pub proof fn filters_swap<T: Exact, U: Exact>(
+  items: [T],
+  keep: fn(T) -> Bool,
+  f: fn(T) -> U,
+  test: fn(U) -> Bool,
+) {
+  claim identical(
+    items.filter(keep).map(f).filter(test),
+    items.filter(item => test(f(item))).filter(keep).map(f),
+  )
+
+  if items.size == 0 { return }
+  (rest, last) = (items[..items.size - 1], items[items.size - 1..])
+  filters_swap(rest, keep, f, test)
+  prove identical(items, rest + last)
+  filter_join(rest, last, keep)
+  map_join(rest.filter(keep), last.filter(keep), f)
+  filter_join(rest.filter(keep).map(f), last.filter(keep).map(f), test)
+  filter_join(rest, last, item => test(f(item)))
+  filter_join(rest.filter(item => test(f(item))), last.filter(item => test(f(item))), keep)
+  map_join(
+    rest.filter(item => test(f(item))).filter(keep),
+    last.filter(item => test(f(item))).filter(keep),
+    f,
+  )
+}

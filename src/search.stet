@@ -4,7 +4,7 @@ import random
 import ./fit { Shape }
 import ./grid { Grid }
 import ./harvest
-import ./house { House, are_distinct, are_ranked, has_its_own_kind }
+import ./house { House, are_distinct, are_ranked, has_its_own_kind, holes_belong_together }
 import ./kindred
 import ./kinds { Kind }
 import ./leads
@@ -45,6 +45,11 @@ pub fn search(site: Site, settings: Settings) -> Findings uses nothing {
     settings.shape.min_radius <= house.ring.circle.radius <= settings.shape.max_radius
   }
 
+  // No house has holes that couldn't have stood together.
+  claim every house in result.houses { house.holds_together(site) } by {
+    holes_belong_together(house, site)
+  }
+
   // A house takes its text and the start of its band from its own holes.
   claim every house in result.houses { has_its_own_kind(house.ring, site, house.tolerance) }
 
@@ -60,6 +65,15 @@ fn shape_for(site: Site, settings: Settings) -> Shape {
 
 // The holes that have any kind to seek share the proposals, and every ring that they find is rated.
 fn search_by_kind(site: Site, settings: Settings) -> Findings {
+  claim every house in result.houses {
+    house.tolerance == shape_for(site, settings).tolerance
+      and house.lists_its_rim(site)
+      and kindred.is_sound(house.ring, site, shape_for(site, settings), settings.min_holes)
+  }
+
+  claim are_ranked(result.houses) and are_distinct(result.houses, site)
+  claim result.houses.size <= settings.top
+
   shape = shape_for(site, settings)
   grid = Grid(site.positions, shape.max_radius)
   anchors = parallel.filter(grid.indexes.sorted(), index => {
@@ -72,7 +86,12 @@ fn search_by_kind(site: Site, settings: Settings) -> Findings {
     kindred.try_anchor(site, grid, anchors[i], proposals, shape, settings.min_holes, settings.seed)
   })
 
+  prove every each in catches {
+    every ring in each.rings { kindred.is_sound(ring, site, shape, settings.min_holes) }
+  }
+
   rings = catches.flat_map(each => each.rings)
+  prove every ring in rings { kindred.is_sound(ring, site, shape, settings.min_holes) }
   Findings {
     houses: house.choose(rings, site, grid, shape.tolerance, settings.top),
     circles_counted: catches.sum(each => each.circles_counted),

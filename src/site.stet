@@ -4,6 +4,7 @@ import unicode
 import ./geometry { Coordinate, Point }
 import ./ids { Ids }
 import ./kinds { Kind, Number, Spread, TextId, Traits, is_of_kind }
+import ./lists { filters_swap }
 import ./meters
 
 pub data Hole { id: Text, position: Point }
@@ -39,9 +40,28 @@ pub spec fn Site.fits_at(self, index: Int, kind: Kind) -> Bool {
   is_of_kind(@traits_at(index), kind, @grouping.spread)
 }
 
+pub spec fn Site.position_at(self, index: Int) -> Point {
+  @positions.get(index) else Point { x: 0, y: 0 }
+}
+
 // The site as it would be with only the holes that fit.
 pub spec fn Site.positions_for(self, kind: Kind) -> [Point] {
-  range_list(0, @size()).filter(index => @fits_at(index, kind)).map(index => @positions[index])
+  range_list(0, @size()).filter(index => @fits_at(index, kind)).map(index => @position_at(index))
+}
+
+// It makes no difference whether holes are picked out by their kind first, or by their position.
+pub proof fn kind_first_or_last(site: Site, kind: Kind, test: fn(Point) -> Bool) {
+  spec holes = site.positions
+  claim site.positions_for(kind).filter(test)
+    == range_list(0, holes.size)
+      .filter(index => test(holes[index]))
+      .filter(index => site.fits_at(index, kind))
+      .map(index => site.position_at(index))
+
+  all = range_list(0, holes.size)
+  filters_swap(all, index => site.fits_at(index, kind), index => site.position_at(index), test)
+  prove all.filter(index => test(holes[index]))
+    == all.filter(index => test(site.position_at(index)))
 }
 
 pub fn Site.fits(self, index: Size, kind: Kind) -> Bool {

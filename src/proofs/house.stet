@@ -1,8 +1,13 @@
 part of house
 
-proof fn one_index_for_each(site: Site, circle: Circle, kind: Kind, tolerance: Int) {
+pub proof fn one_index_for_each(site: Site, circle: Circle, kind: Kind, tolerance: Int) {
   claim fitting_on_rim(site, circle, kind, tolerance).size
     == holes_on_rim(site.positions_for(kind), circle, tolerance)
+
+  kind_first_or_last(site, kind, point => lies_on_rim(point, circle, tolerance))
+  filter_is(site.positions_for(kind), point => lies_on_rim(point, circle, tolerance))
+  prove site.positions_for(kind).filter(point => lies_on_rim(point, circle, tolerance))
+    == fitting_on_rim(site, circle, kind, tolerance).map(index => site.position_at(index))
 }
 
 proof fn rim_is_within_reach(near: [Size], holes: [Point], circle: Circle, tolerance: Tolerance) {

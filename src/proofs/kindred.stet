@@ -1,0 +1,79 @@
+part of kindred
+
+proof fn near_holes_of_kind(near: [Size], site: Site, kind: Kind, center: Point, reach: Reach) {
+  spec holes = site.positions
+  spec within = range_list(0, holes.size).filter(index => is_within(holes[index], center, reach))
+
+  require is_permutation(near, within)
+
+  claim every index in near { index < holes.size }
+  claim is_permutation(
+    near.filter(index => site.fits_at(index, kind)).map(index => site.position_at(index)),
+    site.positions_for(kind).filter(point => is_within(point, center, reach)),
+  )
+
+  prove every index in near { index < holes.size }
+  kind_first_or_last(site, kind, point => is_within(point, center, reach))
+  permutation_filter(near, within, index => site.fits_at(index, kind))
+  permutation_map(
+    near.filter(index => site.fits_at(index, kind)),
+    within.filter(index => site.fits_at(index, kind)),
+    index => site.position_at(index),
+  )
+}
+
+// What's true of the traits that fit is true of the ring's own holes.
+proof fn rim_has_own_holes(
+  indexes: [Size],
+  rim: [Traits],
+  site: Site,
+  circle: Circle,
+  kind: Kind,
+  tolerance: Int,
+) {
+  spec spread = site.grouping.spread
+
+  require is_permutation(indexes, indexes_on_rim(site.positions, circle, tolerance))
+  require rim.size == indexes.size, every k, index in indexes { rim[k] == site.traits_at(index) }
+
+  claim rim.count(hole => is_of_kind(hole, kind, spread))
+    == holes_on_rim(site.positions_for(kind), circle, tolerance)
+  claim every hole in rim {
+    if is_of_kind(hole, kind, spread) {
+      any index in fitting_on_rim(site, circle, kind, tolerance) { site.traits_at(index) == hole }
+    }
+  }
+
+  one_index_for_each(site, circle, kind, tolerance)
+  count_of_permutation(
+    indexes,
+    indexes_on_rim(site.positions, circle, tolerance),
+    index => site.fits_at(index, kind),
+  )
+  count_in_step(
+    rim,
+    hole => is_of_kind(hole, kind, spread),
+    indexes,
+    index => site.fits_at(index, kind),
+  )
+}
+
+proof fn ground_has_whole_rim(
+  ground: [Point],
+  holes: [Point],
+  circle: Circle,
+  tolerance: Tolerance,
+) {
+  spec reach = 2 * circle.radius
+
+  require tolerance < circle.radius
+  require is_permutation(ground, holes.filter(point => is_within(point, circle.center, reach)))
+
+  claim holes_on_rim(ground, circle, tolerance) == holes_on_rim(holes, circle, tolerance)
+
+  count_of_filter(
+    holes,
+    point => is_within(point, circle.center, reach),
+    point => lies_on_rim(point, circle, tolerance),
+  )
+}
