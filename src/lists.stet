@@ -85,15 +85,8 @@ pub proof fn filters_swap<T: Exact, U: Exact>(
   if items.size == 0 { return }
   (rest, last) = (items[..items.size - 1], items[items.size - 1..])
   filters_swap(rest, keep, f, test)
-  prove identical(items, rest + last)
   filter_join(rest, last, keep)
   map_join(rest.filter(keep), last.filter(keep), f)
   filter_join(rest.filter(keep).map(f), last.filter(keep).map(f), test)
-  filter_join(rest, last, item => test(f(item)))
   filter_join(rest.filter(item => test(f(item))), last.filter(item => test(f(item))), keep)
-  map_join(
-    rest.filter(item => test(f(item))).filter(keep),
-    last.filter(item => test(f(item))).filter(keep),
-    f,
-  )
 }

@@ -86,10 +86,6 @@ fn search_by_kind(site: Site, settings: Settings) -> Findings {
     kindred.try_anchor(site, grid, anchors[i], proposals, shape, settings.min_holes, settings.seed)
   })
 
-  prove every each in catches {
-    every ring in each.rings { kindred.is_sound(ring, site, shape, settings.min_holes) }
-  }
-
   rings = catches.flat_map(each => each.rings)
   prove every ring in rings { kindred.is_sound(ring, site, shape, settings.min_holes) }
   Findings {

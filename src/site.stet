@@ -60,8 +60,6 @@ pub proof fn kind_first_or_last(site: Site, kind: Kind, test: fn(Point) -> Bool)
 
   all = range_list(0, holes.size)
   filters_swap(all, index => site.fits_at(index, kind), index => site.position_at(index), test)
-  prove all.filter(index => test(holes[index]))
-    == all.filter(index => test(site.position_at(index)))
 }
 
 pub fn Site.fits(self, index: Size, kind: Kind) -> Bool {

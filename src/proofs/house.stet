@@ -6,8 +6,6 @@ pub proof fn one_index_for_each(site: Site, circle: Circle, kind: Kind, toleranc
 
   kind_first_or_last(site, kind, point => lies_on_rim(point, circle, tolerance))
   filter_is(site.positions_for(kind), point => lies_on_rim(point, circle, tolerance))
-  prove site.positions_for(kind).filter(point => lies_on_rim(point, circle, tolerance))
-    == fitting_on_rim(site, circle, kind, tolerance).map(index => site.position_at(index))
 }
 
 proof fn rim_is_within_reach(near: [Size], holes: [Point], circle: Circle, tolerance: Tolerance) {
@@ -52,8 +50,6 @@ proof fn one_more_house(houses: [House], house: House, rings: [Ring], site: Site
   claim are_ranked(more) and are_distinct(more, site)
   claim account_for(more, house.ring, site, tolerance, limit)
   claim every ring in rings { account_for(more, ring, site, tolerance, limit) }
-
-  prove run_alongside(more[houses.size].ring.circle, house.ring.circle, tolerance)
 }
 
 // A full list of houses that all score above a bar accounts for any ring that doesn't.

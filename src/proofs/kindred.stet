@@ -12,9 +12,7 @@ proof fn near_holes_of_kind(near: [Size], site: Site, kind: Kind, center: Point,
     site.positions_for(kind).filter(point => is_within(point, center, reach)),
   )
 
-  prove every index in near { index < holes.size }
   kind_first_or_last(site, kind, point => is_within(point, center, reach))
-  permutation_filter(near, within, index => site.fits_at(index, kind))
   permutation_map(
     near.filter(index => site.fits_at(index, kind)),
     within.filter(index => site.fits_at(index, kind)),
