@@ -32,7 +32,8 @@ holes that fit. Without them, every hole fits.
   rule 1 holds for the positions as they were written, and the report says so. A hole up to 1.7 mm
   inside my tolerance may then go unlisted, which is close enough for rules 7 and 11.
 - `--alike` numbers are rounded to the nearest thousandth, which takes nothing off the tolerance.
-  A recorded one has to be within 1e9 of zero.
+  Halves go away from zero, if written with up to nine decimals. A recorded one has to be within
+  1e9 of zero.
 - A hole exactly at the tolerance is on the rim.
 - Without an `id` column, a hole is named by its line number. A blank or repeated id is refused.
   Two holes may have the same position, and both count.

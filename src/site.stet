@@ -242,11 +242,10 @@ fn read_text(rows: csv.Reader, same: Named?, edit texts: Map<Text, TextId>) -> T
   texts.get_or_insert(cell, texts.size)
 }
 
-// A number is read in thousandths, just as meters are.
 fn read_number(rows: csv.Reader, alike: Named?) -> Number? {
   column = try alike
   cell = try recorded_cell(rows, column)
-  if meters.read(cell) is some(reading) and Number.of(reading.millimeters) is some(n) { return n }
+  if meters.read_thousandths(cell) is some(units) and Number.of(units) is some(n) { return n }
 
   fail Invalid { line: rows.line, problem: :not_a_number(column.name) }
 }

@@ -104,3 +104,8 @@ test "a recorded number has to be a number within 1e9 of zero" {
   expect refusal("x,y,phase,höhe\n0,0,a,1\n\n0,0,a,{cell}", both)
     == "line 4: höhe isn't a number between -1e9 and 1e9"
 }
+
+test "a number that's halfway between two thousandths is rounded away from zero" {
+  (cell, number) = each(("0.5005", 501), ("0.6005", 601), ("-0.5015", -502), ("0.5004999", 500))
+  expect parse("x,y,höhe,phase\n0,0,{cell},", both).traits(0).number == Number(number)
+}
