@@ -198,11 +198,10 @@ fn split_rim(ring: Ring, tolerance: Tolerance, site: Site, grid: Grid) -> (List<
   claim is_permutation(result.0, fitting_on_rim(site, ring.circle, ring.kind, tolerance))
   claim is_permutation(result.1, others_on_rim(site, ring.circle, ring.kind, tolerance))
 
-  rim = rim_of(ring.circle, tolerance, site, grid)
-  (
-    rim.filter(index => site.fits(index, ring.kind)),
-    rim.filter(index => not site.fits(index, ring.kind)),
-  )
+  var rim = rim_of(ring.circle, tolerance, site, grid)
+  others = rim.filter(index => not site.fits(index, ring.kind))
+  rim.retain(index => site.fits(index, ring.kind))
+  (rim, others)
 }
 
 // Returns the index of each hole on the rim.

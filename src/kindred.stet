@@ -13,9 +13,9 @@ import ./house { fitting_on_rim, has_its_own_kind, indexes_on_rim, one_index_for
 import ./kinds { Kind, TextId, Traits, is_of_kind }
 import ./lists { count_in_step, count_of_filter, count_of_permutation }
 import ./patch { Patch }
+import ./proposal
 import ./rating { Ring }
 import ./site { Site, kind_first_or_last }
-import ./proposal
 
 // Returns the kinds of house that a hole looks for. Each has a triple of holes nearby to draw.
 pub fn kinds_to_seek(site: Site, grid: Grid, anchor: Size, shape: Shape) -> List<Kind> {
