@@ -1,7 +1,11 @@
 # Notes
 
 ## Open questions
-None.
+- Under `--alike`, one rim can make several houses, with bands that start at different holes, and
+  the best score is listed. A band that drops the shallowest or the deepest post sometimes wins, by
+  having less clutter or by gaining strays. That post is then among the other holes, though it's
+  within the spread of the rest. It happened to 3 of 40 planted houses on crowded ground. Should the
+  band with the most holes win instead?
 
 ## Rules that must always hold
 With `--same` or `--alike`, these hold across the whole list, and rules 2, 5, 7 and 9 count only the
@@ -43,9 +47,13 @@ holes that fit. Without them, every hole fits.
 - A triple is nearly straight if one hole is within the tolerance of the line through the other two.
 - A proposal draws up to 64 triples to get a circle of a house's size, and is given up after that.
   The report says how many circles were really tried.
+- With `--same` or `--alike`, a hole's proposals are drawn from the holes that fit its own text and a
+  band that starts at its number. One with a number and no text tries each nearby text too. A hole
+  gets no proposals if under three holes nearby fit, and the others share them all.
 - A circle is passed over unless its holes, after the first three, outnumber the clutter that's
   expected on its rim. They need two standard deviations over that of the ground within twice the
-  largest radius of its first hole, or three over that within about its own radius.
+  largest radius of its first hole, or three over that within about its own radius. Only holes that
+  fit count, as clutter too.
 - A radius that misses the range by no more than the tolerance is moved to the end of the range.
 - A ring's holes have to fall in at least 4 of the rim's 24 sectors.
 - A ring is left out if at least half of its holes belong to better houses, or if its rim stays

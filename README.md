@@ -26,7 +26,8 @@ The search takes about 0.01 s on four cores, and prints:
        1  R3.5, R3.6, R3.7, R3.8, R3.9, R3.10, R3.11, R3.12, R3.13, R3.14, …
 
 Your own site is a CSV file, or `-` for standard input, with the columns `x` (east) and `y` (north)
-in meters, and perhaps `id`. Other columns are ignored. National grid coordinates are fine.
+in meters, and perhaps `id`. Other columns are ignored, unless an option names them. National grid
+coordinates are fine.
 
 | Option | Default | |
 |-|-|-|
@@ -36,6 +37,8 @@ in meters, and perhaps `id`. Other columns are ignored. National grid coordinate
 | `--proposals` | 500000 | how many circles to try |
 | `--top` | 10 | how many houses to list |
 | `--seed` | 1 | the same seed gives the same list |
+| `--same COLUMN` | | a house's holes all have the same text there, such as a phase |
+| `--alike COLUMN --spread N` | | their numbers there, such as depths, differ by at most N |
 
 ## Reading the list
 The **score** says how hard a ring is to explain as chance: at 6, about one circle in a million
@@ -49,7 +52,26 @@ Among so many circles, some score well by luck. On 40 made-up sites like the one
 rings, the best scored from 4.3 to 6.1. So house 6 is clutter, and a small house on crowded ground
 can rank below such circles. The search is random, and can miss a ring: if another seed gives
 different leading houses, raise `--proposals`. That won't find a ring that has too few holes to
-stand out from the clutter right beside its posts, as well as from that of the wider ground.
+stand out from the clutter right beside its posts, as well as from that of the wider ground, since
+such a circle is never scored. 16 posts are missed if a wall of 150 stakes stands 0.6 m outside
+them, and a palisade of 700 beyond that.
+
+## Holes that belong together
+    tmp/roundhouses search dig.csv --same phase --alike depth --spread 0.1
+
+A house then has only the holes on its rim that **fit** it, and is scored as if the site had no
+others. With 1,000 strays in a 60 m square, in four phases and 0.1 to 0.8 m deep, that took a house
+of nine posts from first place on 10 of 40 made-up sites to all 40.
+- Under `--same`, a house has the text of one of its own holes, and holes with that text fit. Cells
+  are trimmed, and then compared exactly.
+- Under `--alike`, its band runs from the least number among its own holes to N above that, and
+  holes in the band fit. Numbers are rounded to the nearest thousandth.
+- A cell that's blank, `-` or `?` is unrecorded, and fits every house. If all of a house's holes are
+  unrecorded in a column, the table shows `-`, and only unrecorded cells fit there.
+
+The table gains each house's text, and its holes' least and greatest numbers. Holes that are on a
+rim but don't fit, such as deep door posts, are listed last, as "Other holes on the rim". Two houses
+with different recorded texts may share a rim.
 
 ## How it works
 Each hole anchors a share of the proposals, which are circles through it and two random neighbors.
@@ -72,6 +94,10 @@ The program gives the same answers with far less work:
 A plot is searched **one by one** instead (src/proposal.stet, src/patch.stet) if the largest radius
 and the tolerance add up to over 16.382 m, if it has under 100 proposals, or at the edge of the map.
 
+With `--same` or `--alike`, the whole site is searched one by one (src/kindred.stet). A text and a
+band make a **kind** (src/kinds.stet), and each hole draws from the neighbors of its own kind. If
+another kind has more of a circle's holes, the circle is refitted and scored for that one too.
+
 ## Speed
 These are for `--proposals 20000000 --top 100`, on four cores with AVX-512:
 
@@ -84,26 +110,35 @@ Without AVX-512 they take half as long again. Searching one by one is many times
 site with a tight cluster of holes, or a `--top` that's more than a crowded site has houses for,
 since nearly every circle then has to be rated.
 
+With `--same` and `--alike`, 3,000 holes in four phases take 0.1 s at the default proposals in a
+70 m square, and 7 s in a 15 m one. A spread that lets in nearly every hole is the slowest: about
+20 s for 3,000 holes in a 30 m square.
+
 ## What's proved, and what's tested
 **Proved, for every site and every setting,** whether a plot is searched in batches or one by one:
-- Each proposal's count is what testing every hole of the site, one by one, would give. That covers
-  the grid, the packing into vectors, the atlas's windows and the vector arithmetic.
+- Each proposal's count is what testing every hole of the site that fits, one by one, would give.
+  Without `--same` or `--alike`, every hole fits. That covers the grid, the packing into vectors, the
+  atlas's windows and the vector arithmetic.
 - Each hole of a house is within the chosen tolerance of its rim, in whole millimeters. If any
   position had to be rounded, the tolerance is 1 mm less, here and below.
 - A house lists every hole of the site that's on its rim, just once, with that hole's own id and
-  position. The report's "holes" cell is their number, which is at least `--min-holes`.
+  position: as its own if it fits, and otherwise as an other. It lists no hole that's off the rim.
+  The report's "holes" cell is the number that fit, which is at least `--min-holes`.
+- No house has two holes with different recorded texts, or with numbers over the spread apart. Its
+  text is that of one of its own holes, and its band starts at the least of their numbers.
 - Every house is within the range of sizes.
 - The houses are in order of score, then of holes, and then of misfit, and there are at most `--top`.
-- No house is listed twice: no two rims run alongside each other all the way around, and better
-  houses have under half of any house's holes.
+- No house is listed twice: no two rims run alongside each other all the way around, unless
+  their recorded texts differ, and better houses have under half of any house's own holes.
 - The search ends. `stet prove` shows that for each plot's search and for rating and choosing the
   rings, and `stet release` shows it for the whole program.
 
 These proofs are about the houses that are listed, so an empty list would meet them. That a house is
 found at all is only tested, as are which circles are tried and refitted, and what they score. So
-are reading the options and the file, rounding its positions, and all of the report but the "holes"
-cell. The proofs say nothing about a run that stops at a failed check. The claims are on `search` in
-src/search.stet, `Atlas.count` and `Patch.count_on_rim`, and most lemmas are in src/proofs/.
+are reading the options and the file, rounding its positions and numbers, telling which cells are
+unrecorded or have the same text, and all of the report but the "holes" cell. The proofs say nothing
+about a run that stops at a failed check. The claims are on `search` in src/search.stet,
+`Atlas.count` and `Patch.count_on_rim`, and most lemmas are in src/proofs/.
 
 **That no good ring is lost is only partly proved.** These steps are, each by itself:
 - A plot's shortlist only drops a circle whose ceiling is no higher than the plot's floor, and the
@@ -111,6 +146,8 @@ src/search.stet, `Atlas.count` and `Patch.count_on_rim`, and most lemmas are in 
   every floor is below zero.
 - If a kept circle has enough holes and a ceiling that's not below its score, it's listed, or it
   repeats houses that are at least as likely, or the list is full of those.
+- With `--same` or `--alike` there are no ceilings or shortlists, and that last step holds for every
+  ring that's handed on to be ranked.
 
 That the ceilings are high enough, and that every refitted circle reaches the shortlist unless its
 ceiling is too low, are tested. A score takes `atan2`, `exp` and `log10`, which the prover can't
@@ -136,3 +173,6 @@ follow.
 - The scores and the misfits, and that a house's holes run clockwise.
 - Planted rings come first, within seconds, among 3,000 holes with half a million proposals.
 - A lone ring that scores 5 or more is found beside a palisade, a fence or a cluster of stakes.
+- A house is scored as if the site had only the holes that fit it, and the others don't hide it.
+- On a lone rim, the first house is the best that any text and band would give.
+- Planted rings come first, within seconds, among 3,000 holes with phases and depths.
