@@ -69,6 +69,8 @@ inline fn note_count(_count: Int, _site: ProofOnly<List<Point>>, _circle: Circle
 pub fn reach(shape: Shape) -> Int { 2 * (shape.max_radius + shape.tolerance) + 2 }
 
 fn patch_for(grid: Grid, anchor: Point, shape: Shape) -> Patch {
+  claim result.site == grid.given
+
   Patch.around(grid, anchor, reach(shape))
 }
 
