@@ -1,11 +1,11 @@
 # Notes
 
 ## Open questions
-- Under `--alike`, one rim can make several houses, with bands that start at different holes, and
-  the best score is listed. A band that drops the shallowest or the deepest post sometimes wins, by
-  having less clutter or by gaining strays. That post is then among the other holes, though it's
-  within the spread of the rest. It happened to 3 of 40 planted houses on crowded ground. Should the
-  band with the most holes win instead?
+- `--centimeters` is asked to round every house, but that can move a rim by up to 12 mm, and rule 1
+  measures to the circle that's printed. A listed hole can end up beyond the tolerance (rule 1), an
+  unlisted one within it (2, 7 and 11), or the radius outside the range (4). The rules win, so such a
+  house stays in millimeters. That was 9 of the 400 houses on 40 default samples. Should those be
+  rounded too, with the rules holding only for the unrounded circle?
 
 ## Rules that must always hold
 With `--same` or `--alike`, these hold across the whole list, and rules 2, 5, 7 and 9 count only the
@@ -38,6 +38,10 @@ holes that fit. Without them, every hole fits.
 - `--alike` numbers are rounded to the nearest thousandth, which takes nothing off the tolerance.
   Halves go away from zero, if written with up to nine decimals. A recorded one has to be within
   1e9 of zero.
+- With `--centimeters`, a house is rounded if the rounded circle has just the same holes on its rim,
+  whether they fit or not, and a radius within my range. That test takes the same 1 mm off the
+  tolerance if positions were rounded. Otherwise all three numbers keep three decimals, and a line
+  under the table says so. What's rounded is the millimeters that are printed without the option.
 - A hole exactly at the tolerance is on the rim.
 - Without an `id` column, a hole is named by its line number. A blank or repeated id is refused.
   Two holes may have the same position, and both count.

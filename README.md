@@ -73,6 +73,10 @@ The table gains each house's text, and its holes' least and greatest numbers. Ho
 rim but don't fit, such as deep door posts, are listed last, as "Other holes on the rim". Two houses
 with different recorded texts may share a rim.
 
+Under `--alike`, the band with the best score wins, even if another has more holes. So a house can
+lose its shallowest or deepest post, though that's within the spread of the rest. The post is then
+shown among the other holes.
+
 ## How it works
 Each hole anchors a share of the proposals, which are circles through it and two random neighbors.
 The holes on each rim are counted. A circle whose count stands out, among all those neighbors or
