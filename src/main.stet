@@ -33,6 +33,8 @@ data SearchOptions {
   same: Text?,                        // a house's holes have the same text in this column
   alike: Text?,                       // their numbers in this column differ by at most --spread
   spread: SpreadOption?,              // how far apart those numbers may be
+  // round centers and radii to the centimeter, if the rim keeps its holes and stays in range
+  centimeters: Bool,
 }
   where min_radius <= max_radius, "--min-radius is above --max-radius",
     tolerance < min_radius, "--tolerance must be below --min-radius",
@@ -83,7 +85,7 @@ fn run_search(file: cli.FileOrDash, options: SearchOptions) -> Text {
 
   spread = options.spread?.units else 0
   excavation = read_site(file, Grouping { same: options.same, alike: options.alike, spread })
-  report.text(excavation, settings, search.search(excavation, settings))
+  report.text(excavation, settings, search.search(excavation, settings), options.centimeters)
 }
 
 fn run_sample(options: SampleOptions) -> Text {

@@ -150,6 +150,7 @@ test "the printed houses are true of the positions in the file" (seed: u64) with
   file = "y,id,x\n"
     + holes.map(hole => "{Tenths.units(hole.y)},{hole.id},{Tenths.units(hole.x)}\n").join("")
   options = "--min-radius 0.03 --max-radius 0.05 --tolerance 0.004 --min-holes 4 --proposals 900"
+    + each("", " --centimeters")
   with_tool(() => {
     (ranking, lists) = run_command("search - {options}", input: file).stdout.cut_text("north:\n")
     rows = ranking.lines().filter(line => line.starts_with("  ")).map(line => line.words().list())
@@ -451,5 +452,227 @@ test "search refuses columns that it can't use" with scenarios {
       == refused("line 3: depth isn't a number between -1e9 and 1e9")
     expect run_command("search - --same phase", input: input)
       == refused("line 1: the header has no column named phase")
+  })
+}
+
+test "--centimeters gives the center and the radius two decimals" with scenarios {
+  input = """
+    id,x,y
+    p1,11.523,25.256
+    p2,14.123,23.456
+    p3,14.923,19.056
+    p4,13.123,16.456
+    p5,11.523,15.656
+    p6,7.123,16.456
+    p7,5.323,19.056
+    p8,6.123,23.456
+    p9,8.723,25.256
+    """
+  expected = """
+    Tried 2,000 circles among 9 holes, with seed 1.
+    Radius 2.500 to 7.500 m, tolerance 0.150 m.
+
+    rank  score  center x  center y  radius  holes  misfit
+       1    8.8     10.12     20.46    5.00      9   0.000
+
+    Supporting holes, clockwise from north:
+       1  p1, p2, p3, p4, p5, p6, p7, p8, p9
+
+    """
+  with_tool(() => {
+    expect run_command("search - --proposals 2000 --centimeters", input: input)
+      == CommandResult { stdout: expected }
+  })
+}
+
+test "--centimeters takes halves away from zero" with scenarios {
+  input = """
+    id,x,y
+    p1,11.532,-15.631
+    p2,14.145,-17.440
+    p3,14.949,-21.862
+    p4,13.140,-24.475
+    p5,11.532,-25.279
+    p6,7.110,-24.475
+    p7,5.301,-21.862
+    p8,6.105,-17.440
+    p9,8.718,-15.631
+    """
+  expected = """
+    Tried 2,000 circles among 9 holes, with seed 1.
+    Radius 2.500 to 7.500 m, tolerance 0.150 m.
+
+    rank  score  center x  center y  radius  holes  misfit
+       1    8.8     10.13    -20.46    5.03      9   0.000
+
+    Supporting holes, clockwise from north:
+       1  p1, p2, p3, p4, p5, p6, p7, p8, p9
+
+    """
+  with_tool(() => {
+    expect run_command("search - --proposals 2000 --centimeters", input: input)
+      == CommandResult { stdout: expected }
+  })
+}
+
+// A house whose center is 4 mm west of zero.
+const near_zero = """
+  id,x,y
+  p1,1.389,14.771
+  p2,3.976,12.980
+  p3,4.772,8.602
+  p4,2.981,6.015
+  p5,1.389,5.219
+  p6,-2.989,6.015
+  p7,-4.780,8.602
+  p8,-3.984,12.980
+  p9,-1.397,14.771
+  """
+
+test "a number that rounds to zero has no minus sign" with scenarios {
+  expected = """
+    Tried 2,000 circles among 9 holes, with seed 1.
+    Radius 2.500 to 7.500 m, tolerance 0.150 m.
+
+    rank  score  center x  center y  radius  holes  misfit
+       1    8.8      0.00     10.00    4.98      9   0.000
+
+    Supporting holes, clockwise from north:
+       1  p1, p2, p3, p4, p5, p6, p7, p8, p9
+
+    """
+  with_tool(() => {
+    expect run_command("search - --proposals 2000 --centimeters", input: near_zero)
+      == CommandResult { stdout: expected }
+  })
+}
+
+test "rounded columns are as wide as their widest cell" with scenarios {
+  input = """
+    id,x,y
+    a1,451236.254,6123462.568
+    a2,451239.387,6123460.399
+    a3,451240.351,6123455.097
+    a4,451238.182,6123451.964
+    a5,451236.254,6123451.000
+    a6,451230.952,6123451.964
+    a7,451228.783,6123455.097
+    a8,451229.747,6123460.399
+    a9,451232.880,6123462.568
+    b1,451302.096,6123472.811
+    b2,451303.356,6123470.991
+    b3,451302.796,6123467.911
+    b4,451299.016,6123466.651
+    b5,451297.196,6123467.911
+    b6,451296.636,6123470.991
+    b7,451297.896,6123472.811
+    """
+  expected = """
+    Tried 2,000 circles among 16 holes, with seed 1.
+    Radius 2.500 to 7.500 m, tolerance 0.150 m.
+
+    rank  score   center x    center y  radius  holes  misfit
+       1    9.3  451234.57  6123456.78    6.03      9   0.000
+       2    5.1  451300.00  6123470.01    3.50      7   0.000
+
+    Supporting holes, clockwise from north:
+       1  a1, a2, a3, a4, a5, a6, a7, a8, a9
+       2  b1, b2, b3, b4, b5, b6, b7
+
+    """
+  with_tool(() => {
+    expect run_command("search - --proposals 2000 --centimeters", input: input)
+      == CommandResult { stdout: expected }
+  })
+}
+
+test "--centimeters leaves the heading and the --alike column alone" with scenarios {
+  input = """
+    id,x,y,phase,depth
+    p1,11.548,25.324,early,0.384
+    p2,14.187,23.497,early,0.384
+    p3,14.999,19.031,early,0.384
+    p4,14.187,17.407,early,0.6
+    p5,13.172,16.392,early,0.384
+    p6,11.548,15.580,early,0.305
+    p7,7.082,16.392,early,0.305
+    p8,5.255,19.031,early,0.305
+    p9,6.067,23.497,early,0.305
+    p10,8.706,25.324,early,0.305
+    """
+  expected = """
+    Tried 2,000 circles among 10 holes, with seed 1.
+    Radius 2.500 to 7.500 m, tolerance 0.150 m.
+    A house's holes have the same phase.
+    A house's holes differ in depth by at most 0.125.
+
+    rank  score  center x  center y  radius  holes  misfit  phase           depth
+       1    8.8     10.13     20.45    5.08      9   0.000  early  0.305 to 0.384
+
+    Supporting holes, clockwise from north:
+       1  p1, p2, p3, p5, p6, p7, p8, p9, p10
+
+    Other holes on the rim, clockwise from north:
+       1  p4
+
+    """
+  with_tool(() => {
+    expect run_command(
+      "search - --proposals 2000 --same phase --alike depth --spread 0.125 --centimeters",
+      input: input,
+    ) == CommandResult { stdout: expected }
+  })
+}
+
+test "without --centimeters, nothing is rounded" with scenarios {
+  expected = """
+    Tried 2,000 circles among 9 holes, with seed 1.
+    Radius 2.500 to 7.500 m, tolerance 0.150 m.
+
+    rank  score  center x  center y  radius  holes  misfit
+       1    8.8    -0.004     9.995   4.975      9   0.000
+
+    Supporting holes, clockwise from north:
+       1  p1, p2, p3, p4, p5, p6, p7, p8, p9
+
+    """
+  with_tool(() => {
+    expect run_command("search - --proposals 2000", input: near_zero)
+      == CommandResult { stdout: expected }
+  })
+}
+
+test "only search takes --centimeters, and with no value" with scenarios {
+  with_tool(() => {
+    expect run_command("search --help").stdout.contains("--centimeters")
+    for command in ["sample --centimeters", "search hut.csv --centimeters=2"] {
+      answer = run_command(command)
+      expect answer.exit_code == 2
+        and answer.stdout == ""
+        and answer.stderr.contains("--centimeters")
+    }
+  })
+}
+
+test "a house that rounding would part from its holes stays in millimeters" with scenarios {
+  input = near_zero + hut.trim_prefix("id,x,y")
+  expected = """
+    Tried 1,000 circles among 16 holes, with seed 1.
+    Radius 2.500 to 7.500 m, tolerance 0.003 m.
+
+    rank  score  center x  center y  radius  holes  misfit
+       1   18.9    -0.004     9.995   4.975      9   0.000
+       2    9.1    100.00    200.00    5.00      6   0.000
+
+    House 1 isn't rounded, since that would change the holes on its rim or put its radius out of range.
+
+    Supporting holes, clockwise from north:
+       1  p1, p2, p3, p4, p5, p6, p7, p8, p9
+       2  north, ne, se, sw, west, nw
+
+    """
+  with_tool(() => {
+    expect run_command("search - --tolerance 0.003 --proposals 1000 --centimeters", input: input)
+      == CommandResult { stdout: expected }
   })
 }

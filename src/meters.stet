@@ -1,6 +1,7 @@
 // People write lengths in meters, and the program works in whole millimeters.
 
 pub type Meters = Decimal(3)
+type Hundredths = Decimal(2)
 type Billionths = Decimal(9)
 
 pub data Reading { millimeters: Int, is_rounded: Bool }
@@ -47,3 +48,10 @@ inline fn read_usual(text: Str) -> Int? {
 }
 
 pub fn text(millimeters: Int) -> Text { Meters.units(millimeters).text() }
+
+// Writes a whole number of centimeters as meters, with two decimals.
+pub fn centimeter_text(millimeters: Int) -> Text {
+  require millimeters % 10 == 0
+
+  Hundredths.units(millimeters / 10).text()
+}

@@ -6,6 +6,7 @@ expect read("-0.0004") == Reading { millimeters: 0, is_rounded: true }
 expect read("1.5e2")?.millimeters == 150_000
 expect read(each("", "nan", "inf", "1e300", "1,5", "3 m")) is none
 expect text(-50) == "-0.050"
+expect [-50, 0, 5000].map(length => centimeter_text(length)) == ["-0.05", "0.00", "5.00"]
 
 test "what's printed reads back exactly" (millimeters: Int) {
   expect read(text(millimeters)) == Reading { millimeters, is_rounded: false }

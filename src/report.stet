@@ -1,18 +1,26 @@
 // Lays out a search's findings for a person to read.
 import unicode
-import ./geometry { holes_on_rim }
+import ./centimeters
+import ./geometry { Circle, holes_on_rim }
+import ./grid { Grid }
 import ./house { House }
 import ./meters
 import ./search { Findings, Settings }
 import ./site { Hole, Site }
 
-pub fn text(site: Site, settings: Settings, findings: Findings) -> Text {
+pub fn text(site: Site, settings: Settings, findings: Findings, in_centimeters: Bool) -> Text {
   proved require every house in findings.houses { house.lists_its_rim(site) }
 
   body = if findings.houses.is_empty() {
     "No ring of {settings.min_holes} or more holes was found.\n"
   } else {
-    ranking(findings.houses, site)
+    ranks = if in_centimeters {
+      ranking_in_centimeters(findings.houses, site, settings)
+    } else {
+      ranking(findings.houses, site, List.filled(findings.houses.size, none))
+    }
+
+    ranks
       + hole_lists("Supporting holes", findings.houses.map(house => house.holes[..]))
       + hole_lists("Other holes on the rim", findings.houses.map(house => house.others[..]))
   }
@@ -40,7 +48,24 @@ fn heading(site: Site, settings: Settings, findings: Findings) -> Text {
   lines
 }
 
-fn ranking(houses: [House], site: Site) -> Text {
+fn ranking_in_centimeters(houses: [House], site: Site, settings: Settings) -> Text {
+  proved require every house in houses { house.lists_its_rim(site) }
+
+  grid = Grid(site.positions, settings.shape.max_radius)
+  rounded = houses.map(house => centimeters.circle_for(house, settings.shape, site, grid))
+  var notes = ""
+  for index, circle in rounded {
+    if circle is not none { continue }
+
+    notes.add("House {index + 1} isn't rounded, since that would change the holes on its rim ")
+    notes.add("or put its radius out of range.\n")
+  }
+
+  ranking(houses, site, rounded) + if notes.is_empty() { "" } else { "\n{notes}" }
+}
+
+// `rounded` has the circle to print for each house that's given in centimeters.
+fn ranking(houses: [House], site: Site, rounded: [Circle?]) -> Text {
   proved require every house in houses { house.lists_its_rim(site) }
 
   var rows: List<List<Text>> = [
@@ -49,7 +74,7 @@ fn ranking(houses: [House], site: Site) -> Text {
   if site.grouping.same is some(column) { rows[0].push(column) }
   if site.grouping.alike is some(column) { rows[0].push(column) }
   for index, house in houses {
-    var row = ranking_row(index + 1, house, site)
+    var row = ranking_row(index + 1, house, rounded[index], site)
     if site.grouping.same is not none { row.push(text_cell(house, site)) }
     if site.grouping.alike is not none { row.push(numbers_cell(house, site)) }
     rows.push(row)
@@ -58,8 +83,8 @@ fn ranking(houses: [House], site: Site) -> Text {
   unicode.format_table(rows, List.filled(rows[0].size, unicode.Align.right))
 }
 
-// A circle is printed in full, so that anyone can check its holes against these very numbers.
-fn ranking_row(rank: Int, house: House, _site: Site) -> List<Text> {
+// Anyone can check a house's holes against these very numbers, whether or not they're rounded.
+fn ranking_row(rank: Int, house: House, rounded: Circle?, _site: Site) -> List<Text> {
   proved require house.lists_its_rim(_site)
 
   // The "holes" column has the number of the site's holes that are on the rim and fit.
@@ -68,16 +93,21 @@ fn ranking_row(rank: Int, house: House, _site: Site) -> List<Text> {
       holes_on_rim(_site.positions_for(house.ring.kind), house.ring.circle, house.tolerance)
     )
 
-  circle = house.ring.circle
+  circle = rounded else house.ring.circle
+  is_rounded = rounded is not none
   [
     "{rank}",
     house.ring.score.to_fixed(1),
-    meters.text(circle.center.x),
-    meters.text(circle.center.y),
-    meters.text(circle.radius),
+    length_cell(circle.center.x, is_rounded),
+    length_cell(circle.center.y, is_rounded),
+    length_cell(circle.radius, is_rounded),
     "{house.holes.size}",
     (house.ring.misfit / 1000.0).to_fixed(3),
   ]
+}
+
+fn length_cell(millimeters: Int, is_rounded: Bool) -> Text {
+  if is_rounded { meters.centimeter_text(millimeters) } else { meters.text(millimeters) }
 }
 
 fn text_cell(house: House, site: Site) -> Text {
