@@ -2,7 +2,7 @@
 import ./fit { Shape }
 import ./geometry { Circle, Coordinate, Point, Radius, lies_on_rim }
 import ./grid { Grid }
-import ./house { House, indexes_on_rim, rim_of }
+import ./house { House, are_holes_at, indexes_on_rim, rim_of }
 import ./site { Site }
 
 // Rounds millimeters to a multiple of ten.
@@ -51,5 +51,37 @@ pub fn circle_for(house: House, shape: Shape, site: Site, grid: Grid) -> Circle?
   rounded = try round_circle(house.ring.circle)
   listed = house.indexes + house.other_indexes
   rim = rim_of(rounded, house.tolerance, site, grid)
-  if shape.allows(rounded) and rim.sorted() == listed.sorted() { rounded } else { none }
+  spec on_rim = indexes_on_rim(site.positions, rounded, house.tolerance)
+  prove is_permutation(listed, rim) == is_permutation(listed, on_rim) by {
+    permutation_transitive(listed, rim, on_rim)
+    permutation_transitive(listed, on_rim, rim)
+  }
+
+  if not shape.allows(rounded) or not are_same_holes(listed, rim) { return none }
+
+  proof listed_holes_lie_on(rounded, house, site)
+  rounded
+}
+
+fn are_same_holes(first: [Size], second: [Size]) -> Bool {
+  claim result == is_permutation(first, second)
+
+  (a, b) = (first.sorted(), second.sorted())
+  prove if is_permutation(a, b) { a == b } by { permutation_sorted(a, b, (i, j) => i < j) }
+  a == b
+}
+
+proof fn listed_holes_lie_on(circle: Circle, house: House, site: Site) {
+  spec listed = house.indexes + house.other_indexes
+
+  require are_holes_at(house.holes, house.indexes, site)
+  require are_holes_at(house.others, house.other_indexes, site)
+  require is_permutation(listed, indexes_on_rim(site.positions, circle, house.tolerance))
+
+  claim every hole in house.holes { lies_on_rim(hole.position, circle, house.tolerance) }
+  claim every hole in house.others { lies_on_rim(hole.position, circle, house.tolerance) }
+
+  spec rim = indexes_on_rim(site.positions, circle, house.tolerance)
+  prove every index in house.indexes { listed.has(index) and rim.has(index) }
+  prove every index in house.other_indexes { listed.has(index) and rim.has(index) }
 }
