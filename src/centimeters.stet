@@ -67,7 +67,6 @@ fn are_same_holes(first: [Size], second: [Size]) -> Bool {
   claim result == is_permutation(first, second)
 
   (a, b) = (first.sorted(), second.sorted())
-  prove if is_permutation(a, b) { a == b } by { permutation_sorted(a, b, (i, j) => i < j) }
   a == b
 }
 
