@@ -39,6 +39,7 @@ coordinates are fine.
 | `--seed` | 1 | the same seed gives the same list |
 | `--same COLUMN` | | a house's holes all have the same text there, such as a phase |
 | `--alike COLUMN --spread N` | | their numbers there, such as depths, differ by at most N |
+| `--centimeters` | | round centers and radii to the centimeter |
 
 ## Reading the list
 The **score** says how hard a ring is to explain as chance: at 6, about one circle in a million
@@ -55,6 +56,17 @@ different leading houses, raise `--proposals`. That won't find a ring that has t
 stand out from the clutter right beside its posts, as well as from that of the wider ground, since
 such a circle is never scored. 16 posts are missed if a wall of 150 stakes stands 0.6 m outside
 them, and a palisade of 700 beyond that.
+
+## Centers and radii to the centimeter
+With `--centimeters`, `center x`, `center y` and `radius` are still in meters, but have two decimals.
+Halves go away from zero, so 5.025 becomes 5.03 and -20.455 becomes -20.46, while -0.004 becomes
+0.00. The houses, their order, their holes, the heading and the other columns are the same.
+
+Rounding can move a rim by up to 12 mm. **A house stays in millimeters** if that would take a listed
+hole beyond the tolerance, bring an unlisted one within it, or put the radius outside your range.
+So a circle that you copy from the table always has the holes that are listed for it. A line under
+the table names each such house. On made-up sites at the default tolerance, it's about 1 house in
+40, and it's commoner on crowded ground or with a tight tolerance.
 
 ## Holes that belong together
     tmp/roundhouses search dig.csv --same phase --alike depth --spread 0.1
@@ -134,6 +146,9 @@ With `--same` and `--alike`, 3,000 holes in four phases take 0.1 s at the defaul
 - The houses are in order of score, then of holes, and then of misfit, and there are at most `--top`.
 - No house is listed twice: no two rims run alongside each other all the way around, unless
   their recorded texts differ, and better houses have under half of any house's own holes.
+- With `--centimeters`, a rounded circle is the house's own to the nearest centimeter, with halves
+  going away from zero. A house is rounded exactly when that circle has just the listed holes on its
+  rim, and is within the range of sizes. Putting it in the table is only tested.
 - The search ends. `stet prove` shows that for each plot's search and for rating and choosing the
   rings, and `stet release` shows it for the whole program.
 
@@ -142,7 +157,7 @@ found at all is only tested, as are which circles are tried and refitted, and wh
 are reading the options and the file, rounding its positions and numbers, telling which cells are
 unrecorded or have the same text, and all of the report but the "holes" cell. The proofs say nothing
 about a run that stops at a failed check. The claims are on `search` in src/search.stet,
-`Atlas.count` and `Patch.count_on_rim`, and most lemmas are in src/proofs/.
+`Atlas.count`, `Patch.count_on_rim` and src/centimeters.stet, and most lemmas are in src/proofs/.
 
 **That no good ring is lost is only partly proved.** These steps are, each by itself:
 - A plot's shortlist only drops a circle whose ceiling is no higher than the plot's floor, and the
@@ -166,6 +181,7 @@ follow.
 **Only tested:**
 - The printed houses are true of the positions in the file, even if those had to be rounded,
   and each id reads back as it was written.
+- `--centimeters` changes nothing but those three columns, and the lines on unrounded houses.
 - Batches draw, pick out and refit the same circles as the plain code. The error bounds of their
   32-bit floats are argued in comments, and the quick fit's error is measured against its bound.
 - No score is above its ceiling. The sectors are tried at the holes nearest to each edge, at every
