@@ -131,46 +131,56 @@ With `--same` and `--alike`, 3,000 holes in four phases take 0.1 s at the defaul
 20 s for 3,000 holes in a 30 m square.
 
 ## What's proved, and what's tested
-**Proved, for every site and every setting,** whether a plot is searched in batches or one by one:
+**Proved, for every site and every setting:**
 - Each proposal's count is what testing every hole of the site that fits, one by one, would give.
-  Without `--same` or `--alike`, every hole fits. That covers the grid, the packing into vectors, the
-  atlas's windows and the vector arithmetic.
+  That covers the vector code. Without `--same` or `--alike`, every hole fits.
 - Each hole of a house is within the chosen tolerance of its rim, in whole millimeters. If any
   position had to be rounded, the tolerance is 1 mm less, here and below.
 - A house lists every hole of the site that's on its rim, just once, with that hole's own id and
-  position: as its own if it fits, and otherwise as an other. It lists no hole that's off the rim.
-  The report's "holes" cell is the number that fit, which is at least `--min-holes`.
+  position: as supporting if it fits, and otherwise among the other holes. It lists no hole that's
+  off the rim. The report's "holes" cell is the number that fit, which is at least `--min-holes`.
 - No house has two holes with different recorded texts, or with numbers over the spread apart. Its
   text is that of one of its own holes, and its band starts at the least of their numbers.
 - Every house is within the range of sizes.
-- The houses are in order of score, then of holes, and then of misfit, and there are at most `--top`.
-- No house is listed twice: no two rims run alongside each other all the way around, unless
-  their recorded texts differ, and better houses have under half of any house's own holes.
+- The houses are in order of their unrounded scores, then of holes, and then of misfit. There are at
+  most `--top`.
+- No house is listed twice, in this sense: better houses have under half of its supporting holes,
+  and no two unrounded rims stay within twice the tolerance of each other all the way around, unless
+  their recorded texts differ. One ring of posts can still give two circles that are a little
+  farther apart, as under `--alike` when one side's posts are deeper.
 - With `--centimeters`, a rounded circle is the house's own to the nearest centimeter, with halves
   going away from zero. A house is rounded exactly when that circle has just the listed holes on its
-  rim, and is within the range of sizes. Putting it in the table is only tested.
+  rim, and is within the range of sizes.
 - The search ends. `stet prove` shows that for each plot's search and for rating and choosing the
   rings, and `stet release` shows it for the whole program.
 
-These proofs are about the houses that are listed, so an empty list would meet them. That a house is
-found at all is only tested, as are which circles are tried and refitted, and what they score. So
-are reading the options and the file, rounding its positions and numbers, telling which cells are
-unrecorded or have the same text, and all of the report but the "holes" cell. The proofs say nothing
-about a run that stops at a failed check. The claims are on `search` in src/search.stet,
-`Atlas.count`, `Patch.count_on_rim` and src/centimeters.stet, and most lemmas are in src/proofs/.
+**What those proofs leave out:**
+- They're about the houses that are listed, so an empty list would meet them. Finding a house and
+  scoring it are only tested. A ring of six or seven posts can be missed even with no clutter.
+- They don't say that a house's circle is the one that fits its holes best. Its center and radius
+  can be several centimeters from that one's. REVIEWS.md has examples of this, and of missed rings.
+- Reading the options and the file is only tested. That includes rounding its positions and numbers,
+  and telling which cells are unrecorded or have the same text.
+- Printing the report is only tested, apart from the "holes" cell.
+- They say nothing about a run that stops at a failed check.
 
-**That no good ring is lost is only partly proved.** These steps are, each by itself:
-- A plot's shortlist only drops a circle whose ceiling is no higher than the plot's floor, and the
-  search only finishes when every floor is below the last house's score, or the list has room and
-  every floor is below zero.
+The claims are on `search` in src/search.stet, `Atlas.count`, `Patch.count_on_rim` and
+src/centimeters.stet, and most lemmas are in src/proofs/.
+
+**That no good ring is lost, once it's found, is only partly proved.** To save time, a circle can be
+dropped by its *ceiling*, which is a quick estimate that its score shouldn't exceed. These steps are
+proved, each by itself:
+- A plot's shortlist only drops a circle whose ceiling is at or below that plot's cutoff.
+- When the search finishes, every cutoff is below the last house's score. If the list isn't full,
+  every cutoff is below zero.
 - If a kept circle has enough holes and a ceiling that's not below its score, it's listed, or it
   repeats houses that are at least as likely, or the list is full of those.
 - With `--same` or `--alike` there are no ceilings or shortlists, and that last step holds for every
   ring that's handed on to be ranked.
 
 That the ceilings are high enough, and that every refitted circle reaches the shortlist unless its
-ceiling is too low, are tested. A score takes `atan2`, `exp` and `log10`, which the prover can't
-follow.
+ceiling is too low, are only tested. A score takes `atan2`, `exp` and `log10`, which the prover
+can't follow.
 
 **Checked as the program runs,** which stops if one fails:
 - Each counted rim lies wholly inside the area whose holes were gathered.
