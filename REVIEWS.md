@@ -84,3 +84,76 @@ These follow the rules as they're written, but could hurt a user.
   largest values of `--top`, `--min-holes`, `--seed` and `--spread`. One core against four.
 - Speed, with up to 3,000 holes as stake walls, fences, a lattice, a tight cluster, and 500 at one
   spot. The slowest was 19 s, for stake houses rebuilt on one spot.
+
+## 2027-01-07, at 806d5dd (a second look, at what the first left out)
+The program is the same as in the review above, whose findings aren't repeated here.
+
+### Bugs, worst first
+**1. On a small, crowded dig, pure clutter gets a house's score, and outranks real houses.**
+
+    tmp/main sample --rings 0 --width 15 --holes 400 --seed 8 | tmp/main search -
+
+- Right: scores in the range of chance, since the site has no ring. README.md says that at 6 "about
+  one circle in a million would do as well", and that the score "allows for how crowded the ground
+  is".
+- Got: **9.6, 8.6, 8.0, 7.6 and 7.5**, all within a meter of the middle of the dig, with no warning.
+  By that scale, 9.6 is one circle in four billion, and 500,000 were tried. The first circle's score
+  works out at 4.1 if the same clutter carries on past the edge of the dig.
+- How often: over sample seeds 1 to 40, the best score was from 6.9 to 11.4, where README.md's sites
+  with no rings give 4.3 to 6.1. It was above 6.1 on 33 of 40 with 200 holes, and on 32 of 40 with
+  400 holes in a 20 m square.
+- It changes the order too. In `sample --rings 1 --width 15 --holes 300 --seed 66`, the planted ring
+  of 17 posts is **fourth** at 7.5, and the first house, at 9.9, has none of its posts. With clutter
+  past the edge, the ring works out at 5.1, and the three above it at 3.8 or less. Over seeds 1 to
+  100, the ring was listed below first place on 25 sites, and on 19 of them it would then have
+  beaten all those above it.
+
+**2. One house is listed as two if it's slightly oval, or just outside the range of sizes.**
+
+    awk 'BEGIN { print "x,y"; for (i = 0; i < 24; i++) { a = (i + 0.5) * atan2(0, -1) / 12
+      printf "%.3f,%.3f\n", 5.2 * sin(a), 4.8 * cos(a) } }' | tmp/main search -
+
+- Right: one house at most. The file is one ring of 24 posts, 10.4 by 9.6 m, all within 0.2 m of one
+  rim. Rule 5 says that no house is listed twice.
+- Got: **two houses, scoring 16.4 and 14.8**, at 0.000, -0.274 with radius 5.160 and at 0.000, 0.373
+  with radius 5.230. They read as a house and its rebuilding, and neither is at the ring's center.
+  It's the same with seed 2 and 20 million proposals.
+- A round house does it too, if its radius is 7.7 m and the range ends at 7.5:
+
+      awk 'BEGIN { print "x,y"; for (i = 0; i < 24; i++) { a = (i + 0.5) * atan2(0, -1) / 12
+        r = 7.7 + 0.02 * (i % 5 - 2); printf "%.3f,%.3f\n", r * sin(a), r * cos(a) } }' |
+        tmp/main search -
+
+  That gives two houses that score 8.4, at -0.204, 0.132 and at 0.111, -0.216, each with 11 posts and
+  a radius of 7.500. With `--max-radius 8` it's one house of 24, which scores 42.2.
+- How often, with 24 posts scattered by up to 0.05 m: 41 of 50 such ovals gave more than one house,
+  and all 50 at 10.6 by 9.4 m. So did all 50 rings at each radius tried from 7.7 to 7.9 m, and at
+  2.25 and 2.3 m. At 7.7 m, the second house always scored above README.md's range for chance.
+- These pairs pass NOTES.md's two tests for a repeat, like that of bug 3 above, and README.md now
+  says that one ring can give two circles. But they need no option, and nothing in the report says
+  that the two are one ring.
+
+### For the owner to decide
+- **Ten centimeters more on `--max-radius` can make a search 40 times slower.** On
+  `sample --holes 3000 --rings 12 --width 70` with 20 million proposals, 16.2 takes 1.5 s and 13 MB,
+  and 16.3 takes 62 s and 721 MB. README.md gives the limit, but a wide range is just where more
+  proposals are needed. Is a minute acceptable there?
+- **More posts can lower a ring's score.** Alone in the file, a ring of radius 3 m scores 33.7 with
+  24 posts, 21.0 with 100 and 15.2 with 200. Should a stake wall rank below a ring of posts?
+- **A square building can be listed as a roundhouse.** One of 6 by 6 m with a post every meter
+  scores 7.7, and one of 10 by 10 m with a post every half meter scores 8.4. Should README.md warn
+  of that?
+
+### Tried, with nothing else found
+- Batches against the search one by one, which `--same` on a constant column gives: the same houses
+  on 1,978 random sites, with largest radii from 0.02 to 16.2 m, tolerances from 1 mm to nearly the
+  smallest radius, narrow strips, lattices, and several values of `--top` and `--min-holes`.
+- Rule 13: 24,547 scores under `--same` and `--alike`, on 5,005 sites with up to 80% of the cells
+  unrecorded, each worked out again from just the holes that fit. All agreed.
+- Rule 9 at tolerances of 0.25 to 0.5 m: 378 rings and arcs, each found again inside a palisade.
+- Houses rebuilt 0.2 to 1 m apart, which were always told apart from 0.5 m. Trenches 4 m wide, whose
+  clutter scored under 4.
+- Odd `--alike` numbers, columns named in other scripts or by both options, `--same id`, a wholly
+  blank column, cells that span lines, and files with no rows.
+- A million holes (0.9 s, 99 MB), `--top 100000`, a tolerance of 2.4 m, and 20 million proposals
+  with `--same` (9 s).
