@@ -676,3 +676,69 @@ test "a house that rounding would part from its holes stays in millimeters" with
       == CommandResult { stdout: expected }
   })
 }
+
+// Twelve posts, and eight strays that make a small dig around them.
+const small_dig = """
+  id,x,y
+  p1,10.609,24.963
+  p2,13.009,23.993
+  p3,14.603,21.954
+  p4,14.963,19.391
+  p5,13.993,16.991
+  p6,11.954,15.397
+  p7,9.391,15.037
+  p8,6.991,16.007
+  p9,5.397,18.046
+  p10,5.037,20.609
+  p11,6.007,23.009
+  p12,8.046,24.603
+  s1,10.000,27.500
+  s2,17.500,20.000
+  s3,10.000,12.500
+  s4,2.500,20.000
+  s5,11.000,22.000
+  s6,8.000,20.500
+  s7,10.500,18.500
+  s8,12.400,19.700
+  """
+
+test "on a small dig, the strays stand for those that weren't dug up" with scenarios {
+  expected = """
+    Tried 20,000 circles among 20 holes, with seed 1.
+    Radius 2.500 to 7.500 m, tolerance 0.150 m.
+
+    rank  score  center x  center y  radius  holes  misfit
+       1    9.7    10.000    20.000   5.000     12   0.000
+
+    Supporting holes, clockwise from north:
+       1  p1, p2, p3, p4, p5, p6, p7, p8, p9, p10, p11, p12
+
+    """
+  with_tool(() => {
+    expect run_command("search - --proposals 20000 --top 1", input: small_dig)
+      == CommandResult { stdout: expected }
+  })
+}
+
+test "holes that don't fit a house still show how far the dig goes" with scenarios {
+  input = "id,x,y,phase\n"
+    + small_dig.lines()[1..].map(line => "{line},early\n").join("")
+    + "r1,10.000,50.000,Roman\nr2,40.000,20.000,Roman\n"
+    + "r3,10.000,-10.000,Roman\nr4,-20.000,20.000,Roman\n"
+  expected = """
+    Tried 20,000 circles among 24 holes, with seed 1.
+    Radius 2.500 to 7.500 m, tolerance 0.150 m.
+    A house's holes have the same phase.
+
+    rank  score  center x  center y  radius  holes  misfit  phase
+       1   11.7    10.000    20.000   5.000     12   0.000  early
+
+    Supporting holes, clockwise from north:
+       1  p1, p2, p3, p4, p5, p6, p7, p8, p9, p10, p11, p12
+
+    """
+  with_tool(() => {
+    expect run_command("search - --proposals 20000 --top 1 --same phase", input: input)
+      == CommandResult { stdout: expected }
+  })
+}
