@@ -1,6 +1,8 @@
+import math { tau }
 import ./geometry { Circle, Point }
 import ./helpers { Dug, dug, grouped_site, is_plainly_on_rim, ring_of }
 import ./plain
+import ./rating
 import ./sample
 import ./site { Grouping, Hole }
 
@@ -148,6 +150,32 @@ test "the search gives the plain search's answers on a crowded site" {
   site = Site.of(sample.make(400, 3, 26_000, 1).holes)
   settings = Settings { ..usual, proposals: 20_000, top: each(3, 1000) }
   expect search(site, settings) == plain.search(site, settings)
+}
+
+// The clutter is a lattice, so that it's equally thick everywhere. It keeps clear of the rim.
+test "a house scores about the same wherever the dig around it stops" (seed: u64) {
+  set_time_limit(120s)
+  var rng = random.new(seed)
+  lattice = List.filled_by(43 * 43, i => (500 * (i % 43 - 21), 500 * (i / 43 - 21)))
+  var strays = lattice.map(((x, y)) => Point { x: rim.center.x + x, y: rim.center.y + y })
+  strays.retain(point => not is_plainly_on_rim(point, rim, 150))
+  posts = ring_of(24, rim)
+  uncut = score_of_rim(posts + strays)
+
+  // Each side of the dig is a straight line that passes outside the house.
+  for _ in 0..rng.between(1, 8) {
+    (angle, distance) = (rng.float() * tau, F64(rng.between(5500, 8000)))
+    strays.retain(point => {
+      F64(point.x - rim.center.x) * angle.sin() + F64(point.y - rim.center.y) * angle.cos()
+        <= distance
+    })
+  }
+
+  expect score_of_rim(posts + strays).is_near(uncut, 0.5)
+}
+
+fn score_of_rim(points: [Point]) -> F64 {
+  rating.rate(Grid(points, 7500), rim, 150)?.score else panic("it's a ring")
 }
 
 test "houses that tie are listed in the order that they were found" {
