@@ -29,7 +29,7 @@ holes that fit. Without them, every hole fits.
     other. No hole off the rim is.
 12. A house's text is that of one of its own holes, and its band starts at the least of their
     numbers. If they're all unrecorded in a column, only unrecorded cells fit there.
-13. A house is scored as if the site had only the holes that fit it.
+13. A house is scored as if the site had only the holes that fit it, in a dig of the same outline.
 
 ## Other rules
 - Positions are rounded to the millimeter. If any had to be, 1 mm is taken off the tolerance, so that

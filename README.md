@@ -46,6 +46,11 @@ The **score** says how hard a ring is to explain as chance: at 6, about one circ
 would do as well. It rewards holes that are close to the rim and spread all around it, and allows
 for how crowded the ground is. The **misfit** is the holes' typical distance from the rim, in meters.
 
+The clutter is the holes within two radii of the center, and some of that ground may not have been
+dug. The **dig** is taken to be the convex outline of all the holes in the file, whether they fit or
+not. Each hole that's off the rim counts as 4A/B holes, but never less than one, where A is the dig's
+area within one radius of the center, and B its area within two.
+
 An id with a comma, a quote or a control character is printed in quotes, as in `"12, 13"`. Inside
 them, a quote is `\"`, a backslash is `\\`, and a control character has its code, as in `\u{1b}`.
 

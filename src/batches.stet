@@ -4,6 +4,7 @@ import masks
 import ./atlas { Atlas, Rims }
 import ./ceiling { Ceilings }
 import ./crowding { Crowding }
+import ./dig { Dig }
 import ./fit { Shape }
 import ./geometry { Point, map_edge }
 import ./grid { Area, Grid }
@@ -44,6 +45,7 @@ type FollowUp {
 // Returns how many proposals weren't given up.
 pub fn search(
   grid: Grid,
+  dig: Dig,
   anchors: [Anchor],
   shape: Shape,
   min_holes: Int,
@@ -84,12 +86,12 @@ pub fn search(
       turn = batch.first_turn + u64(row * lanes + lane)
       follow_up.refits.add(batch.circles[row], lane, anchor, turn)
       if follow_up.refits.moving.size == refitter.capacity {
-        follow_up.run(grid, ground, windows, edit found)
+        follow_up.run(grid, dig, ground, windows, edit found)
       }
     })
   })
 
-  follow_up.run(grid, ground, windows, edit found)
+  follow_up.run(grid, dig, ground, windows, edit found)
   circles_counted
 }
 
@@ -158,18 +160,26 @@ inline fn stands_out(count: u32, expected: F32, deviations: F32) -> Bool {
 }
 
 // Refits the promising circles that have been saved up, and offers them to the shortlist.
-fn FollowUp.run(edit self, grid: Grid, ground: Ground, windows: Atlas, edit found: Shortlist) {
+fn FollowUp.run(
+  edit self,
+  grid: Grid,
+  dig: Dig,
+  ground: Ground,
+  windows: Atlas,
+  edit found: Shortlist,
+) {
   proved require found.shape == @refits.shape
 
   @refits.settle(ground, windows)
-  @offer(grid, ground, windows, true, edit found)
-  @offer(grid, ground, windows, false, edit found)
+  @offer(grid, dig, ground, windows, true, edit found)
+  @offer(grid, dig, ground, windows, false, edit found)
   @refits.clear()
 }
 
 simd fn FollowUp.offer(
   edit self,
   grid: Grid,
+  dig: Dig,
   ground: Ground,
   windows: Atlas,
   are_still: Bool,
@@ -184,7 +194,8 @@ simd fn FollowUp.offer(
     in_use = first_lanes(circles.size)
     var highest = @ceilings.of_row(windows, circles, @rims[row])
     each_lane(in_use & ~@rims[row].covered, lane => {
-      highest[lane] = ceiling.by_rating(grid, circles.circle(lane, ground.corner), @shape.tolerance)
+      highest[lane] =
+        ceiling.by_rating(grid, dig, circles.circle(lane, ground.corner), @shape.tolerance)
     })
 
     too_low = masks.bitmask_x16(k => highest[k] <= found.floor)

@@ -1,6 +1,6 @@
 import ./clearing { Clearing }
 import ./geometry { Circle }
-import ./helpers { ring_of }
+import ./helpers { ring_of, whole_map }
 import ./plain
 
 const usual = Shape { min_radius: 2500, max_radius: 7500, tolerance: 150 }
@@ -49,13 +49,13 @@ fn leads_to(rim: Circle, take found: Shortlist) -> List<Lead> {
   var circles = no_circles
   circles.set(0, rim, zero)
   follow_up.refits.add(circles, 0, ground.local(grid.points[0]), 0)
-  follow_up.run(grid, ground, Atlas(ground, 1000, 1000, usual, 300), edit found)
+  follow_up.run(grid, whole_map(), ground, Atlas(ground, 1000, 1000, usual, 300), edit found)
   found.finish().0
 }
 
 test "a circle that has drifted off the atlas still gets a ceiling above its score" {
   rim = Circle { center: Point { x: each(500, 1001, -1, 12_000), y: 500 }, radius: 5000 }
-  score = plain.rate(ring_of(14, rim), rim, usual)?.score else panic("it's a ring")
+  score = plain.rate(ring_of(14, rim), whole_map(), rim, usual)?.score else panic("it's a ring")
   [lead] = leads_to(rim, Shortlist(usual, 10)) else panic("there's one ring")
   expect lead.circle == rim and score <= F64(lead.ceiling)
 }

@@ -3,6 +3,7 @@
 import masks { Lane16 }
 import ./atlas { Atlas, Rims }
 import ./crowding { Crowding }
+import ./dig { Dig }
 import ./geometry { Circle, Tolerance }
 import ./grid { Grid }
 import ./rating { band_quarters, free_holes, sectors }
@@ -153,8 +154,8 @@ inline fn Ceilings.add_row(
 }
 
 // Finds a ceiling the slow way, which works for any circle.
-pub fn by_rating(grid: Grid, circle: Circle, tolerance: Tolerance) -> F32 {
-  ring = rating.rate(grid, circle, tolerance) else return -1.0
+pub fn by_rating(grid: Grid, dig: Dig, circle: Circle, tolerance: Tolerance) -> F32 {
+  ring = rating.rate(grid, dig, circle, tolerance) else return -1.0
   F32(ring.score + 0.001)
 }
 

@@ -4,7 +4,7 @@ import ./fit { Shape }
 import ./geometry { Point }
 import ./grid { Area }
 import ./ground { Ground }
-import ./helpers { any_small_shape, ring_of }
+import ./helpers { any_small_shape, ring_of, whole_map }
 import ./rows { pair, x_of, y_of }
 import ./triples { no_circles }
 
@@ -37,7 +37,8 @@ test "no ring scores above its ceiling" (seed: u64) {
   })
 
   grid = Grid(points, shape.max_radius)
-  ring = rating.rate(grid, Circle { center: zero, radius }, shape.tolerance) else return
+  ring =
+    rating.rate(grid, whole_map(), Circle { center: zero, radius }, shape.tolerance) else return
   expect ring.score <= ceiling_of(grid, radius, shape, ring.count)
   expect ceiling_of(grid, radius, shape, ring.count + 1) < 0.0
 }
@@ -45,7 +46,7 @@ test "no ring scores above its ceiling" (seed: u64) {
 test "a ceiling is close to the score" {
   rim = Circle { center: zero, radius: 5000 }
   grid = Grid(ring_of(14, rim) + ring_of(100, Circle { ..rim, radius: 7000 }), 7500)
-  score = rating.rate(grid, rim, 150)?.score else panic("it's a ring")
+  score = rating.rate(grid, whole_map(), rim, 150)?.score else panic("it's a ring")
   usual = Shape { min_radius: 2500, max_radius: 7500, tolerance: 150 }
   expect score <= ceiling_of(grid, 5000, usual, 6) < score + 0.2
 }
@@ -112,7 +113,7 @@ test "the table goes down to the emptiest ground that a ring can be on" {
 test "a ceiling that's found by rating is just above the score" {
   rim = Circle { center: zero, radius: 5000 }
   grid = Grid(ring_of(each(4..30), rim), 7500)
-  score = rating.rate(grid, rim, 150)?.score else panic("it's a ring")
-  expect score <= F64(by_rating(grid, rim, 150)) < score + 0.01
-  expect by_rating(grid, Circle { ..rim, radius: 3000 }, 150) < 0.0
+  score = rating.rate(grid, whole_map(), rim, 150)?.score else panic("it's a ring")
+  expect score <= F64(by_rating(grid, whole_map(), rim, 150)) < score + 0.01
+  expect by_rating(grid, whole_map(), Circle { ..rim, radius: 3000 }, 150) < 0.0
 }

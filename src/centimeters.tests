@@ -20,7 +20,7 @@ fn rounded_house(rim: Circle, stray_x: Coordinate, shape: Shape = usual) -> Circ
   points = ring_of(9, rim) + [Point { x: stray_x, y: 0 }]
   excavation = grouped_site(dug(points), Grouping {})
   grid = Grid(points, shape.max_radius)
-  ring = rating.rate(grid, rim, shape.tolerance) else panic("it's a ring")
+  ring = rating.rate(grid, excavation.dig, rim, shape.tolerance) else panic("it's a ring")
   houses = house.choose([ring], excavation, grid, shape.tolerance, 1)
   circle_for(houses[0], shape, excavation, grid)
 }

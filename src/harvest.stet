@@ -1,5 +1,6 @@
 // Searches one plot: in batches if it can, and otherwise a proposal at a time.
 import ./batches
+import ./dig { Dig }
 import ./fit { Shape }
 import ./grid { Grid }
 import ./leads { Lead }
@@ -18,6 +19,7 @@ pub spec fn Harvest.is_full(self) -> Bool { F64(@floor) < 0.0 }
 // This may leave out all but the best `room` leads, and any ring of under `min_holes` holes.
 pub fn of_plot(
   grid: Grid,
+  dig: Dig,
   anchors: [Anchor],
   shape: Shape,
   min_holes: Int,
@@ -30,7 +32,7 @@ pub fn of_plot(
 
   var found = Shortlist(shape, room), circles_counted = 0
   if batches.suit(grid, anchors, shape) {
-    circles_counted = batches.search(grid, anchors, shape, min_holes, seed, edit found)
+    circles_counted = batches.search(grid, dig, anchors, shape, min_holes, seed, edit found)
   } else {
     // These leads get no ceilings, so they're all kept until they're rated.
     found = Shortlist(shape, Int.max_value())

@@ -1,8 +1,9 @@
 // What several modules' tests share.
 import math { tau }
 import random
+import ./dig { Dig }
 import ./fit { Shape }
-import ./geometry { Circle, Point }
+import ./geometry { Circle, Point, map_edge }
 import ./meters
 import ./site { Grouping, Site }
 
@@ -29,6 +30,12 @@ pub fn ring_of(count: Size, circle: Circle) -> List<Point> {
     dy = (F64(circle.radius) * angle.cos()).round().to_int() else panic("it's small")
     Point { x: circle.center.x + dx, y: circle.center.y + dy }
   })
+}
+
+// A dig whose edge is far from every circle.
+pub fn whole_map() -> Dig {
+  corners = [(-1, -1), (1, -1), (1, 1), (-1, 1)]
+  Dig(corners.map(((x, y)) => Point { x: x * map_edge, y: y * map_edge }))
 }
 
 // Makes up a shape that's small enough for 16-bit lanes. Most are the size of real houses.

@@ -1,5 +1,5 @@
 import ./geometry { Coordinate, Point, Radius }
-import ./helpers { Dug, dug, grouped_site, ring_of }
+import ./helpers { Dug, dug, grouped_site, ring_of, whole_map }
 import ./rating
 
 fn circle(x: Coordinate, radius: Radius) -> Circle { Circle { center: Point { x, y: 0 }, radius } }
@@ -7,7 +7,7 @@ fn circle(x: Coordinate, radius: Radius) -> Circle { Circle { center: Point { x,
 fn houses_among(points: [Point], circles: [Circle], limit: Size = 10) -> List<House> {
   holes = List.filled_by(points.size, index => Hole { id: "{index}", position: points[index] })
   grid = Grid(copy points, 10_000)
-  rings = circles.map(each => rating.rate(grid, each, 150) else panic("it's a ring"))
+  rings = circles.map(each => rating.rate(grid, whole_map(), each, 150) else panic("it's a ring"))
   choose(rings, Site.of(holes), grid, 150, limit)
 }
 

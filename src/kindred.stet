@@ -143,9 +143,9 @@ fn rate(
 
   proof rim_has_own_holes(on_rim, rim, site, circle, kind, tolerance)
 
-  // A score only depends on the holes within twice the radius.
+  // Apart from the dig's outline, a score only depends on the holes within twice the radius.
   ground = Grid(fitting_near(site, grid, kind, circle.center, 2 * circle.radius), grid.cell_size)
-  ring = try rating.rate(ground, circle, tolerance)
+  ring = try rating.rate(ground, site.dig, circle, tolerance)
   proof ground_has_whole_rim(ground.given, site.positions_for(kind), circle, tolerance)
   Ring { ..ring, kind }
 }

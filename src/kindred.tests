@@ -1,3 +1,4 @@
+import ./dig { Dig }
 import ./helpers { Dug, dug, grouped_site, ring_of }
 import ./plain
 
@@ -17,13 +18,13 @@ test "a ring is scored as if the site had only the holes that fit it" {
     + dug(clutter)
     + each(dug(strangers, "b", "0.3"), dug(strangers, "a", "0.299"), dug(strangers, "", "0.401"))
   kind = Kind { text: 0, least: 300 }
-  alone = plain.rate(posts + clutter, rim, usual) else panic("it's a ring")
+  alone = plain.rate(posts + clutter, Dig(clutter), rim, usual) else panic("it's a ring")
   expect rated(holes, kind) == Ring { ..alone, kind }
 }
 
 test "a ring is scored for its own kind, and not the one that was sought" {
   holes = dug(ring_of(9, rim), "", "0.35") + dug([Point { x: 0, y: 0 }], "a", "0.3")
-  alone = plain.rate(ring_of(9, rim), rim, usual) else panic("it's a ring")
+  alone = plain.rate(ring_of(9, rim), Dig(ring_of(9, rim)), rim, usual) else panic("it's a ring")
   expect rated(holes, Kind { text: 0, least: 300 }) == Ring { ..alone, kind: Kind { least: 350 } }
 }
 

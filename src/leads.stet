@@ -1,5 +1,6 @@
 // A lead is a circle that a proposal settled on. This rates the leads, and picks the houses.
 import parallel
+import ./dig { Dig }
 import ./fit { Shape }
 import ./geometry { Circle, holes_on_rim }
 import ./grid { Grid }
@@ -54,7 +55,7 @@ pub fn best_houses(
   // A ring can only be lost if its ceiling was too low.
   claim every part in leads {
     every lead in part {
-      if rating.rate(grid, lead.circle, shape.tolerance) returns some(ring) {
+      if rating.rate(grid, site.dig, lead.circle, shape.tolerance) returns some(ring) {
         if ring.count >= min_holes and ring.score <= F64(lead.ceiling) {
           house.account_for(result, ring, site, shape.tolerance, top)
         }
@@ -80,7 +81,7 @@ pub fn best_houses(
     }
 
     // A ring that's above every ceiling that's left has its final place in the order.
-    rings = rings_above(leads, bar, grid, shape, min_holes)
+    rings = rings_above(leads, bar, grid, site.dig, shape, min_holes)
     houses = house.choose(rings, site, grid, tolerance, top)
     if houses.size == top or wanted >= ceilings.size {
       proof house.full_list_leads(houses, bar, site, tolerance, top)
@@ -92,7 +93,14 @@ pub fn best_houses(
 }
 
 // Returns the rings of at least `min_holes` holes that score above the bar.
-fn rings_above(leads: [[Lead]], bar: F64, grid: Grid, shape: Shape, min_holes: Int) -> List<Ring> {
+fn rings_above(
+  leads: [[Lead]],
+  bar: F64,
+  grid: Grid,
+  dig: Dig,
+  shape: Shape,
+  min_holes: Int,
+) -> List<Ring> {
   proved require are_of(leads, shape)
   claim every ring in result {
     has_lead_to(leads, ring.circle)
@@ -104,7 +112,7 @@ fn rings_above(leads: [[Lead]], bar: F64, grid: Grid, shape: Shape, min_holes: I
 
   claim every part in leads {
     every lead in part {
-      if rating.rate(grid, lead.circle, shape.tolerance) returns some(ring) {
+      if rating.rate(grid, dig, lead.circle, shape.tolerance) returns some(ring) {
         if ring.count >= min_holes and bar < ring.score <= F64(lead.ceiling) {
           any kept in result { identical(kept, ring) }
         }
@@ -113,7 +121,7 @@ fn rings_above(leads: [[Lead]], bar: F64, grid: Grid, shape: Shape, min_holes: I
   }
 
   firsts = first_leads_above(leads, bar)
-  rated = parallel.map(firsts, lead => rating.rate(grid, lead.circle, shape.tolerance))
+  rated = parallel.map(firsts, lead => rating.rate(grid, dig, lead.circle, shape.tolerance))
   var rings = List<Ring>()
   for done, lead in firsts {
     invariant every i in 0..done {
@@ -128,7 +136,7 @@ fn rings_above(leads: [[Lead]], bar: F64, grid: Grid, shape: Shape, min_holes: I
   }
 
   prove every first in firsts {
-    if rating.rate(grid, first.circle, shape.tolerance) returns some(ring) {
+    if rating.rate(grid, dig, first.circle, shape.tolerance) returns some(ring) {
       if ring.count >= min_holes and ring.score > bar {
         any kept in rings { identical(kept, ring) }
       }

@@ -46,7 +46,7 @@ test "search reports a house from a file or from standard input" with scenarios 
     Radius 4.000 to 6.000 m, tolerance 0.150 m.
 
     rank  score  center x  center y  radius  holes  misfit
-       1    4.0   100.000   200.000   5.000      6   0.000
+       1    3.5   100.000   200.000   5.000      6   0.000
 
     Supporting holes, clockwise from north:
        1  north, ne, se, sw, west, nw
@@ -402,7 +402,7 @@ test "with both options --same comes first, and a house may have nothing recorde
     A house's holes differ in depth by at most 0.050.
 
     rank  score  center x  center y  radius  holes  misfit  phase           depth
-       1    7.3    10.000    20.000   5.000      9   0.000      2  0.250 to 0.300
+       1    5.6    10.000    20.000   5.000      9   0.000      2  0.250 to 0.300
        2    5.3    13.500    21.000   4.000      7   0.000      -               -
 
     Supporting holes, clockwise from north:
@@ -662,7 +662,7 @@ test "a house that rounding would part from its holes stays in millimeters" with
 
     rank  score  center x  center y  radius  holes  misfit
        1   18.9    -0.004     9.995   4.975      9   0.000
-       2    9.1    100.00    200.00    5.00      6   0.000
+       2    8.8    100.00    200.00    5.00      6   0.000
 
     House 1 isn't rounded, since that would change the holes on its rim or put its radius out of range.
 

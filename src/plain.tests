@@ -1,6 +1,7 @@
 // The search as it's defined: one proposal after another, each tested against one hole after
 // another, and every ring rated. The real search has to give exactly these answers.
 import random
+import ./dig { Dig }
 import ./fit { Shape }
 import ./geometry { Circle, Point }
 import ./grid { Grid }
@@ -24,7 +25,7 @@ pub fn search(site: Site, settings: Settings) -> Findings {
     circles_counted += try_each(origin, nearby, shares[anchor], shape, edit rng, edit refined)
   }
 
-  rings: List<Ring> = refined.filter_map(circle => rate(points, circle, shape))
+  rings: List<Ring> = refined.filter_map(circle => rate(points, site.dig, circle, shape))
   large = rings.filter(ring => ring.count >= settings.min_holes)
   Findings {
     houses: house.choose(large, site, grid, shape.tolerance, settings.top),
@@ -171,7 +172,7 @@ pub fn rate_as(site: Site, circle: Circle, sought: Kind, shape: Shape) -> Ring? 
     } else if kind.text != kind_of(own).text {
       kind.text = kind_of(own).text
     } else {
-      return Ring { ..try rate(only_fitting(site, kind), circle, shape), kind }
+      return Ring { ..try rate(only_fitting(site, kind), site.dig, circle, shape), kind }
     }
   }
 }
@@ -233,12 +234,16 @@ pub fn refine(proposal: Circle, nearby: [Point], shape: Shape) -> Circle {
   circle
 }
 
-pub fn rate(points: [Point], circle: Circle, shape: Shape) -> Ring? {
+pub fn rate(points: [Point], dig: Dig, circle: Circle, shape: Shape) -> Ring? {
   around = in_grid_order(points, circle.center, 2 * circle.radius, shape)
   support = around.filter(point => is_plainly_on_rim(point, circle, shape.tolerance))
-  var score = try score_band(circle, shape.tolerance, support, around.size)
+  within_one = dig.area_within(circle.center, circle.radius)
+  within_two = dig.area_within(circle.center, 2 * circle.radius)
+  weight = if 4.0 * within_one > within_two { 4.0 * within_one / within_two } else { 1.0 }
+  clutter = F64(support.size) + weight * F64(around.size - support.size)
+  var score = try score_band(circle, shape.tolerance, support, clutter)
   for quarters in [3, 2] {
-    tighter = score_band(circle, shape.tolerance * quarters / 4, support, around.size) else break
+    tighter = score_band(circle, shape.tolerance * quarters / 4, support, clutter) else break
     score = max(score, tighter)
   }
 
@@ -249,11 +254,11 @@ pub fn rate(points: [Point], circle: Circle, shape: Shape) -> Ring? {
   Ring { circle, count: support.size, score, misfit: (squared_errors / F64(support.size)).sqrt() }
 }
 
-fn score_band(circle: Circle, width: Int, support: [Point], holes_around: Size) -> F64? {
+fn score_band(circle: Circle, width: Int, support: [Point], clutter: F64) -> F64? {
   in_band = support.filter(point => is_plainly_on_rim(point, circle, width))
   filled = Set.of(in_band.map(point => rating.sector_of(circle.center, point))).size
   if filled <= 3 { return none }
 
-  expected = F64(holes_around) * (F64(width) + 0.5) / F64(circle.radius)
+  expected = clutter * (F64(width) + 0.5) / F64(circle.radius)
   rating.score_of_filling(filled, expected / 24.0)
 }

@@ -4,6 +4,7 @@
 // rim is cut into sectors, and the score is the improbability that as many of them would hold a
 // hole if the holes around the circle were scattered at random.
 import math { tau }
+import ./dig { Dig }
 import ./geometry { Circle, Point, Tolerance, holes_on_rim, lies_on_rim }
 import ./grid { Area, Grid, near_places_suffice }
 import ./kinds { Kind }
@@ -27,7 +28,7 @@ pub data Ring {
 } where score >= 0.0, misfit >= 0.0  // So neither is a NaN, which would upset the order.
 
 // Returns none if the rim's holes fill too few sectors to be any evidence.
-pub fn rate(grid: Grid, circle: Circle, tolerance: Tolerance) -> Ring? {
+pub fn rate(grid: Grid, dig: Dig, circle: Circle, tolerance: Tolerance) -> Ring? {
   require tolerance < circle.radius
   claim terminates
   claim if result is some(ring) {
@@ -60,6 +61,7 @@ pub fn rate(grid: Grid, circle: Circle, tolerance: Tolerance) -> Ring? {
 
   if occupied[0].count_ones() <= free_holes { return none }
 
+  clutter = F64(count) + dig.clutter_weight(circle) * F64(holes_around - count)
   var score = 0.0
   for band, quarters in band_quarters {
     filled = occupied[band].count_ones()
@@ -67,7 +69,7 @@ pub fn rate(grid: Grid, circle: Circle, tolerance: Tolerance) -> Ring? {
 
     // The band's area is width / radius of the area around it. Positions are whole millimeters, so
     // even a band with no width covers half a millimeter on each side.
-    expected = F64(holes_around) * (F64(tolerance * quarters / 4) + 0.5) / F64(circle.radius)
+    expected = clutter * (F64(tolerance * quarters / 4) + 0.5) / F64(circle.radius)
     score = max(score, score_of_filling(filled, expected / F64(sectors)))
   }
 

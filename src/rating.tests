@@ -1,9 +1,9 @@
-import ./helpers { ring_of }
+import ./helpers { ring_of, whole_map }
 
 const zero = Point { x: 0, y: 0 }
 const rim = Circle { center: zero, radius: 5000 }
 
-fn rated(take points: List<Point>) -> Ring? { rate(Grid(points, 10_000), rim, 150) }
+fn rated(take points: List<Point>) -> Ring? { rate(Grid(points, 10_000), whole_map(), rim, 150) }
 fn score_of(take points: List<Point>) -> F64 { rated(points)?.score else panic("it's a ring") }
 
 test "the chance of filling sectors is a binomial tail" {
@@ -32,6 +32,12 @@ test "a tight ring scores higher than one that needs all of the tolerance" {
 test "the same ring scores lower on crowded ground" {
   clutter = ring_of(40, Circle { center: zero, radius: 8000 })
   expect score_of(ring_of(12, rim) + clutter) < score_of(ring_of(12, rim))
+}
+
+test "in a tiny dig, a stray counts as four holes, and a post still as one" {
+  posts = ring_of(12, Circle { ..rim, radius: 4990 })
+  ring = rate(Grid(posts + [zero], 10_000), Dig(posts), rim, 150) else panic("it's a ring")
+  expect ring.score.is_near(score_of(posts + List.filled(4, zero)), 1e-9)
 }
 
 test "many holes in one short arc count for less than a few all around" {

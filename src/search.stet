@@ -124,7 +124,7 @@ fn search_with_room(site: Site, settings: Settings, room: Int) -> Findings {
     // A small plot may have a house in it too, so each has some room besides its share.
     its_room = room / 100 + Int(i128(room) * plot.size / site.size())
     anchors = anchors_of(plot, grid, shares)
-    harvest.of_plot(grid, anchors, shape, settings.min_holes, settings.seed, its_room)
+    harvest.of_plot(grid, site.dig, anchors, shape, settings.min_holes, settings.seed, its_room)
   })
 
   // These are the plots that haven't been searched again in full.
@@ -160,8 +160,15 @@ fn search_with_room(site: Site, settings: Settings, room: Int) -> Findings {
 
       if F64(each.floor) < lowest { return }
       anchors = anchors_of(all_plots[i], grid, shares)
-      each =
-        harvest.of_plot(grid, anchors, shape, settings.min_holes, settings.seed, Int.max_value())
+      each = harvest.of_plot(
+        grid,
+        site.dig,
+        anchors,
+        shape,
+        settings.min_holes,
+        settings.seed,
+        Int.max_value(),
+      )
     })
   }
 }

@@ -175,7 +175,7 @@ test "a house scores about the same wherever the dig around it stops" (seed: u64
 }
 
 fn score_of_rim(points: [Point]) -> F64 {
-  rating.rate(Grid(points, 7500), rim, 150)?.score else panic("it's a ring")
+  rating.rate(Grid(points, 7500), site_of(points).dig, rim, 150)?.score else panic("it's a ring")
 }
 
 test "houses that tie are listed in the order that they were found" {

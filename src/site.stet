@@ -1,6 +1,7 @@
 // An excavation's post holes, and how they're read from a CSV file.
 import csv
 import unicode
+import ./dig { Dig }
 import ./geometry { Coordinate, Point }
 import ./ids { Ids }
 import ./kinds { Kind, Number, Spread, TextId, Traits, is_of_kind }
@@ -14,6 +15,7 @@ pub data Grouping { same: Text? = none, alike: Text? = none, spread: Spread = 0 
 
 pub type Site {
   pub readonly positions: List<Point>,
+  pub readonly dig: Dig,
   ids: Ids,
   pub readonly is_rounded: Bool,  // Some position was given more finely than a millimeter.
   pub readonly grouping: Grouping = Grouping {},
@@ -89,7 +91,8 @@ pub fn Site.of(holes: [Hole], is_rounded: Bool = false) -> Site {
     ids.add(hole.id)
   }
 
-  Site { positions: holes.map(hole => hole.position), ids, is_rounded }
+  positions = holes.map(hole => hole.position)
+  Site { dig: Dig(positions), positions, ids, is_rounded }
 }
 
 pub type Problem =
@@ -137,7 +140,7 @@ fn parse_rows(text: Str, grouping: Grouping) -> Site {
 
   if columns.id is not none { draft.check_ids() }
   Draft { positions, ids, is_rounded, texts, recorded, .. } = take draft
-  Site { positions, ids, is_rounded, grouping, texts: texts.keys(), recorded }
+  Site { dig: Dig(positions), positions, ids, is_rounded, grouping, texts: texts.keys(), recorded }
 }
 
 // The holes that have been read. After a mistake, the last may have an id and no position.
