@@ -198,6 +198,13 @@ simd fn FollowUp.offer(
         ceiling.by_rating(grid, dig, circles.circle(lane, ground.corner), @shape.tolerance)
     })
 
+    each_lane(@rims[row].covered & masks.bitmask_x16(k => highest[k] > found.floor), lane => {
+      weight = dig.clutter_weight(circles.circle(lane, ground.corner))
+      if weight > 1.0 {
+        highest[lane] = @ceilings.weighted(lane, circles.radii[lane], weight)
+      }
+    })
+
     too_low = masks.bitmask_x16(k => highest[k] <= found.floor)
     if are_still { @refits.reject(circles, in_use & too_low) }
     each_lane(in_use & ~too_low, lane => {

@@ -49,7 +49,7 @@ pub fn Ceilings.new(take crowding: Crowding, tolerance: Short, min_holes: Int) -
 }
 
 // Returns the ceiling of each circle that the atlas covers. It's below zero if `rating.rate` would
-// give no ring, or one of under `min_holes` holes.
+// give no ring, or one of under `min_holes` holes. It counts each hole once, as on open ground.
 pub simd fn Ceilings.of_row(edit self, atlas: Atlas, circles: Circles, rims: Rims) -> [F32; lanes] {
   filled = @filled_sectors(atlas, circles, rims)
   @crowding.at_least(circles, edit @around)
@@ -70,6 +70,21 @@ pub simd fn Ceilings.of_row(edit self, atlas: Atlas, circles: Circles, rims: Rim
   }
 
   ceilings
+}
+
+// Returns a closer ceiling for one of the last row's circles, given its `Dig.clutter_weight`.
+// Without this, nearly every circle on a small dig would have to be rated.
+pub fn Ceilings.weighted(self, lane: Lane16, radius: Short, weight: F64) -> F32 {
+  off_rim = F64(max(Int(@around[lane]) - @counts[lane], 0))
+  clutter = @counts[lane] + u32((weight * off_rim).to_int() else panic("a weight is at most 4"))
+  var highest = F32(-1.0)
+  for band in 0..bands {
+    evidence = @entries[band][lane] / steps
+    step = step_of(least_mean(clutter, @width(band), radius))
+    highest = greater(highest, scores[Int(evidence * steps + step)])
+  }
+
+  highest
 }
 
 // Returns a little under the mean that `rating.rate` finds for a band, with this many holes around.

@@ -10,14 +10,16 @@ import ./triples { no_circles }
 
 const zero = Point { x: 0, y: 0 }
 
-fn ceiling_of(grid: Grid, radius: Int, shape: Shape, min_holes: Int) -> F64 {
+// Returns the ceiling on open ground, and the one for the dig.
+fn ceilings_of(grid: Grid, dig: Dig, radius: Int, shape: Shape, min_holes: Int) -> (F64, F64) {
   ground = Ground(grid, zero, Area.at(zero).widened(2 * shape.max_radius))
   windows = Atlas(ground, 0, 0, shape, shape.max_radius / 8 + 1)
   circles = Circles { ..no_circles, size: 1, radii: [i32(radius); lanes] }
   crowds = Crowding(grid, Area.at(zero), 2 * shape.max_radius)
   var ceilings = Ceilings(crowds, Short(shape.tolerance), min_holes), rims = [Rims {}]
   windows.prepare([circles], edit rims)
-  ceilings.of_row(windows, circles, rims[0])[0]
+  open = ceilings.of_row(windows, circles, rims[0])[0]
+  (open, ceilings.weighted(0, Short(radius), dig.clutter_weight(Circle { center: zero, radius })))
 }
 
 test "no ring scores above its ceiling" (seed: u64) {
@@ -26,9 +28,10 @@ test "no ring scores above its ceiling" (seed: u64) {
   radius = rng.between(shape.min_radius, shape.max_radius)
 
   // Many holes are on the edge of a band or a sector.
+  farthest = rng.between(1, 3) * radius
   points = List.filled_by(rng.between(1, 120), _ => {
     in_band = radius + shape.tolerance * rng.between(-4, 4) / 4
-    distance = F64(if rng.chance(0.5) { in_band } else { rng.below(3 * radius) })
+    distance = F64(if rng.chance(0.5) { in_band } else { rng.below(farthest) })
     angle = tau * if rng.chance(0.5) { rng.float() } else { F64(rng.below(sectors)) / F64(sectors) }
     Point {
       x: (distance * angle.cos()).round().to_int() else panic("it's small"),
@@ -37,18 +40,20 @@ test "no ring scores above its ceiling" (seed: u64) {
   })
 
   grid = Grid(points, shape.max_radius)
-  ring =
-    rating.rate(grid, whole_map(), Circle { center: zero, radius }, shape.tolerance) else return
-  expect ring.score <= ceiling_of(grid, radius, shape, ring.count)
-  expect ceiling_of(grid, radius, shape, ring.count + 1) < 0.0
+  dig = if rng.chance(0.3) { whole_map() } else { Dig(points) }
+  ring = rating.rate(grid, dig, Circle { center: zero, radius }, shape.tolerance) else return
+  (open, weighted) = ceilings_of(grid, dig, radius, shape, ring.count)
+  expect ring.score <= open and ring.score <= weighted
+  expect ceilings_of(grid, dig, radius, shape, ring.count + 1) == (-1.0, -1.0)
 }
 
 test "a ceiling is close to the score" {
   rim = Circle { center: zero, radius: 5000 }
-  grid = Grid(ring_of(14, rim) + ring_of(100, Circle { ..rim, radius: 7000 }), 7500)
-  score = rating.rate(grid, whole_map(), rim, 150)?.score else panic("it's a ring")
+  points = ring_of(14, rim) + ring_of(100, Circle { ..rim, radius: 7000 })
+  (grid, dig) = (Grid(points, 7500), each(whole_map(), Dig(points)))
+  score = rating.rate(grid, dig, rim, 150)?.score else panic("it's a ring")
   usual = Shape { min_radius: 2500, max_radius: 7500, tolerance: 150 }
-  expect score <= ceiling_of(grid, 5000, usual, 6) < score + 0.2
+  expect score <= ceilings_of(grid, dig, 5000, usual, 6).1 < score + 0.2
 }
 
 test "a hole's bits include its sector, on both sides of every edge" {
