@@ -12,13 +12,29 @@ data Edge { start: Point, end: Point, per_length: F64 }
 pub fn Dig.new(holes: [Point]) -> Dig {
   claim terminates
 
-  var sorted = copy holes
+  var sorted = outer_holes(holes)
   sorted.sort_by_int(hole => hole.y)
   sorted.sort_by_int(hole => hole.x)
   south = half_outline(sorted)
   sorted.reverse()
   north = half_outline(sorted)
   Dig { edges: if south.size + north.size < 3 { [] } else { south + north } }
+}
+
+// Leaves out most of a large site, which is then quick to sort. A hole can't be a corner if there's
+// another on each side of it: to the northeast, the northwest, the southeast and the southwest.
+fn outer_holes(holes: [Point]) -> List<Point> {
+  if holes.is_empty() { return [] }
+
+  (northeast, northwest) = (farthest(holes, 1, 1), farthest(holes, -1, 1))
+  (southeast, southwest) = (farthest(holes, 1, -1), farthest(holes, -1, -1))
+  (west, east) = (max(northwest.x, southwest.x), min(northeast.x, southeast.x))
+  (south, north) = (max(southeast.y, southwest.y), min(northeast.y, northwest.y))
+  holes.filter(hole => not (west < hole.x < east and south < hole.y < north))
+}
+
+fn farthest(holes: [Point], east: Int, north: Int) -> Point {
+  holes.max_by(hole => east * hole.x + north * hole.y) else panic("there are holes")
 }
 
 // Returns the edges from the first hole to the last that have no hole on their right.
@@ -58,23 +74,13 @@ pub fn Dig.clutter_weight(self, circle: Circle) -> F64 {
 // run clockwise are taken away. The part of one that's in reach is a sector, less what the edge
 // cuts off.
 pub fn Dig.area_within(self, center: Point, reach: Int) -> F64 {
-  radius = F64(reach)
-  var cut_off = 0.0, least_gap = F64.infinity()
-  for edge in @edges {
-    gap = edge.gap(center)
-    least_gap = min(least_gap, gap)
-    if gap.abs() >= radius { continue }
+  if @edges.is_empty() { return 0.0 }
 
-    half_chord = (radius * radius - gap * gap).sqrt()
-    (first, last) = edge.ends(center)
-    (from, to) = (max(first, -half_chord), min(last, half_chord))
-    if from < to {
-      cut_off += radius * radius * angle_of(gap, from, to) - gap * (to - from)
-    }
-  }
+  radius = F64(reach)
+  (cut_off, least_gap) = cut_by(@edges, center, radius)
 
   // The sectors make a whole turn around a center that's inside, and cancel out if it's outside.
-  angle = if least_gap == 0.0 or @edges.is_empty() {
+  angle = if least_gap == 0.0 {
     @edges.sum(edge => {
       (first, last) = edge.ends(center)
       angle_of(edge.gap(center), first, last)
@@ -85,16 +91,44 @@ pub fn Dig.area_within(self, center: Point, reach: Int) -> F64 {
     0.0
   }
 
-  (radius * radius * angle - cut_off) / 2.0
+  radius * radius * angle / 2.0 - cut_off
+}
+
+// Returns the area that a run of edges cuts off their sectors, and the least of their gaps. A round
+// palisade has hundreds of edges, so this skips any that lie beyond a line that misses the disc.
+fn cut_by(edges: [Edge], center: Point, radius: F64) -> (F64, F64) {
+  require edges.size > 0
+  decreases edges.size
+
+  (start, end) = (edges[0].start, edges[edges.size - 1].end)
+  squared_length = F64(end.x - start.x).powi(2) + F64(end.y - start.y).powi(2)
+  across = cross(center, start, end)
+  if across * across.abs() > radius * radius * squared_length { return (0.0, F64.infinity()) }
+  if edges is [edge] { return (edge.cut(center, radius), edge.gap(center)) }
+
+  first = cut_by(edges[..edges.size / 2], center, radius)
+  second = cut_by(edges[edges.size / 2..], center, radius)
+  (first.0 + second.0, min(first.1, second.1))
+}
+
+fn Edge.cut(self, center: Point, radius: F64) -> F64 {
+  gap = @gap(center)
+  if gap.abs() >= radius { return 0.0 }
+
+  half_chord = (radius * radius - gap * gap).sqrt()
+  (first, last) = @ends(center)
+  (from, to) = (max(first, -half_chord), min(last, half_chord))
+  if from >= to { return 0.0 }
+  (radius * radius * angle_of(gap, from, to) - gap * (to - from)) / 2.0
+}
+
+// Twice the area of a triangle, which is negative if it runs clockwise.
+inline fn cross(a: Point, b: Point, c: Point) -> F64 {
+  F64(b.x - a.x) * F64(c.y - a.y) - F64(b.y - a.y) * F64(c.x - a.x)
 }
 
 // How far a point is from the edge's line. It's negative on the side that's away from the dig.
-inline fn Edge.gap(self, point: Point) -> F64 {
-  (
-    F64(@start.x - point.x) * F64(@end.y - point.y)
-      - F64(@start.y - point.y) * F64(@end.x - point.x)
-  ) * @per_length
-}
+inline fn Edge.gap(self, point: Point) -> F64 { cross(point, @start, @end) * @per_length }
 
 // Where the edge starts and ends, measured along it from the spot that's nearest to a point.
 inline fn Edge.ends(self, point: Point) -> (F64, F64) {

@@ -1,6 +1,7 @@
 import math { pi }
 import random
 import ./geometry { Coordinate, map_edge }
+import ./helpers { ring_of }
 
 fn at(x: Coordinate, y: Coordinate) -> Point { Point { x, y } }
 
@@ -28,6 +29,14 @@ test "a hole counts as one in the open, as four in a tiny dig, and never as less
   expect square(5000).clutter_weight(rim).is_near(pi, 1e-9)
   expect square(3000).clutter_weight(rim).is_near(4.0, 1e-9)
   expect square(30_000).clutter_weight(Circle { ..rim, center: at(33_000, 0) }) == 1.0
+}
+
+test "a round palisade encloses the lens that two circles share" {
+  dig = Dig(ring_of(1500, Circle { center: at(0, 0), radius: 30_000 }))
+  (x, y) = each((0, 1), (3, 4), (-30, 0), (-18, -24), (20, -48), (0, 59), (48, 36))
+  half_angle = (F64(x * x + y * y).sqrt() / 60.0).acos()
+  lens = 9e8 * (2.0 * half_angle - (2.0 * half_angle).sin())
+  expect dig.area_within(at(1000 * x, 1000 * y), 30_000).is_near(lens, 1e5)
 }
 
 // Adds up thin strips. Each runs between the farthest places where any two holes' line crosses it.
