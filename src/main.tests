@@ -742,3 +742,63 @@ test "holes that don't fit a house still show how far the dig goes" with scenari
       == CommandResult { stdout: expected }
   })
 }
+
+test "strays off the rim don't shift a house's circle" with scenarios {
+  posts = """
+    s0,15.000,20.000
+    s1,15.782,19.938
+    s2,16.545,19.755
+    s3,17.270,19.455
+    s4,17.939,19.045
+    s5,18.536,18.536
+    s6,19.045,17.939
+    s7,19.455,17.270
+    s8,19.755,16.545
+    s9,19.938,15.782
+    s10,20.000,15.000
+    s11,19.938,14.218
+    s12,19.755,13.455
+    s13,19.455,12.730
+    s14,19.045,12.061
+    s15,18.536,11.464
+    s16,17.939,10.955
+    s17,17.270,10.545
+    s18,16.545,10.245
+    s19,15.782,10.062
+    s20,15.000,10.000
+    s21,14.218,10.062
+    s22,13.455,10.245
+    s23,12.730,10.545
+    s24,12.061,10.955
+    s25,11.464,11.464
+    s26,10.955,12.061
+    s27,10.545,12.730
+    s28,10.245,13.455
+    s29,10.062,14.218
+    s30,10.000,15.000
+    s31,10.062,15.782
+    s32,10.245,16.545
+    s33,10.545,17.270
+    s34,10.955,17.939
+    s35,11.464,18.536
+    s36,12.061,19.045
+    s37,12.730,19.455
+    s38,13.455,19.755
+    s39,14.218,19.938
+    """
+  ranking = """
+    Tried 500,000 circles among 140 holes, with seed 1.
+    Radius 2.500 to 7.500 m, tolerance 0.150 m.
+
+    rank  score  center x  center y  radius  holes  misfit
+       1   27.6    15.000    15.000   5.000     40   0.000
+
+    Supporting holes, clockwise from north:
+    """
+  ids = List.filled_by(40, index => "s{index}").join(", ")
+  with_tool(() => {
+    strays = run_command("sample --holes 100 --rings 0 --width 30 --seed 5").stdout
+    expect run_command("search - --top 1", input: strays + posts)
+      == CommandResult { stdout: "{ranking}\n   1  {ids}\n" }
+  })
+}
