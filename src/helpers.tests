@@ -22,6 +22,21 @@ pub fn plain_count(points: [Point], circle: Circle, tolerance: Int) -> Int {
   points.count(point => is_plainly_on_rim(point, circle, tolerance))
 }
 
+// Returns the center and radius that fit best, unrounded and in 64-bit floats.
+pub fn exact_fit(points: [Point]) -> (F64, F64, F64) {
+  count = F64(points.size)
+  (mean_x, mean_y) = (F64(points.sum(p => p.x)) / count, F64(points.sum(p => p.y)) / count)
+  offsets = points.map(p => (F64(p.x) - mean_x, F64(p.y) - mean_y))
+  uu = offsets.sum(((u, _)) => u * u)
+  uv = offsets.sum(((u, v)) => u * v)
+  vv = offsets.sum(((_, v)) => v * v)
+  us = offsets.sum(((u, v)) => u * (u * u + v * v))
+  vs = offsets.sum(((u, v)) => v * (u * u + v * v))
+  x = (vv * us - uv * vs) / (2.0 * (uu * vv - uv * uv))
+  y = (uu * vs - uv * us) / (2.0 * (uu * vv - uv * uv))
+  (mean_x + x, mean_y + y, (x * x + y * y + (uu + vv) / count).sqrt())
+}
+
 // Spaces points evenly around a circle, clockwise from just east of north.
 pub fn ring_of(count: Size, circle: Circle) -> List<Point> {
   List.filled_by(count, index => {

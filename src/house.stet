@@ -1,6 +1,7 @@
 // Turns the rings that a search found into a ranked list of distinct houses.
 part proofs/house
 
+import ./fit { Shape }
 import ./geometry { Circle, Point, Tolerance, holes_on_rim, is_within, lies_on_rim }
 import ./grid { Grid }
 import ./kinds { Kind }
@@ -49,6 +50,15 @@ pub spec fn has_its_own_kind(ring: Ring, site: Site, tolerance: Int) -> Bool {
   (ring.kind.text is none or any index in own { site.traits_at(index).text == ring.kind.text })
     and (ring.kind.least is none
       or any index in own { site.traits_at(index).number == ring.kind.least })
+}
+
+// The circle is what `best_fit` gives for just the holes on its rim that fit. They may be taken in
+// any order, which can only matter to a number that's all but halfway between two millimeters.
+pub spec fn is_its_own_fit(circle: Circle, kind: Kind, site: Site, shape: Shape) -> Bool {
+  own = site.positions_for(kind).filter(point => lies_on_rim(point, circle, shape.tolerance))
+  any holes: List<Point> {
+    is_permutation(holes, own) and shape.best_fit(holes) is some(fitted) and fitted == circle
+  }
 }
 
 pub spec fn are_holes_at(holes: [Hole], indexes: [Size], site: Site) -> Bool {

@@ -3,25 +3,10 @@ import random
 import ./geometry { Circle }
 import ./grid { Area, Grid }
 import ./ground { Ground }
-import ./helpers { any_small_shape, is_plainly_on_rim }
+import ./helpers { any_small_shape, exact_fit, is_plainly_on_rim }
 import ./triples { no_circles }
 
 const zero = Point { x: 0, y: 0 }
-
-// Returns the center and radius that fit best, unrounded and in 64-bit floats.
-fn exact_fit(points: [Point]) -> (F64, F64, F64) {
-  count = F64(points.size)
-  (mean_x, mean_y) = (F64(points.sum(p => p.x)) / count, F64(points.sum(p => p.y)) / count)
-  offsets = points.map(p => (F64(p.x) - mean_x, F64(p.y) - mean_y))
-  uu = offsets.sum(((u, _)) => u * u)
-  uv = offsets.sum(((u, v)) => u * v)
-  vv = offsets.sum(((_, v)) => v * v)
-  us = offsets.sum(((u, v)) => u * (u * u + v * v))
-  vs = offsets.sum(((u, v)) => v * (u * u + v * v))
-  x = (vv * us - uv * vs) / (2.0 * (uu * vv - uv * uv))
-  y = (uu * vs - uv * us) / (2.0 * (uu * vv - uv * uv))
-  (mean_x + x, mean_y + y, (x * x + y * y + (uu + vv) / count).sqrt())
-}
 
 // Holes all around a rim or on a part of it, and all across its width or along one edge.
 fn any_support(circle: Circle, tolerance: Int, edit rng: random.Rng) -> List<Point> {

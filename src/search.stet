@@ -4,7 +4,9 @@ import random
 import ./fit { Shape }
 import ./grid { Grid }
 import ./harvest
-import ./house { House, are_distinct, are_ranked, has_its_own_kind, holes_belong_together }
+import ./house {
+  House, are_distinct, are_ranked, has_its_own_kind, holes_belong_together, is_its_own_fit,
+}
 import ./kindred
 import ./kinds { Kind }
 import ./leads
@@ -43,6 +45,11 @@ pub fn search(site: Site, settings: Settings) -> Findings uses nothing {
   // Every house is within the range of sizes.
   claim every house in result.houses {
     settings.shape.min_radius <= house.ring.circle.radius <= settings.shape.max_radius
+  }
+
+  // A house's circle is the least-squares fit of the holes that support it.
+  claim every house in result.houses {
+    is_its_own_fit(house.ring.circle, house.ring.kind, site, shape_for(site, settings))
   }
 
   // No house has holes that couldn't have stood together.

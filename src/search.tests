@@ -1,6 +1,6 @@
 import math { tau }
 import ./geometry { Circle, Point }
-import ./helpers { Dug, dug, grouped_site, is_plainly_on_rim, ring_of }
+import ./helpers { Dug, dug, exact_fit, grouped_site, is_plainly_on_rim, ring_of }
 import ./plain
 import ./rating
 import ./sample
@@ -237,6 +237,36 @@ test "the search by kind gives the plain search's answers, and keeps the rules" 
     expect house.indexes.sorted() == plain.own_holes(site, circle, plain.kind_of(own), shape)
     expect (house.indexes + house.other_indexes).sorted() == plain.all_of(site)
       .filter(i => is_plainly_on_rim(site.positions[i], circle, shape.tolerance))
+  }
+}
+
+// The claim goes by `best_fit`, and this works the fit out for itself. Crowded ground keeps a
+// circle moving for longest.
+test "a house's circle is the fit of the holes that are listed for it" (seed: u64) {
+  set_time_limit(120s)
+  var rng = random.new(seed)
+  shape = if rng.chance(0.5) { usual.shape } else { any_shape(edit rng) }
+  width = 2 * shape.max_radius
+  points = List.filled_by(rng.between(40, 300), _ => {
+    Point { x: rng.below(width), y: rng.below(width) }
+  })
+
+  site = each(site_of(points), with_any_traits(points, edit rng))
+  for house in search(site, Settings {
+    shape,
+    min_holes: 4,
+    proposals: 800,
+    top: 30,
+    seed,
+  }).houses {
+    (center, radius) = (house.ring.circle.center, F64(house.ring.circle.radius))
+    (x, y, fitted) = exact_fit(house.holes.map(hole => {
+      Point { x: hole.position.x - center.x, y: hole.position.y - center.y }
+    }))
+
+    in_range = fitted.clamp(F64(shape.min_radius), F64(shape.max_radius))
+    expect x.is_near(0.0, 0.501) and y.is_near(0.0, 0.501) and in_range.is_near(radius, 0.501)
+    expect fitted.is_near(radius, F64(shape.tolerance) + 0.501)
   }
 }
 
