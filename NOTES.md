@@ -30,6 +30,8 @@ holes that fit. Without them, every hole fits.
 12. A house's text is that of one of its own holes, and its band starts at the least of their
     numbers. If they're all unrecorded in a column, only unrecorded cells fit there.
 13. A house is scored as if the site had only the holes that fit it, in a dig of the same outline.
+14. A house's unrounded circle is the least-squares fit of the holes that support it, to the
+    millimeter, once its radius has been moved into my range.
 
 ## Other rules
 - Positions are rounded to the millimeter. If any had to be, 1 mm is taken off the tolerance, so that
@@ -59,6 +61,7 @@ holes that fit. Without them, every hole fits.
   largest radius of its first hole, or three over that within about its own radius. Only holes that
   fit count, as clutter too.
 - A radius that misses the range by no more than the tolerance is moved to the end of the range.
+- A circle is refitted up to six times. If it still isn't the fit of its own holes, it's no ring.
 - A ring's holes have to fall in at least 4 of the rim's 24 sectors.
 - A ring is left out if at least half of its holes belong to better houses, or if its rim stays
   within twice the tolerance of a better house's all the way around. That second test doesn't apply

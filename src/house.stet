@@ -226,6 +226,20 @@ pub fn rim_of(circle: Circle, tolerance: Tolerance, site: Site, grid: Grid) -> L
   support
 }
 
+// Whether refitting the circle to its own holes would leave it where it is. `rim` is from `rim_of`,
+// which has them in the same order as a refit does, so that the two round alike.
+pub fn is_settled(circle: Circle, kind: Kind, rim: [Size], shape: Shape, site: Site) -> Bool {
+  proved require is_permutation(rim, indexes_on_rim(site.positions, circle, shape.tolerance))
+  claim if result { is_its_own_fit(circle, kind, site, shape) }
+
+  proof rim_has_own_positions(rim, site, circle, kind, shape.tolerance)
+  fitting = rim.filter(index => site.fits(index, kind))
+  prove fitting == rim.filter(index => site.fits_at(index, kind))
+  support = fitting.map(index => site.positions[index])
+  prove support == fitting.map(index => site.position_at(index))
+  shape.best_fit(support) == circle
+}
+
 // Returns the best `limit` houses, best first. A ring that repeats a better one is left out.
 pub fn choose(
   take rings: List<Ring>,

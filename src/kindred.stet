@@ -9,7 +9,9 @@ import random
 import ./fit { Shape }
 import ./geometry { Circle, Point, Tolerance, holes_on_rim, is_within, lies_on_rim }
 import ./grid { Grid, Reach }
-import ./house { fitting_on_rim, has_its_own_kind, indexes_on_rim, one_index_for_each }
+import ./house {
+  fitting_on_rim, has_its_own_kind, indexes_on_rim, is_its_own_fit, one_index_for_each,
+}
 import ./kinds { Kind, TextId, Traits, is_of_kind }
 import ./lists { count_in_step, count_of_filter, count_of_permutation }
 import ./patch { Patch }
@@ -47,6 +49,7 @@ pub spec fn is_sound(ring: Ring, site: Site, shape: Shape, min_holes: Int) -> Bo
     and ring.count == holes_on_rim(site.positions_for(ring.kind), ring.circle, shape.tolerance)
     and ring.count >= min_holes
     and has_its_own_kind(ring, site, shape.tolerance)
+    and is_its_own_fit(ring.circle, ring.kind, site, shape)
 }
 
 pub data Catch { rings: List<Ring> = [], circles_counted: Int = 0 }
@@ -73,16 +76,14 @@ pub fn try_anchor(
     (circles, counted) = proposal.try_in(patch, share, shape, edit rng)
     found.circles_counted += counted
     for circle in circles {
-      if rate(site, grid, circle, kind, shape.tolerance, min_holes) is some(ring) {
-        found.rings.push(ring)
-      }
+      if rate(site, grid, circle, kind, shape, min_holes) is some(ring) { found.rings.push(ring) }
 
       // These holes may be just the deeper posts of a house, or those with an unrecorded cell.
       rim = house.rim_of(circle, shape.tolerance, site, grid).map(index => site.traits(index))
       wider = kind.widened_on(rim, site.grouping.spread) else continue
       nearby = fitting_near(site, grid, wider, origin, proposal.reach(shape))
       refitted = proposal.refine(circle, nearby, shape)
-      if rate(site, grid, refitted, wider, shape.tolerance, min_holes) is some(ring) {
+      if rate(site, grid, refitted, wider, shape, min_holes) is some(ring) {
         found.rings.push(ring)
       }
     }
@@ -118,28 +119,31 @@ fn fitting_near(site: Site, grid: Grid, kind: Kind, center: Point, reach: Reach)
   points
 }
 
-// Rates the house that has the rim's holes of this kind, unless it has under `min_holes`.
+// Rates the house that has the rim's holes of this kind, unless it has under `min_holes` or the
+// circle isn't their fit.
 fn rate(
   site: Site,
   grid: Grid,
   circle: Circle,
   sought: Kind,
-  tolerance: Tolerance,
+  shape: Shape,
   min_holes: Int,
 ) -> Ring? {
   proved require grid.given == site.positions
   claim if result is some(ring) {
     ring.circle == circle
-      and ring.count == holes_on_rim(site.positions_for(ring.kind), circle, tolerance)
+      and ring.count == holes_on_rim(site.positions_for(ring.kind), circle, shape.tolerance)
       and ring.count >= min_holes
-      and has_its_own_kind(ring, site, tolerance)
+      and has_its_own_kind(ring, site, shape.tolerance)
+      and is_its_own_fit(circle, ring.kind, site, shape)
   }
 
-  spread = site.grouping.spread
+  (tolerance, spread) = (shape.tolerance, site.grouping.spread)
   on_rim = house.rim_of(circle, tolerance, site, grid)
   rim = on_rim.map(index => site.traits(index))
   kind = sought.settled_on(rim, spread)
   if kind.count_in(rim, spread) < min_holes { return none }
+  if not house.is_settled(circle, kind, on_rim, shape, site) { return none }
 
   proof rim_has_own_holes(on_rim, rim, site, circle, kind, tolerance)
 

@@ -7,7 +7,7 @@ const rim = Circle { center: Point { x: 0, y: 0 }, radius: 5000 }
 
 fn rated(holes: [Dug], sought: Kind, min_holes: Int = 6) -> Ring? {
   site = grouped_site(holes)
-  rate(site, Grid(site.positions, 7500), rim, sought, 150, min_holes)
+  rate(site, Grid(site.positions, 7500), rim, sought, usual, min_holes)
 }
 
 test "a ring is scored as if the site had only the holes that fit it" {

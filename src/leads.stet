@@ -1,10 +1,9 @@
 // A lead is a circle that a proposal settled on. This rates the leads, and picks the houses.
 import parallel
-import ./dig { Dig }
 import ./fit { Shape }
 import ./geometry { Circle, holes_on_rim }
 import ./grid { Grid }
-import ./house { House }
+import ./house { House, is_its_own_fit }
 import ./kinds { Kind }
 import ./rating { Ring }
 import ./site { Site }
@@ -50,12 +49,16 @@ pub fn best_houses(
 
   claim every house in result { house.holes.size == house.ring.count >= min_holes }
   claim every house in result { shape.allows(house.ring.circle) }
+  claim every house in result {
+    is_its_own_fit(house.ring.circle, house.ring.kind, site, shape)
+  }
+
   claim result.size <= top and house.are_ranked(result) and house.are_distinct(result, site)
 
   // A ring can only be lost if its ceiling was too low.
   claim every part in leads {
     every lead in part {
-      if rating.rate(grid, site.dig, lead.circle, shape.tolerance) returns some(ring) {
+      if rate(lead.circle, site, grid, shape) returns some(ring) {
         if ring.count >= min_holes and ring.score <= F64(lead.ceiling) {
           house.account_for(result, ring, site, shape.tolerance, top)
         }
@@ -81,7 +84,7 @@ pub fn best_houses(
     }
 
     // A ring that's above every ceiling that's left has its final place in the order.
-    rings = rings_above(leads, bar, grid, site.dig, shape, min_holes)
+    rings = rings_above(leads, bar, site, grid, shape, min_holes)
     houses = house.choose(rings, site, grid, tolerance, top)
     if houses.size == top or wanted >= ceilings.size {
       proof house.full_list_leads(houses, bar, site, tolerance, top)
@@ -96,23 +99,24 @@ pub fn best_houses(
 fn rings_above(
   leads: [[Lead]],
   bar: F64,
+  site: Site,
   grid: Grid,
-  dig: Dig,
   shape: Shape,
   min_holes: Int,
 ) -> List<Ring> {
-  proved require are_of(leads, shape)
+  proved require are_of(leads, shape) and grid.given == site.positions
   claim every ring in result {
     has_lead_to(leads, ring.circle)
       and ring.kind == Kind {}
       and ring.count == holes_on_rim(grid.given, ring.circle, shape.tolerance)
+      and is_its_own_fit(ring.circle, ring.kind, site, shape)
       and ring.count >= min_holes
       and ring.score > bar
   }
 
   claim every part in leads {
     every lead in part {
-      if rating.rate(grid, dig, lead.circle, shape.tolerance) returns some(ring) {
+      if rate(lead.circle, site, grid, shape) returns some(ring) {
         if ring.count >= min_holes and bar < ring.score <= F64(lead.ceiling) {
           any kept in result { identical(kept, ring) }
         }
@@ -121,7 +125,7 @@ fn rings_above(
   }
 
   firsts = first_leads_above(leads, bar)
-  rated = parallel.map(firsts, lead => rating.rate(grid, dig, lead.circle, shape.tolerance))
+  rated = parallel.map(firsts, lead => rate(lead.circle, site, grid, shape))
   var rings = List<Ring>()
   for done, lead in firsts {
     invariant every i in 0..done {
@@ -136,7 +140,7 @@ fn rings_above(
   }
 
   prove every first in firsts {
-    if rating.rate(grid, dig, first.circle, shape.tolerance) returns some(ring) {
+    if rate(first.circle, site, grid, shape) returns some(ring) {
       if ring.count >= min_holes and ring.score > bar {
         any kept in rings { identical(kept, ring) }
       }
@@ -144,6 +148,21 @@ fn rings_above(
   }
 
   rings
+}
+
+// Returns none if the circle is no evidence of a house, or if refitting left it unsettled.
+fn rate(circle: Circle, site: Site, grid: Grid, shape: Shape) -> Ring? {
+  proved require grid.given == site.positions
+  claim if result is some(ring) {
+    ring.circle == circle
+      and ring.kind == Kind {}
+      and ring.count == holes_on_rim(grid.given, circle, shape.tolerance)
+      and is_its_own_fit(circle, ring.kind, site, shape)
+  }
+
+  rim = house.rim_of(circle, shape.tolerance, site, grid)
+  if not house.is_settled(circle, Kind {}, rim, shape, site) { return none }
+  rating.rate(grid, site.dig, circle, shape.tolerance)
 }
 
 // Returns the first lead to each circle, in the order of their turns.

@@ -25,7 +25,7 @@ pub fn search(site: Site, settings: Settings) -> Findings {
     circles_counted += try_each(origin, nearby, shares[anchor], shape, edit rng, edit refined)
   }
 
-  rings: List<Ring> = refined.filter_map(circle => rate(points, site.dig, circle, shape))
+  rings: List<Ring> = refined.filter_map(circle => rate_if_fit(points, site.dig, circle, shape))
   large = rings.filter(ring => ring.count >= settings.min_holes)
   Findings {
     houses: house.choose(large, site, grid, shape.tolerance, settings.top),
@@ -172,7 +172,7 @@ pub fn rate_as(site: Site, circle: Circle, sought: Kind, shape: Shape) -> Ring? 
     } else if kind.text != kind_of(own).text {
       kind.text = kind_of(own).text
     } else {
-      return Ring { ..try rate(only_fitting(site, kind), site.dig, circle, shape), kind }
+      return Ring { ..try rate_if_fit(only_fitting(site, kind), site.dig, circle, shape), kind }
     }
   }
 }
@@ -232,6 +232,12 @@ pub fn refine(proposal: Circle, nearby: [Point], shape: Shape) -> Circle {
   }
 
   circle
+}
+
+fn rate_if_fit(points: [Point], dig: Dig, circle: Circle, shape: Shape) -> Ring? {
+  support = in_grid_order(points, circle.center, 2 * circle.radius, shape)
+    .filter(point => is_plainly_on_rim(point, circle, shape.tolerance))
+  if shape.best_fit(support) == circle { rate(points, dig, circle, shape) } else { none }
 }
 
 pub fn rate(points: [Point], dig: Dig, circle: Circle, shape: Shape) -> Ring? {

@@ -11,7 +11,8 @@ import ./rating { free_holes }
 // A proposal is given up after this many triples that are too straight or of the wrong size.
 pub const max_draws = 64
 
-// Refitting could swing between two circles forever, so it stops after this many rounds.
+// Refitting could swing between two circles forever, so it stops after this many rounds. A circle
+// that hasn't settled by then isn't listed.
 pub const max_refits = 6
 
 // A number of proposals.

@@ -106,6 +106,10 @@ fn search_with_room(site: Site, settings: Settings, room: Int) -> Findings {
   proved require not site.has_traits()
   claim every house in result.houses { house.ring.kind == Kind {} }
   claim every house in result.houses {
+    is_its_own_fit(house.ring.circle, house.ring.kind, site, shape_for(site, settings))
+  }
+
+  claim every house in result.houses {
     house.tolerance == settings.shape.tolerance - Int(site.is_rounded)
   }
 

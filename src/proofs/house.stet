@@ -33,6 +33,29 @@ proof fn rim_is_within_reach(near: [Size], holes: [Point], circle: Circle, toler
   )
 }
 
+proof fn rim_has_own_positions(
+  rim: [Size],
+  site: Site,
+  circle: Circle,
+  kind: Kind,
+  tolerance: Int,
+) {
+  require is_permutation(rim, indexes_on_rim(site.positions, circle, tolerance))
+
+  claim every index in rim { index < site.size() }
+  claim is_permutation(
+    rim.filter(index => site.fits_at(index, kind)).map(index => site.position_at(index)),
+    site.positions_for(kind).filter(point => lies_on_rim(point, circle, tolerance)),
+  )
+
+  kind_first_or_last(site, kind, point => lies_on_rim(point, circle, tolerance))
+  permutation_map(
+    rim.filter(index => site.fits_at(index, kind)),
+    fitting_on_rim(site, circle, kind, tolerance),
+    index => site.position_at(index),
+  )
+}
+
 proof fn all_lead_ring(houses: [House], ring: Ring, site: Site, tolerance: Int, limit: Int) {
   require every house in houses { house.ring.is_as_likely_as(ring) }
   require houses.size == limit or repeats(ring, houses, site, tolerance)
