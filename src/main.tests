@@ -802,3 +802,141 @@ test "strays off the rim don't shift a house's circle" with scenarios {
       == CommandResult { stdout: "{ranking}\n   1  {ids}\n" }
   })
 }
+
+test "a slightly oval ring is one house" with scenarios {
+  input = """
+    id,x,y
+    p1,10.690,24.740
+    p2,11.970,24.440
+    p3,13.140,23.820
+    p4,14.140,22.890
+    p5,14.820,21.840
+    p6,15.160,20.650
+    p7,15.180,19.370
+    p8,14.820,18.180
+    p9,14.150,17.050
+    p10,13.190,16.180
+    p11,11.970,15.570
+    p12,10.700,15.270
+    p13,9.310,15.260
+    p14,7.980,15.590
+    p15,6.820,16.190
+    p16,5.850,17.050
+    p17,5.170,18.170
+    p18,4.850,19.390
+    p19,4.870,20.620
+    p20,5.220,21.820
+    p21,5.900,22.910
+    p22,6.860,23.800
+    p23,8.010,24.440
+    p24,9.290,24.730
+    """
+  expected = """
+    Tried 500,000 circles among 24 holes, with seed 1.
+    Radius 2.500 to 7.500 m, tolerance 0.150 m.
+
+    rank  score  center x  center y  radius  holes  misfit
+       1   14.9    10.011    19.789   5.110     18   0.086
+
+    Supporting holes, clockwise from north:
+       1  p1, p2, p3, p4, p5, p6, p7, p8, p9, p16, p17, p18, p19, p20, p21, p22, p23, p24
+
+    """
+  with_tool(() => {
+    expect run_command("search -", input: input) == CommandResult { stdout: expected }
+  })
+}
+
+test "a ring with deeper posts on one side is one house" with scenarios {
+  input = """
+    x,y,depth
+    0.51,5.05,0.6
+    1.8,4.74,0.6
+    2.88,4.0,0.6
+    3.82,3.12,0.6
+    4.61,2.08,0.6
+    4.97,0.81,0.6
+    5.0,-0.5,0.6
+    4.65,-1.76,0.6
+    4.07,-2.93,0.6
+    3.18,-3.88,0.6
+    2.06,-4.57,0.2
+    0.8,-4.88,0.2
+    -0.5,-4.96,0.2
+    -1.76,-4.66,0.2
+    -2.94,-4.09,0.2
+    -3.93,-3.22,0.2
+    -4.62,-2.08,0.2
+    -4.94,-0.81,0.2
+    -4.97,0.5,0.2
+    -4.64,1.76,0.2
+    -4.0,2.88,0.2
+    -3.12,3.81,0.2
+    -2.05,4.55,0.2
+    -0.8,4.91,0.2
+    """
+  expected = """
+    Tried 500,000 circles among 24 holes, with seed 1.
+    Radius 2.500 to 7.500 m, tolerance 0.150 m.
+    A house's holes differ in depth by at most 0.100.
+
+    rank  score  center x  center y  radius  holes  misfit           depth
+       1   17.1    -0.041    -0.036   4.966     14   0.037  0.200 to 0.200
+
+    Supporting holes, clockwise from north:
+       1  12, 13, 14, 15, 16, 17, 18, 19, 20, 21, 22, 23, 24, 25
+
+    Other holes on the rim, clockwise from north:
+       1  2, 4, 5, 6, 7, 8, 9, 10, 11
+
+    """
+  with_tool(() => {
+    expect run_command("search - --alike depth --spread 0.1", input: input)
+      == CommandResult { stdout: expected }
+  })
+}
+
+test "a house that was rebuilt nearby, with posts all around, is still listed" with scenarios {
+  input = """
+    id,x,y
+    a1,11.873,24.636
+    a2,13.940,23.078
+    a3,14.951,20.696
+    a4,14.636,18.127
+    a5,13.078,16.060
+    a6,10.696,15.049
+    a7,8.127,15.364
+    a8,6.060,16.922
+    a9,5.049,19.304
+    a10,5.364,21.873
+    a11,6.922,23.940
+    a12,9.304,24.951
+    b1,13.830,24.014
+    b2,14.988,21.149
+    b3,14.240,18.150
+    b4,11.873,16.164
+    b5,8.790,15.949
+    b6,6.170,17.586
+    b7,5.012,20.451
+    b8,5.760,23.450
+    b9,8.127,25.436
+    b10,11.210,25.651
+    """
+  expected = """
+    Tried 20,000 circles among 22 holes, with seed 1.
+    Radius 2.500 to 7.500 m, tolerance 0.150 m.
+
+    rank  score  center x  center y  radius  holes  misfit
+       1   10.2    10.014    20.004   5.009     14   0.029
+       2    7.0     9.969    20.792   5.010     12   0.045
+
+    Supporting holes, clockwise from north:
+       1  a1, a2, b2, a3, a4, a5, a6, a7, a8, a9, b7, a10, a11, a12
+       2  b10, b1, b2, a3, b3, b4, b5, b6, a9, b7, b8, b9
+
+    """
+  with_tool(() => {
+    expect run_command("search - --proposals 20000 --top 2", input: input)
+      == CommandResult { stdout: expected }
+  })
+}
