@@ -2,6 +2,7 @@
 part proofs/house
 
 import ./fit { Shape }
+import ./gaps { is_in_gap }
 import ./geometry { Circle, Point, Tolerance, holes_on_rim, is_within, lies_on_rim }
 import ./grid { Grid }
 import ./kinds { Kind }
@@ -91,14 +92,33 @@ pub spec fn are_distinct(houses: [House], site: Site) -> Bool {
   }
 }
 
-// The rim runs alongside one of theirs all the way around, or they have at least half of its holes.
-// A house with another recorded text may stand on the same spot.
+// The rim runs alongside one of theirs all the way around, or at least half of its holes are theirs
+// or stand in their gaps. A house with another recorded text may stand on the same spot.
 pub spec fn repeats(ring: Ring, houses: [House], site: Site, tolerance: Int) -> Bool {
   own = fitting_on_rim(site, ring.circle, ring.kind, tolerance)
   (any house in houses {
     run_alongside(house.ring.circle, ring.circle, tolerance)
       and not have_different_texts(house.ring.kind, ring.kind)
-  }) or 2 * own.count(index => is_in_a_house(index, houses)) >= own.size
+  }) or 2 * own.count(index => is_explained(index, ring, houses, site)) >= own.size
+}
+
+pub spec fn is_explained(index: Int, ring: Ring, houses: [House], site: Site) -> Bool {
+  is_in_a_house(index, houses) or any house in houses {
+    lies_close_to(ring, house.ring) and house.has_gap_at(site.position_at(index))
+  }
+}
+
+// The distance between the centers, plus the difference in radius, is at most a third of the better
+// ring's radius.
+pub spec fn lies_close_to(ring: Ring, better: Ring) -> Bool {
+  (a, b) = (ring.circle, better.circle)
+  (dx, dy) = (3 * (a.center.x - b.center.x), 3 * (a.center.y - b.center.y))
+  slack = b.radius - 3 * (a.radius - b.radius).abs()
+  slack >= 0 and dx * dx + dy * dy <= slack * slack and not have_different_texts(ring.kind, better.kind)
+}
+
+pub spec fn House.has_gap_at(self, point: Point) -> Bool {
+  is_in_gap(point, @ring.circle.center, @holes.map(hole => hole.position))
 }
 
 pub spec fn have_different_texts(a: Kind, b: Kind) -> Bool {

@@ -178,6 +178,41 @@ fn score_of_rim(points: [Point]) -> F64 {
   rating.rate(Grid(points, 7500), site_of(points).dig, rim, 150)?.score else panic("it's a ring")
 }
 
+// Twenty-four posts at even angles, each up to `scatter` in or out from an oval with these half
+// widths.
+fn any_oval(east: Int, north: Int, scatter: Int, edit rng: random.Rng) -> List<Point> {
+  start = rng.float()
+  List.filled_by(24, index => {
+    (angle, stray) = (start + tau * F64(index) / 24.0, rng.between(-scatter, scatter))
+    Point {
+      x: (F64(east + stray) * angle.sin()).round().to_int() else panic("it's small"),
+      y: (F64(north + stray) * angle.cos()).round().to_int() else panic("it's small"),
+    }
+  })
+}
+
+// These two know nothing of how a repeat is told. Not every oval will do, since the better circle
+// can have posts all around and still leave enough for another.
+test "one ring is one house, if it's a little oval or deeper on one side" (seed: u64) {
+  set_time_limit(120s)
+  var rng = random.new(seed)
+  (radius, bulge, deep) = (rng.between(4000, 7000), rng.between(200, 240), rng.between(8, 12))
+  round = any_oval(radius, radius, 50, edit rng)
+  site = each(
+    site_of(any_oval(radius + bulge, radius - bulge, 0, edit rng)),
+    grouped_site(dug(round[..deep], "", "0.6") + dug(round[deep..], "", "0.2")),
+  )
+
+  expect search(site, usual).houses.size == 1
+}
+
+test "a ring that's just too large is one house at most" (seed: u64) {
+  set_time_limit(120s)
+  var rng = random.new(seed)
+  radius = each(7700, rng.between(7500, 8000))
+  expect search(site_of(any_oval(radius, radius, 50, edit rng)), usual).houses.size <= 1
+}
+
 test "houses that tie are listed in the order that they were found" {
   second = Circle { ..rim, center: Point { ..rim.center, x: rim.center.x + 150_000 } }
   (first_posts, second_posts) = (ring_of(9, rim), ring_of(9, second))
