@@ -16,7 +16,14 @@ holes that fit. Without them, every hole fits.
 2. Each circle's count is exactly what I'd get by testing every hole of the site, one by one.
 3. The same site, options and seed always give me the same list.
 4. Every house is within the range of sizes that I gave.
-5. The likeliest house comes first, and no house is listed twice.
+5. The likeliest house comes first, and no house is listed twice. A ring repeats better houses if at
+   least half of its supporting holes are theirs or stand in a gap of a close one, or if its rim stays
+   within twice the tolerance of one of theirs all the way around.
+   - Close: the distance between the centers, plus the difference in radius, is at most a third of
+     the better house's radius.
+   - In a gap: seen from the better house's center, strictly between two neighboring supporting
+     holes of that house that are over 72 degrees apart.
+   - Houses with different recorded `--same` texts are never close, and may share a rim.
 6. On a made-up site of 3,000 holes, half a million proposals find the planted rings in seconds.
 7. A house lists every hole of my site that's on its rim, once, under its own id, and the "holes"
    column says how many that is.
@@ -63,9 +70,7 @@ holes that fit. Without them, every hole fits.
 - A radius that misses the range by no more than the tolerance is moved to the end of the range.
 - A circle is refitted up to six times. If it still isn't the fit of its own holes, it's no ring.
 - A ring's holes have to fall in at least 4 of the rim's 24 sectors.
-- A ring is left out if at least half of its holes belong to better houses, or if its rim stays
-  within twice the tolerance of a better house's all the way around. That second test doesn't apply
-  to two houses with different recorded `--same` texts.
+- A hole at a house's very center is in none of its gaps.
 - Equal scores are ranked by the number of holes, and then by the misfit.
 - Reordering the file's rows changes which triples a seed draws.
 - In a sample, `R2.7` is the seventh post of ring 2, and `P7` is clutter. Planted rings have a radius

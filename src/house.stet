@@ -2,7 +2,7 @@
 part proofs/house
 
 import ./fit { Shape }
-import ./gaps { is_in_gap }
+import ./gaps { Gaps, is_in_gap }
 import ./geometry { Circle, Point, Tolerance, holes_on_rim, is_within, lies_on_rim }
 import ./grid { Grid }
 import ./kinds { Kind }
@@ -17,10 +17,15 @@ pub type House {
   pub readonly indexes: List<Size>,  // where each of them is in the site
   pub readonly others: List<Hole>,   // those that don't fit, in the same way
   pub readonly other_indexes: List<Size>,
+  gaps: Gaps,
 }
   // Every hole listed for a house really lies within the tolerance of its rim.
   claim every hole in @holes { lies_on_rim(hole.position, @ring.circle, @tolerance) }
   claim every hole in @others { lies_on_rim(hole.position, @ring.circle, @tolerance) }
+
+  claim @gaps.are_of(@ring.circle.center, @holes.map(hole => hole.position))
+
+House is Equal
 
 // The house lists each hole of the site that's on its rim just once, with that hole's own id and
 // position, and lists nothing else. Those that fit are its own, and the rest are the others.
@@ -114,7 +119,9 @@ pub spec fn lies_close_to(ring: Ring, better: Ring) -> Bool {
   (a, b) = (ring.circle, better.circle)
   (dx, dy) = (3 * (a.center.x - b.center.x), 3 * (a.center.y - b.center.y))
   slack = b.radius - 3 * (a.radius - b.radius).abs()
-  slack >= 0 and dx * dx + dy * dy <= slack * slack and not have_different_texts(ring.kind, better.kind)
+  slack >= 0
+    and dx * dx + dy * dy <= slack * slack
+    and not have_different_texts(ring.kind, better.kind)
 }
 
 pub spec fn House.has_gap_at(self, point: Point) -> Bool {
@@ -172,10 +179,10 @@ pub proof fn none_is_listed_twice(houses: [House], site: Site, first: Size, seco
   count_of_permutation(
     house.indexes,
     fitting_on_rim(site, house.ring.circle, house.ring.kind, house.tolerance),
-    index => is_in_a_house(index, earlier),
+    index => is_explained(index, house.ring, earlier, site),
   )
   prove house.indexes.count(index => other.indexes.has(index))
-    <= house.indexes.count(index => is_in_a_house(index, earlier))
+    <= house.indexes.count(index => is_explained(index, house.ring, earlier, site))
 }
 
 // No house has holes that couldn't have stood together.
@@ -212,10 +219,12 @@ fn House.new(
     index < site.size() and lies_on_rim(site.positions[index], ring.circle, tolerance)
   }
 
+  holes = support.map(index => site.hole(index))
   House {
     ring,
     tolerance,
-    holes: support.map(index => site.hole(index)),
+    gaps: Gaps(ring.circle.center, holes.map(hole => hole.position)),
+    holes,
     indexes: support,
     others: others.map(index => site.hole(index)),
     other_indexes: others,
@@ -353,10 +362,8 @@ fn rim_if_new(
   if houses.any(house => is_same_building(house.ring, ring, tolerance)) { return none }
 
   (support, others) = split_rim(ring, tolerance, site, grid)
-  proof count_of_permutation(support, own, index => is_in_a_house(index, houses))
-  prove support.count(index => explained.has(index))
-    == support.count(index => is_in_a_house(index, houses))
-  if is_mostly(support, explained) { none } else { (support, others) }
+  proof count_of_permutation(support, own, index => is_explained(index, ring, houses, site))
+  if is_mostly_explained(support, ring, site, houses, explained) { none } else { (support, others) }
 }
 
 // Houses were rebuilt on the same spot, so two with different recorded texts can share a rim.
@@ -364,14 +371,50 @@ fn is_same_building(a: Ring, b: Ring, tolerance: Tolerance) -> Bool {
   claim result
     == (run_alongside(a.circle, b.circle, tolerance) and not have_different_texts(a.kind, b.kind))
 
-  is_same_rim(a.circle, b.circle, tolerance)
-    and (a.kind.text is none or b.kind.text is none or a.kind.text == b.kind.text)
+  is_same_rim(a.circle, b.circle, tolerance) and a.kind.may_share_text(b.kind)
 }
 
-// Whether at least half of a ring's holes are among those of better houses. Houses that were
-// rebuilt across one another share only the few holes where their rims cross.
-fn is_mostly(support: [Size], explained: Set<Size>) -> Bool {
-  2 * support.count(index => explained.has(index)) >= support.size
+// Whether at least half of a ring's holes are among those of better houses, or in the gaps of close
+// ones. Houses that were rebuilt across one another share only the few holes where their rims
+// cross, and each has posts all around.
+fn is_mostly_explained(
+  support: [Size],
+  ring: Ring,
+  site: Site,
+  houses: [House],
+  explained: Set<Size>,
+) -> Bool {
+  proved require every index: Size { explained.has(index) == is_in_a_house(index, houses) }
+  proved require every index in support { index < site.size() }
+  claim result
+    == (2 * support.count(index => is_explained(index, ring, houses, site)) >= support.size)
+
+  prove support.count(index => explained.has(index))
+    <= support.count(index => is_explained(index, ring, houses, site))
+
+  // This settles nearly every ring, and saves looking through the houses.
+  if 2 * support.count(index => explained.has(index)) >= support.size { return true }
+
+  close = houses.filter(house => is_close(ring, house.ring))
+  prove every index in support {
+    (explained.has(index) or close.any(house => house.gaps.has(site.positions[index])))
+      == is_explained(index, ring, houses, site)
+  }
+
+  taken = support.count(index => {
+    explained.has(index) or close.any(house => house.gaps.has(site.positions[index]))
+  })
+
+  2 * taken >= support.size
+}
+
+fn is_close(ring: Ring, better: Ring) -> Bool {
+  claim result == lies_close_to(ring, better)
+
+  slack = better.circle.radius - 3 * (ring.circle.radius - better.circle.radius).abs()
+  slack >= 0
+    and 9 * ring.circle.center.squared_distance(better.circle.center) <= slack * slack
+    and ring.kind.may_share_text(better.kind)
 }
 
 // Whether two rims, each widened by the tolerance, overlap all the way around.

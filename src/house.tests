@@ -88,3 +88,34 @@ test "a house with another text is still left out if half of its own holes are t
   holes = dug(ring_of(9, rim), "a") + dug(ring_of(4, rim), "b") + dug(ring_of(shared_posts, rim))
   expect houses_of_kinds(holes, [(rim, Kind { text: 0 }), (rim, Kind { text: 1 })]).size == listed
 }
+
+// A house with posts on its east side, and then a ring with posts on its west side.
+fn two_halves(second: Circle, phases: (Str, Str)) -> List<House> {
+  first = circle(0, 6000)
+  holes = dug(ring_of(16, first)[..8], phases.0) + dug(ring_of(16, second)[9..], phases.1)
+  site = grouped_site(holes)
+  kinds = [0, 8].map(index => Kind { text: site.traits(index).text })
+  houses_of_kinds(holes, [(first, kinds[0]), (second, kinds[1])])
+}
+
+test "a ring in a house's gap is left out if it's within a third of that house's radius" {
+  (x, radius) = each((-2000, 6000), (0, 4000), (0, 8000), (-1200, 5200))
+  expect two_halves(circle(x, radius), ("", "")).size == 1
+  expect two_halves(circle(x - 1, radius), ("", "")).size == 2
+}
+
+test "houses with different recorded texts are never close" {
+  (first, second, listed) = each(("a", "b", 2), ("a", "a", 1), ("a", "", 1), ("", "a", 1))
+  expect two_halves(circle(-1000, 6000), (first, second)).size == listed
+}
+
+test "a hole counts once toward the half, whether it's in a gap, in a house or both" {
+  (in_gap, listed) = each((2, 3), (3, 2))
+  (first, beside, second) = (circle(0, 6000), circle(-10_000, 5000), circle(0, 5000))
+  posts = ring_of(24, second)
+
+  // The house beside it has the second's westernmost post, which is in the first one's gap.
+  holes = dug(ring_of(24, first)[..13] + posts[1..4] + posts[18..18 + in_gap])
+  rings = [first, beside, second].map(each => (each, Kind {}))
+  expect houses_of_kinds(holes, rings).size == listed
+}

@@ -33,6 +33,10 @@ pub fn Kind.fits(self, hole: Traits, spread: Spread) -> Bool {
 
 pub fn Kind.fits_text(self, hole: Traits) -> Bool { hole.text is none or hole.text == @text }
 
+pub fn Kind.may_share_text(self, other: Kind) -> Bool {
+  @text is none or other.text is none or @text == other.text
+}
+
 pub fn Kind.fits_number(self, hole: Traits, spread: Spread) -> Bool {
   number = hole.number else return true
   @least is some(least) and 0 <= number - least <= spread
