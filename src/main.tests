@@ -940,3 +940,29 @@ test "a house that was rebuilt nearby, with posts all around, is still listed" w
       == CommandResult { stdout: expected }
   })
 }
+
+test "a plain ring of six posts is found" with scenarios {
+  input = """
+    x,y
+    0.507,5.049
+    4.487,2.023
+    4.090,-2.942
+    -0.494,-4.921
+    -4.629,-2.087
+    -3.996,2.875
+    """
+  expected = """
+    Tried 500,000 circles among 6 holes, with seed 1.
+    Radius 2.500 to 7.500 m, tolerance 0.150 m.
+
+    rank  score  center x  center y  radius  holes  misfit
+       1    3.7    -0.012    -0.001   4.997      6   0.068
+
+    Supporting holes, clockwise from north:
+       1  2, 3, 4, 5, 6, 7
+
+    """
+  with_tool(() => {
+    expect run_command("search -", input: input) == CommandResult { stdout: expected }
+  })
+}
