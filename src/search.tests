@@ -1,6 +1,6 @@
 import math { tau }
 import ./geometry { Circle, Point }
-import ./helpers { Dug, dug, exact_fit, grouped_site, is_plainly_on_rim, ring_of }
+import ./helpers { Dug, dug, exact_fit, grouped_site, is_plainly_on_rim, plain_count, ring_of }
 import ./plain
 import ./rating
 import ./sample
@@ -41,6 +41,31 @@ test "a ring of scattered posts is reported at its best fit, and not as wide as 
   houses = search(site_of(posts), usual).houses
   expect houses.size == 1 and houses[0].holes.size == 12
   expect is_close(houses[0].ring.circle, rim, 1)
+}
+
+// Most posts are as far in or out as they may be, and many rings are at an end of the range.
+test "a lone ring of evenly spaced posts within 9 cm of one rim is found" (seed: u64) {
+  set_time_limit(120s)
+  var rng = random.new(seed)
+  for size in [6, 6, 6, 6, 7, rng.between(8, 40)] {
+    radius = rng.choice([2500, 7500, rng.between(2500, 7500)]) else panic("there are choices")
+    start = rng.float() * tau
+    posts = List.filled_by(size, index => {
+      angle = start + tau * F64(index) / F64(size)
+      stray = rng.choice([-89, -89, 89, 89, rng.between(-89, 89)]) else panic("there are choices")
+      Point {
+        x: (F64(radius + stray) * angle.sin()).round().to_int() else panic("it's small"),
+        y: (F64(radius + stray) * angle.cos()).round().to_int() else panic("it's small"),
+      }
+    })
+
+    // The fit's radius can be moved into the range, and off a post. No house of five is listed.
+    fit = usual.shape.best_fit(posts) else panic("it's a house's size")
+    if fit.radius is 2500 | 7500 and plain_count(posts, fit, 150) < 6 { continue }
+
+    site = if rng.chance(0.5) { site_of(posts) } else { grouped_site(dug(posts, "a", "0.3")) }
+    expect not search(site, usual).houses.is_empty()
+  }
 }
 
 test "a ring of too few holes, or of the wrong size, isn't listed" {
