@@ -1,11 +1,11 @@
 # Notes
 
 ## Open questions
-- `--centimeters` is asked to round every house, but that can move a rim by up to 12 mm, and rule 1
-  measures to the circle that's printed. A listed hole can end up beyond the tolerance (rule 1), an
-  unlisted one within it (2, 7 and 11), or the radius outside the range (4). The rules win, so such a
-  house stays in millimeters. That was 9 of the 400 houses on 40 default samples. Should those be
-  rounded too, with the rules holding only for the unrounded circle?
+- A lone ring of six even posts within 0.09 m of one rim is asked to be found, but a very few can't
+  be listed. If that rim is within 5 mm of an end of the range, and the posts are nearly the whole
+  0.09 m in or out, moving the fit's radius into the range (rules 4 and 14) can leave one post up to
+  a few millimeters beyond the tolerance (rule 1). The rules win, so five holes are left, and no house.
+  A slightly wider range finds it. Is that acceptable?
 
 ## Rules that must always hold
 With `--same` or `--alike`, these hold across the whole list, and rules 2, 5, 7 and 9 count only the
@@ -69,6 +69,10 @@ holes that fit. Without them, every hole fits.
   fit count, as clutter too.
 - A radius that misses the range by no more than the tolerance is moved to the end of the range.
 - A circle is refitted up to six times. If it still isn't the fit of its own holes, it's no ring.
+- At the default options, a lone ring of six or more evenly spaced posts, all within 0.09 m of one rim
+  in the range, is found, apart from the open question above. Rougher rings may be missed.
+- If a circle has under `--min-holes` holes, and just one or two more that fit are within two radii
+  of its center, the fit of them all is tried in its place. That isn't counted as a circle tried.
 - A ring's holes have to fall in at least 4 of the rim's 24 sectors.
 - A hole at a house's very center is in none of its gaps.
 - Equal scores are ranked by the number of holes, and then by the misfit.

@@ -10,6 +10,7 @@ import ./geometry { Point, map_edge }
 import ./grid { Area, Grid }
 import ./ground { Ground }
 import ./leads { Lead }
+import ./lone
 import ./picker
 import ./proposal { Anchor }
 import ./proposer { Batch }
@@ -36,6 +37,7 @@ pub fn suit(grid: Grid, anchors: [Anchor], shape: Shape) -> Bool {
 // What happens to a plot's promising circles.
 type FollowUp {
   shape: Shape,
+  min_holes: Int,
   refits: Refitter,
   ceilings: Ceilings,
   circles: [Circles; refitter.most_rows] = [no_circles; refitter.most_rows],
@@ -68,6 +70,7 @@ pub fn search(
   crowds = Crowding(grid, centers, 2 * shape.max_radius)
   var follow_up = FollowUp {
     shape,
+    min_holes,
     refits: Refitter(ground, shape, proposals),
     ceilings: Ceilings(crowds, Short(shape.tolerance), min_holes),
   }
@@ -205,9 +208,21 @@ simd fn FollowUp.offer(
       }
     })
 
+    var left = in_use
+    each_lane(in_use & (@ceilings.parts_of_rings() | ~@rims[row].covered), lane => {
+      settled = circles.circle(lane, ground.corner)
+      around = grid.points_within(settled.center, 2 * settled.radius)
+      whole = lone.whole_ring(settled, around, @refits.shape, @min_holes)
+      if whole == settled { return }
+
+      left &= ~(u16(1) << lane)
+      its_ceiling = ceiling.by_rating(grid, dig, whole, @shape.tolerance)
+      found.add(Lead { circle: whole, turn: @refits.turn(queue, row, lane), ceiling: its_ceiling })
+    })
+
     too_low = masks.bitmask_x16(k => highest[k] <= found.floor)
-    if are_still { @refits.reject(circles, in_use & too_low) }
-    each_lane(in_use & ~too_low, lane => {
+    if are_still { @refits.reject(circles, left & too_low) }
+    each_lane(left & ~too_low, lane => {
       turn = @refits.turn(queue, row, lane)
       found.add(Lead { circle: circles.circle(lane, ground.corner), turn, ceiling: highest[lane] })
     })

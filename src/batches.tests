@@ -42,6 +42,7 @@ fn leads_to(rim: Circle, take found: Shortlist) -> List<Lead> {
   ground = Ground(grid, zero, centers.widened(30_000))
   var follow_up = FollowUp {
     shape: usual,
+    min_holes: 6,
     refits: Refitter(ground, usual, 100),
     ceilings: Ceilings(Crowding(grid, centers, 15_000), 150, 6),
   }

@@ -6,6 +6,7 @@ import ./crowding { Crowding }
 import ./dig { Dig }
 import ./geometry { Circle, Tolerance }
 import ./grid { Grid }
+import ./lone
 import ./rating { band_quarters, free_holes, sectors }
 import ./rows {
   Pair, Short, difference, each_lane, floats_of, greater, is_in_span, lanes, lesser, reduce_each,
@@ -85,6 +86,11 @@ pub fn Ceilings.weighted(self, lane: Lane16, radius: Short, weight: F64) -> F32 
   }
 
   highest
+}
+
+// Returns a bit for each of the last row's circles that may be part of a lone ring.
+pub inline fn Ceilings.parts_of_rings(self) -> u16 {
+  masks.bitmask_x16(k => lone.may_be_part(@counts[k], @around[k], @min_holes))
 }
 
 // Returns a little under the mean that `rating.rate` finds for a band, with this many holes around.

@@ -36,7 +36,7 @@ pub fn of_plot(
   } else {
     // These leads get no ceilings, so they're all kept until they're rated.
     found = Shortlist(shape, Int.max_value())
-    circles_counted = one_by_one(grid, anchors, shape, seed, edit found)
+    circles_counted = one_by_one(grid, anchors, shape, min_holes, seed, edit found)
   }
 
   (best, floor) = found.finish()
@@ -48,6 +48,7 @@ fn one_by_one(
   grid: Grid,
   anchors: [Anchor],
   shape: Shape,
+  min_holes: Int,
   seed: u64,
   edit found: Shortlist,
 ) -> Int {
@@ -55,7 +56,7 @@ fn one_by_one(
 
   var circles_counted = 0
   for anchor in anchors {
-    (circles, counted) = proposal.try_each(grid, anchor, shape, seed)
+    (circles, counted) = proposal.try_each(grid, anchor, shape, min_holes, seed)
     circles_counted += counted
     for step, circle in circles {
       found.add(Lead { circle, turn: anchor.first_turn + u64(step), ceiling: F32.infinity() })

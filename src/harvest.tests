@@ -19,7 +19,7 @@ test "each ring is a lead, under its ceiling, unless that's no higher than the f
   min_holes = rng.between(4, 7)
   full = of_plot(grid, dig, anchors, shape, min_holes, seed, Int.max_value())
   for anchor in anchors {
-    for circle in proposal.try_each(grid, anchor, shape, seed).0 {
+    for circle in proposal.try_each(grid, anchor, shape, min_holes, seed).0 {
       ring = plain.rate(points, dig, circle, shape) else continue
       if ring.count < min_holes { continue }
       expect full.leads.any(lead => lead.circle == circle and ring.score <= F64(lead.ceiling))

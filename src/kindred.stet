@@ -14,6 +14,7 @@ import ./house {
 }
 import ./kinds { Kind, TextId, Traits, is_of_kind }
 import ./lists { count_in_step, count_of_filter, count_of_permutation }
+import ./lone
 import ./patch { Patch }
 import ./proposal
 import ./rating { Ring }
@@ -76,14 +77,16 @@ pub fn try_anchor(
     (circles, counted) = proposal.try_in(patch, share, shape, edit rng)
     found.circles_counted += counted
     for circle in circles {
-      if rate(site, grid, circle, kind, shape, min_holes) is some(ring) { found.rings.push(ring) }
+      if rate_whole(site, grid, circle, kind, shape, min_holes) is some(ring) {
+        found.rings.push(ring)
+      }
 
       // These holes may be just the deeper posts of a house, or those with an unrecorded cell.
       rim = house.rim_of(circle, shape.tolerance, site, grid).map(index => site.traits(index))
       wider = kind.widened_on(rim, site.grouping.spread) else continue
       nearby = fitting_near(site, grid, wider, origin, proposal.reach(shape))
       refitted = proposal.refine(circle, nearby, shape)
-      if rate(site, grid, refitted, wider, shape, min_holes) is some(ring) {
+      if rate_whole(site, grid, refitted, wider, shape, min_holes) is some(ring) {
         found.rings.push(ring)
       }
     }
@@ -117,6 +120,25 @@ fn fitting_near(site: Site, grid: Grid, kind: Kind, center: Point, reach: Reach)
   points = fitting.map(index => site.positions[index])
   prove points == fitting.map(index => site.position_at(index))
   points
+}
+
+// Rates the circle, or if that's no house, the lone ring that it's part of.
+fn rate_whole(
+  site: Site,
+  grid: Grid,
+  circle: Circle,
+  kind: Kind,
+  shape: Shape,
+  min_holes: Int,
+) -> Ring? {
+  proved require grid.given == site.positions and shape.allows(circle)
+  claim if result is some(ring) { is_sound(ring, site, shape, min_holes) }
+
+  if rate(site, grid, circle, kind, shape, min_holes) is some(ring) { return ring }
+
+  around = fitting_near(site, grid, kind, circle.center, 2 * circle.radius)
+  whole = lone.whole_ring(circle, around, shape, min_holes)
+  if whole == circle { none } else { rate(site, grid, whole, kind, shape, min_holes) }
 }
 
 // Rates the house that has the rim's holes of this kind, unless it has under `min_holes` or the

@@ -25,7 +25,10 @@ pub fn search(site: Site, settings: Settings) -> Findings {
     circles_counted += try_each(origin, nearby, shares[anchor], shape, edit rng, edit refined)
   }
 
-  rings: List<Ring> = refined.filter_map(circle => rate_if_fit(points, site.dig, circle, shape))
+  rings: List<Ring> = refined.filter_map(circle => {
+    rate_if_fit(points, site.dig, look_again(circle, points, shape, settings.min_holes), shape)
+  })
+
   large = rings.filter(ring => ring.count >= settings.min_holes)
   Findings {
     houses: house.choose(large, site, grid, shape.tolerance, settings.top),
@@ -80,10 +83,10 @@ pub fn search_by_kind(site: Site, settings: Settings) -> Findings {
       var refined = Set<Circle>()
       circles_counted += try_each(origin, nearby, share, shape, edit rng, edit refined)
       for circle in refined {
-        if rate_as(site, circle, kind, shape) is some(ring) { rings.push(ring) }
+        if rate_whole(site, circle, kind, shape, settings) is some(ring) { rings.push(ring) }
         wider = widen(site, circle, kind, shape) else continue
         refitted = refine(circle, neighbors(only_fitting(site, wider), origin, shape), shape)
-        if rate_as(site, refitted, wider, shape) is some(ring) { rings.push(ring) }
+        if rate_whole(site, refitted, wider, shape, settings) is some(ring) { rings.push(ring) }
       }
     }
   }
@@ -94,6 +97,15 @@ pub fn search_by_kind(site: Site, settings: Settings) -> Findings {
     houses: house.choose(large, site, grid, shape.tolerance, settings.top),
     circles_counted,
   }
+}
+
+fn rate_whole(site: Site, circle: Circle, kind: Kind, shape: Shape, settings: Settings) -> Ring? {
+  if rate_as(site, circle, kind, shape) is some(ring) and ring.count >= settings.min_holes {
+    return ring
+  }
+
+  whole = look_again(circle, only_fitting(site, kind), shape, settings.min_holes)
+  rate_as(site, whole, kind, shape)
 }
 
 pub fn all_of(site: Site) -> List<Size> { List.filled_by(site.size(), index => index) }
@@ -232,6 +244,16 @@ pub fn refine(proposal: Circle, nearby: [Point], shape: Shape) -> Circle {
   }
 
   circle
+}
+
+// A circle that's too small a part of a lone ring gives way to the whole of it.
+fn look_again(circle: Circle, points: [Point], shape: Shape, min_holes: Int) -> Circle {
+  around = in_grid_order(points, circle.center, 2 * circle.radius, shape)
+  count = plain_count(around, circle, shape.tolerance)
+  if not count < min_holes <= around.size <= count + 2 { return circle }
+
+  whole = shape.best_fit(around) else return circle
+  if plain_count(around, whole, shape.tolerance) == around.size { whole } else { circle }
 }
 
 fn rate_if_fit(points: [Point], dig: Dig, circle: Circle, shape: Shape) -> Ring? {

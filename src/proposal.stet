@@ -5,6 +5,7 @@ import ./fit { Shape }
 import ./geometry { Circle, Point, Radius, holes_on_rim }
 import ./grid { Grid }
 import ./leads { Turn }
+import ./lone
 import ./patch { Patch }
 import ./rating { free_holes }
 
@@ -24,16 +25,34 @@ pub data Anchor { index: Size, position: Point, proposals: Share, first_turn: Tu
 
 pub fn Anchor.stream(self, seed: u64) -> random.Rng { random.stream(seed, @index + 1) }
 
-// Makes an anchor's proposals one by one. Returns the circles that the promising ones settle on,
-// and how many proposals weren't given up.
-pub fn try_each(grid: Grid, anchor: Anchor, shape: Shape, seed: u64) -> (List<Circle>, Int) {
+// Makes an anchor's proposals one by one. Returns the circles that the promising ones settle on, or
+// the lone rings that those are part of, and how many proposals weren't given up.
+pub fn try_each(
+  grid: Grid,
+  anchor: Anchor,
+  shape: Shape,
+  min_holes: Int,
+  seed: u64,
+) -> (List<Circle>, Int) {
   claim every circle in result.0 { shape.allows(circle) }
 
   var rng = anchor.stream(seed)
-  try_in(patch_for(grid, anchor.position, shape), anchor.proposals, shape, edit rng)
+  (patch, tolerance) = (patch_for(grid, anchor.position, shape), shape.tolerance)
+  (settled, circles_counted) = try_in(patch, anchor.proposals, shape, edit rng)
+  circles = settled.map(circle => {
+    // On crowded ground, this saves gathering the holes around nearly every circle.
+    if patch.covers(circle, tolerance) and patch.count_on_rim(circle, tolerance) >= min_holes {
+      return circle
+    }
+
+    lone.whole_ring(circle, grid.points_within(circle.center, 2 * circle.radius), shape, min_holes)
+  })
+
+  (circles, circles_counted)
 }
 
-// The same, for the anchor that's at the patch's origin.
+// Returns the circles that the promising proposals settle on, and how many weren't given up, for
+// the anchor that's at the patch's origin.
 pub fn try_in(
   patch: Patch,
   proposals: Int,

@@ -170,6 +170,22 @@ test "the search gives the plain search's answers" (seed: u64) {
   expect search_with_room(site, settings, rng.below(30)) == expected
 }
 
+test "the search gives the plain search's answers among small, rough rings" (seed: u64) {
+  set_time_limit(120s)
+  var rng = random.new(seed), points = List<Point>()
+  for i in 0..4 {
+    center = Point { x: 20_000 * i, y: rng.below(9000) }
+    for post in ring_of(rng.between(5, 8), Circle { center, radius: rng.between(2400, 7600) }) {
+      points.push(Point { x: post.x + rng.between(-140, 140), y: post.y + rng.between(-140, 140) })
+    }
+  }
+
+  settings = Settings { ..usual, min_holes: rng.between(5, 7), proposals: each(150, 3000), seed }
+  (site, grouped) = (site_of(points), with_any_traits(points, edit rng))
+  expect search(site, settings) == plain.search(site, settings)
+  expect search(grouped, settings) == plain.search_by_kind(grouped, settings)
+}
+
 test "the search gives the plain search's answers on a crowded site" {
   set_time_limit(120s)
   site = Site.of(sample.make(400, 3, 26_000, 1).holes)

@@ -1,0 +1,27 @@
+// A second look at a circle that has too few holes, where there's little else around it.
+//
+// If a small ring's posts stand a little in and out, each circle through three of them can settle
+// on just four or five. The rest are beyond the tolerance, so no refit sees them.
+import ./fit { Shape }
+import ./geometry { Circle, Point }
+
+// The most holes that such a circle may have missed.
+const most_missed = 2
+
+// Whether a circle gets a second look. `holes_around` is how many are within two radii of its
+// center. Counting too few of them can only turn a no into a yes.
+pub inline fn may_be_part(on_rim: Int, holes_around: Int, min_holes: Int) -> Bool {
+  (on_rim < min_holes) & (holes_around <= on_rim + most_missed)
+}
+
+// `around` is the holes within two radii of the circle's center. Returns the fit of them all, if
+// the circle gets a second look and they make a house. Otherwise it returns the circle.
+pub fn whole_ring(circle: Circle, around: [Point], shape: Shape, min_holes: Int) -> Circle {
+  claim if shape.allows(circle) { shape.allows(result) }
+
+  on_rim = around.count(point => circle.has_on_rim(point, shape.tolerance))
+  if around.size < min_holes or not may_be_part(on_rim, around.size, min_holes) { return circle }
+
+  whole = shape.best_fit(around) else return circle
+  if around.all(point => whole.has_on_rim(point, shape.tolerance)) { whole } else { circle }
+}
