@@ -966,3 +966,23 @@ test "a plain ring of six posts is found" with scenarios {
     expect run_command("search -", input: input) == CommandResult { stdout: expected }
   })
 }
+
+test "ditto marks are refused, so that they can't swallow rows" with scenarios {
+  input = """
+    id,x,y,fill
+    p1,11.4,24.8,silt
+    p2,13,24,"
+    p3,14,23,clay
+    p4,14.8,21.4,clay
+    p5,14.8,18.6,"
+    p6,14,17,silt
+    p7,13,16,clay
+    p8,11.4,15.2,silt
+    p9,8.6,15.2,clay
+    p10,7,16,silt
+    """
+  with_tool(() => {
+    expect run_command("search -", input: input)
+      == refused("line 3: a quote isn't closed on this line. Is it a ditto mark?")
+  })
+}
