@@ -69,6 +69,34 @@ test "a damaged file is read or refused, and never panics" (position: u8, byte: 
   _ = refusal(bytes.utf8() else panic("it's all ASCII"))
 }
 
+// Each row is one hole, however its notes are written. Some notes are really meant to span lines.
+test "no row is lost to a ditto mark, and the first one's line is named" (seed: u64) {
+  var rng = random.new(seed)
+  (line_end, rows, dittos) = (each("\n", "\r\n"), rng.between(1, 6), rng.float() / 4.0)
+  notes = ["", "silt", `""`, `"a, b"`, `"5"" deep"`, "\"a{line_end}b\"", "\"\"\",{line_end}\""]
+  var file = each("", "\u{feff}"), first: Int? = none
+  for row in 0..=rows {
+    (x, y) = if row == 0 { ("x", "y") } else { ("1", "2") }
+    var has_ditto = false
+    for after in [",{x},", ",{y},", line_end] {
+      // A second quote on a ditto mark's own line would close it, and no cell would span lines.
+      if not has_ditto {
+        has_ditto = rng.chance(dittos)
+        if has_ditto and first is none { first = file.count("\n") + 1 }
+        file.add(if has_ditto { `"` } else { rng.choice(notes) else panic("there are choices") })
+      }
+
+      file.add(after)
+    }
+  }
+
+  if first is some(line) {
+    expect refusal(file) == "line {line}: a quote isn't closed on this line. Is it a ditto mark?"
+  } else {
+    expect parse(file).size() == rows
+  }
+}
+
 const both = Grouping { same: "Phase", alike: "höhe", spread: 100 }
 
 fn traits_of(site: Site) -> List<Traits> { List.filled_by(site.size(), i => site.traits(i)) }
