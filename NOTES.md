@@ -57,6 +57,8 @@ holes that fit. Without them, every hole fits.
 - Column names may be in any case. Only `x`, `y`, `id` and those that an option names can't be
   repeated. Every row has as many cells as the header. The file has to be UTF-8, and coordinates
   within 1e9 m of zero.
+- A quote that looks like a ditto mark is refused as one even if it's never closed, or is closed by
+  the opening quote of a later cell. A mistake in an earlier row is reported first.
 - A triple is nearly straight if one hole is within the tolerance of the line through the other two.
 - A proposal draws up to 64 triples to get a circle of a house's size, and is given up after that.
   The report says how many circles were really tried.

@@ -29,6 +29,10 @@ Your own site is a CSV file, or `-` for standard input, with the columns `x` (ea
 in meters, and perhaps `id`. Other columns are ignored, unless an option names them. National grid
 coordinates are fine.
 
+A ditto mark (`"`) would open a quoted cell, and swallow the rows up to the next one. So a file is
+refused if a quoted cell spans lines, and its opening quote is directly followed by a comma or a line
+end. Other cells may span lines.
+
 | Option | Default | |
 |-|-|-|
 | `--min-radius`, `--max-radius` | 2.5, 7.5 | the range of house sizes, in meters, up to 40 |

@@ -221,7 +221,9 @@ test "the printed ids read back as those in the file" (seed: u64, anything: Text
     for _ in 0..rng.below(4) { id.insert(0, "{rng.choice(characters) else 'a'}") }
     id.add(if index == 3 { anything } else { "" })
     for _ in 0..rng.below(3) { id.push_char(rng.choice(characters) else 'a') }
-    file.add("{post},\"{id.replace("\"", "\"\"")}\"\n")
+
+    // The space is trimmed off. Without it, an id could be refused as a ditto mark.
+    file.add("{post},\" {id.replace("\"", "\"\"")}\"\n")
     ids.push(id.trim())
   }
 

@@ -2,6 +2,7 @@
 import csv
 import unicode
 import ./dig { Dig }
+import ./ditto
 import ./geometry { Coordinate, Point }
 import ./ids { Ids }
 import ./kinds { Kind, Number, Spread, TextId, Traits, is_of_kind }
@@ -97,6 +98,7 @@ pub fn Site.of(holes: [Hole], is_rounded: Bool = false) -> Site {
 
 pub type Problem =
   | not_csv(csv.ErrorKind)
+  | ditto_mark
   | missing_column(Text)
   | repeated_column(Text)
   | not_a_coordinate(Text)
@@ -109,6 +111,7 @@ pub data Invalid { line: Int, problem: Problem }
 pub fn Invalid.message(self) -> Text {
   reason: Text = match @problem {
     :not_csv(kind) => "{kind.message()}"
+    :ditto_mark => "a quote isn't closed on this line. Is it a ditto mark?"
     :missing_column(name) => "the header has no column named {name}"
     :repeated_column(name) => "the header has more than one column named {name}"
     :not_a_coordinate(name) => "{name} isn't a number of meters between -1e9 and 1e9"
@@ -123,6 +126,17 @@ pub fn Invalid.message(self) -> Text {
 // Reads a table with the columns x and y, and perhaps id. Without ids, each hole is named after
 // its line. It also has to have the grouping's columns.
 pub fn parse(text: Str, grouping: Grouping = Grouping {}) -> Site {
+  mark = ditto.find(text) else return parse_csv(text, grouping)
+
+  // A mistake in an earlier row is reported first, and a later one may be the mark's doing.
+  _ = parse_csv(text, grouping) catch e {
+    if e.line < mark.row_line { fail e }
+  }
+
+  fail Invalid { line: mark.line, problem: :ditto_mark }
+}
+
+fn parse_csv(text: Str, grouping: Grouping) -> Site {
   parse_rows(text, grouping) catch csv.ParseError(e) {
     fail Invalid { line: e.line, problem: :not_csv(e.kind) }
   }

@@ -58,7 +58,7 @@ test "a mistake is reported with its line" {
 }
 
 test "the first mistake in the file is the one that's reported" {
-  later = each("a,3,4\nb,x,y", "a,x,y", "a,3,4\n\"", "a,3,4\n,1,2")
+  later = each("a,3,4\nb,x,y", "a,x,y", "a,3,4\n\"", "a,3,4\n,1,2", "a,3,4\n\",1,2\n\",1,2")
   expect refusal("id,x,y\na,1,2\n{later}") == "line 3: line 2 has the same id"
   expect refusal("id,x,y\na,1,2\nb,1\na,1,2").starts_with("line 3: ")
 }
@@ -95,6 +95,16 @@ test "no row is lost to a ditto mark, and the first one's line is named" (seed: 
   } else {
     expect parse(file).size() == rows
   }
+}
+
+test "a quoted cell may start with a comma, but then can't span lines" {
+  expect parse("x,y,note\n1,2,\",a\"\n1,2,\" ,\n\"\n").size() == 2
+  expect refusal("x,y,note\n1,2,\",a\"\"\nb\"\n").starts_with("line 2: a quote isn't closed on")
+}
+
+test "a quote in the middle of a cell isn't taken for a ditto mark" {
+  expect refusal("x,y,depth,note\n1,2,5\",\n1,2,6\",\n")
+    == "line 2: {csv.ErrorKind.bare_quote.message()}"
 }
 
 const both = Grouping { same: "Phase", alike: "höhe", spread: 100 }
