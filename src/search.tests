@@ -68,6 +68,15 @@ test "a lone ring of evenly spaced posts within 9 cm of one rim is found" (seed:
   }
 }
 
+test "six posts are no house if moving their radius into the range takes it off one of them" {
+  (inner, outer) =
+    (ring_of(6, Circle { ..rim, radius: 2410 }), ring_of(6, Circle { ..rim, radius: 2590 }))
+  site = site_of([inner[0], outer[1], inner[2], inner[3], inner[4], outer[5]])
+  expect search(site, usual).houses.is_empty()
+  wider = Settings { ..usual, shape: Shape { ..usual.shape, min_radius: 2490 } }
+  expect search(site, wider).houses.map(house => house.holes.size) == [6]
+}
+
 test "a ring of too few holes, or of the wrong size, isn't listed" {
   expect search(site_of(ring_of(6, rim)), usual).houses.size == 1
   expect search(site_of(ring_of(5, rim)), usual).houses.is_empty()
