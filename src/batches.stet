@@ -201,6 +201,7 @@ simd fn FollowUp.offer(
         ceiling.by_rating(grid, dig, circles.circle(lane, ground.corner), @shape.tolerance)
     })
 
+    // Measuring the dig is slow, so it waits until a ceiling is high enough to matter.
     each_lane(@rims[row].covered & masks.bitmask_x16(k => highest[k] > found.floor), lane => {
       weight = dig.clutter_weight(circles.circle(lane, ground.corner))
       if weight > 1.0 {
@@ -208,6 +209,7 @@ simd fn FollowUp.offer(
       }
     })
 
+    // A circle that's part of a lone ring gives way to that ring.
     var left = in_use
     each_lane(in_use & (@ceilings.parts_of_rings() | ~@rims[row].covered), lane => {
       settled = circles.circle(lane, ground.corner)

@@ -26,7 +26,8 @@ pub fn search(site: Site, settings: Settings) -> Findings {
   }
 
   rings: List<Ring> = refined.filter_map(circle => {
-    rate_if_fit(points, site.dig, look_again(circle, points, shape, settings.min_holes), shape)
+    whole = look_again(circle, points, shape, settings.min_holes)
+    if is_fit(points, whole, shape) { rate(points, site.dig, whole, shape) } else { none }
   })
 
   large = rings.filter(ring => ring.count >= settings.min_holes)
@@ -100,12 +101,14 @@ pub fn search_by_kind(site: Site, settings: Settings) -> Findings {
 }
 
 fn rate_whole(site: Site, circle: Circle, kind: Kind, shape: Shape, settings: Settings) -> Ring? {
-  if rate_as(site, circle, kind, shape) is some(ring) and ring.count >= settings.min_holes {
-    return ring
+  for each in [circle, look_again(circle, only_fitting(site, kind), shape, settings.min_holes)] {
+    ring = rate_as(site, each, kind, shape) else continue
+    if ring.count >= settings.min_holes and is_fit(only_fitting(site, ring.kind), each, shape) {
+      return ring
+    }
   }
 
-  whole = look_again(circle, only_fitting(site, kind), shape, settings.min_holes)
-  rate_as(site, whole, kind, shape)
+  none
 }
 
 pub fn all_of(site: Site) -> List<Size> { List.filled_by(site.size(), index => index) }
@@ -184,7 +187,7 @@ pub fn rate_as(site: Site, circle: Circle, sought: Kind, shape: Shape) -> Ring? 
     } else if kind.text != kind_of(own).text {
       kind.text = kind_of(own).text
     } else {
-      return Ring { ..try rate_if_fit(only_fitting(site, kind), site.dig, circle, shape), kind }
+      return Ring { ..try rate(only_fitting(site, kind), site.dig, circle, shape), kind }
     }
   }
 }
@@ -256,10 +259,10 @@ fn look_again(circle: Circle, points: [Point], shape: Shape, min_holes: Int) -> 
   if plain_count(around, whole, shape.tolerance) == around.size { whole } else { circle }
 }
 
-fn rate_if_fit(points: [Point], dig: Dig, circle: Circle, shape: Shape) -> Ring? {
+fn is_fit(points: [Point], circle: Circle, shape: Shape) -> Bool {
   support = in_grid_order(points, circle.center, 2 * circle.radius, shape)
     .filter(point => is_plainly_on_rim(point, circle, shape.tolerance))
-  if shape.best_fit(support) == circle { rate(points, dig, circle, shape) } else { none }
+  shape.best_fit(support) == circle
 }
 
 pub fn rate(points: [Point], dig: Dig, circle: Circle, shape: Shape) -> Ring? {
