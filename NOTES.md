@@ -4,8 +4,12 @@
 - A lone ring of six even posts within 0.09 m of one rim is asked to be found, but a very few can't
   be listed. If that rim is within 5 mm of an end of the range, and the posts are nearly the whole
   0.09 m in or out, moving the fit's radius into the range (rules 4 and 14) can leave one post up to
-  a few millimeters beyond the tolerance (rule 1). The rules win, so five holes are left, and no house.
-  A slightly wider range finds it. Is that acceptable?
+  a few millimeters beyond the tolerance (rule 1). The rules win, so five holes are left, and no
+  house. A slightly wider range finds it. Is that acceptable?
+- Rule 5 still lets one ring through as two houses if the better circle has posts all around, and so
+  no gap. That's rare for a slight oval (README.md). For 24 posts at a radius of 7.7 m, it never
+  happened in 8,000 tries with a scatter of at most 0.05 m, but did in 3 of 1,000 with a standard
+  deviation of 0.05 m. Should the rule be wider still?
 
 ## Rules that must always hold
 With `--same` or `--alike`, these hold across the whole list, and rules 2, 5, 7 and 9 count only the
@@ -17,8 +21,8 @@ holes that fit. Without them, every hole fits.
 3. The same site, options and seed always give me the same list.
 4. Every house is within the range of sizes that I gave.
 5. The likeliest house comes first, and no house is listed twice. A ring repeats better houses if at
-   least half of its supporting holes are theirs or stand in a gap of a close one, or if its rim stays
-   within twice the tolerance of one of theirs all the way around.
+   least half of its supporting holes are theirs or stand in a gap of a close one, or if its rim
+   stays within twice the tolerance of one of theirs all the way around.
    - Close: the distance between the centers, plus the difference in radius, is at most a third of
      the better house's radius.
    - In a gap: seen from the better house's center, strictly between two neighboring supporting
@@ -71,8 +75,6 @@ holes that fit. Without them, every hole fits.
   fit count, as clutter too.
 - A radius that misses the range by no more than the tolerance is moved to the end of the range.
 - A circle is refitted up to six times. If it still isn't the fit of its own holes, it's no ring.
-- At the default options, a lone ring of six or more evenly spaced posts, all within 0.09 m of one rim
-  in the range, is found, apart from the open question above. Rougher rings may be missed.
 - If a circle has under `--min-holes` holes, and just one or two more that fit are within two radii
   of its center, the fit of them all is tried in its place. That isn't counted as a circle tried.
 - A ring's holes have to fall in at least 4 of the rim's 24 sectors.

@@ -15,9 +15,9 @@ The search takes about 0.01 s on four cores, and prints:
     Radius 2.500 to 7.500 m, tolerance 0.150 m.
 
     rank  score  center x  center y  radius  holes  misfit
-       1   23.3    80.341    61.200   6.995     25   0.046
-       2   15.2    77.816    85.246   5.811     19   0.049
-       3   15.1    16.673    15.757   5.372     21   0.051
+       1   21.1    80.339    61.206   6.998     25   0.045
+       2   15.1    16.673    15.757   5.372     21   0.051
+       3   15.1    77.818    85.253   5.815     19   0.048
        4   12.9    93.980    48.293   5.008     18   0.053
        5   11.9   114.984   135.000   4.925     16   0.040
        6    5.2    43.062   122.897   6.670     11   0.063
@@ -30,8 +30,8 @@ in meters, and perhaps `id`. Other columns are ignored, unless an option names t
 coordinates are fine.
 
 A ditto mark (`"`) would open a quoted cell, and swallow the rows up to the next one. So a file is
-refused if a quoted cell spans lines, and its opening quote is directly followed by a comma or a line
-end. Other cells may span lines.
+refused if a quoted cell spans lines, and its opening quote is directly followed by a comma or a
+line end. Other cells may span lines.
 
 | Option | Default | |
 |-|-|-|
@@ -48,28 +48,52 @@ end. Other cells may span lines.
 ## Reading the list
 The **score** says how hard a ring is to explain as chance: at 6, about one circle in a million
 would do as well. It rewards holes that are close to the rim and spread all around it, and allows
-for how crowded the ground is. The **misfit** is the holes' typical distance from the rim, in meters.
+for how crowded the ground is. The **misfit** is the holes' typical distance from the rim, in
+meters.
 
 The clutter is the holes within two radii of the center, and some of that ground may not have been
 dug. The **dig** is taken to be the convex outline of all the holes in the file, whether they fit or
-not. Each hole that's off the rim counts as 4A/B holes, but never less than one, where A is the dig's
-area within one radius of the center, and B its area within two.
+not. Each hole that's off the rim counts as 4A/B holes, but never less than one, where A is the
+dig's area within one radius of the center, and B its area within two.
+
+The **center and radius** are the least-squares fit of the house's supporting holes, to the
+millimeter. A radius that misses your range by no more than the tolerance is moved into it.
+
+A ring is **left out as a repeat** if at least half of its holes belong to better houses, or stand
+in a gap of over 72 degrees between the posts of a close one. So the two sides of a slightly oval
+ring make one house, while a house that was rebuilt nearby, with posts all around, is listed.
+NOTES.md has the exact rule.
 
 An id with a comma, a quote or a control character is printed in quotes, as in `"12, 13"`. Inside
 them, a quote is `\"`, a backslash is `\\`, and a control character has its code, as in `\u{1b}`.
 
 Among so many circles, some score well by luck. On 40 made-up sites like the one above, but with no
-rings, the best scored from 4.3 to 6.1. So house 6 is clutter, and a small house on crowded ground
-can rank below such circles. The search is random, and can miss a ring: if another seed gives
-different leading houses, raise `--proposals`. That won't find a ring that has too few holes to
-stand out from the clutter right beside its posts, as well as from that of the wider ground, since
-such a circle is never scored. 16 posts are missed if a wall of 150 stakes stands 0.6 m outside
-them, and a palisade of 700 beyond that.
+rings, the best scored from 4.3 to 6.1, and with 400 holes in a 15 m square, from 3.7 to 6.8. So
+house 6 is clutter, and a small house on crowded ground can rank below such circles.
+
+## Limits
+- **The search is random, and can miss a ring.** If another seed gives different leading houses,
+  raise `--proposals`. That won't find a ring that has too few holes to stand out from the clutter
+  right beside its posts, as well as from that of the wider ground, since such a circle is never
+  scored. 16 posts are missed if a wall of 150 stakes stands 0.6 m outside them, and a palisade of
+  700 beyond that.
+- **A rough ring of few posts may be missed.** At the default options, a lone ring of six or more
+  evenly spaced posts is found if they're all within 0.09 m of one rim in the range. NOTES.md has
+  one narrow exception, for a rim within 5 mm of an end of the range.
+- **An L-shaped dig or separate trenches still flatter clutter,** since the ground between them is
+  taken to have been dug, and to be empty.
+- **Two close part-rings may be merged,** if one stands in the other's gap.
+- **A strong oval may be doubled.** With 24 posts scattered by up to 0.05 m, that happened to 1 or 2
+  in 50 at 10.4 by 9.6 m, to 1 in 8 at 10.6 by 9.4 m, and to all at 11 by 9 m. More scatter makes it
+  commoner, and can now and then double a round ring that's just outside the range.
+- **Scores vary with the grid's direction,** since a rim's 24 sectors start at north. A lone ring of
+  24 even posts scores 18.5 if one is due north, and 38.3 when it's turned by 6 degrees.
+- **A square building can score well,** since a circle can pass near many of its posts.
 
 ## Centers and radii to the centimeter
-With `--centimeters`, `center x`, `center y` and `radius` are still in meters, but have two decimals.
-Halves go away from zero, so 5.025 becomes 5.03 and -20.455 becomes -20.46, while -0.004 becomes
-0.00. The houses, their order, their holes, the heading and the other columns are the same.
+With `--centimeters`, `center x`, `center y` and `radius` are still in meters, but have two
+decimals. Halves go away from zero, so 5.025 becomes 5.03 and -20.455 becomes -20.46, while -0.004
+becomes 0.00. The houses, their order, their holes, the heading and the other columns are the same.
 
 Rounding can move a rim by up to 12 mm. **A house stays in millimeters** if that would take a listed
 hole beyond the tolerance, bring an unlisted one within it, or put the radius outside your range.
@@ -80,7 +104,7 @@ the table names each such house. On made-up sites at the default tolerance, it's
 ## Holes that belong together
     tmp/roundhouses search dig.csv --same phase --alike depth --spread 0.1
 
-A house then has only the holes on its rim that **fit** it, and is scored as if the site had no
+A house then has only the holes on its rim that **fit** it, and is scored as if the dig had no
 others. With 1,000 strays in a 60 m square, in four phases and 0.1 to 0.8 m deep, that took a house
 of nine posts from first place on 10 of 40 made-up sites to all 40.
 - Under `--same`, a house has the text of one of its own holes, and holes with that text fit. Cells
@@ -102,9 +126,11 @@ shown among the other holes.
 Each hole anchors a share of the proposals, which are circles through it and two random neighbors.
 The holes on each rim are counted. A circle whose count stands out, among all those neighbors or
 just the nearest (src/clearing.stet), is refitted to its holes by least squares, scored
-(src/rating.stet), and merged with its near duplicates (src/house.stet). Positions and circles are
-whole millimeters, so the rim test is exact, and the circle that's printed is the one that was
-tested. src/plain.tests is that search, written as simply as it can be.
+(src/rating.stet, src/dig.stet), and merged with its near duplicates (src/house.stet,
+src/gaps.stet). It's dropped if refitting hasn't settled it. One that has too few holes gets a
+second look, if there's little else around it (src/lone.stet). Positions and circles are whole
+millimeters, so the rim test is exact, and the circle that's printed is the one that was tested.
+src/plain.tests is that search, written as simply as it can be.
 
 The program gives the same answers with far less work:
 - The site is cut into plots, which the cores share (src/plots.stet). A plot's proposals go through
@@ -133,7 +159,9 @@ These are for `--proposals 20000000 --top 100`, on four cores with AVX-512:
 
 Without AVX-512 they take half as long again. Searching one by one is many times slower. So is a
 site with a tight cluster of holes, or a `--top` that's more than a crowded site has houses for,
-since nearly every circle then has to be rated.
+since nearly every circle then has to be rated. Measuring the dig adds up to half to the time on a
+small one, and can double it if the outline has hundreds of corners, as a perfectly round palisade's
+does.
 
 With `--same` and `--alike`, 3,000 holes in four phases take 0.1 s at the default proposals in a
 70 m square, and 7 s in a 15 m one. A spread that lets in nearly every hole is the slowest: about
@@ -151,12 +179,14 @@ With `--same` and `--alike`, 3,000 holes in four phases take 0.1 s at the defaul
 - No house has two holes with different recorded texts, or with numbers over the spread apart. Its
   text is that of one of its own holes, and its band starts at the least of their numbers.
 - Every house is within the range of sizes.
+- A house's unrounded circle is what the fitting formula gives for just its supporting holes. That's
+  checked for each circle, which is dropped if it fails. The formula itself is only tested.
 - The houses are in order of their unrounded scores, then of holes, and then of misfit. There are at
   most `--top`.
-- No house is listed twice, in this sense: better houses have under half of its supporting holes,
-  and no two unrounded rims stay within twice the tolerance of each other all the way around, unless
-  their recorded texts differ. One ring of posts can still give two circles that are a little
-  farther apart, as under `--alike` when one side's posts are deeper.
+- No house is listed twice, in this sense: under half of its supporting holes belong to better
+  houses or stand in a gap of a close one, and no two unrounded rims stay within twice the tolerance
+  of each other all the way around, unless their recorded texts differ. Working out a hole's
+  direction from a center is only tested.
 - With `--centimeters`, a rounded circle is the house's own to the nearest centimeter, with halves
   going away from zero. A house is rounded exactly when that circle has just the listed holes on its
   rim, and is within the range of sizes.
@@ -165,11 +195,9 @@ With `--same` and `--alike`, 3,000 holes in four phases take 0.1 s at the defaul
 
 **What those proofs leave out:**
 - They're about the houses that are listed, so an empty list would meet them. Finding a house and
-  scoring it are only tested. A ring of six or seven posts can be missed even with no clutter.
-- They don't say that a house's circle is the one that fits its holes best. Its center and radius
-  can be several centimeters from that one's. REVIEWS.md has examples of this, and of missed rings.
+  scoring it are only tested, and so is measuring the dig.
 - Reading the options and the file is only tested. That includes rounding its positions and numbers,
-  and telling which cells are unrecorded or have the same text.
+  telling which cells are unrecorded or have the same text, and refusing ditto marks.
 - Printing the report is only tested, apart from the "holes" cell.
 - They say nothing about a run that stops at a failed check.
 
@@ -182,8 +210,9 @@ proved, each by itself:
 - A plot's shortlist only drops a circle whose ceiling is at or below that plot's cutoff.
 - When the search finishes, every cutoff is below the last house's score. If the list isn't full,
   every cutoff is below zero.
-- If a kept circle has enough holes and a ceiling that's not below its score, it's listed, or it
-  repeats houses that are at least as likely, or the list is full of those.
+- If a kept circle passes the check on its fit, and has enough holes and a ceiling that's not below
+  its score, it's listed, or it repeats houses that are at least as likely, or the list is full of
+  those.
 - With `--same` or `--alike` there are no ceilings or shortlists, and that last step holds for every
   ring that's handed on to be ranked.
 
@@ -210,8 +239,14 @@ can't follow.
 - The same seed gives the same list, on one core or several. The compiler does see to it that the
   search can't read a clock or any other source of chance.
 - The scores and the misfits, and that a house's holes run clockwise.
+- A house scores about the same wherever a convex dig stops, and the dig's area is what adding up
+  thin strips gives.
+- Each house's circle is within half a millimeter of a fit that's worked out separately.
+- A slightly oval ring, or one that's deeper on one side, is one house. One that's just too large is
+  one at most.
+- A lone ring of six or more evenly spaced posts within 0.09 m of one rim is found.
 - Planted rings come first, within seconds, among 3,000 holes with half a million proposals.
 - A lone ring that scores 5 or more is found beside a palisade, a fence or a cluster of stakes.
-- A house is scored as if the site had only the holes that fit it, and the others don't hide it.
+- A house is scored as if the dig had only the holes that fit it, and the others don't hide it.
 - On a lone rim, the first house is the best that any text and band would give.
 - Planted rings come first, within seconds, among 3,000 holes with phases and depths.
