@@ -78,14 +78,17 @@ house 6 is clutter, and a small house on crowded ground can rank below such circ
   scored. 16 posts are missed if a wall of 150 stakes stands 0.6 m outside them, and a palisade of
   700 beyond that.
 - **A rough ring of few posts may be missed.** At the default options, a lone ring of six or more
-  evenly spaced posts is found if they're all within 0.09 m of one rim in the range. NOTES.md has
-  one narrow exception, for a rim within 5 mm of an end of the range.
+  evenly spaced posts is found if they're all within 0.09 m of one rim in the range.
+- **A very few rings of six posts are missed at an end of the range,** even so. If the rim is within
+  5 mm of that end, and the posts are nearly the whole 0.09 m in or out, moving the radius into the
+  range can leave one post beyond the tolerance. A slightly wider range finds the ring.
 - **An L-shaped dig or separate trenches still flatter clutter,** since the ground between them is
   taken to have been dug, and to be empty.
 - **Two close part-rings may be merged,** if one stands in the other's gap.
-- **A strong oval may be doubled.** With 24 posts scattered by up to 0.05 m, that happened to 1 or 2
-  in 50 at 10.4 by 9.6 m, to 1 in 8 at 10.6 by 9.4 m, and to all at 11 by 9 m. More scatter makes it
-  commoner, and can now and then double a round ring that's just outside the range.
+- **A ring may now and then be listed twice,** if the better circle has posts all around, and so no
+  gap. With 24 posts scattered by up to 0.05 m, that happened to 1 or 2 ovals in 50 at 10.4 by 9.6 m,
+  to 1 in 8 at 10.6 by 9.4 m, and to all at 11 by 9 m. More scatter makes it commoner, and can
+  occasionally double a round ring that's just outside the range.
 - **Scores vary with the grid's direction,** since a rim's 24 sectors start at north. A lone ring of
   24 even posts scores 18.5 if one is due north, and 38.3 when it's turned by 6 degrees.
 - **A square building can score well,** since a circle can pass near many of its posts.
