@@ -2,10 +2,8 @@ import math { tau }
 import random
 import ./geometry { Point }
 import ./grid { Area, Grid }
-import ./helpers { any_small_shape, plain_count }
+import ./helpers { any_small_shape, at, plain_count, point_toward, usual_shape, zero }
 import ./triples { no_circles }
-
-const zero = Point { x: 0, y: 0 }
 
 fn expect_plain_counts(
   points: [Point],
@@ -40,24 +38,21 @@ test "the count is the plain one, with holes crowding both edges of each rim" (s
     for _ in 0..rng.below(20) {
       distance = F64(circles.radii[k] + shape.tolerance * rng.between(-1, 1))
       angle = if rng.chance(0.5) { rng.float() * tau } else { F64(rng.below(8)) * tau / 8.0 }
-      dx = (distance * angle.cos()).round().to_int() else panic("it's small")
-      dy = (distance * angle.sin()).round().to_int() else panic("it's small")
-      points.push(Point { x: circles.xs[k] + dx, y: circles.ys[k] + dy })
+      points.push(point_toward(at(circles.xs[k], circles.ys[k]), angle, distance))
     }
   }
 
   expect_plain_counts(points, circles, Local(side), shape, cell_size)
 }
 
-const usual = Shape { min_radius: 2500, max_radius: 7500, tolerance: 150 }
 const five_meters = Circles { ..no_circles, size: lanes, radii: [5000; lanes] }
 
 test "every lane of a window is counted, and no spare one" {
   points = List.filled(each(0..70), Point { x: 3000, y: -4000 })
-  expect_plain_counts(points, five_meters, 2000, usual, 1000)
+  expect_plain_counts(points, five_meters, 2000, usual_shape, 1000)
 }
 
 test "a distant hole doesn't wrap around onto the rim" {
   points: List<Point> = [Point { x: 65_536, y: 5000 }, Point { x: -5000, y: 65_536 }]
-  expect_plain_counts(points, five_meters, 70_000, usual, 11_000)
+  expect_plain_counts(points, five_meters, 70_000, usual_shape, 11_000)
 }

@@ -4,11 +4,11 @@ import ./fit { Shape }
 import ./geometry { Point }
 import ./grid { Area }
 import ./ground { Ground }
-import ./helpers { any_small_shape, ring_of, whole_map }
+import ./helpers {
+  any_small_shape, nearest_point, point_toward, ring_of, usual_shape, whole_map, zero,
+}
 import ./rows { pair, x_of, y_of }
 import ./triples { no_circles }
-
-const zero = Point { x: 0, y: 0 }
 
 // Returns the ceiling on open ground, and the one for the dig.
 fn ceilings_of(grid: Grid, dig: Dig, radius: Int, shape: Shape, min_holes: Int) -> (F64, F64) {
@@ -33,10 +33,7 @@ test "no ring scores above its ceiling" (seed: u64) {
     in_band = radius + shape.tolerance * rng.between(-4, 4) / 4
     distance = F64(if rng.chance(0.5) { in_band } else { rng.below(farthest) })
     angle = tau * if rng.chance(0.5) { rng.float() } else { F64(rng.below(sectors)) / F64(sectors) }
-    Point {
-      x: (distance * angle.cos()).round().to_int() else panic("it's small"),
-      y: (distance * angle.sin()).round().to_int() else panic("it's small"),
-    }
+    point_toward(zero, angle, distance)
   })
 
   grid = Grid(points, shape.max_radius)
@@ -52,15 +49,13 @@ test "a ceiling is close to the score" {
   points = ring_of(14, rim) + ring_of(100, Circle { ..rim, radius: 7000 })
   (grid, dig) = (Grid(points, 7500), each(whole_map(), Dig(points)))
   score = rating.rate(grid, dig, rim, 150)?.score else panic("it's a ring")
-  usual = Shape { min_radius: 2500, max_radius: 7500, tolerance: 150 }
-  expect score <= ceilings_of(grid, dig, 5000, usual, 6).1 < score + 0.2
+  expect score <= ceilings_of(grid, dig, 5000, usual_shape, 6).1 < score + 0.2
 }
 
 test "a hole's bits include its sector, on both sides of every edge" {
   angle = F64(each(0..sectors)) * tau / F64(sectors)
   for distance in 1..16_382 by 97 {
-    x = (F64(distance) * angle.sin()).round().to_int() else panic("it's small")
-    y = (F64(distance) * angle.cos()).round().to_int() else panic("it's small")
+    Point { x, y } = point_toward(zero, angle, F64(distance))
     var holes = [Pair(0); lanes]
     for k in 0..lanes { holes[k] = pair(i32(x + k % 4 - 2), i32(y + k / 4 - 2)) }
     for k, bits in sector_bits(holes, 0) {
@@ -80,8 +75,7 @@ test "so they do for the nearest holes to each edge, at every distance that a ba
   var holes = [Pair(0); lanes]
   for start in 2..16_384 by 4 {
     for k in 0..lanes {
-      x = (F64(start + k / 4) * east).round().to_int() else panic("it's small")
-      y = (F64(start + k / 4) * north).round().to_int() else panic("it's small")
+      Point { x, y } = nearest_point(F64(start + k / 4) * east, F64(start + k / 4) * north)
       aside = i32(k % 4 - 1)
       holes[k] = if north.abs() > east.abs() {
         pair(i32(x) + aside, i32(y))

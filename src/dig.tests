@@ -1,9 +1,7 @@
 import math { pi }
 import random
 import ./geometry { Coordinate, map_edge }
-import ./helpers { ring_of }
-
-fn at(x: Coordinate, y: Coordinate) -> Point { Point { x, y } }
+import ./helpers { at, ring_of }
 
 fn square(half: Coordinate) -> Dig {
   Dig([at(half, half), at(0, 0), at(-half, half), at(0, half), at(-half, -half), at(half, -half)])

@@ -1,13 +1,7 @@
 import random
+import ./helpers { point_toward, zero }
 
-const zero = Point { x: 0, y: 0 }
-
-fn toward(degrees: F64) -> Point {
-  Point {
-    x: (40_000.0 * degrees.to_radians().sin()).round().to_int() else panic("it's small"),
-    y: (40_000.0 * degrees.to_radians().cos()).round().to_int() else panic("it's small"),
-  }
-}
+fn toward(degrees: F64) -> Point { point_toward(zero, degrees.to_radians(), 40_000.0) }
 
 test "posts leave a gap only if they're over 72 degrees apart, whichever way it faces" {
   (start, width) = (F64(each(0..12)) * 30.0, each(71.99, 72.01))

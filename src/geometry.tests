@@ -1,6 +1,6 @@
-fn at(x: Coordinate, y: Coordinate) -> Point { Point { x, y } }
+import ./helpers { at, zero }
 
-const five_meters = Circle { center: Point { x: 0, y: 0 }, radius: 5000 }
+const five_meters = Circle { center: zero, radius: 5000 }
 
 test "the rim includes both of its edges, and not a millimeter more" {
   expect five_meters.has_on_rim(at(3000, 4000), 0)

@@ -1,3 +1,5 @@
+import ./helpers { zero }
+
 // Small numbers put many points on the edges of cells, and exactly at the reach.
 type Near = Int where -12 <= it <= 12
 type Short = Int where 1 <= it <= 13
@@ -28,5 +30,5 @@ test "an area's points include those on its edges" (places: List<(Near, Near)>, 
 
 test "a lookup works in the corner of the map" {
   corner = Point { x: -1_000_000_000_000, y: 1_000_000_000_000 }
-  expect Grid([Point { x: 0, y: 0 }, corner], 7000).points_within(corner, 20_000) == [corner]
+  expect Grid([zero, corner], 7000).points_within(corner, 20_000) == [corner]
 }

@@ -3,9 +3,31 @@ import math { tau }
 import random
 import ./dig { Dig }
 import ./fit { Shape }
-import ./geometry { Circle, Point, map_edge }
+import ./geometry { Circle, Coordinate, Point, Radius, map_edge }
 import ./meters
-import ./site { Grouping, Site }
+import ./site { Grouping, Hole, Site }
+
+// The shape that the default options give.
+pub const usual_shape = Shape { min_radius: 2500, max_radius: 7500, tolerance: 150 }
+
+pub const zero = Point { x: 0, y: 0 }
+
+pub fn at(x: Coordinate, y: Coordinate) -> Point { Point { x, y } }
+
+pub fn circle_at(x: Coordinate, radius: Radius) -> Circle { Circle { center: at(x, 0), radius } }
+
+pub fn nearest_point(x: F64, y: F64) -> Point {
+  Point {
+    x: x.round().to_int() else panic("it's small"),
+    y: y.round().to_int() else panic("it's small"),
+  }
+}
+
+// Returns the point that's this far from `center`, at an angle in radians clockwise from north.
+pub fn point_toward(center: Point, angle: F64, distance: F64) -> Point {
+  offset = nearest_point(distance * angle.sin(), distance * angle.cos())
+  at(center.x + offset.x, center.y + offset.y)
+}
 
 // The plain version of the rim test. It calls nothing of the program's.
 pub fn is_plainly_on_rim(point: Point, circle: Circle, tolerance: Int) -> Bool {
@@ -40,10 +62,7 @@ pub fn exact_fit(points: [Point]) -> (F64, F64, F64) {
 // Spaces points evenly around a circle, clockwise from just east of north.
 pub fn ring_of(count: Size, circle: Circle) -> List<Point> {
   List.filled_by(count, index => {
-    angle = 0.01 + tau * F64(index) / F64(count)
-    dx = (F64(circle.radius) * angle.sin()).round().to_int() else panic("it's small")
-    dy = (F64(circle.radius) * angle.cos()).round().to_int() else panic("it's small")
-    Point { x: circle.center.x + dx, y: circle.center.y + dy }
+    point_toward(circle.center, 0.01 + tau * F64(index) / F64(count), F64(circle.radius))
   })
 }
 
@@ -60,6 +79,12 @@ pub fn any_small_shape(edit rng: random.Rng) -> Shape {
   tolerance = rng.between(0, if rng.chance(0.2) { min((outer - 1) / 2, 5000) } else { outer / 25 })
   max_radius = outer - tolerance
   Shape { min_radius: rng.between(tolerance + 1, max_radius), max_radius, tolerance }
+}
+
+// Each hole's id is its index.
+pub fn site_of(points: [Point], is_rounded: Bool = false) -> Site {
+  holes = List.filled_by(points.size, index => Hole { id: "{index}", position: points[index] })
+  Site.of(holes, is_rounded)
 }
 
 // A hole with its cells in the columns "phase" and "depth", as they'd be written.

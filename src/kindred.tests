@@ -1,13 +1,12 @@
 import ./dig { Dig }
-import ./helpers { Dug, dug, grouped_site, ring_of }
+import ./helpers { Dug, dug, grouped_site, ring_of, usual_shape, zero }
 import ./plain
 
-const usual = Shape { min_radius: 2500, max_radius: 7500, tolerance: 150 }
-const rim = Circle { center: Point { x: 0, y: 0 }, radius: 5000 }
+const rim = Circle { center: zero, radius: 5000 }
 
 fn rated(holes: [Dug], sought: Kind, min_holes: Int = 6) -> Ring? {
   site = grouped_site(holes)
-  rate(site, Grid(site.positions, 7500), rim, sought, usual, min_holes)
+  rate(site, Grid(site.positions, 7500), rim, sought, usual_shape, min_holes)
 }
 
 test "a ring is scored as if the site had only the holes that fit it" {
@@ -18,13 +17,14 @@ test "a ring is scored as if the site had only the holes that fit it" {
     + dug(clutter)
     + each(dug(strangers, "b", "0.3"), dug(strangers, "a", "0.299"), dug(strangers, "", "0.401"))
   kind = Kind { text: 0, least: 300 }
-  alone = plain.rate(posts + clutter, Dig(clutter), rim, usual) else panic("it's a ring")
+  alone = plain.rate(posts + clutter, Dig(clutter), rim, usual_shape) else panic("it's a ring")
   expect rated(holes, kind) == Ring { ..alone, kind }
 }
 
 test "a ring is scored for its own kind, and not the one that was sought" {
-  holes = dug(ring_of(9, rim), "", "0.35") + dug([Point { x: 0, y: 0 }], "a", "0.3")
-  alone = plain.rate(ring_of(9, rim), Dig(ring_of(9, rim)), rim, usual) else panic("it's a ring")
+  holes = dug(ring_of(9, rim), "", "0.35") + dug([zero], "a", "0.3")
+  alone =
+    plain.rate(ring_of(9, rim), Dig(ring_of(9, rim)), rim, usual_shape) else panic("it's a ring")
   expect rated(holes, Kind { text: 0, least: 300 }) == Ring { ..alone, kind: Kind { least: 350 } }
 }
 
@@ -43,9 +43,9 @@ test "a hole seeks its own kind, and with a number and no text, each nearby text
       + dug(posts[8..], "", "0.3")
   )
   grid = Grid(site.positions, 7500)
-  expect kinds_to_seek(site, grid, 0, usual) == [Kind { text: 0, least: 300 }]
-  expect kinds_to_seek(site, grid, 3, usual).is_empty()
-  expect Set.of(kinds_to_seek(site, grid, 8, usual))
+  expect kinds_to_seek(site, grid, 0, usual_shape) == [Kind { text: 0, least: 300 }]
+  expect kinds_to_seek(site, grid, 3, usual_shape).is_empty()
+  expect Set.of(kinds_to_seek(site, grid, 8, usual_shape))
     == Set.of([Kind { text: 0, least: 300 }, Kind { text: 1, least: 300 }])
 }
 
@@ -53,6 +53,6 @@ test "a hole that's found part of a house goes on to find the rest" {
   (phase, depth) = each(("a", "0.3"), ("", "0.3"), ("a", ""), ("", ""))
   posts = ring_of(10, rim)
   site = grouped_site(dug(posts[..5], phase, depth) + dug(posts[5..], "a", "0.25"))
-  found = try_anchor(site, Grid(site.positions, 7500), 0, 20, usual, 6, 1)
+  found = try_anchor(site, Grid(site.positions, 7500), 0, 20, usual_shape, 6, 1)
   expect found.rings.any(ring => ring.count == 10 and ring.kind == Kind { text: 0, least: 250 })
 }

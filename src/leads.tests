@@ -1,15 +1,12 @@
 import ./geometry { Point }
-import ./helpers { ring_of }
-import ./site { Hole }
-
-const usual = Shape { min_radius: 2500, max_radius: 7500, tolerance: 150 }
+import ./helpers { ring_of, site_of, usual_shape, zero }
 
 test "the best ring is found behind any number of poor ones that have higher ceilings" {
   decoys = each(0, 63, 64, 65, 400)
-  best = Circle { center: Point { x: 0, y: 0 }, radius: 5000 }
+  best = Circle { center: zero, radius: 5000 }
   poor = Circle { center: Point { x: 50_000, y: 0 }, radius: 5000 }
   points = ring_of(14, best) + ring_of(7, poor)
-  site = Site.of(List.filled_by(points.size, i => Hole { id: "{i}", position: points[i] }))
+  site = site_of(points)
   leads = List.filled_by(decoys, i => Lead {
     circle: Circle { ..poor, center: Point { x: 50_000 + i % 20, y: i / 20 } },
     turn: u64(i),
@@ -17,6 +14,6 @@ test "the best ring is found behind any number of poor ones that have higher cei
   })
 
   last = [Lead { circle: best, turn: 1000, ceiling: 50.0 }]
-  houses = best_houses([leads[..], last[..]], site, Grid(points, 7500), usual, 6, 1)
+  houses = best_houses([leads[..], last[..]], site, Grid(points, 7500), usual_shape, 6, 1)
   expect houses.map(house => house.ring.circle) == [best]
 }

@@ -1,10 +1,9 @@
-import ./helpers { ring_of }
+import ./helpers { ring_of, usual_shape, zero }
 
-const usual = Shape { min_radius: 2500, max_radius: 7500, tolerance: 150 }
-const rim = Circle { center: Point { x: 0, y: 0 }, radius: 5000 }
+const rim = Circle { center: zero, radius: 5000 }
 
 // This has the first four of six posts on its rim, and misses the other two by 20 cm.
-const part = Circle { center: Point { x: 0, y: 0 }, radius: 5100 }
+const part = Circle { center: zero, radius: 5100 }
 
 fn posts() -> List<Point> {
   (outer, inner) = (ring_of(6, part), ring_of(6, Circle { ..rim, radius: 4900 }))
@@ -12,10 +11,10 @@ fn posts() -> List<Point> {
 }
 
 test "a circle with too few holes gives way to the fit of all those around it" {
-  expect whole_ring(part, posts(), usual, each(5, 6)) == usual.best_fit(posts())
+  expect whole_ring(part, posts(), usual_shape, each(5, 6)) == usual_shape.best_fit(posts())
 }
 
 test "a circle stays if it's a house already, or if the holes around it wouldn't be one" {
-  expect whole_ring(part, posts(), usual, each(4, 7)) == part
-  expect whole_ring(part, posts()[..5] + [rim.center], usual, 6) == part
+  expect whole_ring(part, posts(), usual_shape, each(4, 7)) == part
+  expect whole_ring(part, posts()[..5] + [rim.center], usual_shape, 6) == part
 }

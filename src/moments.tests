@@ -3,10 +3,8 @@ import random
 import ./geometry { Circle }
 import ./grid { Area, Grid }
 import ./ground { Ground }
-import ./helpers { any_small_shape, exact_fit, is_plainly_on_rim }
+import ./helpers { any_small_shape, exact_fit, is_plainly_on_rim, point_toward, zero }
 import ./triples { no_circles }
-
-const zero = Point { x: 0, y: 0 }
 
 // Holes all around a rim or on a part of it, and all across its width or along one edge.
 fn any_support(circle: Circle, tolerance: Int, edit rng: random.Rng) -> List<Point> {
@@ -14,11 +12,7 @@ fn any_support(circle: Circle, tolerance: Int, edit rng: random.Rng) -> List<Poi
   inmost = rng.choice([-tolerance, tolerance * 9 / 10]) else 0
   points = List.filled_by(rng.between(3, rng.choice([6, 30, 300]) else 3), _ => {
     angle = start + rng.float() * arc
-    distance = F64(circle.radius + rng.between(inmost, tolerance))
-    Point {
-      x: (distance * angle.cos()).round().to_int() else panic("it's small"),
-      y: (distance * angle.sin()).round().to_int() else panic("it's small"),
-    }
+    point_toward(zero, angle, F64(circle.radius + rng.between(inmost, tolerance)))
   })
 
   points.filter(point => is_plainly_on_rim(point, circle, tolerance))

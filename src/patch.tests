@@ -1,12 +1,10 @@
 import random
 import ./geometry { Radius }
-import ./helpers { plain_count }
+import ./helpers { plain_count, point_toward, zero }
 
 fn count(take points: List<Point>, circle: Circle, tolerance: Tolerance) -> Int {
   Patch.around(Grid(points, 200_000), circle.center, 1_000_000).count_on_rim(circle, tolerance)
 }
-
-const zero = Point { x: 0, y: 0 }
 
 test "every lane is counted, and no spare one" {
   size = each(0..50)
@@ -49,10 +47,7 @@ test "the vector count is the plain one, with holes crowding both edges of the r
       else => rng.below(4 * (radius + tolerance))
     })
 
-    angle = rng.float() * 7.0
-    dx = (distance * angle.cos()).round().to_int() else panic("it's small")
-    dy = (distance * angle.sin()).round().to_int() else panic("it's small")
-    points.push(Point { x: center.x + dx, y: center.y + dy })
+    points.push(point_toward(center, rng.float() * 7.0, distance))
   }
 
   // The patch is centered on the rim, as it is in a search, and is only just large enough.

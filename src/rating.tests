@@ -1,6 +1,5 @@
-import ./helpers { ring_of, whole_map }
+import ./helpers { ring_of, whole_map, zero }
 
-const zero = Point { x: 0, y: 0 }
 const rim = Circle { center: zero, radius: 5000 }
 
 fn rated(take points: List<Point>) -> Ring? { rate(Grid(points, 10_000), whole_map(), rim, 150) }

@@ -2,7 +2,7 @@ import math { tau }
 import random
 import ./geometry { Point }
 import ./grid { Area, Grid }
-import ./helpers { any_small_shape }
+import ./helpers { any_small_shape, nearest_point }
 import ./plain
 
 // Holes near a circle through the anchor: all around it, on a short arc, or on a lattice.
@@ -13,9 +13,8 @@ fn any_holes(anchor: Point, shape: Shape, edit rng: random.Rng) -> List<Point> {
   step = if rng.chance(0.2) { max(shape.max_radius / 6, 1) } else { 1 }
   List.filled_by(rng.between(2, 80), _ => {
     (angle, distance) = (rng.float() * arc, radius + scatter * (2.0 * rng.float() - 1.0))
-    dx = (distance * angle.cos() - radius).round().to_int() else panic("it's small")
-    dy = (distance * angle.sin()).round().to_int() else panic("it's small")
-    Point { x: anchor.x + dx / step * step, y: anchor.y + dy / step * step }
+    offset = nearest_point(distance * angle.cos() - radius, distance * angle.sin())
+    Point { x: anchor.x + offset.x / step * step, y: anchor.y + offset.y / step * step }
   })
 }
 

@@ -1,27 +1,17 @@
 import math { tau }
 import ./geometry { Circle, Point }
-import ./helpers { Dug, dug, exact_fit, grouped_site, is_plainly_on_rim, plain_count, ring_of }
+import ./helpers {
+  Dug, dug, exact_fit, grouped_site, is_plainly_on_rim, nearest_point, plain_count, point_toward,
+  ring_of, site_of, usual_shape, zero,
+}
 import ./plain
 import ./rating
 import ./sample
 import ./site { Grouping, Hole }
 
-const usual = Settings {
-  shape: Shape { min_radius: 2500, max_radius: 7500, tolerance: 150 },
-  min_holes: 6,
-  proposals: 2000,
-  top: 10,
-  seed: 1,
-}
+const usual = Settings { shape: usual_shape, min_holes: 6, proposals: 2000, top: 10, seed: 1 }
 
 const rim = Circle { center: Point { x: 451_000_000, y: 6_123_456_000 }, radius: 5000 }
-
-fn site_of(points: [Point], is_rounded: Bool = false) -> Site {
-  Site.of(
-    List.filled_by(points.size, index => Hole { id: "{index}", position: points[index] }),
-    is_rounded,
-  )
-}
 
 fn is_close(a: Circle, b: Circle, margin: Int) -> Bool {
   a.center.squared_distance(b.center) <= margin * margin and (a.radius - b.radius).abs() <= margin
@@ -53,14 +43,11 @@ test "a lone ring of evenly spaced posts within 9 cm of one rim is found" (seed:
     posts = List.filled_by(size, index => {
       angle = start + tau * F64(index) / F64(size)
       stray = rng.choice([-89, -89, 89, 89, rng.between(-89, 89)]) else panic("there are choices")
-      Point {
-        x: (F64(radius + stray) * angle.sin()).round().to_int() else panic("it's small"),
-        y: (F64(radius + stray) * angle.cos()).round().to_int() else panic("it's small"),
-      }
+      point_toward(zero, angle, F64(radius + stray))
     })
 
     // The fit's radius can be moved into the range, and off a post. No house of five is listed.
-    fit = usual.shape.best_fit(posts) else panic("it's a house's size")
+    fit = usual_shape.best_fit(posts) else panic("it's a house's size")
     if fit.radius is 2500 | 7500 and plain_count(posts, fit, 150) < 6 { continue }
 
     site = if rng.chance(0.5) { site_of(posts) } else { grouped_site(dug(posts, "a", "0.3")) }
@@ -73,7 +60,7 @@ test "six posts are no house if moving their radius into the range takes it off 
     (ring_of(6, Circle { ..rim, radius: 2410 }), ring_of(6, Circle { ..rim, radius: 2590 }))
   site = site_of([inner[0], outer[1], inner[2], inner[3], inner[4], outer[5]])
   expect search(site, usual).houses.is_empty()
-  wider = Settings { ..usual, shape: Shape { ..usual.shape, min_radius: 2490 } }
+  wider = Settings { ..usual, shape: Shape { ..usual_shape, min_radius: 2490 } }
   expect search(site, wider).houses.map(house => house.holes.size) == [6]
 }
 
@@ -234,10 +221,7 @@ fn any_oval(east: Int, north: Int, scatter: Int, edit rng: random.Rng) -> List<P
   start = rng.float()
   List.filled_by(24, index => {
     (angle, stray) = (start + tau * F64(index) / 24.0, rng.between(-scatter, scatter))
-    Point {
-      x: (F64(east + stray) * angle.sin()).round().to_int() else panic("it's small"),
-      y: (F64(north + stray) * angle.cos()).round().to_int() else panic("it's small"),
-    }
+    nearest_point(F64(east + stray) * angle.sin(), F64(north + stray) * angle.cos())
   })
 }
 
@@ -330,7 +314,7 @@ test "the search by kind gives the plain search's answers, and keeps the rules" 
 test "a house's circle is the fit of the holes that are listed for it" (seed: u64) {
   set_time_limit(120s)
   var rng = random.new(seed)
-  shape = if rng.chance(0.5) { usual.shape } else { any_shape(edit rng) }
+  shape = if rng.chance(0.5) { usual_shape } else { any_shape(edit rng) }
   width = 2 * shape.max_radius
   points = List.filled_by(rng.between(40, 300), _ => {
     Point { x: rng.below(width), y: rng.below(width) }
@@ -365,7 +349,7 @@ test "a lone rim's first house is the best of every kind that it could have" (se
   for first in traits {
     for second in traits {
       kind = Kind { text: first.text, least: second.number }
-      ring = plain.rate_as(site, rim, kind, usual.shape) else continue
+      ring = plain.rate_as(site, rim, kind, usual_shape) else continue
       if ring.count >= usual.min_holes { best = max(best, ring.score) }
     }
   }

@@ -1,4 +1,5 @@
 import ./geometry { Point }
+import ./helpers { zero }
 
 type Few = Int where 1 <= it <= 12
 
@@ -7,7 +8,7 @@ test "it keeps the first lead to each circle above its floor, and no more than i
   room: Few,
 ) {
   offered = finds.map(((radius, turn)) => Lead {
-    circle: Circle { center: Point { x: 0, y: 0 }, radius },
+    circle: Circle { center: zero, radius },
     turn,
     ceiling: F32(radius / 2),
   })

@@ -1,6 +1,6 @@
 import math { tau }
 import random
-import ./helpers { any_small_shape }
+import ./helpers { any_small_shape, nearest_point, usual_shape }
 import ./rows { pair }
 
 fn expect_plain_circles(shape: Shape, anchor: Point, seconds: [Pair], thirds: [Pair]) {
@@ -51,8 +51,7 @@ test "so do triples whose circles are only just too large or too small" (seed: u
 
   picks = List.filled_by(128, _ => {
     angle = rng.float() * tau
-    x = (radius * (0.6 + angle.cos())).round().to_int() else panic("it's small")
-    y = (radius * (0.8 + angle.sin())).round().to_int() else panic("it's small")
+    Point { x, y } = nearest_point(radius * (0.6 + angle.cos()), radius * (0.8 + angle.sin()))
     pair(i32(x), i32(y))
   })
 
@@ -68,8 +67,7 @@ test "so does a triple that's exactly at a limit" {
     (pair(4699, 0), pair(0, 160)),
   )
 
-  usual = Shape { min_radius: 2500, max_radius: 7500, tolerance: 150 }
-  expect_plain_circles(usual, Point { x: -4000, y: 9 }, [b; 64], [c; 64])
+  expect_plain_circles(usual_shape, Point { x: -4000, y: 9 }, [b; 64], [c; 64])
 }
 
 // Out there, the plain code's own rounding can carry such a center past the half.
