@@ -123,3 +123,20 @@ test "a house that rounding would part from its holes stays in millimeters" with
     """
   expect_report(input, "--tolerance 0.003 --proposals 1000 --centimeters", expected)
 }
+
+test "so does a house that rounding would put out of range" with scenarios {
+  expected = """
+    Tried 2,000 circles among 8 holes, with seed 1.
+    Radius 2.500 to 5.008 m, tolerance 0.150 m.
+
+    rank  score  center x  center y  radius  holes  misfit
+       1    7.2    10.123    20.456   5.006      8   0.000
+
+    House 1 isn't rounded, since that would change the holes on its rim or put its radius out of range.
+
+    Supporting holes, clockwise from north:
+       1  p1, p2, p3, p4, p5, p6, p7, p8
+
+    """
+  expect_report(sites.rounds_up, "--max-radius 5.008 --proposals 2000 --centimeters", expected)
+}

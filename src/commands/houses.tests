@@ -21,6 +21,38 @@ test "a plain ring of six posts is found" with scenarios {
   expect_report(sites.rough_six, "", expected)
 }
 
+test "so it is under --same, with holes of other phases inside it" with scenarios {
+  expected = """
+    Tried 2,000 circles among 9 holes, with seed 1.
+    Radius 2.500 to 7.500 m, tolerance 0.150 m.
+    A house's holes have the same phase.
+
+    rank  score  center x  center y  radius  holes  misfit  phase
+       1    3.7    -0.012    -0.001   4.997      6   0.068  early
+
+    Supporting holes, clockwise from north:
+       1  p1, p2, p3, p4, p5, p6
+
+    """
+  expect_report(sites.rough_six_among_strays, "--same phase --proposals 2000", expected)
+}
+
+test "so it is with a wide range, and a note that spans lines doesn't upset its ids"
+    with scenarios {
+  expected = """
+    Tried 2,000 circles among 6 holes, with seed 1.
+    Radius 2.500 to 20.000 m, tolerance 0.150 m.
+
+    rank  score  center x  center y  radius  holes  misfit
+       1    3.7    -0.012    -0.001   4.997      6   0.068
+
+    Supporting holes, clockwise from north:
+       1  2, 3, 5, 6, 7, 8
+
+    """
+  expect_report(sites.rough_six_with_notes, "--max-radius 20 --proposals 2000", expected)
+}
+
 test "strays off the rim don't shift a house's circle" with scenarios {
   posts = List.filled_by(40, index => {
     post = point_toward(at(15_000, 15_000), tau * F64(index) / 40.0, 5000.0)

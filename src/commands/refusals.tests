@@ -71,6 +71,19 @@ test "ditto marks are refused, so that they can't swallow rows" with scenarios {
   })
 }
 
+test "a mistake that comes before a ditto mark is the one that's reported" with scenarios {
+  input = """
+    id,x,y,fill
+    p1,11.4,24.8,silt
+    p1,13,24,clay
+    p3,14,23,"
+    p4,14.8,21.4,"
+    """
+  with_tool(() => {
+    expect run_command("search -", input: input) == refused("line 3: line 2 has the same id")
+  })
+}
+
 test "sample refuses a site that can't hold its rings" with scenarios {
   with_tool(() => {
     expect run_command("sample --holes 5")

@@ -53,3 +53,21 @@ test "a house that was rebuilt nearby, with posts all around, is still listed" w
     """
   expect_report(sites.rebuilt_nearby, "--proposals 20000 --top 2", expected)
 }
+
+test "close part-rings of two phases are two houses" with scenarios {
+  expected = """
+    Tried 2,000 circles among 16 holes, with seed 1.
+    Radius 2.500 to 7.500 m, tolerance 0.150 m.
+    A house's holes have the same phase.
+
+    rank  score  center x  center y  radius  holes  misfit  phase
+       1    9.3    10.000    20.000   6.000      9   0.000  early
+       2    6.0     8.100    20.000   6.000      7   0.000   late
+
+    Supporting holes, clockwise from north:
+       1  a1, a2, a3, a4, a5, a6, a7, a8, a9
+       2  b1, b2, b3, b4, b5, b6, b7
+
+    """
+  expect_report(sites.part_rings, "--same phase --proposals 2000", expected)
+}

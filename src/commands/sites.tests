@@ -285,3 +285,93 @@ pub const rough_six = """
   -4.629,-2.087
   -3.996,2.875
   """
+
+// Ten posts that are 5 m from (10, 20), and two that are exactly 0.15 m out and in.
+pub const at_the_tolerance = """
+  id,x,y
+  p1,10.609,24.963
+  p2,13.009,23.993
+  p3,14.603,21.954
+  p4,14.636,18.127
+  p5,13.078,16.060
+  p6,9.391,15.037
+  p7,6.991,16.007
+  p8,5.397,18.046
+  p9,5.364,21.873
+  p10,6.922,23.940
+  east,15.150,20.000
+  west,4.850,20.000
+  """
+
+// Eight posts whose radius is 5.15 m. One position is given more finely than a millimeter.
+pub const barely_in_range = """
+  id,x,y
+  p1,13.0904,24.120
+  p2,14.120,23.090
+  p3,14.120,16.910
+  p4,13.090,15.880
+  p5,6.910,15.880
+  p6,5.880,16.910
+  p7,5.880,23.090
+  p8,6.910,24.120
+  """
+
+// Eight posts whose radius of 5.006 m rounds up to 5.01.
+pub const rounds_up = """
+  id,x,y
+  p1,10.820,25.413
+  p2,14.121,23.469
+  p3,15.080,19.759
+  p4,13.136,16.458
+  p5,9.426,15.499
+  p6,6.125,17.443
+  p7,5.166,21.153
+  p8,7.110,24.454
+  """
+
+// The posts of `rough_six` in one phase, around three holes of others.
+pub const rough_six_among_strays = """
+  id,x,y,phase
+  p1,0.507,5.049,early
+  p2,4.487,2.023,early
+  p3,4.090,-2.942,early
+  p4,-0.494,-4.921,early
+  p5,-4.629,-2.087,early
+  p6,-3.996,2.875,early
+  r1,1.000,1.000,Roman
+  r2,-2.000,0.500,Roman
+  s1,0.500,-2.500,Saxon
+  """
+
+// The posts of `rough_six`, with a note that spans two lines.
+pub const rough_six_with_notes = """
+  x,y,note
+  0.507,5.049,silt
+  4.487,2.023,"clay,
+  with charcoal"
+  4.090,-2.942,
+  -0.494,-4.921,silt
+  -4.629,-2.087,silt
+  -3.996,2.875,clay
+  """
+
+// Two close part-rings of different phases. The second stands in the first one's gap.
+pub const part_rings = """
+  id,x,y,phase
+  a1,10.835,25.942,early
+  a2,12.817,25.298,early
+  a3,14.596,23.857,early
+  a4,15.638,22.052,early
+  a5,15.942,19.165,early
+  a6,15.298,17.183,early
+  a7,13.857,15.404,early
+  a8,12.052,14.362,early
+  a9,10.731,14.045,early
+  b1,5.756,14.477,late
+  b2,3.641,15.985,late
+  b3,2.462,17.948,late
+  b4,2.145,20.731,late
+  b5,2.802,22.817,late
+  b6,4.406,24.728,late
+  b7,6.048,25.638,late
+  """

@@ -1,7 +1,7 @@
 // Which holes are listed on a rim, as they were written in the file.
 import random
 import server/scenarios { run_command }
-import ../main { with_tool }
+import ../main { expect_report, with_tool }
 import ./sites
 
 test "a hole that only rounding would bring within the tolerance isn't listed" with scenarios {
@@ -62,4 +62,35 @@ test "the printed houses are true of the positions in the file" (seed: u64) with
       }
     }
   })
+}
+
+test "a hole exactly at the tolerance is on the rim" with scenarios {
+  expected = """
+    Tried 2,000 circles among 12 holes, with seed 1.
+    Radius 5.000 to 5.000 m, tolerance 0.150 m.
+
+    rank  score  center x  center y  radius  holes  misfit
+       1   11.0    10.000    20.000   5.000     12   0.061
+
+    Supporting holes, clockwise from north:
+       1  p1, p2, p3, east, p4, p5, p6, p7, p8, west, p9, p10
+
+    """
+  expect_report(
+    sites.at_the_tolerance,
+    "--min-radius 5 --max-radius 5 --proposals 2000 --top 1",
+    expected,
+  )
+}
+
+test "the millimeter that rounding costs can put a ring out of range" with scenarios {
+  expected = """
+    Tried 0 circles among 8 holes, with seed 1.
+    Radius 2.500 to 5.000 m, tolerance 0.150 m.
+    Positions were rounded to the millimeter, so 1 mm was taken off the tolerance.
+
+    No ring of 6 or more holes was found.
+
+    """
+  expect_report(sites.barely_in_range, "--max-radius 5 --proposals 2000", expected)
 }
