@@ -6,6 +6,7 @@ import ./fit { Shape }
 import ./geometry { Circle, Coordinate, Point, Radius, map_edge }
 import ./meters
 import ./site { Grouping, Hole, Site }
+import ./site_file
 
 // The shape that the default options give.
 pub const usual_shape = Shape { min_radius: 2500, max_radius: 7500, tolerance: 150 }
@@ -108,5 +109,5 @@ pub fn csv_of(holes: [Dug]) -> Text {
 }
 
 pub fn grouped_site(holes: [Dug], grouping: Grouping = by_both) -> Site {
-  site.parse(csv_of(holes), grouping) catch _ { panic("the file is valid") }
+  site_file.parse(csv_of(holes), grouping) catch _ { panic("the file is valid") }
 }

@@ -11,6 +11,7 @@ import ./report
 import ./sample
 import ./search { Count, Settings }
 import ./site { Grouping }
+import ./site_file
 
 // Searches an excavation's post holes for rings, and ranks the likeliest roundhouses.
 type Command =
@@ -67,7 +68,7 @@ type Refusal { message: Text }
 fn read_site(file: cli.FileOrDash, grouping: Grouping) -> site.Site {
   bytes = io.reader_or_stdin(file.path()).read_all() catch e { fail Refusal { message: "{e}" } }
   text = bytes.utf8() else fail Refusal { message: "the site isn't UTF-8 text" }
-  site.parse(text, grouping) catch e { fail Refusal { message: e.message() } }
+  site_file.parse(text, grouping) catch e { fail Refusal { message: e.message() } }
 }
 
 fn run_search(file: cli.FileOrDash, options: SearchOptions) -> Text {

@@ -1,5 +1,6 @@
 import ./helpers { is_plainly_on_rim }
 import ./site
+import ./site_file
 
 test "a sample has the holes that were asked for, and its posts stand on their rings" (seed: u64) {
   sample = make(80, 3, 15_000, seed)
@@ -14,7 +15,7 @@ test "a sample has the holes that were asked for, and its posts stand on their r
 
 test "a sample reads back as it was written" {
   sample = make(100, 2, 50_000, 1)
-  expect site.parse(sample.to_csv()) == site.Site.of(sample.holes)
+  expect site_file.parse(sample.to_csv()) == site.Site.of(sample.holes)
 }
 
 expect make(8, 1, 50_000, 1) fails TooFewHoles {}

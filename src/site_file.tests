@@ -1,4 +1,5 @@
 import random
+import ./site { Hole }
 
 fn hole(id: Str, x: Coordinate, y: Coordinate) -> Hole { Hole { id, position: Point { x, y } } }
 
