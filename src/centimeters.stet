@@ -2,7 +2,8 @@
 import ./fit { Shape }
 import ./geometry { Circle, Coordinate, Point, Radius, lies_on_rim }
 import ./grid { Grid }
-import ./house { House, are_holes_at, indexes_on_rim, rim_of }
+import ./house { House, are_holes_at }
+import ./rim_holes { indexes_on_rim, indexes_on_rim_spec }
 import ./site { Site }
 
 // Rounds millimeters to a multiple of ten.
@@ -38,7 +39,7 @@ pub fn circle_for(house: House, shape: Shape, site: Site, grid: Grid) -> Circle?
       == (shape.min_radius <= circle.radius <= shape.max_radius
         and is_permutation(
           house.indexes + house.other_indexes,
-          indexes_on_rim(site.positions, circle, house.tolerance),
+          indexes_on_rim_spec(site.positions, circle, house.tolerance),
         ))
   }
 
@@ -50,8 +51,8 @@ pub fn circle_for(house: House, shape: Shape, site: Site, grid: Grid) -> Circle?
 
   rounded = try round_circle(house.ring.circle)
   listed = house.indexes + house.other_indexes
-  rim = rim_of(rounded, house.tolerance, site, grid)
-  spec on_rim = indexes_on_rim(site.positions, rounded, house.tolerance)
+  rim = indexes_on_rim(rounded, house.tolerance, site, grid)
+  spec on_rim = indexes_on_rim_spec(site.positions, rounded, house.tolerance)
   prove is_permutation(listed, rim) == is_permutation(listed, on_rim) by {
     permutation_transitive(listed, rim, on_rim)
     permutation_transitive(listed, on_rim, rim)
@@ -75,12 +76,12 @@ proof fn listed_holes_lie_on(circle: Circle, house: House, site: Site) {
 
   require are_holes_at(house.holes, house.indexes, site)
   require are_holes_at(house.others, house.other_indexes, site)
-  require is_permutation(listed, indexes_on_rim(site.positions, circle, house.tolerance))
+  require is_permutation(listed, indexes_on_rim_spec(site.positions, circle, house.tolerance))
 
   claim every hole in house.holes { lies_on_rim(hole.position, circle, house.tolerance) }
   claim every hole in house.others { lies_on_rim(hole.position, circle, house.tolerance) }
 
-  spec rim = indexes_on_rim(site.positions, circle, house.tolerance)
+  spec rim = indexes_on_rim_spec(site.positions, circle, house.tolerance)
   prove every index in house.indexes { listed.has(index) and rim.has(index) }
   prove every index in house.other_indexes { listed.has(index) and rim.has(index) }
 }

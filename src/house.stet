@@ -8,7 +8,10 @@ import ./grid { Grid }
 import ./kinds { Kind }
 import ./lists { count_of_permutation, filter_twice }
 import ./rating { Ring, bearing }
-import ./site { Hole, Site, kind_first_or_last }
+import ./rim_holes {
+  fitting_on_rim, indexes_on_rim_spec, one_index_for_each, others_on_rim, split_rim,
+}
+import ./site { Hole, Site }
 
 pub type House {
   pub readonly ring: Ring,
@@ -50,37 +53,8 @@ pub spec fn House.holds_together(self, site: Site) -> Bool {
   }
 }
 
-// The ring's text is that of one of its own holes, and its band starts at the number of one.
-pub spec fn has_its_own_kind(ring: Ring, site: Site, tolerance: Int) -> Bool {
-  own = fitting_on_rim(site, ring.circle, ring.kind, tolerance)
-  (ring.kind.text is none or any index in own { site.traits_at(index).text == ring.kind.text })
-    and (ring.kind.least is none
-      or any index in own { site.traits_at(index).number == ring.kind.least })
-}
-
-// The circle is what `best_fit` gives for just the holes on its rim that fit. They may be taken in
-// any order, which can only matter to a number that's all but halfway between two millimeters.
-pub spec fn is_its_own_fit(circle: Circle, kind: Kind, site: Site, shape: Shape) -> Bool {
-  own = site.positions_for(kind).filter(point => lies_on_rim(point, circle, shape.tolerance))
-  any holes: List<Point> {
-    is_permutation(holes, own) and shape.best_fit(holes) is some(fitted) and fitted == circle
-  }
-}
-
 pub spec fn are_holes_at(holes: [Hole], indexes: [Size], site: Site) -> Bool {
   holes.size == indexes.size and every k, index in indexes { site.has_at(index, holes[k]) }
-}
-
-pub spec fn fitting_on_rim(site: Site, circle: Circle, kind: Kind, tolerance: Int) -> [Int] {
-  indexes_on_rim(site.positions, circle, tolerance).filter(index => site.fits_at(index, kind))
-}
-
-pub spec fn others_on_rim(site: Site, circle: Circle, kind: Kind, tolerance: Int) -> [Int] {
-  indexes_on_rim(site.positions, circle, tolerance).filter(index => not site.fits_at(index, kind))
-}
-
-pub spec fn indexes_on_rim(holes: [Point], circle: Circle, tolerance: Int) -> [Int] {
-  range_list(0, holes.size).filter(index => lies_on_rim(holes[index], circle, tolerance))
 }
 
 // No house is listed after one that's less likely.
@@ -196,7 +170,7 @@ pub proof fn rim_is_listed_once(house: House, site: Site) {
   require house.lists_its_rim(site)
   claim is_permutation(
     house.indexes + house.other_indexes,
-    indexes_on_rim(site.positions, house.ring.circle, house.tolerance),
+    indexes_on_rim_spec(site.positions, house.ring.circle, house.tolerance),
   )
 }
 
@@ -229,44 +203,6 @@ fn House.new(
     others: others.map(index => site.hole(index)),
     other_indexes: others,
   }
-}
-
-// Returns the index of each hole on the rim that fits, and of each that doesn't.
-fn split_rim(ring: Ring, tolerance: Tolerance, site: Site, grid: Grid) -> (List<Size>, List<Size>) {
-  proved require grid.given == site.positions
-  claim is_permutation(result.0, fitting_on_rim(site, ring.circle, ring.kind, tolerance))
-  claim is_permutation(result.1, others_on_rim(site, ring.circle, ring.kind, tolerance))
-
-  var rim = rim_of(ring.circle, tolerance, site, grid)
-  others = rim.filter(index => not site.fits(index, ring.kind))
-  rim.retain(index => site.fits(index, ring.kind))
-  (rim, others)
-}
-
-// Returns the index of each hole on the rim.
-pub fn rim_of(circle: Circle, tolerance: Tolerance, site: Site, grid: Grid) -> List<Size> {
-  proved require grid.given == site.positions
-  claim is_permutation(result, indexes_on_rim(site.positions, circle, tolerance))
-
-  reach = circle.radius + tolerance
-  var support = grid.indexes_within(circle.center, reach)
-  proof rim_is_within_reach(support, site.positions, circle, tolerance)
-  support.retain(index => circle.has_on_rim(site.positions[index], tolerance))
-  support
-}
-
-// Whether refitting the circle to its own holes would leave it where it is. `rim` is from `rim_of`,
-// which has them in the same order as a refit does, so that the two round alike.
-pub fn is_settled(circle: Circle, kind: Kind, rim: [Size], shape: Shape, site: Site) -> Bool {
-  proved require is_permutation(rim, indexes_on_rim(site.positions, circle, shape.tolerance))
-  claim if result { is_its_own_fit(circle, kind, site, shape) }
-
-  proof rim_has_own_positions(rim, site, circle, kind, shape.tolerance)
-  fitting = rim.filter(index => site.fits(index, kind))
-  prove fitting == rim.filter(index => site.fits_at(index, kind))
-  support = fitting.map(index => site.positions[index])
-  prove support == fitting.map(index => site.position_at(index))
-  shape.best_fit(support) == circle
 }
 
 // Returns the best `limit` houses, best first. A ring that repeats a better one is left out.

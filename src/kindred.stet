@@ -9,16 +9,15 @@ import random
 import ./fit { Shape }
 import ./geometry { Circle, Point, Tolerance, holes_on_rim, is_within, lies_on_rim }
 import ./grid { Grid, Reach }
-import ./house {
-  fitting_on_rim, has_its_own_kind, indexes_on_rim, is_its_own_fit, one_index_for_each,
-}
 import ./kinds { Kind, TextId, Traits, is_of_kind }
 import ./lists { count_in_step, count_of_filter, count_of_permutation }
 import ./lone
 import ./patch { Patch }
 import ./proposal
 import ./rating { Ring }
+import ./rim_holes { fitting_on_rim, indexes_on_rim_spec, one_index_for_each }
 import ./site { Site, kind_first_or_last }
+import ./sound { has_its_own_kind, is_its_own_fit_spec }
 
 // Returns the kinds of house that a hole looks for. Each has a triple of holes nearby to draw.
 pub fn kinds_to_seek(site: Site, grid: Grid, anchor: Size, shape: Shape) -> List<Kind> {
@@ -50,7 +49,7 @@ pub spec fn is_sound(ring: Ring, site: Site, shape: Shape, min_holes: Int) -> Bo
     and ring.count == holes_on_rim(site.positions_for(ring.kind), ring.circle, shape.tolerance)
     and ring.count >= min_holes
     and has_its_own_kind(ring, site, shape.tolerance)
-    and is_its_own_fit(ring.circle, ring.kind, site, shape)
+    and is_its_own_fit_spec(ring.circle, ring.kind, site, shape)
 }
 
 pub data Catch { rings: List<Ring> = [], circles_counted: Int = 0 }
@@ -82,7 +81,8 @@ pub fn try_anchor(
       }
 
       // These holes may be just the deeper posts of a house, or those with an unrecorded cell.
-      rim = house.rim_of(circle, shape.tolerance, site, grid).map(index => site.traits(index))
+      rim = rim_holes.indexes_on_rim(circle, shape.tolerance, site, grid)
+        .map(index => site.traits(index))
       wider = kind.widened_on(rim, site.grouping.spread) else continue
       nearby = fitting_near(site, grid, wider, origin, proposal.reach(shape))
       refitted = proposal.refine(circle, nearby, shape)
@@ -157,15 +157,15 @@ fn rate(
       and ring.count == holes_on_rim(site.positions_for(ring.kind), circle, shape.tolerance)
       and ring.count >= min_holes
       and has_its_own_kind(ring, site, shape.tolerance)
-      and is_its_own_fit(circle, ring.kind, site, shape)
+      and is_its_own_fit_spec(circle, ring.kind, site, shape)
   }
 
   (tolerance, spread) = (shape.tolerance, site.grouping.spread)
-  on_rim = house.rim_of(circle, tolerance, site, grid)
+  on_rim = rim_holes.indexes_on_rim(circle, tolerance, site, grid)
   rim = on_rim.map(index => site.traits(index))
   kind = sought.settled_on(rim, spread)
   if kind.count_in(rim, spread) < min_holes { return none }
-  if not house.is_settled(circle, kind, on_rim, shape, site) { return none }
+  if not sound.is_its_own_fit(circle, kind, on_rim, shape, site) { return none }
 
   proof rim_has_own_holes(on_rim, rim, site, circle, kind, tolerance)
 

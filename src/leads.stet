@@ -3,10 +3,12 @@ import parallel
 import ./fit { Shape }
 import ./geometry { Circle, holes_on_rim }
 import ./grid { Grid }
-import ./house { House, is_its_own_fit }
+import ./house { House }
 import ./kinds { Kind }
 import ./rating { Ring }
+import ./rim_holes
 import ./site { Site }
+import ./sound { is_its_own_fit_spec }
 
 // When a lead would be found if the holes took turns as the anchor, in the order of the file. Rings
 // that tie are listed in this order, however the work was really divided.
@@ -50,7 +52,7 @@ pub fn best_houses(
   claim every house in result { house.holes.size == house.ring.count >= min_holes }
   claim every house in result { shape.allows(house.ring.circle) }
   claim every house in result {
-    is_its_own_fit(house.ring.circle, house.ring.kind, site, shape)
+    is_its_own_fit_spec(house.ring.circle, house.ring.kind, site, shape)
   }
 
   claim result.size <= top and house.are_ranked(result) and house.are_distinct(result, site)
@@ -109,7 +111,7 @@ fn rings_above(
     has_lead_to(leads, ring.circle)
       and ring.kind == Kind {}
       and ring.count == holes_on_rim(grid.given, ring.circle, shape.tolerance)
-      and is_its_own_fit(ring.circle, ring.kind, site, shape)
+      and is_its_own_fit_spec(ring.circle, ring.kind, site, shape)
       and ring.count >= min_holes
       and ring.score > bar
   }
@@ -157,11 +159,11 @@ fn rate(circle: Circle, site: Site, grid: Grid, shape: Shape) -> Ring? {
     ring.circle == circle
       and ring.kind == Kind {}
       and ring.count == holes_on_rim(grid.given, circle, shape.tolerance)
-      and is_its_own_fit(circle, ring.kind, site, shape)
+      and is_its_own_fit_spec(circle, ring.kind, site, shape)
   }
 
-  rim = house.rim_of(circle, shape.tolerance, site, grid)
-  if not house.is_settled(circle, Kind {}, rim, shape, site) { return none }
+  rim = rim_holes.indexes_on_rim(circle, shape.tolerance, site, grid)
+  if not sound.is_its_own_fit(circle, Kind {}, rim, shape, site) { return none }
   rating.rate(grid, site.dig, circle, shape.tolerance)
 }
 

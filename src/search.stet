@@ -4,15 +4,14 @@ import random
 import ./fit { Shape }
 import ./grid { Grid }
 import ./harvest
-import ./house {
-  House, are_distinct, are_ranked, has_its_own_kind, holes_belong_together, is_its_own_fit,
-}
+import ./house { House, are_distinct, are_ranked, holes_belong_together }
 import ./kindred
 import ./kinds { Kind }
 import ./leads
 import ./plots
 import ./proposal { Anchor }
 import ./site { Site }
+import ./sound { has_its_own_kind, is_its_own_fit_spec }
 
 // The plots' shortlists have room for about this many leads for each house that's wanted.
 const leads_per_house = 128
@@ -49,7 +48,7 @@ pub fn search(site: Site, settings: Settings) -> Findings uses nothing {
 
   // A house's circle is the least-squares fit of the holes that support it.
   claim every house in result.houses {
-    is_its_own_fit(house.ring.circle, house.ring.kind, site, shape_for(site, settings))
+    is_its_own_fit_spec(house.ring.circle, house.ring.kind, site, shape_for(site, settings))
   }
 
   // No house has holes that couldn't have stood together.
@@ -106,7 +105,7 @@ fn search_with_room(site: Site, settings: Settings, room: Int) -> Findings {
   proved require not site.has_traits()
   claim every house in result.houses { house.ring.kind == Kind {} }
   claim every house in result.houses {
-    is_its_own_fit(house.ring.circle, house.ring.kind, site, shape_for(site, settings))
+    is_its_own_fit_spec(house.ring.circle, house.ring.kind, site, shape_for(site, settings))
   }
 
   claim every house in result.houses {

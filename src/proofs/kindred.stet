@@ -31,7 +31,7 @@ proof fn rim_has_own_holes(
 ) {
   spec spread = site.grouping.spread
 
-  require is_permutation(indexes, indexes_on_rim(site.positions, circle, tolerance))
+  require is_permutation(indexes, indexes_on_rim_spec(site.positions, circle, tolerance))
   require rim.size == indexes.size, every k, index in indexes { rim[k] == site.traits_at(index) }
 
   claim rim.count(hole => is_of_kind(hole, kind, spread))
@@ -45,7 +45,7 @@ proof fn rim_has_own_holes(
   one_index_for_each(site, circle, kind, tolerance)
   count_of_permutation(
     indexes,
-    indexes_on_rim(site.positions, circle, tolerance),
+    indexes_on_rim_spec(site.positions, circle, tolerance),
     index => site.fits_at(index, kind),
   )
   count_in_step(
