@@ -129,8 +129,8 @@ shown among the other holes.
 Each hole anchors a share of the proposals, which are circles through it and two random neighbors.
 The holes on each rim are counted. A circle whose count stands out, among all those neighbors or
 just the nearest (src/clearing.stet), is refitted to its holes by least squares, scored
-(src/rating.stet, src/dig.stet), and merged with its near duplicates (src/house.stet,
-src/gaps.stet). It's dropped if refitting hasn't settled it. One that has too few holes gets a
+(src/rating.stet, src/dig.stet), and merged with its near duplicates (src/repeats.stet,
+src/ranking.stet). It's dropped if refitting hasn't settled it. One that has too few holes gets a
 second look, if there's little else around it (src/lone.stet). Positions and circles are whole
 millimeters, so the rim test is exact, and the circle that's printed is the one that was tested.
 src/plain.tests is that search, written as simply as it can be.

@@ -1,5 +1,6 @@
 import ./geometry { map_edge }
 import ./helpers { circle_at, ring_of, site_of, usual_shape }
+import ./ranking
 import ./rating
 
 expect [10_123, 5000, 5025, -20_455, -4, 9995].map(length => round(length))
@@ -16,7 +17,7 @@ fn rounded_house(rim: Circle, stray_x: Coordinate, shape: Shape = usual_shape) -
   excavation = site_of(points)
   grid = Grid(points, shape.max_radius)
   ring = rating.rate(grid, excavation.dig, rim, shape.tolerance) else panic("it's a ring")
-  houses = house.choose([ring], excavation, grid, shape.tolerance, 1)
+  houses = ranking.choose([ring], excavation, grid, shape.tolerance, 1)
   circle_for(houses[0], shape, excavation, grid)
 }
 

@@ -5,6 +5,7 @@ import ./geometry { Circle, holes_on_rim }
 import ./grid { Grid }
 import ./house { House }
 import ./kinds { Kind }
+import ./ranking
 import ./rating { Ring }
 import ./rim_holes
 import ./site { Site }
@@ -55,14 +56,14 @@ pub fn best_houses(
     is_its_own_fit_spec(house.ring.circle, house.ring.kind, site, shape)
   }
 
-  claim result.size <= top and house.are_ranked(result) and house.are_distinct(result, site)
+  claim result.size <= top and ranking.are_ranked(result) and ranking.are_distinct(result, site)
 
   // A ring can only be lost if its ceiling was too low.
   claim every part in leads {
     every lead in part {
       if rate(lead.circle, site, grid, shape) returns some(ring) {
         if ring.count >= min_holes and ring.score <= F64(lead.ceiling) {
-          house.account_for(result, ring, site, shape.tolerance, top)
+          ranking.account_for(result, ring, site, shape.tolerance, top)
         }
       }
     }
@@ -87,9 +88,9 @@ pub fn best_houses(
 
     // A ring that's above every ceiling that's left has its final place in the order.
     rings = rings_above(leads, bar, site, grid, shape, min_holes)
-    houses = house.choose(rings, site, grid, tolerance, top)
+    houses = ranking.choose(rings, site, grid, tolerance, top)
     if houses.size == top or wanted >= ceilings.size {
-      proof house.full_list_leads(houses, bar, site, tolerance, top)
+      proof ranking.full_list_leads(houses, bar, site, tolerance, top)
       return houses
     }
 

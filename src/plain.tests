@@ -6,8 +6,8 @@ import ./fit { Shape }
 import ./geometry { Circle, Point }
 import ./grid { Grid }
 import ./helpers { is_plainly_on_rim, plain_count }
-import ./house
 import ./kinds { Kind, Traits }
+import ./ranking
 import ./rating { Ring }
 import ./search { Findings, Settings }
 import ./site { Site }
@@ -32,7 +32,7 @@ pub fn search(site: Site, settings: Settings) -> Findings {
 
   large = rings.filter(ring => ring.count >= settings.min_holes)
   Findings {
-    houses: house.choose(large, site, grid, shape.tolerance, settings.top),
+    houses: ranking.choose(large, site, grid, shape.tolerance, settings.top),
     circles_counted,
   }
 }
@@ -95,7 +95,7 @@ pub fn search_by_kind(site: Site, settings: Settings) -> Findings {
   large = rings.filter(ring => ring.count >= settings.min_holes)
   grid = Grid(site.positions, shape.max_radius)
   Findings {
-    houses: house.choose(large, site, grid, shape.tolerance, settings.top),
+    houses: ranking.choose(large, site, grid, shape.tolerance, settings.top),
     circles_counted,
   }
 }

@@ -15,9 +15,9 @@ pub fn text(site: Site, settings: Settings, findings: Findings, in_centimeters: 
     "No ring of {settings.min_holes} or more holes was found.\n"
   } else {
     ranks = if in_centimeters {
-      ranking_in_centimeters(findings.houses, site, settings)
+      house_table_in_centimeters(findings.houses, site, settings)
     } else {
-      ranking(findings.houses, site, List.filled(findings.houses.size, none))
+      house_table(findings.houses, site, List.filled(findings.houses.size, none))
     }
 
     ranks
@@ -48,7 +48,7 @@ fn heading(site: Site, settings: Settings, findings: Findings) -> Text {
   lines
 }
 
-fn ranking_in_centimeters(houses: [House], site: Site, settings: Settings) -> Text {
+fn house_table_in_centimeters(houses: [House], site: Site, settings: Settings) -> Text {
   proved require every house in houses { house.lists_its_rim(site) }
 
   grid = Grid(site.positions, settings.shape.max_radius)
@@ -61,11 +61,11 @@ fn ranking_in_centimeters(houses: [House], site: Site, settings: Settings) -> Te
     notes.add("or put its radius out of range.\n")
   }
 
-  ranking(houses, site, rounded) + if notes.is_empty() { "" } else { "\n{notes}" }
+  house_table(houses, site, rounded) + if notes.is_empty() { "" } else { "\n{notes}" }
 }
 
 // `rounded` has the circle to print for each house that's given in centimeters.
-fn ranking(houses: [House], site: Site, rounded: [Circle?]) -> Text {
+fn house_table(houses: [House], site: Site, rounded: [Circle?]) -> Text {
   proved require every house in houses { house.lists_its_rim(site) }
 
   var rows: List<List<Text>> = [
@@ -74,7 +74,7 @@ fn ranking(houses: [House], site: Site, rounded: [Circle?]) -> Text {
   if site.grouping.same is some(column) { rows[0].push(column) }
   if site.grouping.alike is some(column) { rows[0].push(column) }
   for index, house in houses {
-    var row = ranking_row(index + 1, house, rounded[index], site)
+    var row = house_row(index + 1, house, rounded[index], site)
     if site.grouping.same is not none { row.push(text_cell(house, site)) }
     if site.grouping.alike is not none { row.push(numbers_cell(house, site)) }
     rows.push(row)
@@ -84,7 +84,7 @@ fn ranking(houses: [House], site: Site, rounded: [Circle?]) -> Text {
 }
 
 // Anyone can check a house's holes against these very numbers, whether or not they're rounded.
-fn ranking_row(rank: Int, house: House, rounded: Circle?, _site: Site) -> List<Text> {
+fn house_row(rank: Int, house: House, rounded: Circle?, _site: Site) -> List<Text> {
   proved require house.lists_its_rim(_site)
 
   // The "holes" column has the number of the site's holes that are on the rim and fit.

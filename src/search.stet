@@ -4,12 +4,13 @@ import random
 import ./fit { Shape }
 import ./grid { Grid }
 import ./harvest
-import ./house { House, are_distinct, are_ranked, holes_belong_together }
+import ./house { House, holes_belong_together }
 import ./kindred
 import ./kinds { Kind }
 import ./leads
 import ./plots
 import ./proposal { Anchor }
+import ./ranking { are_distinct, are_ranked }
 import ./site { Site }
 import ./sound { has_its_own_kind, is_its_own_fit_spec }
 
@@ -95,7 +96,7 @@ fn search_by_kind(site: Site, settings: Settings) -> Findings {
   rings = catches.flat_map(each => each.rings)
   prove every ring in rings { kindred.is_sound(ring, site, shape, settings.min_holes) }
   Findings {
-    houses: house.choose(rings, site, grid, shape.tolerance, settings.top),
+    houses: ranking.choose(rings, site, grid, shape.tolerance, settings.top),
     circles_counted: catches.sum(each => each.circles_counted),
   }
 }

@@ -1,5 +1,6 @@
-import ./geometry { Coordinate, Point, Radius }
+import ./geometry { Circle, Point }
 import ./helpers { Dug, circle_at, dug, grouped_site, ring_of, site_of, whole_map }
+import ./kinds { Kind }
 import ./rating
 
 fn houses_among(points: [Point], circles: [Circle], limit: Size = 10) -> List<House> {

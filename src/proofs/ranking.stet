@@ -1,8 +1,8 @@
-part of house
+part of ranking
 
 proof fn all_lead_ring(houses: [House], ring: Ring, site: Site, tolerance: Int, limit: Int) {
   require every house in houses { house.ring.is_as_likely_as(ring) }
-  require houses.size == limit or repeats(ring, houses, site, tolerance)
+  require houses.size == limit or is_repeat(ring, houses, site, tolerance)
   claim account_for(houses, ring, site, tolerance, limit)
 }
 
@@ -11,7 +11,7 @@ proof fn one_more_house(houses: [House], house: House, rings: [Ring], site: Site
   spec tolerance = house.tolerance
 
   require are_ranked(houses), every other in houses { other.ring.is_as_likely_as(house.ring) }
-  require are_distinct(houses, site), not repeats(house.ring, houses, site, tolerance)
+  require are_distinct(houses, site), not is_repeat(house.ring, houses, site, tolerance)
   require every ring in rings { account_for(houses, ring, site, tolerance, limit) }
 
   claim are_ranked(more) and are_distinct(more, site)
