@@ -17,6 +17,7 @@ import ./proposer { Batch }
 import ./rating { free_holes }
 import ./refitter { Refitter }
 import ./rows { Local, Selection, Short, each_lane, first_lanes, lanes, max_apart, most_rows }
+import ./setup { Setup }
 import ./shortlist { Shortlist }
 import ./triples { Circles, no_circles }
 
@@ -24,10 +25,10 @@ import ./triples { Circles, no_circles }
 const fewest_proposals = 100
 
 // Batches keep offsets in 16 bits, and don't look out for a center that's off the map.
-pub fn suit(grid: Grid, anchors: [Anchor], shape: Shape) -> Bool {
-  reach = proposal.reach(shape)
+pub fn suit(setup: Setup, anchors: [Anchor]) -> Bool {
+  reach = proposal.reach(setup.shape)
   reach < max_apart
-    and grid.points.size + lanes <= picker.most_holes
+    and setup.grid.points.size + lanes <= picker.most_holes
     and anchors.sum(anchor => anchor.proposals) >= fewest_proposals
     and anchors.all(
       anchor => max(anchor.position.x.abs(), anchor.position.y.abs()) + 2 * reach <= map_edge
@@ -45,19 +46,12 @@ type FollowUp {
 }
 
 // Returns how many proposals weren't given up.
-pub fn search(
-  grid: Grid,
-  dig: Dig,
-  anchors: [Anchor],
-  shape: Shape,
-  min_holes: Int,
-  seed: u64,
-  edit found: Shortlist,
-) -> Int {
-  require suit(grid, anchors, shape)
-  proved require found.shape == shape
+pub fn search(setup: Setup, anchors: [Anchor], edit found: Shortlist) -> Int {
+  require suit(setup, anchors)
+  proved require found.shape == setup.shape
   claim terminates
 
+  (grid, dig, shape, min_holes) = (setup.grid, setup.site.dig, setup.shape, setup.min_holes)
   centers = area_of_centers(anchors, shape)
   corner = Point { x: centers.west, y: centers.south }
   (width, height) = (Local(centers.east - corner.x), Local(centers.north - corner.y))
@@ -79,7 +73,7 @@ pub fn search(
   var counts = [[u32(0); lanes]; most_rows]
   var chosen = Selection()
   var circles_counted = 0
-  proposer.each_batch(ground, anchors, shape, seed, batch => {
+  proposer.each_batch(ground, anchors, shape, setup.seed, batch => {
     circles_counted += batch.size
     used = batch.circles.size
     windows.count(batch.circles, edit counts[..used], edit rims[..used], edit chosen)

@@ -5,6 +5,7 @@ import ./fit { Shape }
 import ./grid { Grid }
 import ./leads { Lead }
 import ./proposal { Anchor }
+import ./setup { Setup }
 import ./shortlist { Shortlist }
 
 pub data Harvest {
@@ -17,26 +18,18 @@ pub data Harvest {
 pub spec fn Harvest.is_full(self) -> Bool { F64(@floor) < 0.0 }
 
 // This may leave out all but the best `room` leads, and any ring of under `min_holes` holes.
-pub fn of_plot(
-  grid: Grid,
-  dig: Dig,
-  anchors: [Anchor],
-  shape: Shape,
-  min_holes: Int,
-  seed: u64,
-  room: Int,
-) -> Harvest {
-  claim every lead in result.leads { shape.allows(lead.circle) }
+pub fn of_plot(setup: Setup, anchors: [Anchor], room: Int) -> Harvest {
+  claim every lead in result.leads { setup.shape.allows(lead.circle) }
   claim terminates
   claim if room == Int.max_value() { result.is_full() }
 
-  var found = Shortlist(shape, room), circles_counted = 0
-  if batches.suit(grid, anchors, shape) {
-    circles_counted = batches.search(grid, dig, anchors, shape, min_holes, seed, edit found)
+  var found = Shortlist(setup.shape, room), circles_counted = 0
+  if batches.suit(setup, anchors) {
+    circles_counted = batches.search(setup, anchors, edit found)
   } else {
     // These leads get no ceilings, so they're all kept until they're rated.
-    found = Shortlist(shape, Int.max_value())
-    circles_counted = one_by_one(grid, anchors, shape, min_holes, seed, edit found)
+    found = Shortlist(setup.shape, Int.max_value())
+    circles_counted = one_by_one(setup, anchors, edit found)
   }
 
   (best, floor) = found.finish()
@@ -44,19 +37,12 @@ pub fn of_plot(
 }
 
 // Returns how many proposals weren't given up.
-fn one_by_one(
-  grid: Grid,
-  anchors: [Anchor],
-  shape: Shape,
-  min_holes: Int,
-  seed: u64,
-  edit found: Shortlist,
-) -> Int {
-  proved require found.shape == shape
+fn one_by_one(setup: Setup, anchors: [Anchor], edit found: Shortlist) -> Int {
+  proved require found.shape == setup.shape
 
   var circles_counted = 0
   for anchor in anchors {
-    (circles, counted) = proposal.try_each(grid, anchor, shape, min_holes, seed)
+    (circles, counted) = proposal.try_each(setup, anchor)
     circles_counted += counted
     for step, circle in circles {
       found.add(Lead { circle, turn: anchor.first_turn + u64(step), ceiling: F32.infinity() })

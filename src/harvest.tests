@@ -1,6 +1,7 @@
 import random
+import ./fit { Shape }
 import ./geometry { Circle, Point }
-import ./helpers { any_small_shape, ring_of }
+import ./helpers { any_small_shape, ring_of, site_of }
 import ./plain
 
 // The search's other tests only see the best few rings. This follows every ring of a plot.
@@ -11,22 +12,23 @@ test "each ring is a lead, under its ceiling, unless that's no higher than the f
   width = rng.between(2, 4) * shape.max_radius
   points =
     List.filled_by(rng.between(20, 120), _ => Point { x: rng.below(width), y: rng.below(width) })
-  (grid, dig) = (Grid(points, shape.max_radius), Dig(points))
+  site = site_of(points)
   anchors = List.filled_by(4, index => {
     Anchor { index, position: points[index], proposals: 150, first_turn: 150 * u64(index) }
   })
 
   min_holes = rng.between(4, 7)
-  full = of_plot(grid, dig, anchors, shape, min_holes, seed, Int.max_value())
+  setup = Setup(site, shape, min_holes, seed)
+  full = of_plot(setup, anchors, Int.max_value())
   for anchor in anchors {
-    for circle in proposal.try_each(grid, anchor, shape, min_holes, seed).0 {
-      ring = plain.rate(points, dig, circle, shape) else continue
+    for circle in proposal.try_each(setup, anchor).0 {
+      ring = plain.rate(points, site.dig, circle, shape) else continue
       if ring.count < min_holes { continue }
       expect full.leads.any(lead => lead.circle == circle and ring.score <= F64(lead.ceiling))
     }
   }
 
-  best = of_plot(grid, dig, anchors, shape, min_holes, seed, rng.below(20))
+  best = of_plot(setup, anchors, rng.below(20))
   expect best.leads.sorted_by(lead => lead.turn)
     == full.leads.filter(lead => lead.ceiling > best.floor).sorted_by(lead => lead.turn)
 }
@@ -52,8 +54,8 @@ test "a ring that scores 5 is a lead, whatever stands outside its ground" (seed:
   rim = Circle { center: Point { x: rng.below(1 << 30), y: -rng.below(1 << 30) }, radius }
   posts = ring_of(rng.between(7, 12), rim)
   points = posts + any_crowd(rim, edit rng)
-  dig = Dig(points)
-  if (plain.rate(points, dig, rim, shape)?.score else 0.0) < 5.0 { return }
+  site = site_of(points)
+  if (plain.rate(points, site.dig, rim, shape)?.score else 0.0) < 5.0 { return }
 
   // Even if no draw had to be made again, fifteen triples would be of the ring's posts, on average.
   proposals = 15 * points.size.pow(2) / (posts.size * (posts.size - 1) * (posts.size - 2)) + 1
@@ -61,7 +63,7 @@ test "a ring that scores 5 is a lead, whatever stands outside its ground" (seed:
     Anchor { index, position: posts[index], proposals, first_turn: u64(index * proposals) }
   })
 
-  found = of_plot(Grid(points, max_radius), dig, anchors, shape, 6, seed, Int.max_value())
+  found = of_plot(Setup(site, shape, 6, seed), anchors, Int.max_value())
   expect found.leads.any(lead => {
     lead.circle.center.squared_distance(rim.center) <= 4
       and (lead.circle.radius - radius).abs() <= 2

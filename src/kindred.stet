@@ -16,14 +16,16 @@ import ./patch { Patch }
 import ./proposal
 import ./rating { Ring }
 import ./rim_holes { fitting_on_rim, indexes_on_rim_spec, one_index_for_each }
+import ./setup { Setup }
 import ./site { Site, kind_first_or_last }
 import ./sound { has_its_own_kind, is_its_own_fit_spec }
 
 // Returns the kinds of house that a hole looks for. Each has a triple of holes nearby to draw.
-pub fn kinds_to_seek(site: Site, grid: Grid, anchor: Size, shape: Shape) -> List<Kind> {
+pub fn kinds_to_seek(setup: Setup, anchor: Size) -> List<Kind> {
+  site = setup.site
   (traits, spread) = (site.traits(anchor), site.grouping.spread)
   own = Kind { text: traits.text, least: traits.number }
-  nearby = grid.indexes_within(site.positions[anchor], proposal.reach(shape))
+  nearby = setup.grid.indexes_within(site.positions[anchor], proposal.reach(setup.shape))
   fitting = nearby.count(index => site.fits(index, own))
   var kinds: List<Kind> = if fitting >= 3 { [own] } else { [] }
 
@@ -55,40 +57,28 @@ pub spec fn is_sound(ring: Ring, site: Site, shape: Shape, min_holes: Int) -> Bo
 pub data Catch { rings: List<Ring> = [], circles_counted: Int = 0 }
 
 // Makes a hole's proposals, which are split evenly among the kinds that it seeks.
-pub fn try_anchor(
-  site: Site,
-  grid: Grid,
-  anchor: Size,
-  proposals: Int,
-  shape: Shape,
-  min_holes: Int,
-  seed: u64,
-) -> Catch {
-  proved require grid.given == site.positions
+pub fn try_anchor(setup: Setup, anchor: Size, proposals: Int) -> Catch {
   claim terminates
-  claim every ring in result.rings { is_sound(ring, site, shape, min_holes) }
+  claim every ring in result.rings { is_sound(ring, setup.site, setup.shape, setup.min_holes) }
 
-  var found = Catch {}, rng = random.stream(seed, anchor + 1)
-  (origin, kinds) = (site.positions[anchor], kinds_to_seek(site, grid, anchor, shape))
+  (site, shape) = (setup.site, setup.shape)
+  var found = Catch {}, rng = random.stream(setup.seed, anchor + 1)
+  (origin, kinds) = (site.positions[anchor], kinds_to_seek(setup, anchor))
   for turn, kind in kinds.first_items(proposals) {
     share = proposals / kinds.size + Int(turn < proposals % kinds.size)
-    patch = patch_of_kind(site, grid, kind, origin, shape)
+    patch = patch_of_kind(setup, kind, origin)
     (circles, counted) = proposal.try_in(patch, share, shape, edit rng)
     found.circles_counted += counted
     for circle in circles {
-      if rate_whole(site, grid, circle, kind, shape, min_holes) is some(ring) {
-        found.rings.push(ring)
-      }
+      if rate_whole(setup, circle, kind) is some(ring) { found.rings.push(ring) }
 
       // These holes may be just the deeper posts of a house, or those with an unrecorded cell.
-      rim = rim_holes.indexes_on_rim(circle, shape.tolerance, site, grid)
+      rim = rim_holes.indexes_on_rim(circle, shape.tolerance, site, setup.grid)
         .map(index => site.traits(index))
       wider = kind.widened_on(rim, site.grouping.spread) else continue
-      nearby = fitting_near(site, grid, wider, origin, proposal.reach(shape))
+      nearby = fitting_near(setup, wider, origin, proposal.reach(shape))
       refitted = proposal.refine(circle, nearby, shape)
-      if rate_whole(site, grid, refitted, wider, shape, min_holes) is some(ring) {
-        found.rings.push(ring)
-      }
+      if rate_whole(setup, refitted, wider) is some(ring) { found.rings.push(ring) }
     }
   }
 
@@ -96,24 +86,23 @@ pub fn try_anchor(
 }
 
 // A count in this patch is that of all the site's holes that fit.
-fn patch_of_kind(site: Site, grid: Grid, kind: Kind, origin: Point, shape: Shape) -> Patch {
-  proved require grid.given == site.positions
-  claim result.site == site.positions_for(kind)
+fn patch_of_kind(setup: Setup, kind: Kind, origin: Point) -> Patch {
+  claim result.site == setup.site.positions_for(kind)
 
-  reach = proposal.reach(shape)
-  points = fitting_near(site, grid, kind, origin, reach)
-  Patch.of(points, proof_only(site.positions_for(kind)), origin, reach)
+  reach = proposal.reach(setup.shape)
+  points = fitting_near(setup, kind, origin, reach)
+  Patch.of(points, proof_only(setup.site.positions_for(kind)), origin, reach)
 }
 
 // Returns the holes that fit, and are at most `reach` from `center`, in grid order.
-fn fitting_near(site: Site, grid: Grid, kind: Kind, center: Point, reach: Reach) -> List<Point> {
-  proved require grid.given == site.positions
+fn fitting_near(setup: Setup, kind: Kind, center: Point, reach: Reach) -> List<Point> {
   claim is_permutation(
     result,
-    site.positions_for(kind).filter(point => is_within(point, center, reach)),
+    setup.site.positions_for(kind).filter(point => is_within(point, center, reach)),
   )
 
-  near = grid.indexes_within(center, reach)
+  site = setup.site
+  near = setup.grid.indexes_within(center, reach)
   proof near_holes_of_kind(near, site, kind, center, reach)
   fitting = near.filter(index => site.fits(index, kind))
   prove fitting == near.filter(index => site.fits_at(index, kind))
@@ -123,54 +112,41 @@ fn fitting_near(site: Site, grid: Grid, kind: Kind, center: Point, reach: Reach)
 }
 
 // Rates the circle, or if that's no house, the lone ring that it's part of.
-fn rate_whole(
-  site: Site,
-  grid: Grid,
-  circle: Circle,
-  kind: Kind,
-  shape: Shape,
-  min_holes: Int,
-) -> Ring? {
-  proved require grid.given == site.positions and shape.allows(circle)
-  claim if result is some(ring) { is_sound(ring, site, shape, min_holes) }
+fn rate_whole(setup: Setup, circle: Circle, kind: Kind) -> Ring? {
+  proved require setup.shape.allows(circle)
+  claim if result is some(ring) { is_sound(ring, setup.site, setup.shape, setup.min_holes) }
 
-  if rate(site, grid, circle, kind, shape, min_holes) is some(ring) { return ring }
+  if rate(setup, circle, kind) is some(ring) { return ring }
 
-  around = fitting_near(site, grid, kind, circle.center, 2 * circle.radius)
-  whole = lone.whole_ring(circle, around, shape, min_holes)
-  if whole == circle { none } else { rate(site, grid, whole, kind, shape, min_holes) }
+  around = fitting_near(setup, kind, circle.center, 2 * circle.radius)
+  whole = lone.whole_ring(circle, around, setup.shape, setup.min_holes)
+  if whole == circle { none } else { rate(setup, whole, kind) }
 }
 
 // Rates the house that has the rim's holes of this kind, unless it has under `min_holes` or the
 // circle isn't their fit.
-fn rate(
-  site: Site,
-  grid: Grid,
-  circle: Circle,
-  sought: Kind,
-  shape: Shape,
-  min_holes: Int,
-) -> Ring? {
-  proved require grid.given == site.positions
+fn rate(setup: Setup, circle: Circle, sought: Kind) -> Ring? {
   claim if result is some(ring) {
     ring.circle == circle
-      and ring.count == holes_on_rim(site.positions_for(ring.kind), circle, shape.tolerance)
-      and ring.count >= min_holes
-      and has_its_own_kind(ring, site, shape.tolerance)
-      and is_its_own_fit_spec(circle, ring.kind, site, shape)
+      and ring.count
+        == holes_on_rim(setup.site.positions_for(ring.kind), circle, setup.shape.tolerance)
+      and ring.count >= setup.min_holes
+      and has_its_own_kind(ring, setup.site, setup.shape.tolerance)
+      and is_its_own_fit_spec(circle, ring.kind, setup.site, setup.shape)
   }
 
+  (site, grid, shape) = (setup.site, setup.grid, setup.shape)
   (tolerance, spread) = (shape.tolerance, site.grouping.spread)
   on_rim = rim_holes.indexes_on_rim(circle, tolerance, site, grid)
   rim = on_rim.map(index => site.traits(index))
   kind = sought.settled_on(rim, spread)
-  if kind.count_in(rim, spread) < min_holes { return none }
+  if kind.count_in(rim, spread) < setup.min_holes { return none }
   if not sound.is_its_own_fit(circle, kind, on_rim, shape, site) { return none }
 
   proof rim_has_own_holes(on_rim, rim, site, circle, kind, tolerance)
 
   // Apart from the dig's outline, a score only depends on the holes within twice the radius.
-  ground = Grid(fitting_near(site, grid, kind, circle.center, 2 * circle.radius), grid.cell_size)
+  ground = Grid(fitting_near(setup, kind, circle.center, 2 * circle.radius), grid.cell_size)
   ring = try rating.rate(ground, site.dig, circle, tolerance)
   proof ground_has_whole_rim(ground.given, site.positions_for(kind), circle, tolerance)
   Ring { ..ring, kind }

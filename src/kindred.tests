@@ -6,7 +6,7 @@ const rim = Circle { center: zero, radius: 5000 }
 
 fn rated(holes: [Dug], sought: Kind, min_holes: Int = 6) -> Ring? {
   site = grouped_site(holes)
-  rate(site, Grid(site.positions, 7500), rim, sought, usual_shape, min_holes)
+  rate(Setup(site, usual_shape, min_holes, 1), rim, sought)
 }
 
 test "a ring is scored as if the site had only the holes that fit it" {
@@ -42,10 +42,10 @@ test "a hole seeks its own kind, and with a number and no text, each nearby text
       + dug(posts[5..8], "c", "0.401")
       + dug(posts[8..], "", "0.3")
   )
-  grid = Grid(site.positions, 7500)
-  expect kinds_to_seek(site, grid, 0, usual_shape) == [Kind { text: 0, least: 300 }]
-  expect kinds_to_seek(site, grid, 3, usual_shape).is_empty()
-  expect Set.of(kinds_to_seek(site, grid, 8, usual_shape))
+  setup = Setup(site, usual_shape, 6, 1)
+  expect kinds_to_seek(setup, 0) == [Kind { text: 0, least: 300 }]
+  expect kinds_to_seek(setup, 3).is_empty()
+  expect Set.of(kinds_to_seek(setup, 8))
     == Set.of([Kind { text: 0, least: 300 }, Kind { text: 1, least: 300 }])
 }
 
@@ -53,6 +53,6 @@ test "a hole that's found part of a house goes on to find the rest" {
   (phase, depth) = each(("a", "0.3"), ("", "0.3"), ("a", ""), ("", ""))
   posts = ring_of(10, rim)
   site = grouped_site(dug(posts[..5], phase, depth) + dug(posts[5..], "a", "0.25"))
-  found = try_anchor(site, Grid(site.positions, 7500), 0, 20, usual_shape, 6, 1)
+  found = try_anchor(Setup(site, usual_shape, 6, 1), 0, 20)
   expect found.rings.any(ring => ring.count == 10 and ring.kind == Kind { text: 0, least: 250 })
 }

@@ -8,6 +8,7 @@ import ./kinds { Kind }
 import ./ranking
 import ./rating { Ring }
 import ./rim_holes
+import ./setup { Setup }
 import ./site { Site }
 import ./sound { is_its_own_fit_spec }
 
@@ -36,15 +37,11 @@ const leads_per_house = 64
 // Returns the best `top` houses of at least `min_holes` holes. They're the ones that rating every
 // lead would give, but the leads are rated from the highest ceiling down, until the rest can't
 // matter.
-pub fn best_houses(
-  leads: [[Lead]],
-  site: Site,
-  grid: Grid,
-  shape: Shape,
-  min_holes: Int,
-  top: Int,
-) -> List<House> {
-  proved require are_of(leads, shape) and grid.given == site.positions and not site.has_traits()
+pub fn best_houses(setup: Setup, leads: [[Lead]], top: Int) -> List<House> {
+  spec site = setup.site
+  spec shape = setup.shape
+  spec min_holes = setup.min_holes
+  proved require are_of(leads, shape) and not site.has_traits()
   claim every house in result { house.ring.kind == Kind {} }
   claim every house in result {
     house.tolerance == shape.tolerance and house.lists_its_rim(site)
@@ -61,7 +58,7 @@ pub fn best_houses(
   // A ring can only be lost if its ceiling was too low.
   claim every part in leads {
     every lead in part {
-      if rate(lead.circle, site, grid, shape) returns some(ring) {
+      if rate(setup, lead.circle) returns some(ring) {
         if ring.count >= min_holes and ring.score <= F64(lead.ceiling) {
           ranking.account_for(result, ring, site, shape.tolerance, top)
         }
@@ -69,7 +66,7 @@ pub fn best_houses(
     }
   }
 
-  tolerance = shape.tolerance
+  tolerance = setup.shape.tolerance
 
   // The bits of floats that aren't negative are in the same order as the floats.
   var ceilings = List<u32>()
@@ -87,8 +84,8 @@ pub fn best_houses(
     }
 
     // A ring that's above every ceiling that's left has its final place in the order.
-    rings = rings_above(leads, bar, site, grid, shape, min_holes)
-    houses = ranking.choose(rings, site, grid, tolerance, top)
+    rings = rings_above(setup, leads, bar)
+    houses = ranking.choose(rings, setup.site, setup.grid, tolerance, top)
     if houses.size == top or wanted >= ceilings.size {
       proof ranking.full_list_leads(houses, bar, site, tolerance, top)
       return houses
@@ -99,28 +96,23 @@ pub fn best_houses(
 }
 
 // Returns the rings of at least `min_holes` holes that score above the bar.
-fn rings_above(
-  leads: [[Lead]],
-  bar: F64,
-  site: Site,
-  grid: Grid,
-  shape: Shape,
-  min_holes: Int,
-) -> List<Ring> {
-  proved require are_of(leads, shape) and grid.given == site.positions
+fn rings_above(setup: Setup, leads: [[Lead]], bar: F64) -> List<Ring> {
+  spec site = setup.site
+  spec shape = setup.shape
+  proved require are_of(leads, shape)
   claim every ring in result {
     has_lead_to(leads, ring.circle)
       and ring.kind == Kind {}
-      and ring.count == holes_on_rim(grid.given, ring.circle, shape.tolerance)
+      and ring.count == holes_on_rim(site.positions, ring.circle, shape.tolerance)
       and is_its_own_fit_spec(ring.circle, ring.kind, site, shape)
-      and ring.count >= min_holes
+      and ring.count >= setup.min_holes
       and ring.score > bar
   }
 
   claim every part in leads {
     every lead in part {
-      if rate(lead.circle, site, grid, shape) returns some(ring) {
-        if ring.count >= min_holes and bar < ring.score <= F64(lead.ceiling) {
+      if rate(setup, lead.circle) returns some(ring) {
+        if ring.count >= setup.min_holes and bar < ring.score <= F64(lead.ceiling) {
           any kept in result { identical(kept, ring) }
         }
       }
@@ -128,23 +120,23 @@ fn rings_above(
   }
 
   firsts = first_leads_above(leads, bar)
-  rated = parallel.map(firsts, lead => rate(lead.circle, site, grid, shape))
+  rated = parallel.map(firsts, lead => rate(setup, lead.circle))
   var rings = List<Ring>()
   for done, lead in firsts {
     invariant every i in 0..done {
-      if rated[i] is some(ring) and ring.count >= min_holes and ring.score > bar {
+      if rated[i] is some(ring) and ring.count >= setup.min_holes and ring.score > bar {
         any kept in rings { identical(kept, ring) }
       }
     }
 
     ring = rated[done] else continue
     if ring.score > F64(lead.ceiling) { panic("no ring scores above its ceiling") }
-    if ring.count >= min_holes and ring.score > bar { rings.push(ring) }
+    if ring.count >= setup.min_holes and ring.score > bar { rings.push(ring) }
   }
 
   prove every first in firsts {
-    if rate(first.circle, site, grid, shape) returns some(ring) {
-      if ring.count >= min_holes and ring.score > bar {
+    if rate(setup, first.circle) returns some(ring) {
+      if ring.count >= setup.min_holes and ring.score > bar {
         any kept in rings { identical(kept, ring) }
       }
     }
@@ -154,15 +146,15 @@ fn rings_above(
 }
 
 // Returns none if the circle is no evidence of a house, or if refitting left it unsettled.
-fn rate(circle: Circle, site: Site, grid: Grid, shape: Shape) -> Ring? {
-  proved require grid.given == site.positions
+fn rate(setup: Setup, circle: Circle) -> Ring? {
   claim if result is some(ring) {
     ring.circle == circle
       and ring.kind == Kind {}
-      and ring.count == holes_on_rim(grid.given, circle, shape.tolerance)
-      and is_its_own_fit_spec(circle, ring.kind, site, shape)
+      and ring.count == holes_on_rim(setup.site.positions, circle, setup.shape.tolerance)
+      and is_its_own_fit_spec(circle, ring.kind, setup.site, setup.shape)
   }
 
+  (site, grid, shape) = (setup.site, setup.grid, setup.shape)
   rim = rim_holes.indexes_on_rim(circle, shape.tolerance, site, grid)
   if not sound.is_its_own_fit(circle, Kind {}, rim, shape, site) { return none }
   rating.rate(grid, site.dig, circle, shape.tolerance)

@@ -14,6 +14,6 @@ test "the best ring is found behind any number of poor ones that have higher cei
   })
 
   last = [Lead { circle: best, turn: 1000, ceiling: 50.0 }]
-  houses = best_houses([leads[..], last[..]], site, Grid(points, 7500), usual_shape, 6, 1)
+  houses = best_houses(Setup(site, usual_shape, 6, 1), [leads[..], last[..]], 1)
   expect houses.map(house => house.ring.circle) == [best]
 }

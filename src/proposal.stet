@@ -8,6 +8,7 @@ import ./leads { Turn }
 import ./lone
 import ./patch { Patch }
 import ./rating { free_holes }
+import ./setup { Setup }
 
 // A proposal is given up after this many triples that are too straight or of the wrong size.
 pub const max_draws = 64
@@ -27,16 +28,11 @@ pub fn Anchor.stream(self, seed: u64) -> random.Rng { random.stream(seed, @index
 
 // Makes an anchor's proposals one by one. Returns the circles that the promising ones settle on, or
 // the lone rings that those are part of, and how many proposals weren't given up.
-pub fn try_each(
-  grid: Grid,
-  anchor: Anchor,
-  shape: Shape,
-  min_holes: Int,
-  seed: u64,
-) -> (List<Circle>, Int) {
-  claim every circle in result.0 { shape.allows(circle) }
+pub fn try_each(setup: Setup, anchor: Anchor) -> (List<Circle>, Int) {
+  claim every circle in result.0 { setup.shape.allows(circle) }
 
-  var rng = anchor.stream(seed)
+  (grid, shape, min_holes) = (setup.grid, setup.shape, setup.min_holes)
+  var rng = anchor.stream(setup.seed)
   (patch, tolerance) = (patch_for(grid, anchor.position, shape), shape.tolerance)
   (settled, circles_counted) = try_in(patch, anchor.proposals, shape, edit rng)
   circles = settled.map(circle => {

@@ -11,6 +11,7 @@ import ./leads
 import ./plots
 import ./proposal { Anchor }
 import ./ranking { are_distinct, are_ranked }
+import ./setup { Setup }
 import ./site { Site }
 import ./sound { has_its_own_kind, is_its_own_fit_spec }
 
@@ -81,16 +82,15 @@ fn search_by_kind(site: Site, settings: Settings) -> Findings {
   claim are_ranked(result.houses) and are_distinct(result.houses, site)
   claim result.houses.size <= settings.top
 
-  shape = shape_for(site, settings)
-  grid = Grid(site.positions, shape.max_radius)
+  setup = Setup(site, shape_for(site, settings), settings.min_holes, settings.seed)
+  (grid, shape) = (setup.grid, setup.shape)
   anchors = parallel.filter(grid.indexes.sorted(), index => {
-    not kindred.kinds_to_seek(site, grid, index, shape).is_empty()
+    not kindred.kinds_to_seek(setup, index).is_empty()
   })
 
   shares = share_out(settings.proposals, anchors.size, settings.seed)
   catches = parallel.filled_by(anchors.size, i => {
-    proposals = shares.of_hole(i)
-    kindred.try_anchor(site, grid, anchors[i], proposals, shape, settings.min_holes, settings.seed)
+    kindred.try_anchor(setup, anchors[i], shares.of_hole(i))
   })
 
   rings = catches.flat_map(each => each.rings)
@@ -127,15 +127,14 @@ fn search_with_room(site: Site, settings: Settings, room: Int) -> Findings {
     settings.shape.min_radius <= house.ring.circle.radius <= settings.shape.max_radius
   }
 
-  shape = shape_for(site, settings)
-  grid = Grid(site.positions, shape.max_radius)
+  setup = Setup(site, shape_for(site, settings), settings.min_holes, settings.seed)
+  (grid, shape) = (setup.grid, setup.shape)
   shares = share_out(settings.proposals, site.size(), settings.seed)
   all_plots = plots.divide(grid)
   var harvests = parallel.map(all_plots, plot => {
     // A small plot may have a house in it too, so each has some room besides its share.
     its_room = room / 100 + Int(i128(room) * plot.size / site.size())
-    anchors = anchors_of(plot, grid, shares)
-    harvest.of_plot(grid, site.dig, anchors, shape, settings.min_holes, settings.seed, its_room)
+    harvest.of_plot(setup, anchors_of(plot, grid, shares), its_room)
   })
 
   // These are the plots that haven't been searched again in full.
@@ -146,7 +145,7 @@ fn search_with_room(site: Site, settings: Settings, room: Int) -> Findings {
     decreases trimmed.size
 
     found = harvests.map(each => each.leads[..])
-    houses = leads.best_houses(found, site, grid, shape, settings.min_holes, settings.top)
+    houses = leads.best_houses(setup, found, settings.top)
     lowest = if houses.size == settings.top { houses[houses.size - 1].ring.score } else { 0.0 }
     before = trimmed.size
     spec were_trimmed = trimmed
@@ -170,16 +169,7 @@ fn search_with_room(site: Site, settings: Settings, room: Int) -> Findings {
       }
 
       if F64(each.floor) < lowest { return }
-      anchors = anchors_of(all_plots[i], grid, shares)
-      each = harvest.of_plot(
-        grid,
-        site.dig,
-        anchors,
-        shape,
-        settings.min_holes,
-        settings.seed,
-        Int.max_value(),
-      )
+      each = harvest.of_plot(setup, anchors_of(all_plots[i], grid, shares), Int.max_value())
     })
   }
 }
