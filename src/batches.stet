@@ -6,7 +6,7 @@ import ./ceiling { Ceilings }
 import ./crowding { Crowding }
 import ./dig { Dig }
 import ./fit { Shape }
-import ./geometry { Point, map_edge }
+import ./geometry { Point, map_edge, surroundings_in_radii }
 import ./grid { Area, Grid }
 import ./ground { Ground }
 import ./leads { Lead }
@@ -61,7 +61,7 @@ pub fn search(setup: Setup, anchors: [Anchor], edit found: Shortlist) -> Int {
   proposals = anchors.sum(anchor => anchor.proposals)
   cell_size = atlas.best_cell_size(ground, width, height, shape, proposals)
   windows = Atlas(ground, width, height, shape, cell_size)
-  crowds = Crowding(grid, centers, 2 * shape.max_radius)
+  crowds = Crowding(grid, centers, surroundings_in_radii * shape.max_radius)
   var follow_up = FollowUp {
     shape,
     min_holes,
@@ -207,7 +207,7 @@ simd fn FollowUp.offer(
     var left = in_use
     each_lane(in_use & (@ceilings.parts_of_rings() | ~@rims[row].covered), lane => {
       settled = circles.circle(lane, ground.corner)
-      around = grid.points_within(settled.center, 2 * settled.radius)
+      around = grid.points_within(settled.center, settled.surroundings_radius())
       whole = lone.whole_ring(settled, around, @refits.shape, @min_holes)
       if whole == settled { return }
 

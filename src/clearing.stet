@@ -2,7 +2,7 @@
 //
 // The anchor is the center of a series of discs, each with twice the area of the one before. A
 // circle through the anchor goes by the largest of them that's no larger than itself. That disc is
-// part of the ground that the circle is scored on.
+// part of the circle's surroundings.
 import ./fit { Shape }
 import ./geometry { Radius, Tolerance }
 import ./rating { free_holes }

@@ -1,5 +1,6 @@
 // Says quickly how many holes a disc has at least, from a table of running totals.
 import masks { Lane16 }
+import ./geometry { surroundings_in_radii }
 import ./grid { Area, Grid }
 import ./rows { lanes }
 import ./triples { Circles }
@@ -58,8 +59,8 @@ fn add_up(before: [u16], edit column: [u16]) {
 const steps = 4
 const extents: [F32; steps] = [0.9326, 0.7948, 0.6067, 0.3606]
 
-// For each circle, counts some of the holes that are within twice its radius of its center. That's
-// measured from the southwest corner of the centers' area. The count is junk if it's outside that.
+// For each circle, counts some of the holes in its surroundings. Its center is measured from the
+// southwest corner of the centers' area, and the count is junk if it's outside that.
 pub inline fn Crowding.at_least(edit self, circles: Circles, edit counts: [u16; lanes]) {
   for step in 0..steps {
     var wests = [u32(0); lanes]
@@ -68,7 +69,7 @@ pub inline fn Crowding.at_least(edit self, circles: Circles, edit counts: [u16; 
     var norths = [u32(0); lanes]
     for k in 0..lanes {
       // A small disc gets no rectangles, since one might have no whole cell across it.
-      radius = F32(2 * circles.radii[k])
+      radius = F32(surroundings_in_radii * circles.radii[k])
       is_large = radius >= 4.0 * @cell_size
       (west, east) = @cells_within(F32(circles.xs[k]), extents[step] * radius, @columns)
       (south, north) = @cells_within(F32(circles.ys[k]), extents[steps - 1 - step] * radius, @rows)

@@ -61,10 +61,10 @@ fn turns_left(a: Point, b: Point, c: Point) -> Bool {
 }
 
 // How many holes each one that's off the rim counts as, in the circle's clutter. A score expects
-// the ground within two radii to be four times that within one, and a small dig has less of it.
+// the circle's surroundings to have four times its area, and a small dig has less of them.
 pub fn Dig.clutter_weight(self, circle: Circle) -> F64 {
   inner = @area_within(circle.center, circle.radius)
-  outer = @area_within(circle.center, 2 * circle.radius)
+  outer = @area_within(circle.center, circle.surroundings_radius())
   if outer > 0.0 { max(4.0 * inner / outer, 1.0) } else { 1.0 }
 }
 

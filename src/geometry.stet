@@ -15,6 +15,12 @@ pub type Tolerance = Int where 0 <= it <= max_tolerance
 pub data Point { x: Coordinate, y: Coordinate }
 pub data Circle { center: Point, radius: Radius }
 
+// A circle's surroundings are the ground that it's scored on, which is the disc of this many radii
+// around its center. A score and its ceiling rely on that being four times the circle's own area.
+pub const surroundings_in_radii = 2
+
+pub inline fn Circle.surroundings_radius(self) -> Int { surroundings_in_radii * @radius }
+
 // The rule itself: the distance from the center differs from the radius by at most the tolerance.
 // Both sides are squared, so no root is taken and nothing is rounded.
 pub spec fn lies_on_rim(point: Point, circle: Circle, tolerance: Int) -> Bool {

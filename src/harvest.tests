@@ -33,7 +33,7 @@ test "each ring is a lead, under its ceiling, unless that's no higher than the f
     == full.leads.filter(lead => lead.ceiling > best.floor).sorted_by(lead => lead.turn)
 }
 
-// A palisade, a fence or a cluster of stakes, just outside the ground that the ring is scored on.
+// A palisade, a fence or a cluster of stakes, just outside the ring's surroundings.
 fn any_crowd(rim: Circle, edit rng: random.Rng) -> List<Point> {
   (size, gap) = (rng.between(0, 250), rng.between(2 * rim.radius + 10, 9 * rim.radius / 4))
   (x, y) = (rim.center.x, rim.center.y)

@@ -118,7 +118,7 @@ fn rate_whole(setup: Setup, circle: Circle, kind: Kind) -> Ring? {
 
   if rate(setup, circle, kind) is some(ring) { return ring }
 
-  around = fitting_near(setup, kind, circle.center, 2 * circle.radius)
+  around = fitting_near(setup, kind, circle.center, circle.surroundings_radius())
   whole = lone.whole_ring(circle, around, setup.shape, setup.min_holes)
   if whole == circle { none } else { rate(setup, whole, kind) }
 }
@@ -145,9 +145,9 @@ fn rate(setup: Setup, circle: Circle, sought: Kind) -> Ring? {
 
   proof rim_has_own_holes(on_rim, rim, site, circle, kind, tolerance)
 
-  // Apart from the dig's outline, a score only depends on the holes within twice the radius.
-  ground = Grid(fitting_near(setup, kind, circle.center, 2 * circle.radius), grid.cell_size)
-  ring = try rating.rate(ground, site.dig, circle, tolerance)
-  proof ground_has_whole_rim(ground.given, site.positions_for(kind), circle, tolerance)
+  // Apart from the dig's outline, a score only depends on the holes in the circle's surroundings.
+  around = fitting_near(setup, kind, circle.center, circle.surroundings_radius())
+  ring = try rating.rate(Grid(around, grid.cell_size), site.dig, circle, tolerance)
+  proof surroundings_have_whole_rim(around, site.positions_for(kind), circle, tolerance)
   Ring { ..ring, kind }
 }

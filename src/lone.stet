@@ -8,13 +8,13 @@ import ./geometry { Circle, Point }
 // The most holes that such a circle may have missed.
 const most_missed = 2
 
-// Whether a circle gets a second look. `holes_around` is how many are within two radii of its
-// center. Counting too few of them can only turn a no into a yes.
+// Whether a circle gets a second look. `holes_around` is how many are in its surroundings.
+// Counting too few of them can only turn a no into a yes.
 pub inline fn may_be_part(on_rim: Int, holes_around: Int, min_holes: Int) -> Bool {
   (on_rim < min_holes) & (holes_around <= on_rim + most_missed)
 }
 
-// `around` is the holes within two radii of the circle's center. Returns the fit of them all, if
+// `around` is the holes in the circle's surroundings. Returns the fit of them all, if
 // the circle gets a second look and they make a house. Otherwise it returns the circle.
 pub fn whole_ring(circle: Circle, around: [Point], shape: Shape, min_holes: Int) -> Circle {
   claim if shape.allows(circle) { shape.allows(result) }

@@ -41,7 +41,12 @@ pub fn try_each(setup: Setup, anchor: Anchor) -> (List<Circle>, Int) {
       return circle
     }
 
-    lone.whole_ring(circle, grid.points_within(circle.center, 2 * circle.radius), shape, min_holes)
+    lone.whole_ring(
+      circle,
+      grid.points_within(circle.center, circle.surroundings_radius()),
+      shape,
+      min_holes,
+    )
   })
 
   (circles, circles_counted)

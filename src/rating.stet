@@ -2,7 +2,7 @@
 //
 // A bare count would favor large circles, crowded ground, fence lines and clusters of pits. So the
 // rim is cut into sectors, and the score is the improbability that as many of them would hold a
-// hole if the holes around the circle were scattered at random.
+// hole if the holes in the circle's surroundings were scattered at random.
 import math { tau }
 import ./dig { Dig }
 import ./geometry { Circle, Point, Tolerance, holes_on_rim, lies_on_rim }
@@ -37,14 +37,14 @@ pub fn rate(grid: Grid, dig: Dig, circle: Circle, tolerance: Tolerance) -> Ring?
       and ring.count == holes_on_rim(grid.given, circle, tolerance)
   }
 
-  (center, radius) = (circle.center, circle.radius)
+  (center, radius, outermost) = (circle.center, circle.radius, circle.surroundings_radius())
   var holes_around = 0, count = 0, squared_errors = 0.0, occupied = [u32(0); 3]
-  places = grid.places_near(Area.at(center).widened(2 * radius))
+  places = grid.places_near(Area.at(center).widened(outermost))
   proof square_has_whole_rim(grid, places, circle, tolerance)
   for place in places {
     point = grid.points[place]
     squared = (point.x - center.x).pow(2) + (point.y - center.y).pow(2)
-    holes_around += Int(squared <= (2 * radius).pow(2))
+    holes_around += Int(squared <= outermost.pow(2))
 
     // One test of both edges is quicker than two, since the answer is nearly always no.
     is_off_rim = (squared - radius * radius - tolerance * tolerance).abs() > 2 * radius * tolerance
@@ -67,7 +67,7 @@ pub fn rate(grid: Grid, dig: Dig, circle: Circle, tolerance: Tolerance) -> Ring?
     filled = occupied[band].count_ones()
     if filled <= free_holes { break }
 
-    // The band's area is width / radius of the area around it. Positions are whole millimeters, so
+    // The band's area is width / radius of the surroundings'. Positions are whole millimeters, so
     // even a band with no width covers half a millimeter on each side.
     expected = clutter * (F64(tolerance * quarters / 4) + 0.5) / F64(circle.radius)
     score = max(score, score_of_filling(filled, expected / F64(sectors)))
@@ -77,7 +77,7 @@ pub fn rate(grid: Grid, dig: Dig, circle: Circle, tolerance: Tolerance) -> Ring?
 }
 
 proof fn square_has_whole_rim(grid: Grid, places: [Size], circle: Circle, tolerance: Tolerance) {
-  spec square = Area.at(circle.center).widened(2 * circle.radius)
+  spec square = Area.at(circle.center).widened(circle.surroundings_radius())
 
   require tolerance < circle.radius, grid.are_places_for(places, square)
 

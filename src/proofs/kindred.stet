@@ -56,18 +56,18 @@ proof fn rim_has_own_holes(
   )
 }
 
-proof fn ground_has_whole_rim(
-  ground: [Point],
+proof fn surroundings_have_whole_rim(
+  around: [Point],
   holes: [Point],
   circle: Circle,
   tolerance: Tolerance,
 ) {
-  spec reach = 2 * circle.radius
+  spec reach = circle.surroundings_radius()
 
   require tolerance < circle.radius
-  require is_permutation(ground, holes.filter(point => is_within(point, circle.center, reach)))
+  require is_permutation(around, holes.filter(point => is_within(point, circle.center, reach)))
 
-  claim holes_on_rim(ground, circle, tolerance) == holes_on_rim(holes, circle, tolerance)
+  claim holes_on_rim(around, circle, tolerance) == holes_on_rim(holes, circle, tolerance)
 
   count_of_filter(
     holes,
