@@ -37,8 +37,6 @@ pub fn suit(setup: Setup, anchors: [Anchor]) -> Bool {
 
 // What happens to a plot's promising circles.
 type FollowUp {
-  shape: Shape,
-  min_holes: Int,
   refits: Refitter,
   ceilings: Ceilings,
   circles: [Circles; refitter.most_rows] = [no_circles; refitter.most_rows],
@@ -51,7 +49,7 @@ pub fn search(setup: Setup, anchors: [Anchor], edit found: Shortlist) -> Int {
   proved require found.shape == setup.shape
   claim terminates
 
-  (grid, dig, shape, min_holes) = (setup.grid, setup.site.dig, setup.shape, setup.min_holes)
+  (grid, shape, min_holes) = (setup.grid, setup.shape, setup.min_holes)
   centers = area_of_centers(anchors, shape)
   corner = Point { x: centers.west, y: centers.south }
   (width, height) = (Local(centers.east - corner.x), Local(centers.north - corner.y))
@@ -63,8 +61,6 @@ pub fn search(setup: Setup, anchors: [Anchor], edit found: Shortlist) -> Int {
   windows = Atlas(ground, width, height, shape, cell_size)
   crowds = Crowding(grid, centers, surroundings_in_radii * shape.max_radius)
   var follow_up = FollowUp {
-    shape,
-    min_holes,
     refits: Refitter(ground, shape, proposals),
     ceilings: Ceilings(crowds, Short(shape.tolerance), min_holes),
   }
@@ -83,12 +79,12 @@ pub fn search(setup: Setup, anchors: [Anchor], edit found: Shortlist) -> Int {
       turn = batch.first_turn + u64(row * lanes + lane)
       follow_up.refits.add(batch.circles[row], lane, anchor, turn)
       if follow_up.refits.moving.size == refitter.capacity {
-        follow_up.run(grid, dig, ground, windows, edit found)
+        follow_up.run(setup, ground, windows, edit found)
       }
     })
   })
 
-  follow_up.run(grid, dig, ground, windows, edit found)
+  follow_up.run(setup, ground, windows, edit found)
   circles_counted
 }
 
@@ -157,33 +153,26 @@ inline fn stands_out(count: u32, expected: F32, deviations: F32) -> Bool {
 }
 
 // Refits the promising circles that have been saved up, and offers them to the shortlist.
-fn FollowUp.run(
-  edit self,
-  grid: Grid,
-  dig: Dig,
-  ground: Ground,
-  windows: Atlas,
-  edit found: Shortlist,
-) {
-  proved require found.shape == @refits.shape
+fn FollowUp.run(edit self, setup: Setup, ground: Ground, windows: Atlas, edit found: Shortlist) {
+  proved require found.shape == @refits.shape == setup.shape
 
   @refits.settle(ground, windows)
-  @offer(grid, dig, ground, windows, true, edit found)
-  @offer(grid, dig, ground, windows, false, edit found)
+  @offer(setup, ground, windows, true, edit found)
+  @offer(setup, ground, windows, false, edit found)
   @refits.clear()
 }
 
 simd fn FollowUp.offer(
   edit self,
-  grid: Grid,
-  dig: Dig,
+  setup: Setup,
   ground: Ground,
   windows: Atlas,
   are_still: Bool,
   edit found: Shortlist,
 ) {
-  proved require found.shape == @refits.shape
+  proved require found.shape == @refits.shape == setup.shape
 
+  (grid, dig) = (setup.grid, setup.site.dig)
   queue = if are_still { @refits.still } else { @refits.moving }
   used = queue.write_rows(edit @circles)
   windows.prepare(@circles[..used], edit @rims[..used])
@@ -192,7 +181,7 @@ simd fn FollowUp.offer(
     var highest = @ceilings.of_row(windows, circles, @rims[row])
     each_lane(in_use & ~@rims[row].covered, lane => {
       highest[lane] =
-        ceiling.by_rating(grid, dig, circles.circle(lane, ground.corner), @shape.tolerance)
+        ceiling.by_rating(grid, dig, circles.circle(lane, ground.corner), setup.shape.tolerance)
     })
 
     // Measuring the dig is slow, so it waits until a ceiling is high enough to matter.
@@ -206,13 +195,9 @@ simd fn FollowUp.offer(
     // A circle that's part of a lone ring gives way to that ring.
     var left = in_use
     each_lane(in_use & (@ceilings.parts_of_rings() | ~@rims[row].covered), lane => {
-      settled = circles.circle(lane, ground.corner)
-      around = grid.points_within(settled.center, settled.surroundings_radius())
-      whole = lone.whole_ring(settled, around, @refits.shape, @min_holes)
-      if whole == settled { return }
-
+      whole = lone.second_look(setup, circles.circle(lane, ground.corner)) else return
       left &= ~(u16(1) << lane)
-      its_ceiling = ceiling.by_rating(grid, dig, whole, @shape.tolerance)
+      its_ceiling = ceiling.by_rating(grid, dig, whole, setup.shape.tolerance)
       found.add(Lead { circle: whole, turn: @refits.turn(queue, row, lane), ceiling: its_ceiling })
     })
 

@@ -1,6 +1,6 @@
 import ./clearing { Clearing }
 import ./geometry { Circle }
-import ./helpers { ring_of, usual_shape, whole_map, zero }
+import ./helpers { map_corners, ring_of, site_of, usual_shape, whole_map, zero }
 import ./plain
 
 test "a count on either side of the threshold is promising just when it plainly is" {
@@ -39,20 +39,21 @@ test "a count on either side of the threshold is promising just when it plainly 
 
 // Follows up one ring, with an atlas whose centers reach a meter from zero.
 fn leads_to(rim: Circle, take found: Shortlist) -> List<Lead> {
-  grid = Grid(ring_of(14, rim), 7500)
+  posts = ring_of(14, rim)
+  site = site_of(posts + map_corners)
+  setup = Setup(site, usual_shape, 6, 1)
+  grid = setup.grid
   centers = Area { west: 0, east: 1000, south: 0, north: 1000 }
   ground = Ground(grid, zero, centers.widened(30_000))
   var follow_up = FollowUp {
-    shape: usual_shape,
-    min_holes: 6,
     refits: Refitter(ground, usual_shape, 100),
     ceilings: Ceilings(Crowding(grid, centers, 15_000), 150, 6),
   }
 
   var circles = no_circles
   circles.set(0, rim, zero)
-  follow_up.refits.add(circles, 0, ground.local(grid.points[0]), 0)
-  follow_up.run(grid, whole_map(), ground, Atlas(ground, 1000, 1000, usual_shape, 300), edit found)
+  follow_up.refits.add(circles, 0, ground.local(posts[0]), 0)
+  follow_up.run(setup, ground, Atlas(ground, 1000, 1000, usual_shape, 300), edit found)
   found.finish().0
 }
 

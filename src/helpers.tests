@@ -67,11 +67,11 @@ pub fn ring_of(count: Size, circle: Circle) -> List<Point> {
   })
 }
 
+pub const map_corners: List<Point> =
+  [(-1, -1), (1, -1), (1, 1), (-1, 1)].map(((x, y)) => at(x * map_edge, y * map_edge))
+
 // A dig whose edge is far from every circle.
-pub fn whole_map() -> Dig {
-  corners = [(-1, -1), (1, -1), (1, 1), (-1, 1)]
-  Dig(corners.map(((x, y)) => Point { x: x * map_edge, y: y * map_edge }))
-}
+pub fn whole_map() -> Dig { Dig(map_corners) }
 
 // Makes up a shape that's small enough for 16-bit lanes. Most are the size of real houses.
 pub fn any_small_shape(edit rng: random.Rng) -> Shape {

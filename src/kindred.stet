@@ -76,7 +76,7 @@ pub fn try_anchor(setup: Setup, anchor: Size, proposals: Int) -> Catch {
       rim = rim_holes.indexes_on_rim(circle, shape.tolerance, site, setup.grid)
         .map(index => site.traits(index))
       wider = kind.widened_on(rim, site.grouping.spread) else continue
-      nearby = fitting_near(setup, wider, origin, proposal.reach(shape))
+      nearby = setup.fitting_near(wider, origin, proposal.reach(shape))
       refitted = proposal.refine(circle, nearby, shape)
       if rate_whole(setup, refitted, wider) is some(ring) { found.rings.push(ring) }
     }
@@ -90,25 +90,8 @@ fn patch_of_kind(setup: Setup, kind: Kind, origin: Point) -> Patch {
   claim result.site == setup.site.positions_for(kind)
 
   reach = proposal.reach(setup.shape)
-  points = fitting_near(setup, kind, origin, reach)
+  points = setup.fitting_near(kind, origin, reach)
   Patch.of(points, proof_only(setup.site.positions_for(kind)), origin, reach)
-}
-
-// Returns the holes that fit, and are at most `reach` from `center`, in grid order.
-fn fitting_near(setup: Setup, kind: Kind, center: Point, reach: Reach) -> List<Point> {
-  claim is_permutation(
-    result,
-    setup.site.positions_for(kind).filter(point => is_within(point, center, reach)),
-  )
-
-  site = setup.site
-  near = setup.grid.indexes_within(center, reach)
-  proof near_holes_of_kind(near, site, kind, center, reach)
-  fitting = near.filter(index => site.fits(index, kind))
-  prove fitting == near.filter(index => site.fits_at(index, kind))
-  points = fitting.map(index => site.positions[index])
-  prove points == fitting.map(index => site.position_at(index))
-  points
 }
 
 // Rates the circle, or if that's no house, the lone ring that it's part of.
@@ -118,9 +101,7 @@ fn rate_whole(setup: Setup, circle: Circle, kind: Kind) -> Ring? {
 
   if rate(setup, circle, kind) is some(ring) { return ring }
 
-  around = fitting_near(setup, kind, circle.center, circle.surroundings_radius())
-  whole = lone.whole_ring(circle, around, setup.shape, setup.min_holes)
-  if whole == circle { none } else { rate(setup, whole, kind) }
+  rate(setup, try lone.second_look(setup, circle, kind), kind)
 }
 
 // Rates the house that has the rim's holes of this kind, unless it has under `min_holes` or the
@@ -146,7 +127,7 @@ fn rate(setup: Setup, circle: Circle, sought: Kind) -> Ring? {
   proof rim_has_own_holes(on_rim, rim, site, circle, kind, tolerance)
 
   // Apart from the dig's outline, a score only depends on the holes in the circle's surroundings.
-  around = fitting_near(setup, kind, circle.center, circle.surroundings_radius())
+  around = setup.fitting_in_surroundings(kind, circle)
   ring = try rating.rate(Grid(around, grid.cell_size), site.dig, circle, tolerance)
   proof surroundings_have_whole_rim(around, site.positions_for(kind), circle, tolerance)
   Ring { ..ring, kind }

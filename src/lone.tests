@@ -15,6 +15,6 @@ test "a circle with too few holes gives way to the fit of all those around it" {
 }
 
 test "a circle stays if it's a house already, or if the holes around it wouldn't be one" {
-  expect whole_ring(part, posts(), usual_shape, each(4, 7)) == part
-  expect whole_ring(part, posts()[..5] + [rim.center], usual_shape, 6) == part
+  expect whole_ring(part, posts(), usual_shape, each(4, 7)) is none
+  expect whole_ring(part, posts()[..5] + [rim.center], usual_shape, 6) is none
 }

@@ -31,22 +31,14 @@ pub fn Anchor.stream(self, seed: u64) -> random.Rng { random.stream(seed, @index
 pub fn try_each(setup: Setup, anchor: Anchor) -> (List<Circle>, Int) {
   claim every circle in result.0 { setup.shape.allows(circle) }
 
-  (grid, shape, min_holes) = (setup.grid, setup.shape, setup.min_holes)
   var rng = anchor.stream(setup.seed)
-  (patch, tolerance) = (patch_for(grid, anchor.position, shape), shape.tolerance)
-  (settled, circles_counted) = try_in(patch, anchor.proposals, shape, edit rng)
+  (patch, tolerance) = (patch_for(setup.grid, anchor.position, setup.shape), setup.shape.tolerance)
+  (settled, circles_counted) = try_in(patch, anchor.proposals, setup.shape, edit rng)
   circles = settled.map(circle => {
     // On crowded ground, this saves gathering the holes around nearly every circle.
-    if patch.covers(circle, tolerance) and patch.count_on_rim(circle, tolerance) >= min_holes {
-      return circle
-    }
-
-    lone.whole_ring(
-      circle,
-      grid.points_within(circle.center, circle.surroundings_radius()),
-      shape,
-      min_holes,
-    )
+    has_enough =
+      patch.covers(circle, tolerance) and patch.count_on_rim(circle, tolerance) >= setup.min_holes
+    if has_enough { circle } else { lone.second_look(setup, circle) else circle }
   })
 
   (circles, circles_counted)

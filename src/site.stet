@@ -74,6 +74,11 @@ pub proof fn kind_first_or_last(site: Site, kind: Kind, test: fn(Point) -> Bool)
   filters_swap(all, index => site.fits_at(index, kind), index => site.position_at(index), test)
 }
 
+pub proof fn all_fit_without_traits(site: Site, kind: Kind) {
+  require not site.has_traits()
+  claim site.positions_for(kind) == site.positions
+}
+
 pub fn Site.fits(self, index: Size, kind: Kind) -> Bool {
   claim result == @fits_at(index, kind)
 

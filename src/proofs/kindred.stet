@@ -1,25 +1,5 @@
 part of kindred
 
-proof fn near_holes_of_kind(near: [Size], site: Site, kind: Kind, center: Point, reach: Reach) {
-  spec holes = site.positions
-  spec within = range_list(0, holes.size).filter(index => is_within(holes[index], center, reach))
-
-  require is_permutation(near, within)
-
-  claim every index in near { index < holes.size }
-  claim is_permutation(
-    near.filter(index => site.fits_at(index, kind)).map(index => site.position_at(index)),
-    site.positions_for(kind).filter(point => is_within(point, center, reach)),
-  )
-
-  kind_first_or_last(site, kind, point => is_within(point, center, reach))
-  permutation_map(
-    near.filter(index => site.fits_at(index, kind)),
-    within.filter(index => site.fits_at(index, kind)),
-    index => site.position_at(index),
-  )
-}
-
 // What's true of the traits that fit is true of the ring's own holes.
 proof fn rim_has_own_holes(
   indexes: [Size],
