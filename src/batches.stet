@@ -2,24 +2,19 @@
 // goes on the shortlist if its ceiling is high enough.
 import masks
 import ./atlas { Atlas, Rims }
-import ./ceiling { Ceilings }
-import ./crowding { Crowding }
-import ./dig { Dig }
 import ./fit { Shape }
-import ./geometry { Point, map_edge, surroundings_in_radii }
-import ./grid { Area, Grid }
+import ./follow_up { FollowUp }
+import ./geometry { Point, map_edge }
+import ./grid { Area }
 import ./ground { Ground }
-import ./leads { Lead }
-import ./lone
 import ./picker
 import ./proposal { Anchor }
 import ./proposer { Batch }
 import ./rating { free_holes }
-import ./refitter { Refitter }
-import ./rows { Local, Selection, Short, each_lane, first_lanes, lanes, max_apart, most_rows }
+import ./rows { Local, Selection, each_lane, first_lanes, lanes, max_apart, most_rows }
 import ./setup { Setup }
 import ./shortlist { Shortlist }
-import ./triples { Circles, no_circles }
+import ./triples
 
 // Setting up takes about as long as this many proposals would take one by one.
 const fewest_proposals = 100
@@ -35,21 +30,13 @@ pub fn suit(setup: Setup, anchors: [Anchor]) -> Bool {
     )
 }
 
-// What happens to a plot's promising circles.
-type FollowUp {
-  refits: Refitter,
-  ceilings: Ceilings,
-  circles: [Circles; refitter.most_rows] = [no_circles; refitter.most_rows],
-  rims: [Rims; refitter.most_rows] = [Rims {}; refitter.most_rows],
-}
-
 // Returns how many proposals weren't given up.
 pub fn search(setup: Setup, anchors: [Anchor], edit found: Shortlist) -> Int {
   require suit(setup, anchors)
   proved require found.shape == setup.shape
   claim terminates
 
-  (grid, shape, min_holes) = (setup.grid, setup.shape, setup.min_holes)
+  (grid, shape) = (setup.grid, setup.shape)
   centers = area_of_centers(anchors, shape)
   corner = Point { x: centers.west, y: centers.south }
   (width, height) = (Local(centers.east - corner.x), Local(centers.north - corner.y))
@@ -59,11 +46,7 @@ pub fn search(setup: Setup, anchors: [Anchor], edit found: Shortlist) -> Int {
   proposals = anchors.sum(anchor => anchor.proposals)
   cell_size = atlas.best_cell_size(ground, width, height, shape, proposals)
   windows = Atlas(ground, width, height, shape, cell_size)
-  crowds = Crowding(grid, centers, surroundings_in_radii * shape.max_radius)
-  var follow_up = FollowUp {
-    refits: Refitter(ground, shape, proposals),
-    ceilings: Ceilings(crowds, Short(shape.tolerance), min_holes),
-  }
+  var follow_up = FollowUp(setup, ground, windows, centers, proposals)
 
   var rims = [Rims {}; most_rows]
   var counts = [[u32(0); lanes]; most_rows]
@@ -77,14 +60,11 @@ pub fn search(setup: Setup, anchors: [Anchor], edit found: Shortlist) -> Int {
     anchor = ground.local(batch.anchor.position)
     chosen.each((row, lane) => {
       turn = batch.first_turn + u64(row * lanes + lane)
-      follow_up.refits.add(batch.circles[row], lane, anchor, turn)
-      if follow_up.refits.moving.size == refitter.capacity {
-        follow_up.run(setup, ground, windows, edit found)
-      }
+      follow_up.add(batch.circles[row], lane, anchor, turn, edit found)
     })
   })
 
-  follow_up.run(setup, ground, windows, edit found)
+  follow_up.run(edit found)
   circles_counted
 }
 
@@ -150,62 +130,4 @@ inline fn stand_out(
 inline fn stands_out(count: u32, expected: F32, deviations: F32) -> Bool {
   excess = F32(count) - F32(free_holes) - expected
   excess * excess.abs() > deviations * deviations * expected
-}
-
-// Refits the promising circles that have been saved up, and offers them to the shortlist.
-fn FollowUp.run(edit self, setup: Setup, ground: Ground, windows: Atlas, edit found: Shortlist) {
-  proved require found.shape == @refits.shape == setup.shape
-
-  @refits.settle(ground, windows)
-  @offer(setup, ground, windows, true, edit found)
-  @offer(setup, ground, windows, false, edit found)
-  @refits.clear()
-}
-
-simd fn FollowUp.offer(
-  edit self,
-  setup: Setup,
-  ground: Ground,
-  windows: Atlas,
-  are_still: Bool,
-  edit found: Shortlist,
-) {
-  proved require found.shape == @refits.shape == setup.shape
-
-  (grid, dig) = (setup.grid, setup.site.dig)
-  queue = if are_still { @refits.still } else { @refits.moving }
-  used = queue.write_rows(edit @circles)
-  windows.prepare(@circles[..used], edit @rims[..used])
-  for row, circles in @circles[..used] {
-    in_use = first_lanes(circles.size)
-    var highest = @ceilings.of_row(windows, circles, @rims[row])
-    each_lane(in_use & ~@rims[row].covered, lane => {
-      highest[lane] =
-        ceiling.by_rating(grid, dig, circles.circle(lane, ground.corner), setup.shape.tolerance)
-    })
-
-    // Measuring the dig is slow, so it waits until a ceiling is high enough to matter.
-    each_lane(@rims[row].covered & masks.bitmask_x16(k => highest[k] > found.floor), lane => {
-      weight = dig.clutter_weight(circles.circle(lane, ground.corner))
-      if weight > 1.0 {
-        highest[lane] = @ceilings.weighted(lane, circles.radii[lane], weight)
-      }
-    })
-
-    // A circle that's part of a lone ring gives way to that ring.
-    var left = in_use
-    each_lane(in_use & (@ceilings.parts_of_rings() | ~@rims[row].covered), lane => {
-      whole = lone.second_look(setup, circles.circle(lane, ground.corner)) else return
-      left &= ~(u16(1) << lane)
-      its_ceiling = ceiling.by_rating(grid, dig, whole, setup.shape.tolerance)
-      found.add(Lead { circle: whole, turn: @refits.turn(queue, row, lane), ceiling: its_ceiling })
-    })
-
-    too_low = masks.bitmask_x16(k => highest[k] <= found.floor)
-    if are_still { @refits.reject(circles, left & too_low) }
-    each_lane(left & ~too_low, lane => {
-      turn = @refits.turn(queue, row, lane)
-      found.add(Lead { circle: circles.circle(lane, ground.corner), turn, ceiling: highest[lane] })
-    })
-  }
 }

@@ -68,6 +68,9 @@ inline fn Queue.push_chosen(edit self, circles: Circles, tickets: [Ticket; lanes
   @size += chosen.count_ones()
 }
 
+// Whether a circle has settled, which decides the queue that it's in.
+pub type Motion = still | moving
+
 pub type Refitter {
   pub readonly shape: Shape,
   pub readonly moving: Queue,
@@ -123,8 +126,15 @@ pub fn Refitter.settle(edit self, ground: Ground, atlas: Atlas) {
   for _ in 0..max_refits { @refit_each(ground, atlas) }
 }
 
-pub inline fn Refitter.turn(self, queue: Queue, row: Int, lane: Lane16) -> Turn {
-  @turns[Int(queue.tickets[row * lanes + lane])]
+pub inline fn Refitter.queue(self, motion: Motion) -> read Queue {
+  match motion {
+    :still => @still
+    :moving => @moving
+  }
+}
+
+pub inline fn Refitter.turn(self, motion: Motion, row: Int, lane: Lane16) -> Turn {
+  @turns[Int(@queue(motion).tickets[row * lanes + lane])]
 }
 
 // Says that some circles from `still` aren't wanted at any turn.
@@ -168,7 +178,7 @@ simd fn Refitter.refit_each(edit self, ground: Ground, atlas: Atlas) {
     fits = @circles[row]
     in_reach = rims_within(fits, @shape, anchor_xs, anchor_ys, reach)
     @seen.look_at(fits)
-    wanted = in_use & ~(in_reach & @seen.has(fits.size, lane => @turn(@moving, row, lane)))
+    wanted = in_use & ~(in_reach & @seen.has(fits.size, lane => @turn(:moving, row, lane)))
     still = in_reach & masks.bitmask_x16(k => {
       (fits.xs[k] == circles.xs[k])
         & (fits.ys[k] == circles.ys[k])

@@ -48,16 +48,17 @@ test "circles settle where they do one at a time" (seed: u64) {
     i => (plain.refine(proposed[i], nearby, shape), refitter.turns[i]),
   )
   refitter.settle(ground, atlas)
-  found = refitter.list(refitter.still, corner) + refitter.list(refitter.moving, corner)
+  found = refitter.list(:still, corner) + refitter.list(:moving, corner)
   expect found.all(each => expected.has(each))
   expect expected.all(((circle, turn)) => found.any(each => each.0 == circle and each.1 <= turn))
 }
 
-fn Refitter.list(self, queue: Queue, corner: Point) -> List<(Circle, Turn)> {
+fn Refitter.list(self, motion: Motion, corner: Point) -> List<(Circle, Turn)> {
   var rows = [no_circles; most_rows]
+  queue = @queue(motion)
   _ = queue.write_rows(edit rows)
   List.filled_by(
     queue.size,
-    i => (rows[i / lanes].circle(i % lanes, corner), @turn(queue, i / lanes, i % lanes)),
+    i => (rows[i / lanes].circle(i % lanes, corner), @turn(motion, i / lanes, i % lanes)),
   )
 }
