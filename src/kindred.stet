@@ -18,7 +18,7 @@ import ./rating { Ring }
 import ./rim_holes { fitting_on_rim, indexes_on_rim_spec, one_index_for_each }
 import ./setup { Setup }
 import ./site { Site, kind_first_or_last }
-import ./sound { has_its_own_kind, is_its_own_fit_spec }
+import ./sound { is_sound }
 
 // Returns the kinds of house that a hole looks for. Each has a triple of holes nearby to draw.
 pub fn kinds_to_seek(setup: Setup, anchor: Size) -> List<Kind> {
@@ -45,21 +45,12 @@ pub fn kinds_to_seek(setup: Setup, anchor: Size) -> List<Kind> {
   kinds
 }
 
-// The ring is true of the site, and is large enough to be a house.
-pub spec fn is_sound(ring: Ring, site: Site, shape: Shape, min_holes: Int) -> Bool {
-  shape.min_radius <= ring.circle.radius <= shape.max_radius
-    and ring.count == holes_on_rim(site.positions_for(ring.kind), ring.circle, shape.tolerance)
-    and ring.count >= min_holes
-    and has_its_own_kind(ring, site, shape.tolerance)
-    and is_its_own_fit_spec(ring.circle, ring.kind, site, shape)
-}
-
 pub data Catch { rings: List<Ring> = [], circles_counted: Int = 0 }
 
 // Makes a hole's proposals, which are split evenly among the kinds that it seeks.
 pub fn try_anchor(setup: Setup, anchor: Size, proposals: Int) -> Catch {
   claim terminates
-  claim every ring in result.rings { is_sound(ring, setup.site, setup.shape, setup.min_holes) }
+  claim every ring in result.rings { is_sound(ring, setup) }
 
   (site, shape) = (setup.site, setup.shape)
   var found = Catch {}, rng = random.stream(setup.seed, anchor + 1)
@@ -97,38 +88,25 @@ fn patch_of_kind(setup: Setup, kind: Kind, origin: Point) -> Patch {
 // Rates the circle, or if that's no house, the lone ring that it's part of.
 fn rate_whole(setup: Setup, circle: Circle, kind: Kind) -> Ring? {
   proved require setup.shape.allows(circle)
-  claim if result is some(ring) { is_sound(ring, setup.site, setup.shape, setup.min_holes) }
+  claim if result is some(ring) { is_sound(ring, setup) }
 
-  if rate(setup, circle, kind) is some(ring) { return ring }
+  if rate_as(setup, circle, kind) is some(ring) { return ring }
 
-  rate(setup, try lone.second_look(setup, circle, kind), kind)
+  rate_as(setup, try lone.second_look(setup, circle, kind), kind)
 }
 
 // Rates the house that has the rim's holes of this kind, unless it has under `min_holes` or the
 // circle isn't their fit.
-fn rate(setup: Setup, circle: Circle, sought: Kind) -> Ring? {
-  claim if result is some(ring) {
-    ring.circle == circle
-      and ring.count
-        == holes_on_rim(setup.site.positions_for(ring.kind), circle, setup.shape.tolerance)
-      and ring.count >= setup.min_holes
-      and has_its_own_kind(ring, setup.site, setup.shape.tolerance)
-      and is_its_own_fit_spec(circle, ring.kind, setup.site, setup.shape)
-  }
+fn rate_as(setup: Setup, circle: Circle, sought: Kind) -> Ring? {
+  proved require setup.shape.allows(circle)
+  claim if result is some(ring) { ring.circle == circle and is_sound(ring, setup) }
 
-  (site, grid, shape) = (setup.site, setup.grid, setup.shape)
-  (tolerance, spread) = (shape.tolerance, site.grouping.spread)
-  on_rim = rim_holes.indexes_on_rim(circle, tolerance, site, grid)
+  (site, tolerance, spread) = (setup.site, setup.shape.tolerance, setup.site.grouping.spread)
+  on_rim = rim_holes.indexes_on_rim(circle, tolerance, site, setup.grid)
   rim = on_rim.map(index => site.traits(index))
   kind = sought.settled_on(rim, spread)
   if kind.count_in(rim, spread) < setup.min_holes { return none }
-  if not sound.is_its_own_fit(circle, kind, on_rim, shape, site) { return none }
 
   proof rim_has_own_holes(on_rim, rim, site, circle, kind, tolerance)
-
-  // Apart from the dig's outline, a score only depends on the holes in the circle's surroundings.
-  around = setup.fitting_in_surroundings(kind, circle)
-  ring = try rating.rate(Grid(around, grid.cell_size), site.dig, circle, tolerance)
-  proof surroundings_have_whole_rim(around, site.positions_for(kind), circle, tolerance)
-  Ring { ..ring, kind }
+  sound.rate_if_fitted(setup, circle, kind, on_rim)
 }

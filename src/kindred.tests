@@ -6,7 +6,7 @@ const rim = Circle { center: zero, radius: 5000 }
 
 fn rated(holes: [Dug], sought: Kind, min_holes: Int = 6) -> Ring? {
   site = grouped_site(holes)
-  rate(Setup(site, usual_shape, min_holes, 1), rim, sought)
+  rate_as(Setup(site, usual_shape, min_holes, 1), rim, sought)
 }
 
 test "a ring is scored as if the site had only the holes that fit it" {

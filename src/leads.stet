@@ -10,7 +10,7 @@ import ./rating { Ring }
 import ./rim_holes
 import ./setup { Setup }
 import ./site { Site }
-import ./sound { is_its_own_fit_spec }
+import ./sound { is_sound, is_sound_list, is_true_of_site }
 
 // When a lead would be found if the holes took turns as the anchor, in the order of the file. Rings
 // that tie are listed in this order, however the work was really divided.
@@ -38,29 +38,15 @@ const leads_per_house = 64
 // lead would give, but the leads are rated from the highest ceiling down, until the rest can't
 // matter.
 pub fn best_houses(setup: Setup, leads: [[Lead]], top: Int) -> List<House> {
-  spec site = setup.site
-  spec shape = setup.shape
-  spec min_holes = setup.min_holes
-  proved require are_of(leads, shape) and not site.has_traits()
-  claim every house in result { house.ring.kind == Kind {} }
-  claim every house in result {
-    house.tolerance == shape.tolerance and house.lists_its_rim(site)
-  }
-
-  claim every house in result { house.holes.size == house.ring.count >= min_holes }
-  claim every house in result { shape.allows(house.ring.circle) }
-  claim every house in result {
-    is_its_own_fit_spec(house.ring.circle, house.ring.kind, site, shape)
-  }
-
-  claim result.size <= top and ranking.are_ranked(result) and ranking.are_distinct(result, site)
+  proved require are_of(leads, setup.shape) and not setup.site.has_traits()
+  claim is_sound_list(result, setup, top)
 
   // A ring can only be lost if its ceiling was too low.
   claim every part in leads {
     every lead in part {
-      if rate(setup, lead.circle) returns some(ring) {
-        if ring.count >= min_holes and ring.score <= F64(lead.ceiling) {
-          ranking.account_for(result, ring, site, shape.tolerance, top)
+      if rate_lead(setup, lead.circle) returns some(ring) {
+        if ring.count >= setup.min_holes and ring.score <= F64(lead.ceiling) {
+          ranking.account_for(result, ring, setup.site, setup.shape.tolerance, top)
         }
       }
     }
@@ -87,7 +73,7 @@ pub fn best_houses(setup: Setup, leads: [[Lead]], top: Int) -> List<House> {
     rings = rings_above(setup, leads, bar)
     houses = ranking.choose(rings, setup.site, setup.grid, tolerance, top)
     if houses.size == top or wanted >= ceilings.size {
-      proof ranking.full_list_leads(houses, bar, site, tolerance, top)
+      proof ranking.full_list_leads(houses, bar, setup.site, tolerance, top)
       return houses
     }
 
@@ -97,21 +83,14 @@ pub fn best_houses(setup: Setup, leads: [[Lead]], top: Int) -> List<House> {
 
 // Returns the rings of at least `min_holes` holes that score above the bar.
 fn rings_above(setup: Setup, leads: [[Lead]], bar: F64) -> List<Ring> {
-  spec site = setup.site
-  spec shape = setup.shape
-  proved require are_of(leads, shape)
+  proved require are_of(leads, setup.shape)
   claim every ring in result {
-    has_lead_to(leads, ring.circle)
-      and ring.kind == Kind {}
-      and ring.count == holes_on_rim(site.positions, ring.circle, shape.tolerance)
-      and is_its_own_fit_spec(ring.circle, ring.kind, site, shape)
-      and ring.count >= setup.min_holes
-      and ring.score > bar
+    has_lead_to(leads, ring.circle) and is_sound(ring, setup) and ring.score > bar
   }
 
   claim every part in leads {
     every lead in part {
-      if rate(setup, lead.circle) returns some(ring) {
+      if rate_lead(setup, lead.circle) returns some(ring) {
         if ring.count >= setup.min_holes and bar < ring.score <= F64(lead.ceiling) {
           any kept in result { identical(kept, ring) }
         }
@@ -120,7 +99,7 @@ fn rings_above(setup: Setup, leads: [[Lead]], bar: F64) -> List<Ring> {
   }
 
   firsts = first_leads_above(leads, bar)
-  rated = parallel.map(firsts, lead => rate(setup, lead.circle))
+  rated = parallel.map(firsts, lead => rate_lead(setup, lead.circle))
   var rings = List<Ring>()
   for done, lead in firsts {
     invariant every i in 0..done {
@@ -135,7 +114,7 @@ fn rings_above(setup: Setup, leads: [[Lead]], bar: F64) -> List<Ring> {
   }
 
   prove every first in firsts {
-    if rate(setup, first.circle) returns some(ring) {
+    if rate_lead(setup, first.circle) returns some(ring) {
       if ring.count >= setup.min_holes and ring.score > bar {
         any kept in rings { identical(kept, ring) }
       }
@@ -146,18 +125,14 @@ fn rings_above(setup: Setup, leads: [[Lead]], bar: F64) -> List<Ring> {
 }
 
 // Returns none if the circle is no evidence of a house, or if refitting left it unsettled.
-fn rate(setup: Setup, circle: Circle) -> Ring? {
+fn rate_lead(setup: Setup, circle: Circle) -> Ring? {
+  proved require setup.shape.allows(circle)
   claim if result is some(ring) {
-    ring.circle == circle
-      and ring.kind == Kind {}
-      and ring.count == holes_on_rim(setup.site.positions, circle, setup.shape.tolerance)
-      and is_its_own_fit_spec(circle, ring.kind, setup.site, setup.shape)
+    ring.circle == circle and ring.kind == Kind {} and is_true_of_site(ring, setup)
   }
 
-  (site, grid, shape) = (setup.site, setup.grid, setup.shape)
-  rim = rim_holes.indexes_on_rim(circle, shape.tolerance, site, grid)
-  if not sound.is_its_own_fit(circle, Kind {}, rim, shape, site) { return none }
-  rating.rate(grid, site.dig, circle, shape.tolerance)
+  rim = rim_holes.indexes_on_rim(circle, setup.shape.tolerance, setup.site, setup.grid)
+  sound.rate_if_fitted(setup, circle, Kind {}, rim)
 }
 
 // Returns the first lead to each circle, in the order of their turns.

@@ -13,7 +13,7 @@ import ./proposal { Anchor }
 import ./ranking { are_distinct, are_ranked }
 import ./setup { Setup }
 import ./site { Site }
-import ./sound { has_its_own_kind, is_its_own_fit_spec }
+import ./sound { has_its_own_kind, is_its_own_fit_spec, is_sound, is_sound_list }
 
 // The plots' shortlists have room for about this many leads for each house that's wanted.
 const leads_per_house = 128
@@ -30,6 +30,7 @@ pub data Findings {
 
 // This can't read a clock or any other source of chance, so the seed decides the list.
 pub fn search(site: Site, settings: Settings) -> Findings uses nothing {
+  // This is worked out apart from `shape_for`, so that it checks it.
   claim every house in result.houses {
     house.tolerance == settings.shape.tolerance - Int(site.is_rounded)
   }
@@ -59,10 +60,21 @@ pub fn search(site: Site, settings: Settings) -> Findings uses nothing {
   }
 
   // A house takes its text and the start of its band from its own holes.
-  claim every house in result.houses { has_its_own_kind(house.ring, site, house.tolerance) }
+  claim every house in result.houses {
+    has_its_own_kind(house.ring.circle, house.ring.kind, site, house.tolerance)
+  }
 
-  if site.has_traits() { return search_by_kind(site, settings) }
-  search_with_room(site, settings, leads_per_house * (min(settings.top, site.size()) + 10))
+  setup = setup_for(site, settings)
+  if site.has_traits() {
+    return search_by_kind(setup, settings.proposals, settings.top)
+  }
+
+  room = leads_per_house * (min(settings.top, site.size()) + 10)
+  search_with_room(setup, settings.proposals, settings.top, room)
+}
+
+fn setup_for(site: Site, settings: Settings) -> Setup {
+  Setup(site, shape_for(site, settings), settings.min_holes, settings.seed)
 }
 
 // Rounding a position to the millimeter moves it by up to 0.71 mm. Taking a millimeter off the
@@ -72,64 +84,33 @@ fn shape_for(site: Site, settings: Settings) -> Shape {
 }
 
 // The holes that have any kind to seek share the proposals, and every ring that they find is rated.
-fn search_by_kind(site: Site, settings: Settings) -> Findings {
-  claim every house in result.houses {
-    house.tolerance == shape_for(site, settings).tolerance
-      and house.lists_its_rim(site)
-      and kindred.is_sound(house.ring, site, shape_for(site, settings), settings.min_holes)
-  }
+fn search_by_kind(setup: Setup, proposals: Count, top: Count) -> Findings {
+  claim is_sound_list(result.houses, setup, top)
 
-  claim are_ranked(result.houses) and are_distinct(result.houses, site)
-  claim result.houses.size <= settings.top
-
-  setup = Setup(site, shape_for(site, settings), settings.min_holes, settings.seed)
-  (grid, shape) = (setup.grid, setup.shape)
-  anchors = parallel.filter(grid.indexes.sorted(), index => {
+  anchors = parallel.filter(setup.grid.indexes.sorted(), index => {
     not kindred.kinds_to_seek(setup, index).is_empty()
   })
 
-  shares = share_out(settings.proposals, anchors.size, settings.seed)
+  shares = share_out(proposals, anchors.size, setup.seed)
   catches = parallel.filled_by(anchors.size, i => {
     kindred.try_anchor(setup, anchors[i], shares.of_hole(i))
   })
 
   rings = catches.flat_map(each => each.rings)
-  prove every ring in rings { kindred.is_sound(ring, site, shape, settings.min_holes) }
+  prove every ring in rings { is_sound(ring, setup) }
   Findings {
-    houses: ranking.choose(rings, site, grid, shape.tolerance, settings.top),
+    houses: ranking.choose(rings, setup.site, setup.grid, setup.shape.tolerance, top),
     circles_counted: catches.sum(each => each.circles_counted),
   }
 }
 
 // `room` is how many leads to keep at first. It doesn't change the answer.
-fn search_with_room(site: Site, settings: Settings, room: Int) -> Findings {
-  proved require not site.has_traits()
-  claim every house in result.houses { house.ring.kind == Kind {} }
-  claim every house in result.houses {
-    is_its_own_fit_spec(house.ring.circle, house.ring.kind, site, shape_for(site, settings))
-  }
+fn search_with_room(setup: Setup, proposals: Count, top: Count, room: Int) -> Findings {
+  proved require not setup.site.has_traits()
+  claim is_sound_list(result.houses, setup, top)
 
-  claim every house in result.houses {
-    house.tolerance == settings.shape.tolerance - Int(site.is_rounded)
-  }
-
-  // A house lists every hole of the site that's on its rim, once, and has enough of them.
-  claim every house in result.houses {
-    house.lists_its_rim(site) and house.holes.size == house.ring.count >= settings.min_holes
-  }
-
-  // The likeliest house comes first, and none is listed twice.
-  claim are_ranked(result.houses) and are_distinct(result.houses, site)
-  claim result.houses.size <= settings.top
-
-  // Every house is within the range of sizes.
-  claim every house in result.houses {
-    settings.shape.min_radius <= house.ring.circle.radius <= settings.shape.max_radius
-  }
-
-  setup = Setup(site, shape_for(site, settings), settings.min_holes, settings.seed)
-  (grid, shape) = (setup.grid, setup.shape)
-  shares = share_out(settings.proposals, site.size(), settings.seed)
+  (site, grid) = (setup.site, setup.grid)
+  shares = share_out(proposals, site.size(), setup.seed)
   all_plots = plots.divide(grid)
   var harvests = parallel.map(all_plots, plot => {
     // A small plot may have a house in it too, so each has some room besides its share.
@@ -140,13 +121,13 @@ fn search_with_room(site: Site, settings: Settings, room: Int) -> Findings {
   // These are the plots that haven't been searched again in full.
   var trimmed: List<Size> = List.filled_by(harvests.size, i => i)
   loop {
-    invariant every each in harvests { each.leads.all(lead => shape.allows(lead.circle)) }
+    invariant every each in harvests { each.leads.all(lead => setup.shape.allows(lead.circle)) }
     invariant every i, each in harvests { each.is_full() or trimmed.has(i) }
     decreases trimmed.size
 
     found = harvests.map(each => each.leads[..])
-    houses = leads.best_houses(setup, found, settings.top)
-    lowest = if houses.size == settings.top { houses[houses.size - 1].ring.score } else { 0.0 }
+    houses = leads.best_houses(setup, found, top)
+    lowest = if houses.size == top { houses[houses.size - 1].ring.score } else { 0.0 }
     before = trimmed.size
     spec were_trimmed = trimmed
     trimmed.retain(i => F64(harvests[i].floor) < lowest)
@@ -163,7 +144,7 @@ fn search_with_room(site: Site, settings: Settings, room: Int) -> Findings {
 
     // Some plot may have left out a ring that belongs in the list. It's searched again in full.
     harvests.parallel_each((i, edit each) => {
-      invariant every other in harvests { other.leads.all(lead => shape.allows(lead.circle)) }
+      invariant every other in harvests { other.leads.all(lead => setup.shape.allows(lead.circle)) }
       invariant every k, other in harvests {
         other.is_full() or trimmed.has(k) or (k >= i and not F64(other.floor) < lowest)
       }

@@ -4,6 +4,7 @@ import ./helpers {
   Dug, dug, exact_fit, grouped_site, is_plainly_on_rim, nearest_point, plain_count, point_toward,
   ring_of, site_of, usual_shape, zero,
 }
+import ./kinds { Kind }
 import ./plain
 import ./rating
 import ./sample
@@ -163,7 +164,8 @@ test "the search gives the plain search's answers" (seed: u64) {
 
   expected = plain.search(site, settings)
   expect search(site, settings) == expected
-  expect search_with_room(site, settings, rng.below(30)) == expected
+  setup = setup_for(site, settings)
+  expect search_with_room(setup, settings.proposals, settings.top, rng.below(30)) == expected
 }
 
 test "the search gives the plain search's answers among small, rough rings" (seed: u64) {

@@ -22,3 +22,23 @@ proof fn rim_has_own_positions(
     index => site.position_at(index),
   )
 }
+
+proof fn surroundings_have_whole_rim(
+  around: [Point],
+  holes: [Point],
+  circle: Circle,
+  tolerance: Tolerance,
+) {
+  spec reach = circle.surroundings_radius()
+
+  require tolerance < circle.radius
+  require is_permutation(around, holes.filter(point => is_within(point, circle.center, reach)))
+
+  claim holes_on_rim(around, circle, tolerance) == holes_on_rim(holes, circle, tolerance)
+
+  count_of_filter(
+    holes,
+    point => is_within(point, circle.center, reach),
+    point => lies_on_rim(point, circle, tolerance),
+  )
+}
