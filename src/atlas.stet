@@ -10,7 +10,7 @@ import math { pi }
 import ./fit { Shape }
 import ./geometry { Point, holes_around, is_in_square, is_on_rim, triangle_inequality }
 import ./lists { count_in_step, count_of_filter, filter_is_run, filter_twice }
-import ./ground { Ground, Reach }
+import ./ground { Ground, PairReach }
 import ./rows {
   Local, Pair, RowSize, Selection, Short, differences_wrap, first_lanes, is_in_span, lanes,
   max_apart, most_rows, pair, pairs_are_exact, row_at, squared_distance, x_of, y_of,
@@ -27,14 +27,14 @@ type Bin = u8 where it <= bins
 pub const usual_window = 2 * lanes
 
 // In a larger cell, a listed hole could be too far from a center for a pair.
-pub type CellSize = Int where 1 <= it <= 11_000
+pub type AtlasCellSize = Int where 1 <= it <= 11_000
 
 // The places of this many cells' bins fit in 32 bits.
 const most_cells = 1 << 23
 
 // How far a center is from its cell's middle. It's only this far if the atlas doesn't cover it.
-const widest_gap = 1 << 20
-type Gap = i32 where 0 <= it <= widest_gap
+const most_off_middle = 1 << 20
+type OffMiddle = i32 where 0 <= it <= most_off_middle
 
 // A position that's measured from the ground's corner.
 type Spot = (Local, Local)
@@ -57,12 +57,12 @@ pub type Atlas {
   claim are_listed(@holes, @starts, @middles, @spots, @layout)
 
 data Layout {
-  cell_size: CellSize,
+  cell_size: AtlasCellSize,
   columns: Size,
   cells_per_column: Size,
   tolerance: Short,
-  nearest: Reach,  // the distances from a cell's middle that it lists
-  farthest: Reach,
+  nearest: PairReach,  // the distances from a cell's middle that it lists
+  farthest: PairReach,
   bins_per_area: F32,
   bin_at_middle: F32,  // It's below zero, since the first bin starts at `nearest`.
 } where 0.0 < bins_per_area <= 100.0, -1e12 <= bin_at_middle <= 0.0
@@ -75,7 +75,7 @@ pub fn Atlas.new(
   width: Local,
   height: Local,
   shape: Shape,
-  cell_size: CellSize,
+  cell_size: AtlasCellSize,
 ) -> Atlas {
   require margin(shape) <= max_apart / 2
   proved require has_margin(ground, width, height, shape)
@@ -114,7 +114,7 @@ fn from_south_to_north(ground: Ground) -> List<Spot> {
   spots
 }
 
-fn Layout.new(width: Local, height: Local, shape: Shape, cell_size: CellSize) -> Layout {
+fn Layout.new(width: Local, height: Local, shape: Shape, cell_size: AtlasCellSize) -> Layout {
   require margin(shape) <= max_apart / 2
   claim result.is_for(shape, width, height)
 
@@ -390,7 +390,7 @@ inline fn Layout.bins_of(self, x: Local, y: Local, radius: Short) -> (u32, u32) 
 
 // Returns a coordinate's column or row of cells, and how far it is from the middle of that. Either
 // cell may be chosen at an edge, and the answer is junk if the coordinate is negative.
-inline fn Layout.locate(self, coordinate: Local) -> (u32, Gap) {
+inline fn Layout.locate(self, coordinate: Local) -> (u32, OffMiddle) {
   claim if coordinate >= 0 { is_located(self, coordinate, result.0, result.1) }
 
   cell = i32((F32(coordinate) * (1.0 / F32(@cell_size))).to_int_clamped(0, 2_000_000))
@@ -399,11 +399,13 @@ inline fn Layout.locate(self, coordinate: Local) -> (u32, Gap) {
   }
 
   offset = coordinate -% cell *% i32(@cell_size) -% i32(@cell_size / 2)
-  (u32(cell), i32(min(offset.abs(), widest_gap)))
+  (u32(cell), i32(min(offset.abs(), most_off_middle)))
 }
 
 // This is within 9% of the length of (dx, dy), and never under it. 425 / 1024 is just over √2 - 1.
-inline fn at_least_length(dx: Gap, dy: Gap) -> i32 { max(dx, dy) + ((425 * min(dx, dy)) >> 10) + 1 }
+inline fn at_least_length(dx: OffMiddle, dy: OffMiddle) -> i32 {
+  max(dx, dy) + ((425 * min(dx, dy)) >> 10) + 1
+}
 
 inline fn Atlas.covers(self, circles: Circles) -> u16 {
   claim every k in 0..lanes { has_bit(result, k) == @covers_lane(circles, k) }
@@ -575,7 +577,7 @@ pub fn best_cell_size(
   height: Local,
   shape: Shape,
   proposals: Int,
-) -> CellSize {
+) -> AtlasCellSize {
   (radius, tolerance) = (F64(shape.max_radius), F64(shape.tolerance))
   density = ground.density(2 * shape.max_radius)
   area = F64(width) * F64(height)

@@ -10,7 +10,7 @@ fn expect_plain_counts(
   circles: Circles,
   side: Local,
   shape: Shape,
-  cell_size: CellSize,
+  cell_size: AtlasCellSize,
 ) {
   area = Area { west: 0, east: side, south: 0, north: side }.widened(margin(shape))
   atlas = Atlas(Ground(Grid(points, shape.max_radius), zero, area), side, side, shape, cell_size)

@@ -77,15 +77,15 @@ pub fn Dig.area_within(self, center: Point, reach: Int) -> F64 {
   if @edges.is_empty() { return 0.0 }
 
   radius = F64(reach)
-  (cut_off, least_gap) = cut_by(@edges, center, radius)
+  (cut_off, least_inset) = cut_by(@edges, center, radius)
 
   // The sectors make a whole turn around a center that's inside, and cancel out if it's outside.
-  angle = if least_gap == 0.0 {
+  angle = if least_inset == 0.0 {
     @edges.sum(edge => {
       (first, last) = edge.ends(center)
-      angle_of(edge.gap(center), first, last)
+      angle_of(edge.inset(center), first, last)
     })
-  } else if least_gap > 0.0 {
+  } else if least_inset > 0.0 {
     tau
   } else {
     0.0
@@ -94,8 +94,9 @@ pub fn Dig.area_within(self, center: Point, reach: Int) -> F64 {
   radius * radius * angle / 2.0 - cut_off
 }
 
-// Returns the area that a run of edges cuts off their sectors, and the least of their gaps. A round
-// palisade has hundreds of edges, so this skips any that lie beyond a line that misses the disc.
+// Returns the area that a run of edges cuts off their sectors, and the least of their insets. A
+// round palisade has hundreds of edges, so this skips any that lie beyond a line that misses the
+// disc.
 fn cut_by(edges: [Edge], center: Point, radius: F64) -> (F64, F64) {
   require edges.size > 0
   decreases edges.size
@@ -104,7 +105,7 @@ fn cut_by(edges: [Edge], center: Point, radius: F64) -> (F64, F64) {
   squared_length = F64(end.x - start.x).powi(2) + F64(end.y - start.y).powi(2)
   across = cross(center, start, end)
   if across * across.abs() > radius * radius * squared_length { return (0.0, F64.infinity()) }
-  if edges is [edge] { return (edge.cut(center, radius), edge.gap(center)) }
+  if edges is [edge] { return (edge.cut(center, radius), edge.inset(center)) }
 
   first = cut_by(edges[..edges.size / 2], center, radius)
   second = cut_by(edges[edges.size / 2..], center, radius)
@@ -112,14 +113,14 @@ fn cut_by(edges: [Edge], center: Point, radius: F64) -> (F64, F64) {
 }
 
 fn Edge.cut(self, center: Point, radius: F64) -> F64 {
-  gap = @gap(center)
-  if gap.abs() >= radius { return 0.0 }
+  inset = @inset(center)
+  if inset.abs() >= radius { return 0.0 }
 
-  half_chord = (radius * radius - gap * gap).sqrt()
+  half_chord = (radius * radius - inset * inset).sqrt()
   (first, last) = @ends(center)
   (from, to) = (max(first, -half_chord), min(last, half_chord))
   if from >= to { return 0.0 }
-  (radius * radius * angle_of(gap, from, to) - gap * (to - from)) / 2.0
+  (radius * radius * angle_of(inset, from, to) - inset * (to - from)) / 2.0
 }
 
 // Twice the area of a triangle, which is negative if it runs clockwise.
@@ -127,8 +128,8 @@ inline fn cross(a: Point, b: Point, c: Point) -> F64 {
   F64(b.x - a.x) * F64(c.y - a.y) - F64(b.y - a.y) * F64(c.x - a.x)
 }
 
-// How far a point is from the edge's line. It's negative on the side that's away from the dig.
-inline fn Edge.gap(self, point: Point) -> F64 { cross(point, @start, @end) * @per_length }
+// How far a point is inside the edge's line. It's negative on the side that's away from the dig.
+inline fn Edge.inset(self, point: Point) -> F64 { cross(point, @start, @end) * @per_length }
 
 // Where the edge starts and ends, measured along it from the spot that's nearest to a point.
 inline fn Edge.ends(self, point: Point) -> (F64, F64) {
@@ -139,7 +140,7 @@ inline fn Edge.ends(self, point: Point) -> (F64, F64) {
   )
 }
 
-// The angle that a stretch of a line takes up, seen from `gap` away.
-fn angle_of(gap: F64, from: F64, to: F64) -> F64 {
-  if gap == 0.0 { 0.0 } else { (gap * (to - from)).atan2(gap * gap + from * to) }
+// The angle that a stretch of a line takes up, seen from `inset` away.
+fn angle_of(inset: F64, from: F64, to: F64) -> F64 {
+  if inset == 0.0 { 0.0 } else { (inset * (to - from)).atan2(inset * inset + from * to) }
 }

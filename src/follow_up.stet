@@ -20,8 +20,8 @@ pub type FollowUp {
   windows: read Atlas,
   refits: Refitter,
   ceilings: Ceilings,
-  circles: [Circles; refitter.most_rows] = [no_circles; refitter.most_rows],
-  rims: [Rims; refitter.most_rows] = [Rims {}; refitter.most_rows],
+  circles: [Circles; refitter.queue_rows] = [no_circles; refitter.queue_rows],
+  rims: [Rims; refitter.queue_rows] = [Rims {}; refitter.queue_rows],
 }
   claim @refits.shape == @setup.shape
 

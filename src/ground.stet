@@ -6,7 +6,8 @@ import ./rows {
   Local, Pair, dot, first_lanes, is_in_span, lanes, max_apart, pair, push_chosen, row_at,
 }
 
-pub type Reach = i32 where 0 <= it < max_apart
+// A distance that's short enough for a pair to hold.
+pub type PairReach = i32 where 0 <= it < max_apart
 
 pub type Ground {
   pub readonly site: ProofOnly<List<Point>>,
@@ -95,8 +96,8 @@ pub simd fn Ground.gather(
   self,
   x: Local,
   y: Local,
-  inner: Reach,
-  outer: Reach,
+  inner: PairReach,
+  outer: PairReach,
   edit offsets: [Pair],
 ) -> Size {
   require inner <= outer

@@ -4,7 +4,7 @@ import ./rows { x_of, y_of }
 test "the holes that are gathered are the grid's, in its order" (
   seed: u64,
   size: u8,
-  reach: Reach,
+  reach: PairReach,
 ) {
   var rng = random.new(seed)
   center = Point { x: rng.between(-1 << 39, 1 << 39), y: rng.between(-1 << 39, 1 << 39) }

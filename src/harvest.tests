@@ -35,12 +35,16 @@ test "each ring is a lead, under its ceiling, unless that's no higher than the f
 
 // A palisade, a fence or a cluster of stakes, just outside the ring's surroundings.
 fn any_crowd(rim: Circle, edit rng: random.Rng) -> List<Point> {
-  (size, gap) = (rng.between(0, 250), rng.between(2 * rim.radius + 10, 9 * rim.radius / 4))
+  (size, distance) = (rng.between(0, 250), rng.between(2 * rim.radius + 10, 9 * rim.radius / 4))
   (x, y) = (rim.center.x, rim.center.y)
   match rng.below(3) {
-    0 => ring_of(size, Circle { ..rim, radius: gap })
-    1 => List.filled_by(size, i => Point { x: x + (i - size / 2) * rim.radius / 125, y: y - gap })
-    else => List.filled_by(size, _ => Point { x: x + gap + rng.below(900), y: y + rng.below(900) })
+    0 => ring_of(size, Circle { ..rim, radius: distance })
+    1 => List.filled_by(size, i => Point {
+      x: x + (i - size / 2) * rim.radius / 125,
+      y: y - distance,
+    })
+    else =>
+      List.filled_by(size, _ => Point { x: x + distance + rng.below(900), y: y + rng.below(900) })
   }
 }
 

@@ -32,7 +32,7 @@ spec fn has_lead_to(leads: [[Lead]], circle: Circle) -> Bool {
 }
 
 // The first attempt rates this many leads for each house that's wanted.
-const leads_per_house = 64
+const first_rated_per_house = 64
 
 // Returns the best `top` houses of at least `min_holes` holes. They're the ones that rating every
 // lead would give, but the leads are rated from the highest ceiling down, until the rest can't
@@ -61,7 +61,7 @@ pub fn best_houses(setup: Setup, leads: [[Lead]], top: Int) -> List<House> {
   }
 
   ceilings.sort()
-  var wanted = leads_per_house * min(top, ceilings.size)
+  var wanted = first_rated_per_house * min(top, ceilings.size)
   loop {
     bar = if wanted < ceilings.size {
       F64(F32.from_bits(ceilings[ceilings.size - 1 - wanted]))

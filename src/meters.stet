@@ -2,7 +2,6 @@
 
 pub type Meters = Decimal(3)
 type Hundredths = Decimal(2)
-type Billionths = Decimal(9)
 
 pub data Reading { millimeters: Int, is_rounded: Bool }
 
@@ -15,13 +14,6 @@ pub fn read(text: Str) -> Reading? {
 
   number = try text.to_float()
   Reading { millimeters: try (number * 1000.0).round().to_int(), is_rounded: true }
-}
-
-// Reads any number to the nearest thousandth, with halves going away from zero. In floats they go
-// either way, which would put 0.5005 and 0.6005 over 0.1 apart.
-pub fn read_thousandths(text: Str) -> Int? {
-  exact = Billionths.read(text) else return read(text)?.millimeters
-  Meters.from_decimal(exact, :half_up)?.units
 }
 
 // Quickly reads the usual form, which is digits, a point and up to three more digits.

@@ -6,8 +6,7 @@ import ./geometry {
 }
 import ./grid { Grid, Reach }
 import ./lists { count_in_step }
-
-const lanes = 16
+import ./rows { lanes }
 
 // A coordinate, measured from the patch's origin so that it fits a 32-bit lane.
 type Offset = i32 where -2_000_000 <= it <= 2_000_000

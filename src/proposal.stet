@@ -11,6 +11,7 @@ import ./rating { free_holes }
 import ./setup { Setup }
 
 // A proposal is given up after this many triples that are too straight or of the wrong size.
+// Batches keep a bit for each of them in a u64.
 pub const max_draws = 64
 
 // Refitting could swing between two circles forever, so it stops after this many rounds. A circle

@@ -148,10 +148,11 @@ simd fn Progress.save(edit self, picks: Picks, sieve: Sieve) {
 
     if @proposals_left == 0 { return }
 
-    (seconds, thirds) = (picks.seconds[start..start + 64], picks.thirds[start..start + 64])
+    seconds = picks.seconds[start..start + max_draws]
+    thirds = picks.thirds[start..start + max_draws]
     passed = sieve.sift(@anchor.position, seconds, thirds)
     var end = @size
-    for at in 0..64 by 8 {
+    for at in 0..max_draws by 8 {
       invariant end >= @size and (end > @size or passed % (u64(1) << at) == 0)
 
       chosen = u8.wrap(passed >> at)

@@ -15,7 +15,7 @@ import ./triples { Circles, no_circles, point_at }
 
 // How many circles a refitter holds.
 pub const capacity = 256
-pub const most_rows = capacity / lanes
+pub const queue_rows = capacity / lanes
 const room = capacity + lanes
 
 // A circle's position among those that were added.
@@ -77,8 +77,8 @@ pub type Refitter {
   pub readonly still: Queue,             // No anchor that has one of these in reach would move it.
   anchor_xs: [Local; room] = [0; room],  // those of the moving circles
   anchor_ys: [Local; room] = [0; room],
-  circles: [Circles; most_rows] = [no_circles; most_rows],
-  rims: [Rims; most_rows] = [Rims {}; most_rows],
+  circles: [Circles; queue_rows] = [no_circles; queue_rows],
+  rims: [Rims; queue_rows] = [Rims {}; queue_rows],
   turns: [Turn; capacity] = [0; capacity],  // by ticket
   seen: Seen,
   moments: Moments = Moments(),
@@ -209,7 +209,7 @@ inline fn rims_within(
 
 // Fits one of the queue's circles by `best_fit`, and puts the result in `circles`.
 fn Refitter.fit_plainly(edit self, ground: Ground, row: Int, lane: Lane16) {
-  proved require 0 <= row < most_rows and @circles[row].are_of(@shape)
+  proved require 0 <= row < queue_rows and @circles[row].are_of(@shape)
   claim @circles[row].are_of(@shape)
 
   at = row * lanes + lane

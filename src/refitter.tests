@@ -54,7 +54,7 @@ test "circles settle where they do one at a time" (seed: u64) {
 }
 
 fn Refitter.list(self, motion: Motion, corner: Point) -> List<(Circle, Turn)> {
-  var rows = [no_circles; most_rows]
+  var rows = [no_circles; queue_rows]
   queue = @queue(motion)
   _ = queue.write_rows(edit rows)
   List.filled_by(

@@ -7,6 +7,7 @@ import ./house { House }
 import ./meters
 import ./search { Findings, Settings }
 import ./site { Hole, Site }
+import ./thousandths
 
 pub fn text(site: Site, settings: Settings, findings: Findings, in_centimeters: Bool) -> Text {
   proved require every house in findings.houses { house.lists_its_rim(site) }
@@ -42,7 +43,9 @@ fn heading(site: Site, settings: Settings, findings: Findings) -> Text {
   grouping = site.grouping
   if grouping.same is some(column) { lines.add("A house's holes have the same {column}.\n") }
   if grouping.alike is some(column) {
-    lines.add("A house's holes differ in {column} by at most {meters.text(grouping.spread)}.\n")
+    lines.add(
+      "A house's holes differ in {column} by at most {thousandths.text(grouping.spread)}.\n"
+    )
   }
 
   lines
@@ -117,7 +120,7 @@ fn text_cell(house: House, site: Site) -> Text {
 fn numbers_cell(house: House, site: Site) -> Text {
   numbers = house.indexes.filter_map(index => site.traits(index).number)
   (some(least), some(greatest)) = (numbers.min(), numbers.max()) else return "-"
-  "{meters.text(least)} to {meters.text(greatest)}"
+  "{thousandths.text(least)} to {thousandths.text(greatest)}"
 }
 
 // A section with a line for each house that has any of these holes, unless none has.

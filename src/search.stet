@@ -16,7 +16,7 @@ import ./site { Site }
 import ./sound { has_its_own_kind, is_its_own_fit_spec, is_sound, is_sound_list }
 
 // The plots' shortlists have room for about this many leads for each house that's wanted.
-const leads_per_house = 128
+const room_per_house = 128
 
 pub type Count = Int where it >= 1
 
@@ -69,7 +69,7 @@ pub fn search(site: Site, settings: Settings) -> Findings uses nothing {
     return search_by_kind(setup, settings.proposals, settings.top)
   }
 
-  room = leads_per_house * (min(settings.top, site.size()) + 10)
+  room = room_per_house * (min(settings.top, site.size()) + 10)
   search_with_room(setup, settings.proposals, settings.top, room)
 }
 

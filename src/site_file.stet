@@ -7,6 +7,7 @@ import ./ids { Ids }
 import ./kinds { Number, TextId, Traits }
 import ./meters
 import ./site { Grouping, Site }
+import ./thousandths
 
 pub type Problem =
   | not_csv(csv.ErrorKind)
@@ -175,7 +176,7 @@ fn read_text(rows: csv.Reader, same: Named?, edit texts: Map<Text, TextId>) -> T
 fn read_number(rows: csv.Reader, alike: Named?) -> Number? {
   column = try alike
   cell = try recorded_cell(rows, column)
-  if meters.read_thousandths(cell) is some(units) and Number.of(units) is some(n) { return n }
+  if thousandths.read(cell) is some(units) and Number.of(units) is some(n) { return n }
 
   fail Invalid { line: rows.line, problem: :not_a_number(column.name) }
 }

@@ -3,6 +3,7 @@
 import masks { Lane16 }
 import ./fit { Shape }
 import ./geometry { Circle, Point, holes_around, holes_on_rim }
+import ./proposal { max_draws }
 import ./rows {
   Local, Pair, RowSize, Selection, Short, first_lanes, floats_of, nearest, to_local, to_radius, dot,
   greater, lanes, lesser, max_apart, row_at, x_of, y_of,
@@ -32,12 +33,12 @@ pub fn Sieve.new(shape: Shape) -> Sieve {
 // A margin has at most 12 roundings in it, each of 2^-24 of the limit or less.
 const rounding: F32 = 1e-6
 
-// Returns a bit for each of 64 triples, which is set if it has a circle.
+// Returns a bit for each of a proposal's `max_draws` triples, which is set if it has a circle.
 pub inline fn Sieve.sift(self, anchor: Point, seconds: [Pair], thirds: [Pair]) -> u64 {
-  require seconds.size == 64, thirds.size == 64
+  require seconds.size == max_draws, thirds.size == max_draws
 
   var passed: u64 = 0, clearest = [F32(0); lanes]
-  for row in 0..4 {
+  for row in 0..max_draws / lanes {
     (bs, cs) = (row_at(seconds, lanes * row), row_at(thirds, lanes * row))
     var margins = [F32(0); lanes]
     for k in 0..lanes {
@@ -63,7 +64,7 @@ pub inline fn Sieve.sift(self, anchor: Point, seconds: [Pair], thirds: [Pair]) -
 
 fn Sieve.sift_plainly(self, anchor: Point, seconds: [Pair], thirds: [Pair]) -> u64 {
   var passed: u64 = 0
-  for k in 0..64 {
+  for k in 0..max_draws {
     circle =
       @shape.circle_through(anchor, point_at(anchor, seconds[k]), point_at(anchor, thirds[k]))
     passed |= u64(circle is not none) << k

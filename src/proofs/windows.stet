@@ -126,7 +126,7 @@ proof fn rounding_keeps_order(a: i32, b: i32, scale: F32, offset: F32) {
     <= F32(b).mul_add(scale, offset).to_int_clamped(0, bins - 1)
 }
 
-proof fn length_is_enough(dx: Gap, dy: Gap) {
+proof fn length_is_enough(dx: OffMiddle, dy: OffMiddle) {
   spec length = Int(at_least_length(dx, dy))
   claim length >= 0 and dx * dx + dy * dy <= length * length
 
@@ -135,19 +135,19 @@ proof fn length_is_enough(dx: Gap, dy: Gap) {
   product_grows(425 * short, 425 * short, 1024 * more, 1024 * more)
 }
 
-// Seen from a point that's within `gap` of its center, a rim is only that much wider.
-proof fn rim_from_aside(dx: Int, dy: Int, radius: Int, tolerance: Int, x: Int, y: Int, gap: Int) {
-  spec near = max(radius - tolerance - gap, 0)
-  spec far = radius + tolerance + gap
+// Seen from a point that's within `aside` of its center, a rim is only that much wider.
+proof fn rim_from_aside(dx: Int, dy: Int, radius: Int, tolerance: Int, x: Int, y: Int, aside: Int) {
+  spec near = max(radius - tolerance - aside, 0)
+  spec far = radius + tolerance + aside
 
   require 0 <= tolerance <= radius, is_on_rim(dx, dy, radius, tolerance)
-  require gap >= 0, x * x + y * y <= gap * gap
+  require aside >= 0, x * x + y * y <= aside * aside
 
   claim near * near <= (dx + x) * (dx + x) + (dy + y) * (dy + y) <= far * far
 
-  triangle_inequality(dx, dy, radius + tolerance, x, y, gap)
+  triangle_inequality(dx, dy, radius + tolerance, x, y, aside)
   if (dx + x) * (dx + x) + (dy + y) * (dy + y) < near * near {
-    triangle_inequality(dx + x, dy + y, near, -x, -y, gap)
+    triangle_inequality(dx + x, dy + y, near, -x, -y, aside)
   }
 }
 
@@ -235,7 +235,7 @@ proof fn rim_is_in_bins(layout: Layout, circle: Placed, spot: Spot) {
   bins_rise(layout, i32(squared), i32(far * far))
 }
 
-proof fn corner_is_near(x: Int, y: Int, cell_size: CellSize) {
+proof fn corner_is_near(x: Int, y: Int, cell_size: AtlasCellSize) {
   spec most = 71 * cell_size / 100 + 4
 
   require 2 * x.abs() <= cell_size + 1, 2 * y.abs() <= cell_size + 1
