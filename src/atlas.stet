@@ -171,17 +171,12 @@ simd fn Atlas.add_column(edit self, column: Size, by_y: [Spot]) {
 
     y = layout.middle(cell)
     while north < strip.size and strip[north].1 <= y + layout.farthest {
-      invariant south <= north <= strip.size
       invariant every i in 0..north { strip[i].1 <= y + layout.farthest }
 
       north += 1
     }
 
-    while south < north and strip[south].1 < y - layout.farthest {
-      invariant every i in 0..south { strip[i].1 < y - layout.farthest }
-
-      south += 1
-    }
+    while south < north and strip[south].1 < y - layout.farthest { south += 1 }
 
     layout.find_each_bin(pairs, south, north, pair(x, y), edit hole_bins)
     proof run_is_square(by_y, strip, pairs, south, north, layout, (x, y))
@@ -273,7 +268,6 @@ inline fn bin_starts(hole_bins: [Bin], first: u32) -> [u32; bins + 1] {
   for bin in 0..bins + 1 {
     invariant total == first + hole_bins.count(other => other < bin)
     invariant every b in 0..bin { starts[b] == first + hole_bins.count(other => other < b) }
-    invariant every b in bin..bins + 1 { starts[b] == bin_size(hole_bins, b) }
 
     proof bins_add_up(hole_bins, bin)
     (starts[bin], total) = (total, total + starts[bin])

@@ -114,7 +114,6 @@ pub fn Grid.places_near(self, area: Area) -> List<Size> {
   var found = List<Size>()
   for column in area.west.floor_div(@cell_size)..area.east.floor_div(@cell_size) + 1 {
     invariant is_rising(found)
-    invariant every place in found { place < @points.size and @column_at(place) < column }
     invariant every place in 0..@points.size {
       if area.has(@points[place]) and @column_at(place) < column { found.has(place) }
     }

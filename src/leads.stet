@@ -150,8 +150,6 @@ fn first_leads_above(leads: [[Lead]], bar: F64) -> List<Lead> {
       first.circle == circle and has_lead_to(leads, circle)
     }
 
-    invariant every i in 0..done { are_among(leads[i], bar, firsts) }
-
     for at, lead in part {
       invariant every i in 0..done { are_among(leads[i], bar, firsts) }
       invariant are_among(part[..at], bar, firsts)

@@ -57,8 +57,6 @@ pub proof fn none_is_listed_twice(houses: [House], site: Site, first: Size, seco
 
   (house, earlier, other) = (houses[second], houses[..second], houses[first])
   prove not is_repeat(house.ring, earlier, site, house.tolerance)
-  prove not is_same_rim_spec(other.ring.circle, house.ring.circle, house.tolerance)
-    or have_different_texts(other.ring.kind, house.ring.kind)
   count_of_permutation(
     house.indexes,
     fitting_on_rim(site, house.ring.circle, house.ring.kind, house.tolerance),

@@ -80,6 +80,8 @@ pub fn rim_if_new(
   if houses.any(house => is_same_building(house.ring, ring, tolerance)) { return none }
 
   (support, others) = split_rim(ring, tolerance, site, grid)
+
+  // The rule counts the same holes, in another order.
   proof count_of_permutation(support, own, index => is_explained(index, ring, houses, site))
   if is_mostly_explained(support, ring, site, houses, housed) { none } else { (support, others) }
 }

@@ -100,11 +100,7 @@ pub fn Site.of(holes: [Hole], is_rounded: Bool = false) -> Site {
   claim result.size() == holes.size and every index, hole in holes { result.has_at(index, hole) }
 
   var ids = Ids()
-  for done, hole in holes {
-    invariant ids.size() == done and every i in 0..done { ids.at(i) == holes[i].id.bytes }
-
-    ids.add(hole.id)
-  }
+  for hole in holes { ids.add(hole.id) }
 
   Site(holes.map(hole => hole.position), ids, is_rounded)
 }

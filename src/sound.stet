@@ -85,8 +85,8 @@ pub fn rate_if_fitted(setup: Setup, circle: Circle, kind: Kind, rim: [Size]) -> 
   (site, shape) = (setup.site, setup.shape)
   if not is_its_own_fit(circle, kind, rim, shape, site) { return none }
 
-  // If every hole fits, the whole site's grid will do.
   if not site.has_traits() {
+    // Every hole fits, so the whole site's grid will do.
     proof all_fit_without_traits(site, kind)
     return Ring { ..try rating.rate(setup.grid, site.dig, circle, shape.tolerance), kind }
   }

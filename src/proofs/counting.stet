@@ -90,8 +90,5 @@ proof fn both_passes_count(
     if can_overrun(holes, rims, k) {
       counts[k] == hits(holes[rims.starts[k]..rims.ends[k]], rims.rim(k))
     }
-  } by {
-    (start, end) = (Int(rims.starts[k]), Int(rims.ends[k]))
-    prove has_bit(long, k) == (start + usual_window < end)
   }
 }

@@ -130,6 +130,7 @@ proof fn length_is_enough(dx: OffMiddle, dy: OffMiddle) {
   spec length = Int(at_least_length(dx, dy))
   claim length >= 0 and dx * dx + dy * dy <= length * length
 
+  // What's added to the longer side is at least 425 / 1024 of the shorter.
   (long, short) = (Int(max(dx, dy)), Int(min(dx, dy)))
   more = length - long
   product_grows(425 * short, 425 * short, 1024 * more, 1024 * more)
