@@ -1,8 +1,5 @@
 // Searches one plot: in batches if it can, and otherwise a proposal at a time.
 import ./batches
-import ./dig { Dig }
-import ./fit { Shape }
-import ./grid { Grid }
 import ./leads { Lead }
 import ./proposal { Anchor }
 import ./setup { Setup }

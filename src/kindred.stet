@@ -6,18 +6,16 @@
 part proofs/kindred
 
 import random
-import ./fit { Shape }
-import ./geometry { Circle, Point, Tolerance, holes_on_rim, is_within, lies_on_rim }
-import ./grid { Grid, Reach }
+import ./geometry { Circle, Point, holes_on_rim }
 import ./kinds { Kind, TextId, Traits, is_of_kind }
-import ./lists { count_in_step, count_of_filter, count_of_permutation }
+import ./lists { count_in_step, count_of_permutation }
 import ./lone
 import ./patch { Patch }
 import ./proposal
 import ./rating { Ring }
 import ./rim_holes { fitting_on_rim, indexes_on_rim_spec, one_index_for_each }
 import ./setup { Setup }
-import ./site { Site, kind_first_or_last }
+import ./site { Site }
 import ./sound { is_sound }
 
 // Returns the kinds of house that a hole looks for. Each has a triple of holes nearby to draw.

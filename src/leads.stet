@@ -1,15 +1,13 @@
 // A lead is a circle that a proposal settled on. This rates the leads, and picks the houses.
 import parallel
 import ./fit { Shape }
-import ./geometry { Circle, holes_on_rim }
-import ./grid { Grid }
+import ./geometry { Circle }
 import ./house { House }
 import ./kinds { Kind }
 import ./ranking
 import ./rating { Ring }
 import ./rim_holes
 import ./setup { Setup }
-import ./site { Site }
 import ./sound { is_sound, is_sound_list, is_true_of_site }
 
 // When a lead would be found if the holes took turns as the anchor, in the order of the file. Rings

@@ -6,9 +6,7 @@ import ./grid { Grid }
 import ./house { House }
 import ./lists { count_of_permutation }
 import ./rating { Ring }
-import ./repeats {
-  have_different_texts, is_explained, is_housed, is_repeat, is_same_rim_spec, rim_if_new,
-}
+import ./repeats { have_different_texts, is_explained, is_housed, is_repeat, rim_if_new }
 import ./rim_holes { fitting_on_rim }
 import ./site { Site }
 

@@ -6,7 +6,6 @@ import ./grid { Grid }
 import ./harvest
 import ./house { House, holes_belong_together }
 import ./kindred
-import ./kinds { Kind }
 import ./leads
 import ./plots
 import ./proposal { Anchor }

@@ -8,7 +8,7 @@ import ./kinds { Kind }
 import ./plain
 import ./rating
 import ./sample
-import ./site { Grouping, Hole }
+import ./site { Grouping }
 
 const usual = Settings { shape: usual_shape, min_holes: 6, proposals: 2000, top: 10, seed: 1 }
 

@@ -1,4 +1,3 @@
-import ./geometry { Point }
 import ./helpers { zero }
 
 type Few = Int where 1 <= it <= 12
