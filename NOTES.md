@@ -54,8 +54,8 @@ holes that fit. Without those options, every hole fits.
 - A proposal draws up to 64 triples to get a circle of a house's size, and is given up after that.
   The report says how many circles were really tried.
 - Reordering the file's rows changes which triples a seed draws.
-- With `--same` or `--alike`, a hole's proposals are drawn from the holes that fit its own text and a
-  band that starts at its number. One with a number and no text tries each nearby text too. A hole
+- With `--same` or `--alike`, a hole's proposals are drawn from the holes that fit its own text and
+  a band that starts at its number. One with a number and no text tries each nearby text too. A hole
   gets no proposals if under three holes nearby fit, and the others share them all.
 - A circle is passed over unless its holes, after the first three, outnumber the clutter that's
   expected on its rim. They need two standard deviations over that of the ground within twice the
@@ -70,6 +70,7 @@ holes that fit. Without those options, every hole fits.
 - `--centimeters` rounds the millimeters that are printed without it. In deciding whether a house
   keeps its holes, it goes by all those on the rim, whether they fit or not, and takes the same 1 mm
   off the tolerance if positions were rounded.
-- In a sample, `R2.7` is the seventh post of ring 2, and `P7` is clutter. Planted rings have a radius
-  of 3 to 7 m, and may overlap.
-- The exit code is 0 even if no house is found, 2 for a bad option or file, and 1 if output was lost.
+- In a sample, `R2.7` is the seventh post of ring 2, and `P7` is clutter. Planted rings have a
+  radius of 3 to 7 m, and may overlap.
+- The exit code is 0 even if no house is found, 2 for a bad option or file, and 1 if output was
+  lost.
